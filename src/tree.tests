@@ -1,0 +1,18 @@
+//       0
+//      / \
+//     1   3
+//    / \
+//   2   4
+fn sample() -> Tree {
+  var tree = Tree.new()
+  for parent in [0, 1, 0, 1] { tree.add(parent) }
+  tree
+}
+
+test "a distance counts just the links between the two nodes" {
+  weights: List<Size> = [9000, 1, 20, 300, 4000]
+  expect sample().distance(weights, 2, 4) == 4020
+  expect sample().distance(weights, 3, 2) == 321
+  expect sample().distance(weights, 0, 4) == 4001
+  expect sample().distance(weights, 1, 1) == 0
+}
