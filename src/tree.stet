@@ -68,3 +68,91 @@ proof fn climb_one_link(tree: Tree, weights: [Size], later: Size, earlier: Size)
   claim tree.weight_between(weights, later, earlier)
     == weights[later] + tree.weight_between(weights, tree.parents[later], earlier)
 }
+
+// The total of the values of `top` and of all the nodes under it.
+pub spec fn Tree.total_under(self, values: [Size], top: Int) -> Int {
+  range_list(0, values.size).sum(node => if @is_under(node, top) { values[node] } else { 0 })
+}
+
+// Returns the total of each node's value and all those under it.
+pub fn Tree.totals(self, values: [Size]) -> List<Size> {
+  require values.size == @size()
+  claim result.size == @size()
+  claim every top in 0..@size() { result[top] == @total_under(values, top) }
+
+  var totals = copy values
+  prove every top in 0..@size() { values[top] == @gathered(values, @size(), top) } by {
+    nothing_gathered(self, values, top)
+  }
+
+  for link in reverse 1..@size() {
+    invariant totals.size == @size()
+    invariant every top in 0..@size() { totals[top] == @gathered(values, link, top) }
+
+    totals[@parents[link]] += totals[link]
+    prove every top in 0..@size() { totals[top] == @gathered(values, link, top) } by {
+      gather_one_link(self, values, link, top)
+    }
+  }
+
+  prove every top in 0..@size() { totals[top] == @total_under(values, top) } by {
+    all_gathered(self, values, top)
+  }
+
+  totals
+}
+
+// Like `is_under`, but using only the links from `first_link` on.
+spec fn Tree.climbs_to(self, first_link: Int, node: Int, top: Int) -> Bool {
+  decreases node
+  claim if result { top <= node }
+
+  node == top
+    or (0 < node < @parents.size
+      and first_link <= node
+      and @climbs_to(first_link, @parents[node], top))
+}
+
+spec fn Tree.gathered(self, values: [Size], first_link: Int, top: Int) -> Int {
+  range_list(0, values.size)
+    .sum(node => if @climbs_to(first_link, node, top) { values[node] } else { 0 })
+}
+
+proof fn nothing_gathered(tree: Tree, values: [Size], top: Int) {
+  require 0 <= top < values.size
+  claim tree.gathered(values, tree.size(), top) == values[top]
+}
+
+proof fn climb_further(tree: Tree, link: Int, node: Int, top: Int) {
+  require 0 < link < tree.size()
+  claim tree.climbs_to(link, node, top)
+    == (tree.climbs_to(link + 1, node, top)
+      or (top == tree.parents[link] and tree.climbs_to(link + 1, node, link)))
+  claim not (top < link
+    and tree.climbs_to(link + 1, node, top)
+    and tree.climbs_to(link + 1, node, link))
+}
+
+proof fn gather_one_link(tree: Tree, values: [Size], link: Int, top: Int) {
+  require 0 < link < tree.size()
+  claim tree.gathered(values, link, top)
+    == tree.gathered(values, link + 1, top)
+      + if top == tree.parents[link] { tree.gathered(values, link + 1, link) } else { 0 }
+
+  prove every node in 0..values.size {
+    tree.climbs_to(link, node, top)
+        == (tree.climbs_to(link + 1, node, top)
+          or (top == tree.parents[link] and tree.climbs_to(link + 1, node, link)))
+      and not (top < link
+        and tree.climbs_to(link + 1, node, top)
+        and tree.climbs_to(link + 1, node, link))
+  } by {
+    climb_further(tree, link, node, top)
+  }
+}
+
+proof fn all_gathered(tree: Tree, values: [Size], top: Int) {
+  claim tree.gathered(values, 1, top) == tree.total_under(values, top)
+
+  prove every node in 0..values.size { tree.climbs_to(1, node, top) == tree.is_under(node, top) }
+}

@@ -16,3 +16,8 @@ test "a distance counts just the links between the two nodes" {
   expect sample().distance(weights, 0, 4) == 4001
   expect sample().distance(weights, 1, 1) == 0
 }
+
+test "a node's total covers it and everything under it" {
+  expect sample().totals([50000, 1, 20, 300, 4000]) == [54321, 4021, 20, 300, 4000]
+  expect Tree.new().totals([7]) == [7]
+}
