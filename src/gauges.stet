@@ -1,0 +1,25 @@
+// The company's table of wire thicknesses.
+import ./units { Area, Milliamps }
+
+pub data Gauge { area: Area, rating: Milliamps }
+
+// Returns the thinnest wire that can carry `load`. The table may be in any order.
+pub fn thinnest_for(gauges: [Gauge], load: Int) -> Gauge? {
+  claim (result is none) == gauges.all(gauge => gauge.rating < load)
+  claim if result is some(chosen) { gauges.has(chosen) and chosen.rating >= load }
+  claim if result is some(chosen) {
+    every gauge in gauges {
+      if gauge.rating >= load { chosen.area <= gauge.area }
+    }
+  }
+
+  gauges.filter(gauge => gauge.rating >= load).min_by(gauge => gauge.area)
+}
+
+test "a wire may carry exactly its rating, and no more" {
+  thin = Gauge { area: 350, rating: 5000 }
+  thick = Gauge { area: 2500, rating: 25_000 }
+  expect thinnest_for([thick, thin], each(0, 5000)) == thin
+  expect thinnest_for([thick, thin], each(5001, 25_000)) == thick
+  expect thinnest_for([thick, thin], 25_001) is none and thinnest_for([], 0) is none
+}
