@@ -1,0 +1,65 @@
+// Decides where one signal's splices go, and what each of its wires runs between.
+import ./frame { Frame }
+import ./tree { Tree }
+import ./units { Milliamps }
+
+// One cavity of one connector, by their positions in the design.
+pub data Pin { connector: Size, cavity: Size }
+
+pub type Joint = pin(Pin) | splice
+
+// A place where a wire can end. A signal has at most one splice at a point.
+pub data End { signal: Size, point: Size, joint: Joint }
+
+// An End, with what the equipment there does to the signal. A battery can both draw and supply.
+pub data Terminal { end: End, draws: Milliamps = 0, is_supply: Bool = false }
+
+// Each link of `tree` is a wire between two of the terminals.
+pub data Route { terminals: List<Terminal>, tree: Tree }
+
+// Joins the pins with a splice wherever the signal branches. The result's terminals are the splices
+// and then the pins.
+pub fn route(frame: Frame, signal: Size, pins: [Terminal]) -> Route {
+  require not pins.is_empty()
+  require every pin in pins { pin.end.signal == signal and pin.end.point < frame.size() }
+  claim result.terminals.size == result.tree.size() >= pins.size
+  claim result.terminals[result.terminals.size - pins.size..] == pins
+  claim every splice in result.terminals[..result.terminals.size - pins.size] {
+    splice.end.joint is :splice and splice.draws == 0 and not splice.is_supply
+  }
+
+  claim every terminal in result.terminals {
+    terminal.end.signal == signal and terminal.end.point < frame.size()
+  }
+
+  // Each terminal is wired to the nearest splice on its way to the frame's root. At most two have
+  // none, and are at the two ends of the wire that comes closest to the root. One of those is the
+  // first terminal, so the other is wired to that.
+  var terminals = List<Terminal>(), tree = Tree.new()
+  var wired_to = List<Size>.filled(frame.size(), 0)
+  for point, is_branch in frame.branches(pins.map(pin => pin.end.point)) {
+    invariant tree.size() == max(terminals.size, 1)
+    invariant every splice in terminals {
+      splice.end.joint is :splice
+        and splice.draws == 0
+        and not splice.is_supply
+        and splice.end.signal == signal
+        and splice.end.point < frame.size()
+    }
+
+    if point > 0 { wired_to[point] = wired_to[frame.tree.parents[point]] }
+    if is_branch {
+      if not terminals.is_empty() { tree.add(wired_to[point]) }
+      wired_to[point] = terminals.size
+      terminals.push(Terminal { end: End { signal, point, joint: :splice } })
+    }
+  }
+
+  for at, pin in pins {
+    invariant tree.size() == max(terminals.size + at, 1)
+
+    if at > 0 or not terminals.is_empty() { tree.add(wired_to[pin.end.point]) }
+  }
+
+  Route { terminals: terminals + pins, tree }
+}

@@ -1,0 +1,30 @@
+// A small frame and its pins, for the tests of several modules.
+import ./frame { Frame }
+import ./routing { End, Pin, Terminal }
+import ./units { Milliamps }
+
+//   4 --4000-- 0 --100-- 1 --20-- 2
+//                        |
+//                        +---3--- 3     This path has 50 mm of slack.
+pub fn sample_frame() -> Frame {
+  var frame = Frame.new()
+  frame.add_path(0, 100, 0)
+  frame.add_path(1, 20, 0)
+  frame.add_path(1, 3, 50)
+  frame.add_path(0, 4000, 0)
+  frame
+}
+
+// The only pin of a connector, on signal 0.
+pub fn pin_at(
+  point: Size,
+  connector: Size,
+  draws: Milliamps = 0,
+  is_supply: Bool = false,
+) -> Terminal {
+  Terminal {
+    end: End { signal: 0, point, joint: :pin(Pin { connector, cavity: 0 }) },
+    draws,
+    is_supply,
+  }
+}
