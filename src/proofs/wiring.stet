@@ -1,0 +1,110 @@
+// Why wires that follow a route keep the rules for a signal.
+part of wiring
+
+// The wires are the route's first links, in order.
+spec fn follows(wires: [Wire], route: Route) -> Bool {
+  wires.size < route.tree.size() == route.terminals.size and every at, wire in wires {
+    wire.to == route.terminals[at + 1].end
+      and wire.from == route.terminals[route.tree.parents[at + 1]].end
+  }
+}
+
+// The wires are all of the route's links, and its terminals are splices followed by the pins.
+spec fn builds(wires: [Wire], route: Route, pins: [Terminal]) -> Bool {
+  splice_count = route.terminals.size - pins.size
+  follows(wires, route)
+    and wires.size == route.tree.size() - 1
+    and splice_count >= 0
+    and route.terminals[splice_count..] == pins
+    and route.terminals[..splice_count].all(
+      splice => splice.end.joint is :splice and splice.draws == 0
+    )
+}
+
+// If at most one link leaves `part`, each terminal is on the same side as that link's lower end or
+// as the root. A `link` that isn't in the tree stands for none.
+proof fn side_of(wires: [Wire], route: Route, part: Set<End>, link: Int, node: Int) {
+  require follows(wires, route) and 0 <= node <= wires.size and link > 0
+  require is_only_way_in(wires, link - 1, part)
+  decreases node
+  claim part.has(route.terminals[node].end)
+    == part.has(route.terminals[if route.tree.is_under(node, link) { link } else { 0 }].end)
+
+  if node > 0 and node != link {
+    prove not wires[node - 1].leaves(part)
+    side_of(wires, route, part, link, route.tree.parents[node])
+  }
+}
+
+proof fn route_joins_all(wires: [Wire], route: Route, pins: [Terminal]) {
+  require builds(wires, route, pins)
+  claim joins_all(wires, pins)
+
+  prove every part: Set<End> {
+    if not wires.any(wire => wire.leaves(part)) {
+      every pin in pins { part.has(pin.end) == part.has(route.terminals[0].end) }
+    }
+  } by {
+    prove every at, pin in pins { part.has(pin.end) == part.has(route.terminals[0].end) } by {
+      side_of(wires, route, part, route.tree.size(), route.terminals.size - pins.size + at)
+    }
+  }
+}
+
+proof fn drawn_is_fed(
+  wires: [Wire],
+  route: Route,
+  pins: [Terminal],
+  part: Set<End>,
+  link: Int,
+  supply: Int,
+) {
+  require builds(wires, route, pins) and 0 <= supply <= wires.size and link > 0
+  require is_only_way_in(wires, link - 1, part) and not part.has(route.terminals[supply].end)
+  claim drawn_in(part, pins) <= loads.fed_through(route.tree, route.terminals, link, supply)
+
+  side_of(wires, route, part, link, supply)
+  prove every node, terminal in route.terminals {
+    if part.has(terminal.end) { route.tree.separates(link, node, supply) }
+  } by {
+    side_of(wires, route, part, link, node)
+  }
+
+  prove route.terminals == route.terminals[..route.terminals.size - pins.size] + pins
+  prove drawn_in(part, pins) <= drawn_in(part, route.terminals)
+}
+
+proof fn route_is_thick_enough(wires: [Wire], route: Route, pins: [Terminal], link_loads: [Size]) {
+  require builds(wires, route, pins) and link_loads.size == route.tree.size()
+  require every at, wire in wires { wire.gauge.rating >= link_loads[at + 1] }
+  require every link in 0..route.tree.size() {
+    every supply, terminal in route.terminals {
+      if terminal.is_supply {
+        link_loads[link] >= loads.fed_through(route.tree, route.terminals, link, supply)
+      }
+    }
+  }
+
+  claim is_thick_enough(wires, pins)
+
+  prove every part: Set<End> {
+    every at, wire in wires {
+      if is_only_way_in(wires, at, part)
+          and pins.any(pin => pin.is_supply and not part.has(pin.end)) {
+        drawn_in(part, pins) <= wire.gauge.rating
+      }
+    }
+  } by {
+    if pins.find_where(pin => pin.is_supply and not part.has(pin.end)) is some(supply) {
+      drawn_is_fed(wires, route, pins, part, at + 1, route.terminals.size - pins.size + supply)
+    }
+  }
+}
+
+proof fn route_stays_on_signal(wires: [Wire], route: Route, pins: [Terminal], signal: Size) {
+  require builds(wires, route, pins)
+  require route.terminals.all(terminal => terminal.end.signal == signal)
+  claim stays_on_signal(wires, signal, pins)
+
+  prove every terminal in route.terminals { is_own_end(terminal.end, signal, pins) }
+}

@@ -1,0 +1,147 @@
+// Turns one signal's pins into wires that can be cut, each with its length and thickness.
+part proofs/wiring
+
+import ./frame { Frame }
+import ./gauges { Gauge }
+import ./loads
+import ./routing { End, Route, Terminal }
+import ./units { Millimeters }
+
+// The company's table, and the slack for each end of a wire.
+pub data Standards { gauges: List<Gauge>, pin_slack: Millimeters, splice_slack: Millimeters }
+
+// `length` is the length to cut, which includes `slack`.
+pub data Wire { from: End, to: End, length: Size, slack: Size, gauge: Gauge }
+
+// A signal's wires, and the milliamps that each may carry.
+pub data Net { wires: List<Wire>, loads: List<Size> }
+
+pub type Fault =
+  | no_supply(Terminal)
+  | overloaded(from: End, to: End, load: Size)
+  | no_length(from: End, to: End)
+
+fn Standards.slack_at(self, end: End) -> Millimeters {
+  match end.joint {
+    :pin(_) => @pin_slack
+    :splice => @splice_slack
+  }
+}
+
+// The wire is as long as the paths between its ends, plus their slack and that of its two ends.
+pub spec fn has_stated_length(wire: Wire, frame: Frame, standards: Standards) -> Bool {
+  path = frame.tree.weight_between(frame.lengths, wire.from.point, wire.to.point)
+  path_slack = frame.tree.weight_between(frame.slacks, wire.from.point, wire.to.point)
+  end_slack = [wire.from, wire.to].sum(end => {
+    if end.joint is :splice { standards.splice_slack } else { standards.pin_slack }
+  })
+
+  wire.slack == path_slack + end_slack and wire.length == path + wire.slack and wire.length > 0
+}
+
+fn cut_wire(frame: Frame, standards: Standards, from: End, to: End, load: Size) -> Wire {
+  require from.point < frame.size() and to.point < frame.size()
+  claim if succeeds {
+    result.from == from and result.to == to and has_stated_length(result, frame, standards)
+  }
+
+  claim if succeeds {
+    standards.gauges.has(result.gauge) and result.gauge.rating >= load
+  }
+
+  gauge = gauges.thinnest_for(standards.gauges, load) else fail Fault.overloaded(from, to, load)
+  slack = frame.tree.distance(frame.slacks, from.point, to.point)
+    + standards.slack_at(from)
+    + standards.slack_at(to)
+  length = frame.tree.distance(frame.lengths, from.point, to.point) + slack
+  if length == 0 { fail Fault.no_length(from, to) }
+
+  Wire { from, to, length, slack, gauge }
+}
+
+// Whether the wire has just one of its ends in `part`.
+pub spec fn Wire.leaves(self, part: Set<End>) -> Bool { part.has(@from) != part.has(@to) }
+
+// However the ends are divided in two, if that parts two pins, then some wire crosses the divide.
+pub spec fn joins_all(wires: [Wire], pins: [Terminal]) -> Bool {
+  every part: Set<End> {
+    if pins.any(pin => part.has(pin.end)) and pins.any(pin => not part.has(pin.end)) {
+      wires.any(wire => wire.leaves(part))
+    }
+  }
+}
+
+// Whether no wire but the one at `only` leads out of `part`.
+pub spec fn is_only_way_in(wires: [Wire], only: Int, part: Set<End>) -> Bool {
+  every at, wire in wires { at == only or not wire.leaves(part) }
+}
+
+pub spec fn drawn_in(part: Set<End>, pins: [Terminal]) -> Int {
+  pins.sum(pin => if part.has(pin.end) { pin.draws } else { 0 })
+}
+
+// A wire that's the only way from a supply to some pins is rated for all that they draw together.
+pub spec fn is_thick_enough(wires: [Wire], pins: [Terminal]) -> Bool {
+  every part: Set<End> {
+    every at, wire in wires {
+      if is_only_way_in(wires, at, part)
+          and pins.any(pin => pin.is_supply and not part.has(pin.end)) {
+        drawn_in(part, pins) <= wire.gauge.rating
+      }
+    }
+  }
+}
+
+// The rules for one signal's wires, which say nothing of how they're routed.
+pub spec fn is_sound(wires: [Wire], pins: [Terminal], frame: Frame, standards: Standards) -> Bool {
+  opaque
+  joins_all(wires, pins)
+    and is_thick_enough(wires, pins)
+    and (pins.all(pin => pin.draws == 0) or pins.any(pin => pin.is_supply))
+    and wires.all(
+      wire => has_stated_length(wire, frame, standards) and standards.gauges.has(wire.gauge)
+    )
+}
+
+// Every wire ends at one of the signal's own pins or splices.
+pub spec fn stays_on_signal(wires: [Wire], signal: Size, pins: [Terminal]) -> Bool {
+  every wire in wires {
+    is_own_end(wire.from, signal, pins) and is_own_end(wire.to, signal, pins)
+  }
+}
+
+spec fn is_own_end(end: End, signal: Size, pins: [Terminal]) -> Bool {
+  end.signal == signal and (end.joint is :splice or pins.any(pin => pin.end == end))
+}
+
+pub fn wire_signal(frame: Frame, standards: Standards, signal: Size, pins: [Terminal]) -> Net {
+  require every pin in pins { pin.end.signal == signal and pin.end.point < frame.size() }
+  claim if succeeds { is_sound(result.wires, pins, frame, standards) }
+  claim if succeeds { stays_on_signal(result.wires, signal, pins) }
+
+  if pins.is_empty() { return Net { wires: [], loads: [] } }
+
+  if not pins.any(pin => pin.is_supply)
+      and pins.first_where(pin => pin.draws > 0) is some(starved) {
+    fail Fault.no_supply(starved)
+  }
+
+  route = routing.route(frame, signal, pins)
+  link_loads = loads.of_links(route.tree, route.terminals)
+  var wires = List<Wire>()
+  for link in 1..route.tree.size() {
+    invariant wires.size == link - 1 and follows(wires, route)
+    invariant every at, wire in wires { wire.gauge.rating >= link_loads[at + 1] }
+    invariant wires.all(
+      wire => has_stated_length(wire, frame, standards) and standards.gauges.has(wire.gauge)
+    )
+
+    from = route.terminals[route.tree.parents[link]].end
+    wires.push(cut_wire(frame, standards, from, route.terminals[link].end, link_loads[link]))
+  }
+
+  proof route_joins_all(wires, route, pins)
+  proof route_is_thick_enough(wires, route, pins, link_loads)
+  proof route_stays_on_signal(wires, route, pins, signal)
+  Net { wires, loads: link_loads[1..] }
+}
