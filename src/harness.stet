@@ -1,0 +1,99 @@
+// Builds each model's harness, and groups the models that can share one.
+import ./design { Design, Model }
+import ./wiring { Fault, Wire }
+
+// The finished bundle. `nets` has the wires for each of the design's signals. Models share a
+// Harness if theirs are equal, so it holds nothing that the factory couldn't see in the bundle.
+pub data Harness { connectors: List<Size>, nets: List<List<Wire>> }
+
+// A harness and the models that use it. `loads` has the most that any of them puts on each wire.
+pub data Group { harness: Harness, models: List<Size>, loads: List<List<Size>> }
+
+pub data Unbuildable { model: Size, fault: Fault }
+
+data Build { harness: Harness, loads: List<List<Size>> }
+
+// The harness has just the model's connectors, and keeps every rule for each of the signals.
+pub spec fn suits(harness: Harness, design: Design, model: Model) -> Bool {
+  opaque
+  harness.connectors == model.connectors
+    and harness.nets.size == design.signals.size
+    and every signal, wires in harness.nets { suits_signal(wires, design, model, signal) }
+}
+
+spec fn suits_signal(wires: [Wire], design: Design, model: Model, signal: Size) -> Bool {
+  pins = model.terminals.filter(terminal => terminal.end.signal == signal)
+  wiring.is_sound(wires, pins, design.frame, design.standards)
+    and wiring.stays_on_signal(wires, signal, pins)
+}
+
+fn build(design: Design, model: Model) -> Build {
+  claim if succeeds { suits(result.harness, design, model) }
+
+  var nets = List<List<Wire>>(), loads = List<List<Size>>()
+  for signal in 0..design.signals.size {
+    invariant nets.size == signal
+    invariant every done, wires in nets { suits_signal(wires, design, model, done) }
+
+    pins = model.terminals.filter(terminal => terminal.end.signal == signal)
+    net = wiring.wire_signal(design.frame, design.standards, signal, pins)
+    nets.push(net.wires)
+    loads.push(net.loads)
+  }
+
+  Build { harness: Harness { connectors: model.connectors, nets }, loads }
+}
+
+fn keep_higher(edit peaks: List<List<Size>>, loads: [List<Size>]) {
+  for signal, net_loads in loads {
+    for wire, load in net_loads { peaks[signal][wire] = max(peaks[signal][wire], load) }
+  }
+}
+
+// Returns the distinct harnesses, in the order of the first model that needs each.
+pub fn plan(design: Design) -> List<Group> {
+  // Every model gets a harness, and it's right for that model even if it was built for another.
+  claim if succeeds {
+    every model in 0..design.models.size { result.any(group => group.models.has(model)) }
+  }
+
+  claim if succeeds { result.all(group => serves(group, design)) }
+
+  // The factory is never asked for the same harness twice.
+  claim if succeeds {
+    every later in 0..result.size {
+      every earlier in 0..later { result[earlier].harness != result[later].harness }
+    }
+  }
+
+  var groups = List<Group>(), positions = Map<Harness, Size>()
+  for at, model in design.models {
+    invariant every done in 0..at { groups.any(group => group.models.has(done)) }
+    invariant groups.all(group => serves(group, design))
+    invariant every position, group in groups { positions.get(group.harness) == position }
+    invariant every harness, position in positions {
+      position < groups.size and groups[position].harness == harness
+    }
+
+    built = build(design, model) catch fault { fail Unbuildable { model: at, fault } }
+    if positions.get(built.harness) is some(position) {
+      groups[position].models.push(at)
+      keep_higher(edit groups[position].loads, built.loads)
+    } else {
+      positions[built.harness] = groups.size
+      groups.push(Group { harness: built.harness, models: [at], loads: built.loads })
+    }
+  }
+
+  groups
+}
+
+// The group's harness is the very one that each of its models would get by itself.
+spec fn serves(group: Group, design: Design) -> Bool {
+  not group.models.is_empty() and every model in group.models {
+    model < design.models.size
+      and suits(group.harness, design, design.models[model])
+      and build(design, design.models[model]) returns built
+      and built.harness == group.harness
+  }
+}
