@@ -1,0 +1,37 @@
+// The names that a design gives to one kind of thing, numbered in the order they're declared.
+import ./statements { Statement }
+
+pub type Names { kind: Text, positions: Map<Text, Size> = Map() }
+
+pub fn Names.new(kind: Str) -> Names { Names { kind } }
+
+pub fn Names.is_empty(self) -> Bool { @positions.is_empty() }
+
+pub fn Names.has(self, name: Str) -> Bool { @positions.has(name) }
+
+pub fn Names.list(self) -> List<Text> { @positions.keys() }
+
+pub fn Names.declare(edit self, name: Str, at: Statement) {
+  if @has(name) { fail at.mistake("{@kind} {name} is declared twice") }
+
+  @positions[name] = @positions.size
+}
+
+pub fn Names.find(self, name: Str, at: Statement) -> Size {
+  @positions.get(name) else fail at.mistake("{@kind} {name} hasn't been declared before this line")
+}
+
+test "a name is declared once, before it's used" {
+  at = Statement { file: "a", line: 7, words: [] }
+  var signals = Names.new("signal")
+  for name in ["GND", "12V"] { signals.declare(name, at) }
+
+  expect signals.find("12V", at) == 1
+  expect signals.declare("GND", at) fails statements.Mistake {
+    message: "a:7: signal GND is declared twice",
+  }
+
+  expect signals.find("gnd", at) fails statements.Mistake {
+    message: "a:7: signal gnd hasn't been declared before this line",
+  }
+}

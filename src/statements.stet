@@ -1,0 +1,72 @@
+// Splits a design file into statements, one for each line that isn't blank or a comment.
+
+pub data Statement { file: Text, line: Int, words: List<Text> }
+
+// Something wrong with a design. The message says where, if it's in one line.
+pub data Mistake { message: Text }
+
+fn mistake_at(file: Str, line: Int, message: Str) -> Mistake {
+  Mistake { message: "{file}:{line}: {message}" }
+}
+
+pub fn Statement.mistake(self, message: Str) -> Mistake { mistake_at(@file, @line, message) }
+
+// Any Unicode space ends a word, since Chinese keyboards type a wide one. Only a # at the start of
+// a word begins a comment, so a part number can have one.
+fn words_of(line: Str) -> List<Text> {
+  var words = List<Text>(), word = ""
+  for char in line.chars {
+    if char == '#' and word.is_empty() { break }
+
+    if not char.is_space() {
+      word.push_char(char)
+    } else if not word.is_empty() {
+      words.push(replace(edit word, ""))
+    }
+  }
+
+  if not word.is_empty() { words.push(word) }
+  words
+}
+
+pub fn split(file: Str, contents: [u8]) -> List<Statement> {
+  var statements = List<Statement>(), line = 0
+  for bytes in (contents.strip_prefix("\u{feff}") else contents).split('\n') {
+    line += 1
+    text = bytes.utf8() else fail mistake_at(file, line, "this isn't UTF-8; save the file as UTF-8")
+
+    // A comment would hide all the lines after it, in a file whose lines end in CR alone.
+    if text.trim_end().has('\r') {
+      fail mistake_at(file, line, "lines have to end in LF or CR LF")
+    }
+
+    words = words_of(text)
+    if words.any(word => word.chars.any(char => char.is_unsafe_to_print())) {
+      fail mistake_at(file, line, "this line has a control character")
+    }
+
+    if not words.is_empty() { statements.push(Statement { file, line, words }) }
+  }
+
+  statements
+}
+
+test "comments, blank lines, wide spaces and a byte-order mark are skipped" {
+  found = split("a", "\u{feff}# frame\r\n\r\n  pin\u{3000}1\t前灯#2 # note\r\nend")
+  expect found.map(statement => statement.line) == [3, 4]
+  expect found.map(statement => statement.words.join("|")) == ["pin|1|前灯#2", "end"]
+}
+
+test "text that can't be shown as it was meant is refused" {
+  expect split("a", concat(["ok\n", [0xb5, 0xc6]])) fails Mistake {
+    message: "a:2: this isn't UTF-8; save the file as UTF-8",
+  }
+
+  expect split("a", "pin \u{1b}[2J") fails Mistake {
+    message: "a:1: this line has a control character",
+  }
+
+  expect split("a", "# one\rmodel two") fails Mistake {
+    message: "a:1: lines have to end in LF or CR LF",
+  }
+}
