@@ -1,0 +1,144 @@
+// Reads the statements of a design, and refuses any that don't make sense. README.md has the
+// format.
+import ./design { Cavity, Connector, Signal }
+import ./frame { Frame }
+import ./gauges { Gauge }
+import ./names { Names }
+import ./statements { Statement }
+import ./units { Milliamps, Millimeters }
+
+table Keyword | usage: Str {
+  gauge       | "gauge AREA CURRENT"
+  slack       | "slack pin LENGTH, or slack splice LENGTH"
+  path        | "path FROM TO LENGTH [slack LENGTH]"
+  signal      | "signal NAME COLOR"
+  connector   | "connector NAME at POINT housing PART"
+  pin         | "pin NAME [SIGNAL]"
+}
+
+// What the lines that belong to an earlier one, such as `pin`, are about.
+type Block = nothing | connector(Size)
+
+pub type Reader {
+  gauges: List<Gauge> = [],
+  pin_slack: Millimeters? = none,
+  splice_slack: Millimeters? = none,
+  frame: Frame,
+  point_names: Names,
+  signals: List<Signal> = [],
+  signal_names: Names,
+  connectors: List<Connector> = [],
+  connector_names: Names,
+  block: Block = :nothing,
+}
+
+pub fn Reader.new() -> Reader {
+  Reader {
+    frame: Frame.new(),
+    point_names: Names.new("point"),
+    signal_names: Names.new("signal"),
+    connector_names: Names.new("connector"),
+  }
+}
+
+// A file can use what earlier files have declared.
+pub fn Reader.add_file(edit self, name: Str, contents: [u8]) {
+  @block = :nothing
+  for statement in statements.split(name, contents) { @add(statement) }
+}
+
+fn Reader.add(edit self, at: Statement) {
+  keyword = Keyword.from_name(at.words[0]) else {
+    known = Keyword.all.map(each => each.name).join(", ")
+    fail at.mistake("a line can't begin with {at.words[0]}, only with {known}")
+  }
+
+  if keyword is not :pin { @block = :nothing }
+
+  match at.words {
+    ["gauge", area, rating] => @add_gauge(area, rating, at)
+    ["slack", "pin", length] => set_slack(edit @pin_slack, length, at)
+    ["slack", "splice", length] => set_slack(edit @splice_slack, length, at)
+    ["path", from, to, length] => @add_path(from, to, read_length(length, at), 0, at)
+    ["path", from, to, length, "slack", slack] =>
+      @add_path(from, to, read_length(length, at), read_length(slack, at), at)
+    ["signal", name, color] => @add_signal(name, color, at)
+    ["connector", name, "at", point, "housing", housing] => @add_connector(name, point, housing, at)
+    ["pin", name] => @add_cavity(name, none, at)
+    ["pin", name, signal] => @add_cavity(name, @signal_names.find(signal, at), at)
+    else => fail at.mistake("expected {keyword.usage}")
+  }
+}
+
+fn read_length(word: Str, at: Statement) -> Millimeters {
+  units.read_length(word) else fail at.mistake(
+    "{word} isn't a length in whole millimeters, from 0mm to {units.max_number}mm"
+  )
+}
+
+fn read_current(word: Str, at: Statement) -> Milliamps {
+  units.read_current(word) else fail at.mistake(
+    "{word} isn't a current from 0A to {units.max_number}A, with at most 3 decimals"
+  )
+}
+
+fn Reader.add_gauge(edit self, area_word: Str, rating: Str, at: Statement) {
+  area = units.read_area(area_word) else fail at.mistake(
+    "{area_word} isn't an area from 0.001mm2 to {units.max_number}mm2, with at most 3 decimals"
+  )
+  if @gauges.any(gauge => gauge.area == area) {
+    fail at.mistake("gauge {area_word} is declared twice")
+  }
+
+  @gauges.push(Gauge { area, rating: read_current(rating, at) })
+}
+
+fn set_slack(edit slack: Millimeters?, length: Str, at: Statement) {
+  if slack is not none { fail at.mistake("this slack is stated twice") }
+
+  slack = read_length(length, at)
+}
+
+fn Reader.add_path(
+  edit self,
+  from: Str,
+  to: Str,
+  length: Millimeters,
+  slack: Millimeters,
+  at: Statement,
+) {
+  if @point_names.is_empty() { @point_names.declare(from, at) }
+
+  start = @point_names.find(from, at)
+  if @point_names.has(to) {
+    fail at.mistake("{to} is already on the frame, so this path would make a loop")
+  }
+
+  @point_names.declare(to, at)
+  @frame.add_path(start, length, slack)
+}
+
+fn Reader.add_signal(edit self, name: Str, color: Str, at: Statement) {
+  @signal_names.declare(name, at)
+  @signals.push(Signal { name, color })
+}
+
+fn Reader.add_connector(edit self, name: Str, point: Str, housing: Str, at: Statement) {
+  @connector_names.declare(name, at)
+  @block = :connector(@connectors.size)
+  @connectors.push(Connector { name, point: @point_names.find(point, at), housing })
+}
+
+fn Reader.add_cavity(edit self, name: Str, signal: Size?, at: Statement) {
+  :connector(position) = @block else fail at.mistake("a pin has to follow its connector")
+
+  // Otherwise A.1.2 could be pin 1.2 of A, or pin 2 of A.1.
+  if name.has('.') { fail at.mistake("a pin's name can't have a dot") }
+
+  edit connector = @connectors[position]
+  if connector.cavities.any(cavity => cavity.name == name) {
+    fail at.mistake("pin {connector.name}.{name} is declared twice")
+  }
+
+  connector.cavities.push(Cavity { name, signal })
+}

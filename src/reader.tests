@@ -1,0 +1,76 @@
+// Twelve lines, so a line that's added to it is line 13.
+const frame_text = """
+  gauge 0.5mm2 8A
+  slack pin 25mm
+  slack splice 10mm
+  path deck stem 300mm slack 60mm
+  signal 12V red
+  signal GND black
+  connector BAT at deck housing XT30
+    pin + 12V
+    pin - GND
+  connector LAMP at stem housing SM-2
+    pin 1 12V
+    pin 2
+
+  """
+
+fn reader_of(more: Str) -> Reader {
+  var reader = Reader.new()
+  reader.add_file("a", "{frame_text}{more}")
+  reader
+}
+
+fn mistake_in(more: Str) -> Text {
+  _ = reader_of(more) catch mistake { return mistake.message }
+  "none"
+}
+
+test "the table, the frame and the connectors are read" {
+  reader = reader_of("path deck tail 450mm")
+  expect reader.gauges == [Gauge { area: 500, rating: 8000 }]
+  expect reader.pin_slack == 25 and reader.splice_slack == 10
+  expect reader.point_names.list() == ["deck", "stem", "tail"]
+  expect reader.frame.tree.parents == [0, 0, 0]
+  expect reader.frame.lengths == [0, 300, 450] and reader.frame.slacks == [0, 60, 0]
+  expect reader.connectors[1].point == 1
+  expect reader.connectors[1].cavities
+    == [Cavity { name: "1", signal: 0 }, Cavity { name: "2", signal: none }]
+}
+
+test "the paths have to form a tree" {
+  expect mistake_in("path stem deck 1mm")
+    == "a:13: deck is already on the frame, so this path would make a loop"
+  expect mistake_in("path stem stem 1mm")
+    == "a:13: stem is already on the frame, so this path would make a loop"
+  expect mistake_in("path moon tail 1mm")
+    == "a:13: point moon hasn't been declared before this line"
+}
+
+test "nothing is stated twice" {
+  expect mistake_in("gauge 0.50mm2 9A") == "a:13: gauge 0.50mm2 is declared twice"
+  expect mistake_in("slack splice 1mm") == "a:13: this slack is stated twice"
+  expect mistake_in("signal GND blue") == "a:13: signal GND is declared twice"
+  expect mistake_in("connector BAT at deck housing X") == "a:13: connector BAT is declared twice"
+  expect mistake_in("pin 1 GND") == "a:13: pin LAMP.1 is declared twice"
+}
+
+test "a line that's malformed or out of place is refused" {
+  expect mistake_in("wire a b").starts_with("a:13: a line can't begin with wire, only with gauge, ")
+  expect mistake_in("signal 5V") == "a:13: expected signal NAME COLOR"
+  expect mistake_in("path deck tail 2.5mm")
+    == "a:13: 2.5mm isn't a length in whole millimeters, from 0mm to 1000000mm"
+  expect mistake_in("gauge 1mm2 500mA")
+    == "a:13: 500mA isn't a current from 0A to 1000000A, with at most 3 decimals"
+  expect mistake_in("gauge 18AWG 5A").starts_with("a:13: 18AWG isn't an area from 0.001mm2 to ")
+  expect mistake_in("pin 3 5V") == "a:13: signal 5V hasn't been declared before this line"
+  expect mistake_in("pin 3.1") == "a:13: a pin's name can't have a dot"
+  expect mistake_in("signal 5V red\npin 3 5V") == "a:14: a pin has to follow its connector"
+}
+
+test "a connector doesn't carry on into the next file" {
+  var reader = reader_of("")
+  expect reader.add_file("b", "pin 3") fails statements.Mistake {
+    message: "b:1: a pin has to follow its connector",
+  }
+}
