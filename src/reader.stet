@@ -1,11 +1,13 @@
-// Reads the statements of a design, and refuses any that don't make sense. README.md has the
-// format.
-import ./design { Cavity, Connector, Signal }
+// Reads a design's statements, and refuses any that don't make sense. README.md has the format.
+import ./design { Cavity, Connector, Design, Model, Signal }
+import ./equipment { Equipment }
 import ./frame { Frame }
 import ./gauges { Gauge }
 import ./names { Names }
-import ./statements { Statement }
+import ./routing { Pin }
+import ./statements { Mistake, Statement }
 import ./units { Milliamps, Millimeters }
+import ./wiring { Standards }
 
 table Keyword | usage: Str {
   gauge       | "gauge AREA CURRENT"
@@ -14,10 +16,18 @@ table Keyword | usage: Str {
   signal      | "signal NAME COLOR"
   connector   | "connector NAME at POINT housing PART"
   pin         | "pin NAME [SIGNAL]"
+  equipment   | "equipment NAME"
+  draws       | "draws CURRENT CONNECTOR.PIN..."
+  supplies    | "supplies CONNECTOR.PIN..."
+  standard    | "standard EQUIPMENT..."
+  model       | "model NAME [EQUIPMENT...]"
 }
 
 // What the lines that belong to an earlier one, such as `pin`, are about.
-type Block = nothing | connector(Size)
+type Block = nothing | connector(Size) | equipment(Size)
+
+// A model as it's written, without the standard equipment, which may be listed later.
+data Listing { name: Text, options: List<Size>, declared: Statement }
 
 pub type Reader {
   gauges: List<Gauge> = [],
@@ -29,6 +39,11 @@ pub type Reader {
   signal_names: Names,
   connectors: List<Connector> = [],
   connector_names: Names,
+  catalog: List<Equipment> = [],
+  equipment_names: Names,
+  standard: List<Size> = [],
+  listings: List<Listing> = [],
+  model_names: Names,
   block: Block = :nothing,
 }
 
@@ -38,6 +53,8 @@ pub fn Reader.new() -> Reader {
     point_names: Names.new("point"),
     signal_names: Names.new("signal"),
     connector_names: Names.new("connector"),
+    equipment_names: Names.new("equipment"),
+    model_names: Names.new("model"),
   }
 }
 
@@ -47,13 +64,40 @@ pub fn Reader.add_file(edit self, name: Str, contents: [u8]) {
   for statement in statements.split(name, contents) { @add(statement) }
 }
 
+pub fn Reader.finish(self) -> Design {
+  if @gauges.is_empty() { fail lacks("gauge") }
+
+  pin_slack = @pin_slack else fail lacks("slack pin")
+  splice_slack = @splice_slack else fail lacks("slack splice")
+  if @listings.is_empty() { fail lacks("model") }
+
+  for item in @catalog { item.check(@connectors) }
+
+  var models = List<Model>()
+  for listing in @listings {
+    fitted = @standard + listing.options
+    models.push(equipment.fit(listing.name, fitted, @catalog, @connectors, listing.declared))
+  }
+
+  Design {
+    frame: @frame,
+    point_names: @point_names.list(),
+    standards: Standards { gauges: @gauges, pin_slack, splice_slack },
+    signals: @signals,
+    connectors: @connectors,
+    models,
+  }
+}
+
+fn lacks(line: Str) -> Mistake { Mistake { message: "the design has no `{line}` line" } }
+
 fn Reader.add(edit self, at: Statement) {
   keyword = Keyword.from_name(at.words[0]) else {
     known = Keyword.all.map(each => each.name).join(", ")
     fail at.mistake("a line can't begin with {at.words[0]}, only with {known}")
   }
 
-  if keyword is not :pin { @block = :nothing }
+  if keyword is not :pin | :draws | :supplies { @block = :nothing }
 
   match at.words {
     ["gauge", area, rating] => @add_gauge(area, rating, at)
@@ -66,6 +110,11 @@ fn Reader.add(edit self, at: Statement) {
     ["connector", name, "at", point, "housing", housing] => @add_connector(name, point, housing, at)
     ["pin", name] => @add_cavity(name, none, at)
     ["pin", name, signal] => @add_cavity(name, @signal_names.find(signal, at), at)
+    ["equipment", name] => @add_equipment(name, at)
+    ["draws", current, _, ..] => @add_draws(read_current(current, at), at.words[2..], at)
+    ["supplies", _, ..] => @add_supplies(at.words[1..], at)
+    ["standard", _, ..] => @standard.append(@find_equipment(at.words[1..], at))
+    ["model", name, ..] => @add_model(name, at.words[2..], at)
     else => fail at.mistake("expected {keyword.usage}")
   }
 }
@@ -141,4 +190,51 @@ fn Reader.add_cavity(edit self, name: Str, signal: Size?, at: Statement) {
   }
 
   connector.cavities.push(Cavity { name, signal })
+}
+
+fn Reader.add_equipment(edit self, name: Str, at: Statement) {
+  @equipment_names.declare(name, at)
+  @block = :equipment(@catalog.size)
+  @catalog.push(Equipment { name, declared: at })
+}
+
+fn Reader.find_pin(self, word: Str, at: Statement) -> Pin {
+  (name, some(cavity_name)) =
+    word.cut_last('.') else fail at.mistake("expected CONNECTOR.PIN, not {word}")
+  connector = @connector_names.find(name, at)
+  cavities = @connectors[connector].cavities
+  cavity = cavities.find_where(each => each.name == cavity_name)
+    else fail at.mistake("connector {name} has no pin {cavity_name}")
+  if cavities[cavity].signal is none { fail at.mistake("pin {word} has no signal") }
+
+  Pin { connector, cavity }
+}
+
+fn Reader.add_draws(edit self, current: Milliamps, pins: [Text], at: Statement) {
+  :equipment(item) = @block else fail at.mistake("draws has to follow its equipment")
+  for word in pins {
+    pin = @find_pin(word, at)
+    if @catalog[item].draws.has(pin) { fail at.mistake("the draw on {word} is stated twice") }
+
+    @catalog[item].draws[pin] = current
+  }
+}
+
+fn Reader.add_supplies(edit self, pins: [Text], at: Statement) {
+  :equipment(item) = @block else fail at.mistake("supplies has to follow its equipment")
+  for word in pins {
+    pin = @find_pin(word, at)
+    if not @catalog[item].supplies.add(pin) {
+      fail at.mistake("the supply on {word} is stated twice")
+    }
+  }
+}
+
+fn Reader.find_equipment(self, words: [Text], at: Statement) -> List<Size> {
+  words.map(name => @equipment_names.find(name, at))
+}
+
+fn Reader.add_model(edit self, name: Str, options: [Text], at: Statement) {
+  @model_names.declare(name, at)
+  @listings.push(Listing { name, options: @find_equipment(options, at), declared: at })
 }

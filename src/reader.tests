@@ -22,7 +22,7 @@ fn reader_of(more: Str) -> Reader {
 }
 
 fn mistake_in(more: Str) -> Text {
-  _ = reader_of(more) catch mistake { return mistake.message }
+  _ = reader_of(more).finish() catch mistake { return mistake.message }
   "none"
 }
 
@@ -70,7 +70,64 @@ test "a line that's malformed or out of place is refused" {
 
 test "a connector doesn't carry on into the next file" {
   var reader = reader_of("")
-  expect reader.add_file("b", "pin 3") fails statements.Mistake {
+  expect reader.add_file("b", "pin 3") fails Mistake {
     message: "b:1: a pin has to follow its connector",
+  }
+}
+
+// Lines 13 to 17.
+const catalog_text = """
+  equipment battery
+    supplies BAT.+ BAT.-
+    draws 2A BAT.+
+  equipment lamp
+    draws 0.4A LAMP.1
+
+  """
+
+test "a model has the pins of its own and the standard equipment, in the design's order" {
+  listed = each("model A lamp battery", "model A battery lamp", "model A battery\nstandard lamp")
+  model = reader_of("{catalog_text}{listed}").finish().models[0]
+  expect model.connectors == [0, 1]
+  expect model.terminals.map(pin => (pin.end.signal, pin.end.point, pin.draws, pin.is_supply))
+    == [(0, 0, 2000, true), (1, 0, 0, true), (0, 1, 400, false)]
+}
+
+test "equipment has to account for each pin of its connectors, once" {
+  expect mistake_in("equipment pack\nsupplies BAT.+\nmodel A")
+    == "a:13: pack neither draws nor supplies on BAT.-; if it takes no current there, say that it draws 0A"
+  expect mistake_in("equipment pack\nmodel A") == "a:13: pack has no draws or supplies line"
+  expect mistake_in("equipment x\ndraws 1A BAT.+ BAT.+")
+    == "a:14: the draw on BAT.+ is stated twice"
+  expect mistake_in("equipment x\nsupplies BAT.+ BAT.+")
+    == "a:14: the supply on BAT.+ is stated twice"
+  expect mistake_in("equipment x\nsupplies BAT") == "a:14: expected CONNECTOR.PIN, not BAT"
+  expect mistake_in("equipment x\nsupplies BAT.9") == "a:14: connector BAT has no pin 9"
+  expect mistake_in("equipment x\ndraws 1A LAMP.2") == "a:14: pin LAMP.2 has no signal"
+  expect mistake_in("draws 1A LAMP.1") == "a:13: draws has to follow its equipment"
+  expect mistake_in("supplies LAMP.1") == "a:13: supplies has to follow its equipment"
+}
+
+test "a model's equipment has to exist and fit together" {
+  expect mistake_in("{catalog_text}model A") == "a:18: A has no equipment"
+  expect mistake_in("{catalog_text}model A lamp\nstandard lamp") == "a:18: A has lamp twice"
+  expect mistake_in("{catalog_text}model A lamp\nmodel A lamp") == "a:19: model A is declared twice"
+  expect mistake_in("{catalog_text}model A horn")
+    == "a:18: equipment horn hasn't been declared before this line"
+  expect mistake_in("{catalog_text}equipment led\ndraws 0A LAMP.1\nmodel A lamp led")
+    == "a:20: A has both lamp and led on connector LAMP"
+}
+
+test "the table, the slack and a model are required" {
+  var reader = Reader.new()
+  for (missing, line) in [
+    ("gauge", "gauge 1mm2 9A"),
+    ("slack pin", "slack pin 1mm"),
+    ("slack splice", "slack splice 0mm"),
+    ("model", ""),
+  ] {
+    expect reader.finish() fails Mistake { message }
+      and message == "the design has no `{missing}` line"
+    reader.add_file("a", line)
   }
 }
