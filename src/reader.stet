@@ -75,7 +75,7 @@ pub fn Reader.finish(self) -> Design {
 
   var models = List<Model>()
   for listing in @listings {
-    fitted = @standard + listing.options
+    fitted = (copy @standard) + listing.options
     models.push(equipment.fit(listing.name, fitted, @catalog, @connectors, listing.declared))
   }
 

@@ -1,0 +1,31 @@
+// Explains to an engineer why a model can't be wired.
+import ./design { Design }
+import ./harness { Unbuildable }
+import ./routing { End }
+import ./units
+
+fn end_name(design: Design, end: End) -> Text {
+  match end.joint {
+    :pin(pin) => design.pin_name(pin)
+    :splice => "the splice at {design.point_names[end.point]}"
+  }
+}
+
+fn wire_name(design: Design, from: End, to: End) -> Text {
+  "the {design.signals[from.signal].name} wire between {end_name(design, from)} and {end_name(design, to)}"
+}
+
+pub fn explain(design: Design, problem: Unbuildable) -> Text {
+  reason = match problem.fault {
+    :no_supply(pin) => {
+      signal = design.signals[pin.end.signal].name
+      "{end_name(design, pin.end)} draws {units.show(pin.draws)}A, but nothing supplies {signal}"
+    }
+    :overloaded(from, to, load) =>
+      "{wire_name(design, from, to)} carries {units.show(load)}A, and no gauge is rated for that"
+    :no_length(from, to) =>
+      "{wire_name(design, from, to)} would be 0mm long, so it needs some slack"
+  }
+
+  "model {design.models[problem.model].name}: {reason}"
+}
