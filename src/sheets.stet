@@ -1,7 +1,7 @@
 // The sheets for the factory, as rows of text.
 import ./design { Design }
 import ./harness { Group }
-import ./routing { End }
+import ./routing { End, Pin }
 import ./units
 import ./wiring { Wire }
 
@@ -76,7 +76,12 @@ pub fn summary(design: Design, groups: [Group]) -> Sheet {
 // Returns the sheets that it takes to build and test one harness.
 pub fn for_harness(design: Design, group: Group) -> List<Sheet> {
   labels = Labels.new(group)
-  [cutting_list(design, group, labels)]
+  [
+    cutting_list(design, group, labels),
+    splice_list(design, labels),
+    pin_chart(design, group, labels),
+    continuity_tests(design, group),
+  ]
 }
 
 fn cutting_list(design: Design, group: Group, labels: Labels) -> Sheet {
@@ -111,4 +116,100 @@ fn cutting_list(design: Design, group: Group, labels: Labels) -> Sheet {
     :number("Load A"),
   ]
   Sheet { title: "Cutting list", columns, rows }
+}
+
+fn splice_list(design: Design, labels: Labels) -> Sheet {
+  var wires_at = Map<End, List<Text>>()
+  for (name, wire) in labels.wires {
+    for end in [wire.from, wire.to] { wires_at.get_or_insert(end, []).push(name) }
+  }
+
+  var rows = List<List<Text>>()
+  for end, name in labels.splices {
+    rows.push([
+      name,
+      design.signals[end.signal].name,
+      design.point_names[end.point],
+      wires_at[end].join(" "),
+    ])
+  }
+
+  columns: List<Column> = [:words("Splice"), :words("Signal"), :words("At"), :words("Wires")]
+  Sheet { title: "Splices", columns, rows }
+}
+
+// Has a row for every cavity, so that whoever fills a housing can see which ones stay empty.
+fn pin_chart(design: Design, group: Group, labels: Labels) -> Sheet {
+  var wire_cells = Map<Pin, List<Text>>()
+  for (name, wire) in labels.wires {
+    for (near, far) in [(wire.from, wire.to), (wire.to, wire.from)] {
+      :pin(pin) = near.joint else continue
+      color = design.signals[near.signal].color
+      wire_cells[pin] = [name, color, units.show(wire.gauge.area), labels.end_name(design, far)]
+    }
+  }
+
+  empty_cells: List<Text> = ["empty", "", "", ""]
+  var rows = List<List<Text>>()
+  for position in group.harness.connectors {
+    connector = design.connectors[position]
+    for index, cavity in connector.cavities {
+      signal = cavity.signal.map(each => design.signals[each].name) else ""
+      var row: List<Text> = [
+        connector.name,
+        connector.housing,
+        design.point_names[connector.point],
+        cavity.name,
+        signal,
+      ]
+      row.extend(wire_cells.get(Pin { connector: position, cavity: index }) else empty_cells)
+      rows.push(row)
+    }
+  }
+
+  columns: List<Column> = [
+    :words("Connector"),
+    :words("Housing"),
+    :words("At"),
+    :words("Pin"),
+    :words("Signal"),
+    :words("Wire"),
+    :words("Color"),
+    :number("Size mm2"),
+    :words("Goes to"),
+  ]
+  Sheet { title: "Pin chart", columns, rows }
+}
+
+// The tests come from the design's pins and not from the wires, so they check the routing too. Once
+// a signal's pins are known to be joined, one of them is enough to find a short.
+fn continuity_tests(design: Design, group: Group) -> Sheet {
+  var pins_on = List.filled(design.signals.size, List<Text>())
+  for terminal in design.models[group.models[0]].terminals {
+    if terminal.end.joint is :pin(pin) { pins_on[terminal.end.signal].push(design.pin_name(pin)) }
+  }
+
+  var checks = List<List<Text>>(), shorts = List<List<Text>>()
+  for signal, pins in pins_on {
+    // A lone pin's cavity is empty, so there's nothing to probe.
+    if pins.size < 2 { continue }
+
+    name = design.signals[signal].name
+    for other in pins[1..] { checks.push([name, pins[0], other, "closed"]) }
+    shorts.push([name, pins[0], "every pin not on {name}", "open"])
+  }
+
+  if shorts.size > 1 { checks.append(shorts) }
+
+  var rows = List<List<Text>>()
+  for cells in checks { rows.push(["T{rows.size + 1}"] + cells) }
+
+  columns: List<Column> = [
+    :words("Test"),
+    :words("Signal"),
+    :words("From"),
+    :words("To"),
+    :words("Expect"),
+  ]
+  Sheet { title: "Continuity tests", columns, rows }
 }
