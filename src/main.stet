@@ -1,5 +1,6 @@
-// The command. It reads the design's files, and prints the sheets.
+// The command. It reads the design's files, and prints or saves the sheets.
 import cli
+import error
 import io
 import system
 import ./design { Design }
@@ -7,15 +8,17 @@ import ./faults
 import ./harness { Group }
 import ./printing
 import ./reader { Reader }
+import ./saving
 import ./sheets
 import ./statements { Mistake }
 
 // Turns a scooter's design into cutting lists, pin charts and continuity tests.
 data Options {
   files: List<cli.File>,  // the design, read in this order
+  out: cli.File?,  // save the sheets as CSV files in this new folder, and print just the summary
 } where not files.is_empty(), "name at least one design file"
 
-Options is cli.Cli { files as "FILE" }
+Options is cli.Cli { files as "FILE", out as "-o --out FOLDER" }
 
 // The ways that a run can fail. Each one holds the message for the user.
 type Failure = bad_design(Text) | read_failed(Text) | write_failed(Text)
@@ -26,15 +29,36 @@ fn read_design(files: [cli.File]) -> Design {
   reader.finish()
 }
 
-fn print_sheets(design: Design, groups: [Group]) {
+fn issue_sheets(design: Design, groups: [Group], out: cli.File?) {
+  if out is some(folder) {
+    saving.save_sheets(folder.path(), design, groups) catch e {
+      fail Failure.write_failed(
+        if e is error.Error { code: "exists", .. } {
+          "{folder.text()} already exists; name a new folder, so that old and new sheets aren't mixed"
+        } else {
+          "couldn't save {folder.text()}: {e}"
+        }
+      )
+    }
+  }
+
   io.with_stdout(print => {
     print(printing.table_of(sheets.summary(design, groups)))
-    for position, group in groups { print(printing.harness_pages(design, position, group)) }
-  })
+    if out is none {
+      for position, group in groups { print(printing.harness_pages(design, position, group)) }
+    }
+  }) catch e {
+    fail Failure.write_failed("the output is incomplete: {e}")
+  }
 }
 
 fn run(options: Options) {
-  claim before print_sheets(_, _) { harness.plan returned _ }
+  // No sheet goes out until every model has its harness.
+  claim before issue_sheets(_, groups, _) {
+    last harness.plan returned planned and planned == groups
+  }
+
+  claim never uses files except [files.read, issue_sheets]
 
   design = read_design(options.files) catch e {
     match e {
@@ -44,9 +68,7 @@ fn run(options: Options) {
   }
 
   groups = harness.plan(design) catch e { fail Failure.bad_design(faults.explain(design, e)) }
-  print_sheets(design, groups) catch e {
-    fail Failure.write_failed("the output is incomplete: {e}")
-  }
+  issue_sheets(design, groups, options.out)
 }
 
 fn report_error(exit_code: u8, message: Str) -> u8 {

@@ -1,5 +1,8 @@
 // These tests run the real main on a simulated machine.
-import server/scenarios { CommandResult, run_command, start_command, write_file }
+import server/scenarios {
+  CommandResult, check_all_or_nothing, check_concurrent, read_file, run_command, start_command,
+  write_file,
+}
 
 const small: [u8] = embed "../example/small.txt"
 
@@ -13,7 +16,9 @@ fn with_tool(scene: fn()) {
 // Runs the small design with some more lines in a second file, and expects it to be refused.
 fn expect_refusal(more: Str, message: Str) {
   write_file("more", more)
-  expect run_command("small more") == CommandResult { exit_code: 1, stderr: "harness: {message}\n" }
+  refusal = CommandResult { exit_code: 1, stderr: "harness: {message}\n" }
+  expect run_command("small more") == refusal
+  expect run_command("small more --out o") == refusal and read_file("o/harnesses.csv") is none
 }
 
 test "the small design's sheets are printed" with scenarios {
@@ -64,5 +69,53 @@ test "a reader that goes away ends the tool with 141" with scenarios {
     process = start_command("small")
     process.close_output()
     expect process.wait_for_exit(1m) == 141
+  })
+}
+
+test "the sheets are saved for a spreadsheet, which won't run a name as a formula" with scenarios {
+  with_tool(() => {
+    write_file("more", "model =1+1 led tail-light\nmodel 城市 led")
+    summary = """
+      Harness  Connectors  Splices  Wires  Total mm  Models
+      H1                2        0      2      2220  City Retro 城市
+      H2                3        2      6      3230  Tour
+      H3                3        2      6      3230  =1+1
+
+      """
+    expect run_command("small more --out o") == CommandResult { stdout: summary }
+    expect read_file("o/harnesses.csv")
+      == "\u{feff}Harness,Connectors,Splices,Wires,Total mm,Models\r\n"
+        + "H1,2,0,2,2220,City Retro 城市\r\nH2,3,2,6,3230,Tour\r\n"
+        + `"H3","3","2","6","3230","'=1+1"`
+        + "\r\n"
+    expect read_file("o/H2-splices.csv")
+      == "\u{feff}Splice,Signal,At,Wires\r\nS1,12V,deck,W1 W2 W3\r\nS2,GND,deck,W4 W5 W6\r\n"
+    for sheet in ["cutting-list", "pin-chart", "continuity-tests"] {
+      expect read_file("o/H3-{sheet}.csv") is not none
+    }
+  })
+}
+
+test "nothing that exists is replaced" with scenarios {
+  with_tool(() => {
+    expect run_command("small --out o").exit_code == 0
+    for taken in ["o", "small"] {
+      message = "{taken} already exists; name a new folder, so that old and new sheets aren't mixed"
+      expect run_command("small --out {taken}")
+        == CommandResult { exit_code: 3, stderr: "harness: {message}\n" }
+    }
+
+    expect read_file("small") == small.utf8()
+  })
+}
+
+test "whatever fails, the folder has all of the sheets or isn't there" with scenarios {
+  with_tool(() => check_all_or_nothing("small --out o"))
+}
+
+test "two runs never mix their sheets in one folder" with scenarios {
+  with_tool(() => {
+    write_file("more", "model Eco led tail-light")
+    check_concurrent("small --out o", "small more --out o")
   })
 }
