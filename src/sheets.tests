@@ -1,3 +1,5 @@
+import tasks
+import ./oracle { Cut, Sample }
 import ./reader { Reader }
 
 // The controller has an output for a horn, which this model doesn't have.
@@ -21,10 +23,14 @@ const hornless = """
   model M controller display
   """
 
-fn rows_of(title: Str) -> List<Text> {
+fn design_of(contents: [u8]) -> Design {
   var reader = Reader.new()
-  reader.add_file("a", hornless)
-  design = reader.finish()
+  reader.add_file("a", contents)
+  reader.finish()
+}
+
+fn rows_of(title: Str) -> List<Text> {
+  design = design_of(hornless)
   sheets = for_harness(design, harness.plan(design)[0])
   sheet = sheets.first_where(each => each.title == title) else panic("there's such a sheet")
   sheet.rows.map(row => row.join("|"))
@@ -41,4 +47,112 @@ test "a spare cavity, and one with nothing to join, are charted as empty" {
 
 test "an empty cavity isn't probed, and one signal has nothing to short to" {
   expect rows_of("Continuity tests") == ["T1|DATA|CTRL.2|LCD.2|closed"]
+}
+
+fn number(cell: Str) -> Int { cell.to_int() else panic("a sample has only whole numbers") }
+
+// Reads the wires back from a harness's sheets, as the factory would.
+fn wires_on(cutting: Sheet, splices: Sheet) -> Map<Cut, Int> {
+  places = Map.of(splices.rows, row => (row[0], "{row[1]}@{row[2]}"))
+  Map.of(cutting.rows, row => {
+    ends = row[5..7].map(end => places.get(end) else end).sorted()
+    (Cut { ends, signal: row[1], length: number(row[4]), area: number(row[3]) }, number(row[9]))
+  })
+}
+
+fn expect_sheets_agree(cutting: Sheet, splices: Sheet, pins: Sheet) {
+  for row in splices.rows {
+    expect row[3]
+      == cutting.rows.filter(wire => wire[5..7].has(row[0])).map(wire => wire[0]).join(" ")
+  }
+
+  for row in pins.rows {
+    name = "{row[0]}.{row[3]}"
+    wires = cutting.rows.filter(wire => wire[5..7].has(name))
+    expect wires.size == if row[5] == "empty" { 0 } else { 1 }
+    for wire in wires {
+      expect row[4..]
+        == [wire[1], wire[0], wire[2], wire[3], wire[if wire[5] == name { 6 } else { 5 }]]
+    }
+  }
+}
+
+fn expect_complete_tests(checks: Sheet, contacts: [oracle.Contact]) {
+  wired = contacts.group_by(contact => contact.signal).filter((_, pins) => pins.size > 1)
+  var count = 0
+  for signal, pins in wired {
+    names = pins.map(pin => pin.name).sorted()
+    var expected = names[1..].map(other => "{names[0]} {other} closed")
+    if wired.size > 1 { expected.push("{names[0]} every pin not on N{signal} open") }
+
+    expect checks.rows.filter(row => row[1] == "N{signal}").map(row => row[2..].join(" "))
+      == expected
+    count += expected.size
+  }
+
+  expect checks.rows.size == count
+}
+
+// Returns how many harnesses the sample needs, or 0 if it's rightly refused.
+fn compare_with_oracle(sample: Sample) -> Int {
+  design = design_of(sample.design_file())
+  expected = List.filled_by(sample.models.size, model => sample.wires_of(model))
+  groups = harness.plan(design) catch refusal {
+    expect expected.find_where(wires => wires is none) == refusal.model
+    return 0
+  }
+
+  var seen = List<(Set<Cut>, List<Text>)>()
+  for group in groups {
+    [cutting, splices, pins, checks] =
+      for_harness(design, group) else panic("there are four sheets")
+    printed = wires_on(cutting, splices)
+    pin_names = pins.rows.map(row => "{row[0]}.{row[3]}")
+    var peaks = Map<Cut, Int>()
+    for model in group.models {
+      wires = expected[model] else panic("this model should have been refused")
+      expect wires.size == cutting.rows.size and Set.of(wires.keys()) == Set.of(printed.keys())
+      expect pin_names == sample.contacts_of(model).map(contact => contact.name).sorted()
+      expect_complete_tests(checks, sample.contacts_of(model))
+      for cut, load in wires { peaks[cut] = max(peaks.get(cut) else 0, load) }
+    }
+
+    expect printed == peaks
+    expect_sheets_agree(cutting, splices, pins)
+    bundle = (Set.of(printed.keys()), pin_names)
+    expect not seen.has(bundle)
+    seen.push(bundle)
+  }
+
+  listed = summary(design, groups).rows.flat_map(row => row[5].words().map(name => Text(name)))
+  expect listed.sorted() == List.filled_by(sample.models.size, model => "M{model}")
+  groups.size
+}
+
+test "the sheets for random designs match a plain way of wiring them" {
+  set_time_limit(120s)
+  var refused = 0, shared = 0, distinct = 0
+  for seed in 0..2000 {
+    sample = oracle.random_sample(u64(seed))
+    harnesses = compare_with_oracle(sample)
+    if harnesses == 0 { refused += 1 }
+    if 0 < harnesses < sample.models.size { shared += 1 }
+    if harnesses > 1 { distinct += 1 }
+  }
+
+  // Otherwise the samples would leave out one of the outcomes.
+  expect refused > 200 and shared > 200 and distinct > 200
+}
+
+// Changes one byte of a design, or cuts it off there.
+test "a damaged design is refused or wired, with no crash or hang" (position: u16, byte: u8?) {
+  var contents = copy hornless.bytes
+  index = Int(position) % contents.size
+  if byte is some(new) { contents[index] = new } else { contents.truncate(index) }
+
+  _ = tasks.isolated(limits: tasks.Limits { cpu: :total(1s), memory: 1 << 28 }, () => {
+    design = design_of(contents) catch _ { return 0 }
+    groups = harness.plan(design) catch _ { return 0 }
+    groups.sum(group => for_harness(design, group).size)
+  })
 }
