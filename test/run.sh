@@ -11,3 +11,10 @@ code=0
 test "$code" = 2
 test ! -s out
 grep -q 'no such file or folder' err
+
+"$PROGRAM" "$project/example/company.txt" "$project/example/scooter.txt" --out sheets > out
+grep -q '^H2 .* 城市 城市Plus$' out
+test "$(ls sheets | wc -l)" -eq 17
+
+# The range extender is 240 mm from the splice, and may have to feed the 25 A controller alone.
+grep -q ',BAT+,红,4,280,S1,EXTENDER.1,240,40,25' sheets/H4-cutting-list.csv
