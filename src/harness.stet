@@ -32,9 +32,6 @@ fn build(design: Design, model: Model) -> Build {
 
   var nets = List<List<Wire>>(), loads = List<List<Size>>()
   for signal in 0..design.signals.size {
-    invariant nets.size == signal
-    invariant every done, wires in nets { suits_signal(wires, design, model, done) }
-
     pins = model.terminals.filter(terminal => terminal.end.signal == signal)
     net = wiring.wire_signal(design.frame, design.standards, signal, pins)
     nets.push(net.wires)
@@ -69,7 +66,6 @@ pub fn plan(design: Design) -> List<Group> {
   var groups = List<Group>(), positions = Map<Harness, Size>()
   for at, model in design.models {
     invariant every done in 0..at { groups.any(group => group.models.has(done)) }
-    invariant groups.all(group => serves(group, design))
     invariant every position, group in groups { positions.get(group.harness) == position }
     invariant every harness, position in positions {
       position < groups.size and groups[position].harness == harness

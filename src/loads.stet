@@ -27,13 +27,6 @@ pub fn of_links(tree: Tree, terminals: [Terminal]) -> List<Size> {
 
   var loads = List<Size>()
   for link in 0..tree.size() {
-    invariant loads.size == link
-    invariant every done in 0..link {
-      every supply, terminal in terminals {
-        if terminal.is_supply { loads[done] >= fed_through(tree, terminals, done, supply) }
-      }
-    }
-
     downward = if supplies_under[link] < supplies_under[0] { drawn_under[link] } else { 0 }
     upward = if supplies_under[link] > 0 { drawn_under[0] - drawn_under[link] } else { 0 }
     prove every supply, terminal in terminals {

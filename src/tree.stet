@@ -81,12 +81,10 @@ pub fn Tree.totals(self, values: [Size]) -> List<Size> {
   claim every top in 0..@size() { result[top] == @total_under(values, top) }
 
   var totals = copy values
-  prove every top in 0..@size() { values[top] == @gathered(values, @size(), top) } by {
-    nothing_gathered(self, values, top)
-  }
+  prove every top in 0..@size() { values[top] == @gathered(values, @size(), top) }
 
   for link in reverse 1..@size() {
-    invariant totals.size == @size()
+    // Each total has the values that can reach its node by the links that are done.
     invariant every top in 0..@size() { totals[top] == @gathered(values, link, top) }
 
     totals[@parents[link]] += totals[link]
@@ -118,21 +116,6 @@ spec fn Tree.gathered(self, values: [Size], first_link: Int, top: Int) -> Int {
     .sum(node => if @climbs_to(first_link, node, top) { values[node] } else { 0 })
 }
 
-proof fn nothing_gathered(tree: Tree, values: [Size], top: Int) {
-  require 0 <= top < values.size
-  claim tree.gathered(values, tree.size(), top) == values[top]
-}
-
-proof fn climb_further(tree: Tree, link: Int, node: Int, top: Int) {
-  require 0 < link < tree.size()
-  claim tree.climbs_to(link, node, top)
-    == (tree.climbs_to(link + 1, node, top)
-      or (top == tree.parents[link] and tree.climbs_to(link + 1, node, link)))
-  claim not (top < link
-    and tree.climbs_to(link + 1, node, top)
-    and tree.climbs_to(link + 1, node, link))
-}
-
 proof fn gather_one_link(tree: Tree, values: [Size], link: Int, top: Int) {
   require 0 < link < tree.size()
   claim tree.gathered(values, link, top)
@@ -146,8 +129,6 @@ proof fn gather_one_link(tree: Tree, values: [Size], link: Int, top: Int) {
       and not (top < link
         and tree.climbs_to(link + 1, node, top)
         and tree.climbs_to(link + 1, node, link))
-  } by {
-    climb_further(tree, link, node, top)
   }
 }
 

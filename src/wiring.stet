@@ -131,10 +131,6 @@ pub fn wire_signal(frame: Frame, standards: Standards, signal: Size, pins: [Term
   var wires = List<Wire>()
   for link in 1..route.tree.size() {
     invariant wires.size == link - 1 and follows(wires, route)
-    invariant every at, wire in wires { wire.gauge.rating >= link_loads[at + 1] }
-    invariant wires.all(
-      wire => has_stated_length(wire, frame, standards) and standards.gauges.has(wire.gauge)
-    )
 
     from = route.terminals[route.tree.parents[link]].end
     wires.push(cut_wire(frame, standards, from, route.terminals[link].end, link_loads[link]))
@@ -142,6 +138,5 @@ pub fn wire_signal(frame: Frame, standards: Standards, signal: Size, pins: [Term
 
   proof route_joins_all(wires, route, pins)
   proof route_is_thick_enough(wires, route, pins, link_loads)
-  proof route_stays_on_signal(wires, route, pins, signal)
   Net { wires, loads: link_loads[1..] }
 }

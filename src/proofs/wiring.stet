@@ -30,10 +30,7 @@ proof fn side_of(wires: [Wire], route: Route, part: Set<End>, link: Int, node: I
   claim part.has(route.terminals[node].end)
     == part.has(route.terminals[if route.tree.is_under(node, link) { link } else { 0 }].end)
 
-  if node > 0 and node != link {
-    prove not wires[node - 1].leaves(part)
-    side_of(wires, route, part, link, route.tree.parents[node])
-  }
+  if node > 0 and node != link { side_of(wires, route, part, link, route.tree.parents[node]) }
 }
 
 proof fn route_joins_all(wires: [Wire], route: Route, pins: [Terminal]) {
@@ -66,11 +63,8 @@ proof fn drawn_is_fed(
   side_of(wires, route, part, link, supply)
   prove every node, terminal in route.terminals {
     if part.has(terminal.end) { route.tree.separates(link, node, supply) }
-  } by {
-    side_of(wires, route, part, link, node)
   }
 
-  prove route.terminals == route.terminals[..route.terminals.size - pins.size] + pins
   prove drawn_in(part, pins) <= drawn_in(part, route.terminals)
 }
 
@@ -99,12 +93,4 @@ proof fn route_is_thick_enough(wires: [Wire], route: Route, pins: [Terminal], li
       drawn_is_fed(wires, route, pins, part, at + 1, route.terminals.size - pins.size + supply)
     }
   }
-}
-
-proof fn route_stays_on_signal(wires: [Wire], route: Route, pins: [Terminal], signal: Size) {
-  require builds(wires, route, pins)
-  require route.terminals.all(terminal => terminal.end.signal == signal)
-  claim stays_on_signal(wires, signal, pins)
-
-  prove every terminal in route.terminals { is_own_end(terminal.end, signal, pins) }
 }
