@@ -59,6 +59,8 @@ fn run(options: Options) {
   }
 
   claim never uses files except [files.read, issue_sheets]
+  claim never uses Stdout except [issue_sheets]
+  claim never uses Console except [issue_sheets]
 
   design = read_design(options.files) catch e {
     match e {
