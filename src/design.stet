@@ -1,6 +1,6 @@
 // What the engineers describe. Its parts refer to each other by their positions in its lists.
 import ./frame { Frame }
-import ./routing { Pin, Terminal }
+import ./routing { End, Pin, Terminal }
 import ./wiring { Standards }
 
 pub data Design {
@@ -21,6 +21,39 @@ pub data Cavity { name: Text, signal: Size? }
 // `terminals` has each pin of `connectors` that has a signal. Both are in the design's order, so
 // the order in which a model lists its equipment makes no difference to its harness.
 pub data Model { name: Text, connectors: List<Size>, terminals: List<Terminal> }
+
+// The signal that the design gives to a pin, or none for a spare or a pin that it doesn't have.
+pub spec fn signal_of(pin: Pin, connectors: [Connector]) -> Size? {
+  connector = try connectors.get(pin.connector)
+  (try connector.cavities.get(pin.cavity)).signal
+}
+
+// The end is a pin of one of the `used` connectors, on its own signal and at its connector's point.
+pub spec fn is_pin_of(end: End, used: [Size], connectors: [Connector]) -> Bool {
+  end.joint is :pin(pin)
+    and used.has(pin.connector)
+    and signal_of(pin, connectors) == end.signal
+    and end.point == connectors[pin.connector].point
+}
+
+pub spec fn comes_before(a: End, b: End) -> Bool {
+  a.joint is :pin(first)
+    and b.joint is :pin(second)
+    and (first.connector, first.cavity) < (second.connector, second.cavity)
+}
+
+// The terminals are just the pins of the `used` connectors that have a signal, once each, in order.
+pub spec fn lists_pins(terminals: [Terminal], used: [Size], connectors: [Connector]) -> Bool {
+  terminals.all(terminal => is_pin_of(terminal.end, used, connectors))
+    and (every pin: Pin {
+      if used.has(pin.connector) and signal_of(pin, connectors) is not none {
+        terminals.any(terminal => terminal.end.joint == :pin(pin))
+      }
+    })
+    and every later in 0..terminals.size {
+      every earlier in 0..later { comes_before(terminals[earlier].end, terminals[later].end) }
+    }
+}
 
 pub fn Design.pin_name(self, pin: Pin) -> Text {
   connector = @connectors[pin.connector]

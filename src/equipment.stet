@@ -12,14 +12,50 @@ pub data Equipment {
   supplies: Set<Pin> = Set(),
 }
 
+pub spec fn Equipment.names(self, pin: Pin) -> Bool { @draws.has(pin) or @supplies.has(pin) }
+
+spec fn Equipment.plugs_into(self, connector: Int) -> Bool {
+  any pin: Pin { @names(pin) and pin.connector == connector }
+}
+
+// The terminal draws and supplies just what the item says of its pin.
+spec fn Equipment.describes(self, terminal: Terminal) -> Bool {
+  terminal.end.joint is :pin(pin)
+    and @names(pin)
+    and terminal.draws == (@draws.get(pin) else 0)
+    and terminal.is_supply == @supplies.has(pin)
+}
+
+// The item names each of the connector's pins that has a signal.
+spec fn Equipment.covers(self, position: Int, connectors: [Connector]) -> Bool {
+  every pin: Pin {
+    if pin.connector == position and design.signal_of(pin, connectors) is not none { @names(pin) }
+  }
+}
+
 fn Equipment.plugs(self) -> List<Size> {
+  claim every connector: Size { result.has(connector) == @plugs_into(connector) }
+
   Set.of((@draws.keys() + @supplies.keys()).map(pin => pin.connector)).keys()
 }
 
 // A forgotten current would make a wire too thin, so each pin with a signal has to be mentioned.
-fn Equipment.terminals_in(self, position: Size, connector: Connector) -> List<Terminal> {
+fn Equipment.terminals_in(self, position: Size, connectors: [Connector]) -> List<Terminal> {
+  claim succeeds == @covers(position, connectors)
+  claim if succeeds { design.lists_pins(result, [position], connectors) }
+  claim if succeeds { result.all(terminal => @describes(terminal)) }
+
+  connector = connectors[position]
   var terminals = List<Terminal>()
   for index, cavity in connector.cavities {
+    invariant every pin: Pin {
+      if pin.connector == position
+          and pin.cavity < index
+          and design.signal_of(pin, connectors) is not none {
+        terminals.any(terminal => terminal.end.joint == :pin(pin))
+      }
+    }
+
     signal = cavity.signal else continue
     pin = Pin { connector: position, cavity: index }
     is_supply = @supplies.has(pin)
@@ -36,14 +72,124 @@ fn Equipment.terminals_in(self, position: Size, connector: Connector) -> List<Te
   terminals
 }
 
+// The item leaves out no pin of the connectors that it plugs into.
+pub spec fn Equipment.is_complete(self, connectors: [Connector]) -> Bool {
+  every position: Size {
+    if @plugs_into(position) { @covers(position, connectors) }
+  }
+}
+
+pub spec fn Equipment.is_valid(self, connectors: [Connector]) -> Bool {
+  (any pin: Pin { @names(pin) }) and @is_complete(connectors)
+}
+
 // Finds the mistakes in an item even if no model has it yet.
 pub fn Equipment.check(self, connectors: [Connector]) {
+  claim succeeds == @is_valid(connectors)
+
   plugs = @plugs()
   if plugs.is_empty() {
     fail @declared.mistake("{@name} has no draws or supplies line")
   }
 
-  for position in plugs { _ = @terminals_in(position, connectors[position]) }
+  for position in plugs { _ = @terminals_in(position, connectors) }
+}
+
+// The model has just the connectors that its items plug into, and each of their pins is as the
+// item on it says.
+pub spec fn is_fitted_with(model: Model, fitted: [Size], catalog: [Equipment]) -> Bool {
+  fitted.all(item => item < catalog.size)
+    and (every connector: Size {
+      model.connectors.has(connector) == fitted.any(item => catalog[item].plugs_into(connector))
+    })
+    and every item in fitted {
+      every terminal in model.terminals {
+        if terminal.end.joint is :pin(pin) and catalog[item].plugs_into(pin.connector) {
+          catalog[item].describes(terminal)
+        }
+      }
+    }
+}
+
+// Two of the items need the same connector, or one is fitted twice.
+spec fn has_clash(fitted: [Size], catalog: [Equipment]) -> Bool {
+  any later in 0..fitted.size {
+    any earlier in 0..later {
+      any connector: Size {
+        is_on(fitted[earlier], connector, catalog) and is_on(fitted[later], connector, catalog)
+      }
+    }
+  }
+}
+
+spec fn is_on(item: Size, connector: Int, catalog: [Equipment]) -> Bool {
+  item < catalog.size and catalog[item].plugs_into(connector)
+}
+
+// Returns the item that's on each of a model's connectors.
+fn users_of(
+  name: Str,
+  fitted: [Size],
+  catalog: [Equipment],
+  connectors: [Connector],
+  at: Statement,
+) -> Map<Size, Size> {
+  require fitted.all(item => item < catalog.size)
+  claim fails == has_clash(fitted, catalog)
+  claim if succeeds {
+    every connector, item in result { fitted.has(item) and is_on(item, connector, catalog) }
+  }
+
+  claim if succeeds {
+    every item in fitted {
+      every connector: Size {
+        if is_on(item, connector, catalog) { result.get(connector) == item }
+      }
+    }
+  }
+
+  var users = Map<Size, Size>()
+  for index, item in fitted {
+    invariant every connector, user in users {
+      (any done in 0..index { fitted[done] == user }) and is_on(user, connector, catalog)
+    }
+
+    invariant every done in 0..index {
+      every connector: Size {
+        if is_on(fitted[done], connector, catalog) { users.get(connector) == fitted[done] }
+      }
+    }
+
+    invariant not has_clash(fitted[..index], catalog)
+
+    plugs = catalog[item].plugs()
+    for position in plugs {
+      other = users.get(position) else continue
+      if other == item { fail at.mistake("{name} has {catalog[item].name} twice") }
+
+      fail at.mistake(
+        "{name} has both {catalog[other].name} and {catalog[item].name} on connector {connectors[position].name}"
+      )
+    }
+
+    spec before = users
+    for done, position in plugs {
+      invariant every connector: Size {
+        users.get(connector)
+          == if plugs[..done].has(connector) { item } else { before.get(connector) }
+      }
+
+      users[position] = item
+    }
+  }
+
+  users
+}
+
+pub spec fn can_fit(fitted: [Size], catalog: [Equipment], connectors: [Connector]) -> Bool {
+  not fitted.is_empty()
+    and not has_clash(fitted, catalog)
+    and fitted.all(item => item < catalog.size and catalog[item].is_complete(connectors))
 }
 
 // Returns the model that has the `fitted` items of the catalog.
@@ -54,28 +200,50 @@ pub fn fit(
   connectors: [Connector],
   at: Statement,
 ) -> Model {
-  if fitted.is_empty() { fail at.mistake("{name} has no equipment") }
-
-  var users = Map<Size, Size>()
-  for item in fitted {
-    for position in catalog[item].plugs() {
-      if users.get(position) is some(other) {
-        if other == item { fail at.mistake("{name} has {catalog[item].name} twice") }
-
-        fail at.mistake(
-          "{name} has both {catalog[other].name} and {catalog[item].name} on connector {connectors[position].name}"
-        )
-      }
-
-      users[position] = item
-    }
+  claim succeeds == can_fit(fitted, catalog, connectors)
+  claim if succeeds {
+    result.name == name and is_fitted_with(result, fitted, catalog)
   }
 
+  claim if succeeds {
+    design.lists_pins(result.terminals, result.connectors, connectors)
+  }
+
+  if fitted.is_empty() { fail at.mistake("{name} has no equipment") }
+
+  users = users_of(name, fitted, catalog, connectors, at)
   used = users.keys().sorted()
+  prove every connector: Size { used.has(connector) == users.has(connector) }
+  prove every later in 0..used.size {
+    every earlier in 0..later { used[earlier] < used[later] }
+  }
+
   var terminals = List<Terminal>()
-  for position in used {
-    terminals.append(catalog[users[position]].terminals_in(position, connectors[position]))
+  for index, position in used {
+    invariant design.lists_pins(terminals, used[..index], connectors)
+    invariant every terminal in terminals {
+      terminal.end.joint is :pin(pin)
+        and users.get(pin.connector) is some(item)
+        and catalog[item].describes(terminal)
+    }
+
+    more = catalog[users[position]].terminals_in(position, connectors)
+    proof one_more_connector(terminals, more, used, index, connectors)
+    terminals.append(more)
   }
 
   Model { name, connectors: used, terminals }
+}
+
+proof fn one_more_connector(
+  terminals: [Terminal],
+  more: [Terminal],
+  used: [Size],
+  index: Size,
+  connectors: [Connector],
+) {
+  require index < used.size and every earlier in 0..index { used[earlier] < used[index] }
+  require design.lists_pins(terminals, used[..index], connectors)
+  require design.lists_pins(more, [used[index]], connectors)
+  claim design.lists_pins(terminals + more, used[..index + 1], connectors)
 }
