@@ -55,6 +55,21 @@ pub spec fn lists_pins(terminals: [Terminal], used: [Size], connectors: [Connect
     }
 }
 
+// Each connector is on the frame, and each of its pins is on one of the design's signals.
+pub spec fn are_placed(connectors: [Connector], point_count: Int, signal_count: Int) -> Bool {
+  every connector in connectors {
+    connector.point < point_count and every cavity in connector.cavities {
+      if cavity.signal is some(signal) { signal < signal_count }
+    }
+  }
+}
+
+// The models' terminals agree with the connectors, the frame and the signals.
+pub spec fn Design.is_consistent(self) -> Bool {
+  are_placed(@connectors, @frame.size(), @signals.size)
+    and @models.all(model => lists_pins(model.terminals, model.connectors, @connectors))
+}
+
 pub fn Design.pin_name(self, pin: Pin) -> Text {
   connector = @connectors[pin.connector]
   "{connector.name}.{connector.cavities[pin.cavity].name}"

@@ -1,5 +1,6 @@
 // Builds each model's harness, and groups the models that can share one.
-import ./design { Design, Model }
+import ./design { Design, Model, is_pin_of }
+import ./routing { End }
 import ./wiring { Fault, Wire }
 
 // The finished bundle. `nets` has the wires for each of the design's signals. Models share a
@@ -27,6 +28,35 @@ spec fn suits_signal(wires: [Wire], design: Design, model: Model, signal: Size) 
     and wiring.stays_on_signal(wires, signal, pins)
 }
 
+// Any two cavities that the design puts on one signal are joined by that signal's wires.
+spec fn joins_each_signal(harness: Harness, design: Design) -> Bool {
+  opaque
+  every a: End {
+    every b: End {
+      if is_pin_of(a, harness.connectors, design.connectors)
+          and is_pin_of(b, harness.connectors, design.connectors)
+          and a.signal == b.signal {
+        harness.nets.get(a.signal) is some(wires) and every part: Set<End> {
+          if part.has(a) and not part.has(b) { wires.any(wire => wire.leaves(part)) }
+        }
+      }
+    }
+  }
+}
+
+// A signal's wires touch only its own splices, and cavities that the design puts on it.
+spec fn keeps_signals_apart(harness: Harness, design: Design) -> Bool {
+  opaque
+  every signal, wires in harness.nets {
+    every wire in wires {
+      every end in [wire.from, wire.to] {
+        end.signal == signal
+          and (end.joint is :splice or is_pin_of(end, harness.connectors, design.connectors))
+      }
+    }
+  }
+}
+
 fn build(design: Design, model: Model) -> Build {
   claim if succeeds { suits(result.harness, design, model) }
 
@@ -49,12 +79,21 @@ fn keep_higher(edit peaks: List<List<Size>>, loads: [List<Size>]) {
 
 // Returns the distinct harnesses, in the order of the first model that needs each.
 pub fn plan(design: Design) -> List<Group> {
+  proved require design.is_consistent()
+
   // Every model gets a harness, and it's right for that model even if it was built for another.
   claim if succeeds {
     every model in 0..design.models.size { result.any(group => group.models.has(model)) }
   }
 
   claim if succeeds { result.all(group => serves(group, design)) }
+
+  // These go by the connectors themselves, and don't trust a model's list of terminals.
+  claim if succeeds {
+    every group in result {
+      joins_each_signal(group.harness, design) and keeps_signals_apart(group.harness, design)
+    }
+  }
 
   // The factory is never asked for the same harness twice.
   claim if succeeds {
@@ -81,6 +120,12 @@ pub fn plan(design: Design) -> List<Group> {
     }
   }
 
+  prove every group in groups {
+    joins_each_signal(group.harness, design) and keeps_signals_apart(group.harness, design)
+  } by {
+    follows_connectors(group.harness, design, design.models[group.models[0]])
+  }
+
   groups
 }
 
@@ -91,5 +136,20 @@ spec fn serves(group: Group, design: Design) -> Bool {
       and suits(group.harness, design, design.models[model])
       and build(design, design.models[model]) returns built
       and built.harness == group.harness
+  }
+}
+
+proof fn follows_connectors(harness: Harness, design: Design, model: Model) {
+  require design.is_consistent() and design.models.has(model) and suits(harness, design, model)
+  claim joins_each_signal(harness, design)
+  claim keeps_signals_apart(harness, design)
+
+  prove every end: End {
+    if is_pin_of(end, harness.connectors, design.connectors) {
+      end.signal < harness.nets.size
+        and model.terminals
+          .filter(terminal => terminal.end.signal == end.signal)
+          .any(pin => pin.end == end)
+    }
   }
 }

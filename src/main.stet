@@ -54,9 +54,12 @@ fn issue_sheets(design: Design, groups: [Group], out: cli.File?) {
 
 fn run(options: Options) {
   // No sheet goes out until every model has its harness.
-  claim before issue_sheets(_, groups, _) {
-    last harness.plan returned planned and planned == groups
+  claim before issue_sheets(issued, groups, _) {
+    last harness.plan(design: issued) returned planned and planned == groups
   }
+
+  // A run that couldn't issue the sheets doesn't report success.
+  claim if succeeds { issue_sheets returned _ }
 
   claim never uses files except [files.read, issue_sheets]
   claim never uses Stdout except [issue_sheets]

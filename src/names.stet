@@ -2,6 +2,8 @@
 import ./statements { Statement }
 
 pub type Names { kind: Text, positions: Map<Text, Size> = Map() }
+  // No two names have the same number.
+  claim every at, entry in @positions.entry_list() { entry.value == at }
 
 pub fn Names.new(kind: Str) -> Names { Names { kind } }
 
@@ -9,15 +11,23 @@ pub fn Names.is_empty(self) -> Bool { @positions.is_empty() }
 
 pub fn Names.has(self, name: Str) -> Bool { @positions.has(name) }
 
+pub spec fn Names.size(self) -> Int { @positions.size }
+
 pub fn Names.list(self) -> List<Text> { @positions.keys() }
 
 pub fn Names.declare(edit self, name: Str, at: Statement) {
+  claim fails == (old self).has(name)
+  claim @list() == if fails { (old self).list() } else { (old self).list() + [Text(name)] }
+
   if @has(name) { fail at.mistake("{@kind} {name} is declared twice") }
 
   @positions[name] = @positions.size
 }
 
 pub fn Names.find(self, name: Str, at: Statement) -> Size {
+  claim succeeds == @has(name)
+  claim if succeeds { result < @size() and @list()[result] == name }
+
   @positions.get(name) else fail at.mistake("{@kind} {name} hasn't been declared before this line")
 }
 

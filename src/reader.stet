@@ -46,6 +46,15 @@ pub type Reader {
   model_names: Names,
   block: Block = :nothing,
 }
+  claim @frame.size() == max(@point_names.size(), 1) and @signals.size == @signal_names.size()
+  claim design.are_placed(@connectors, @frame.size(), @signals.size)
+
+  // Otherwise a draw or a supply could be on a pin that no model has, and be lost.
+  claim every item in @catalog {
+    every pin: Pin {
+      if item.names(pin) { design.signal_of(pin, @connectors) is not none }
+    }
+  }
 
 pub fn Reader.new() -> Reader {
   Reader {
@@ -64,7 +73,40 @@ pub fn Reader.add_file(edit self, name: Str, contents: [u8]) {
   for statement in statements.split(name, contents) { @add(statement) }
 }
 
+spec fn Reader.gives(self, listing: Listing, model: Model) -> Bool {
+  model.name == listing.name
+    and equipment.is_fitted_with(model, @standard + listing.options, @catalog)
+}
+
+// Nothing that's required is missing, and every model's equipment fits together.
+spec fn Reader.is_complete(self) -> Bool {
+  not @gauges.is_empty()
+    and @pin_slack is not none
+    and @splice_slack is not none
+    and not @listings.is_empty()
+    and @catalog.all(item => item.is_valid(@connectors))
+    and every listing in @listings {
+      equipment.can_fit(@standard + listing.options, @catalog, @connectors)
+    }
+}
+
 pub fn Reader.finish(self) -> Design {
+  claim succeeds == @is_complete()
+  claim if succeeds { result.is_consistent() }
+  claim if succeeds {
+    result.frame == @frame
+      and result.signals == @signals
+      and result.connectors == @connectors
+      and result.standards.gauges == @gauges
+      and @pin_slack == result.standards.pin_slack
+      and @splice_slack == result.standards.splice_slack
+  }
+
+  claim if succeeds {
+    result.models.size == @listings.size
+      and every at, listing in @listings { @gives(listing, result.models[at]) }
+  }
+
   if @gauges.is_empty() { fail lacks("gauge") }
 
   pin_slack = @pin_slack else fail lacks("slack pin")
@@ -179,6 +221,8 @@ fn Reader.add_connector(edit self, name: Str, point: Str, housing: Str, at: Stat
 }
 
 fn Reader.add_cavity(edit self, name: Str, signal: Size?, at: Statement) {
+  proved require if signal is some(each) { each < @signals.size }
+
   :connector(position) = @block else fail at.mistake("a pin has to follow its connector")
 
   // Otherwise A.1.2 could be pin 1.2 of A, or pin 2 of A.1.
