@@ -1,4 +1,6 @@
 // The frame's cable paths, which form a tree of points.
+part proofs/frame
+
 import ./tree { Tree }
 import ./units { Millimeters }
 
@@ -25,21 +27,61 @@ pub fn Frame.add_path(edit self, from: Size, length: Millimeters, slack: Millime
   @slacks.push(slack)
 }
 
-// Returns whether a signal with pins at these points branches at each point of the frame. It does
-// where three or more ways meet. A way is a pin, or a path that has pins on both sides of it.
+// Whether a signal has pins on both sides of the path that leads to the point `link`.
+pub spec fn Frame.carries(self, link: Int, pin_points: [Size]) -> Bool {
+  0 < pin_points.count(point => @tree.is_under(point, link)) < pin_points.size
+}
+
+// A signal branches where three or more ways meet. A way is a pin, or a path that carries it.
+pub spec fn Frame.is_branch(self, point: Size, pin_points: [Size]) -> Bool {
+  opaque
+  pin_points.count_of(point) + @paths_at(point, pin_points, @size()) >= 3
+}
+
+// How many of the paths before `limit` start or end at `point`, and carry the signal.
+spec fn Frame.paths_at(self, point: Size, pin_points: [Size], limit: Int) -> Int {
+  range_list(1, limit).count(
+    link => (link == point or @tree.parents.get(link) == point) and @carries(link, pin_points)
+  )
+}
+
+// Returns whether a signal with pins at these points branches at each point of the frame.
 pub fn Frame.branches(self, pin_points: [Size]) -> List<Bool> {
   require pin_points.all(point => point < @size())
   claim result.size == @size()
+  claim every point in 0..@size() { result[point] == @is_branch(point, pin_points) }
+
+  // This is why no pin has to take a second wire.
+  claim if pin_points.size >= 3 { result.has(true) }
 
   var ways = List<Size>.filled(@size(), 0)
-  for point in pin_points { ways[point] += 1 }
+  for at, point in pin_points {
+    invariant every each in 0..@size() { ways[each] == pin_points[..at].count_of(each) }
+
+    ways[point] += 1
+  }
 
   pins_under = @tree.totals(ways)
+  prove every top in 0..@size() { pins_under[top] == count_under(@tree, pin_points, top) } by {
+    counts_add_up(@tree, pin_points, ways, top)
+  }
+
   for point in 1..@size() {
+    invariant every each in 0..@size() {
+      ways[each] == pin_points.count_of(each) + @paths_at(each, pin_points, point)
+    }
+
     if 0 < pins_under[point] < pin_points.size {
       ways[point] += 1
       ways[@tree.parents[point]] += 1
     }
+  }
+
+  prove if pin_points.size >= 3 {
+    any point in 0..@size() { @is_branch(point, pin_points) }
+  } by {
+    all_under_root(@tree, pin_points)
+    branches_under(self, pin_points, 0)
   }
 
   ways.map(count => count >= 3)

@@ -17,6 +17,18 @@ pub data Terminal { end: End, draws: Milliamps = 0, is_supply: Bool = false }
 // Each link of `tree` is a wire between two of the terminals.
 pub data Route { terminals: List<Terminal>, tree: Tree }
 
+// There's one splice at each point where the pins' signal branches, in order, and no other.
+pub spec fn are_at_branches(splices: [Terminal], frame: Frame, pins: [Terminal]) -> Bool {
+  (every point in 0..frame.size() {
+    splices.any(splice => splice.end.point == point) == frame.is_branch(point, points_of(pins))
+  })
+    and every later in 0..splices.size {
+      every earlier in 0..later { splices[earlier].end.point < splices[later].end.point }
+    }
+}
+
+pub spec fn points_of(pins: [Terminal]) -> [Size] { pins.map(pin => pin.end.point) }
+
 // Joins the pins with a splice wherever the signal branches. The result's terminals are the splices
 // and then the pins.
 pub fn route(frame: Frame, signal: Size, pins: [Terminal]) -> Route {
@@ -32,12 +44,30 @@ pub fn route(frame: Frame, signal: Size, pins: [Terminal]) -> Route {
     terminal.end.signal == signal and terminal.end.point < frame.size()
   }
 
+  claim are_at_branches(result.terminals[..result.terminals.size - pins.size], frame, pins)
+
+  // Every wire starts at a splice, unless there's none and it's the only wire.
+  claim result.terminals.size == pins.size <= 2 or every link in 1..result.tree.size() {
+    result.tree.parents[link] < result.terminals.size - pins.size
+  }
+
   // Each terminal is wired to the nearest splice on its way to the frame's root. At most two have
   // none, and are at the two ends of the wire that comes closest to the root. One of those is the
   // first terminal, so the other is wired to that.
   var terminals = List<Terminal>(), tree = Tree.new()
   var wired_to = List<Size>.filled(frame.size(), 0)
-  for point, is_branch in frame.branches(pins.map(pin => pin.end.point)) {
+  branches = frame.branches(pins.map(pin => pin.end.point))
+  for point, is_branch in branches {
+    invariant wired_to.all(splice => splice < max(terminals.size, 1))
+    invariant terminals.all(splice => splice.end.point < point and branches[splice.end.point])
+    invariant every done in 0..point {
+      if branches[done] { terminals.any(splice => splice.end.point == done) }
+    }
+
+    invariant every later in 0..terminals.size {
+      every earlier in 0..later { terminals[earlier].end.point < terminals[later].end.point }
+    }
+
     invariant tree.size() == max(terminals.size, 1)
     invariant every splice in terminals {
       splice.end.joint is :splice
@@ -57,6 +87,7 @@ pub fn route(frame: Frame, signal: Size, pins: [Terminal]) -> Route {
 
   for at, pin in pins {
     invariant tree.size() == max(terminals.size + at, 1)
+    invariant every link in 1..tree.size() { tree.parents[link] < max(terminals.size, 1) }
 
     if at > 0 or not terminals.is_empty() { tree.add(wired_to[pin.end.point]) }
   }
