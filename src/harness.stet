@@ -1,5 +1,5 @@
 // Builds each model's harness, and groups the models that can share one.
-import ./design { Design, Model, is_pin_of }
+import ./design { Design, Model, is_pin_of, lists_pins }
 import ./routing { End }
 import ./wiring { Fault, Wire }
 
@@ -36,7 +36,7 @@ spec fn joins_each_signal(harness: Harness, design: Design) -> Bool {
       if is_pin_of(a, harness.connectors, design.connectors)
           and is_pin_of(b, harness.connectors, design.connectors)
           and a.signal == b.signal {
-        harness.nets.get(a.signal) is some(wires) and every part: Set<End> {
+        harness.nets.get(a.signal) is some(wires) and every part: List<End> {
           if part.has(a) and not part.has(b) { wires.any(wire => wire.leaves(part)) }
         }
       }
@@ -58,6 +58,7 @@ spec fn keeps_signals_apart(harness: Harness, design: Design) -> Bool {
 }
 
 fn build(design: Design, model: Model) -> Build {
+  proved require lists_pins(model.terminals, model.connectors, design.connectors)
   claim if succeeds { suits(result.harness, design, model) }
 
   var nets = List<List<Wire>>(), loads = List<List<Size>>()

@@ -60,11 +60,11 @@ fn cut_wire(frame: Frame, standards: Standards, from: End, to: End, load: Size) 
 }
 
 // Whether the wire has just one of its ends in `part`.
-pub spec fn Wire.leaves(self, part: Set<End>) -> Bool { part.has(@from) != part.has(@to) }
+pub spec fn Wire.leaves(self, part: [End]) -> Bool { part.has(@from) != part.has(@to) }
 
 // However the ends are divided in two, if that parts two pins, then some wire crosses the divide.
 pub spec fn joins_all(wires: [Wire], pins: [Terminal]) -> Bool {
-  every part: Set<End> {
+  every part: List<End> {
     if pins.any(pin => part.has(pin.end)) and pins.any(pin => not part.has(pin.end)) {
       wires.any(wire => wire.leaves(part))
     }
@@ -72,17 +72,17 @@ pub spec fn joins_all(wires: [Wire], pins: [Terminal]) -> Bool {
 }
 
 // Whether no wire but the one at `only` leads out of `part`.
-pub spec fn is_only_way_in(wires: [Wire], only: Int, part: Set<End>) -> Bool {
+pub spec fn is_only_way_in(wires: [Wire], only: Int, part: [End]) -> Bool {
   every at, wire in wires { at == only or not wire.leaves(part) }
 }
 
-pub spec fn drawn_in(part: Set<End>, pins: [Terminal]) -> Int {
+pub spec fn drawn_in(part: [End], pins: [Terminal]) -> Int {
   pins.sum(pin => if part.has(pin.end) { pin.draws } else { 0 })
 }
 
 // A wire that's the only way from a supply to some pins is rated for all that they draw together.
 pub spec fn is_thick_enough(wires: [Wire], pins: [Terminal]) -> Bool {
-  every part: Set<End> {
+  every part: List<End> {
     every at, wire in wires {
       if is_only_way_in(wires, at, part)
           and pins.any(pin => pin.is_supply and not part.has(pin.end)) {
@@ -92,10 +92,38 @@ pub spec fn is_thick_enough(wires: [Wire], pins: [Terminal]) -> Bool {
   }
 }
 
+// Each wire is the only way between its two ends, so none is doubled or lies on a loop, and
+// `is_thick_enough` speaks of them all.
+pub spec fn has_no_loop(wires: [Wire]) -> Bool {
+  every at in 0..wires.size { is_bridge(wires, at) }
+}
+
+spec fn is_bridge(wires: [Wire], at: Int) -> Bool {
+  opaque
+  wires.get(at) is some(wire)
+    and any part: List<End> { wire.leaves(part) and is_only_way_in(wires, at, part) }
+}
+
+pub spec fn Wire.ends_at(self, end: End) -> Bool { @from == end or @to == end }
+
+// Two wires only ever meet at a splice.
+pub spec fn has_one_wire_per_pin(wires: [Wire]) -> Bool {
+  opaque
+  every later in 0..wires.size {
+    every earlier in 0..later {
+      every end: End {
+        if wires[earlier].ends_at(end) and wires[later].ends_at(end) { end.joint is :splice }
+      }
+    }
+  }
+}
+
 // The rules for one signal's wires, which say nothing of how they're routed.
 pub spec fn is_sound(wires: [Wire], pins: [Terminal], frame: Frame, standards: Standards) -> Bool {
   opaque
   joins_all(wires, pins)
+    and has_no_loop(wires)
+    and has_one_wire_per_pin(wires)
     and is_thick_enough(wires, pins)
     and (pins.all(pin => pin.draws == 0) or pins.any(pin => pin.is_supply))
     and wires.all(
@@ -114,8 +142,15 @@ spec fn is_own_end(end: End, signal: Size, pins: [Terminal]) -> Bool {
   end.signal == signal and (end.joint is :splice or pins.any(pin => pin.end == end))
 }
 
+pub spec fn are_distinct(terminals: [Terminal]) -> Bool {
+  every later in 0..terminals.size {
+    every earlier in 0..later { terminals[earlier].end != terminals[later].end }
+  }
+}
+
 pub fn wire_signal(frame: Frame, standards: Standards, signal: Size, pins: [Terminal]) -> Net {
   require every pin in pins { pin.end.signal == signal and pin.end.point < frame.size() }
+  proved require are_distinct(pins) and pins.all(pin => pin.end.joint is :pin(_))
   claim if succeeds { is_sound(result.wires, pins, frame, standards) }
   claim if succeeds { stays_on_signal(result.wires, signal, pins) }
 
@@ -136,6 +171,12 @@ pub fn wire_signal(frame: Frame, standards: Standards, signal: Size, pins: [Term
     wires.push(cut_wire(frame, standards, from, route.terminals[link].end, link_loads[link]))
   }
 
+  prove are_distinct(route.terminals) by { route_is_distinct(route, frame, pins) }
+  prove every at in 0..wires.size { is_bridge(wires, at) } by {
+    link_is_bridge(wires, route, at + 1)
+  }
+
+  proof route_has_one_wire_per_pin(wires, route, pins)
   proof route_joins_all(wires, route, pins)
   proof route_is_thick_enough(wires, route, pins, link_loads)
   Net { wires, loads: link_loads[1..] }

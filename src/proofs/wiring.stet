@@ -23,7 +23,7 @@ spec fn builds(wires: [Wire], route: Route, pins: [Terminal]) -> Bool {
 
 // If at most one link leaves `part`, each terminal is on the same side as that link's lower end or
 // as the root. A `link` that isn't in the tree stands for none.
-proof fn side_of(wires: [Wire], route: Route, part: Set<End>, link: Int, node: Int) {
+proof fn side_of(wires: [Wire], route: Route, part: [End], link: Int, node: Int) {
   require follows(wires, route) and 0 <= node <= wires.size and link > 0
   require is_only_way_in(wires, link - 1, part)
   decreases node
@@ -37,7 +37,7 @@ proof fn route_joins_all(wires: [Wire], route: Route, pins: [Terminal]) {
   require builds(wires, route, pins)
   claim joins_all(wires, pins)
 
-  prove every part: Set<End> {
+  prove every part: List<End> {
     if not wires.any(wire => wire.leaves(part)) {
       every pin in pins { part.has(pin.end) == part.has(route.terminals[0].end) }
     }
@@ -52,7 +52,7 @@ proof fn drawn_is_fed(
   wires: [Wire],
   route: Route,
   pins: [Terminal],
-  part: Set<End>,
+  part: [End],
   link: Int,
   supply: Int,
 ) {
@@ -81,7 +81,7 @@ proof fn route_is_thick_enough(wires: [Wire], route: Route, pins: [Terminal], li
 
   claim is_thick_enough(wires, pins)
 
-  prove every part: Set<End> {
+  prove every part: List<End> {
     every at, wire in wires {
       if is_only_way_in(wires, at, part)
           and pins.any(pin => pin.is_supply and not part.has(pin.end)) {
@@ -93,4 +93,61 @@ proof fn route_is_thick_enough(wires: [Wire], route: Route, pins: [Terminal], li
       drawn_is_fed(wires, route, pins, part, at + 1, route.terminals.size - pins.size + supply)
     }
   }
+}
+
+proof fn route_is_distinct(route: Route, frame: Frame, pins: [Terminal]) {
+  require route.terminals.size >= pins.size
+    and route.terminals[route.terminals.size - pins.size..] == pins
+  require routing.are_at_branches(route.terminals[..route.terminals.size - pins.size], frame, pins)
+  require route.terminals[..route.terminals.size - pins.size].all(
+    splice => splice.end.joint is :splice
+  )
+  require are_distinct(pins) and pins.all(pin => pin.end.joint is :pin(_))
+  claim are_distinct(route.terminals)
+}
+
+// The ends that `link` leads to, among the route's first `count` terminals.
+spec fn ends_under(route: Route, link: Int, count: Int) -> [End] {
+  decreases count
+  claim result.size <= max(count, 0)
+
+  terminal = route.terminals.get(count - 1) else return []
+  earlier = ends_under(route, link, count - 1)
+  if route.tree.is_under(count - 1, link) { earlier + [terminal.end] } else { earlier }
+}
+
+proof fn ends_under_has(route: Route, link: Int, count: Int) {
+  require are_distinct(route.terminals) and 0 <= count <= route.terminals.size
+  decreases count
+  claim every node, terminal in route.terminals {
+    ends_under(route, link, count).has(terminal.end)
+      == (node < count and route.tree.is_under(node, link))
+  }
+
+  if count > 0 { ends_under_has(route, link, count - 1) }
+}
+
+proof fn part_shows_bridge(wires: [Wire], at: Int, part: List<End>) {
+  require 0 <= at < wires.size and part.size <= 1 << 48
+  require wires[at].leaves(part) and is_only_way_in(wires, at, part)
+  claim is_bridge(wires, at)
+}
+
+proof fn link_is_bridge(wires: [Wire], route: Route, link: Int) {
+  require follows(wires, route) and are_distinct(route.terminals) and 0 < link <= wires.size
+  claim is_bridge(wires, link - 1)
+
+  ends_under_has(route, link, route.terminals.size)
+  part_shows_bridge(wires, link - 1, ends_under(route, link, route.terminals.size))
+}
+
+proof fn route_has_one_wire_per_pin(wires: [Wire], route: Route, pins: [Terminal]) {
+  require builds(wires, route, pins) and are_distinct(route.terminals)
+  require wires.size <= 1 or every link in 1..route.tree.size() {
+    route.tree.parents[link] < route.terminals.size - pins.size
+  }
+
+  claim has_one_wire_per_pin(wires)
+
+  prove wires.size <= 1 or every wire in wires { wire.from.joint is :splice }
 }
