@@ -8,6 +8,14 @@ pub spec fn fed_through(tree: Tree, terminals: [Terminal], link: Int, supply: In
     .sum(node => if tree.separates(link, node, supply) { terminals[node].draws } else { 0 })
 }
 
+// The load isn't overstated: some supply really feeds that much through the link.
+pub spec fn is_fed(tree: Tree, terminals: [Terminal], link: Int, load: Int) -> Bool {
+  opaque
+  load == 0 or any supply, terminal in terminals {
+    terminal.is_supply and load == fed_through(tree, terminals, link, supply)
+  }
+}
+
 // Returns the milliamps for each link, with 0 for the root. Any supply may be the only one that's
 // working, so a wire with supplies on both sides gets the larger of the two sides' loads.
 pub fn of_links(tree: Tree, terminals: [Terminal]) -> List<Size> {
@@ -18,6 +26,8 @@ pub fn of_links(tree: Tree, terminals: [Terminal]) -> List<Size> {
       if terminal.is_supply { result[link] >= fed_through(tree, terminals, link, supply) }
     }
   }
+
+  claim every link in 0..tree.size() { is_fed(tree, terminals, link, result[link]) }
 
   draws = List<Size>.filled_by(terminals.size, node => terminals[node].draws)
   supplies =
@@ -36,6 +46,21 @@ pub fn of_links(tree: Tree, terminals: [Terminal]) -> List<Size> {
     } by {
       fed_is_one_side(tree, terminals, draws, link, supply)
       supply_is_counted(tree, supplies, link, supply)
+    }
+
+    prove is_fed(tree, terminals, link, max(downward, upward)) by {
+      prove every supply in 0..terminals.size {
+        fed_through(tree, terminals, link, supply)
+          == if tree.is_under(supply, link) {
+            drawn_under[0] - drawn_under[link]
+          } else {
+            drawn_under[link]
+          }
+      } by {
+        fed_is_one_side(tree, terminals, draws, link, supply)
+      }
+
+      count_has_supply(tree, supplies, link)
     }
 
     loads.push(max(downward, upward))
@@ -66,4 +91,15 @@ proof fn supply_is_counted(tree: Tree, supplies: [Size], link: Int, supply: Int)
   }
 
   prove every node in 0..tree.size() { tree.is_under(node, 0) }
+}
+
+proof fn count_has_supply(tree: Tree, supplies: [Size], link: Int) {
+  require supplies.size == tree.size()
+  claim if tree.total_under(supplies, link) > 0 {
+    any node, count in supplies { count > 0 and tree.is_under(node, link) }
+  }
+
+  claim if tree.total_under(supplies, link) < tree.total_under(supplies, 0) {
+    any node, count in supplies { count > 0 and not tree.is_under(node, link) }
+  }
 }

@@ -49,6 +49,10 @@ fn cut_wire(frame: Frame, standards: Standards, from: End, to: End, load: Size) 
     standards.gauges.has(result.gauge) and result.gauge.rating >= load
   }
 
+  claim if succeeds {
+    every gauge in standards.gauges { gauge.area >= result.gauge.area or gauge.rating < load }
+  }
+
   gauge = gauges.thinnest_for(standards.gauges, load) else fail Fault.overloaded(from, to, load)
   slack = frame.tree.distance(frame.slacks, from.point, to.point)
     + standards.slack_at(from)
@@ -118,6 +122,25 @@ pub spec fn has_one_wire_per_pin(wires: [Wire]) -> Bool {
   }
 }
 
+// The wire at `at` is the only way from a supply to some pins that draw more than `rating`.
+spec fn feeds_more_than(wires: [Wire], at: Int, pins: [Terminal], rating: Int) -> Bool {
+  opaque
+  any part: List<End> {
+    is_only_way_in(wires, at, part)
+      and pins.any(pin => pin.is_supply and not part.has(pin.end))
+      and drawn_in(part, pins) > rating
+  }
+}
+
+// Any thinner wire from the table would be overloaded.
+pub spec fn is_thinnest(wires: [Wire], pins: [Terminal], standards: Standards) -> Bool {
+  every at, wire in wires {
+    every gauge in standards.gauges {
+      if gauge.area < wire.gauge.area { feeds_more_than(wires, at, pins, gauge.rating) }
+    }
+  }
+}
+
 // The rules for one signal's wires, which say nothing of how they're routed.
 pub spec fn is_sound(wires: [Wire], pins: [Terminal], frame: Frame, standards: Standards) -> Bool {
   opaque
@@ -125,6 +148,7 @@ pub spec fn is_sound(wires: [Wire], pins: [Terminal], frame: Frame, standards: S
     and has_no_loop(wires)
     and has_one_wire_per_pin(wires)
     and is_thick_enough(wires, pins)
+    and is_thinnest(wires, pins, standards)
     and (pins.all(pin => pin.draws == 0) or pins.any(pin => pin.is_supply))
     and wires.all(
       wire => has_stated_length(wire, frame, standards) and standards.gauges.has(wire.gauge)
@@ -179,5 +203,6 @@ pub fn wire_signal(frame: Frame, standards: Standards, signal: Size, pins: [Term
   proof route_has_one_wire_per_pin(wires, route, pins)
   proof route_joins_all(wires, route, pins)
   proof route_is_thick_enough(wires, route, pins, link_loads)
+  proof route_is_thinnest(wires, route, pins, link_loads, standards)
   Net { wires, loads: link_loads[1..] }
 }

@@ -17,7 +17,7 @@ spec fn builds(wires: [Wire], route: Route, pins: [Terminal]) -> Bool {
     and splice_count >= 0
     and route.terminals[splice_count..] == pins
     and route.terminals[..splice_count].all(
-      splice => splice.end.joint is :splice and splice.draws == 0
+      splice => splice.end.joint is :splice and splice.draws == 0 and not splice.is_supply
     )
 }
 
@@ -106,25 +106,25 @@ proof fn route_is_distinct(route: Route, frame: Frame, pins: [Terminal]) {
   claim are_distinct(route.terminals)
 }
 
-// The ends that `link` leads to, among the route's first `count` terminals.
-spec fn ends_under(route: Route, link: Int, count: Int) -> [End] {
+// The ends that `link` parts from the terminal `from`, among the route's first `count`.
+spec fn ends_beyond(route: Route, link: Int, from: Int, count: Int) -> [End] {
   decreases count
   claim result.size <= max(count, 0)
 
   terminal = route.terminals.get(count - 1) else return []
-  earlier = ends_under(route, link, count - 1)
-  if route.tree.is_under(count - 1, link) { earlier + [terminal.end] } else { earlier }
+  earlier = ends_beyond(route, link, from, count - 1)
+  if route.tree.separates(link, count - 1, from) { earlier + [terminal.end] } else { earlier }
 }
 
-proof fn ends_under_has(route: Route, link: Int, count: Int) {
+proof fn ends_beyond_has(route: Route, link: Int, from: Int, count: Int) {
   require are_distinct(route.terminals) and 0 <= count <= route.terminals.size
   decreases count
   claim every node, terminal in route.terminals {
-    ends_under(route, link, count).has(terminal.end)
-      == (node < count and route.tree.is_under(node, link))
+    ends_beyond(route, link, from, count).has(terminal.end)
+      == (node < count and route.tree.separates(link, node, from))
   }
 
-  if count > 0 { ends_under_has(route, link, count - 1) }
+  if count > 0 { ends_beyond_has(route, link, from, count - 1) }
 }
 
 proof fn part_shows_bridge(wires: [Wire], at: Int, part: List<End>) {
@@ -137,8 +137,8 @@ proof fn link_is_bridge(wires: [Wire], route: Route, link: Int) {
   require follows(wires, route) and are_distinct(route.terminals) and 0 < link <= wires.size
   claim is_bridge(wires, link - 1)
 
-  ends_under_has(route, link, route.terminals.size)
-  part_shows_bridge(wires, link - 1, ends_under(route, link, route.terminals.size))
+  ends_beyond_has(route, link, 0, route.terminals.size)
+  part_shows_bridge(wires, link - 1, ends_beyond(route, link, 0, route.terminals.size))
 }
 
 proof fn route_has_one_wire_per_pin(wires: [Wire], route: Route, pins: [Terminal]) {
@@ -150,4 +150,70 @@ proof fn route_has_one_wire_per_pin(wires: [Wire], route: Route, pins: [Terminal
   claim has_one_wire_per_pin(wires)
 
   prove wires.size <= 1 or every wire in wires { wire.from.joint is :splice }
+}
+
+proof fn part_shows_load(wires: [Wire], at: Int, pins: [Terminal], rating: Int, part: List<End>) {
+  require part.size <= 1 << 48 and is_only_way_in(wires, at, part) and drawn_in(part, pins) > rating
+  require pins.any(pin => pin.is_supply and not part.has(pin.end))
+  claim feeds_more_than(wires, at, pins, rating)
+}
+
+proof fn fed_is_drawn(
+  wires: [Wire],
+  route: Route,
+  pins: [Terminal],
+  link: Int,
+  supply: Int,
+  rating: Int,
+) {
+  require builds(wires, route, pins) and are_distinct(route.terminals) and 0 < link <= wires.size
+  require 0 <= supply <= wires.size and route.terminals[supply].is_supply
+  require loads.fed_through(route.tree, route.terminals, link, supply) > rating
+  claim feeds_more_than(wires, link - 1, pins, rating)
+
+  part = ends_beyond(route, link, supply, route.terminals.size)
+  ends_beyond_has(route, link, supply, route.terminals.size)
+  splice_count = route.terminals.size - pins.size
+  prove drawn_in(part, route.terminals)
+    == loads.fed_through(route.tree, route.terminals, link, supply)
+  prove drawn_in(part, route.terminals[..splice_count]) == 0
+  prove drawn_in(part, pins) == drawn_in(part, route.terminals)
+  prove supply >= splice_count and pins[supply - splice_count] == route.terminals[supply]
+  part_shows_load(wires, link - 1, pins, rating, part)
+}
+
+proof fn route_is_thinnest(
+  wires: [Wire],
+  route: Route,
+  pins: [Terminal],
+  link_loads: [Size],
+  standards: Standards,
+) {
+  require builds(wires, route, pins)
+    and are_distinct(route.terminals)
+    and link_loads.size == route.tree.size()
+  require every link, load in link_loads { loads.is_fed(route.tree, route.terminals, link, load) }
+  require every at, wire in wires {
+    every gauge in standards.gauges {
+      gauge.area >= wire.gauge.area or gauge.rating < link_loads[at + 1]
+    }
+  }
+
+  claim is_thinnest(wires, pins, standards)
+
+  prove every at, wire in wires {
+    every gauge in standards.gauges {
+      if gauge.area < wire.gauge.area { feeds_more_than(wires, at, pins, gauge.rating) }
+    }
+  } by {
+    prove loads.is_fed(route.tree, route.terminals, at + 1, link_loads[at + 1])
+    prove every supply, terminal in route.terminals {
+      if terminal.is_supply
+          and link_loads[at + 1] == loads.fed_through(route.tree, route.terminals, at + 1, supply) {
+        feeds_more_than(wires, at, pins, gauge.rating)
+      }
+    } by {
+      fed_is_drawn(wires, route, pins, at + 1, supply, gauge.rating)
+    }
+  }
 }
