@@ -53,6 +53,7 @@ pub fn Frame.branches(self, pin_points: [Size]) -> List<Bool> {
 
   // This is why no pin has to take a second wire.
   claim if pin_points.size >= 3 { result.has(true) }
+  claim if pin_points.size == 1 { not result.has(true) }
 
   var ways = List<Size>.filled(@size(), 0)
   for at, point in pin_points {

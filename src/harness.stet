@@ -57,13 +57,32 @@ spec fn keeps_signals_apart(harness: Harness, design: Design) -> Bool {
   }
 }
 
+// One of the model's signals really has this fault.
+spec fn has_fault(design: Design, model: Model, fault: Fault) -> Bool {
+  opaque
+  any signal in 0..design.signals.size { signal_has_fault(design, model, signal, fault) }
+}
+
+spec fn signal_has_fault(design: Design, model: Model, signal: Size, fault: Fault) -> Bool {
+  opaque
+  pins = model.terminals.filter(terminal => terminal.end.signal == signal)
+  fault.is_real(pins, design.frame, design.standards)
+}
+
 fn build(design: Design, model: Model) -> Build {
   proved require lists_pins(model.terminals, model.connectors, design.connectors)
   claim if succeeds { suits(result.harness, design, model) }
+  claim if fails Fault(fault) { has_fault(design, model, fault) }
 
   var nets = List<List<Wire>>(), loads = List<List<Size>>()
   for signal in 0..design.signals.size {
     pins = model.terminals.filter(terminal => terminal.end.signal == signal)
+    prove every fault: Fault {
+      if fault.is_real(pins, design.frame, design.standards) { has_fault(design, model, fault) }
+    } by {
+      prove signal_has_fault(design, model, signal, fault)
+    }
+
     net = wiring.wire_signal(design.frame, design.standards, signal, pins)
     nets.push(net.wires)
     loads.push(net.loads)
@@ -81,6 +100,11 @@ fn keep_higher(edit peaks: List<List<Size>>, loads: [List<Size>]) {
 // Returns the distinct harnesses, in the order of the first model that needs each.
 pub fn plan(design: Design) -> List<Group> {
   proved require design.is_consistent()
+
+  // A design is refused only for a fault that the named model really has.
+  claim if fails Unbuildable { model, fault } {
+    model < design.models.size and has_fault(design, design.models[model], fault)
+  }
 
   // Every model gets a harness, and it's right for that model even if it was built for another.
   claim if succeeds {

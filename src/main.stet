@@ -61,6 +61,9 @@ fn run(options: Options) {
   // A run that couldn't issue the sheets doesn't report success.
   claim if succeeds { issue_sheets returned _ }
 
+  // A design is called bad only if reading or planning it says so.
+  claim if fails :bad_design(_) { read_design failed Mistake(_) or harness.plan failed _ }
+
   claim never uses files except [files.read, issue_sheets]
   claim never uses Stdout except [issue_sheets]
   claim never uses Console except [issue_sheets]

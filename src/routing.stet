@@ -46,6 +46,9 @@ pub fn route(frame: Frame, signal: Size, pins: [Terminal]) -> Route {
 
   claim are_at_branches(result.terminals[..result.terminals.size - pins.size], frame, pins)
 
+  // A lone pin gets no wire.
+  claim if pins.size == 1 { result.tree.size() == 1 }
+
   // Every wire starts at a splice, unless there's none and it's the only wire.
   claim result.terminals.size == pins.size <= 2 or every link in 1..result.tree.size() {
     result.tree.parents[link] < result.terminals.size - pins.size

@@ -28,15 +28,21 @@ fn Standards.slack_at(self, end: End) -> Millimeters {
   }
 }
 
-// The wire is as long as the paths between its ends, plus their slack and that of its two ends.
-pub spec fn has_stated_length(wire: Wire, frame: Frame, standards: Standards) -> Bool {
-  path = frame.tree.weight_between(frame.lengths, wire.from.point, wire.to.point)
-  path_slack = frame.tree.weight_between(frame.slacks, wire.from.point, wire.to.point)
-  end_slack = [wire.from, wire.to].sum(end => {
+spec fn path_between(from: End, to: End, frame: Frame) -> Int {
+  frame.tree.weight_between(frame.lengths, from.point, to.point)
+}
+
+// The slack of the paths between two ends, and of the ends themselves.
+spec fn slack_between(from: End, to: End, frame: Frame, standards: Standards) -> Int {
+  frame.tree.weight_between(frame.slacks, from.point, to.point) + [from, to].sum(end => {
     if end.joint is :splice { standards.splice_slack } else { standards.pin_slack }
   })
+}
 
-  wire.slack == path_slack + end_slack and wire.length == path + wire.slack and wire.length > 0
+pub spec fn has_stated_length(wire: Wire, frame: Frame, standards: Standards) -> Bool {
+  wire.slack == slack_between(wire.from, wire.to, frame, standards)
+    and wire.length == path_between(wire.from, wire.to, frame) + wire.slack
+    and wire.length > 0
 }
 
 fn cut_wire(frame: Frame, standards: Standards, from: End, to: End, load: Size) -> Wire {
@@ -147,6 +153,7 @@ pub spec fn is_sound(wires: [Wire], pins: [Terminal], frame: Frame, standards: S
   joins_all(wires, pins)
     and has_no_loop(wires)
     and has_one_wire_per_pin(wires)
+    and wires.all(wire => is_needed(wire.from, pins, frame) and is_needed(wire.to, pins, frame))
     and is_thick_enough(wires, pins)
     and is_thinnest(wires, pins, standards)
     and (pins.all(pin => pin.draws == 0) or pins.any(pin => pin.is_supply))
@@ -166,6 +173,37 @@ spec fn is_own_end(end: End, signal: Size, pins: [Terminal]) -> Bool {
   end.signal == signal and (end.joint is :splice or pins.any(pin => pin.end == end))
 }
 
+// The fault is in the design itself, and doesn't come from how the wires were chosen.
+pub spec fn Fault.is_real(self, pins: [Terminal], frame: Frame, standards: Standards) -> Bool {
+  opaque
+  match self {
+    :no_supply(starved) =>
+      pins.has(starved) and starved.draws > 0 and not pins.any(pin => pin.is_supply)
+    :overloaded(_, _, load) => pins.size >= 2
+      and has_to_feed(pins, load)
+      and standards.gauges.all(gauge => gauge.rating < load)
+    :no_length(from, to) => from != to
+      and is_needed(from, pins, frame)
+      and is_needed(to, pins, frame)
+      and (from.joint is :splice or pins.size == 2)
+      and path_between(from, to, frame) + slack_between(from, to, frame, standards) == 0
+  }
+}
+
+// A supply's one wire feeds all the other pins, so it carries at least `load` on any route.
+spec fn has_to_feed(pins: [Terminal], load: Int) -> Bool {
+  opaque
+  load == 0
+    or pins.any(supply => supply.is_supply and pins.sum(pin => pin.draws) - supply.draws >= load)
+}
+
+// The end is one of the pins, or a splice where their signal branches.
+spec fn is_needed(end: End, pins: [Terminal], frame: Frame) -> Bool {
+  opaque
+  pins.any(pin => pin.end == end)
+    or (end.joint is :splice and frame.is_branch(end.point, routing.points_of(pins)))
+}
+
 pub spec fn are_distinct(terminals: [Terminal]) -> Bool {
   every later in 0..terminals.size {
     every earlier in 0..later { terminals[earlier].end != terminals[later].end }
@@ -177,6 +215,7 @@ pub fn wire_signal(frame: Frame, standards: Standards, signal: Size, pins: [Term
   proved require are_distinct(pins) and pins.all(pin => pin.end.joint is :pin(_))
   claim if succeeds { is_sound(result.wires, pins, frame, standards) }
   claim if succeeds { stays_on_signal(result.wires, signal, pins) }
+  claim if fails Fault(fault) { fault.is_real(pins, frame, standards) }
 
   if pins.is_empty() { return Net { wires: [], loads: [] } }
 
@@ -187,6 +226,14 @@ pub fn wire_signal(frame: Frame, standards: Standards, signal: Size, pins: [Term
 
   route = routing.route(frame, signal, pins)
   link_loads = loads.of_links(route.tree, route.terminals)
+  prove route.terminals.all(terminal => is_needed(terminal.end, pins, frame)) by {
+    ends_are_needed(route, frame, pins)
+  }
+
+  prove every link, load in link_loads { has_to_feed(pins, load) } by {
+    load_is_forced(route, pins, link, load)
+  }
+
   var wires = List<Wire>()
   for link in 1..route.tree.size() {
     invariant wires.size == link - 1 and follows(wires, route)

@@ -9,16 +9,19 @@ spec fn follows(wires: [Wire], route: Route) -> Bool {
   }
 }
 
-// The wires are all of the route's links, and its terminals are splices followed by the pins.
-spec fn builds(wires: [Wire], route: Route, pins: [Terminal]) -> Bool {
+// The route's terminals are splices followed by the pins.
+spec fn ends_with(route: Route, pins: [Terminal]) -> Bool {
   splice_count = route.terminals.size - pins.size
-  follows(wires, route)
-    and wires.size == route.tree.size() - 1
-    and splice_count >= 0
+  splice_count >= 0
     and route.terminals[splice_count..] == pins
     and route.terminals[..splice_count].all(
       splice => splice.end.joint is :splice and splice.draws == 0 and not splice.is_supply
     )
+}
+
+// The wires are all of the links of a route for the pins.
+spec fn builds(wires: [Wire], route: Route, pins: [Terminal]) -> Bool {
+  follows(wires, route) and wires.size == route.tree.size() - 1 and ends_with(route, pins)
 }
 
 // If at most one link leaves `part`, each terminal is on the same side as that link's lower end or
@@ -96,12 +99,8 @@ proof fn route_is_thick_enough(wires: [Wire], route: Route, pins: [Terminal], li
 }
 
 proof fn route_is_distinct(route: Route, frame: Frame, pins: [Terminal]) {
-  require route.terminals.size >= pins.size
-    and route.terminals[route.terminals.size - pins.size..] == pins
+  require ends_with(route, pins)
   require routing.are_at_branches(route.terminals[..route.terminals.size - pins.size], frame, pins)
-  require route.terminals[..route.terminals.size - pins.size].all(
-    splice => splice.end.joint is :splice
-  )
   require are_distinct(pins) and pins.all(pin => pin.end.joint is :pin(_))
   claim are_distinct(route.terminals)
 }
@@ -216,4 +215,32 @@ proof fn route_is_thinnest(
       fed_is_drawn(wires, route, pins, at + 1, supply, gauge.rating)
     }
   }
+}
+
+proof fn ends_are_needed(route: Route, frame: Frame, pins: [Terminal]) {
+  require ends_with(route, pins)
+    and route.terminals.all(terminal => terminal.end.point < frame.size())
+  require routing.are_at_branches(route.terminals[..route.terminals.size - pins.size], frame, pins)
+  claim route.terminals.all(terminal => is_needed(terminal.end, pins, frame))
+}
+
+proof fn load_is_forced(route: Route, pins: [Terminal], link: Int, load: Int) {
+  require ends_with(route, pins) and loads.is_fed(route.tree, route.terminals, link, load)
+  claim has_to_feed(pins, load)
+
+  splice_count = route.terminals.size - pins.size
+  prove route.terminals[..splice_count].sum(pin => pin.draws) == 0
+  prove route.terminals.sum(pin => pin.draws) == pins.sum(pin => pin.draws)
+  prove every supply, terminal in route.terminals {
+    loads.fed_through(route.tree, route.terminals, link, supply)
+      <= pins.sum(pin => pin.draws) - terminal.draws
+  } by {
+    feeds_only_others(route, link, supply)
+  }
+}
+
+proof fn feeds_only_others(route: Route, link: Int, supply: Int) {
+  require 0 <= supply < route.terminals.size
+  claim loads.fed_through(route.tree, route.terminals, link, supply)
+    <= route.terminals.sum(pin => pin.draws) - route.terminals[supply].draws
 }
