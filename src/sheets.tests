@@ -1,5 +1,5 @@
 import tasks
-import ./oracle { Cut, Sample }
+import ./oracle { Cut, Sample, decimal }
 import ./reader { Reader }
 
 // The controller has an output for a horn, which this model doesn't have.
@@ -49,14 +49,24 @@ test "an empty cavity isn't probed, and one signal has nothing to short to" {
   expect rows_of("Continuity tests") == ["T1|DATA|CTRL.2|LCD.2|closed"]
 }
 
-fn number(cell: Str) -> Int { cell.to_int() else panic("a sample has only whole numbers") }
+fn number(cell: Str) -> Int { cell.to_int() else panic("a length is a whole number") }
 
-// Reads the wires back from a harness's sheets, as the factory would.
-fn wires_on(cutting: Sheet, splices: Sheet) -> Map<Cut, Int> {
+// Reads the wires back from a harness's sheets, as the factory would, with their loads.
+fn wires_on(cutting: Sheet, splices: Sheet) -> Map<Cut, Text> {
   places = Map.of(splices.rows, row => (row[0], "{row[1]}@{row[2]}"))
   Map.of(cutting.rows, row => {
     ends = row[5..7].map(end => places.get(end) else end).sorted()
-    (Cut { ends, signal: row[1], length: number(row[4]), area: number(row[3]) }, number(row[9]))
+    cut = Cut {
+      ends,
+      signal: row[1],
+      color: row[2],
+      area: row[3],
+      length: number(row[4]),
+      path: number(row[7]),
+      slack: number(row[8]),
+    }
+
+    (cut, row[9])
   })
 }
 
@@ -93,6 +103,38 @@ fn expect_complete_tests(checks: Sheet, contacts: [oracle.Contact]) {
   expect checks.rows.size == count
 }
 
+fn is_numbered(sheet: Sheet, prefix: Str) -> Bool {
+  sheet.rows.map(row => row[0]) == List.filled_by(sheet.rows.size, at => "{prefix}{at + 1}")
+}
+
+// The summary's rows, from the plain wiring alone.
+fn plain_summary(sample: Sample, wirings: [Map<Cut, Int>]) -> List<List<Text>> {
+  var bundles = List<(Set<Cut>, Set<Text>)>(), rows = List<List<Text>>()
+  for model, wires in wirings {
+    cuts = wires.keys()
+    connectors = Set.of(sample.cavities_of(model).map(row => row[0]))
+    bundle = (Set.of(cuts), connectors)
+    if bundles.find(bundle) is some(at) {
+      rows[at][5].add(" M{model}")
+      continue
+    }
+
+    splices = Set.of(cuts.flat_map(cut => cut.ends).filter(end => end.has('@')))
+    total = cuts.sum(cut => cut.length)
+    bundles.push(bundle)
+    rows.push([
+      "H{bundles.size}",
+      "{connectors.size}",
+      "{splices.size}",
+      "{cuts.size}",
+      "{total}",
+      "M{model}",
+    ])
+  }
+
+  rows
+}
+
 // Returns how many harnesses the sample needs, or 0 if it's rightly refused.
 fn compare_with_oracle(sample: Sample) -> Int {
   design = design_of(sample.design_file())
@@ -112,20 +154,21 @@ fn compare_with_oracle(sample: Sample) -> Int {
     for model in group.models {
       wires = expected[model] else panic("this model should have been refused")
       expect wires.size == cutting.rows.size and Set.of(wires.keys()) == Set.of(printed.keys())
-      expect pin_names == sample.contacts_of(model).map(contact => contact.name).sorted()
+      expect pins.rows.map(row => copy row[..5]) == sample.cavities_of(model)
       expect_complete_tests(checks, sample.contacts_of(model))
       for cut, load in wires { peaks[cut] = max(peaks.get(cut) else 0, load) }
     }
 
-    expect printed == peaks
+    expect peaks.all((cut, load) => printed[cut] == decimal(load))
+    expect is_numbered(cutting, "W") and is_numbered(splices, "S") and is_numbered(checks, "T")
     expect_sheets_agree(cutting, splices, pins)
     bundle = (Set.of(printed.keys()), pin_names)
     expect not seen.has(bundle)
     seen.push(bundle)
   }
 
-  listed = summary(design, groups).rows.flat_map(row => row[5].words().map(name => Text(name)))
-  expect listed.sorted() == List.filled_by(sample.models.size, model => "M{model}")
+  wirings = expected.map(wires => wires else panic("this design should have been refused"))
+  expect summary(design, groups).rows == plain_summary(sample, wirings)
   groups.size
 }
 
