@@ -1,8 +1,11 @@
 // These tests run the real main on a simulated machine.
+import csv
 import server/scenarios {
-  CommandResult, check_all_or_nothing, check_concurrent, read_file, run_command, start_command,
-  write_file,
+  CommandResult, check_all_or_nothing, check_concurrent, count_files_containing, read_file,
+  run_command, start_command, write_file,
 }
+import ./oracle
+import ./sheets { Sheet }
 
 const small: [u8] = embed "../example/small.txt"
 
@@ -118,4 +121,83 @@ test "two runs never mix their sheets in one folder" with scenarios {
     write_file("more", "model Eco led tail-light")
     check_concurrent("small --out o", "small more --out o")
   })
+}
+
+fn cells_of(sheet: Sheet) -> List<List<Text>> {
+  [sheet.columns.map(column => Text(column.title()))] + sheet.rows
+}
+
+// In a sample, all that isn't ASCII is Chinese, which is twice as wide.
+fn width_of(cell: Str) -> Int {
+  cell.char_list().sum(char => if Int(char) < 128 { 1 } else { 2 })
+}
+
+fn plain_table(sheet: Sheet) -> Text {
+  if sheet.rows.is_empty() { return "none\n" }
+
+  rows = cells_of(sheet)
+  widths = List.filled_by(sheet.columns.size, at => rows.map(row => width_of(row[at])).max() else 0)
+  var text = ""
+  for row in rows {
+    var line = ""
+    for at, cell in row {
+      padding = " ".repeat(widths[at] - width_of(cell))
+      line.add(
+        if sheet.columns[at] is :number(_) { "{padding}{cell}  " } else { "{cell}{padding}  " }
+      )
+    }
+
+    text.add("{line.trim_end()}\n")
+  }
+
+  text
+}
+
+fn expect_saved(name: Str, sheet: Sheet) {
+  text = read_file("o/{name}.csv") else panic("{name} wasn't saved")
+  expect text.starts_with("\u{feff}")
+  expect csv.rows(text.trim_prefix("\u{feff}"), ',') == cells_of(sheet)
+}
+
+// Runs the command on the file `design`, both ways.
+fn expect_issued(contents: Str) {
+  printed = run_command("design")
+  saved = run_command("design --out o")
+  var reader = Reader.new()
+  reader.add_file("design", contents)
+  design = reader.finish()
+  groups = harness.plan(design) catch refusal {
+    message = "harness: {faults.explain(design, refusal)}\n"
+    expect printed == CommandResult { exit_code: 1, stderr: message } and saved == printed
+    expect count_files_containing("\u{feff}") == 0
+    return
+  }
+
+  summary = sheets.summary(design, groups)
+  var pages = plain_table(summary)
+  expect saved == CommandResult { stdout: pages }
+  expect_saved("harnesses", summary)
+  file_names = ["cutting-list", "splices", "pin-chart", "continuity-tests"]
+  for at, group in groups {
+    pages.add("\n=== H{at + 1}, for {summary.rows[at][5]} ===\n")
+    for kind, sheet in sheets.for_harness(design, group) {
+      pages.add("\nH{at + 1} {sheet.title}\n{plain_table(sheet)}")
+      expect_saved("H{at + 1}-{file_names[kind]}", sheet)
+    }
+  }
+
+  expect printed == CommandResult { stdout: pages }
+  expect count_files_containing("\u{feff}") == 1 + 4 * groups.size
+}
+
+// sheets.tests checks the cells of these same designs against the plain wiring.
+test "every cell of a random design's sheets is printed and saved" with scenarios {
+  set_time_limit(120s)
+  contents = oracle.random_sample(u64(each(0..200))).design_file()
+  scenarios.run(
+    main,
+    autostart: false,
+    files: [("design", contents.bytes)],
+    () => expect_issued(contents),
+  )
 }
