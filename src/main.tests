@@ -99,6 +99,40 @@ test "the sheets are saved for a spreadsheet, which won't run a name as a formul
   })
 }
 
+// Returns how the pin chart's file spells a housing that has this name.
+fn saved_as(name: Str) -> Text {
+  write_file("named", small.utf8_lossy().replace("XT30", name))
+  expect run_command("named --out o").exit_code == 0
+  csv.rows(read_file("o/H1-pin-chart.csv") else "", ',')[1][1]
+}
+
+test "a name that a spreadsheet would run or change is marked" with scenarios {
+  name = each(
+    "=A1",
+    "+5V",
+    "@x",
+    "007",
+    "1E5",
+    "1.10",
+    "3-4",
+    "MAR12",
+    "Sep-2",
+    "1-jan",
+    "2March",
+    "1PM",
+    "3月5日",
+    "１２",
+    "-１２",
+    "３月５日",
+  )
+  with_tool(() => { expect saved_as(name) == "'{name}" })
+}
+
+test "any other name is saved as it is" with scenarios {
+  name = each("12", "12V", "2P", "SM-2P", "MARK2", "May", "PM2", "月", "新日2", "灯１")
+  with_tool(() => { expect saved_as(name) == name })
+}
+
 test "nothing that exists is replaced" with scenarios {
   with_tool(() => {
     expect run_command("small --out o").exit_code == 0
