@@ -24,10 +24,28 @@ pub fn model_names(design: Design, group: Group) -> Text {
 // The names of a harness's wires and splices, which all of its sheets share.
 data Labels { wires: List<(Text, Wire)> = [], splices: Map<End, Text> = Map() }
 
+spec fn all_wires(group: Group) -> [Wire] { group.harness.nets.flat_map(net => net) }
+
+// A splice's name gives its place, so no two are the same. That would join their signals.
+spec fn are_numbered(splices: Map<End, Text>) -> Bool {
+  every at, entry in splices.entry_list() {
+    entry.value.size > 0 and parsed_int(entry.value.bytes[1..]) == at + 1
+  }
+}
+
 fn Labels.new(group: Group) -> Labels {
+  claim result.wires.map(((_, wire)) => wire) == all_wires(group)
+  claim are_numbered(result.splices)
+
   var labels = Labels {}
-  for wires in group.harness.nets {
-    for wire in wires {
+  for signal, wires in group.harness.nets {
+    invariant labels.wires.map(((_, each)) => each)
+      == group.harness.nets[..signal].flat_map(net => net)
+
+    for at, wire in wires {
+      invariant labels.wires.map(((_, each)) => each)
+        == group.harness.nets[..signal].flat_map(net => net) + wires[..at]
+
       labels.wires.push(("W{labels.wires.size + 1}", wire))
       for end in [wire.from, wire.to] {
         if end.joint is :splice and not labels.splices.has(end) {
@@ -47,8 +65,19 @@ fn Labels.end_name(self, design: Design, end: End) -> Text {
   }
 }
 
+spec fn sums_up(row: [Text], group: Group) -> Bool {
+  opaque
+  row is [_, connectors, _, wires, total, _]
+    and parsed_int(connectors) == group.harness.connectors.size
+    and parsed_int(wires) == all_wires(group).size
+    and parsed_int(total) == all_wires(group).sum(wire => wire.length)
+}
+
 // Lists the distinct harnesses, and the models that take each.
 pub fn summary(design: Design, groups: [Group]) -> Sheet {
+  claim result.rows.size == groups.size
+    and every at, group in groups { sums_up(result.rows[at], group) }
+
   var rows = List<List<Text>>()
   for position, group in groups {
     labels = Labels.new(group)
@@ -73,8 +102,33 @@ pub fn summary(design: Design, groups: [Group]) -> Sheet {
   Sheet { title: "Harnesses", columns, rows }
 }
 
+// The cutting list has one row for each wire, with its thickness, its length and its two ends.
+spec fn lists_wires(sheet: Sheet, wires: [Wire], design: Design, splices: Map<End, Text>) -> Bool {
+  sheet.rows.size == wires.size
+    and every at, wire in wires { shows_wire(sheet.rows[at], wire, design, splices) }
+}
+
+spec fn shows_wire(row: [Text], wire: Wire, design: Design, splices: Map<End, Text>) -> Bool {
+  opaque
+  row is [_, _, _, area, length, from, to, ..]
+    and area == units.show(wire.gauge.area)
+    and parsed_int(length) == wire.length
+    and names_end(from, wire.from, design, splices)
+    and names_end(to, wire.to, design, splices)
+}
+
+spec fn names_end(cell: Str, end: End, design: Design, splices: Map<End, Text>) -> Bool {
+  match end.joint {
+    :pin(pin) => cell == design.pin_name(pin)
+    :splice => splices.get(end) is some(name) and cell == name
+  }
+}
+
 // Returns the sheets that it takes to build and test one harness.
 pub fn for_harness(design: Design, group: Group) -> List<Sheet> {
+  claim result is [cutting, ..]
+    and lists_wires(cutting, all_wires(group), design, Labels.new(group).splices)
+
   labels = Labels.new(group)
   [
     cutting_list(design, group, labels),
@@ -85,6 +139,8 @@ pub fn for_harness(design: Design, group: Group) -> List<Sheet> {
 }
 
 fn cutting_list(design: Design, group: Group, labels: Labels) -> Sheet {
+  claim lists_wires(result, labels.wires.map(((_, wire)) => wire), design, labels.splices)
+
   loads = group.loads.flat_map(net => net)
   var rows = List<List<Text>>()
   for position, (name, wire) in labels.wires {
