@@ -1,4 +1,4 @@
-import ./design { Signal }
+import ./design { Cavity, Connector, Signal }
 import ./gauges { Gauge }
 import ./samples { pin_at, sample_frame }
 import ./units { Milliamps }
@@ -10,6 +10,10 @@ fn scooter(lamp: Milliamps, socket: Size = 1) -> Model {
   Model { name: "scooter", connectors: [0, socket], terminals }
 }
 
+fn connector_at(point: Size, signal: Size?) -> Connector {
+  Connector { name: "C", point, housing: "X", cavities: [Cavity { name: "1", signal }] }
+}
+
 fn plan_for(models: [Model]) -> List<Group> {
   gauges: List<Gauge> = [Gauge { area: 350, rating: 5000 }, Gauge { area: 500, rating: 8000 }]
   plan(Design {
@@ -17,7 +21,7 @@ fn plan_for(models: [Model]) -> List<Group> {
     point_names: [],
     standards: Standards { gauges, pin_slack: 25, splice_slack: 10 },
     signals: [Signal { name: "12V", color: "red" }],
-    connectors: [],
+    connectors: [connector_at(4, 0), connector_at(2, 0), connector_at(2, 0), connector_at(3, none)],
     models,
   })
 }
@@ -29,7 +33,7 @@ test "different loads share a harness if they need the same wire" {
 }
 
 test "a different connector needs its own harness, even if it has no wires" {
-  blanked = Model { ..scooter(400), connectors: [0, 1, 7] }
+  blanked = Model { ..scooter(400), connectors: [0, 1, 3] }
   expect plan_for([scooter(400), scooter(400, socket: 2), blanked]).size == 3
 }
 

@@ -2,7 +2,7 @@
 import csv
 import server/scenarios {
   CommandResult, check_all_or_nothing, check_concurrent, count_files_containing, read_file,
-  run_command, start_command, write_file,
+  run_command, set_disk_fault, start_command, write_file,
 }
 import ./oracle
 import ./sheets { Sheet }
@@ -30,6 +30,19 @@ test "the small design's sheets are printed" with scenarios {
   })
 }
 
+test "a design may be spread over many files" with scenarios {
+  with_tool(() => {
+    var names = List<Text>()
+    for paragraph in small.utf8_lossy().split_text("\n\n") {
+      name = "part{names.size}"
+      write_file(name, paragraph)
+      names.push(name)
+    }
+
+    expect run_command(names.join(" ")) == CommandResult { stdout: small_sheets.utf8_lossy() }
+  })
+}
+
 test "a mistake in one model stops the sheets for all of them" with scenarios {
   with_tool(() => {
     expect_refusal(
@@ -39,6 +52,10 @@ test "a mistake in one model stops the sheets for all of them" with scenarios {
     expect_refusal(
       "equipment heater\ndraws 7.9A HEAD.1 HEAD.2\nmodel Hot heater tail-light",
       "model Hot: the 12V wire between the splice at deck and POWER.1 carries 8.1A, and no gauge is rated for that",
+    )
+    expect_refusal(
+      "connector HORN at neck housing A\npin 1 GND\nequipment horn\ndraws 7.601A HORN.1\nmodel Loud horn led",
+      "model Loud: the GND wire between the splice at neck and POWER.2 carries 8.001A, and no gauge is rated for that",
     )
     expect_refusal(
       "signal 5V pink\nconnector USB at neck housing A\npin 1 5V\nequipment usb\ndraws 1A USB.1\nmodel U usb",
@@ -143,6 +160,15 @@ test "nothing that exists is replaced" with scenarios {
     }
 
     expect read_file("small") == small.utf8()
+  })
+}
+
+test "sheets that couldn't be saved are reported, with no summary" with scenarios {
+  with_tool(() => {
+    set_disk_fault(:full)
+    outcome = run_command("small --out o")
+    expect outcome.exit_code == 3 and outcome.stdout == ""
+    expect outcome.stderr.starts_with("harness: couldn't save o: ")
   })
 }
 

@@ -86,11 +86,21 @@ const catalog_text = """
   """
 
 test "a model has the pins of its own and the standard equipment, in the design's order" {
-  listed = each("model A lamp battery", "model A battery lamp", "model A battery\nstandard lamp")
+  listed = each(
+    "model A lamp battery",
+    "model A battery lamp",
+    "model A battery\nstandard lamp",
+    "standard lamp battery\nmodel A",
+  )
   model = reader_of("{catalog_text}{listed}").finish().models[0]
   expect model.connectors == [0, 1]
   expect model.terminals.map(pin => (pin.end.signal, pin.end.point, pin.draws, pin.is_supply))
     == [(0, 0, 2000, true), (1, 0, 0, true), (0, 1, 400, false)]
+}
+
+test "a connector's name may have a dot" {
+  more = "connector LAMP.1 at deck housing X\npin 1 GND\nequipment x\ndraws 0A LAMP.1.1\nmodel A x"
+  expect reader_of(more).finish().models[0].connectors == [2]
 }
 
 test "equipment has to account for each pin of its connectors, once" {

@@ -12,6 +12,14 @@ test "$code" = 2
 test ! -s out
 grep -q 'no such file or folder' err
 
+# Pages that couldn't be printed aren't taken for a success.
+if [ -w /dev/full ]; then
+  code=0
+  "$PROGRAM" "$project/example/small.txt" > /dev/full 2> err || code=$?
+  test "$code" = 3
+  grep -q 'the output is incomplete' err
+fi
+
 "$PROGRAM" "$project/example/company.txt" "$project/example/scooter.txt" --out sheets > out
 grep -q '^H2 .* 城市 城市Plus$' out
 test "$(ls sheets | wc -l)" -eq 17
