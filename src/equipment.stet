@@ -214,12 +214,10 @@ pub fn fit(
   users = users_of(name, fitted, catalog, connectors, at)
   used = users.keys().sorted()
   prove every connector: Size { used.has(connector) == users.has(connector) }
-  prove every later in 0..used.size {
-    every earlier in 0..later { used[earlier] < used[later] }
-  }
 
   var terminals = List<Terminal>()
   for index, position in used {
+    // The connectors that are done have all their pins, each as the item on it says.
     invariant design.lists_pins(terminals, used[..index], connectors)
     invariant every terminal in terminals {
       terminal.end.joint is :pin(pin)

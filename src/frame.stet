@@ -56,11 +56,7 @@ pub fn Frame.branches(self, pin_points: [Size]) -> List<Bool> {
   claim if pin_points.size == 1 { not result.has(true) }
 
   var ways = List<Size>.filled(@size(), 0)
-  for at, point in pin_points {
-    invariant every each in 0..@size() { ways[each] == pin_points[..at].count_of(each) }
-
-    ways[point] += 1
-  }
+  for point in pin_points { ways[point] += 1 }
 
   pins_under = @tree.totals(ways)
   prove every top in 0..@size() { pins_under[top] == count_under(@tree, pin_points, top) } by {

@@ -129,6 +129,7 @@ pub fn plan(design: Design) -> List<Group> {
 
   var groups = List<Group>(), positions = Map<Harness, Size>()
   for at, model in design.models {
+    // Each model so far has a group, and `positions` finds each group by its harness.
     invariant every done in 0..at { groups.any(group => group.models.has(done)) }
     invariant every position, group in groups { positions.get(group.harness) == position }
     invariant every harness, position in positions {

@@ -71,7 +71,6 @@ pub fn route(frame: Frame, signal: Size, pins: [Terminal]) -> Route {
       every earlier in 0..later { terminals[earlier].end.point < terminals[later].end.point }
     }
 
-    invariant tree.size() == max(terminals.size, 1)
     invariant every splice in terminals {
       splice.end.joint is :splice
         and splice.draws == 0
@@ -90,7 +89,6 @@ pub fn route(frame: Frame, signal: Size, pins: [Terminal]) -> Route {
 
   for at, pin in pins {
     invariant tree.size() == max(terminals.size + at, 1)
-    invariant every link in 1..tree.size() { tree.parents[link] < max(terminals.size, 1) }
 
     if at > 0 or not terminals.is_empty() { tree.add(wired_to[pin.end.point]) }
   }

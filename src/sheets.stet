@@ -39,9 +39,6 @@ fn Labels.new(group: Group) -> Labels {
 
   var labels = Labels {}
   for signal, wires in group.harness.nets {
-    invariant labels.wires.map(((_, each)) => each)
-      == group.harness.nets[..signal].flat_map(net => net)
-
     for at, wire in wires {
       invariant labels.wires.map(((_, each)) => each)
         == group.harness.nets[..signal].flat_map(net => net) + wires[..at]

@@ -81,7 +81,6 @@ pub fn Tree.totals(self, values: [Size]) -> List<Size> {
   claim every top in 0..@size() { result[top] == @total_under(values, top) }
 
   var totals = copy values
-  prove every top in 0..@size() { values[top] == @gathered(values, @size(), top) }
 
   for link in reverse 1..@size() {
     // Each total has the values that can reach its node by the links that are done.

@@ -47,10 +47,6 @@ proof fn here_or_under_a_child(tree: Tree, points: [Size], top: Size) {
   if points.last() is some(last) {
     rest = points[..points.size - 1]
     here_or_under_a_child(tree, rest, top)
-    prove every child in 0..tree.size() {
-      count_under(tree, points, child)
-        == count_under(tree, rest, child) + Int(tree.is_under(last, child))
-    }
 
     gained = range_list(1, tree.size())
       .sum(child => Int(tree.parents.get(child) == top and tree.is_under(last, child)))
@@ -88,9 +84,10 @@ proof fn branches_under(frame: Frame, points: [Size], top: Size) {
     all_under_root(tree, points)
     downward = links.count(link => tree.parents.get(link) == top and frame.carries(link, points))
     upward = links.count(link => link == top and frame.carries(link, points))
+
+    // No child has two of the pins, so each pin below `top` has a path of its own.
     prove count_under_children(tree, points, top) == downward
     prove frame.paths_at(top, points, frame.size()) == downward + upward
     prove if frame.carries(top, points) { links[top - 1] == top and upward >= 1 }
-    prove frame.is_branch(top, points)
   }
 }

@@ -126,18 +126,11 @@ proof fn ends_beyond_has(route: Route, link: Int, from: Int, count: Int) {
   if count > 0 { ends_beyond_has(route, link, from, count - 1) }
 }
 
-proof fn part_shows_bridge(wires: [Wire], at: Int, part: List<End>) {
-  require 0 <= at < wires.size and part.size <= 1 << 48
-  require wires[at].leaves(part) and is_only_way_in(wires, at, part)
-  claim is_bridge(wires, at)
-}
-
 proof fn link_is_bridge(wires: [Wire], route: Route, link: Int) {
   require follows(wires, route) and are_distinct(route.terminals) and 0 < link <= wires.size
   claim is_bridge(wires, link - 1)
 
   ends_beyond_has(route, link, 0, route.terminals.size)
-  part_shows_bridge(wires, link - 1, ends_beyond(route, link, 0, route.terminals.size))
 }
 
 proof fn route_has_one_wire_per_pin(wires: [Wire], route: Route, pins: [Terminal]) {
@@ -147,8 +140,6 @@ proof fn route_has_one_wire_per_pin(wires: [Wire], route: Route, pins: [Terminal
   }
 
   claim has_one_wire_per_pin(wires)
-
-  prove wires.size <= 1 or every wire in wires { wire.from.joint is :splice }
 }
 
 proof fn part_shows_load(wires: [Wire], at: Int, pins: [Terminal], rating: Int, part: List<End>) {
@@ -205,7 +196,6 @@ proof fn route_is_thinnest(
       if gauge.area < wire.gauge.area { feeds_more_than(wires, at, pins, gauge.rating) }
     }
   } by {
-    prove loads.is_fed(route.tree, route.terminals, at + 1, link_loads[at + 1])
     prove every supply, terminal in route.terminals {
       if terminal.is_supply
           and link_loads[at + 1] == loads.fed_through(route.tree, route.terminals, at + 1, supply) {
@@ -230,17 +220,4 @@ proof fn load_is_forced(route: Route, pins: [Terminal], link: Int, load: Int) {
 
   splice_count = route.terminals.size - pins.size
   prove route.terminals[..splice_count].sum(pin => pin.draws) == 0
-  prove route.terminals.sum(pin => pin.draws) == pins.sum(pin => pin.draws)
-  prove every supply, terminal in route.terminals {
-    loads.fed_through(route.tree, route.terminals, link, supply)
-      <= pins.sum(pin => pin.draws) - terminal.draws
-  } by {
-    feeds_only_others(route, link, supply)
-  }
-}
-
-proof fn feeds_only_others(route: Route, link: Int, supply: Int) {
-  require 0 <= supply < route.terminals.size
-  claim loads.fed_through(route.tree, route.terminals, link, supply)
-    <= route.terminals.sum(pin => pin.draws) - route.terminals[supply].draws
 }
