@@ -42,9 +42,13 @@ pub spec fn comes_before(a: End, b: End) -> Bool {
     and (first.connector, first.cavity) < (second.connector, second.cavity)
 }
 
-// The terminals are just the pins of the `used` connectors that have a signal, once each, in order.
+// The terminals are just the pins of the `used` connectors that have a signal. Both lists are in
+// the design's order and have no repeats, or one harness could be listed twice, in two orders.
 pub spec fn lists_pins(terminals: [Terminal], used: [Size], connectors: [Connector]) -> Bool {
-  terminals.all(terminal => is_pin_of(terminal.end, used, connectors))
+  (every later in 0..used.size {
+    every earlier in 0..later { used[earlier] < used[later] }
+  })
+    and terminals.all(terminal => is_pin_of(terminal.end, used, connectors))
     and (every pin: Pin {
       if used.has(pin.connector) and signal_of(pin, connectors) is not none {
         terminals.any(terminal => terminal.end.joint == :pin(pin))

@@ -53,9 +53,12 @@ fn issue_sheets(design: Design, groups: [Group], out: cli.File?) {
 }
 
 fn run(options: Options) {
-  // No sheet goes out until every model has its harness.
+  // No sheet goes out until the whole design is read, and every model has its harness.
   claim before issue_sheets(issued, groups, _) {
-    last harness.plan(design: issued) returned planned and planned == groups
+    last read_design returned found
+      and found == issued
+      and last harness.plan(design: issued) returned planned
+      and planned == groups
   }
 
   // A run that couldn't issue the sheets doesn't report success.
