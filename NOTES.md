@@ -12,14 +12,18 @@
 4. A wire is thick enough for everything that it feeds.
 5. Models share a harness only when their wires and connectors match, and every model gets a harness.
 6. The factory never gets sheets for a design with a mistake in it, or only a part of the sheets.
+7. A model's harness has every pin of its equipment, and is sized for every draw and supply.
+8. No wire is doubled or lies on a loop, and a pin takes one wire at most.
+9. A design is refused only if it breaks the format in README.md, or for a reason below.
 
 ## Other rules
-- A model is refused if a pin draws current that nothing supplies, if no gauge can carry a load, if a wire would be 0 mm long, or if two items of its equipment need the same connector. Only a design's first mistake is reported.
+- A model is refused if a pin draws current that nothing supplies, if no gauge can carry a load, if a wire would be 0 mm long, or if two items of its equipment need the same connector. So is one with no equipment or with an item twice, and so is an item that names no pin, even if no model has it. Only a design's first mistake is reported.
 - A pin that's alone on its signal gets no wire. It's charted as empty, and isn't tested. Its connector stays in the harness even if all its cavities are empty.
 - Connectors match by name, so two with different names are different even if they have the same point, housing and pins. Names are compared exactly, including their case.
 - A supply has no limit of its own. A small charger on the battery's signal is wired as if it fed the motor, so give it a signal of its own.
 - Harnesses are numbered by the first model that needs each, so an edit to the design can renumber them, and their wires and splices too.
 - A `closed` test goes from a signal's first pin to each of its others. An `open` test goes from that pin to all the other signals' pins.
 - Lengths are whole millimeters, and currents and areas have at most three decimals. No number may be above 1,000,000, and none is rounded.
+- Nothing may be stated twice: a name, a gauge's area, a slack, or an item's draw or supply on a pin. Lines end in LF or CR LF.
 - A pin's name can't have a dot, and no name can have a control character.
-- The CSV files are UTF-8 with a byte-order mark. A name that a spreadsheet would run as a formula, or change to a number or a date, gets a `'` in front.
+- The CSV files are UTF-8 with a byte-order mark. A name that a spreadsheet would run as a formula, or change to a number or a date, gets a `'` in front. Dates and times with words are recognized in English and Chinese, as in `MAR12`, `1PM` and `3月5日`.

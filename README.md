@@ -35,11 +35,35 @@ A model has the connectors whose pins its equipment names. Equipment has to draw
 - Models share a harness if they have the same connectors, and wires with the same ends, lengths and thicknesses. The cutting list shows the highest load among them.
 
 ## What's proved, and what's tested
-Given the frame, the table and each model's pins as they were read, these are proved of the harness that each model gets:
-- All the pins on a signal are joined, and no wire joins two signals.
-- Each wire's length is its path plus the stated slack.
-- Each wire's gauge is from the table, and is rated for all that's drawn beyond it from any supply.
-- Every model gets a harness, which is the very one that it would get by itself, and no harness is listed twice.
-- No sheet is issued until all the models have their harnesses.
+The proofs start from the table, paths, connectors, equipment and models as their lines were read.
 
-The rest is only tested: reading the design and finding each model's pins, where the splices go, that no wire is thicker than it needs to be, that a good design isn't refused, and writing the harnesses out as sheets. The sheets for 2,000 random designs are compared with a separate, plain implementation. That the folder appears whole or not at all is tested with simulated kills, power cuts and disk failures.
+**Each model's pins**
+- A model has just the connectors that its own and the standard equipment plug into.
+- Each of their pins that has a signal is listed once, on that signal, at its connector's point, and with the draw and the supply that its equipment states.
+
+**Each model's harness**
+- All the pins on a signal are joined, and a signal's wires touch only its own cavities and splices.
+- No wire is doubled or lies on a loop, a pin takes one wire at most, and a splice is only where its signal branches.
+- Each wire's length is its path plus the stated slack.
+- Each wire's gauge is the thinnest in the table that's rated for all that's drawn beyond it, from any supply.
+- Every model gets a harness, which is the very one that it would get by itself, and no harness is listed twice.
+
+**Refusals.** Once all its lines are accepted, a design is refused only if:
+- it has no gauge, lacks one of the two slacks, or has no model;
+- an item of equipment names no pin, or leaves out a pin of its connectors that has a signal;
+- a model has no equipment, has an item twice, or has two items on one connector; or
+- in some model, a pin draws what nothing supplies, no gauge can carry what a wire has to feed, or two ends that have to be joined would be 0 mm apart, slack included.
+
+**The sheets**
+- None is issued until the design is read and all the models have their harnesses.
+- A cutting list has one row for each of its harness's wires, with that wire's length, thickness and ends. No two of its splices have the same name. How a thickness and a pin's name are spelled is only tested.
+- The summary has each harness's counts of connectors and wires, and its total length.
+
+**Only tested**
+- Reading the lines and refusing bad ones, the messages and the exit codes.
+- That each wire goes to the nearest splice.
+- The sheets' other cells, among them the loads and the count of splices, and all of the splice lists, pin charts and continuity tests. For 2,000 random designs, every cell is checked against a separate, plain implementation.
+- Printing the pages and writing the CSV files. The command is run on 200 of those designs, and all that it prints and saves is checked.
+- That the folder appears whole or not at all, with simulated kills, power cuts and disk failures.
+
+**Checked as it runs.** The proofs are about runs that finish. Indexes, sums and `require` lines that aren't proved safe are checked on every call, and a failure ends the tool with 101.
