@@ -147,7 +147,7 @@ pub spec fn is_thinnest(wires: [Wire], pins: [Terminal], standards: Standards) -
   }
 }
 
-// The rules for one signal's wires, which say nothing of how they're routed.
+// The rules for one signal's wires, which don't say which splice each one goes to.
 pub spec fn is_sound(wires: [Wire], pins: [Terminal], frame: Frame, standards: Standards) -> Bool {
   opaque
   joins_all(wires, pins)
