@@ -64,6 +64,15 @@ test "a mistake in one model stops the sheets for all of them" with scenarios {
   })
 }
 
+test "a comment can't hide the line after it" with scenarios {
+  with_tool(
+    () => expect_refusal(
+      "# Every model has one.\u{2028}standard tail-light",
+      "more:1: lines have to end in LF or CR LF",
+    )
+  )
+}
+
 test "a wire of no length is explained" with scenarios {
   with_tool(() => {
     write_file(
