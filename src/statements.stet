@@ -1,4 +1,5 @@
 // Splits a design file into statements, one for each line that isn't blank or a comment.
+import unicode
 
 pub data Statement { file: Text, line: Int, words: List<Text> }
 
@@ -29,14 +30,16 @@ fn words_of(line: Str) -> List<Text> {
   words
 }
 
+fn is_line_break(char: Char) -> Bool { char is '\n'..='\r' | '\u{85}' | '\u{2028}' | '\u{2029}' }
+
 pub fn split(file: Str, contents: [u8]) -> List<Statement> {
   var statements = List<Statement>(), line = 0
   for bytes in (contents.strip_prefix("\u{feff}") else contents).split('\n') {
     line += 1
     text = bytes.utf8() else fail mistake_at(file, line, "this isn't UTF-8; save the file as UTF-8")
 
-    // A comment would hide all the lines after it, in a file whose lines end in CR alone.
-    if text.trim_end().has('\r') {
+    // An editor may start a new line at any of these, and a comment would then hide that line.
+    if unicode.trim(text).chars.any(is_line_break) {
       fail mistake_at(file, line, "lines have to end in LF or CR LF")
     }
 
