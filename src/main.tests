@@ -73,6 +73,16 @@ test "a comment can't hide the line after it" with scenarios {
   )
 }
 
+test "two signals aren't sent to what reads as one cavity" with scenarios {
+  with_tool(
+    () => expect_refusal(
+      "connector USB at neck housing A\npin 1 12V\npin 1\u{200b} GND\n"
+        + "equipment usb\ndraws 1A USB.1 USB.1\u{200b}\nmodel U usb",
+      "more:3: pin USB.1\u{200b} could be mistaken for pin USB.1, which is already declared",
+    )
+  )
+}
+
 test "a wire of no length is explained" with scenarios {
   with_tool(() => {
     write_file(
