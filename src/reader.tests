@@ -55,6 +55,51 @@ test "nothing is stated twice" {
   expect mistake_in("pin 1 GND") == "a:13: pin LAMP.1 is declared twice"
 }
 
+// Each row has some ways to type what a reader takes for one character.
+const glyphs: List<List<Text>> = [
+  ["1", "１", "1\u{200b}", "\u{feff}1"],
+  ["e", "ｅ", "e\u{ad}", "\u{2060}e"],
+  ["E", "Ｅ", "E\u{200d}", "E\u{3164}"],
+  ["\u{e9}", "e\u{301}", "ｅ\u{301}", "e\u{34f}\u{301}"],
+  ["行", "\u{2f8f}", "\u{fa08}", "行\u{fe00}"],
+]
+
+type Glyph = Int where 0 <= it < 5
+type Way = Int where 0 <= it < 4
+
+// A line of each kind that declares a name, with % in the name's place.
+const declarations: List<Text> = [
+  "path deck % 1mm",
+  "signal % red",
+  "connector % at deck housing X",
+  "pin %",
+  "equipment %",
+  "model %",
+]
+
+test "a second name is accepted just if it reads differently" (
+  shared: List<(Glyph, Way, Way)>,
+  first_end: (Glyph, Way),
+  second_end: (Glyph, Way),
+) {
+  var first = "N", second = "N"
+  for (glyph, first_way, second_way) in shared {
+    first.add(glyphs[glyph][first_way])
+    second.add(glyphs[glyph][second_way])
+  }
+
+  first.add(glyphs[first_end.0][first_end.1])
+  second.add(glyphs[second_end.0][second_end.1])
+  for line in declarations {
+    lines = "{line.replace("%", first)}\n{line.replace("%", second)}"
+    if first_end.0 == second_end.0 {
+      expect reader_of(lines) fails Mistake { message } and message.starts_with("a:14: ")
+    } else {
+      _ = reader_of(lines)
+    }
+  }
+}
+
 test "a line that's malformed or out of place is refused" {
   expect mistake_in("wire a b").starts_with("a:13: a line can't begin with wire, only with gauge, ")
   expect mistake_in("signal 5V") == "a:13: expected signal NAME COLOR"
