@@ -1,9 +1,25 @@
 // The names that a design gives to one kind of thing, numbered in the order they're declared.
+import unicode
 import ./statements { Statement }
 
-pub type Names { kind: Text, positions: Map<Text, Size> = Map() }
+// What a reader of the sheets takes a name for. Invisible characters are left out, and a wide or
+// other variant of a character is the plain one.
+fn look_of(name: Str) -> Text {
+  var visible = ""
+  for char in name.chars {
+    if not unicode.is_default_ignorable(char) { visible.push_char(char) }
+  }
+
+  unicode.nfkc(visible)
+}
+
+pub type Names { kind: Text, positions: Map<Text, Size> = Map(), by_look: Map<Text, Text> = Map() }
   // No two names have the same number.
   claim every at, entry in @positions.entry_list() { entry.value == at }
+
+  // No two names look the same, since each look leads to just one name.
+  claim every name, _ in @positions { @by_look.get(look_of(name)) == name }
+  claim every look, name in @by_look { @positions.has(name) and look == look_of(name) }
 
 pub fn Names.new(kind: Str) -> Names { Names { kind } }
 
@@ -16,11 +32,19 @@ pub spec fn Names.size(self) -> Int { @positions.size }
 pub fn Names.list(self) -> List<Text> { @positions.keys() }
 
 pub fn Names.declare(edit self, name: Str, at: Statement) {
-  claim fails == (old self).has(name)
+  claim fails == (old self).list().any(each => look_of(each) == look_of(name))
   claim @list() == if fails { (old self).list() } else { (old self).list() + [Text(name)] }
 
   if @has(name) { fail at.mistake("{@kind} {name} is declared twice") }
 
+  look = look_of(name)
+  if @by_look.get(look) is some(twin) {
+    fail at.mistake(
+      "{@kind} {name} could be mistaken for {@kind} {twin}, which is already declared"
+    )
+  }
+
+  @by_look[look] = name
   @positions[name] = @positions.size
 }
 

@@ -39,6 +39,7 @@ pub type Reader {
   signal_names: Names,
   connectors: List<Connector> = [],
   connector_names: Names,
+  pin_names: Names,
   catalog: List<Equipment> = [],
   equipment_names: Names,
   standard: List<Size> = [],
@@ -62,6 +63,7 @@ pub fn Reader.new() -> Reader {
     point_names: Names.new("point"),
     signal_names: Names.new("signal"),
     connector_names: Names.new("connector"),
+    pin_names: Names.new("pin"),
     equipment_names: Names.new("equipment"),
     model_names: Names.new("model"),
   }
@@ -229,10 +231,7 @@ fn Reader.add_cavity(edit self, name: Str, signal: Size?, at: Statement) {
   if name.has('.') { fail at.mistake("a pin's name can't have a dot") }
 
   edit connector = @connectors[position]
-  if connector.cavities.any(cavity => cavity.name == name) {
-    fail at.mistake("pin {connector.name}.{name} is declared twice")
-  }
-
+  @pin_names.declare("{connector.name}.{name}", at)
   connector.cavities.push(Cavity { name, signal })
 }
 
