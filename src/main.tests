@@ -160,6 +160,10 @@ test "a name that a spreadsheet would run or change is marked" with scenarios {
     "１２",
     "-１２",
     "３月５日",
+    "１－２",
+    "１．１０",
+    "ＭＡＲ12",
+    "下午3:00",
   )
   with_tool(() => { expect saved_as(name) == "'{name}" })
 }
