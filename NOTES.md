@@ -27,4 +27,4 @@
 - Nothing may be stated twice: a name, a gauge's area, a slack, or an item's draw or supply on a pin. Lines end in LF or CR LF.
 - Two names of one kind may not differ only in invisible characters, or in variants of one character, such as `1` and `１`. A name still has to be used just as it was declared.
 - A pin's name can't have a dot, and no name can have a control character.
-- The CSV files are UTF-8 with a byte-order mark. A name that a spreadsheet would run as a formula, or change to a number or a date, gets a `'` in front. Dates and times with words are recognized in English and Chinese, as in `MAR12`, `1PM` and `3月5日`.
+- The CSV files are UTF-8 with a byte-order mark. A name that a spreadsheet would run as a formula, or change to a number or a date, gets a `'` in front. Wide characters count as narrow ones, as in `１－２`. Dates and times with digits and words are recognized in English and Chinese, as in `MAR12`, `1PM`, `3月5日` and `下午3:00`.

@@ -169,7 +169,8 @@ test "a name that a spreadsheet would run or change is marked" with scenarios {
 }
 
 test "any other name is saved as it is" with scenarios {
-  name = each("12", "12V", "2P", "SM-2P", "MARK2", "May", "PM2", "月", "新日2", "灯１")
+  name =
+    each("12", "12V", "2P", "SM-2P", "MARK2", "May", "PM2", "月", "新日2", "灯１", "下午", "＇A")
   with_tool(() => { expect saved_as(name) == name })
 }
 

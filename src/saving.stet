@@ -2,6 +2,7 @@
 import csv
 import file_trees
 import system
+import unicode
 import ./design { Design }
 import ./harness { Group }
 import ./sheets { Column, Sheet }
@@ -11,25 +12,48 @@ const months: List<Text> = [
   "november", "december",
 ]
 
-// Whether a spreadsheet would take the name for a date, a time or a number because of its words or
-// wide digits, as in MAR12, 1PM or 3月5日. The CSV writer marks only the other kinds, such as 3-4.
-fn would_be_converted(name: Str) -> Bool {
-  var word = "", has_digit = false, has_wide_digit = false
+// Whether a spreadsheet would take the name for a date or a time because of its words, as in MAR12,
+// 1PM or 3月5日. The CSV writer marks only the other kinds, such as 3-4.
+fn is_date_in_words(name: Str) -> Bool {
+  var word = "", has_digit = false
   for char in name.chars {
     match char {
       '0'..='9' => has_digit = true
-      '０'..='９' => has_wide_digit = true
       ' ' | '-' | '/' | '.' | ':' | ',' => {}
       else => word.push_char(char.lower_ascii())
     }
   }
 
-  if word.is_empty() { return has_wide_digit }
-  if not has_digit and not has_wide_digit { return false }
+  if word.is_empty() or not has_digit { return false }
 
+  units = word.replace("上午", "").replace("下午", "")
   (word.size >= 3 and months.any(month => month.starts_with(word)))
     or (word is "am" | "pm" and name.lower_ascii().ends_with(word))
-    or word.chars.all(char => char is '年' | '月' | '日' | '时' | '分' | '秒')
+    or units.chars.all(char => char is '年' | '月' | '日' | '时' | '分' | '秒')
+}
+
+fn writer_marks(name: Str, format: csv.ColumnFormat) -> Bool {
+  var writer = csv.Writer.for_people(',', [format])
+  writer.write_row([Text(name)])
+  writer.take_text().trim_prefix("\"").starts_with("'") and not name.starts_with("'")
+}
+
+// The wide form of an ASCII character, which a Chinese keyboard types.
+fn is_wide(char: Char) -> Bool { char is '！'..='～' }
+
+// Whether a spreadsheet would change the name in a way that the CSV writer doesn't know of. It
+// reads a wide character as the narrow one.
+fn would_be_converted(name: Str) -> Bool {
+  if not name.chars.any(is_wide) { return is_date_in_words(name) }
+
+  var narrow = ""
+  for char in name.chars {
+    if is_wide(char) { narrow.add(unicode.nfkc("{char}")) } else { narrow.push_char(char) }
+  }
+
+  is_date_in_words(narrow)
+    or narrow.bytes.all(byte => byte.is_digit())
+    or writer_marks(narrow, :words)
 }
 
 fn add_row(edit text: Text, columns: [Column], row: [Text]) {
@@ -39,11 +63,9 @@ fn add_row(edit text: Text, columns: [Column], row: [Text]) {
   for at, cell in row {
     if not would_be_converted(cell) { continue }
 
-    // The writer marks a code only if it has an ASCII digit or starts with a sign.
+    // The writer marks most codes itself, but not one whose digits are all wide.
     formats[at] = :codes
-    if not cell.bytes.any(byte => byte.is_digit()) and not cell.starts_with("-") {
-      cells[at] = "'{cell}"
-    }
+    if not writer_marks(cell, :codes) { cells[at] = "'{cell}" }
   }
 
   var writer = csv.Writer.for_people(',', formats)

@@ -27,9 +27,11 @@ fn spellings() -> List<(Text, Text)> {
 }
 
 // A spreadsheet reads a wide character as the narrow one. So it also changes １２, though not 12.
+// A sign is taken to start a formula, unless a narrow number follows it.
 test "a name is marked however wide its characters are" {
   for (name, plain) in spellings() {
-    is_changed = cell_for(plain) != plain or (name != plain and plain.to_u64() is not none)
+    is_number_or_formula = plain.to_u64() is not none or plain[0] is '-' | '+'
+    is_changed = cell_for(plain) != plain or (name != plain and is_number_or_formula)
     expect cell_for(name) == if is_changed { "'{name}" } else { name }
   }
 }
