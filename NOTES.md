@@ -4,6 +4,12 @@
 - **Is the current all that decides a thickness?** The spec gives currents and a table, so voltage drop, heat in a bundle, fuse sizes and the ratings of contacts aren't considered. The table's ratings have to allow for them.
 - **May a model take a harness with thicker wire than it needs?** The spec says that the wires have to match, so it may not. Two models that differ in one wire's thickness get two harnesses.
 - **What does a wire feed when a signal has two supplies, such as two batteries?** Either may be flat or unplugged, so each is taken to feed every load by itself.
+- **Should a pin that's alone on its signal be refused?** It's left empty with no warning, which suits a controller's unused output. But a brake lever whose signal reaches nothing else is left unwired too, and no continuity test shows it. The design could have to say which pins may be left open.
+- **Is a pin that both draws and supplies fed by itself?** It is, so that a battery needs no charger. But a motor that also supplies, as in regenerative braking, is then accepted in a model that has no battery.
+- **Should a supply have to state a current?** It doesn't, so a wire between a charger and a battery gets the thinnest gauge unless the battery has a `draws` line. With a stated limit, a small charger's wire also wouldn't have to be sized for the motor.
+- **Should two connectors with the same point, housing and pins match?** They don't, since the sheets name them differently. So two bundles that are physically the same can be listed as two harnesses.
+- **Should the design be checked for what it leaves out?** A connector that no equipment names, such as a service port, is in no harness. A file that's cut short in its models is read as it stands, and `model City #2 led` has no lamp, since `#2` starts a comment. None of these gets a warning.
+- **Which spreadsheet does the factory use?** The names that get a `'` haven't been tried in one. Some that it might change have no mark, such as `五月五日` and `￥5`. Saving xlsx files would need no marks.
 
 ## Rules that must always hold
 1. All the pins on a signal are joined.
