@@ -1,15 +1,7 @@
 # Notes
 
 ## Open questions
-- **Is the current all that decides a thickness?** The spec gives currents and a table, so voltage drop, heat in a bundle, fuse sizes and the ratings of contacts aren't considered. The table's ratings have to allow for them.
-- **May a model take a harness with thicker wire than it needs?** The spec says that the wires have to match, so it may not. Two models that differ in one wire's thickness get two harnesses.
-- **What does a wire feed when a signal has two supplies, such as two batteries?** Either may be flat or unplugged, so each is taken to feed every load by itself.
-- **Should a pin that's alone on its signal be refused?** It's left empty with no warning, which suits a controller's unused output. But a brake lever whose signal reaches nothing else is left unwired too, and no continuity test shows it. The design could have to say which pins may be left open.
-- **Is a pin that both draws and supplies fed by itself?** It is, so that a battery needs no charger. But a motor that also supplies, as in regenerative braking, is then accepted in a model that has no battery.
-- **Should a supply have to state a current?** It doesn't, so a wire between a charger and a battery gets the thinnest gauge unless the battery has a `draws` line. With a stated limit, a small charger's wire also wouldn't have to be sized for the motor.
-- **Should two connectors with the same point, housing and pins match?** They don't, since the sheets name them differently. So two bundles that are physically the same can be listed as two harnesses.
-- **Should the design be checked for what it leaves out?** A connector that no equipment names, such as a service port, is in no harness. A file that's cut short in its models is read as it stands, and `model City #2 led` has no lamp, since `#2` starts a comment. None of these gets a warning.
-- **Which spreadsheet does the factory use?** The names that get a `'` haven't been tried in one. Some that it might change have no mark, such as `五月五日` and `￥5`. Saving xlsx files would need no marks.
+None.
 
 ## Rules that must always hold
 1. All the pins on a signal are joined.
@@ -26,11 +18,14 @@
 - A model is refused if a pin draws current that nothing supplies, if no gauge can carry a load, if a wire would be 0 mm long, or if two items of its equipment need the same connector. So is one with no equipment or with an item twice, and so is an item that names no pin, even if no model has it. Only a design's first mistake is reported.
 - A pin that's alone on its signal gets no wire. It's charted as empty, and isn't tested. Its connector stays in the harness even if all its cavities are empty.
 - Connectors match by name, so two with different names are different even if they have the same point, housing and pins. Names are compared exactly, including their case.
-- A supply has no limit of its own. A small charger on the battery's signal is wired as if it fed the motor, so give it a signal of its own.
+- Current alone decides a thickness, so the table's ratings have to allow for voltage drop, heat in a bundle, fuses and contacts.
+- No model takes thicker wire than it would get by itself. Two models that differ in one wire's thickness get two harnesses.
+- Each supply feeds every load by itself, and states no limit. A small charger on the battery's signal is wired as if it fed the motor, so give it a signal of its own.
 - Harnesses are numbered by the first model that needs each, so an edit to the design can renumber them, and their wires and splices too.
 - A `closed` test goes from a signal's first pin to each of its others. An `open` test goes from that pin to all the other signals' pins.
 - Lengths are whole millimeters, and currents and areas have at most three decimals. No number may be above 1,000,000, and none is rounded.
 - Nothing may be stated twice: a name, a gauge's area, a slack, or an item's draw or supply on a pin. Lines end in LF or CR LF.
+- A file that's cut short is read as it stands.
 - Two names of one kind may not differ only in invisible characters, or in variants of one character, such as `1` and `１`. A name still has to be used just as it was declared.
 - A pin's name can't have a dot, and no name can have a control character.
 - The CSV files are UTF-8 with a byte-order mark. A name that a spreadsheet would run as a formula, or change to a number or a date, gets a `'` in front. Wide characters count as narrow ones, as in `１－２`. Dates and times with digits and words are recognized in English and Chinese, as in `MAR12`, `1PM`, `3月5日` and `下午3:00`.

@@ -8,6 +8,8 @@ Turns a scooter's connections and optional equipment into the set of distinct ha
 
 The folder for `--out` has to be new. The exit code is 1 for a mistake in the design, 2 for a wrong command line or a file that can't be read, and 3 if the sheets couldn't be written.
 
+In the CSV files, a name that a spreadsheet would take for a formula, a number or a date gets a `'` in front. These marks can't cover every spreadsheet's guesses: `五月五日` and `￥5` have none, for example.
+
 ## Writing a design
 A design is one or more UTF-8 files, which are read in order. [example/small.txt](example/small.txt) is a short one. A name is one word in any language, and is declared before it's used. A word that starts with `#` begins a comment.
 
@@ -32,6 +34,7 @@ A model has the connectors whose pins its equipment names. Equipment has to draw
 ## How it's wired
 - A splice goes at each point where a signal goes three or more ways. A pin counts as a way, so no pin takes two wires.
 - A wire's load is all that's drawn beyond it, as seen from a supply. It gets the thinnest gauge that's rated for that.
+- A pin that both draws and supplies counts as fed, since nothing tells a battery from a motor. So a model with no battery isn't refused if its motor has a `supplies` line. Write a regenerating motor with `draws` alone, at the larger of its two currents.
 - Models share a harness if they have the same connectors, and wires with the same ends, lengths and thicknesses. The cutting list shows the highest load among them.
 
 ## What's proved, and what's tested
