@@ -12,8 +12,17 @@ const small: [u8] = embed "../example/small.txt"
 // This was checked by hand against the design.
 const small_sheets: [u8] = embed "../test/small.out"
 
+const company: [u8] = embed "../example/company.txt"
+const scooter: [u8] = embed "../example/scooter.txt"
+const scooter_sheets: [u8] = embed "../test/scooter.out"
+
 fn with_tool(scene: fn()) {
-  scenarios.run(main, autostart: false, files: [("small", small)], scene)
+  scenarios.run(
+    main,
+    autostart: false,
+    files: [("small", small), ("company", company), ("scooter", scooter)],
+    scene,
+  )
 }
 
 // Runs the small design with some more lines in a second file, and expects it to be refused.
@@ -27,6 +36,12 @@ fn expect_refusal(more: Str, message: Str) {
 test "the small design's sheets are printed" with scenarios {
   with_tool(() => {
     expect run_command("small") == CommandResult { stdout: small_sheets.utf8_lossy() }
+  })
+}
+
+test "the folding scooter's sheets are printed" with scenarios {
+  with_tool(() => {
+    expect run_command("company scooter") == CommandResult { stdout: scooter_sheets.utf8_lossy() }
   })
 }
 
