@@ -23,6 +23,7 @@ A design is one or more UTF-8 files, which are read in order. [example/small.txt
 | `signal 12V red` | A signal, and its wires' color. |
 | `connector HEAD at bar housing SM-3P` | A connector, its point and its part number. Its pins follow. |
 | `pin 1 12V` | A cavity and its signal. With no signal, it's a spare. |
+| `pin 4 STOP optional` | A pin that's left open in a model where it's alone on its signal. In any other model, it's wired as usual. |
 | `equipment led` | Something that a model can have. Its `draws` and `supplies` lines follow. |
 | `draws 0.4A HEAD.1 HEAD.2` | The most current that it takes through each of these pins. A ground pin draws its return current. |
 | `supplies POWER.1 POWER.2` | It feeds these pins' signals, as a battery does on both of its poles. A pin may draw as well. |

@@ -27,8 +27,8 @@ connector CTRL-IO at controller-bay housing JWPF-8
   pin 1 12V
   pin 2 GND
   pin 3 LIGHTS
-  pin 4 STOP
-  pin 5 DATA
+  pin 4 STOP optional
+  pin 5 DATA optional
   pin 6 THROTTLE
   pin 7 BRAKE
   pin 8

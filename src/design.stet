@@ -15,8 +15,8 @@ pub data Design {
 pub data Signal { name: Text, color: Text }
 pub data Connector { name: Text, point: Size, housing: Text, cavities: List<Cavity> = [] }
 
-// A cavity with no signal is a spare.
-pub data Cavity { name: Text, signal: Size? }
+// A cavity with no signal is a spare. An optional one may be left open if it has nothing to join.
+pub data Cavity { name: Text, signal: Size?, is_optional: Bool = false }
 
 // `terminals` has each pin of `connectors` that has a signal. Both are in the design's order, so
 // the order in which a model lists its equipment makes no difference to its harness.

@@ -19,6 +19,7 @@ pub data Sample {
   sockets: List<Socket> = [],
   items: List<List<Contact>> = [],
   models: List<List<Int>> = [],
+  optional_pins: Set<Text> = Set(),
 }
 
 // Writes 1250 as 1.25, and 3000 as 3.
@@ -71,6 +72,11 @@ pub fn random_sample(seed: u64) -> Sample {
 
     rng.shuffle(edit items)
     sample.models.push(items)
+  }
+
+  // Most pins are optional, since a sample often has one that's alone on its signal.
+  for contact in sample.items.flat_map(item => item) {
+    if rng.below(3) > 0 { sample.optional_pins.add(contact.name) }
   }
 
   sample
@@ -127,7 +133,10 @@ pub fn Sample.design_file(self) -> Text {
 
   for at, socket in @sockets {
     text.add("connector C{at} at P{socket.point} housing X{at}\n")
-    for cavity, signal in socket.signals { text.add("pin {cavity} {signal_name(signal)}\n") }
+    for cavity, signal in socket.signals {
+      mark = if @optional_pins.has("C{at}.{cavity}") { " optional" } else { "" }
+      text.add("pin {cavity} {signal_name(signal)}{mark}\n")
+    }
   }
 
   for at, item in @items {

@@ -15,7 +15,7 @@ table Keyword | usage: Str {
   path        | "path FROM TO LENGTH [slack LENGTH]"
   signal      | "signal NAME COLOR"
   connector   | "connector NAME at POINT housing PART"
-  pin         | "pin NAME [SIGNAL]"
+  pin         | "pin NAME [SIGNAL], or pin NAME SIGNAL optional"
   equipment   | "equipment NAME"
   draws       | "draws CURRENT CONNECTOR.PIN..."
   supplies    | "supplies CONNECTOR.PIN..."
@@ -154,6 +154,8 @@ fn Reader.add(edit self, at: Statement) {
     ["connector", name, "at", point, "housing", housing] => @add_connector(name, point, housing, at)
     ["pin", name] => @add_cavity(name, none, at)
     ["pin", name, signal] => @add_cavity(name, @signal_names.find(signal, at), at)
+    ["pin", name, signal, "optional"] =>
+      @add_cavity(name, @signal_names.find(signal, at), at, is_optional: true)
     ["equipment", name] => @add_equipment(name, at)
     ["draws", current, _, ..] => @add_draws(read_current(current, at), at.words[2..], at)
     ["supplies", _, ..] => @add_supplies(at.words[1..], at)
@@ -222,7 +224,13 @@ fn Reader.add_connector(edit self, name: Str, point: Str, housing: Str, at: Stat
   @connectors.push(Connector { name, point: @point_names.find(point, at), housing })
 }
 
-fn Reader.add_cavity(edit self, name: Str, signal: Size?, at: Statement) {
+fn Reader.add_cavity(
+  edit self,
+  name: Str,
+  signal: Size?,
+  at: Statement,
+  is_optional: Bool = false,
+) {
   proved require if signal is some(each) { each < @signals.size }
 
   :connector(position) = @block else fail at.mistake("a pin has to follow its connector")
@@ -232,7 +240,7 @@ fn Reader.add_cavity(edit self, name: Str, signal: Size?, at: Statement) {
 
   edit connector = @connectors[position]
   @pin_names.declare("{connector.name}.{name}", at)
-  connector.cavities.push(Cavity { name, signal })
+  connector.cavities.push(Cavity { name, signal, is_optional })
 }
 
 fn Reader.add_equipment(edit self, name: Str, at: Statement) {

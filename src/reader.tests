@@ -38,6 +38,25 @@ test "the table, the frame and the connectors are read" {
     == [Cavity { name: "1", signal: 0 }, Cavity { name: "2", signal: none }]
 }
 
+test "the word optional is special only after a signal" {
+  reader = reader_of(
+    "signal optional blue\nconnector X at deck housing X\n"
+      + "pin 1 GND optional\npin 2 optional\npin 3 optional optional\npin optional"
+  )
+  expect reader.connectors[2].cavities == [
+    Cavity { name: "1", signal: 1, is_optional: true },
+    Cavity { name: "2", signal: 2 },
+    Cavity { name: "3", signal: 2, is_optional: true },
+    Cavity { name: "optional", signal: none },
+  ]
+
+  expect mistake_in("pin 3 optional")
+    == "a:13: signal optional hasn't been declared before this line"
+  for line in ["pin 3 GND Optional", "pin 3 optional GND", "pin 3 GND optional optional"] {
+    expect mistake_in(line) == "a:13: expected pin NAME [SIGNAL], or pin NAME SIGNAL optional"
+  }
+}
+
 test "the paths have to form a tree" {
   expect mistake_in("path stem deck 1mm")
     == "a:13: deck is already on the frame, so this path would make a loop"

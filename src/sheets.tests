@@ -11,7 +11,7 @@ const hornless = """
   signal HORN blue
   signal DATA green
   connector CTRL at deck housing A
-    pin 1 HORN
+    pin 1 HORN optional
     pin 2 DATA
   connector LCD at stem housing B
     pin 1
