@@ -25,12 +25,16 @@ fn with_tool(scene: fn()) {
   )
 }
 
+fn expect_no_sheets(files: Str, message: Str) {
+  refusal = CommandResult { exit_code: 1, stderr: "harness: {message}\n" }
+  expect run_command(files) == refusal
+  expect run_command("{files} --out o") == refusal and read_file("o/harnesses.csv") is none
+}
+
 // Runs the small design with some more lines in a second file, and expects it to be refused.
 fn expect_refusal(more: Str, message: Str) {
   write_file("more", more)
-  refusal = CommandResult { exit_code: 1, stderr: "harness: {message}\n" }
-  expect run_command("small more") == refusal
-  expect run_command("small more --out o") == refusal and read_file("o/harnesses.csv") is none
+  expect_no_sheets("small more", message)
 }
 
 test "the small design's sheets are printed" with scenarios {
@@ -96,6 +100,145 @@ test "two signals aren't sent to what reads as one cavity" with scenarios {
       "more:3: pin USB.1\u{200b} could be mistaken for pin USB.1, which is already declared",
     )
   )
+}
+
+// Basic has no lamp, so its CTRL.3 is alone on LIGHTS.
+const braking = """
+  gauge 0.35mm2 3A
+  gauge 0.75mm2 8A
+  slack pin 25mm
+  slack splice 10mm
+  path deck bar 900mm slack 60mm
+  signal BRAKE purple
+  signal GND black
+  signal LIGHTS yellow
+  connector CTRL at deck housing SM-3P
+    pin 1 BRAKE
+    pin 2 GND
+    pin 3 LIGHTS optional
+  connector LEVER at bar housing SM-2P
+    pin 1 BRAKE
+    pin 2 GND
+  connector HEAD at bar housing SM-2P
+    pin 1 LIGHTS
+    pin 2 GND
+  equipment controller
+    draws 0A CTRL.1
+    supplies CTRL.2 CTRL.3
+  equipment lever
+    draws 0A LEVER.1 LEVER.2
+  equipment led
+    draws 0.4A HEAD.1 HEAD.2
+  standard controller lever
+  model Basic
+  model City led
+
+  """
+
+test "a brake lever isn't left without a wire" with scenarios {
+  with_tool(() => {
+    reason =
+      "LEVER.1 is alone on BRAKE, so it would get no wire; if it may be left open, mark it optional"
+    write_file(
+      "a",
+      braking.replace("3P\n  pin 1 BRAKE", "3P\n  pin 1").replace("  draws 0A CTRL.1\n", ""),
+    )
+    expect_no_sheets("a", "model Basic: {reason}")
+
+    write_file("b", scooter.replace("pin 7 BRAKE", "pin 7").replace(" CTRL-IO.7", ""))
+    expect_no_sheets("company b", "model 轻风: {reason}")
+  })
+}
+
+test "an optional pin is empty when it's alone, and wired when it isn't" with scenarios {
+  pages = """
+    Harness  Connectors  Splices  Wires  Total mm  Models
+    H1                2        0      2      2020  Basic
+    H2                3        1      5      3085  City
+
+    === H1, for Basic ===
+
+    H1 Cutting list
+    Wire  Signal  Color   Size mm2  Cut mm  From    To       Path mm  Slack mm  Load A
+    W1    BRAKE   purple      0.35    1010  CTRL.1  LEVER.1      900       110       0
+    W2    GND     black       0.35    1010  CTRL.2  LEVER.2      900       110       0
+
+    H1 Splices
+    none
+
+    H1 Pin chart
+    Connector  Housing  At    Pin  Signal  Wire   Color   Size mm2  Goes to
+    CTRL       SM-3P    deck  1    BRAKE   W1     purple      0.35  LEVER.1
+    CTRL       SM-3P    deck  2    GND     W2     black       0.35  LEVER.2
+    CTRL       SM-3P    deck  3    LIGHTS  empty
+    LEVER      SM-2P    bar   1    BRAKE   W1     purple      0.35  CTRL.1
+    LEVER      SM-2P    bar   2    GND     W2     black       0.35  CTRL.2
+
+    H1 Continuity tests
+    Test  Signal  From    To                      Expect
+    T1    BRAKE   CTRL.1  LEVER.1                 closed
+    T2    GND     CTRL.2  LEVER.2                 closed
+    T3    BRAKE   CTRL.1  every pin not on BRAKE  open
+    T4    GND     CTRL.2  every pin not on GND    open
+
+    === H2, for City ===
+
+    H2 Cutting list
+    Wire  Signal  Color   Size mm2  Cut mm  From    To       Path mm  Slack mm  Load A
+    W1    BRAKE   purple      0.35    1010  CTRL.1  LEVER.1      900       110       0
+    W2    GND     black       0.35     995  S1      CTRL.2       900        95     0.4
+    W3    GND     black       0.35      35  S1      LEVER.2        0        35       0
+    W4    GND     black       0.35      35  S1      HEAD.2         0        35     0.4
+    W5    LIGHTS  yellow      0.35    1010  CTRL.3  HEAD.1       900       110     0.4
+
+    H2 Splices
+    Splice  Signal  At   Wires
+    S1      GND     bar  W2 W3 W4
+
+    H2 Pin chart
+    Connector  Housing  At    Pin  Signal  Wire  Color   Size mm2  Goes to
+    CTRL       SM-3P    deck  1    BRAKE   W1    purple      0.35  LEVER.1
+    CTRL       SM-3P    deck  2    GND     W2    black       0.35  S1
+    CTRL       SM-3P    deck  3    LIGHTS  W5    yellow      0.35  HEAD.1
+    LEVER      SM-2P    bar   1    BRAKE   W1    purple      0.35  CTRL.1
+    LEVER      SM-2P    bar   2    GND     W3    black       0.35  S1
+    HEAD       SM-2P    bar   1    LIGHTS  W5    yellow      0.35  CTRL.3
+    HEAD       SM-2P    bar   2    GND     W4    black       0.35  S1
+
+    H2 Continuity tests
+    Test  Signal  From    To                       Expect
+    T1    BRAKE   CTRL.1  LEVER.1                  closed
+    T2    GND     CTRL.2  LEVER.2                  closed
+    T3    GND     CTRL.2  HEAD.2                   closed
+    T4    LIGHTS  CTRL.3  HEAD.1                   closed
+    T5    BRAKE   CTRL.1  every pin not on BRAKE   open
+    T6    GND     CTRL.2  every pin not on GND     open
+    T7    LIGHTS  CTRL.3  every pin not on LIGHTS  open
+
+    """
+  with_tool(() => {
+    write_file("a", braking)
+    expect run_command("a") == CommandResult { stdout: pages }
+  })
+}
+
+test "a lone pin that draws is refused for its lack of a supply, optional or not" with scenarios {
+  pin = each("pin 1 LIGHTS", "pin 1 LIGHTS optional")
+  unlit = braking.replace("pin 3 LIGHTS optional", "pin 3").replace(" CTRL.3", "")
+  with_tool(() => {
+    write_file("a", unlit.replace("pin 1 LIGHTS", pin))
+    expect_no_sheets("a", "model City: HEAD.1 draws 0.4A, but nothing supplies LIGHTS")
+  })
+}
+
+test "a model that lacks a supply is told so, even if that leaves other pins alone" with scenarios {
+  with_tool(() => {
+    write_file("more", "model X battery-10Ah")
+    expect_no_sheets(
+      "company scooter more",
+      "model X: THROTTLE.1 draws 0.02A, but nothing supplies 12V",
+    )
+  })
 }
 
 test "a wire of no length is explained" with scenarios {
