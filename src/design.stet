@@ -36,6 +36,13 @@ pub spec fn is_pin_of(end: End, used: [Size], connectors: [Connector]) -> Bool {
     and end.point == connectors[pin.connector].point
 }
 
+pub spec fn is_optional(end: End, connectors: [Connector]) -> Bool {
+  end.joint is :pin(pin)
+    and connectors.get(pin.connector) is some(connector)
+    and connector.cavities.get(pin.cavity) is some(cavity)
+    and cavity.is_optional
+}
+
 pub spec fn comes_before(a: End, b: End) -> Bool {
   a.joint is :pin(first)
     and b.joint is :pin(second)

@@ -1,5 +1,5 @@
 // Builds each model's harness, and groups the models that can share one.
-import ./design { Design, Model, is_pin_of, lists_pins }
+import ./design { Design, Model, is_optional, is_pin_of, lists_pins }
 import ./routing { End }
 import ./wiring { Fault, Wire }
 
@@ -53,6 +53,22 @@ spec fn keeps_signals_apart(harness: Harness, design: Design) -> Bool {
         end.signal == signal
           and (end.joint is :splice or is_pin_of(end, harness.connectors, design.connectors))
       }
+    }
+  }
+}
+
+// Each cavity that has a signal has a wire, unless it's optional and no other is on that signal.
+spec fn wires_each_pin(harness: Harness, design: Design) -> Bool {
+  opaque
+  every end: End {
+    if is_pin_of(end, harness.connectors, design.connectors) {
+      (harness.nets.get(end.signal) is some(wires) and wires.any(wire => wire.ends_at(end)))
+        or (is_optional(end, design.connectors) and every other: End {
+          if is_pin_of(other, harness.connectors, design.connectors)
+              and other.signal == end.signal {
+            other == end
+          }
+        })
     }
   }
 }
@@ -119,6 +135,8 @@ pub fn plan(design: Design) -> List<Group> {
       joins_each_signal(group.harness, design) and keeps_signals_apart(group.harness, design)
     }
   }
+
+  claim if succeeds { result.all(group => wires_each_pin(group.harness, design)) }
 
   // The factory is never asked for the same harness twice.
   claim if succeeds {

@@ -218,6 +218,7 @@ pub fn Sample.wires_of(self, model: Int) -> Map<Cut, Int>? {
   for signal in 0..3 {
     pins = @contacts_of(model).filter(contact => contact.signal == signal)
     if pins.any(pin => pin.draws > 0) and not pins.any(pin => pin.is_supply) { return none }
+    if pins.size == 1 and not @optional_pins.has(pins[0].name) { return none }
 
     var ends = copy pins
     for point in 0..@points.size {
