@@ -30,7 +30,7 @@ A design is one or more UTF-8 files, which are read in order. [example/small.txt
 | `standard battery` | Equipment that every model has. |
 | `model Tour halogen tail-light` | A model, and its other equipment. |
 
-A model has the connectors whose pins its equipment names. Equipment has to draw or supply on every pin of those that has a signal, so write `draws 0A` for a data line or an input that may be left open.
+A model has the connectors whose pins its equipment names. Equipment has to draw or supply on every pin of those that has a signal, so write `draws 0A` for a data line or an input. A model is refused if one of its pins is alone on its signal, unless that pin is `optional`.
 
 ## How it's wired
 - A splice goes at each point where a signal goes three or more ways. A pin counts as a way, so no pin takes two wires.
@@ -47,6 +47,7 @@ The proofs start from the table, paths, connectors, equipment and models as thei
 
 **Each model's harness**
 - All the pins on a signal are joined, and a signal's wires touch only its own cavities and splices.
+- Every pin that has a signal has a wire, unless it's optional and is alone on that signal.
 - No wire is doubled or lies on a loop, a pin takes one wire at most, and a splice is only where its signal branches.
 - Each wire's length is its path plus the stated slack.
 - Each wire's gauge is the thinnest in the table that's rated for all that's drawn beyond it, from any supply.
@@ -56,7 +57,7 @@ The proofs start from the table, paths, connectors, equipment and models as thei
 - it has no gauge, lacks one of the two slacks, or has no model;
 - an item of equipment names no pin, or leaves out a pin of its connectors that has a signal;
 - a model has no equipment, has an item twice, or has two items on one connector; or
-- in some model, a pin draws what nothing supplies, no gauge can carry what a wire has to feed, or two ends that have to be joined would be 0 mm apart, slack included.
+- in some model, a pin draws what nothing supplies, a pin that isn't optional is alone on its signal, no gauge can carry what a wire has to feed, or two ends that have to be joined would be 0 mm apart, slack included.
 
 **The sheets**
 - None is issued until the design is read and all the models have their harnesses.

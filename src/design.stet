@@ -56,6 +56,7 @@ pub spec fn lists_pins(terminals: [Terminal], used: [Size], connectors: [Connect
     every earlier in 0..later { used[earlier] < used[later] }
   })
     and terminals.all(terminal => is_pin_of(terminal.end, used, connectors))
+    and terminals.all(terminal => terminal.is_optional == is_optional(terminal.end, connectors))
     and (every pin: Pin {
       if used.has(pin.connector) and signal_of(pin, connectors) is not none {
         terminals.any(terminal => terminal.end.joint == :pin(pin))

@@ -66,7 +66,12 @@ fn Equipment.terminals_in(self, position: Size, connectors: [Connector]) -> List
     }
 
     end = End { signal, point: connector.point, joint: :pin(pin) }
-    terminals.push(Terminal { end, draws: @draws.get(pin) else 0, is_supply })
+    terminals.push(Terminal {
+      end,
+      draws: @draws.get(pin) else 0,
+      is_supply,
+      is_optional: cavity.is_optional,
+    })
   }
 
   terminals

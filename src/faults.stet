@@ -25,6 +25,7 @@ pub fn explain(design: Design, problem: Unbuildable) -> Text {
       "{wire_name(design, from, to)} carries {units.show(load)}A, and no gauge is rated for that"
     :no_length(from, to) =>
       "{wire_name(design, from, to)} would be 0mm long, so it needs some slack"
+    :alone(end) => "{end_name(design, end)} is alone on {design.signals[end.signal].name}, so it would get no wire; if it may be left open, mark it optional"
   }
 
   "model {design.models[problem.model].name}: {reason}"

@@ -26,6 +26,7 @@ spec fn suits_signal(wires: [Wire], design: Design, model: Model, signal: Size) 
   pins = model.terminals.filter(terminal => terminal.end.signal == signal)
   wiring.is_sound(wires, pins, design.frame, design.standards)
     and wiring.stays_on_signal(wires, signal, pins)
+    and if pins is [only] { only.is_optional }
 }
 
 // Any two cavities that the design puts on one signal are joined by that signal's wires.
@@ -62,13 +63,19 @@ spec fn wires_each_pin(harness: Harness, design: Design) -> Bool {
   opaque
   every end: End {
     if is_pin_of(end, harness.connectors, design.connectors) {
-      (harness.nets.get(end.signal) is some(wires) and wires.any(wire => wire.ends_at(end)))
-        or (is_optional(end, design.connectors) and every other: End {
-          if is_pin_of(other, harness.connectors, design.connectors)
-              and other.signal == end.signal {
-            other == end
-          }
-        })
+      has_wire(end, harness) or may_be_open(end, harness, design)
+    }
+  }
+}
+
+spec fn has_wire(end: End, harness: Harness) -> Bool {
+  harness.nets.get(end.signal) is some(wires) and wires.any(wire => wire.ends_at(end))
+}
+
+spec fn may_be_open(end: End, harness: Harness, design: Design) -> Bool {
+  is_optional(end, design.connectors) and every other: End {
+    if is_pin_of(other, harness.connectors, design.connectors) and other.signal == end.signal {
+      other == end
     }
   }
 }
@@ -91,6 +98,7 @@ fn build(design: Design, model: Model) -> Build {
   claim if fails Fault(fault) { has_fault(design, model, fault) }
 
   var nets = List<List<Wire>>(), loads = List<List<Size>>()
+  var unwired: End? = none
   for signal in 0..design.signals.size {
     pins = model.terminals.filter(terminal => terminal.end.signal == signal)
     prove every fault: Fault {
@@ -102,7 +110,11 @@ fn build(design: Design, model: Model) -> Build {
     net = wiring.wire_signal(design.frame, design.standards, signal, pins)
     nets.push(net.wires)
     loads.push(net.loads)
+    if unwired is none and pins is [only] and not only.is_optional { unwired = only.end }
   }
+
+  // This comes last, since a missing supply leaves other pins alone too, and is the thing to mend.
+  if unwired is some(end) { fail Fault.alone(end) }
 
   Build { harness: Harness { connectors: model.connectors, nets }, loads }
 }
@@ -170,6 +182,10 @@ pub fn plan(design: Design) -> List<Group> {
     follows_connectors(group.harness, design, design.models[group.models[0]])
   }
 
+  prove every group in groups { wires_each_pin(group.harness, design) } by {
+    leaves_no_pin_out(group.harness, design, design.models[group.models[0]])
+  }
+
   groups
 }
 
@@ -195,5 +211,40 @@ proof fn follows_connectors(harness: Harness, design: Design, model: Model) {
           .filter(terminal => terminal.end.signal == end.signal)
           .any(pin => pin.end == end)
     }
+  }
+}
+
+proof fn leaves_no_pin_out(harness: Harness, design: Design, model: Model) {
+  require design.is_consistent() and design.models.has(model) and suits(harness, design, model)
+  claim wires_each_pin(harness, design)
+
+  prove every end: End {
+    if is_pin_of(end, harness.connectors, design.connectors) {
+      has_wire(end, harness) or may_be_open(end, harness, design)
+    }
+  } by {
+    pin_is_wired(end, harness, design, model)
+  }
+}
+
+proof fn pin_is_wired(end: End, harness: Harness, design: Design, model: Model) {
+  require design.is_consistent() and design.models.has(model) and suits(harness, design, model)
+  require is_pin_of(end, harness.connectors, design.connectors)
+  claim has_wire(end, harness) or may_be_open(end, harness, design)
+
+  pins = model.terminals.filter(terminal => terminal.end.signal == end.signal)
+  prove every other: End {
+    if is_pin_of(other, harness.connectors, design.connectors) and other.signal == end.signal {
+      pins.any(pin => pin.end == other)
+    }
+  }
+
+  prove end.signal < harness.nets.size and pins.any(pin => pin.end == end)
+  prove wiring.are_distinct(pins)
+  if pins.size > 1 {
+    // Another pin is on the signal, so some wire has to lead away from this one.
+    part: List<End> = [end]
+    prove not part.has(pins[0].end) or not part.has(pins[1].end)
+    prove harness.nets[end.signal].any(wire => wire.leaves(part))
   }
 }

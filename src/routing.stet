@@ -12,7 +12,12 @@ pub type Joint = pin(Pin) | splice
 pub data End { signal: Size, point: Size, joint: Joint }
 
 // An End, with what the equipment there does to the signal. A battery can both draw and supply.
-pub data Terminal { end: End, draws: Milliamps = 0, is_supply: Bool = false }
+pub data Terminal {
+  end: End,
+  draws: Milliamps = 0,
+  is_supply: Bool = false,
+  is_optional: Bool = false,
+}
 
 // Each link of `tree` is a wire between two of the terminals.
 pub data Route { terminals: List<Terminal>, tree: Tree }

@@ -20,6 +20,7 @@ pub type Fault =
   | no_supply(Terminal)
   | overloaded(from: End, to: End, load: Size)
   | no_length(from: End, to: End)
+  | alone(End)
 
 fn Standards.slack_at(self, end: End) -> Millimeters {
   match end.joint {
@@ -187,6 +188,7 @@ pub spec fn Fault.is_real(self, pins: [Terminal], frame: Frame, standards: Stand
       and is_needed(to, pins, frame)
       and (from.joint is :splice or pins.size == 2)
       and path_between(from, to, frame) + slack_between(from, to, frame, standards) == 0
+    :alone(end) => pins is [only] and only.end == end and not only.is_optional
   }
 }
 
