@@ -241,6 +241,98 @@ test "a model that lacks a supply is told so, even if that leaves other pins alo
   })
 }
 
+// Home has a battery and a charger, which both supply CHG.
+const charging = """
+  gauge 0.35mm2 3A
+  gauge 0.75mm2 8A
+  slack pin 25mm
+  slack splice 10mm
+  path deck bar 900mm slack 60mm
+  signal CHG red
+  connector PACK at deck housing XT30
+    pin 1 CHG optional
+  connector PORT at bar housing GX12
+    pin 1 CHG
+  connector LAMP at bar housing SM-1P
+    pin 1 CHG
+  equipment battery
+    supplies PACK.1
+    draws 5A PACK.1
+  equipment charger
+    supplies PORT.1
+    draws 0A PORT.1
+  equipment charge-lamp
+    draws 0.02A LAMP.1
+  standard battery
+  model Home charger charge-lamp
+  model Swap
+
+  """
+
+test "a charging wire isn't sized until the design says what the battery takes" with scenarios {
+  design = charging
+    .replace("  draws 5A PACK.1\n", "")
+    .replace("Home charger charge-lamp", each("Home charger charge-lamp", "Home charger"))
+  with_tool(() => {
+    write_file("a", design)
+    expect_no_sheets(
+      "a",
+      "a:20: Home has more than one item that supplies CHG, so battery has to say what it draws on PACK.1; if it takes no current from the others, say that it draws 0A",
+    )
+  })
+}
+
+test "a charging wire is sized for what the battery takes" with scenarios {
+  pages = """
+    Harness  Connectors  Splices  Wires  Total mm  Models
+    H1                3        1      3      1065  Home
+    H2                1        0      0         0  Swap
+
+    === H1, for Home ===
+
+    H1 Cutting list
+    Wire  Signal  Color  Size mm2  Cut mm  From  To      Path mm  Slack mm  Load A
+    W1    CHG     red        0.75     995  S1    PACK.1      900        95       5
+    W2    CHG     red        0.75      35  S1    PORT.1        0        35    5.02
+    W3    CHG     red        0.35      35  S1    LAMP.1        0        35    0.02
+
+    H1 Splices
+    Splice  Signal  At   Wires
+    S1      CHG     bar  W1 W2 W3
+
+    H1 Pin chart
+    Connector  Housing  At    Pin  Signal  Wire  Color  Size mm2  Goes to
+    PACK       XT30     deck  1    CHG     W1    red        0.75  S1
+    PORT       GX12     bar   1    CHG     W2    red        0.75  S1
+    LAMP       SM-1P    bar   1    CHG     W3    red        0.35  S1
+
+    H1 Continuity tests
+    Test  Signal  From    To      Expect
+    T1    CHG     PACK.1  PORT.1  closed
+    T2    CHG     PACK.1  LAMP.1  closed
+
+    === H2, for Swap ===
+
+    H2 Cutting list
+    none
+
+    H2 Splices
+    none
+
+    H2 Pin chart
+    Connector  Housing  At    Pin  Signal  Wire   Color  Size mm2  Goes to
+    PACK       XT30     deck  1    CHG     empty
+
+    H2 Continuity tests
+    none
+
+    """
+  with_tool(() => {
+    write_file("a", charging)
+    expect run_command("a") == CommandResult { stdout: pages }
+  })
+}
+
 test "a wire of no length is explained" with scenarios {
   with_tool(() => {
     write_file(
