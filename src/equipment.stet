@@ -116,6 +116,21 @@ pub spec fn is_fitted_with(model: Model, fitted: [Size], catalog: [Equipment]) -
     }
 }
 
+// Wherever the model's harness joins two items' supplies, each says what it may take.
+pub spec fn joins_only_stated_supplies(model: Model, fitted: [Size], catalog: [Equipment]) -> Bool {
+  every a in model.terminals {
+    every b in model.terminals {
+      if a.is_supply and b.is_supply and a.end.signal == b.end.signal {
+        a.end.joint is :pin(pin) and b.end.joint is :pin(other) and fitted.any(item => {
+          item < catalog.size
+            and catalog[item].supplies.has(pin)
+            and (catalog[item].supplies.has(other) or catalog[item].draws.has(pin))
+        })
+      }
+    }
+  }
+}
+
 // Two of the items need the same connector, or one is fitted twice.
 spec fn has_clash(fitted: [Size], catalog: [Equipment]) -> Bool {
   any later in 0..fitted.size {

@@ -29,6 +29,7 @@ fn expect_no_sheets(files: Str, message: Str) {
   refusal = CommandResult { exit_code: 1, stderr: "harness: {message}\n" }
   expect run_command(files) == refusal
   expect run_command("{files} --out o") == refusal and read_file("o/harnesses.csv") is none
+  expect count_files_containing("\u{feff}") == 0
 }
 
 // Runs the small design with some more lines in a second file, and expects it to be refused.
@@ -495,18 +496,20 @@ fn expect_saved(name: Str, sheet: Sheet) {
 
 // Runs the command on the file `design`, both ways.
 fn expect_issued(contents: Str) {
-  printed = run_command("design")
-  saved = run_command("design --out o")
   var reader = Reader.new()
   reader.add_file("design", contents)
-  design = reader.finish()
-  groups = harness.plan(design) catch refusal {
-    message = "harness: {faults.explain(design, refusal)}\n"
-    expect printed == CommandResult { exit_code: 1, stderr: message } and saved == printed
-    expect count_files_containing("\u{feff}") == 0
+  design = reader.finish() catch mistake {
+    expect_no_sheets("design", mistake.message)
     return
   }
 
+  groups = harness.plan(design) catch refusal {
+    expect_no_sheets("design", faults.explain(design, refusal))
+    return
+  }
+
+  printed = run_command("design")
+  saved = run_command("design --out o")
   summary = sheets.summary(design, groups)
   var pages = plain_table(summary)
   expect saved == CommandResult { stdout: pages }

@@ -20,6 +20,7 @@ pub data Sample {
   items: List<List<Contact>> = [],
   models: List<List<Int>> = [],
   optional_pins: Set<Text> = Set(),
+  terse_items: Set<Int> = Set(),  // These leave out `draws 0A` for a pin that they supply.
 }
 
 // Writes 1250 as 1.25, and 3000 as 3.
@@ -77,6 +78,14 @@ pub fn random_sample(seed: u64) -> Sample {
   // Most pins are optional, since a sample often has one that's alone on its signal.
   for contact in sample.items.flat_map(item => item) {
     if rng.below(3) > 0 { sample.optional_pins.add(contact.name) }
+  }
+
+  // In most samples, an item is terse only if it may be.
+  is_careless = rng.below(6) == 0
+  for item in 0..sample.items.size {
+    may_be_terse =
+      not sample.models.any(items => items.has(item) and sample.needs_zero_draw(item, items))
+    if rng.below(2) == 0 and (may_be_terse or is_careless) { sample.terse_items.add(item) }
   }
 
   sample
@@ -142,7 +151,7 @@ pub fn Sample.design_file(self) -> Text {
   for at, item in @items {
     text.add("equipment E{at}\n")
     for contact in item {
-      if contact.draws > 0 or not contact.is_supply or at % 2 == 0 {
+      if contact.draws > 0 or not contact.is_supply or not @terse_items.has(at) {
         text.add("draws {decimal(contact.draws)}A {contact.name}\n")
       }
 
@@ -182,6 +191,23 @@ pub fn Sample.cavities_of(self, model: Int) -> List<List<Text>> {
 
 pub fn Sample.contacts_of(self, model: Int) -> List<Contact> {
   @models[model].flat_map(item => @items[item])
+}
+
+// The item draws 0A on a pin that it supplies, and another of `items` supplies that signal too.
+fn Sample.needs_zero_draw(self, item: Int, items: [Int]) -> Bool {
+  others = items.filter(other => other != item).flat_map(other => @items[other])
+  @items[item].any(
+    pin => pin.is_supply
+      and pin.draws == 0
+      and others.any(other => other.is_supply and other.signal == pin.signal)
+  )
+}
+
+// The first model that would join two items' supplies without saying what one of them takes.
+pub fn Sample.first_with_unstated_draw(self) -> Int? {
+  @models.find_where(
+    items => items.any(item => @terse_items.has(item) and @needs_zero_draw(item, items))
+  )
 }
 
 // The points from `a` to `b`, including both.

@@ -78,6 +78,7 @@ pub fn Reader.add_file(edit self, name: Str, contents: [u8]) {
 spec fn Reader.gives(self, listing: Listing, model: Model) -> Bool {
   model.name == listing.name
     and equipment.is_fitted_with(model, @standard + listing.options, @catalog)
+    and equipment.joins_only_stated_supplies(model, @standard + listing.options, @catalog)
 }
 
 // Nothing that's required is missing, and every model's equipment fits together.

@@ -1,6 +1,7 @@
 import tasks
 import ./oracle { Cut, Sample, decimal }
 import ./reader { Reader }
+import ./statements { Mistake }
 
 // The controller has an output for a horn, which this model doesn't have.
 const hornless = """
@@ -137,6 +138,12 @@ fn plain_summary(sample: Sample, wirings: [Map<Cut, Int>]) -> List<List<Text>> {
 
 // Returns how many harnesses the sample needs, or 0 if it's rightly refused.
 fn compare_with_oracle(sample: Sample) -> Int {
+  if sample.first_with_unstated_draw() is some(model) {
+    expect design_of(sample.design_file()) fails Mistake { message }
+      and message.contains(" M{model} has more than one item that supplies ")
+    return 0
+  }
+
   design = design_of(sample.design_file())
   expected = List.filled_by(sample.models.size, model => sample.wires_of(model))
   groups = harness.plan(design) catch refusal {
@@ -174,17 +181,18 @@ fn compare_with_oracle(sample: Sample) -> Int {
 
 test "the sheets for random designs match a plain way of wiring them" {
   set_time_limit(120s)
-  var refused = 0, shared = 0, distinct = 0
+  var refused = 0, shared = 0, distinct = 0, unstated = 0
   for seed in 0..2000 {
     sample = oracle.random_sample(u64(seed))
     harnesses = compare_with_oracle(sample)
     if harnesses == 0 { refused += 1 }
     if 0 < harnesses < sample.models.size { shared += 1 }
     if harnesses > 1 { distinct += 1 }
+    if sample.first_with_unstated_draw() is not none { unstated += 1 }
   }
 
   // Otherwise the samples would leave out one of the outcomes.
-  expect refused > 200 and shared > 200 and distinct > 200
+  expect refused > 200 and shared > 200 and distinct > 200 and unstated > 50
 }
 
 // Changes one byte of a design, or cuts it off there.
