@@ -13,7 +13,8 @@ None.
 7. A model's harness has every pin of its equipment, and is sized for every draw and supply.
 8. No wire is doubled or lies on a loop, and a pin takes one wire at most.
 9. Every pin that has a signal has a wire, unless it's marked optional and is alone on that signal.
-10. A design is refused only if it breaks the format in README.md, or for a reason below.
+10. No two items' supplies are joined unless the design says what each may take from the others.
+11. A design is refused only if it breaks the format in README.md, or for a reason below.
 
 ## Other rules
 - A model is refused if a pin draws current that nothing supplies, if no gauge can carry a load, if a wire would be 0 mm long, or if two items of its equipment need the same connector. So is one with no equipment or with an item twice, and so is an item that names no pin, even if no model has it. Only a design's first mistake is reported.

@@ -32,6 +32,8 @@ A design is one or more UTF-8 files, which are read in order. [example/small.txt
 
 A model has the connectors whose pins its equipment names. Equipment has to draw or supply on every pin of those that has a signal, so write `draws 0A` for a data line or an input. A model is refused if one of its pins is alone on its signal, unless that pin is `optional`.
 
+Where two or more items of a model supply one signal, as a charger and a battery do, each pin that supplies it needs a `draws` line too, for the most that it takes from the others. `draws 0A` will do.
+
 ## How it's wired
 - A splice goes at each point where a signal goes three or more ways. A pin counts as a way, so no pin takes two wires.
 - A wire's load is all that's drawn beyond it, as seen from a supply. It gets the thinnest gauge that's rated for that.
@@ -44,6 +46,7 @@ The proofs start from the table, paths, connectors, equipment and models as thei
 **Each model's pins**
 - A model has just the connectors that its own and the standard equipment plug into.
 - Each of their pins that has a signal is listed once, on that signal, at its connector's point, and with the draw and the supply that its equipment states.
+- If two items supply one signal, each pin that supplies it has a `draws` line.
 
 **Each model's harness**
 - All the pins on a signal are joined, and a signal's wires touch only its own cavities and splices.
@@ -56,7 +59,7 @@ The proofs start from the table, paths, connectors, equipment and models as thei
 **Refusals.** Once all its lines are accepted, a design is refused only if:
 - it has no gauge, lacks one of the two slacks, or has no model;
 - an item of equipment names no pin, or leaves out a pin of its connectors that has a signal;
-- a model has no equipment, has an item twice, or has two items on one connector; or
+- a model has no equipment, has an item twice, has two items on one connector, or has two that supply one signal and lacks a `draws` line for a pin that supplies it; or
 - in some model, a pin draws what nothing supplies, a pin that isn't optional is alone on its signal, no gauge can carry what a wire has to feed, or two ends that have to be joined would be 0 mm apart, slack included.
 
 **The sheets**

@@ -1,5 +1,5 @@
 // Lights, displays, batteries and the like, and the pins that a model gets from them.
-import ./design { Connector, Model }
+import ./design { Connector, Model, Signal }
 import ./routing { End, Pin, Terminal }
 import ./statements { Statement }
 import ./units { Milliamps }
@@ -118,6 +118,7 @@ pub spec fn is_fitted_with(model: Model, fitted: [Size], catalog: [Equipment]) -
 
 // Wherever the model's harness joins two items' supplies, each says what it may take.
 pub spec fn joins_only_stated_supplies(model: Model, fitted: [Size], catalog: [Equipment]) -> Bool {
+  opaque
   every a in model.terminals {
     every b in model.terminals {
       if a.is_supply and b.is_supply and a.end.signal == b.end.signal {
@@ -264,4 +265,135 @@ proof fn one_more_connector(
   require design.lists_pins(terminals, used[..index], connectors)
   require design.lists_pins(more, [used[index]], connectors)
   claim design.lists_pins(terminals + more, used[..index + 1], connectors)
+}
+
+data Supply { item: Size, pin: Pin, signal: Size }
+
+spec fn Supply.is_among(
+  self,
+  fitted: [Size],
+  catalog: [Equipment],
+  connectors: [Connector],
+) -> Bool {
+  fitted.has(@item)
+    and @item < catalog.size
+    and catalog[@item].supplies.has(@pin)
+    and design.signal_of(@pin, connectors) == @signal
+}
+
+fn supplies_of(fitted: [Size], catalog: [Equipment], connectors: [Connector]) -> List<Supply> {
+  claim every supply: Supply {
+    result.has(supply) == supply.is_among(fitted, catalog, connectors)
+  }
+
+  var supplies = List<Supply>()
+  for item in fitted {
+    for pin in catalog[item].supplies {
+      signal = connectors[pin.connector].cavities[pin.cavity].signal
+        else panic("equipment never names a spare")
+      supplies.push(Supply { item, pin, signal })
+    }
+  }
+
+  supplies
+}
+
+// More than one item supplies the signal.
+spec fn is_shared(signal: Size, supplies: [Supply]) -> Bool {
+  any a in supplies {
+    any b in supplies {
+      a.signal == signal and b.signal == signal and a.item != b.item
+    }
+  }
+}
+
+fn shared_signals(supplies: [Supply]) -> Set<Size> {
+  claim every signal: Size { result.has(signal) == is_shared(signal, supplies) }
+
+  var first_items = Map<Size, Size>(), shared = Set<Size>()
+  for index, supply in supplies {
+    invariant every signal, item in first_items {
+      supplies.any(each => each.signal == signal and each.item == item)
+    }
+
+    invariant every done in supplies[..index] {
+      shared.has(done.signal) or first_items.get(done.signal) == done.item
+    }
+
+    invariant every signal in shared { is_shared(signal, supplies) }
+
+    if first_items.get_or_insert(supply.signal, supply.item) != supply.item {
+      shared.add(supply.signal)
+    }
+  }
+
+  shared
+}
+
+// Where two of the items supply one signal, each pin that supplies it has a `draws` line too.
+pub spec fn states_shared_draws(
+  fitted: [Size],
+  catalog: [Equipment],
+  connectors: [Connector],
+) -> Bool {
+  every a: Supply {
+    every b: Supply {
+      if a.is_among(fitted, catalog, connectors)
+          and b.is_among(fitted, catalog, connectors)
+          and a.signal == b.signal
+          and a.item != b.item {
+        catalog[a.item].draws.has(a.pin)
+      }
+    }
+  }
+}
+
+// One supply may feed another, as a charger does a battery, so a missing draw can't be taken for
+// 0A.
+pub fn check_supplies(
+  name: Str,
+  fitted: [Size],
+  catalog: [Equipment],
+  connectors: [Connector],
+  signals: [Signal],
+  at: Statement,
+) {
+  claim succeeds == states_shared_draws(fitted, catalog, connectors)
+
+  supplies = supplies_of(fitted, catalog, connectors)
+  shared = shared_signals(supplies)
+  for supply in supplies {
+    item = catalog[supply.item]
+    if shared.has(supply.signal) and not item.draws.has(supply.pin) {
+      connector = connectors[supply.pin.connector]
+      fail at.mistake(
+        "{name} has more than one item that supplies {signals[supply.signal].name}, "
+          + "so {item.name} has to say what it draws on {connector.name}.{connector.cavities[supply.pin.cavity].name}; "
+          + "if it takes no current from the others, say that it draws 0A"
+      )
+    }
+  }
+}
+
+pub proof fn joined_supplies_are_stated(
+  model: Model,
+  fitted: [Size],
+  catalog: [Equipment],
+  connectors: [Connector],
+) {
+  require is_fitted_with(model, fitted, catalog)
+    and states_shared_draws(fitted, catalog, connectors)
+  require design.lists_pins(model.terminals, model.connectors, connectors)
+  claim joins_only_stated_supplies(model, fitted, catalog)
+
+  prove every terminal in model.terminals {
+    if terminal.is_supply {
+      terminal.end.joint is :pin(pin)
+        and fitted.any(
+          item => Supply { item, pin, signal: terminal.end.signal }.is_among(
+            fitted, catalog, connectors,
+          )
+        )
+    }
+  }
 }

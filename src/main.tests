@@ -278,7 +278,7 @@ test "a charging wire isn't sized until the design says what the battery takes" 
     write_file("a", design)
     expect_no_sheets(
       "a",
-      "a:20: Home has more than one item that supplies CHG, so battery has to say what it draws on PACK.1; if it takes no current from the others, say that it draws 0A",
+      "a:21: Home has more than one item that supplies CHG, so battery has to say what it draws on PACK.1; if it takes no current from the others, say that it draws 0A",
     )
   })
 }

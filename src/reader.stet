@@ -90,6 +90,7 @@ spec fn Reader.is_complete(self) -> Bool {
     and @catalog.all(item => item.is_valid(@connectors))
     and every listing in @listings {
       equipment.can_fit(@standard + listing.options, @catalog, @connectors)
+        and equipment.states_shared_draws(@standard + listing.options, @catalog, @connectors)
     }
 }
 
@@ -121,7 +122,10 @@ pub fn Reader.finish(self) -> Design {
   var models = List<Model>()
   for listing in @listings {
     fitted = (copy @standard) + listing.options
-    models.push(equipment.fit(listing.name, fitted, @catalog, @connectors, listing.declared))
+    model = equipment.fit(listing.name, fitted, @catalog, @connectors, listing.declared)
+    equipment.check_supplies(model.name, fitted, @catalog, @connectors, @signals, listing.declared)
+    proof equipment.joined_supplies_are_stated(model, fitted, @catalog, @connectors)
+    models.push(model)
   }
 
   Design {

@@ -192,6 +192,16 @@ test "a model's equipment has to exist and fit together" {
     == "a:20: A has both lamp and led on connector LAMP"
 }
 
+test "each pin that supplies a shared signal needs its own draws line" {
+  pack = "connector X at deck housing X\npin 1 12V\npin 2 12V\nequipment pack\nsupplies X.1 X.2"
+  expect mistake_in("{catalog_text}{pack}\nmodel A pack lamp\nmodel B battery lamp") == "none"
+  expect mistake_in("{catalog_text}{pack}\ndraws 0A X.1 X.2\nmodel A pack battery") == "none"
+  expect mistake_in("{catalog_text}{pack}\ndraws 1A X.1\nmodel A pack\nstandard battery")
+    .starts_with(
+      "a:24: A has more than one item that supplies 12V, so pack has to say what it draws on X.2;"
+    )
+}
+
 test "the table, the slack and a model are required" {
   var reader = Reader.new()
   for (missing, line) in [
