@@ -334,6 +334,16 @@ test "a charging wire is sized for what the battery takes" with scenarios {
   })
 }
 
+test "a model doesn't lose its lamp to a # in its name" with scenarios {
+  with_tool(() => {
+    write_file("a", braking.replace("City led", "City #2 led"))
+    expect_no_sheets(
+      "a",
+      "a:27: #2 starts with #, but isn't a comment; to write one here, put a space after a single #",
+    )
+  })
+}
+
 test "a wire of no length is explained" with scenarios {
   with_tool(() => {
     write_file(
