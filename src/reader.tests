@@ -162,6 +162,35 @@ test "a model has the pins of its own and the standard equipment, in the design'
     == [(0, 0, 2000, true), (1, 0, 0, true), (0, 1, 400, false)]
 }
 
+type Outcome = accepted(Design) | refused(Text)
+
+fn outcome_of(lines: [Text]) -> Outcome {
+  var reader = Reader.new()
+  reader.add_file("a", lines.join("\n")) catch mistake { return :refused(mistake.message) }
+  found = reader.finish() catch mistake { return :refused(mistake.message) }
+  :accepted(found)
+}
+
+test "a # hides the rest of a line only if it starts the line or stands alone" {
+  mark = each("#", "#2", "##", "#注释")
+  space = each(" ", "\t", "\u{3000}")
+  lines = "{frame_text}{catalog_text}standard battery\nmodel A lamp".lines().map(line => Text(line))
+  for index, line in lines {
+    words = line.words().list()
+    for at in 0..=words.size {
+      var marked = copy lines, cut = copy lines
+      cut[index] = words[..at].join(" ")
+      marked[index] = "{cut[index]}{space}{mark}{space}{words[at..].join(" ")} #3"
+      if at == 0 or mark == "#" {
+        expect outcome_of(marked) == outcome_of(cut)
+      } else {
+        expect outcome_of(marked) is :refused(message)
+          and message.starts_with("a:{index + 1}: {mark} starts with #")
+      }
+    }
+  }
+}
+
 test "a connector's name may have a dot" {
   more = "connector LAMP.1 at deck housing X\npin 1 GND\nequipment x\ndraws 0A LAMP.1.1\nmodel A x"
   expect reader_of(more).finish().models[0].connectors == [2]
