@@ -11,7 +11,7 @@ The folder for `--out` has to be new. The exit code is 1 for a mistake in the de
 In the CSV files, a name that a spreadsheet would take for a formula, a number or a date gets a `'` in front. These marks can't cover every spreadsheet's guesses: `五月五日` and `￥5` have none, for example.
 
 ## Writing a design
-A design is one or more UTF-8 files, which are read in order. [example/small.txt](example/small.txt) is a short one. A name is one word in any language, and is declared before it's used. A word that starts with `#` begins a comment.
+A design is one or more UTF-8 files, which are read in order. [example/small.txt](example/small.txt) is a short one. A name is one word in any language, and is declared before it's used. A comment begins at a `#` that starts a line's first word, or is a word by itself. Any other word that starts with `#`, such as `#2`, is refused, but `XT#30` is a name.
 
 | Line | What it says |
 |-|-|

@@ -339,7 +339,7 @@ test "a model doesn't lose its lamp to a # in its name" with scenarios {
     write_file("a", braking.replace("City led", "City #2 led"))
     expect_no_sheets(
       "a",
-      "a:27: #2 starts with #, but isn't a comment; to write one here, put a space after a single #",
+      "a:28: #2 starts with #, but isn't a comment; to write one here, put a space after a single #",
     )
   })
 }

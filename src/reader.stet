@@ -141,6 +141,13 @@ pub fn Reader.finish(self) -> Design {
 fn lacks(line: Str) -> Mistake { Mistake { message: "the design has no `{line}` line" } }
 
 fn Reader.add(edit self, at: Statement) {
+  // It could be meant as a name or as a comment, and either guess could change a harness.
+  if at.words.first_where(word => word.starts_with("#")) is some(word) {
+    fail at.mistake(
+      "{word} starts with #, but isn't a comment; to write one here, put a space after a single #"
+    )
+  }
+
   keyword = Keyword.from_name(at.words[0]) else {
     known = Keyword.all.map(each => each.name).join(", ")
     fail at.mistake("a line can't begin with {at.words[0]}, only with {known}")

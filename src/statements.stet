@@ -12,12 +12,12 @@ fn mistake_at(file: Str, line: Int, message: Str) -> Mistake {
 
 pub fn Statement.mistake(self, message: Str) -> Mistake { mistake_at(@file, @line, message) }
 
-// Any Unicode space ends a word, since Chinese keyboards type a wide one. Only a # at the start of
-// a word begins a comment, so a part number can have one.
+// Any Unicode space ends a word, since Chinese keyboards type a wide one. A comment begins only at
+// a # that starts the line's first word, or is a word by itself.
 fn words_of(line: Str) -> List<Text> {
   var words = List<Text>(), word = ""
   for char in line.chars {
-    if char == '#' and word.is_empty() { break }
+    if word == "#" and (words.is_empty() or char.is_space()) { break }
 
     if not char.is_space() {
       word.push_char(char)
@@ -26,7 +26,7 @@ fn words_of(line: Str) -> List<Text> {
     }
   }
 
-  if not word.is_empty() { words.push(word) }
+  if not word.is_empty() and word != "#" { words.push(word) }
   words
 }
 
