@@ -344,6 +344,77 @@ test "a model doesn't lose its lamp to a # in its name" with scenarios {
   })
 }
 
+// No equipment names SERVICE.
+const serviced = """
+  #A comment needs no space here
+  gauge 0.35mm2 3A
+  gauge 0.75mm2 8A
+  slack pin 25mm
+  slack splice 10mm
+  path deck bar 900mm slack 60mm
+  signal 12V red # as on drawing #2
+  connector POWER at deck housing XT#30 #
+    #nor here
+    pin 1 12V
+    pin 2 12V
+  connector HEAD at bar housing SM-1P
+    pin 1 12V
+  connector SERVICE at deck housing M8-1
+    pin 1 12V
+  equipment battery
+    supplies POWER.1 POWER.2
+  equipment led
+    draws 0.4A HEAD.1
+  model City battery led
+
+  """
+
+test "a service port isn't left out of every harness unnoticed" with scenarios {
+  with_tool(() => {
+    write_file("a", serviced)
+    expect_no_sheets(
+      "a",
+      "a:14: no equipment names a pin of connector SERVICE, so it would be in no harness",
+    )
+  })
+}
+
+test "a connector may be named in a later file, by equipment that no model has" with scenarios {
+  pages = """
+    Harness  Connectors  Splices  Wires  Total mm  Models
+    H1                2        1      3      1065  City
+
+    === H1, for City ===
+
+    H1 Cutting list
+    Wire  Signal  Color  Size mm2  Cut mm  From  To       Path mm  Slack mm  Load A
+    W1    12V     red        0.35      35  S1    POWER.1        0        35     0.4
+    W2    12V     red        0.35      35  S1    POWER.2        0        35     0.4
+    W3    12V     red        0.35     995  S1    HEAD.1       900        95     0.4
+
+    H1 Splices
+    Splice  Signal  At    Wires
+    S1      12V     deck  W1 W2 W3
+
+    H1 Pin chart
+    Connector  Housing  At    Pin  Signal  Wire  Color  Size mm2  Goes to
+    POWER      XT#30    deck  1    12V     W1    red        0.35  S1
+    POWER      XT#30    deck  2    12V     W2    red        0.35  S1
+    HEAD       SM-1P    bar   1    12V     W3    red        0.35  S1
+
+    H1 Continuity tests
+    Test  Signal  From     To       Expect
+    T1    12V     POWER.1  POWER.2  closed
+    T2    12V     POWER.1  HEAD.1   closed
+
+    """
+  with_tool(() => {
+    write_file("a", serviced)
+    write_file("more", "equipment tester\n  draws 0.1A SERVICE.1\n")
+    expect run_command("a more") == CommandResult { stdout: pages }
+  })
+}
+
 test "a wire of no length is explained" with scenarios {
   with_tool(() => {
     write_file(
