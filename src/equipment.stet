@@ -100,6 +100,10 @@ pub fn Equipment.check(self, connectors: [Connector]) {
   for position in plugs { _ = @terminals_in(position, connectors) }
 }
 
+pub spec fn is_used(connector: Int, catalog: [Equipment]) -> Bool {
+  catalog.any(item => item.plugs_into(connector))
+}
+
 // The model has just the connectors that its items plug into, and each of their pins is as the
 // item on it says.
 pub spec fn is_fitted_with(model: Model, fitted: [Size], catalog: [Equipment]) -> Bool {

@@ -81,13 +81,15 @@ spec fn Reader.gives(self, listing: Listing, model: Model) -> Bool {
     and equipment.joins_only_stated_supplies(model, @standard + listing.options, @catalog)
 }
 
-// Nothing that's required is missing, and every model's equipment fits together.
+// Nothing that's required is missing, every connector has some equipment, and every model's
+// equipment fits together.
 spec fn Reader.is_complete(self) -> Bool {
   not @gauges.is_empty()
     and @pin_slack is not none
     and @splice_slack is not none
     and not @listings.is_empty()
     and @catalog.all(item => item.is_valid(@connectors))
+    and (every connector in 0..@connectors.size { equipment.is_used(connector, @catalog) })
     and every listing in @listings {
       equipment.can_fit(@standard + listing.options, @catalog, @connectors)
         and equipment.states_shared_draws(@standard + listing.options, @catalog, @connectors)
