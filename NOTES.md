@@ -14,12 +14,13 @@ None.
 8. No wire is doubled or lies on a loop, and a pin takes one wire at most.
 9. Every pin that has a signal has a wire, unless it's marked optional and is alone on that signal.
 10. No two items' supplies are joined unless the design says what each may take from the others.
-11. A design is refused only if it breaks the format in README.md, or for a reason below.
+11. A design is refused only if it breaks the rules for writing one in README.md, or for a reason below.
 
 ## Other rules
 - A model is refused if a pin draws current that nothing supplies, if no gauge can carry a load, if a wire would be 0 mm long, or if two items of its equipment need the same connector. So is one with no equipment or with an item twice, and so is an item that names no pin, even if no model has it. Only a design's first mistake is reported.
 - A model is refused if a pin is alone on its signal and isn't optional. If one of its pins draws what nothing supplies, optional or not, that's reported instead.
 - An optional pin that's alone gets no wire. It's charted as empty, and isn't tested. Its connector stays in the harness even if all its cavities are empty.
+- A connector with no pins, or only spares, is always refused, since no equipment can name it.
 - Connectors match by name, so two with different names are different even if they have the same point, housing and pins. Names are compared exactly, including their case.
 - Current alone decides a thickness, so the table's ratings have to allow for voltage drop, heat in a bundle, fuses and contacts.
 - No model takes thicker wire than it would get by itself. Two models that differ in one wire's thickness get two harnesses.

@@ -30,7 +30,7 @@ A design is one or more UTF-8 files, which are read in order. [example/small.txt
 | `standard battery` | Equipment that every model has. |
 | `model Tour halogen tail-light` | A model, and its other equipment. |
 
-A model has the connectors whose pins its equipment names. Equipment has to draw or supply on every pin of those that has a signal, so write `draws 0A` for a data line or an input. A model is refused if one of its pins is alone on its signal, unless that pin is `optional`.
+A model has the connectors whose pins its equipment names. Some equipment has to name each connector, even if no model has that equipment. Equipment has to draw or supply on every pin of those that has a signal, so write `draws 0A` for a data line or an input. A model is refused if one of its pins is alone on its signal, unless that pin is `optional`.
 
 Where two or more items of a model supply one signal, as a charger and a battery do, each pin that supplies it needs a `draws` line too, for the most that it takes from the others. `draws 0A` will do.
 
@@ -58,6 +58,7 @@ The proofs start from the table, paths, connectors, equipment and models as thei
 
 **Refusals.** Once all its lines are accepted, a design is refused only if:
 - it has no gauge, lacks one of the two slacks, or has no model;
+- no equipment names one of its connectors;
 - an item of equipment names no pin, or leaves out a pin of its connectors that has a signal;
 - a model has no equipment, has an item twice, has two items on one connector, or has two that supply one signal and lacks a `draws` line for a pin that supplies it; or
 - in some model, a pin draws what nothing supplies, a pin that isn't optional is alone on its signal, no gauge can carry what a wire has to feed, or two ends that have to be joined would be 0 mm apart, slack included.

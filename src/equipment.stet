@@ -104,6 +104,14 @@ pub spec fn is_used(connector: Int, catalog: [Equipment]) -> Bool {
   catalog.any(item => item.plugs_into(connector))
 }
 
+pub fn used_connectors(catalog: [Equipment]) -> Set<Size> {
+  claim every connector: Size { result.has(connector) == is_used(connector, catalog) }
+
+  var used = Set<Size>()
+  for item in catalog { used.extend(item.plugs()) }
+  used
+}
+
 // The model has just the connectors that its items plug into, and each of their pins is as the
 // item on it says.
 pub spec fn is_fitted_with(model: Model, fitted: [Size], catalog: [Equipment]) -> Bool {

@@ -39,6 +39,7 @@ pub type Reader {
   signal_names: Names,
   connectors: List<Connector> = [],
   connector_names: Names,
+  connector_lines: List<Statement> = [],
   pin_names: Names,
   catalog: List<Equipment> = [],
   equipment_names: Names,
@@ -49,6 +50,7 @@ pub type Reader {
 }
   claim @frame.size() == max(@point_names.size(), 1) and @signals.size == @signal_names.size()
   claim design.are_placed(@connectors, @frame.size(), @signals.size)
+  claim @connector_lines.size == @connectors.size
 
   // Otherwise a draw or a supply could be on a pin that no model has, and be lost.
   claim every item in @catalog {
@@ -130,6 +132,8 @@ pub fn Reader.finish(self) -> Design {
     models.push(model)
   }
 
+  @check_connectors_are_used()
+
   Design {
     frame: @frame,
     point_names: @point_names.list(),
@@ -137,6 +141,20 @@ pub fn Reader.finish(self) -> Design {
     signals: @signals,
     connectors: @connectors,
     models,
+  }
+}
+
+fn Reader.check_connectors_are_used(self) {
+  claim succeeds
+    == every connector in 0..@connectors.size { equipment.is_used(connector, @catalog) }
+
+  used = equipment.used_connectors(@catalog)
+  for position, connector in @connectors {
+    if not used.has(position) {
+      fail @connector_lines[position].mistake(
+        "no equipment names a pin of connector {connector.name}, so it would be in no harness"
+      )
+    }
   }
 }
 
@@ -236,6 +254,7 @@ fn Reader.add_connector(edit self, name: Str, point: Str, housing: Str, at: Stat
   @connector_names.declare(name, at)
   @block = :connector(@connectors.size)
   @connectors.push(Connector { name, point: @point_names.find(point, at), housing })
+  @connector_lines.push(at)
 }
 
 fn Reader.add_cavity(

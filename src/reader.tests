@@ -193,7 +193,7 @@ test "a # hides the rest of a line only if it starts the line or stands alone" {
 
 test "a connector's name may have a dot" {
   more = "connector LAMP.1 at deck housing X\npin 1 GND\nequipment x\ndraws 0A LAMP.1.1\nmodel A x"
-  expect reader_of(more).finish().models[0].connectors == [2]
+  expect reader_of("{catalog_text}{more}").finish().models[0].connectors == [2]
 }
 
 test "equipment has to account for each pin of its connectors, once" {
@@ -229,6 +229,14 @@ test "each pin that supplies a shared signal needs its own draws line" {
     .starts_with(
       "a:24: A has more than one item that supplies 12V, so pack has to say what it draws on X.2;"
     )
+}
+
+test "an unused connector is refused where it's declared, even if it has no pin to name" {
+  var reader = reader_of("{catalog_text}model A battery lamp")
+  reader.add_file("b", "\nconnector X at deck housing X\n{each("", "pin 1", "pin 1 GND optional")}")
+  expect reader.finish() fails Mistake {
+    message: "b:2: no equipment names a pin of connector X, so it would be in no harness",
+  }
 }
 
 test "the table, the slack and a model are required" {
