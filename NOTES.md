@@ -1,7 +1,8 @@
 # Notes
 
 ## Open questions
-None.
+- **Should a signal be refused if it only joins pins that are no use to each other?** Only a pin that's alone is refused. So two brake levers on BRAKE are wired to each other with no warning, even if the controller has no pin on it. Nothing in a design tells a switch from the input that reads it.
+- **Do the example's battery and range extender take any current from each other?** example/scooter.txt says `draws 0A` for both, since its sheets had to stay the same. That's right only if something stops one from charging the other.
 
 ## Rules that must always hold
 1. All the pins on a signal are joined.

@@ -69,7 +69,7 @@ The proofs start from the table, paths, connectors, equipment and models as thei
 - The summary has each harness's counts of connectors and wires, and its total length.
 
 **Only tested**
-- Reading the lines and refusing bad ones, such as a name that could be mistaken for another. Also the messages and the exit codes.
+- Reading the lines and refusing bad ones, such as a name that could be mistaken for another, or a word like `#2`. Also the messages and the exit codes.
 - That each wire goes to the nearest splice.
 - The sheets' other cells, among them which models take each harness, the wires' colors and loads, and the count of splices, and all of the splice lists, pin charts and continuity tests. For 2,000 random designs, every cell, or else the refusal, is checked against a separate, plain implementation.
 - Printing the pages and writing the CSV files. The command is run on 200 of those designs, and all that it prints and saves is checked.
