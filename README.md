@@ -30,7 +30,7 @@ A design is one or more UTF-8 files, which are read in order. [example/small.txt
 | `standard battery` | Equipment that every model has. |
 | `model Tour halogen tail-light` | A model, and its other equipment. |
 
-A model has the connectors whose pins its equipment names. Equipment has to draw or supply on every pin of those that has a signal, so write `draws 0A` for a data line or an input. Some equipment has to name each connector, even if no model has that equipment. A model is refused if one of its pins is alone on its signal, unless that pin is `optional`.
+A model has the connectors whose pins its equipment names. Equipment has to draw or supply on every pin of those that has a signal, so write `draws 0A` for a data line or an input. Some equipment has to name each connector, even if no model has that equipment. A model is refused if one of its pins is alone on its signal, unless that pin is `optional`. Only a lone pin is caught: two brake levers on one signal are wired to each other and accepted, even if the controller has no pin on it.
 
 Where two or more items of a model supply one signal, as a charger and a battery do, each pin that supplies it needs a `draws` line too, for the most that it takes from the others. `draws 0A` will do.
 

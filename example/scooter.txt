@@ -69,10 +69,10 @@ equipment battery-10Ah
   supplies BATTERY.1 BATTERY.2
 equipment battery-15Ah
   supplies BATTERY.1 BATTERY.2
-  draws 0A BATTERY.1 BATTERY.2  # what it takes from the range extender
+  draws 0A BATTERY.1 BATTERY.2  # a blocking diode stops the range extender from charging it
 equipment range-extender
   supplies EXTENDER.1 EXTENDER.2
-  draws 0A EXTENDER.1 EXTENDER.2  # what it takes from the battery
+  draws 0A EXTENDER.1 EXTENDER.2  # it has a blocking diode too
 equipment lcd
   draws 0.05A DISPLAY.1 DISPLAY.2
   draws 0A DISPLAY.3
