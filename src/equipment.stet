@@ -2,7 +2,7 @@
 import ./design { Connector, Model, Signal }
 import ./routing { End, Pin, Terminal }
 import ./statements { Statement }
-import ./units { Milliamps }
+import ./units { FuseSize, Milliamps }
 
 // An item plugs into each connector that it names a pin of.
 pub data Equipment {
@@ -10,6 +10,7 @@ pub data Equipment {
   declared: Statement,
   draws: Map<Pin, Milliamps> = Map(),
   supplies: Set<Pin> = Set(),
+  fuses: Map<Pin, FuseSize> = Map(),
 }
 
 pub spec fn Equipment.names(self, pin: Pin) -> Bool { @draws.has(pin) or @supplies.has(pin) }
@@ -18,12 +19,13 @@ spec fn Equipment.plugs_into(self, connector: Int) -> Bool {
   any pin: Pin { @names(pin) and pin.connector == connector }
 }
 
-// The terminal draws and supplies just what the item says of its pin.
+// The terminal has just the draw, the supply and the fuse that the item states for its pin.
 spec fn Equipment.describes(self, terminal: Terminal) -> Bool {
   terminal.end.joint is :pin(pin)
     and @names(pin)
     and terminal.draws == (@draws.get(pin) else 0)
     and terminal.is_supply == @supplies.has(pin)
+    and terminal.own_fuse == @fuses.get(pin)
 }
 
 // The item names each of the connector's pins that has a signal.
@@ -71,6 +73,7 @@ fn Equipment.terminals_in(self, position: Size, connectors: [Connector]) -> List
       draws: @draws.get(pin) else 0,
       is_supply,
       is_optional: cavity.is_optional,
+      own_fuse: @fuses.get(pin),
     })
   }
 

@@ -6,7 +6,7 @@ import ./gauges { Gauge }
 import ./names { Names }
 import ./routing { Pin }
 import ./statements { Mistake, Statement }
-import ./units { Milliamps, Millimeters }
+import ./units { FuseSize, Milliamps, Millimeters }
 import ./wiring { Standards }
 
 table Keyword | usage: Str {
@@ -19,6 +19,7 @@ table Keyword | usage: Str {
   equipment   | "equipment NAME"
   draws       | "draws CURRENT CONNECTOR.PIN..."
   supplies    | "supplies CONNECTOR.PIN..."
+  fused       | "fused CURRENT CONNECTOR.PIN..."
   standard    | "standard EQUIPMENT..."
   model       | "model NAME [EQUIPMENT...]"
 }
@@ -173,7 +174,7 @@ fn Reader.add(edit self, at: Statement) {
     fail at.mistake("a line can't begin with {at.words[0]}, only with {known}")
   }
 
-  if keyword is not :pin | :draws | :supplies { @block = :nothing }
+  if keyword is not :pin | :draws | :supplies | :fused { @block = :nothing }
 
   match at.words {
     ["gauge", area, rating] => @add_gauge(area, rating, at)
@@ -191,6 +192,7 @@ fn Reader.add(edit self, at: Statement) {
     ["equipment", name] => @add_equipment(name, at)
     ["draws", current, _, ..] => @add_draws(read_current(current, at), at.words[2..], at)
     ["supplies", _, ..] => @add_supplies(at.words[1..], at)
+    ["fused", size, _, ..] => @add_fused(read_fuse_size(size, at), at.words[2..], at)
     ["standard", _, ..] => @standard.append(@find_equipment(at.words[1..], at))
     ["model", name, ..] => @add_model(name, at.words[2..], at)
     else => fail at.mistake("expected {keyword.usage}")
@@ -207,6 +209,10 @@ fn read_current(word: Str, at: Statement) -> Milliamps {
   units.read_current(word) else fail at.mistake(
     "{word} isn't a current from 0A to {units.max_number}A, with at most 3 decimals"
   )
+}
+
+fn read_fuse_size(word: Str, at: Statement) -> FuseSize {
+  FuseSize.of(read_current(word, at)) else fail at.mistake("a fuse can't be 0A")
 }
 
 fn Reader.add_gauge(edit self, area_word: Str, rating: Str, at: Statement) {
@@ -311,6 +317,20 @@ fn Reader.add_supplies(edit self, pins: [Text], at: Statement) {
     if not @catalog[item].supplies.add(pin) {
       fail at.mistake("the supply on {word} is stated twice")
     }
+  }
+}
+
+fn Reader.add_fused(edit self, size: FuseSize, pins: [Text], at: Statement) {
+  :equipment(item) = @block else fail at.mistake("fused has to follow its equipment")
+  for word in pins {
+    pin = @find_pin(word, at)
+    if not @catalog[item].supplies.has(pin) {
+      fail at.mistake("{@catalog[item].name} hasn't said that it supplies {word} before this line")
+    }
+
+    if @catalog[item].fuses.has(pin) { fail at.mistake("the fuse on {word} is stated twice") }
+
+    @catalog[item].fuses[pin] = size
   }
 }
 

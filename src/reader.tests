@@ -252,3 +252,24 @@ test "the table, the slack and a model are required" {
     reader.add_file("a", line)
   }
 }
+
+test "each pin of a fused line gets that fuse, and the item's lines carry on after it" {
+  pack =
+    "equipment pack\nsupplies BAT.+ BAT.-\nfused 7.5A BAT.+ BAT.-\ndraws 0A LAMP.1\nmodel A pack"
+  expect reader_of(pack).finish().models[0].terminals.map(pin => pin.own_fuse) == [7500, 7500, none]
+}
+
+test "an item's fuse is above 0A, and is stated once, for a pin that it already supplies" {
+  pack = "equipment pack\nsupplies BAT.+"
+  expect mistake_in("{pack}\nfused {each("0A", "0.000A")} BAT.+") == "a:15: a fuse can't be 0A"
+  expect mistake_in("{pack}\nfused 5A") == "a:15: expected fused CURRENT CONNECTOR.PIN..."
+  expect mistake_in("{pack}\nfused 5A BAT.+ BAT.+") == "a:15: the fuse on BAT.+ is stated twice"
+  expect mistake_in("{pack}\nfused 5A BAT.+\nfused 6A BAT.+")
+    == "a:16: the fuse on BAT.+ is stated twice"
+  expect mistake_in("{pack}\ndraws 1A BAT.-\nfused 5A BAT.-\nsupplies BAT.-")
+    == "a:16: pack hasn't said that it supplies BAT.- before this line"
+  expect mistake_in("{pack}\nequipment other\nfused 5A BAT.+")
+    == "a:16: other hasn't said that it supplies BAT.+ before this line"
+  expect mistake_in("{pack}\nmodel A pack\nfused 5A BAT.+")
+    == "a:16: fused has to follow its equipment"
+}
