@@ -10,6 +10,7 @@ pub data Design {
   signals: List<Signal>,
   connectors: List<Connector>,
   models: List<Model>,
+  has_fuses: Bool = false,  // It states one, even if no model has it.
 }
 
 pub data Signal { name: Text, color: Text }

@@ -1,18 +1,23 @@
 // Builds each model's harness, and groups the models that can share one.
 import ./design { Design, Model, is_optional, is_pin_of, lists_pins }
 import ./routing { End }
-import ./wiring { Fault, Wire }
+import ./wiring { Fault, FuseCurrents, Wire }
 
 // The finished bundle. `nets` has the wires for each of the design's signals. Models share a
 // Harness if theirs are equal, so it holds nothing that the factory couldn't see in the bundle.
 pub data Harness { connectors: List<Size>, nets: List<List<Wire>> }
 
-// A harness and the models that use it. `loads` has the most that any of them puts on each wire.
-pub data Group { harness: Harness, models: List<Size>, loads: List<List<Size>> }
+// A harness and the models that use it. Each wire has the highest load and fuse current among them.
+pub data Group {
+  harness: Harness,
+  models: List<Size>,
+  loads: List<List<Size>>,
+  fuse_currents: List<FuseCurrents>,
+}
 
 pub data Unbuildable { model: Size, fault: Fault }
 
-data Build { harness: Harness, loads: List<List<Size>> }
+data Build { harness: Harness, loads: List<List<Size>>, fuse_currents: List<FuseCurrents> }
 
 // The harness has just the model's connectors, and keeps every rule for each of the signals.
 pub spec fn suits(harness: Harness, design: Design, model: Model) -> Bool {
@@ -97,7 +102,7 @@ fn build(design: Design, model: Model) -> Build {
   claim if succeeds { suits(result.harness, design, model) }
   claim if fails Fault(fault) { has_fault(design, model, fault) }
 
-  var nets = List<List<Wire>>(), loads = List<List<Size>>()
+  var nets = List<List<Wire>>(), loads = List<List<Size>>(), fuse_currents = List<FuseCurrents>()
   var unwired: End? = none
   for signal in 0..design.signals.size {
     pins = model.terminals.filter(terminal => terminal.end.signal == signal)
@@ -110,18 +115,21 @@ fn build(design: Design, model: Model) -> Build {
     net = wiring.wire_signal(design.frame, design.standards, signal, pins)
     nets.push(net.wires)
     loads.push(net.loads)
+    fuse_currents.push(net.fuse_currents)
     if unwired is none and pins is [only] and not only.is_optional { unwired = only.end }
   }
 
   // This comes last, since a missing supply leaves other pins alone too, and is the thing to mend.
   if unwired is some(end) { fail Fault.alone(end) }
 
-  Build { harness: Harness { connectors: model.connectors, nets }, loads }
+  Build { harness: Harness { connectors: model.connectors, nets }, loads, fuse_currents }
 }
 
-fn keep_higher(edit peaks: List<List<Size>>, loads: [List<Size>]) {
-  for signal, net_loads in loads {
-    for wire, load in net_loads { peaks[signal][wire] = max(peaks[signal][wire], load) }
+fn keep_higher(edit peaks: List<List<Size>>, currents: [List<Size>]) {
+  for signal, net in currents {
+    // This may be the first of the models to have a fuse on the signal.
+    peaks[signal].grow_to(net.size, 0)
+    for wire, current in net { peaks[signal][wire] = max(peaks[signal][wire], current) }
   }
 }
 
@@ -170,9 +178,15 @@ pub fn plan(design: Design) -> List<Group> {
     if positions.get(built.harness) is some(position) {
       groups[position].models.push(at)
       keep_higher(edit groups[position].loads, built.loads)
+      keep_higher(edit groups[position].fuse_currents, built.fuse_currents)
     } else {
       positions[built.harness] = groups.size
-      groups.push(Group { harness: built.harness, models: [at], loads: built.loads })
+      groups.push(Group {
+        harness: built.harness,
+        models: [at],
+        loads: built.loads,
+        fuse_currents: built.fuse_currents,
+      })
     }
   }
 

@@ -426,6 +426,60 @@ test "a wire of no length is explained" with scenarios {
   })
 }
 
+// The designs with fuses all begin with this.
+const folding_frame = """
+  gauge 0.2mm2 1A
+  gauge 0.5mm2 5A
+  gauge 1.5mm2 15A
+  gauge 4mm2 32A
+  slack pin 25mm
+  slack splice 10mm
+  path bay deck 200mm
+  path deck neck 300mm
+  path neck bar 700mm slack 60mm
+
+  """
+
+const extended = """
+  signal BAT+ red
+  connector BATTERY at bay housing XT60
+    pin 1 BAT+
+  connector CTRL at deck housing XT60
+    pin 1 BAT+
+  connector EXTENDER at neck housing XT60
+    pin 1 BAT+
+  equipment battery
+    supplies BATTERY.1
+    draws 0A BATTERY.1
+    fused 12A BATTERY.1
+  equipment extender
+    supplies EXTENDER.1
+    draws 0A EXTENDER.1
+    fused 20A EXTENDER.1
+  equipment controller
+    draws 3.5A CTRL.1
+  standard battery controller
+  model Tour extender
+
+  """
+
+test "a supply with no fuse can't feed a signal that has one" with scenarios {
+  with_tool(() => {
+    write_file("a", folding_frame + extended.replace("  fused 20A EXTENDER.1\n", ""))
+    expect_no_sheets("a", "model Tour: BAT+ has a fuse, but EXTENDER.1 supplies it and isn't fused")
+  })
+}
+
+test "two fuses that add up to more than any gauge's rating are refused" with scenarios {
+  with_tool(() => {
+    write_file("a", folding_frame + extended.replace("12A", "12.001A"))
+    expect_no_sheets(
+      "a",
+      "model Tour: the fuses can let 32.001A into the BAT+ wire between the splice at deck and CTRL.1, and no gauge is rated for that",
+    )
+  })
+}
+
 test "a wrong command line, or a file that can't be read, exits with 2" with scenarios {
   with_tool(() => {
     expect run_command("x")

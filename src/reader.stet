@@ -142,6 +142,7 @@ pub fn Reader.finish(self) -> Design {
     signals: @signals,
     connectors: @connectors,
     models,
+    has_fuses: @catalog.any(item => not item.fuses.is_empty()),
   }
 }
 

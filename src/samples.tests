@@ -1,7 +1,7 @@
 // A small frame and its pins, for the tests of several modules.
 import ./frame { Frame }
 import ./routing { End, Pin, Terminal }
-import ./units { Milliamps }
+import ./units { FuseSize, Milliamps }
 
 //   4 --4000-- 0 --100-- 1 --20-- 2
 //                        |
@@ -27,4 +27,9 @@ pub fn pin_at(
     draws,
     is_supply,
   }
+}
+
+// A pin that supplies signal 0 through its own fuse.
+pub fn fused_at(point: Size, connector: Size, fuse: FuseSize, draws: Milliamps = 0) -> Terminal {
+  Terminal { ..pin_at(point, connector, draws, is_supply: true), own_fuse: fuse }
 }

@@ -139,10 +139,11 @@ fn cutting_list(design: Design, group: Group, labels: Labels) -> Sheet {
   claim lists_wires(result, labels.wires.map(((_, wire)) => wire), design, labels.splices)
 
   loads = group.loads.flat_map(net => net)
+  fuse_cells = if design.has_fuses { fuse_current_cells(group) } else { [] }
   var rows = List<List<Text>>()
   for position, (name, wire) in labels.wires {
     signal = design.signals[wire.from.signal]
-    rows.push([
+    var row: List<Text> = [
       name,
       signal.name,
       signal.color,
@@ -153,10 +154,12 @@ fn cutting_list(design: Design, group: Group, labels: Labels) -> Sheet {
       "{wire.length - wire.slack}",
       "{wire.slack}",
       units.show(loads[position]),
-    ])
+    ]
+    if design.has_fuses { row.push(fuse_cells[position]) }
+    rows.push(row)
   }
 
-  columns: List<Column> = [
+  var columns: List<Column> = [
     :words("Wire"),
     :words("Signal"),
     :words("Color"),
@@ -168,7 +171,19 @@ fn cutting_list(design: Design, group: Group, labels: Labels) -> Sheet {
     :number("Slack mm"),
     :number("Load A"),
   ]
+  if design.has_fuses { columns.push(:number("Fuse A")) }
   Sheet { title: "Cutting list", columns, rows }
+}
+
+// Returns a cell for each wire, which is blank if no model has a fuse on its signal.
+fn fuse_current_cells(group: Group) -> List<Text> {
+  var cells = List<Text>()
+  for signal, currents in group.fuse_currents {
+    if currents.is_empty() { cells.grow_by(group.harness.nets[signal].size, "") }
+    for current in currents { cells.push(units.show(current)) }
+  }
+
+  cells
 }
 
 fn splice_list(design: Design, labels: Labels) -> Sheet {

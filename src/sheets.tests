@@ -30,8 +30,8 @@ fn design_of(contents: [u8]) -> Design {
   reader.finish()
 }
 
-fn rows_of(title: Str) -> List<Text> {
-  design = design_of(hornless)
+fn rows_of(title: Str, more: Str = "") -> List<Text> {
+  design = design_of("{hornless}\n{more}")
   sheets = for_harness(design, harness.plan(design)[0])
   sheet = sheets.first_where(each => each.title == title) else panic("there's such a sheet")
   sheet.rows.map(row => row.join("|"))
@@ -48,6 +48,14 @@ test "a spare cavity, and one with nothing to join, are charted as empty" {
 
 test "an empty cavity isn't probed, and one signal has nothing to short to" {
   expect rows_of("Continuity tests") == ["T1|DATA|CTRL.2|LCD.2|closed"]
+}
+
+test "a fused line brings a last column, which is blank until a model has that fuse" {
+  wire = "W1|DATA|green|0.5|350|CTRL.2|LCD.2|300|50|0"
+  item = "equipment guarded\nsupplies CTRL.1 CTRL.2\nfused 2.5A CTRL.2"
+  expect rows_of("Cutting list") == [wire]
+  expect rows_of("Cutting list", item) == ["{wire}|"]
+  expect rows_of("Cutting list", "{item}\nmodel N guarded display") == ["{wire}|2.5"]
 }
 
 fn number(cell: Str) -> Int { cell.to_int() else panic("a length is a whole number") }

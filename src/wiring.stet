@@ -3,9 +3,10 @@ part proofs/wiring
 
 import ./frame { Frame }
 import ./gauges { Gauge }
+import ./inflows
 import ./loads
 import ./routing { End, Route, Terminal }
-import ./units { Millimeters }
+import ./units { FuseSize, Millimeters }
 
 // The company's table, and the slack for each end of a wire.
 pub data Standards { gauges: List<Gauge>, pin_slack: Millimeters, splice_slack: Millimeters }
@@ -13,12 +14,18 @@ pub data Standards { gauges: List<Gauge>, pin_slack: Millimeters, splice_slack: 
 // `length` is the length to cut, which includes `slack`.
 pub data Wire { from: End, to: End, length: Size, slack: Size, gauge: Gauge }
 
-// A signal's wires, and the milliamps that each may carry.
-pub data Net { wires: List<Wire>, loads: List<Size> }
+// A signal's wires, the milliamps that each may carry, and those that its fuses can let into each.
+pub data Net { wires: List<Wire>, loads: List<Size>, fuse_currents: FuseCurrents }
+
+// There's one for each wire, or none at all if the signal has no fuse.
+pub type FuseCurrents = List<Size>
 
 pub type Fault =
   | no_supply(Terminal)
   | overloaded(from: End, to: End, load: Size)
+  | unfused(End)
+  | fuse_overloaded(pin: End, fuse: FuseSize, load: Size)
+  | unprotected(from: End, to: End, fuse_current: Size)
   | no_length(from: End, to: End)
   | alone(End)
 
@@ -46,21 +53,35 @@ pub spec fn has_stated_length(wire: Wire, frame: Frame, standards: Standards) ->
     and wire.length > 0
 }
 
-fn cut_wire(frame: Frame, standards: Standards, from: End, to: End, load: Size) -> Wire {
+fn cut_wire(
+  frame: Frame,
+  standards: Standards,
+  from: End,
+  to: End,
+  load: Size,
+  fuse_current: Size,
+) -> Wire {
   require from.point < frame.size() and to.point < frame.size()
   claim if succeeds {
     result.from == from and result.to == to and has_stated_length(result, frame, standards)
   }
 
   claim if succeeds {
-    standards.gauges.has(result.gauge) and result.gauge.rating >= load
+    standards.gauges.has(result.gauge) and result.gauge.rating >= max(load, fuse_current)
   }
 
   claim if succeeds {
-    every gauge in standards.gauges { gauge.area >= result.gauge.area or gauge.rating < load }
+    every gauge in standards.gauges {
+      gauge.area >= result.gauge.area or gauge.rating < max(load, fuse_current)
+    }
   }
 
-  gauge = gauges.thinnest_for(standards.gauges, load) else fail Fault.overloaded(from, to, load)
+  gauge = gauges.thinnest_for(standards.gauges, max(load, fuse_current)) else {
+    if fuse_current > load { fail Fault.unprotected(from, to, fuse_current) }
+
+    fail Fault.overloaded(from, to, load)
+  }
+
   slack = frame.tree.distance(frame.slacks, from.point, to.point)
     + standards.slack_at(from)
     + standards.slack_at(to)
@@ -183,6 +204,10 @@ pub spec fn Fault.is_real(self, pins: [Terminal], frame: Frame, standards: Stand
     :overloaded(_, _, load) => pins.size >= 2
       and has_to_feed(pins, load)
       and standards.gauges.all(gauge => gauge.rating < load)
+    :unfused(end) => pins.any(pin => pin.end == end and pin.is_supply and pin.own_fuse is none)
+    :fuse_overloaded(end, fuse, load) =>
+      pins.any(pin => pin.end == end and pin.own_fuse == fuse) and fuse < load
+    :unprotected(_, _, current) => standards.gauges.all(gauge => gauge.rating < current)
     :no_length(from, to) => from != to
       and is_needed(from, pins, frame)
       and is_needed(to, pins, frame)
@@ -212,6 +237,21 @@ pub spec fn are_distinct(terminals: [Terminal]) -> Bool {
   }
 }
 
+// On a signal that has a fuse, every supply needs one of its own, which carries its wire's load.
+fn check_own_fuses(route: Route, link_loads: [Size]) {
+  if route.terminals.first_where(pin => pin.is_supply and pin.own_fuse is none) is some(pin) {
+    fail Fault.unfused(pin.end)
+  }
+
+  for link in 1..route.tree.size() {
+    for node in [route.tree.parents[link], link] {
+      if route.terminals[node].own_fuse is some(fuse) and link_loads[link] > fuse {
+        fail Fault.fuse_overloaded(route.terminals[node].end, fuse, link_loads[link])
+      }
+    }
+  }
+}
+
 pub fn wire_signal(frame: Frame, standards: Standards, signal: Size, pins: [Terminal]) -> Net {
   require every pin in pins { pin.end.signal == signal and pin.end.point < frame.size() }
   proved require are_distinct(pins) and pins.all(pin => pin.end.joint is :pin(_))
@@ -219,7 +259,7 @@ pub fn wire_signal(frame: Frame, standards: Standards, signal: Size, pins: [Term
   claim if succeeds { stays_on_signal(result.wires, signal, pins) }
   claim if fails Fault(fault) { fault.is_real(pins, frame, standards) }
 
-  if pins.is_empty() { return Net { wires: [], loads: [] } }
+  if pins.is_empty() { return Net { wires: [], loads: [], fuse_currents: [] } }
 
   if not pins.any(pin => pin.is_supply)
       and pins.first_where(pin => pin.draws > 0) is some(starved) {
@@ -236,12 +276,21 @@ pub fn wire_signal(frame: Frame, standards: Standards, signal: Size, pins: [Term
     load_is_forced(route, pins, link, load)
   }
 
+  has_fuse = pins.any(pin => pin.own_fuse is not none)
+  var fuse_currents = List<Size>()
+  if has_fuse {
+    check_own_fuses(route, link_loads)
+    fuse_currents = inflows.of_links(route)[1..].map(inflow => inflow.fuse_current())
+  }
+
   var wires = List<Wire>()
   for link in 1..route.tree.size() {
     invariant wires.size == link - 1 and follows(wires, route)
 
     from = route.terminals[route.tree.parents[link]].end
-    wires.push(cut_wire(frame, standards, from, route.terminals[link].end, link_loads[link]))
+    to = route.terminals[link].end
+    fuse_current = if has_fuse { fuse_currents[link - 1] } else { 0 }
+    wires.push(cut_wire(frame, standards, from, to, link_loads[link], fuse_current))
   }
 
   prove are_distinct(route.terminals) by { route_is_distinct(route, frame, pins) }
@@ -253,5 +302,5 @@ pub fn wire_signal(frame: Frame, standards: Standards, signal: Size, pins: [Term
   proof route_joins_all(wires, route, pins)
   proof route_is_thick_enough(wires, route, pins, link_loads)
   proof route_is_thinnest(wires, route, pins, link_loads, standards)
-  Net { wires, loads: link_loads[1..] }
+  Net { wires, loads: link_loads[1..], fuse_currents }
 }

@@ -1,4 +1,4 @@
-import ./samples { pin_at, sample_frame }
+import ./samples { fused_at, pin_at, sample_frame }
 
 fn standards() -> Standards {
   gauges: List<Gauge> = [Gauge { area: 350, rating: 5000 }, Gauge { area: 1500, rating: 15_000 }]
@@ -37,4 +37,32 @@ test "a load that no wire in the table can carry is refused" {
 test "a wire of no length is refused" {
   tight = Standards { ..standards(), pin_slack: 0 }
   expect wire_signal(sample_frame(), tight, 0, [pin_at(2, 0), pin_at(2, 1)]) fails :no_length(_, _)
+}
+
+test "a wire is sized for the fuses on its stronger side" {
+  pins = [fused_at(4, 0, 5000), fused_at(2, 1, 300), pin_at(3, 2, 300)]
+  net = wire_signal(sample_frame(), standards(), 0, pins)
+  expect net.fuse_currents == [5000, 5000, 5300]
+  expect net.wires.map(wire => wire.gauge.area) == [350, 350, 1500]
+}
+
+test "a pin's fuse may carry exactly its size, in either direction" {
+  is_reversed = each(false, true)
+  for load in [2000, 2001] {
+    for pair in [
+      [fused_at(4, 0, 2000), pin_at(2, 1, load)],
+      [fused_at(4, 0, 2000, load), fused_at(2, 1, 3000)],
+    ] {
+      pins = if is_reversed { [pair[1], pair[0]] } else { pair }
+      if load == 2000 {
+        expect wires_for(pins).size == 1
+      } else {
+        expect wires_for(pins) fails :fuse_overloaded(_, 2000, 2001)
+      }
+    }
+  }
+}
+
+test "a lone pin has no wire for its fuse to be too large or too small for" {
+  expect wires_for([fused_at(4, 0, each(1, 99_000), 900)]).is_empty()
 }
