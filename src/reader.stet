@@ -4,6 +4,7 @@ import ./equipment { Equipment }
 import ./frame { Frame }
 import ./gauges { Gauge }
 import ./names { Names }
+import ./ratings { Rating }
 import ./routing { Pin }
 import ./statements { Mistake, Statement }
 import ./units { FuseSize, Milliamps, Millimeters }
@@ -11,7 +12,8 @@ import ./wiring { Standards }
 
 table Keyword | usage: Str {
   gauge       | "gauge AREA CURRENT"
-  slack       | "slack pin LENGTH, or slack splice LENGTH"
+  rating      | "rating CURRENT carries CURRENT"
+  slack       | "slack pin LENGTH, slack splice LENGTH, or slack fuse LENGTH"
   path        | "path FROM TO LENGTH [slack LENGTH]"
   signal      | "signal NAME COLOR"
   connector   | "connector NAME at POINT housing PART"
@@ -32,8 +34,10 @@ data Listing { name: Text, options: List<Size>, declared: Statement }
 
 pub type Reader {
   gauges: List<Gauge> = [],
+  ratings: List<Rating> = [],
   pin_slack: Millimeters? = none,
   splice_slack: Millimeters? = none,
+  fuse_slack: Millimeters? = none,
   frame: Frame,
   point_names: Names,
   signals: List<Signal> = [],
@@ -107,8 +111,10 @@ pub fn Reader.finish(self) -> Design {
       and result.signals == @signals
       and result.connectors == @connectors
       and result.standards.gauges == @gauges
+      and result.standards.ratings == @ratings
       and @pin_slack == result.standards.pin_slack
       and @splice_slack == result.standards.splice_slack
+      and (@fuse_slack is none or @fuse_slack == result.standards.fuse_slack)
   }
 
   claim if succeeds {
@@ -138,7 +144,13 @@ pub fn Reader.finish(self) -> Design {
   Design {
     frame: @frame,
     point_names: @point_names.list(),
-    standards: Standards { gauges: @gauges, pin_slack, splice_slack },
+    standards: Standards {
+      gauges: @gauges,
+      ratings: @ratings,
+      pin_slack,
+      splice_slack,
+      fuse_slack: @fuse_slack else 0,
+    },
     signals: @signals,
     connectors: @connectors,
     models,
@@ -179,8 +191,10 @@ fn Reader.add(edit self, at: Statement) {
 
   match at.words {
     ["gauge", area, rating] => @add_gauge(area, rating, at)
+    ["rating", size, "carries", load] => @add_rating(size, load, at)
     ["slack", "pin", length] => set_slack(edit @pin_slack, length, at)
     ["slack", "splice", length] => set_slack(edit @splice_slack, length, at)
+    ["slack", "fuse", length] => set_slack(edit @fuse_slack, length, at)
     ["path", from, to, length] => @add_path(from, to, read_length(length, at), 0, at)
     ["path", from, to, length, "slack", slack] =>
       @add_path(from, to, read_length(length, at), read_length(slack, at), at)
@@ -225,6 +239,20 @@ fn Reader.add_gauge(edit self, area_word: Str, rating: Str, at: Statement) {
   }
 
   @gauges.push(Gauge { area, rating: read_current(rating, at) })
+}
+
+fn Reader.add_rating(edit self, size_word: Str, load_word: Str, at: Statement) {
+  size = read_fuse_size(size_word, at)
+  if @ratings.any(rating => rating.size == size) {
+    fail at.mistake("rating {size_word} is declared twice")
+  }
+
+  carries = read_current(load_word, at)
+  if carries > size {
+    fail at.mistake("a fuse that's rated {size_word} can't carry {load_word}")
+  }
+
+  @ratings.push(Rating { size, carries })
 }
 
 fn set_slack(edit slack: Millimeters?, length: Str, at: Statement) {

@@ -273,3 +273,18 @@ test "an item's fuse is above 0A, and is stated once, for a pin that it already 
   expect mistake_in("{pack}\nmodel A pack\nfused 5A BAT.+")
     == "a:16: fused has to follow its equipment"
 }
+
+test "the table of in-line fuses and their slack are read" {
+  reader = reader_of("rating 5A carries 5A\nrating 1A carries 0A\nslack fuse 20mm")
+  expect reader.ratings == [Rating { size: 5000, carries: 5000 }, Rating { size: 1000, carries: 0 }]
+  expect reader.fuse_slack == 20
+  expect mistake_in("slack fuse 0mm\nslack fuse 0mm") == "a:14: this slack is stated twice"
+}
+
+test "a rating is above 0A, is stated once, and carries no more than itself" {
+  expect mistake_in("rating 0A carries 0A") == "a:13: a fuse can't be 0A"
+  expect mistake_in("rating 5A carries 5.001A") == "a:13: a fuse that's rated 5A can't carry 5.001A"
+  expect mistake_in("rating 5A carries 3A\nrating 5.0A carries 4A")
+    == "a:14: rating 5.0A is declared twice"
+  expect mistake_in("rating 5A 3A") == "a:13: expected rating CURRENT carries CURRENT"
+}

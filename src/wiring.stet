@@ -5,11 +5,18 @@ import ./frame { Frame }
 import ./gauges { Gauge }
 import ./inflows
 import ./loads
+import ./ratings { Rating }
 import ./routing { End, Route, Terminal }
 import ./units { FuseSize, Millimeters }
 
-// The company's table, and the slack for each end of a wire.
-pub data Standards { gauges: List<Gauge>, pin_slack: Millimeters, splice_slack: Millimeters }
+// The company's tables, and the slack for each end of a wire.
+pub data Standards {
+  gauges: List<Gauge>,
+  ratings: List<Rating> = [],
+  pin_slack: Millimeters,
+  splice_slack: Millimeters,
+  fuse_slack: Millimeters = 0,  // Only a design with no in-line fuse may leave this out.
+}
 
 // `length` is the length to cut, which includes `slack`.
 pub data Wire { from: End, to: End, length: Size, slack: Size, gauge: Gauge }
