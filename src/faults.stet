@@ -8,6 +8,8 @@ fn end_name(design: Design, end: End) -> Text {
   match end.joint {
     :pin(pin) => design.pin_name(pin)
     :splice => "the splice at {design.point_names[end.point]}"
+    :fuse(toward) =>
+      "the fuse at {design.point_names[end.point]} toward {design.point_names[toward]}"
   }
 }
 

@@ -6,7 +6,8 @@ import ./units { FuseSize, Milliamps }
 // One cavity of one connector, by their positions in the design.
 pub data Pin { connector: Size, cavity: Size }
 
-pub type Joint = pin(Pin) | splice
+// An in-line fuse is on the path from its own point to the point `toward`.
+pub type Joint = pin(Pin) | splice | fuse(toward: Size)
 
 // A place where a wire can end. A signal has at most one splice at a point.
 pub data End { signal: Size, point: Size, joint: Joint }

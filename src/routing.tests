@@ -4,6 +4,7 @@ fn label(end: End) -> Text {
   match end.joint {
     :pin(_) => "pin{end.point}"
     :splice => "splice{end.point}"
+    :fuse(_) => "fuse{end.point}"
   }
 }
 

@@ -33,3 +33,6 @@ pub fn pin_at(
 pub fn fused_at(point: Size, connector: Size, fuse: FuseSize, draws: Milliamps = 0) -> Terminal {
   Terminal { ..pin_at(point, connector, draws, is_supply: true), own_fuse: fuse }
 }
+
+// An in-line fuse on signal 0.
+pub fn fuse_at(point: Size, toward: Size) -> End { End { signal: 0, point, joint: :fuse(toward) } }

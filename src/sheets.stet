@@ -21,8 +21,12 @@ pub fn model_names(design: Design, group: Group) -> Text {
   group.models.map(model => design.models[model].name).join(" ")
 }
 
-// The names of a harness's wires and splices, which all of its sheets share.
-data Labels { wires: List<(Text, Wire)> = [], splices: Map<End, Text> = Map() }
+// The names of a harness's wires, splices and in-line fuses, which all of its sheets share.
+data Labels {
+  wires: List<(Text, Wire)> = [],
+  splices: Map<End, Text> = Map(),
+  fuses: Map<End, Text> = Map(),
+}
 
 spec fn all_wires(group: Group) -> [Wire] { group.harness.nets.flat_map(net => net) }
 
@@ -59,6 +63,7 @@ fn Labels.end_name(self, design: Design, end: End) -> Text {
   match end.joint {
     :pin(pin) => design.pin_name(pin)
     :splice => @splices[end]
+    :fuse(_) => @fuses[end]
   }
 }
 
@@ -100,31 +105,32 @@ pub fn summary(design: Design, groups: [Group]) -> Sheet {
 }
 
 // The cutting list has one row for each wire, with its thickness, its length and its two ends.
-spec fn lists_wires(sheet: Sheet, wires: [Wire], design: Design, splices: Map<End, Text>) -> Bool {
+spec fn lists_wires(sheet: Sheet, wires: [Wire], design: Design, labels: Labels) -> Bool {
   sheet.rows.size == wires.size
-    and every at, wire in wires { shows_wire(sheet.rows[at], wire, design, splices) }
+    and every at, wire in wires { shows_wire(sheet.rows[at], wire, design, labels) }
 }
 
-spec fn shows_wire(row: [Text], wire: Wire, design: Design, splices: Map<End, Text>) -> Bool {
+spec fn shows_wire(row: [Text], wire: Wire, design: Design, labels: Labels) -> Bool {
   opaque
   row is [_, _, _, area, length, from, to, ..]
     and area == units.show(wire.gauge.area)
     and parsed_int(length) == wire.length
-    and names_end(from, wire.from, design, splices)
-    and names_end(to, wire.to, design, splices)
+    and names_end(from, wire.from, design, labels)
+    and names_end(to, wire.to, design, labels)
 }
 
-spec fn names_end(cell: Str, end: End, design: Design, splices: Map<End, Text>) -> Bool {
+spec fn names_end(cell: Str, end: End, design: Design, labels: Labels) -> Bool {
   match end.joint {
     :pin(pin) => cell == design.pin_name(pin)
-    :splice => splices.get(end) is some(name) and cell == name
+    :splice => labels.splices.get(end) is some(name) and cell == name
+    :fuse(_) => labels.fuses.get(end) is some(name) and cell == name
   }
 }
 
 // Returns the sheets that it takes to build and test one harness.
 pub fn for_harness(design: Design, group: Group) -> List<Sheet> {
   claim result is [cutting, ..]
-    and lists_wires(cutting, all_wires(group), design, Labels.new(group).splices)
+    and lists_wires(cutting, all_wires(group), design, Labels.new(group))
 
   labels = Labels.new(group)
   [
@@ -136,7 +142,7 @@ pub fn for_harness(design: Design, group: Group) -> List<Sheet> {
 }
 
 fn cutting_list(design: Design, group: Group, labels: Labels) -> Sheet {
-  claim lists_wires(result, labels.wires.map(((_, wire)) => wire), design, labels.splices)
+  claim lists_wires(result, labels.wires.map(((_, wire)) => wire), design, labels)
 
   loads = group.loads.flat_map(net => net)
   fuse_cells = if design.has_fuses { fuse_current_cells(group) } else { [] }

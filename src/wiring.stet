@@ -40,6 +40,7 @@ fn Standards.slack_at(self, end: End) -> Millimeters {
   match end.joint {
     :pin(_) => @pin_slack
     :splice => @splice_slack
+    :fuse(_) => @fuse_slack
   }
 }
 
@@ -50,7 +51,11 @@ spec fn path_between(from: End, to: End, frame: Frame) -> Int {
 // The slack of the paths between two ends, and of the ends themselves.
 spec fn slack_between(from: End, to: End, frame: Frame, standards: Standards) -> Int {
   frame.tree.weight_between(frame.slacks, from.point, to.point) + [from, to].sum(end => {
-    if end.joint is :splice { standards.splice_slack } else { standards.pin_slack }
+    match end.joint {
+      :pin(_) => standards.pin_slack
+      :splice => standards.splice_slack
+      :fuse(_) => standards.fuse_slack
+    }
   })
 }
 
