@@ -27,6 +27,7 @@ pub fn explain(design: Design, problem: Unbuildable) -> Text {
       "{wire_name(design, from, to)} carries {units.show(load)}A, and no gauge is rated for that"
     :unfused(end) => "{design.signals[end.signal].name} has a fuse, but {end_name(design, end)} supplies it and isn't fused"
     :fuse_overloaded(end, fuse, load) => "{end_name(design, end)} is fused at {units.show(fuse)}A, but its wire carries {units.show(load)}A"
+    :no_rating(end, load) => "{end_name(design, end)} on {design.signals[end.signal].name} has a load of {units.show(load)}A, and no rating carries that"
     :unprotected(from, to, fuse_current) => "the fuses can let {units.show(fuse_current)}A into {wire_name(design, from, to)}, and no gauge is rated for that"
     :no_length(from, to) =>
       "{wire_name(design, from, to)} would be 0mm long, so it needs some slack"

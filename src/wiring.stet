@@ -2,6 +2,7 @@
 part proofs/wiring
 
 import ./frame { Frame }
+import ./fuses
 import ./gauges { Gauge }
 import ./inflows
 import ./loads
@@ -18,8 +19,9 @@ pub data Standards {
   fuse_slack: Millimeters = 0,  // Only a design with no in-line fuse may leave this out.
 }
 
-// `length` is the length to cut, which includes `slack`.
-pub data Wire { from: End, to: End, length: Size, slack: Size, gauge: Gauge }
+// `length` is the length to cut, which includes `slack`. If `to` is an in-line fuse, `fuse` is its
+// rating.
+pub data Wire { from: End, to: End, length: Size, slack: Size, gauge: Gauge, fuse: Rating? = none }
 
 // A signal's wires, the milliamps that each may carry, and those that its fuses can let into each.
 pub data Net { wires: List<Wire>, loads: List<Size>, fuse_currents: FuseCurrents }
@@ -32,6 +34,7 @@ pub type Fault =
   | overloaded(from: End, to: End, load: Size)
   | unfused(End)
   | fuse_overloaded(pin: End, fuse: FuseSize, load: Size)
+  | no_rating(fuse: End, load: Size)
   | unprotected(from: End, to: End, fuse_current: Size)
   | no_length(from: End, to: End)
   | alone(End)
@@ -219,6 +222,7 @@ pub spec fn Fault.is_real(self, pins: [Terminal], frame: Frame, standards: Stand
     :unfused(end) => pins.any(pin => pin.end == end and pin.is_supply and pin.own_fuse is none)
     :fuse_overloaded(end, fuse, load) =>
       pins.any(pin => pin.end == end and pin.own_fuse == fuse) and fuse < load
+    :no_rating(_, load) => standards.ratings.all(rating => rating.carries < load)
     :unprotected(_, _, current) => standards.gauges.all(gauge => gauge.rating < current)
     :no_length(from, to) => from != to
       and is_needed(from, pins, frame)
@@ -264,7 +268,28 @@ fn check_own_fuses(route: Route, link_loads: [Size]) {
   }
 }
 
-pub fn wire_signal(frame: Frame, standards: Standards, signal: Size, pins: [Terminal]) -> Net {
+// Returns a rating for each of the route's terminals that's an in-line fuse.
+fn rate_fuses(route: Route, link_loads: [Size], standards: Standards) -> List<Rating?> {
+  var fitted = List<Rating?>.filled(route.terminals.size, none)
+  for link, terminal in route.terminals {
+    if terminal.end.joint is not :fuse(_) { continue }
+
+    rating = ratings.lowest_for(standards.ratings, link_loads[link])
+      else fail Fault.no_rating(terminal.end, link_loads[link])
+    fitted[link] = rating
+  }
+
+  fitted
+}
+
+// `places` has the signal's in-line fuses, whether or not these pins need them.
+pub fn wire_signal(
+  frame: Frame,
+  standards: Standards,
+  signal: Size,
+  pins: [Terminal],
+  places: [End] = [],
+) -> Net {
   require every pin in pins { pin.end.signal == signal and pin.end.point < frame.size() }
   proved require are_distinct(pins) and pins.all(pin => pin.end.joint is :pin(_))
   claim if succeeds { is_sound(result.wires, pins, frame, standards) }
@@ -278,7 +303,7 @@ pub fn wire_signal(frame: Frame, standards: Standards, signal: Size, pins: [Term
     fail Fault.no_supply(starved)
   }
 
-  route = routing.route(frame, signal, pins)
+  route = fuses.fit(routing.route(frame, signal, pins), frame, places)
   link_loads = loads.of_links(route.tree, route.terminals)
   prove route.terminals.all(terminal => is_needed(terminal.end, pins, frame)) by {
     ends_are_needed(route, frame, pins)
@@ -288,12 +313,11 @@ pub fn wire_signal(frame: Frame, standards: Standards, signal: Size, pins: [Term
     load_is_forced(route, pins, link, load)
   }
 
-  has_fuse = pins.any(pin => pin.own_fuse is not none)
-  var fuse_currents = List<Size>()
-  if has_fuse {
-    check_own_fuses(route, link_loads)
-    fuse_currents = inflows.of_links(route)[1..].map(inflow => inflow.fuse_current())
-  }
+  has_fuse = route.terminals.any(each => each.own_fuse is not none or each.end.joint is :fuse(_))
+  if has_fuse { check_own_fuses(route, link_loads) }
+  fitted = rate_fuses(route, link_loads, standards)
+  let_in = if has_fuse { inflows.of_wires(route, fitted) } else { [] }
+  fuse_currents = let_in.map(inflow => inflow.fuse_current())
 
   var wires = List<Wire>()
   for link in 1..route.tree.size() {
@@ -302,7 +326,8 @@ pub fn wire_signal(frame: Frame, standards: Standards, signal: Size, pins: [Term
     from = route.terminals[route.tree.parents[link]].end
     to = route.terminals[link].end
     fuse_current = if has_fuse { fuse_currents[link - 1] } else { 0 }
-    wires.push(cut_wire(frame, standards, from, to, link_loads[link], fuse_current))
+    wire = cut_wire(frame, standards, from, to, link_loads[link], fuse_current)
+    wires.push(Wire { ..wire, fuse: fitted[link] })
   }
 
   prove are_distinct(route.terminals) by { route_is_distinct(route, frame, pins) }

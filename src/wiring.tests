@@ -1,8 +1,14 @@
-import ./samples { fused_at, pin_at, sample_frame }
+import ./samples { fuse_at, fused_at, pin_at, sample_frame }
 
 fn standards() -> Standards {
   gauges: List<Gauge> = [Gauge { area: 350, rating: 5000 }, Gauge { area: 1500, rating: 15_000 }]
-  Standards { gauges, pin_slack: 25, splice_slack: 10 }
+  Standards {
+    gauges,
+    ratings: [Rating { size: 1000, carries: 750 }, Rating { size: 7500, carries: 4000 }],
+    pin_slack: 25,
+    splice_slack: 10,
+    fuse_slack: 7,
+  }
 }
 
 fn wires_for(pins: [Terminal]) -> List<Wire> {
@@ -65,4 +71,44 @@ test "a pin's fuse may carry exactly its size, in either direction" {
 
 test "a lone pin has no wire for its fuse to be too large or too small for" {
   expect wires_for([fused_at(4, 0, each(1, 99_000), 900)]).is_empty()
+}
+
+fn net_for(pins: [Terminal], places: [End]) -> Net {
+  wire_signal(sample_frame(), standards(), 0, pins, places)
+}
+
+test "each piece of a cut wire has its own length and thickness, and the same load" {
+  net = net_for([fused_at(4, 0, 15_000), pin_at(3, 1, 750)], [fuse_at(1, 3)])
+  expect net.wires.map(wire => (wire.length, wire.slack)) == [(4132, 32), (85, 82)]
+  expect net.wires.map(wire => wire.gauge.area) == [1500, 350]
+  expect net.wires.map(wire => wire.fuse?.size) == [1000, none]
+  expect net.loads == [750, 750] and net.fuse_currents == [15_000, 1000]
+}
+
+test "an in-line fuse passes no more than reaches it" {
+  expect net_for([fused_at(4, 0, 3000), pin_at(3, 1, 751)], [fuse_at(1, 3)]).fuse_currents
+    == [3000, 3000]
+  expect net_for([pin_at(4, 0), pin_at(3, 1)], [fuse_at(1, 3)]).fuse_currents == [0, 0]
+}
+
+test "an in-line fuse limits the sum of the supplies behind it, and not each of them" {
+  pins = [fused_at(2, 0, 900), fused_at(3, 1, 800), pin_at(4, 2, 100)]
+  expect net_for(pins, [fuse_at(1, 0)]).fuse_currents == [900, 900, 1700, 1000]
+}
+
+test "an in-line fuse needs a fused supply, but only where it's fitted" {
+  pins = [pin_at(4, 0, is_supply: true), pin_at(3, 1, 750)]
+  expect net_for(pins, [fuse_at(1, 3)]) fails :unfused(_)
+  expect net_for(pins, [fuse_at(1, 2)]) == net_for(pins, [])
+}
+
+test "a piece of no length is refused" {
+  tight = Standards { ..standards(), pin_slack: 0, fuse_slack: 0 }
+  expect wire_signal(
+    sample_frame(),
+    tight,
+    0,
+    [pin_at(1, 0), pin_at(2, 1)],
+    [fuse_at(1, 2)],
+  ) fails :no_length(_, _)
 }
