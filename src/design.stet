@@ -10,7 +10,8 @@ pub data Design {
   signals: List<Signal>,
   connectors: List<Connector>,
   models: List<Model>,
-  has_fuses: Bool = false,  // It states one, even if no model has it.
+  inline_fuses: List<End> = [],
+  has_fuses: Bool = false,  // It states one of either kind, even if no model has it.
 }
 
 pub data Signal { name: Text, color: Text }

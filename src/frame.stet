@@ -27,6 +27,11 @@ pub fn Frame.add_path(edit self, from: Size, length: Millimeters, slack: Millime
   @slacks.push(slack)
 }
 
+// Whether one path joins the two points, either way round.
+pub fn Frame.has_path(self, a: Size, b: Size) -> Bool {
+  a != b and @tree.parents.get(max(a, b)) == min(a, b)
+}
+
 // Whether a signal has pins on both sides of the path that leads to the point `link`.
 pub spec fn Frame.carries(self, link: Int, pin_points: [Size]) -> Bool {
   0 < pin_points.count(point => @tree.is_under(point, link)) < pin_points.size

@@ -106,13 +106,14 @@ fn build(design: Design, model: Model) -> Build {
   var unwired: End? = none
   for signal in 0..design.signals.size {
     pins = model.terminals.filter(terminal => terminal.end.signal == signal)
+    places = design.inline_fuses.filter(fuse => fuse.signal == signal)
     prove every fault: Fault {
       if fault.is_real(pins, design.frame, design.standards) { has_fault(design, model, fault) }
     } by {
       prove signal_has_fault(design, model, signal, fault)
     }
 
-    net = wiring.wire_signal(design.frame, design.standards, signal, pins)
+    net = wiring.wire_signal(design.frame, design.standards, signal, pins, places)
     nets.push(net.wires)
     loads.push(net.loads)
     fuse_currents.push(net.fuse_currents)

@@ -15,12 +15,14 @@ const small_sheets: [u8] = embed "../test/small.out"
 const company: [u8] = embed "../example/company.txt"
 const scooter: [u8] = embed "../example/scooter.txt"
 const scooter_sheets: [u8] = embed "../test/scooter.out"
+const fused: [u8] = embed "../example/fused.txt"
+const fused_sheets: [u8] = embed "../test/fused.out"
 
 fn with_tool(scene: fn()) {
   scenarios.run(
     main,
     autostart: false,
-    files: [("small", small), ("company", company), ("scooter", scooter)],
+    files: [("small", small), ("company", company), ("scooter", scooter), ("fused", fused)],
     scene,
   )
 }
@@ -426,7 +428,25 @@ test "a wire of no length is explained" with scenarios {
   })
 }
 
-// The designs with fuses all begin with this.
+test "a display's wire gets a fuse, which a model with no display doesn't have" with scenarios {
+  with_tool(() => {
+    expect run_command("fused") == CommandResult { stdout: fused_sheets.utf8_lossy() }
+    expect run_command("fused --out o").exit_code == 0
+
+    header = "\u{feff}Fuse,Signal,At,Toward,Rating A,Load A,Wires\r\n"
+    expect read_file("o/H1-fuses.csv") == "{header}F1,BAT+,deck,neck,1,0.3,W3 W4\r\n"
+    expect read_file("o/H2-fuses.csv") == header
+  })
+}
+
+test "a battery's fuse has to carry all that the battery feeds" with scenarios {
+  with_tool(() => {
+    write_file("a", fused.replace("30A", "25A"))
+    expect_no_sheets("a", "model City: BATTERY.1 is fused at 25A, but its wire carries 25.3A")
+  })
+}
+
+// The other designs with fuses all begin with this.
 const folding_frame = """
   gauge 0.2mm2 1A
   gauge 0.5mm2 5A

@@ -5,7 +5,7 @@ import ./frame { Frame }
 import ./gauges { Gauge }
 import ./names { Names }
 import ./ratings { Rating }
-import ./routing { Pin }
+import ./routing { End, Pin }
 import ./statements { Mistake, Statement }
 import ./units { FuseSize, Milliamps, Millimeters }
 import ./wiring { Standards }
@@ -16,6 +16,7 @@ table Keyword | usage: Str {
   slack       | "slack pin LENGTH, slack splice LENGTH, or slack fuse LENGTH"
   path        | "path FROM TO LENGTH [slack LENGTH]"
   signal      | "signal NAME COLOR"
+  fuse        | "fuse SIGNAL at POINT toward POINT"
   connector   | "connector NAME at POINT housing PART"
   pin         | "pin NAME [SIGNAL], or pin NAME SIGNAL optional"
   equipment   | "equipment NAME"
@@ -42,6 +43,7 @@ pub type Reader {
   point_names: Names,
   signals: List<Signal> = [],
   signal_names: Names,
+  inline_fuses: Set<End> = Set(),
   connectors: List<Connector> = [],
   connector_names: Names,
   connector_lines: List<Statement> = [],
@@ -94,6 +96,7 @@ spec fn Reader.is_complete(self) -> Bool {
   not @gauges.is_empty()
     and @pin_slack is not none
     and @splice_slack is not none
+    and (@inline_fuses.is_empty() or (not @ratings.is_empty() and @fuse_slack is not none))
     and not @listings.is_empty()
     and @catalog.all(item => item.is_valid(@connectors))
     and (every connector in 0..@connectors.size { equipment.is_used(connector, @catalog) })
@@ -109,6 +112,7 @@ pub fn Reader.finish(self) -> Design {
   claim if succeeds {
     result.frame == @frame
       and result.signals == @signals
+      and result.inline_fuses == @inline_fuses.keys()
       and result.connectors == @connectors
       and result.standards.gauges == @gauges
       and result.standards.ratings == @ratings
@@ -126,6 +130,11 @@ pub fn Reader.finish(self) -> Design {
 
   pin_slack = @pin_slack else fail lacks("slack pin")
   splice_slack = @splice_slack else fail lacks("slack splice")
+  if not @inline_fuses.is_empty() {
+    if @ratings.is_empty() { fail lacks("rating") }
+    if @fuse_slack is none { fail lacks("slack fuse") }
+  }
+
   if @listings.is_empty() { fail lacks("model") }
 
   for item in @catalog { item.check(@connectors) }
@@ -154,7 +163,8 @@ pub fn Reader.finish(self) -> Design {
     signals: @signals,
     connectors: @connectors,
     models,
-    has_fuses: @catalog.any(item => not item.fuses.is_empty()),
+    inline_fuses: @inline_fuses.keys(),
+    has_fuses: not @inline_fuses.is_empty() or @catalog.any(item => not item.fuses.is_empty()),
   }
 }
 
@@ -199,6 +209,7 @@ fn Reader.add(edit self, at: Statement) {
     ["path", from, to, length, "slack", slack] =>
       @add_path(from, to, read_length(length, at), read_length(slack, at), at)
     ["signal", name, color] => @add_signal(name, color, at)
+    ["fuse", signal, "at", point, "toward", next] => @add_fuse(signal, point, next, at)
     ["connector", name, "at", point, "housing", housing] => @add_connector(name, point, housing, at)
     ["pin", name] => @add_cavity(name, none, at)
     ["pin", name, signal] => @add_cavity(name, @signal_names.find(signal, at), at)
@@ -283,6 +294,17 @@ fn Reader.add_path(
 fn Reader.add_signal(edit self, name: Str, color: Str, at: Statement) {
   @signal_names.declare(name, at)
   @signals.push(Signal { name, color })
+}
+
+fn Reader.add_fuse(edit self, name: Str, from: Str, to: Str, at: Statement) {
+  signal = @signal_names.find(name, at)
+  point = @point_names.find(from, at)
+  toward = @point_names.find(to, at)
+  if not @frame.has_path(point, toward) { fail at.mistake("no single path joins {from} and {to}") }
+
+  if not @inline_fuses.add(End { signal, point, joint: :fuse(toward) }) {
+    fail at.mistake("the fuse at {from} toward {to} on {name} is stated twice")
+  }
 }
 
 fn Reader.add_connector(edit self, name: Str, point: Str, housing: Str, at: Statement) {

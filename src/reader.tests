@@ -288,3 +288,26 @@ test "a rating is above 0A, is stated once, and carries no more than itself" {
     == "a:14: rating 5.0A is declared twice"
   expect mistake_in("rating 5A 3A") == "a:13: expected rating CURRENT carries CURRENT"
 }
+
+test "an in-line fuse is stated once, at one end of a path" {
+  both = "fuse 12V at stem toward deck\nfuse 12V at deck toward stem"
+  fuses = reader_of("{both}\nfuse GND at deck toward stem").inline_fuses
+  expect fuses.map(fuse => (fuse.signal, fuse.point)) == [(0, 1), (0, 0), (1, 0)]
+  expect mistake_in("{both}\n{both}") == "a:15: the fuse at stem toward deck on 12V is stated twice"
+  expect mistake_in("fuse 12V at deck toward deck") == "a:13: no single path joins deck and deck"
+  expect mistake_in("path stem bar 1mm\nfuse 12V at deck toward bar")
+    == "a:14: no single path joins deck and bar"
+  expect mistake_in("fuse 12V at stem toward bar\npath stem bar 1mm")
+    == "a:13: point bar hasn't been declared before this line"
+  expect mistake_in("fuse 5V at deck toward stem")
+    == "a:13: signal 5V hasn't been declared before this line"
+  expect mistake_in("fuse 12V at deck") == "a:13: expected fuse SIGNAL at POINT toward POINT"
+  expect mistake_in("{both}\npin 3") == "a:15: a pin has to follow its connector"
+}
+
+test "an in-line fuse needs a rating and its slack, which may come after it" {
+  fused = "fuse GND at deck toward stem\n{catalog_text}model A battery lamp"
+  expect mistake_in("{fused}\nslack fuse 0mm") == "the design has no `rating` line"
+  expect mistake_in("{fused}\nrating 1A carries 1A") == "the design has no `slack fuse` line"
+  expect mistake_in("{fused}\nrating 1A carries 1A\nslack fuse 0mm") == "none"
+}

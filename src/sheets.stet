@@ -30,30 +30,36 @@ data Labels {
 
 spec fn all_wires(group: Group) -> [Wire] { group.harness.nets.flat_map(net => net) }
 
-// A splice's name gives its place, so no two are the same. That would join their signals.
+// A splice's or a fuse's name gives its place, so no two are the same. That would join their
+// signals.
 spec fn are_numbered(splices: Map<End, Text>) -> Bool {
   every at, entry in splices.entry_list() {
     entry.value.size > 0 and parsed_int(entry.value.bytes[1..]) == at + 1
   }
 }
 
-fn Labels.new(group: Group) -> Labels {
+fn Labels.new(design: Design, group: Group) -> Labels {
   claim result.wires.map(((_, wire)) => wire) == all_wires(group)
-  claim are_numbered(result.splices)
+  claim are_numbered(result.splices) and are_numbered(result.fuses)
 
-  var labels = Labels {}
+  var labels = Labels {}, fitted = Set<End>()
   for signal, wires in group.harness.nets {
     for at, wire in wires {
       invariant labels.wires.map(((_, each)) => each)
         == group.harness.nets[..signal].flat_map(net => net) + wires[..at]
 
       labels.wires.push(("W{labels.wires.size + 1}", wire))
+      if wire.fuse is not none { fitted.add(wire.to) }
       for end in [wire.from, wire.to] {
         if end.joint is :splice and not labels.splices.has(end) {
           labels.splices[end] = "S{labels.splices.size + 1}"
         }
       }
     }
+  }
+
+  for fuse in design.inline_fuses {
+    if fitted.swap_remove(fuse) { labels.fuses[fuse] = "F{labels.fuses.size + 1}" }
   }
 
   labels
@@ -82,7 +88,7 @@ pub fn summary(design: Design, groups: [Group]) -> Sheet {
 
   var rows = List<List<Text>>()
   for position, group in groups {
-    labels = Labels.new(group)
+    labels = Labels.new(design, group)
     rows.push([
       harness_name(position),
       "{group.harness.connectors.size}",
@@ -130,15 +136,14 @@ spec fn names_end(cell: Str, end: End, design: Design, labels: Labels) -> Bool {
 // Returns the sheets that it takes to build and test one harness.
 pub fn for_harness(design: Design, group: Group) -> List<Sheet> {
   claim result is [cutting, ..]
-    and lists_wires(cutting, all_wires(group), design, Labels.new(group))
+    and lists_wires(cutting, all_wires(group), design, Labels.new(design, group))
 
-  labels = Labels.new(group)
-  [
-    cutting_list(design, group, labels),
-    splice_list(design, labels),
-    pin_chart(design, group, labels),
-    continuity_tests(design, group),
-  ]
+  labels = Labels.new(design, group)
+  var sheets: List<Sheet> = [cutting_list(design, group, labels), splice_list(design, labels)]
+  if design.has_fuses { sheets.push(fuse_list(design, group, labels)) }
+  sheets.push(pin_chart(design, group, labels))
+  sheets.push(continuity_tests(design, group))
+  sheets
 }
 
 fn cutting_list(design: Design, group: Group, labels: Labels) -> Sheet {
@@ -210,6 +215,37 @@ fn splice_list(design: Design, labels: Labels) -> Sheet {
 
   columns: List<Column> = [:words("Splice"), :words("Signal"), :words("At"), :words("Wires")]
   Sheet { title: "Splices", columns, rows }
+}
+
+fn fuse_list(design: Design, group: Group, labels: Labels) -> Sheet {
+  loads = group.loads.flat_map(net => net)
+  var rows_by_fuse = Map<End, List<Text>>()
+  for position, (name, wire) in labels.wires {
+    :fuse(toward) = wire.to.joint else continue
+    rating = wire.fuse else panic("a wire that runs to a fuse has its rating")
+
+    // A cut wire's pieces are in order, so the next one runs from this fuse.
+    rows_by_fuse[wire.to] = [
+      labels.fuses[wire.to],
+      design.signals[wire.to.signal].name,
+      design.point_names[wire.to.point],
+      design.point_names[toward],
+      units.show(rating.size),
+      units.show(loads[position]),
+      "{name} {labels.wires[position + 1].0}",
+    ]
+  }
+
+  columns: List<Column> = [
+    :words("Fuse"),
+    :words("Signal"),
+    :words("At"),
+    :words("Toward"),
+    :number("Rating A"),
+    :number("Load A"),
+    :words("Wires"),
+  ]
+  Sheet { title: "Fuses", columns, rows: labels.fuses.map((fuse, _) => rows_by_fuse[fuse]) }
 }
 
 // Has a row for every cavity, so that whoever fills a housing can see which ones stay empty.
