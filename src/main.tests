@@ -460,6 +460,15 @@ const folding_frame = """
 
   """
 
+const fuse_table = """
+  slack fuse 20mm
+  rating 5A carries 3.75A
+  rating 1A carries 0.75A
+  rating 2A carries 1.5A
+  rating 3A carries 2.25A
+
+  """
+
 const extended = """
   signal BAT+ red
   connector BATTERY at bay housing XT60
@@ -485,17 +494,237 @@ const extended = """
 
 test "a supply with no fuse can't feed a signal that has one" with scenarios {
   with_tool(() => {
-    write_file("a", folding_frame + extended.replace("  fused 20A EXTENDER.1\n", ""))
+    write_file(
+      "a",
+      folding_frame + each("", fuse_table) + extended.replace("  fused 20A EXTENDER.1\n", ""),
+    )
     expect_no_sheets("a", "model Tour: BAT+ has a fuse, but EXTENDER.1 supplies it and isn't fused")
   })
 }
 
 test "two fuses that add up to more than any gauge's rating are refused" with scenarios {
   with_tool(() => {
-    write_file("a", folding_frame + extended.replace("12A", "12.001A"))
+    write_file("a", folding_frame + each("", fuse_table) + extended.replace("12A", "12.001A"))
     expect_no_sheets(
       "a",
       "model Tour: the fuses can let 32.001A into the BAT+ wire between the splice at deck and CTRL.1, and no gauge is rated for that",
+    )
+  })
+}
+
+test "two supplies add up, with an in-line fuse holding one of them back" with scenarios {
+  pages = """
+    Harness  Connectors  Splices  Wires  Total mm  Models
+    H1                3        1      4       645  Tour
+
+    === H1, for Tour ===
+
+    H1 Cutting list
+    Wire  Signal  Color  Size mm2  Cut mm  From  To          Path mm  Slack mm  Load A  Fuse A
+    W1    BAT+    red         1.5     235  S1    BATTERY.1       200        35     3.5      12
+    W2    BAT+    red           4      35  S1    CTRL.1            0        35     3.5      17
+    W3    BAT+    red         1.5     330  S1    F1              300        30     3.5      12
+    W4    BAT+    red           4      45  F1    EXTENDER.1        0        45     3.5      20
+
+    H1 Splices
+    Splice  Signal  At    Wires
+    S1      BAT+    deck  W1 W2 W3
+
+    H1 Fuses
+    Fuse  Signal  At    Toward  Rating A  Load A  Wires
+    F1    BAT+    neck  deck           5     3.5  W3 W4
+
+    H1 Pin chart
+    Connector  Housing  At    Pin  Signal  Wire  Color  Size mm2  Goes to
+    BATTERY    XT60     bay   1    BAT+    W1    red         1.5  S1
+    CTRL       XT60     deck  1    BAT+    W2    red           4  S1
+    EXTENDER   XT60     neck  1    BAT+    W4    red           4  F1
+
+    H1 Continuity tests
+    Test  Signal  From       To          Expect
+    T1    BAT+    BATTERY.1  CTRL.1      closed
+    T2    BAT+    BATTERY.1  EXTENDER.1  closed
+
+    """
+  with_tool(() => {
+    write_file("a", folding_frame + fuse_table + extended + "fuse BAT+ at neck toward deck")
+    expect run_command("a") == CommandResult { stdout: pages }
+  })
+}
+
+const converters = """
+  signal 12V red
+  connector POWER at bay housing XT30
+    pin 1 12V
+  connector HEAD at bar housing SM-1P
+    pin 1 12V
+  equipment small-converter
+    supplies POWER.1
+    fused 3A POWER.1
+  equipment big-converter
+    supplies POWER.1
+    fused 5A POWER.1
+  equipment dynamo
+    supplies POWER.1
+  equipment led
+    draws 0.4A HEAD.1
+  equipment halogen
+    draws 3A HEAD.1
+  model Old dynamo halogen
+  model City big-converter led
+  model Retro small-converter halogen
+  model Kick dynamo led
+
+  """
+
+test "models share a harness even if their equipment's own fuses differ" with scenarios {
+  pages = """
+    Harness  Connectors  Splices  Wires  Total mm  Models
+    H1                2        0      1      1310  Old City Retro
+    H2                2        0      1      1310  Kick
+
+    === H1, for Old City Retro ===
+
+    H1 Cutting list
+    Wire  Signal  Color  Size mm2  Cut mm  From     To      Path mm  Slack mm  Load A  Fuse A
+    W1    12V     red         0.5    1310  POWER.1  HEAD.1     1200       110       3       5
+
+    H1 Splices
+    none
+
+    H1 Fuses
+    none
+
+    H1 Pin chart
+    Connector  Housing  At   Pin  Signal  Wire  Color  Size mm2  Goes to
+    POWER      XT30     bay  1    12V     W1    red         0.5  HEAD.1
+    HEAD       SM-1P    bar  1    12V     W1    red         0.5  POWER.1
+
+    H1 Continuity tests
+    Test  Signal  From     To      Expect
+    T1    12V     POWER.1  HEAD.1  closed
+
+    === H2, for Kick ===
+
+    H2 Cutting list
+    Wire  Signal  Color  Size mm2  Cut mm  From     To      Path mm  Slack mm  Load A  Fuse A
+    W1    12V     red         0.2    1310  POWER.1  HEAD.1     1200       110     0.4
+
+    H2 Splices
+    none
+
+    H2 Fuses
+    none
+
+    H2 Pin chart
+    Connector  Housing  At   Pin  Signal  Wire  Color  Size mm2  Goes to
+    POWER      XT30     bay  1    12V     W1    red         0.2  HEAD.1
+    HEAD       SM-1P    bar  1    12V     W1    red         0.2  POWER.1
+
+    H2 Continuity tests
+    Test  Signal  From     To      Expect
+    T1    12V     POWER.1  HEAD.1  closed
+
+    """
+  with_tool(() => {
+    write_file("a", folding_frame + converters)
+    expect run_command("a") == CommandResult { stdout: pages }
+  })
+}
+
+const lamps = """
+  signal 12V red
+  connector POWER at bay housing XT30
+    pin 1 12V
+  connector HEAD at bar housing SM-1P
+    pin 1 12V
+  equipment converter
+    supplies POWER.1
+    fused 10A POWER.1
+  equipment led
+    draws 0.8A HEAD.1
+  equipment twin-led
+    draws 1.5A HEAD.1
+  equipment halogen
+    draws 1.501A HEAD.1
+  standard converter
+  model City led
+  model Retro halogen
+  model Night twin-led
+
+  """
+
+test "models with different in-line ratings don't share a harness" with scenarios {
+  fuses = "fuse 12V at bar toward neck\nfuse 12V at neck toward bar"
+  pages = """
+    Harness  Connectors  Splices  Wires  Total mm  Models
+    H1                2        0      3      1390  City Night
+    H2                2        0      3      1390  Retro
+
+    === H1, for City Night ===
+
+    H1 Cutting list
+    Wire  Signal  Color  Size mm2  Cut mm  From     To      Path mm  Slack mm  Load A  Fuse A
+    W1    12V     red         1.5     545  POWER.1  F2          500        45     1.5      10
+    W2    12V     red         0.5     800  F2       F1          700       100     1.5       2
+    W3    12V     red         0.5      45  F1       HEAD.1        0        45     1.5       2
+
+    H1 Splices
+    none
+
+    H1 Fuses
+    Fuse  Signal  At    Toward  Rating A  Load A  Wires
+    F1    12V     bar   neck           2     1.5  W2 W3
+    F2    12V     neck  bar            2     1.5  W1 W2
+
+    H1 Pin chart
+    Connector  Housing  At   Pin  Signal  Wire  Color  Size mm2  Goes to
+    POWER      XT30     bay  1    12V     W1    red         1.5  F2
+    HEAD       SM-1P    bar  1    12V     W3    red         0.5  F1
+
+    H1 Continuity tests
+    Test  Signal  From     To      Expect
+    T1    12V     POWER.1  HEAD.1  closed
+
+    === H2, for Retro ===
+
+    H2 Cutting list
+    Wire  Signal  Color  Size mm2  Cut mm  From     To      Path mm  Slack mm  Load A  Fuse A
+    W1    12V     red         1.5     545  POWER.1  F2          500        45   1.501      10
+    W2    12V     red         0.5     800  F2       F1          700       100   1.501       3
+    W3    12V     red         0.5      45  F1       HEAD.1        0        45   1.501       3
+
+    H2 Splices
+    none
+
+    H2 Fuses
+    Fuse  Signal  At    Toward  Rating A  Load A  Wires
+    F1    12V     bar   neck           3   1.501  W2 W3
+    F2    12V     neck  bar            3   1.501  W1 W2
+
+    H2 Pin chart
+    Connector  Housing  At   Pin  Signal  Wire  Color  Size mm2  Goes to
+    POWER      XT30     bay  1    12V     W1    red         1.5  F2
+    HEAD       SM-1P    bar  1    12V     W3    red         0.5  F1
+
+    H2 Continuity tests
+    Test  Signal  From     To      Expect
+    T1    12V     POWER.1  HEAD.1  closed
+
+    """
+  with_tool(() => {
+    write_file("a", folding_frame + fuse_table + lamps + fuses)
+    expect run_command("a") == CommandResult { stdout: pages }
+  })
+}
+
+test "a load that no rating carries is refused" with scenarios {
+  with_tool(() => {
+    write_file("a", folding_frame + fuse_table + lamps.replace("1.501A", "3.751A"))
+    write_file("b", "fuse 12V at deck toward neck")
+    expect_no_sheets(
+      "a b",
+      "model Retro: the fuse at deck toward neck on 12V has a load of 3.751A, and no rating carries that",
     )
   })
 }
