@@ -898,7 +898,8 @@ fn expect_issued(contents: Str) {
   var pages = plain_table(summary)
   expect saved == CommandResult { stdout: pages }
   expect_saved("harnesses", summary)
-  file_names = ["cutting-list", "splices", "pin-chart", "continuity-tests"]
+  var file_names: List<Text> = ["cutting-list", "splices", "pin-chart", "continuity-tests"]
+  if contents.contains("\nfuse") { file_names.insert(2, "fuses") }
   for at, group in groups {
     pages.add("\n=== H{at + 1}, for {summary.rows[at][5]} ===\n")
     for kind, sheet in sheets.for_harness(design, group) {
@@ -908,13 +909,14 @@ fn expect_issued(contents: Str) {
   }
 
   expect printed == CommandResult { stdout: pages }
-  expect count_files_containing("\u{feff}") == 1 + 4 * groups.size
+  expect count_files_containing("\u{feff}") == 1 + file_names.size * groups.size
 }
 
 // sheets.tests checks the cells of these same designs against the plain wiring.
 test "every cell of a random design's sheets is printed and saved" with scenarios {
   set_time_limit(120s)
-  contents = oracle.random_sample(u64(each(0..200))).design_file()
+  seed = u64(each(0..200))
+  contents = each(oracle.random_sample(seed), oracle.fused_sample(seed)).design_file()
   scenarios.run(
     main,
     autostart: false,

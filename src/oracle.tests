@@ -7,8 +7,18 @@ pub data Point { parent: Int, length: Int, slack: Int }
 pub data Socket { point: Int, signals: List<Int?> }
 
 // Currents are in milliamps, and areas in thousandths of a square millimeter.
-pub data Contact { name: Text, point: Int, signal: Int, draws: Int, is_supply: Bool }
+pub data Contact {
+  name: Text,
+  point: Int,
+  signal: Int,
+  draws: Int,
+  is_supply: Bool,
+  fuse: Int? = none,
+}
+
 pub data TableRow { area: Int, rating: Int }
+pub data RatingRow { rating: Int, carries: Int }
+pub data InlineFuse { signal: Int, at: Int, toward: Int }
 
 // The items of equipment come in pairs to choose from. A model lists its items' positions.
 pub data Sample {
@@ -16,6 +26,9 @@ pub data Sample {
   points: List<Point> = [],
   pin_slack: Int,
   splice_slack: Int,
+  fuse_slack: Int = 0,
+  rating_rows: List<RatingRow> = [],
+  fuses: List<InlineFuse> = [],
   sockets: List<Socket> = [],
   items: List<List<Contact>> = [],
   models: List<List<Int>> = [],
@@ -91,6 +104,63 @@ pub fn random_sample(seed: u64) -> Sample {
   sample
 }
 
+// The same design as `random_sample`'s, with fuses of both kinds on some of its signals.
+pub fn fused_sample(seed: u64) -> Sample {
+  var sample = random_sample(seed), rng = random.new(~seed)
+  sample.fuse_slack = random_length(edit rng, 20)
+
+  // Fuses go in steps of the smallest draw, so that a load is often at one's limit, or just beside
+  // it.
+  draws = sample.items.flat_map(item => item).map(contact => contact.draws)
+  step = draws.filter(current => current > 0).min() else 1
+  for steps in [1, 4, 7, 10, 13] {
+    rating = (steps + 2) * step
+
+    // A higher rating needn't carry more.
+    carries = if rng.below(6) == 0 {
+      rng.below(rating + 1)
+    } else {
+      steps * step + rng.below(3) - 1
+    }
+
+    if steps == 1 or rng.below(2) == 0 { sample.rating_rows.push(RatingRow { rating, carries }) }
+  }
+
+  sample.table_rows.push(TableRow { area: 20_000, rating: (20 + rng.below(100)) * step })
+  for signal in 0..3 {
+    if rng.below(3) > 0 { sample.add_fuses(edit rng, signal, step) }
+  }
+
+  rng.shuffle(edit sample.rating_rows)
+  rng.shuffle(edit sample.fuses)
+  sample
+}
+
+fn Sample.add_fuses(edit self, edit rng: random.Rng, signal: Int, step: Int) {
+  for edit item in @items {
+    for edit contact in item {
+      if contact.signal == signal and contact.is_supply and rng.below(40) > 0 {
+        contact.fuse = (4 + rng.below(20)) * step + rng.below(3) - 1
+      }
+    }
+  }
+
+  for point in 1..@points.size {
+    parent = @points[point].parent
+    if rng.below(4) == 0 {
+      @fuses.push(InlineFuse { signal, at: point, toward: parent })
+    }
+
+    if rng.below(4) == 0 {
+      @fuses.push(InlineFuse { signal, at: parent, toward: point })
+    }
+  }
+}
+
+pub fn Sample.has_fuses(self) -> Bool {
+  not @fuses.is_empty() or @items.any(item => item.any(contact => contact.fuse is not none))
+}
+
 // Adds a connector, with a new pair of items or as one more plug of an earlier pair.
 fn Sample.add_socket(edit self, edit rng: random.Rng, step: Int) {
   var pair = @items.size / 2
@@ -140,6 +210,15 @@ pub fn Sample.design_file(self) -> Text {
     }
   }
 
+  for fuse in @fuses {
+    text.add("fuse N{fuse.signal} at P{fuse.at} toward P{fuse.toward}\n")
+  }
+
+  if not @rating_rows.is_empty() { text.add("slack fuse {@fuse_slack}mm\n") }
+  for row in @rating_rows {
+    text.add("rating {decimal(row.rating)}A carries {decimal(row.carries)}A\n")
+  }
+
   for at, socket in @sockets {
     text.add("connector C{at} at P{socket.point} housing X{at}\n")
     for cavity, signal in socket.signals {
@@ -156,6 +235,7 @@ pub fn Sample.design_file(self) -> Text {
       }
 
       if contact.is_supply { text.add("supplies {contact.name}\n") }
+      if contact.fuse is some(fuse) { text.add("fused {decimal(fuse)}A {contact.name}\n") }
     }
   }
 
@@ -227,7 +307,8 @@ fn Sample.is_branch(self, point: Int, pins: [Contact]) -> Bool {
   })).size >= 3
 }
 
-// `ends` is in order. A splice is named by its signal and its point, as in N0@P3.
+// `ends` is in order. A splice is named by its signal and its point, as in N0@P3, and a fuse by its
+// signal, its place and its rating, as in N0:P3>P4=7.5.
 pub data Cut {
   ends: List<Text>,
   signal: Text,
@@ -238,9 +319,19 @@ pub data Cut {
   area: Text,
 }
 
-// Returns the model's wires with their loads, or none if it can't be built.
-pub fn Sample.wires_of(self, model: Int) -> Map<Cut, Int>? {
-  var cuts = Map<Cut, Int>()
+pub data Currents { load: Int, fuse_current: Int? }
+
+pub fn InlineFuse.place(self) -> Text { "N{@signal}:P{@at}>P{@toward}" }
+
+// A wire before it's cut, between the ends at `a` and `b`. It has a rating if it has any fuses.
+data Run { a: Int, b: Int, load: Int, fuses: List<InlineFuse>, rating: Int? }
+
+// One end of a piece of wire.
+data Stop { name: Text, point: Int, slack: Int }
+
+// Returns the model's wires with their currents, or none if it can't be built.
+pub fn Sample.wires_of(self, model: Int) -> Map<Cut, Currents>? {
+  var cuts = Map<Cut, Currents>()
   for signal in 0..3 {
     pins = @contacts_of(model).filter(contact => contact.signal == signal)
     if pins.any(pin => pin.draws > 0) and not pins.any(pin => pin.is_supply) { return none }
@@ -266,40 +357,104 @@ pub fn Sample.wires_of(self, model: Int) -> Map<Cut, Int>? {
       }
     }
 
+    var runs = List<Run>()
     for (a, b) in links {
-      way = @way(ends[a].point, ends[b].point)
-      var path = 0
-      var slack = [a, b].sum(end => if end < pins.size { @pin_slack } else { @splice_slack })
-      for step in 1..way.size {
-        point = @points[max(way[step - 1], way[step])]
-        path += point.length
-        slack += point.slack
-      }
-
-      length = path + slack
-      if length == 0 { return none }
-
       others = links.filter(link => link != (a, b))
       near = reached(a, others).map(end => ends[end])
       far = reached(b, others).map(end => ends[end])
       load = max(fed(near, far), fed(far, near))
-      area = decimal(try @table_rows.filter(row => row.rating >= load).map(row => row.area).min())
-      names: List<Text> = [ends[a].name, ends[b].name]
-      cuts[
-        Cut {
-          ends: names.sorted(),
-          signal: "N{signal}",
-          color: colors[signal],
-          length,
-          path,
-          slack,
-          area,
-        }
-      ] = load
+      if [a, b].any(end => ends[end].fuse is some(fuse) and load > fuse) { return none }
+
+      fuses = @fuses_on(signal, @way(ends[a].point, ends[b].point))
+      lowest = @rating_rows.filter(row => row.carries >= load).map(row => row.rating).min()
+      if not fuses.is_empty() and lowest is none { return none }
+
+      runs.push(Run { a, b, load, fuses, rating: if fuses.is_empty() { none } else { lowest } })
+    }
+
+    has_fuse = pins.any(pin => pin.fuse is not none) or runs.any(run => run.rating is not none)
+    for run in runs {
+      if has_fuse and pins.any(pin => pin.is_supply and pin.fuse is none) { return none }
+
+      stops = @stops_on(run, ends)
+      for piece in 1..stops.size {
+        var from_a = let_in(run.a, run.b, ends, runs), from_b = let_in(run.b, run.a, ends, runs)
+        if piece > 1 { from_a = run.passes(from_a) }
+        if piece < stops.size - 1 { from_b = run.passes(from_b) }
+
+        larger = max(from_a, from_b)
+        cut = try @cut_between(stops[piece - 1], stops[piece], signal, max(run.load, larger))
+        cuts[cut] = Currents { load: run.load, fuse_current: if has_fuse { larger } else { none } }
+      }
     }
   }
 
   cuts
+}
+
+fn Sample.fuses_on(self, signal: Int, way: [Int]) -> List<InlineFuse> {
+  var passed = List<InlineFuse>()
+  for step in 1..way.size {
+    passed.push(InlineFuse { signal, at: way[step - 1], toward: way[step] })
+    passed.push(InlineFuse { signal, at: way[step], toward: way[step - 1] })
+  }
+
+  passed.filter(fuse => @fuses.has(fuse))
+}
+
+fn Sample.stops_on(self, run: Run, ends: [Contact]) -> List<Stop> {
+  var stops = [ends[run.a], ends[run.b]].map(end => {
+    slack = if end.name.has('@') { @splice_slack } else { @pin_slack }
+    Stop { name: end.name, point: end.point, slack }
+  })
+
+  rating = run.rating else return stops
+  for at, fuse in run.fuses {
+    name = "{fuse.place()}={decimal(rating)}"
+    stops.insert(at + 1, Stop { name, point: fuse.at, slack: @fuse_slack })
+  }
+
+  stops
+}
+
+// Returns none if the wire would have no length, or if no gauge is rated for `current`.
+fn Sample.cut_between(self, a: Stop, b: Stop, signal: Int, current: Int) -> Cut? {
+  way = @way(a.point, b.point)
+  var path = 0, slack = a.slack + b.slack
+  for step in 1..way.size {
+    point = @points[max(way[step - 1], way[step])]
+    path += point.length
+    slack += point.slack
+  }
+
+  length = path + slack
+  if length == 0 { return none }
+
+  area = decimal(try @table_rows.filter(row => row.rating >= current).map(row => row.area).min())
+  names: List<Text> = [a.name, b.name]
+  Cut {
+    ends: names.sorted(),
+    signal: "N{signal}",
+    color: colors[signal],
+    length,
+    path,
+    slack,
+    area,
+  }
+}
+
+fn Run.passes(self, current: Int) -> Int { min(current, @rating else current) }
+
+// Adds up the fused pins on `end`'s side of its wire to `other`.
+fn let_in(end: Int, other: Int, ends: [Contact], runs: [Run]) -> Int {
+  var total = ends[end].fuse else 0
+  for run in runs {
+    for (near, far) in [(run.a, run.b), (run.b, run.a)] {
+      if near == end and far != other { total += run.passes(let_in(far, end, ends, runs)) }
+    }
+  }
+
+  total
 }
 
 fn reached(start: Int, links: [(Int, Int)]) -> List<Int> {

@@ -1,5 +1,5 @@
 import tasks
-import ./oracle { Cut, Sample, decimal }
+import ./oracle { Currents, Cut, Sample, decimal }
 import ./reader { Reader }
 import ./statements { Mistake }
 
@@ -23,6 +23,8 @@ const hornless = """
     draws 0A LCD.2
   model M controller display
   """
+
+const fused_example: [u8] = embed "../example/fused.txt"
 
 fn design_of(contents: [u8]) -> Design {
   var reader = Reader.new()
@@ -60,9 +62,12 @@ test "a fused line brings a last column, which is blank until a model has that f
 
 fn number(cell: Str) -> Int { cell.to_int() else panic("a length is a whole number") }
 
-// Reads the wires back from a harness's sheets, as the factory would, with their loads.
-fn wires_on(cutting: Sheet, splices: Sheet) -> Map<Cut, Text> {
-  places = Map.of(splices.rows, row => (row[0], "{row[1]}@{row[2]}"))
+fn fuse_place(row: [Text]) -> Text { "{row[1]}:{row[2]}>{row[3]}" }
+
+// Reads the wires back from a harness's sheets, as the factory would, with their currents.
+fn wires_on(cutting: Sheet, splices: Sheet, fuses: Sheet) -> Map<Cut, List<Text>> {
+  var places = Map.of(splices.rows, row => (row[0], "{row[1]}@{row[2]}"))
+  for row in fuses.rows { places[row[0]] = "{fuse_place(row)}={row[4]}" }
   Map.of(cutting.rows, row => {
     ends = row[5..7].map(end => places.get(end) else end).sorted()
     cut = Cut {
@@ -75,7 +80,7 @@ fn wires_on(cutting: Sheet, splices: Sheet) -> Map<Cut, Text> {
       slack: number(row[8]),
     }
 
-    (cut, row[9])
+    (cut, copy row[9..])
   })
 }
 
@@ -94,6 +99,28 @@ fn expect_sheets_agree(cutting: Sheet, splices: Sheet, pins: Sheet) {
         == [wire[1], wire[0], wire[2], wire[3], wire[if wire[5] == name { 6 } else { 5 }]]
     }
   }
+}
+
+fn expect_fuses_agree(cutting: Sheet, fuses: Sheet, sample: Sample) {
+  listed = fuses.rows.map(row => fuse_place(row))
+  expect listed == sample.fuses.map(fuse => fuse.place()).filter(place => listed.has(place))
+  expect is_numbered(fuses, "F")
+  for row in fuses.rows {
+    at = cutting.rows.find_where(wire => wire[6] == row[0]) else panic("a wire runs to each fuse")
+    before = cutting.rows[at]
+    after = cutting.rows[at + 1]
+    expect after[5] == row[0] and after[9] == before[9]
+    expect row[5..] == [before[9], "{before[0]} {after[0]}"]
+  }
+}
+
+// The cutting list's last cells, for a wire that has these currents in its harness's models.
+fn peak_cells(currents: [Currents], sample: Sample) -> List<Text> {
+  peaks = [
+    currents.map(each => each.load).max(),
+    currents.filter_map(each => each.fuse_current).max(),
+  ]
+  peaks[..if sample.has_fuses() { 2 } else { 1 }].map(peak => peak.map(decimal) else "")
 }
 
 fn expect_complete_tests(checks: Sheet, contacts: [oracle.Contact]) {
@@ -117,7 +144,7 @@ fn is_numbered(sheet: Sheet, prefix: Str) -> Bool {
 }
 
 // The summary's rows, from the plain wiring alone.
-fn plain_summary(sample: Sample, wirings: [Map<Cut, Int>]) -> List<List<Text>> {
+fn plain_summary(sample: Sample, wirings: [Map<Cut, Currents>]) -> List<List<Text>> {
   var bundles = List<(Set<Cut>, Set<Text>)>(), rows = List<List<Text>>()
   for model, wires in wirings {
     cuts = wires.keys()
@@ -161,22 +188,29 @@ fn compare_with_oracle(sample: Sample) -> Int {
 
   var seen = List<(Set<Cut>, List<Text>)>()
   for group in groups {
-    [cutting, splices, pins, checks] =
-      for_harness(design, group) else panic("there are four sheets")
-    printed = wires_on(cutting, splices)
+    var sheets = for_harness(design, group)
+    fuses = if sample.has_fuses() {
+      sheets.remove(2)
+    } else {
+      Sheet { title: "", columns: [], rows: [] }
+    }
+
+    [cutting, splices, pins, checks] = sheets else panic("there are four other sheets")
+    printed = wires_on(cutting, splices, fuses)
     pin_names = pins.rows.map(row => "{row[0]}.{row[3]}")
-    var peaks = Map<Cut, Int>()
+    var currents = Map<Cut, List<Currents>>()
     for model in group.models {
       wires = expected[model] else panic("this model should have been refused")
       expect wires.size == cutting.rows.size and Set.of(wires.keys()) == Set.of(printed.keys())
       expect pins.rows.map(row => copy row[..5]) == sample.cavities_of(model)
       expect_complete_tests(checks, sample.contacts_of(model))
-      for cut, load in wires { peaks[cut] = max(peaks.get(cut) else 0, load) }
+      for cut, each in wires { currents.get_or_insert(cut, []).push(each) }
     }
 
-    expect peaks.all((cut, load) => printed[cut] == decimal(load))
+    expect currents.all((cut, each) => printed[cut] == peak_cells(each, sample))
     expect is_numbered(cutting, "W") and is_numbered(splices, "S") and is_numbered(checks, "T")
     expect_sheets_agree(cutting, splices, pins)
+    expect_fuses_agree(cutting, fuses, sample)
     bundle = (Set.of(printed.keys()), pin_names)
     expect not seen.has(bundle)
     seen.push(bundle)
@@ -203,9 +237,41 @@ test "the sheets for random designs match a plain way of wiring them" {
   expect refused > 200 and shared > 200 and distinct > 200 and unstated > 50
 }
 
+// Says why the sample is refused, or else whether it has an in-line fuse in a shared harness.
+fn outcome_of(sample: Sample) -> Text {
+  design = design_of(sample.design_file()) catch _ { return "other refusal" }
+  groups = harness.plan(design) catch refusal {
+    return match refusal.fault {
+      :unfused(_) => "unfused"
+      :fuse_overloaded(_, _, _) => "fuse overloaded"
+      :no_rating(_, _) => "no rating"
+      :unprotected(_, _, _) => "unprotected"
+      else => "other refusal"
+    }
+  }
+
+  fused = groups.filter(group => not Labels.new(design, group).fuses.is_empty())
+  if fused.is_empty() { return "no in-line fuse" }
+
+  if fused.any(group => group.models.size > 1) { "shared" } else { "not shared" }
+}
+
+test "the sheets for random designs with fuses match the plain way too" {
+  set_time_limit(120s)
+  var counts = Map<Text, Int>()
+  for seed in 0..2000 {
+    sample = oracle.fused_sample(u64(seed))
+    _ = compare_with_oracle(sample)
+    counts.increment(outcome_of(sample))
+  }
+
+  // Otherwise the samples would leave out one of the outcomes.
+  expect counts.size == 8 and counts.all((_, count) => count > 20)
+}
+
 // Changes one byte of a design, or cuts it off there.
 test "a damaged design is refused or wired, with no crash or hang" (position: u16, byte: u8?) {
-  var contents = copy hornless.bytes
+  var contents = copy each(hornless.bytes, fused_example)
   index = Int(position) % contents.size
   if byte is some(new) { contents[index] = new } else { contents.truncate(index) }
 
