@@ -34,3 +34,17 @@ grep -q '^W.* 12V .* 50  *35  S1  *BAT\.1 .* 100$' out
 design 40 12 > many
 "$PROGRAM" many > out
 test "$(grep -c '^=== H' out)" -eq 4096
+
+# 12V has a fuse at each end of each path, so each adds a wire and two slacks to the long design.
+awk 'BEGIN {
+  print "slack fuse 20mm\nrating 5A carries 4A\nrating 125A carries 100A"
+  for (i = 1; i < 100000; i++) {
+    print "fuse 12V at P" (i - 1) " toward P" i "\nfuse 12V at P" i " toward P" (i - 1)
+  }
+}' > fuses
+awk '{ print } /^supplies/ { print "fused 150A BAT.1" }' long > fused
+"$PROGRAM" fused fuses > out
+grep -q "^H1  *100001  *199998  *599996  *$((total + 199998 * 2 * 20))  M0\$" out
+grep -q '^W.* 12V .* 50  *35  S1  *BAT\.1 .* 100  *150$' out
+grep -q '^F191998  *12V  *P95999  *P95998  *125  *4\.001  W' out
+grep -q '^F191999  *12V  *P95999  *P96000  *5  *4  W' out
