@@ -1,6 +1,6 @@
 // Works out the current that a signal's fuses can let into each of its wires.
-import ./ratings { Rating }
 import ./routing { Route, Terminal }
+import ./units { FuseSize }
 
 // The milliamps that can come into a wire at each of its ends.
 pub data Inflow { at_from: Size, at_to: Size }
@@ -9,17 +9,13 @@ pub data Inflow { at_from: Size, at_to: Size }
 pub fn Inflow.fuse_current(self) -> Size { max(@at_from, @at_to) }
 
 // What a terminal lets into one of its wires, if its other wires bring it `arriving`.
-fn passed_on(terminal: Terminal, rating: Rating?, arriving: Size) -> Size {
-  if rating is some(fuse) {
-    min(arriving, fuse.size)
-  } else {
-    arriving + (terminal.own_fuse else 0)
-  }
+fn passed_on(terminal: Terminal, rating: FuseSize?, arriving: Size) -> Size {
+  if rating is some(limit) { min(arriving, limit) } else { arriving + (terminal.own_fuse else 0) }
 }
 
 // Returns the inflow for each of the route's wires. `fitted` has each terminal's rating, if it's an
 // in-line fuse. The wire at `at` is the link `at + 1`, and runs down from that link's parent.
-pub fn of_wires(route: Route, fitted: [Rating?]) -> List<Inflow> {
+pub fn of_wires(route: Route, fitted: [FuseSize?]) -> List<Inflow> {
   size = route.tree.size()
 
   // What each terminal sends up its own link, and what all the links below it bring.

@@ -230,7 +230,7 @@ fn fuse_list(design: Design, group: Group, labels: Labels) -> Sheet {
       design.signals[wire.to.signal].name,
       design.point_names[wire.to.point],
       design.point_names[toward],
-      units.show(rating.size),
+      units.show(rating),
       units.show(loads[position]),
       "{name} {labels.wires[position + 1].0}",
     ]

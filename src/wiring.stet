@@ -21,7 +21,14 @@ pub data Standards {
 
 // `length` is the length to cut, which includes `slack`. If `to` is an in-line fuse, `fuse` is its
 // rating.
-pub data Wire { from: End, to: End, length: Size, slack: Size, gauge: Gauge, fuse: Rating? = none }
+pub data Wire {
+  from: End,
+  to: End,
+  length: Size,
+  slack: Size,
+  gauge: Gauge,
+  fuse: FuseSize? = none,
+}
 
 // A signal's wires, the milliamps that each may carry, and those that its fuses can let into each.
 pub data Net { wires: List<Wire>, loads: List<Size>, fuse_currents: FuseCurrents }
@@ -269,14 +276,14 @@ fn check_own_fuses(route: Route, link_loads: [Size]) {
 }
 
 // Returns a rating for each of the route's terminals that's an in-line fuse.
-fn rate_fuses(route: Route, link_loads: [Size], standards: Standards) -> List<Rating?> {
-  var fitted = List<Rating?>.filled(route.terminals.size, none)
+fn rate_fuses(route: Route, link_loads: [Size], standards: Standards) -> List<FuseSize?> {
+  var fitted = List<FuseSize?>.filled(route.terminals.size, none)
   for link, terminal in route.terminals {
     if terminal.end.joint is not :fuse(_) { continue }
 
     rating = ratings.lowest_for(standards.ratings, link_loads[link])
       else fail Fault.no_rating(terminal.end, link_loads[link])
-    fitted[link] = rating
+    fitted[link] = rating.size
   }
 
   fitted
@@ -320,6 +327,7 @@ pub fn wire_signal(
   fuse_currents = let_in.map(inflow => inflow.fuse_current())
 
   var wires = List<Wire>()
+  wires.reserve(route.tree.size() - 1)
   for link in 1..route.tree.size() {
     invariant wires.size == link - 1 and follows(wires, route)
 

@@ -81,7 +81,7 @@ test "each piece of a cut wire has its own length and thickness, and the same lo
   net = net_for([fused_at(4, 0, 15_000), pin_at(3, 1, 750)], [fuse_at(1, 3)])
   expect net.wires.map(wire => (wire.length, wire.slack)) == [(4132, 32), (85, 82)]
   expect net.wires.map(wire => wire.gauge.area) == [1500, 350]
-  expect net.wires.map(wire => wire.fuse?.size) == [1000, none]
+  expect net.wires.map(wire => wire.fuse) == [1000, none]
   expect net.loads == [750, 750] and net.fuse_currents == [15_000, 1000]
 }
 
