@@ -1,7 +1,15 @@
 // Cuts a signal's wires where they pass its in-line fuses.
 import ./frame { Frame }
-import ./routing { End, Route, Terminal }
+import ./routing { End, Route, Terminal, are_distinct }
 import ./tree { Tree }
+
+// The end is a place for one of the signal's in-line fuses, on the way between two points.
+pub spec fn is_between(place: End, signal: Size, a: Size, b: Size, frame: Frame) -> Bool {
+  place.signal == signal
+    and place.joint is :fuse(toward)
+    and frame.has_path(place.point, toward)
+    and frame.tree.separates(max(place.point, toward), a, b)
+}
 
 // The two places for a fuse on the path from `point` to its parent, in that order.
 fn places_above(frame: Frame, signal: Size, point: Size) -> [End; 2] {
@@ -11,9 +19,24 @@ fn places_above(frame: Frame, signal: Size, point: Size) -> [End; 2] {
 
 // Returns each place where a fuse could cut a wire, in order from its `from` to its `to`.
 fn places_between(frame: Frame, from: End, to: End) -> List<End> {
+  claim every place: End {
+    result.has(place) == is_between(place, from.signal, from.point, to.point, frame)
+  }
+
   var after_from = List<End>(), before_to = List<End>()
   var near = from.point, far = to.point
   while near != far {
+    invariant every link in 0..=max(near, far) {
+      frame.tree.separates(link, near, far) == frame.tree.separates(link, from.point, to.point)
+    }
+
+    invariant every place: End {
+      (after_from.has(place) or before_to.has(place))
+        == (is_between(place, from.signal, from.point, to.point, frame)
+          and place.joint is :fuse(toward)
+          and max(place.point, toward) > max(near, far))
+    }
+
     // The later point can't be above the earlier one, so the way between them takes its path.
     if near > far {
       after_from.extend(places_above(frame, from.signal, near))
@@ -27,30 +50,147 @@ fn places_between(frame: Frame, from: End, to: End) -> List<End> {
   after_from + before_to.reversed()
 }
 
+// One of the route's links before `limit` runs past the place.
+pub spec fn passes(route: Route, limit: Int, place: End, frame: Frame) -> Bool {
+  any link in 1..limit { link_passes(route, link, place, frame) }
+}
+
+pub spec fn link_passes(route: Route, link: Int, place: End, frame: Frame) -> Bool {
+  opaque
+  route.tree.parents.get(link) is some(parent)
+    and route.terminals.get(parent) is some(from)
+    and route.terminals.get(link) is some(to)
+    and is_between(place, from.end.signal, from.end.point, to.end.point, frame)
+}
+
+// Each in-line fuse before `limit` has a link to it, and the next link runs from it.
+pub spec fn are_in_line(route: Route, limit: Int) -> Bool {
+  every node, terminal in route.terminals {
+    if node < limit and terminal.end.joint is :fuse(_) {
+      node > 0 and route.tree.parents.get(node + 1) == node
+    }
+  }
+}
+
+// `cut` has the `uncut` terminals in order, and otherwise only some of `fuses`.
+pub spec fn adds_only_fuses(cut: [Terminal], uncut: [Terminal], fuses: [End]) -> Bool {
+  cut.filter(each => each.end.joint is not :fuse(_)) == uncut and every each in cut {
+    if each.end.joint is :fuse(_) { each == Terminal { end: each.end } and fuses.has(each.end) }
+  }
+}
+
 // Returns the route with a terminal for each of `fuses` that it passes. A cut link's pieces take
 // its place among the links.
 pub fn fit(take route: Route, frame: Frame, fuses: [End]) -> Route {
+  proved require route.forks_only_at_splices() and are_distinct(route.terminals)
+  proved require route.terminals.all(each => each.end.joint is not :fuse(_))
+  claim result.forks_only_at_splices() and are_distinct(result.terminals)
+  claim are_in_line(result, result.terminals.size)
+  claim adds_only_fuses(result.terminals, route.terminals, fuses)
+  claim every place in fuses {
+    if place.joint is :fuse(_) {
+      result.terminals.any(each => each.end == place)
+        == passes(route, route.tree.size(), place, frame)
+    }
+  }
+
   if fuses.is_empty() { return route }
 
   var unfitted = Set.of(fuses)
   var cut = Route { terminals: [route.terminals[0]], tree: Tree.new() }
   var moved_to: List<Size> = [0]
   for link in 1..route.tree.size() {
-    parent = route.tree.parents[link]
-    var last = moved_to[parent]
-    for place in places_between(frame, route.terminals[parent].end, route.terminals[link].end) {
-      if unfitted.swap_remove(place) { last = attach(edit cut, last, Terminal { end: place }) }
+    invariant cut.forks_only_at_splices() and are_in_line(cut, cut.terminals.size)
+    invariant are_distinct(cut.terminals)
+    invariant adds_only_fuses(cut.terminals, route.terminals[..link], fuses)
+    invariant moved_to.size == link and (link > 1 or cut.terminals.size == 1)
+    invariant every node, moved in moved_to {
+      moved < cut.terminals.size and cut.terminals[moved] == route.terminals[node]
     }
 
-    moved_to.push(attach(edit cut, last, route.terminals[link]))
+    invariant are_left(unfitted, cut, fuses)
+    invariant every place in fuses { unfitted.has(place) == not passes(route, link, place, frame) }
+
+    parent = route.tree.parents[link]
+    places = places_between(frame, route.terminals[parent].end, route.terminals[link].end)
+    prove every place: End { places.has(place) == link_passes(route, link, place, frame) }
+    spec before = unfitted
+    add_pieces(edit cut, edit unfitted, moved_to[parent], places, route.terminals[link])
+    prove every place: End {
+      if before.has(place) and not unfitted.has(place) {
+        cut.terminals.has(Terminal { end: place })
+      }
+    }
+
+    moved_to.push(cut.terminals.size - 1)
   }
 
   cut
 }
 
-// Wires a new terminal to `parent`, and returns its position.
-fn attach(edit route: Route, parent: Size, terminal: Terminal) -> Size {
-  route.tree.add(parent)
-  route.terminals.push(terminal)
-  route.terminals.size - 1
+spec fn are_left(unfitted: Set<End>, cut: Route, fuses: [End]) -> Bool {
+  every place: End {
+    if place.joint is :fuse(_) {
+      unfitted.has(place) == (fuses.has(place) and not cut.terminals.any(each => each.end == place))
+    }
+  }
+}
+
+// Wires the terminal at `from` to a new one, by way of each of `places` that has a fuse to fit.
+fn add_pieces(edit cut: Route, edit unfitted: Set<End>, from: Size, places: [End], to: Terminal) {
+  proved require cut.forks_only_at_splices() and are_in_line(cut, cut.terminals.size)
+  proved require from < cut.terminals.size
+    and (cut.terminals.size == 1 or cut.terminals[from].end.joint is :splice)
+  proved require places.all(place => place.joint is :fuse(_)) and to.end.joint is not :fuse(_)
+  proved require are_distinct(cut.terminals)
+    and cut.terminals.all(
+      each => each.end != to.end and (each.end.joint is not :fuse(_) or not unfitted.has(each.end))
+    )
+  claim cut.forks_only_at_splices() and are_in_line(cut, cut.terminals.size)
+  claim are_distinct(cut.terminals) and (old cut).terminals.is_prefix_of(cut.terminals)
+  claim cut.terminals.last() == to
+  claim cut.terminals.filter(each => each.end.joint is not :fuse(_))
+    == (old cut).terminals.filter(each => each.end.joint is not :fuse(_)) + [to]
+  claim every place: End {
+    unfitted.has(place) == ((old unfitted).has(place) and not places.has(place))
+  }
+
+  claim every each: Terminal {
+    cut.terminals.has(each)
+      == ((old cut).terminals.has(each) or each == to or is_taken(each, old unfitted, unfitted))
+  }
+
+  var last = from
+  for at, place in places {
+    invariant cut.forks_only_at_splices() and are_in_line(cut, cut.terminals.size - 1)
+    invariant (last == from and cut == old cut)
+      or (0 < last == cut.terminals.size - 1 and cut.terminals[last].end.joint is :fuse(_))
+    invariant are_distinct(cut.terminals) and (old cut).terminals.is_prefix_of(cut.terminals)
+    invariant cut.terminals.filter(each => each.end.joint is not :fuse(_))
+      == (old cut).terminals.filter(each => each.end.joint is not :fuse(_))
+    invariant every each: End {
+      unfitted.has(each) == ((old unfitted).has(each) and not places[..at].has(each))
+    }
+
+    invariant every each: Terminal {
+      cut.terminals.has(each)
+        == ((old cut).terminals.has(each) or is_taken(each, old unfitted, unfitted))
+    }
+
+    if unfitted.swap_remove(place) {
+      cut.tree.add(last)
+      last = cut.terminals.size
+      cut.terminals.push(Terminal { end: place })
+    }
+  }
+
+  cut.tree.add(last)
+  cut.terminals.push(to)
+}
+
+// The terminal is just a fuse that was in the set `before`, and isn't in it `after`.
+spec fn is_taken(terminal: Terminal, before: Set<End>, after: Set<End>) -> Bool {
+  terminal == Terminal { end: terminal.end }
+    and before.has(terminal.end)
+    and not after.has(terminal.end)
 }

@@ -255,7 +255,7 @@ proof fn pin_is_wired(end: End, harness: Harness, design: Design, model: Model) 
   }
 
   prove end.signal < harness.nets.size and pins.any(pin => pin.end == end)
-  prove wiring.are_distinct(pins)
+  prove routing.are_distinct(pins)
   if pins.size > 1 {
     // Another pin is on the signal, so some wire has to lead away from this one.
     part: List<End> = [end]

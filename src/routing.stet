@@ -24,6 +24,25 @@ pub data Terminal {
 // Each link of `tree` is a wire between two of the terminals.
 pub data Route { terminals: List<Terminal>, tree: Tree }
 
+pub spec fn are_distinct(terminals: [Terminal]) -> Bool {
+  every later in 0..terminals.size {
+    every earlier in 0..later { terminals[earlier].end != terminals[later].end }
+  }
+}
+
+// A link starts at a splice, or carries on from the in-line fuse before it. Only the first may
+// start at a pin.
+pub spec fn Route.forks_only_at_splices(self) -> Bool {
+  @terminals.size == @tree.size() and every link in 1..@tree.size() {
+    parent = @tree.parents[link]
+    match @terminals[parent].end.joint {
+      :pin(_) => link == 1
+      :splice => true
+      :fuse(_) => link == parent + 1
+    }
+  }
+}
+
 // There's one splice at each point where the pins' signal branches, in order, and no other.
 pub spec fn are_at_branches(splices: [Terminal], frame: Frame, pins: [Terminal]) -> Bool {
   (every point in 0..frame.size() {

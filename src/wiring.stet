@@ -7,7 +7,7 @@ import ./gauges { Gauge }
 import ./inflows
 import ./loads
 import ./ratings { Rating }
-import ./routing { End, Route, Terminal }
+import ./routing { End, Route, Terminal, are_distinct }
 import ./units { FuseSize, Millimeters }
 
 // The company's tables, and the slack for each end of a wire.
@@ -252,12 +252,6 @@ spec fn is_needed(end: End, pins: [Terminal], frame: Frame) -> Bool {
   opaque
   pins.any(pin => pin.end == end)
     or (end.joint is :splice and frame.is_branch(end.point, routing.points_of(pins)))
-}
-
-pub spec fn are_distinct(terminals: [Terminal]) -> Bool {
-  every later in 0..terminals.size {
-    every earlier in 0..later { terminals[earlier].end != terminals[later].end }
-  }
 }
 
 // On a signal that has a fuse, every supply needs one of its own, which carries its wire's load.
