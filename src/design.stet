@@ -84,6 +84,10 @@ pub spec fn Design.is_consistent(self) -> Bool {
     and @models.all(model => lists_pins(model.terminals, model.connectors, @connectors))
 }
 
+pub spec fn Design.fuses_on(self, signal: Size) -> [End] {
+  @inline_fuses.filter(fuse => fuse.signal == signal)
+}
+
 pub fn Design.pin_name(self, pin: Pin) -> Text {
   connector = @connectors[pin.connector]
   "{connector.name}.{connector.cavities[pin.cavity].name}"

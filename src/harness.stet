@@ -29,7 +29,7 @@ pub spec fn suits(harness: Harness, design: Design, model: Model) -> Bool {
 
 spec fn suits_signal(wires: [Wire], design: Design, model: Model, signal: Size) -> Bool {
   pins = model.terminals.filter(terminal => terminal.end.signal == signal)
-  wiring.is_sound(wires, pins, design.frame, design.standards)
+  wiring.is_sound(wires, pins, design.fuses_on(signal), design.frame, design.standards)
     and wiring.stays_on_signal(wires, signal, pins)
     and if pins is [only] { only.is_optional }
 }
@@ -50,14 +50,15 @@ spec fn joins_each_signal(harness: Harness, design: Design) -> Bool {
   }
 }
 
-// A signal's wires touch only its own splices, and cavities that the design puts on it.
+// A signal's wires touch only its own splices and fuses, and cavities that the design puts on it.
 spec fn keeps_signals_apart(harness: Harness, design: Design) -> Bool {
   opaque
   every signal, wires in harness.nets {
     every wire in wires {
       every end in [wire.from, wire.to] {
         end.signal == signal
-          and (end.joint is :splice or is_pin_of(end, harness.connectors, design.connectors))
+          and (end.joint is :splice | :fuse(_)
+            or is_pin_of(end, harness.connectors, design.connectors))
       }
     }
   }
@@ -94,7 +95,7 @@ spec fn has_fault(design: Design, model: Model, fault: Fault) -> Bool {
 spec fn signal_has_fault(design: Design, model: Model, signal: Size, fault: Fault) -> Bool {
   opaque
   pins = model.terminals.filter(terminal => terminal.end.signal == signal)
-  fault.is_real(pins, design.frame, design.standards)
+  fault.is_real(pins, design.fuses_on(signal), design.frame, design.standards)
 }
 
 fn build(design: Design, model: Model) -> Build {
@@ -108,7 +109,9 @@ fn build(design: Design, model: Model) -> Build {
     pins = model.terminals.filter(terminal => terminal.end.signal == signal)
     places = design.inline_fuses.filter(fuse => fuse.signal == signal)
     prove every fault: Fault {
-      if fault.is_real(pins, design.frame, design.standards) { has_fault(design, model, fault) }
+      if fault.is_real(pins, places, design.frame, design.standards) {
+        has_fault(design, model, fault)
+      }
     } by {
       prove signal_has_fault(design, model, signal, fault)
     }

@@ -24,6 +24,10 @@ pub data Terminal {
 // Each link of `tree` is a wire between two of the terminals.
 pub data Route { terminals: List<Terminal>, tree: Tree }
 
+pub fn Route.has_fuse(self) -> Bool {
+  @terminals.any(each => each.own_fuse is not none or each.end.joint is :fuse(_))
+}
+
 pub spec fn are_distinct(terminals: [Terminal]) -> Bool {
   every later in 0..terminals.size {
     every earlier in 0..later { terminals[earlier].end != terminals[later].end }
@@ -63,7 +67,7 @@ pub fn route(frame: Frame, signal: Size, pins: [Terminal]) -> Route {
   claim result.terminals.size == result.tree.size() >= pins.size
   claim result.terminals[result.terminals.size - pins.size..] == pins
   claim every splice in result.terminals[..result.terminals.size - pins.size] {
-    splice.end.joint is :splice and splice.draws == 0 and not splice.is_supply
+    splice.end.joint is :splice and splice == Terminal { end: splice.end }
   }
 
   claim every terminal in result.terminals {
@@ -99,8 +103,7 @@ pub fn route(frame: Frame, signal: Size, pins: [Terminal]) -> Route {
 
     invariant every splice in terminals {
       splice.end.joint is :splice
-        and splice.draws == 0
-        and not splice.is_supply
+        and splice == Terminal { end: splice.end }
         and splice.end.signal == signal
         and splice.end.point < frame.size()
     }

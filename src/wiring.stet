@@ -4,8 +4,9 @@ part proofs/wiring
 import ./frame { Frame }
 import ./fuses
 import ./gauges { Gauge }
-import ./inflows
+import ./inflows { Inflow }
 import ./loads
+import ./protection
 import ./ratings { Rating }
 import ./routing { End, Route, Terminal, are_distinct }
 import ./units { FuseSize, Millimeters }
@@ -75,6 +76,12 @@ pub spec fn has_stated_length(wire: Wire, frame: Frame, standards: Standards) ->
     and wire.length > 0
 }
 
+spec fn is_thinnest_for(chosen: Gauge, current: Int, standards: Standards) -> Bool {
+  standards.gauges.has(chosen)
+    and chosen.rating >= current
+    and every gauge in standards.gauges { gauge.area >= chosen.area or gauge.rating < current }
+}
+
 fn cut_wire(
   frame: Frame,
   standards: Standards,
@@ -89,13 +96,7 @@ fn cut_wire(
   }
 
   claim if succeeds {
-    standards.gauges.has(result.gauge) and result.gauge.rating >= max(load, fuse_current)
-  }
-
-  claim if succeeds {
-    every gauge in standards.gauges {
-      gauge.area >= result.gauge.area or gauge.rating < max(load, fuse_current)
-    }
+    is_thinnest_for(result.gauge, max(load, fuse_current), standards)
   }
 
   gauge = gauges.thinnest_for(standards.gauges, max(load, fuse_current)) else {
@@ -160,13 +161,15 @@ spec fn is_bridge(wires: [Wire], at: Int) -> Bool {
 
 pub spec fn Wire.ends_at(self, end: End) -> Bool { @from == end or @to == end }
 
-// Two wires only ever meet at a splice.
+// Two wires only ever meet at a splice, or at the in-line fuse between one piece and the next.
 pub spec fn has_one_wire_per_pin(wires: [Wire]) -> Bool {
   opaque
   every later in 0..wires.size {
     every earlier in 0..later {
       every end: End {
-        if wires[earlier].ends_at(end) and wires[later].ends_at(end) { end.joint is :splice }
+        if wires[earlier].ends_at(end) and wires[later].ends_at(end) {
+          end.joint is :splice or (end.joint is :fuse(_) and later == earlier + 1)
+        }
       }
     }
   }
@@ -182,31 +185,58 @@ spec fn feeds_more_than(wires: [Wire], at: Int, pins: [Terminal], rating: Int) -
   }
 }
 
-// Any thinner wire from the table would be overloaded.
+// Any thinner wire from the table would be overloaded, or rated below its fuse current.
 pub spec fn is_thinnest(wires: [Wire], pins: [Terminal], standards: Standards) -> Bool {
   every at, wire in wires {
     every gauge in standards.gauges {
-      if gauge.area < wire.gauge.area { feeds_more_than(wires, at, pins, gauge.rating) }
+      if gauge.area < wire.gauge.area {
+        feeds_more_than(wires, at, pins, gauge.rating)
+          or protection.lets_in_more_than(wires, at, pins, gauge.rating)
+      }
+    }
+  }
+}
+
+// Each fuse on a path that the signal takes has a wire to it, and the next wire runs from it.
+spec fn has_its_fuses(wires: [Wire], pins: [Terminal], places: [End], frame: Frame) -> Bool {
+  opaque
+  every place in places {
+    if is_on_the_way(place, pins, frame) {
+      any at in 1..wires.size { wires[at - 1].to == place and wires[at].from == place }
     }
   }
 }
 
 // The rules for one signal's wires, which don't say which splice each one goes to.
-pub spec fn is_sound(wires: [Wire], pins: [Terminal], frame: Frame, standards: Standards) -> Bool {
+pub spec fn is_sound(
+  wires: [Wire],
+  pins: [Terminal],
+  places: [End],
+  frame: Frame,
+  standards: Standards,
+) -> Bool {
   opaque
   joins_all(wires, pins)
     and has_no_loop(wires)
     and has_one_wire_per_pin(wires)
-    and wires.all(wire => is_needed(wire.from, pins, frame) and is_needed(wire.to, pins, frame))
-    and is_thick_enough(wires, pins)
-    and is_thinnest(wires, pins, standards)
+    and wires.all(
+      wire => is_needed(wire.from, pins, places, frame) and is_needed(wire.to, pins, places, frame)
+    )
+    and has_its_fuses(wires, pins, places, frame)
     and (pins.all(pin => pin.draws == 0) or pins.any(pin => pin.is_supply))
+    and are_sized(wires, pins, frame, standards)
+}
+
+spec fn are_sized(wires: [Wire], pins: [Terminal], frame: Frame, standards: Standards) -> Bool {
+  opaque
+  is_thick_enough(wires, pins)
+    and is_thinnest(wires, pins, standards)
     and wires.all(
       wire => has_stated_length(wire, frame, standards) and standards.gauges.has(wire.gauge)
     )
 }
 
-// Every wire ends at one of the signal's own pins or splices.
+// Every wire ends at one of the signal's own pins, splices or in-line fuses.
 pub spec fn stays_on_signal(wires: [Wire], signal: Size, pins: [Terminal]) -> Bool {
   every wire in wires {
     is_own_end(wire.from, signal, pins) and is_own_end(wire.to, signal, pins)
@@ -214,11 +244,18 @@ pub spec fn stays_on_signal(wires: [Wire], signal: Size, pins: [Terminal]) -> Bo
 }
 
 spec fn is_own_end(end: End, signal: Size, pins: [Terminal]) -> Bool {
-  end.signal == signal and (end.joint is :splice or pins.any(pin => pin.end == end))
+  end.signal == signal and (end.joint is :splice | :fuse(_) or pins.any(pin => pin.end == end))
 }
 
-// The fault is in the design itself, and doesn't come from how the wires were chosen.
-pub spec fn Fault.is_real(self, pins: [Terminal], frame: Frame, standards: Standards) -> Bool {
+// The fault is in the design itself. A fuse's load and a fuse current depend on the signal's route,
+// but the other faults don't come from how the wires were chosen.
+pub spec fn Fault.is_real(
+  self,
+  pins: [Terminal],
+  places: [End],
+  frame: Frame,
+  standards: Standards,
+) -> Bool {
   opaque
   match self {
     :no_supply(starved) =>
@@ -226,18 +263,108 @@ pub spec fn Fault.is_real(self, pins: [Terminal], frame: Frame, standards: Stand
     :overloaded(_, _, load) => pins.size >= 2
       and has_to_feed(pins, load)
       and standards.gauges.all(gauge => gauge.rating < load)
-    :unfused(end) => pins.any(pin => pin.end == end and pin.is_supply and pin.own_fuse is none)
-    :fuse_overloaded(end, fuse, load) =>
-      pins.any(pin => pin.end == end and pin.own_fuse == fuse) and fuse < load
-    :no_rating(_, load) => standards.ratings.all(rating => rating.carries < load)
-    :unprotected(_, _, current) => standards.gauges.all(gauge => gauge.rating < current)
+    :unfused(end) => pins.size >= 2
+      and pins.any(pin => pin.end == end and pin.is_supply and pin.own_fuse is none)
+      and (pins.any(pin => pin.own_fuse is not none)
+        or places.any(place => is_on_the_way(place, pins, frame)))
+    :fuse_overloaded(_, _, _) | :no_rating(_, _) | :unprotected(_, _, _) => any route: Route {
+      is_layout(route, pins, places, frame) and @shows_on(route, frame, standards)
+    }
     :no_length(from, to) => from != to
-      and is_needed(from, pins, frame)
-      and is_needed(to, pins, frame)
-      and (from.joint is :splice or pins.size == 2)
+      and is_needed(from, pins, places, frame)
+      and is_needed(to, pins, places, frame)
+      and (from.joint is :splice | :fuse(_) or pins.size == 2)
       and path_between(from, to, frame) + slack_between(from, to, frame, standards) == 0
     :alone(end) => pins is [only] and only.end == end and not only.is_optional
   }
+}
+
+// The route has this fault, once its in-line fuses have their ratings.
+spec fn Fault.shows_on(self, route: Route, frame: Frame, standards: Standards) -> Bool {
+  opaque
+  match self {
+    :unfused(end) => route.has_fuse()
+      and route.terminals.any(pin => pin.end == end and pin.is_supply and pin.own_fuse is none)
+    :fuse_overloaded(end, fuse, load) => load > fuse and loads_pin(route, end, fuse, load)
+    :no_rating(end, load) => end.joint is :fuse(_)
+      and loads_wire_to(route, end, load)
+      and standards.ratings.all(rating => rating.carries < load)
+    :unprotected(_, to, current) => has_fuse_current(route, to, current, standards)
+      and standards.gauges.all(gauge => gauge.rating < current)
+    :overloaded(from, to, load) => has_link(route, from, to)
+      and loads_wire_to(route, to, load)
+      and standards.gauges.all(gauge => gauge.rating < load)
+    :no_length(from, to) => has_link(route, from, to)
+      and path_between(from, to, frame) + slack_between(from, to, frame, standards) == 0
+    :no_supply(_) | :alone(_) => false
+  }
+}
+
+spec fn has_link(route: Route, from: End, to: End) -> Bool {
+  any link in 1..route.tree.size() {
+    route.terminals.get(route.tree.parents[link])?.end == from
+      and route.terminals.get(link)?.end == to
+  }
+}
+
+// The pin at `end` has that fuse, and its wire has that load.
+spec fn loads_pin(route: Route, end: End, fuse: FuseSize, load: Int) -> Bool {
+  any link in 1..route.tree.size() {
+    loads.is_fed(route.tree, route.terminals, link, load)
+      and any node in [route.tree.parents[link], link] {
+        route.terminals.get(node) is some(pin) and pin.end == end and pin.own_fuse == fuse
+      }
+  }
+}
+
+spec fn loads_wire_to(route: Route, end: End, load: Int) -> Bool {
+  any link, terminal in route.terminals {
+    terminal.end == end and loads.is_fed(route.tree, route.terminals, link, load)
+  }
+}
+
+// With each in-line fuse at its lowest rating, the wire that runs to `end` has that fuse current.
+spec fn has_fuse_current(route: Route, end: End, current: Int, standards: Standards) -> Bool {
+  opaque
+  any link_loads: List<Size> {
+    any fitted: List<FuseSize?> {
+      any let_in: List<Inflow> {
+        are_fed(link_loads, route)
+          and are_lowest(fitted, route, link_loads, standards)
+          and inflows.add_up(let_in, route, fitted)
+          and any at, inflow in let_in {
+            route.terminals.get(at + 1)?.end == end and max(inflow.at_from, inflow.at_to) == current
+          }
+      }
+    }
+  }
+}
+
+spec fn are_fed(link_loads: [Size], route: Route) -> Bool {
+  link_loads.size == route.tree.size() == route.terminals.size
+    and every link, load in link_loads { loads.is_fed(route.tree, route.terminals, link, load) }
+}
+
+// Each in-line fuse, and nothing else, has the lowest rating that carries its load.
+spec fn are_lowest(
+  fitted: [FuseSize?],
+  route: Route,
+  link_loads: [Size],
+  standards: Standards,
+) -> Bool {
+  fitted.size == route.terminals.size == link_loads.size
+    and every link, terminal in route.terminals {
+      if terminal.end.joint is :fuse(_) {
+        fitted[link] is some(size) and is_lowest_for(size, link_loads[link], standards)
+      } else {
+        fitted[link] is none
+      }
+    }
+}
+
+spec fn is_lowest_for(size: FuseSize, load: Int, standards: Standards) -> Bool {
+  standards.ratings.any(rating => rating.size == size and rating.carries >= load)
+    and every rating in standards.ratings { rating.size >= size or rating.carries < load }
 }
 
 // A supply's one wire feeds all the other pins, so it carries at least `load` on any route.
@@ -247,15 +374,66 @@ spec fn has_to_feed(pins: [Terminal], load: Int) -> Bool {
     or pins.any(supply => supply.is_supply and pins.sum(pin => pin.draws) - supply.draws >= load)
 }
 
-// The end is one of the pins, or a splice where their signal branches.
-spec fn is_needed(end: End, pins: [Terminal], frame: Frame) -> Bool {
+// The end is an in-line fuse, on a path that the pins' signal takes.
+spec fn is_on_the_way(end: End, pins: [Terminal], frame: Frame) -> Bool {
+  end.joint is :fuse(toward)
+    and frame.has_path(end.point, toward)
+    and frame.carries(max(end.point, toward), routing.points_of(pins))
+}
+
+// The end is one of the pins, a splice where their signal branches, or a fuse that's on its way.
+spec fn is_needed(end: End, pins: [Terminal], places: [End], frame: Frame) -> Bool {
   opaque
   pins.any(pin => pin.end == end)
     or (end.joint is :splice and frame.is_branch(end.point, routing.points_of(pins)))
+    or (places.has(end) and is_on_the_way(end, pins, frame))
+}
+
+// The route has the pins and the fuses on their way, and has a splice only where they branch.
+spec fn is_layout(route: Route, pins: [Terminal], places: [End], frame: Frame) -> Bool {
+  is_route_for(route, pins)
+    and (pins.size >= 2 or route.tree.size() == 1)
+    and (pins.size <= 2 or route.terminals[0].end.joint is :splice)
+    and route.terminals.all(terminal => is_needed(terminal.end, pins, places, frame))
+    and every place in places {
+      if is_on_the_way(place, pins, frame) { route.terminals.any(each => each.end == place) }
+    }
+}
+
+// Routes the signal, and cuts its wires at those of `places` that are on its way.
+fn lay_out(frame: Frame, signal: Size, pins: [Terminal], places: [End]) -> Route {
+  require places.all(place => place.signal == signal)
+  proved require are_distinct(pins) and pins.all(pin => pin.end.joint is :pin(_))
+  claim is_layout(result, pins, places, frame)
+  claim result.terminals.all(terminal => is_own_end(terminal.end, signal, pins))
+
+  uncut = routing.route(frame, signal, pins)
+  proof uncut_is_route_for(uncut, frame, pins)
+  proof ends_are_needed(uncut, frame, pins, places)
+  prove every place in places {
+    fuses.passes(uncut, uncut.tree.size(), place, frame) == is_on_the_way(place, pins, frame)
+  } by {
+    passes_what_is_on_the_way(uncut, frame, pins, place)
+  }
+
+  spec before = uncut
+  route = fuses.fit(uncut, frame, places)
+  proof cut_is_route_for(route, before, pins, places)
+  route
 }
 
 // On a signal that has a fuse, every supply needs one of its own, which carries its wire's load.
 fn check_own_fuses(route: Route, link_loads: [Size]) {
+  proved require are_fed(link_loads, route)
+  claim if fails Fault(fault) {
+    match fault {
+      :unfused(end) =>
+        route.terminals.any(pin => pin.end == end and pin.is_supply and pin.own_fuse is none)
+      :fuse_overloaded(end, fuse, load) => load > fuse and loads_pin(route, end, fuse, load)
+      else => false
+    }
+  }
+
   if route.terminals.first_where(pin => pin.is_supply and pin.own_fuse is none) is some(pin) {
     fail Fault.unfused(pin.end)
   }
@@ -271,6 +449,17 @@ fn check_own_fuses(route: Route, link_loads: [Size]) {
 
 // Returns a rating for each of the route's terminals that's an in-line fuse.
 fn rate_fuses(route: Route, link_loads: [Size], standards: Standards) -> List<FuseSize?> {
+  proved require link_loads.size == route.terminals.size
+  claim if succeeds { are_lowest(result, route, link_loads, standards) }
+  claim if fails Fault(fault) {
+    fault is :no_rating(end, load)
+      and end.joint is :fuse(_)
+      and standards.ratings.all(rating => rating.carries < load)
+      and any link, terminal in route.terminals {
+        terminal.end == end and link_loads.get(link) == load
+      }
+  }
+
   var fitted = List<FuseSize?>.filled(route.terminals.size, none)
   for link, terminal in route.terminals {
     if terminal.end.joint is not :fuse(_) { continue }
@@ -283,6 +472,52 @@ fn rate_fuses(route: Route, link_loads: [Size], standards: Standards) -> List<Fu
   fitted
 }
 
+// Makes a wire for each of the route's links.
+fn cut_wires(route: Route, frame: Frame, standards: Standards) -> Net {
+  proved require is_route_for(route, pins_of(route))
+  claim if succeeds { builds(result.wires, route, pins_of(route)) }
+  claim if succeeds { are_sized(result.wires, pins_of(route), frame, standards) }
+  claim if fails Fault(fault) { fault.shows_on(route, frame, standards) }
+
+  has_fuse = route.has_fuse()
+  link_loads = loads.of_links(route.tree, route.terminals)
+  if has_fuse { check_own_fuses(route, link_loads) }
+  fitted = rate_fuses(route, link_loads, standards)
+  let_in = if has_fuse { inflows.of_wires(route, fitted) } else { [] }
+  fuse_currents = let_in.map(inflow => inflow.fuse_current())
+  prove every at, current in fuse_currents {
+    has_fuse_current(route, route.terminals[at + 1].end, current, standards)
+  }
+
+  var wires = List<Wire>()
+  wires.reserve(route.tree.size() - 1)
+  for link in 1..route.tree.size() {
+    invariant wires.size == link - 1 and follows(wires, route)
+    invariant every at, done in wires {
+      current = max(link_loads[at + 1], fuse_currents.get(at) else 0)
+      done.fuse == fitted[at + 1]
+        and has_stated_length(done, frame, standards)
+        and is_thinnest_for(done.gauge, current, standards)
+    }
+
+    from = route.terminals[route.tree.parents[link]].end
+    to = route.terminals[link].end
+    fuse_current = if has_fuse { fuse_currents[link - 1] } else { 0 }
+    wire = cut_wire(frame, standards, from, to, link_loads[link], fuse_current)
+    wires.push(Wire { ..wire, fuse: fitted[link] })
+  }
+
+  spec pins = pins_of(route)
+  proof route_is_thick_enough(wires, route, pins, link_loads)
+  proof route_has_fuse(wires, route, pins)
+  prove if has_fuse { protection.are_inflows(let_in, wires, pins) } by {
+    route_has_inflows(wires, route, pins, fitted, let_in)
+  }
+
+  proof route_is_thinnest(wires, route, pins, link_loads, let_in, standards)
+  Net { wires, loads: link_loads[1..], fuse_currents }
+}
+
 // `places` has the signal's in-line fuses, whether or not these pins need them.
 pub fn wire_signal(
   frame: Frame,
@@ -293,9 +528,9 @@ pub fn wire_signal(
 ) -> Net {
   require every pin in pins { pin.end.signal == signal and pin.end.point < frame.size() }
   proved require are_distinct(pins) and pins.all(pin => pin.end.joint is :pin(_))
-  claim if succeeds { is_sound(result.wires, pins, frame, standards) }
+  claim if succeeds { is_sound(result.wires, pins, places, frame, standards) }
   claim if succeeds { stays_on_signal(result.wires, signal, pins) }
-  claim if fails Fault(fault) { fault.is_real(pins, frame, standards) }
+  claim if fails Fault(fault) { fault.is_real(pins, places, frame, standards) }
 
   if pins.is_empty() { return Net { wires: [], loads: [], fuse_currents: [] } }
 
@@ -304,42 +539,20 @@ pub fn wire_signal(
     fail Fault.no_supply(starved)
   }
 
-  route = fuses.fit(routing.route(frame, signal, pins), frame, places)
-  link_loads = loads.of_links(route.tree, route.terminals)
-  prove route.terminals.all(terminal => is_needed(terminal.end, pins, frame)) by {
-    ends_are_needed(route, frame, pins)
+  route = lay_out(frame, signal, pins, places)
+  prove every fault: Fault {
+    if fault.shows_on(route, frame, standards) { fault.is_real(pins, places, frame, standards) }
+  } by {
+    shown_fault_is_real(fault, route, pins, places, frame, standards)
   }
 
-  prove every link, load in link_loads { has_to_feed(pins, load) } by {
-    load_is_forced(route, pins, link, load)
+  net = cut_wires(route, frame, standards)
+  prove every at in 0..net.wires.size { is_bridge(net.wires, at) } by {
+    link_is_bridge(net.wires, route, at + 1)
   }
 
-  has_fuse = route.terminals.any(each => each.own_fuse is not none or each.end.joint is :fuse(_))
-  if has_fuse { check_own_fuses(route, link_loads) }
-  fitted = rate_fuses(route, link_loads, standards)
-  let_in = if has_fuse { inflows.of_wires(route, fitted) } else { [] }
-  fuse_currents = let_in.map(inflow => inflow.fuse_current())
-
-  var wires = List<Wire>()
-  wires.reserve(route.tree.size() - 1)
-  for link in 1..route.tree.size() {
-    invariant wires.size == link - 1 and follows(wires, route)
-
-    from = route.terminals[route.tree.parents[link]].end
-    to = route.terminals[link].end
-    fuse_current = if has_fuse { fuse_currents[link - 1] } else { 0 }
-    wire = cut_wire(frame, standards, from, to, link_loads[link], fuse_current)
-    wires.push(Wire { ..wire, fuse: fitted[link] })
-  }
-
-  prove are_distinct(route.terminals) by { route_is_distinct(route, frame, pins) }
-  prove every at in 0..wires.size { is_bridge(wires, at) } by {
-    link_is_bridge(wires, route, at + 1)
-  }
-
-  proof route_has_one_wire_per_pin(wires, route, pins)
-  proof route_joins_all(wires, route, pins)
-  proof route_is_thick_enough(wires, route, pins, link_loads)
-  proof route_is_thinnest(wires, route, pins, link_loads, standards)
-  Net { wires, loads: link_loads[1..], fuse_currents }
+  proof route_has_one_wire_per_pin(net.wires, route, pins)
+  proof route_joins_all(net.wires, route, pins)
+  proof route_has_its_fuses(net.wires, route, pins, places, frame)
+  net
 }

@@ -91,3 +91,43 @@ proof fn branches_under(frame: Frame, points: [Size], top: Size) {
     prove if frame.carries(top, points) { links[top - 1] == top and upward >= 1 }
   }
 }
+
+proof fn under_in_turn(tree: Tree, node: Int, middle: Int, top: Int) {
+  require tree.is_under(node, middle)
+  decreases node
+  claim if tree.is_under(middle, top) { tree.is_under(node, top) }
+  claim if tree.is_under(node, top) { tree.is_under(middle, top) or tree.is_under(top, middle) }
+
+  if node != middle { under_in_turn(tree, tree.parents[node], middle, top) }
+}
+
+// A signal can't branch on a side of `path` where it has no pin, since only `path` could carry it
+// there.
+pub proof fn Frame.has_pin_on_same_side(self, points: [Size], point: Size, path: Int) {
+  require points.has(point) or @is_branch(point, points)
+  claim points.any(each => not @tree.separates(path, point, each))
+
+  if points.all(each => @tree.separates(path, point, each)) {
+    prove every link in 1..@size() {
+      if (link == point or @tree.parents.get(link) == point) and @carries(link, points) {
+        link == path
+      }
+    } by {
+      prove points.any(each => @tree.is_under(each, link))
+      prove points.any(each => not @tree.is_under(each, link))
+      if points.first_where(each => @tree.is_under(each, link)) is some(below) {
+        under_in_turn(@tree, below, link, path)
+      }
+
+      if points.first_where(each => not @tree.is_under(each, link)) is some(above)
+          and @tree.is_under(above, path) {
+        under_in_turn(@tree, above, path, link)
+      }
+    }
+
+    prove @paths_at(point, points, @size())
+      <= range_list(1, @size()).count(link => link == path)
+      <= 1
+    prove points.count_of(point) == 0
+  }
+}

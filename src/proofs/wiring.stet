@@ -15,13 +15,26 @@ spec fn ends_with(route: Route, pins: [Terminal]) -> Bool {
   splice_count >= 0
     and route.terminals[splice_count..] == pins
     and route.terminals[..splice_count].all(
-      splice => splice.end.joint is :splice and splice.draws == 0 and not splice.is_supply
+      splice => splice.end.joint is :splice and splice == Terminal { end: splice.end }
     )
+}
+
+spec fn pins_of(route: Route) -> [Terminal] {
+  route.terminals.filter(each => each.end.joint is :pin(_))
+}
+
+// The route's terminals are the pins, and splices and in-line fuses that have no equipment.
+spec fn is_route_for(route: Route, pins: [Terminal]) -> Bool {
+  route.forks_only_at_splices()
+    and fuses.are_in_line(route, route.terminals.size)
+    and are_distinct(route.terminals)
+    and pins_of(route) == pins
+    and route.terminals.all(each => each.end.joint is :pin(_) or each == Terminal { end: each.end })
 }
 
 // The wires are all of the links of a route for the pins.
 spec fn builds(wires: [Wire], route: Route, pins: [Terminal]) -> Bool {
-  follows(wires, route) and wires.size == route.tree.size() - 1 and ends_with(route, pins)
+  follows(wires, route) and wires.size == route.tree.size() - 1 and is_route_for(route, pins)
 }
 
 // If at most one link leaves `part`, each terminal is on the same side as that link's lower end or
@@ -45,8 +58,10 @@ proof fn route_joins_all(wires: [Wire], route: Route, pins: [Terminal]) {
       every pin in pins { part.has(pin.end) == part.has(route.terminals[0].end) }
     }
   } by {
-    prove every at, pin in pins { part.has(pin.end) == part.has(route.terminals[0].end) } by {
-      side_of(wires, route, part, route.tree.size(), route.terminals.size - pins.size + at)
+    prove every node, terminal in route.terminals {
+      part.has(terminal.end) == part.has(route.terminals[0].end)
+    } by {
+      side_of(wires, route, part, route.tree.size(), node)
     }
   }
 }
@@ -92,17 +107,110 @@ proof fn route_is_thick_enough(wires: [Wire], route: Route, pins: [Terminal], li
       }
     }
   } by {
-    if pins.find_where(pin => pin.is_supply and not part.has(pin.end)) is some(supply) {
-      drawn_is_fed(wires, route, pins, part, at + 1, route.terminals.size - pins.size + supply)
+    if route.terminals.find_where(pin => pin.is_supply and not part.has(pin.end)) is some(supply) {
+      drawn_is_fed(wires, route, pins, part, at + 1, supply)
     }
   }
 }
 
-proof fn route_is_distinct(route: Route, frame: Frame, pins: [Terminal]) {
-  require ends_with(route, pins)
+proof fn uncut_is_route_for(route: Route, frame: Frame, pins: [Terminal]) {
+  require ends_with(route, pins) and route.terminals.size == route.tree.size()
   require routing.are_at_branches(route.terminals[..route.terminals.size - pins.size], frame, pins)
   require are_distinct(pins) and pins.all(pin => pin.end.joint is :pin(_))
-  claim are_distinct(route.terminals)
+  require route.terminals.size <= 2 or every link in 1..route.tree.size() {
+    route.tree.parents[link] < route.terminals.size - pins.size
+  }
+
+  claim route.terminals.all(each => each.end.joint is not :fuse(_))
+  claim is_route_for(route, pins)
+
+  splices = route.terminals[..route.terminals.size - pins.size]
+  prove route.terminals == splices + pins
+  prove splices.filter(each => each.end.joint is :pin(_)).is_empty()
+  prove pins.filter(each => each.end.joint is :pin(_)) == pins
+}
+
+proof fn pins_are_not_fuses(terminals: [Terminal]) {
+  claim terminals
+      .filter(each => each.end.joint is not :fuse(_))
+      .filter(each => each.end.joint is :pin(_))
+    == terminals.filter(each => each.end.joint is :pin(_))
+}
+
+proof fn cut_is_route_for(cut: Route, uncut: Route, pins: [Terminal], places: [End]) {
+  require is_route_for(uncut, pins)
+    and fuses.adds_only_fuses(cut.terminals, uncut.terminals, places)
+  require cut.forks_only_at_splices() and fuses.are_in_line(cut, cut.terminals.size)
+  require are_distinct(cut.terminals)
+  claim is_route_for(cut, pins) and cut.terminals[0] == uncut.terminals[0]
+  claim cut.terminals.all(each => each.end.joint is :fuse(_) or uncut.terminals.has(each))
+  claim cut.terminals.any(each => each.end.joint is :fuse(_)) or cut.terminals == uncut.terminals
+
+  pins_are_not_fuses(cut.terminals)
+}
+
+// If no link of the route takes the frame's `path`, all its terminals are on one side of that.
+proof fn stays_on_one_side(route: Route, frame: Frame, path: Int, node: Int) {
+  require 0 <= node < route.terminals.size == route.tree.size()
+  require every link in 1..route.tree.size() {
+    not frame.tree.separates(
+      path,
+      route.terminals[route.tree.parents[link]].end.point,
+      route.terminals[link].end.point,
+    )
+  }
+
+  decreases node
+  claim not frame.tree.separates(
+    path,
+    route.terminals[node].end.point,
+    route.terminals[0].end.point,
+  )
+
+  if node > 0 {
+    stays_on_one_side(route, frame, path, route.tree.parents[node])
+  }
+}
+
+proof fn passes_what_is_on_the_way(route: Route, frame: Frame, pins: [Terminal], place: End) {
+  require ends_with(route, pins) and route.terminals.size == route.tree.size()
+  require route.terminals.all(
+    each => each.end.signal == place.signal and each.end.point < frame.size()
+  )
+  require routing.are_at_branches(route.terminals[..route.terminals.size - pins.size], frame, pins)
+  claim fuses.passes(route, route.tree.size(), place, frame) == is_on_the_way(place, pins, frame)
+
+  if place.joint is :fuse(toward) and frame.has_path(place.point, toward) {
+    path = max(place.point, toward)
+    points = routing.points_of(pins)
+    prove every link in 1..route.tree.size() {
+      fuses.link_passes(route, link, place, frame) == frame.tree.separates(
+        path,
+        route.terminals[route.tree.parents[link]].end.point,
+        route.terminals[link].end.point,
+      )
+    }
+
+    if fuses.passes(route, route.tree.size(), place, frame) {
+      prove every terminal in route.terminals {
+        points.any(point => not frame.tree.separates(path, terminal.end.point, point))
+      } by {
+        prove points.has(terminal.end.point) or frame.is_branch(terminal.end.point, points)
+        frame.has_pin_on_same_side(points, terminal.end.point, path)
+      }
+
+      prove points.any(point => frame.tree.is_under(point, path))
+      prove points.any(point => not frame.tree.is_under(point, path))
+    } else {
+      prove every node, terminal in route.terminals {
+        not frame.tree.separates(path, terminal.end.point, route.terminals[0].end.point)
+      } by {
+        stays_on_one_side(route, frame, path, node)
+      }
+
+      prove points.all(point => not frame.tree.separates(path, point, route.terminals[0].end.point))
+    }
+  }
 }
 
 // The ends that `link` parts from the terminal `from`, among the route's first `count`.
@@ -134,11 +242,7 @@ proof fn link_is_bridge(wires: [Wire], route: Route, link: Int) {
 }
 
 proof fn route_has_one_wire_per_pin(wires: [Wire], route: Route, pins: [Terminal]) {
-  require builds(wires, route, pins) and are_distinct(route.terminals)
-  require wires.size <= 1 or every link in 1..route.tree.size() {
-    route.tree.parents[link] < route.terminals.size - pins.size
-  }
-
+  require builds(wires, route, pins)
   claim has_one_wire_per_pin(wires)
 }
 
@@ -156,19 +260,17 @@ proof fn fed_is_drawn(
   supply: Int,
   rating: Int,
 ) {
-  require builds(wires, route, pins) and are_distinct(route.terminals) and 0 < link <= wires.size
+  require builds(wires, route, pins) and 0 < link <= wires.size
   require 0 <= supply <= wires.size and route.terminals[supply].is_supply
   require loads.fed_through(route.tree, route.terminals, link, supply) > rating
   claim feeds_more_than(wires, link - 1, pins, rating)
 
   part = ends_beyond(route, link, supply, route.terminals.size)
   ends_beyond_has(route, link, supply, route.terminals.size)
-  splice_count = route.terminals.size - pins.size
   prove drawn_in(part, route.terminals)
     == loads.fed_through(route.tree, route.terminals, link, supply)
-  prove drawn_in(part, route.terminals[..splice_count]) == 0
   prove drawn_in(part, pins) == drawn_in(part, route.terminals)
-  prove supply >= splice_count and pins[supply - splice_count] == route.terminals[supply]
+  prove pins.has(route.terminals[supply])
   part_shows_load(wires, link - 1, pins, rating, part)
 }
 
@@ -177,23 +279,27 @@ proof fn route_is_thinnest(
   route: Route,
   pins: [Terminal],
   link_loads: [Size],
+  let_in: List<Inflow>,
   standards: Standards,
 ) {
-  require builds(wires, route, pins)
-    and are_distinct(route.terminals)
-    and link_loads.size == route.tree.size()
+  require builds(wires, route, pins) and link_loads.size == route.tree.size()
   require every link, load in link_loads { loads.is_fed(route.tree, route.terminals, link, load) }
+  require let_in.size <= 1 << 48
+  require let_in.is_empty()
+    or (protection.has_fuse(wires, pins) and protection.are_inflows(let_in, wires, pins))
   require every at, wire in wires {
     every gauge in standards.gauges {
-      gauge.area >= wire.gauge.area or gauge.rating < link_loads[at + 1]
+      gauge.area >= wire.gauge.area
+        or gauge.rating < link_loads[at + 1]
+        or (let_in.get(at) is some(inflow) and gauge.rating < inflow.fuse_current())
     }
   }
 
   claim is_thinnest(wires, pins, standards)
 
-  prove every at, wire in wires {
+  prove every at in 0..wires.size {
     every gauge in standards.gauges {
-      if gauge.area < wire.gauge.area { feeds_more_than(wires, at, pins, gauge.rating) }
+      if gauge.rating < link_loads[at + 1] { feeds_more_than(wires, at, pins, gauge.rating) }
     }
   } by {
     prove every supply, terminal in route.terminals {
@@ -207,17 +313,122 @@ proof fn route_is_thinnest(
   }
 }
 
-proof fn ends_are_needed(route: Route, frame: Frame, pins: [Terminal]) {
+proof fn ends_are_needed(route: Route, frame: Frame, pins: [Terminal], places: [End]) {
   require ends_with(route, pins)
     and route.terminals.all(terminal => terminal.end.point < frame.size())
   require routing.are_at_branches(route.terminals[..route.terminals.size - pins.size], frame, pins)
-  claim route.terminals.all(terminal => is_needed(terminal.end, pins, frame))
+  claim route.terminals.all(terminal => is_needed(terminal.end, pins, places, frame))
 }
 
 proof fn load_is_forced(route: Route, pins: [Terminal], link: Int, load: Int) {
-  require ends_with(route, pins) and loads.is_fed(route.tree, route.terminals, link, load)
+  require is_route_for(route, pins) and loads.is_fed(route.tree, route.terminals, link, load)
   claim has_to_feed(pins, load)
 
-  splice_count = route.terminals.size - pins.size
-  prove route.terminals[..splice_count].sum(pin => pin.draws) == 0
+  prove route.terminals.sum(pin => pin.draws) == pins.sum(pin => pin.draws)
+}
+
+proof fn route_has_its_fuses(
+  wires: [Wire],
+  route: Route,
+  pins: [Terminal],
+  places: [End],
+  frame: Frame,
+) {
+  require builds(wires, route, pins) and every place in places {
+    if is_on_the_way(place, pins, frame) { route.terminals.any(each => each.end == place) }
+  }
+
+  claim has_its_fuses(wires, pins, places, frame)
+
+  prove every node, terminal in route.terminals {
+    if terminal.end.joint is :fuse(_) {
+      0 < node < wires.size
+        and wires[node - 1].to == terminal.end
+        and wires[node].from == terminal.end
+    }
+  }
+}
+
+proof fn route_has_fuse(wires: [Wire], route: Route, pins: [Terminal]) {
+  require builds(wires, route, pins)
+  claim protection.has_fuse(wires, pins) == route.has_fuse()
+
+  prove every node in 1..route.terminals.size { wires[node - 1].to == route.terminals[node].end }
+}
+
+// The wires have the ratings that are `fitted` to the route's terminals.
+spec fn has_ratings(wires: [Wire], fitted: [FuseSize?]) -> Bool {
+  fitted.size == wires.size + 1
+    and fitted[0] is none
+    and every at, wire in wires { wire.fuse == fitted[at + 1] }
+}
+
+proof fn fuses_at(wires: [Wire], route: Route, pins: [Terminal], fitted: [FuseSize?], node: Int) {
+  require builds(wires, route, pins) and has_ratings(wires, fitted) and 0 <= node <= wires.size
+  claim protection.rating_at(route.terminals[node].end, wires) == fitted[node]
+  claim protection.own_fuse_at(route.terminals[node].end, pins) == route.terminals[node].own_fuse
+
+  prove node == 0 or wires[node - 1].to == route.terminals[node].end
+  prove route.terminals[node].end.joint is not :pin(_) or pins.has(route.terminals[node])
+}
+
+proof fn brought_alike(wires: [Wire], route: Route, let_in: [Inflow], node: Int, except: Int) {
+  require follows(wires, route) and are_distinct(route.terminals)
+  require 0 <= node <= wires.size == let_in.size
+  claim protection.brought_to(route.terminals[node].end, except, let_in, wires)
+    == inflows.brought_to(node, except, let_in, route)
+
+  prove every at, wire in wires {
+    (wire.to == route.terminals[node].end) == (at + 1 == node)
+      and (wire.from == route.terminals[node].end) == (route.tree.parents[at + 1] == node)
+  }
+}
+
+proof fn route_has_inflows(
+  wires: [Wire],
+  route: Route,
+  pins: [Terminal],
+  fitted: [FuseSize?],
+  let_in: [Inflow],
+) {
+  require builds(wires, route, pins) and has_ratings(wires, fitted)
+  require inflows.add_up(let_in, route, fitted)
+  claim protection.are_inflows(let_in, wires, pins)
+
+  prove let_in.size == wires.size
+  prove every at, wire in wires {
+    let_in[at].at_from == protection.let_into(at, wire.from, let_in, wires, pins)
+  } by {
+    fuses_at(wires, route, pins, fitted, route.tree.parents[at + 1])
+    brought_alike(wires, route, let_in, route.tree.parents[at + 1], at)
+  }
+
+  prove every at, wire in wires {
+    let_in[at].at_to == protection.let_into(at, wire.to, let_in, wires, pins)
+  } by {
+    fuses_at(wires, route, pins, fitted, at + 1)
+    brought_alike(wires, route, let_in, at + 1, at)
+  }
+}
+
+proof fn shown_fault_is_real(
+  fault: Fault,
+  route: Route,
+  pins: [Terminal],
+  places: [End],
+  frame: Frame,
+  standards: Standards,
+) {
+  require is_layout(route, pins, places, frame) and fault.shows_on(route, frame, standards)
+  claim fault.is_real(pins, places, frame, standards)
+
+  prove route.terminals.all(each => each.end.joint is not :pin(_) or pins.has(each))
+
+  if fault is :overloaded(_, _, load) {
+    prove every link in 0..route.terminals.size {
+      if loads.is_fed(route.tree, route.terminals, link, load) { has_to_feed(pins, load) }
+    } by {
+      load_is_forced(route, pins, link, load)
+    }
+  }
 }
