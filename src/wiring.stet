@@ -197,6 +197,37 @@ pub spec fn is_thinnest(wires: [Wire], pins: [Terminal], standards: Standards) -
   }
 }
 
+// Each in-line fuse has a rating from the table that carries all that it feeds, and no lower one
+// would.
+spec fn ratings_suit_loads(wires: [Wire], pins: [Terminal], standards: Standards) -> Bool {
+  opaque
+  every at, wire in wires {
+    if wire.to.joint is :fuse(_) {
+      wire.fuse is some(size)
+        and standards.ratings.any(
+          row => row.size == size and not feeds_more_than(wires, at, pins, row.carries)
+        )
+        and standards.ratings.all(
+          row => row.size >= size or feeds_more_than(wires, at, pins, row.carries)
+        )
+    } else {
+      wire.fuse is none
+    }
+  }
+}
+
+// A fused pin's wire feeds no more than that fuse, from any supply.
+spec fn own_fuses_carry_loads(wires: [Wire], pins: [Terminal]) -> Bool {
+  opaque
+  every at, wire in wires {
+    every pin in pins {
+      if wire.ends_at(pin.end) and pin.own_fuse is some(size) {
+        not feeds_more_than(wires, at, pins, size)
+      }
+    }
+  }
+}
+
 // Each fuse on a path that the signal takes has a wire to it, and the next wire runs from it.
 spec fn has_its_fuses(wires: [Wire], pins: [Terminal], places: [End], frame: Frame) -> Bool {
   opaque
@@ -231,6 +262,8 @@ spec fn are_sized(wires: [Wire], pins: [Terminal], frame: Frame, standards: Stan
   opaque
   is_thick_enough(wires, pins)
     and is_thinnest(wires, pins, standards)
+    and ratings_suit_loads(wires, pins, standards)
+    and own_fuses_carry_loads(wires, pins)
     and wires.all(
       wire => has_stated_length(wire, frame, standards) and standards.gauges.has(wire.gauge)
     )
@@ -425,6 +458,7 @@ fn lay_out(frame: Frame, signal: Size, pins: [Terminal], places: [End]) -> Route
 // On a signal that has a fuse, every supply needs one of its own, which carries its wire's load.
 fn check_own_fuses(route: Route, link_loads: [Size]) {
   proved require are_fed(link_loads, route)
+  claim if succeeds { are_within_own_fuses(link_loads, route) }
   claim if fails Fault(fault) {
     match fault {
       :unfused(end) =>
@@ -515,6 +549,8 @@ fn cut_wires(route: Route, frame: Frame, standards: Standards) -> Net {
   }
 
   proof route_is_thinnest(wires, route, pins, link_loads, let_in, standards)
+  proof route_has_lowest_ratings(wires, route, pins, link_loads, fitted, standards)
+  proof route_spares_own_fuses(wires, route, pins, link_loads)
   Net { wires, loads: link_loads[1..], fuse_currents }
 }
 

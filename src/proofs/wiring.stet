@@ -86,30 +86,48 @@ proof fn drawn_is_fed(
   prove drawn_in(part, pins) <= drawn_in(part, route.terminals)
 }
 
-proof fn route_is_thick_enough(wires: [Wire], route: Route, pins: [Terminal], link_loads: [Size]) {
-  require builds(wires, route, pins) and link_loads.size == route.tree.size()
-  require every at, wire in wires { wire.gauge.rating >= link_loads[at + 1] }
-  require every link in 0..route.tree.size() {
+// No supply feeds more through a link than its load.
+spec fn are_upper_bounds(link_loads: [Size], route: Route) -> Bool {
+  link_loads.size == route.tree.size() and every link in 0..route.tree.size() {
     every supply, terminal in route.terminals {
       if terminal.is_supply {
         link_loads[link] >= loads.fed_through(route.tree, route.terminals, link, supply)
       }
     }
   }
+}
 
-  claim is_thick_enough(wires, pins)
+proof fn feeds_its_load_at_most(
+  wires: [Wire],
+  route: Route,
+  pins: [Terminal],
+  link_loads: [Size],
+  at: Int,
+  limit: Int,
+) {
+  require builds(wires, route, pins) and are_upper_bounds(link_loads, route)
+  require 0 <= at < wires.size and link_loads[at + 1] <= limit
+  claim not feeds_more_than(wires, at, pins, limit)
 
   prove every part: List<End> {
-    every at, wire in wires {
-      if is_only_way_in(wires, at, part)
-          and pins.any(pin => pin.is_supply and not part.has(pin.end)) {
-        drawn_in(part, pins) <= wire.gauge.rating
-      }
+    if is_only_way_in(wires, at, part)
+        and pins.any(pin => pin.is_supply and not part.has(pin.end)) {
+      drawn_in(part, pins) <= limit
     }
   } by {
     if route.terminals.find_where(pin => pin.is_supply and not part.has(pin.end)) is some(supply) {
       drawn_is_fed(wires, route, pins, part, at + 1, supply)
     }
+  }
+}
+
+proof fn route_is_thick_enough(wires: [Wire], route: Route, pins: [Terminal], link_loads: [Size]) {
+  require builds(wires, route, pins) and are_upper_bounds(link_loads, route)
+  require every at, wire in wires { wire.gauge.rating >= link_loads[at + 1] }
+  claim is_thick_enough(wires, pins)
+
+  prove every at, wire in wires { not feeds_more_than(wires, at, pins, wire.gauge.rating) } by {
+    feeds_its_load_at_most(wires, route, pins, link_loads, at, wire.gauge.rating)
   }
 }
 
@@ -274,6 +292,28 @@ proof fn fed_is_drawn(
   part_shows_load(wires, link - 1, pins, rating, part)
 }
 
+proof fn feeds_its_load(
+  wires: [Wire],
+  route: Route,
+  pins: [Terminal],
+  link_loads: [Size],
+  at: Int,
+  limit: Int,
+) {
+  require builds(wires, route, pins) and are_fed(link_loads, route)
+  require 0 <= at < wires.size and 0 <= limit < link_loads[at + 1]
+  claim feeds_more_than(wires, at, pins, limit)
+
+  prove every supply, terminal in route.terminals {
+    if terminal.is_supply
+        and link_loads[at + 1] == loads.fed_through(route.tree, route.terminals, at + 1, supply) {
+      feeds_more_than(wires, at, pins, limit)
+    }
+  } by {
+    fed_is_drawn(wires, route, pins, at + 1, supply, limit)
+  }
+}
+
 proof fn route_is_thinnest(
   wires: [Wire],
   route: Route,
@@ -282,8 +322,7 @@ proof fn route_is_thinnest(
   let_in: List<Inflow>,
   standards: Standards,
 ) {
-  require builds(wires, route, pins) and link_loads.size == route.tree.size()
-  require every link, load in link_loads { loads.is_fed(route.tree, route.terminals, link, load) }
+  require builds(wires, route, pins) and are_fed(link_loads, route)
   require let_in.size <= 1 << 48
   require let_in.is_empty()
     or (protection.has_fuse(wires, pins) and protection.are_inflows(let_in, wires, pins))
@@ -302,14 +341,7 @@ proof fn route_is_thinnest(
       if gauge.rating < link_loads[at + 1] { feeds_more_than(wires, at, pins, gauge.rating) }
     }
   } by {
-    prove every supply, terminal in route.terminals {
-      if terminal.is_supply
-          and link_loads[at + 1] == loads.fed_through(route.tree, route.terminals, at + 1, supply) {
-        feeds_more_than(wires, at, pins, gauge.rating)
-      }
-    } by {
-      fed_is_drawn(wires, route, pins, at + 1, supply, gauge.rating)
-    }
+    feeds_its_load(wires, route, pins, link_loads, at, gauge.rating)
   }
 }
 
@@ -429,6 +461,61 @@ proof fn shown_fault_is_real(
       if loads.is_fed(route.tree, route.terminals, link, load) { has_to_feed(pins, load) }
     } by {
       load_is_forced(route, pins, link, load)
+    }
+  }
+}
+
+proof fn route_has_lowest_ratings(
+  wires: [Wire],
+  route: Route,
+  pins: [Terminal],
+  link_loads: [Size],
+  fitted: [FuseSize?],
+  standards: Standards,
+) {
+  require builds(wires, route, pins)
+    and are_fed(link_loads, route)
+    and are_upper_bounds(link_loads, route)
+  require has_ratings(wires, fitted) and are_lowest(fitted, route, link_loads, standards)
+  claim ratings_suit_loads(wires, pins, standards)
+
+  prove every at in 0..wires.size {
+    every row in standards.ratings {
+      feeds_more_than(wires, at, pins, row.carries) == (link_loads[at + 1] > row.carries)
+    }
+  } by {
+    if link_loads[at + 1] > row.carries {
+      feeds_its_load(wires, route, pins, link_loads, at, row.carries)
+    } else {
+      feeds_its_load_at_most(wires, route, pins, link_loads, at, row.carries)
+    }
+  }
+}
+
+spec fn are_within_own_fuses(link_loads: [Size], route: Route) -> Bool {
+  link_loads.size == route.tree.size() == route.terminals.size
+    and every link in 1..route.tree.size() {
+      every node in [route.tree.parents[link], link] {
+        if route.terminals[node].own_fuse is some(size) { link_loads[link] <= size }
+      }
+    }
+}
+
+proof fn route_spares_own_fuses(wires: [Wire], route: Route, pins: [Terminal], link_loads: [Size]) {
+  require builds(wires, route, pins) and are_upper_bounds(link_loads, route)
+  require are_within_own_fuses(link_loads, route)
+  claim own_fuses_carry_loads(wires, pins)
+
+  prove every at, wire in wires {
+    every pin in route.terminals {
+      if wire.ends_at(pin.end) and pin.own_fuse is some(size) {
+        not feeds_more_than(wires, at, pins, size)
+      }
+    }
+  } by {
+    prove pin == route.terminals[at + 1] or pin == route.terminals[route.tree.parents[at + 1]]
+    if pin.own_fuse is some(fuse) {
+      feeds_its_load_at_most(wires, route, pins, link_loads, at, fuse)
     }
   }
 }
