@@ -1,4 +1,6 @@
 // The rules that one signal's wires keep if it has fuses. Only claims use these.
+part proofs/protection
+
 import ./inflows { Inflow }
 import ./routing { End, Terminal }
 import ./units { FuseSize }
@@ -54,4 +56,55 @@ pub spec fn lets_in_more_than(wires: [Wire], at: Int, pins: [Terminal], rating: 
       and let_in.get(at) is some(inflow)
       and max(inflow.at_from, inflow.at_to) > rating
   }
+}
+
+// Each wire is rated for its fuse current.
+spec fn are_rated_for(wires: [Wire], let_in: [Inflow]) -> Bool {
+  let_in.size == wires.size and every at, wire in wires {
+    wire.gauge.rating >= max(let_in[at].at_from, let_in[at].at_to)
+  }
+}
+
+// The current that leaves `end` by the wire at `at`. Each of `flows` runs from `from` to `to`.
+spec fn leaving_by(at: Int, end: End, flows: [Int], wires: [Wire]) -> Int {
+  wire = wires.get(at) else return 0
+  flow = flows.get(at) else return 0
+  if wire.to == end { -flow } else if wire.from == end { flow } else { 0 }
+}
+
+// The wires could carry these currents with no fuse above its rating. Current comes in only through
+// a fused pin, but it may go out anywhere, as it does at a short.
+spec fn blow_no_fuse(flows: [Int], wires: [Wire], pins: [Terminal]) -> Bool {
+  opaque
+  flows.size == wires.size and every end: End {
+    range_list(0, wires.size).sum(at => leaving_by(at, end, flows, wires))
+        <= (own_fuse_at(end, pins) else 0)
+      and if rating_at(end, wires) is some(rating) {
+        every at in 0..wires.size { leaving_by(at, end, flows, wires) <= rating }
+      }
+  }
+}
+
+spec fn is_within(flow: Int?, wire: Wire) -> Bool {
+  flow is some(current) and -wire.gauge.rating <= current <= wire.gauge.rating
+}
+
+// Whatever is drawn or shorted, a wire can't be above its rating unless some fuse is above its own.
+spec fn cannot_burn(wires: [Wire], pins: [Terminal]) -> Bool {
+  opaque
+  every flows: List<Int> {
+    if blow_no_fuse(flows, wires, pins) {
+      every at, wire in wires { is_within(flows.get(at), wire) }
+    }
+  }
+}
+
+// No supply gets round the fuses, and each wire is rated for all that they can let into it.
+pub spec fn is_protected(wires: [Wire], pins: [Terminal]) -> Bool {
+  opaque
+  pins.all(pin => not pin.is_supply or pin.own_fuse is not none)
+    and (any let_in: List<Inflow> {
+      are_inflows(let_in, wires, pins) and are_rated_for(wires, let_in)
+    })
+    and cannot_burn(wires, pins)
 }

@@ -264,6 +264,7 @@ spec fn are_sized(wires: [Wire], pins: [Terminal], frame: Frame, standards: Stan
     and is_thinnest(wires, pins, standards)
     and ratings_suit_loads(wires, pins, standards)
     and own_fuses_carry_loads(wires, pins)
+    and (protection.is_protected(wires, pins) or not protection.has_fuse(wires, pins))
     and wires.all(
       wire => has_stated_length(wire, frame, standards) and standards.gauges.has(wire.gauge)
     )
@@ -458,6 +459,10 @@ fn lay_out(frame: Frame, signal: Size, pins: [Terminal], places: [End]) -> Route
 // On a signal that has a fuse, every supply needs one of its own, which carries its wire's load.
 fn check_own_fuses(route: Route, link_loads: [Size]) {
   proved require are_fed(link_loads, route)
+  claim if succeeds {
+    route.terminals.all(pin => not pin.is_supply or pin.own_fuse is not none)
+  }
+
   claim if succeeds { are_within_own_fuses(link_loads, route) }
   claim if fails Fault(fault) {
     match fault {
@@ -546,6 +551,10 @@ fn cut_wires(route: Route, frame: Frame, standards: Standards) -> Net {
   proof route_has_fuse(wires, route, pins)
   prove if has_fuse { protection.are_inflows(let_in, wires, pins) } by {
     route_has_inflows(wires, route, pins, fitted, let_in)
+  }
+
+  prove if has_fuse { protection.is_protected(wires, pins) } by {
+    protection.rated_wires_are_protected(wires, pins, let_in)
   }
 
   proof route_is_thinnest(wires, route, pins, link_loads, let_in, standards)
