@@ -2,6 +2,7 @@
 
 ## Open questions
 - **Does an in-line fuse count in a model where it isn't fitted?** It's taken not to. If that model has no other fuse on the signal, its supplies needn't be `fused`, its wires are sized for their load alone, and it adds nothing to `Fuse A`.
+- **Should a regenerating motor count toward a fuse current?** README.md has it written with `draws` alone, so it needs no `fused` line and adds nothing. Yet it could feed a short while the scooter brakes, on top of what the battery's fuse lets through.
 
 ## Rules that must always hold
 1. All the pins on a signal are joined.

@@ -1,6 +1,6 @@
 # Scooter wiring harness sheets
 
-Turns a scooter's connections and optional equipment into the set of distinct harnesses that the factory needs. Each gets a cutting list, a list of splices, a pin chart and continuity tests.
+Turns a scooter's connections and optional equipment into the set of distinct harnesses that the factory needs. Each gets a cutting list, a list of splices, a pin chart and continuity tests, and a list of in-line fuses if the design has fuses.
 
     stet build                                                     # writes tmp/main
     tmp/main example/small.txt                                     # prints all the sheets
@@ -11,22 +11,26 @@ The folder for `--out` has to be new. The exit code is 1 for a mistake in the de
 In the CSV files, a name that a spreadsheet would take for a formula, a number or a date gets a `'` in front. These marks can't cover every spreadsheet's guesses: `五月五日` and `￥5` have none, for example.
 
 ## Writing a design
-A design is one or more UTF-8 files, which are read in order. [example/small.txt](example/small.txt) is a short one. A name is one word in any language, and is declared before it's used. A comment begins at a `#` that starts a line's first word, or is a word by itself. Any other word that starts with `#`, such as `#2`, is refused, but `XT#30` is a name.
+A design is one or more UTF-8 files, which are read in order. [example/small.txt](example/small.txt) is a short one, and [example/fused.txt](example/fused.txt) has fuses. A name is one word in any language, and is declared before it's used. A comment begins at a `#` that starts a line's first word, or is a word by itself. Any other word that starts with `#`, such as `#2`, is refused, but `XT#30` is a name.
 
 | Line | What it says |
 |-|-|
 | `gauge 0.5mm2 5A` | A row of the company's table: a thickness, and the most that it may carry. |
+| `rating 5A carries 3.75A` | A row of the company's table of in-line fuses, and the most load that it may carry, which can't exceed its rating. |
 | `slack pin 25mm` | Added for each end of a wire that's at a pin. Required. |
 | `slack splice 10mm` | Added for each end that's at a splice. Required. |
+| `slack fuse 20mm` | Added for each end that's at an in-line fuse. |
 | `path deck neck 300mm` | A cable path from a point on the frame to a new point. The first path names two new ones. |
 | `path neck bar 700mm slack 60mm` | The same, with slack for every wire that takes it, as across a folding joint. |
 | `signal 12V red` | A signal, and its wires' color. |
+| `fuse 12V at deck toward neck` | An in-line fuse at deck, on that signal's way to neck. One `path` line has to join the two points, either way round. A signal may have a fuse at each end of a path. |
 | `connector HEAD at bar housing SM-3P` | A connector, its point and its part number. Its pins follow. |
 | `pin 1 12V` | A cavity and its signal. With no signal, it's a spare. |
 | `pin 4 STOP optional` | A pin that's left open in a model where it's alone on its signal. In any other model, it's wired as usual. |
-| `equipment led` | Something that a model can have. Its `draws` and `supplies` lines follow. |
+| `equipment led` | Something that a model can have. Its `draws`, `supplies` and `fused` lines follow. |
 | `draws 0.4A HEAD.1 HEAD.2` | The most current that it takes through each of these pins. A ground pin draws its return current. |
 | `supplies POWER.1 POWER.2` | It feeds these pins' signals, as a battery does on both of its poles. A pin may draw as well. |
+| `fused 30A POWER.1` | It has its own fuse or cut-off behind each of these pins, and has already said that it supplies them. |
 | `standard battery` | Equipment that every model has. |
 | `model Tour halogen tail-light` | A model, and its other equipment. |
 
@@ -34,44 +38,61 @@ A model has the connectors whose pins its equipment names. Equipment has to draw
 
 Where two or more items of a model supply one signal, as a charger and a battery do, each pin that supplies it needs a `draws` line too, for the most that it takes from the others. `draws 0A` will do.
 
+A design with a `fuse` line needs a `rating` line and `slack fuse`. No fuse is 0A.
+
 ## How it's wired
 - A splice goes at each point where a signal goes three or more ways. A pin counts as a way, so no pin takes two wires.
-- A wire's load is all that's drawn beyond it, as seen from a supply. It gets the thinnest gauge that's rated for that.
+- A wire's load is all that's drawn beyond it, as seen from a supply. It gets the thinnest gauge that's rated for that, and for its fuse current if it has one.
 - A pin that both draws and supplies counts as fed, since nothing tells a battery from a motor. So a model with no battery isn't refused if its motor has a `supplies` line. Write a regenerating motor with `draws` alone, at the larger of its two currents.
-- Models share a harness if they have the same connectors, and wires with the same ends, lengths and thicknesses. The cutting list shows the highest load among them.
+- Models share a harness if they have the same connectors, and wires with the same ends, lengths and thicknesses, and in-line fuses with the same ratings. Their equipment's own fuses may differ. The sheets show the highest load among them.
+
+## Fuses
+- An in-line fuse is fitted only in a model whose signal takes that path. It cuts that wire into two wires with the same load, and gets the lowest rating that carries that load.
+- For each end of a wire, the `fused` pins on that side are added up, with each in-line fuse on the way passing its rating at most. The larger sum is the wire's fuse current. A pin with no `supplies` line adds nothing, even a regenerating motor's.
+- **Wires on a signal with no fuse, such as a ground, are sized for their load alone.**
+- If a wired signal has a fuse of either kind, each pin that supplies it has to be `fused`, at no less than its wire's load.
+- If a design has any `fuse` or `fused` line, each cutting list ends in a column `Fuse A`. It has the highest fuse current among the harness's models, and is blank if none has a fuse on that signal. A Fuses sheet then follows Splices, and lists the in-line fuses as F1, F2 and so on, in the design's order.
+- Run the continuity tests with the fuses in.
 
 ## What's proved, and what's tested
-The proofs start from the table, paths, connectors, equipment and models as their lines were read.
+The proofs start from the tables, paths, fuses, connectors, equipment and models as their lines were read.
 
 **Each model's pins**
 - A model has just the connectors that its own and the standard equipment plug into.
-- Each of their pins that has a signal is listed once, on that signal, at its connector's point, and with the draw and the supply that its equipment states.
+- Each of their pins that has a signal is listed once, on that signal, at its connector's point, and with the draw, the supply and the fuse that its equipment states.
 - If two items supply one signal, each pin that supplies it has a `draws` line.
 
 **Each model's harness**
-- All the pins on a signal are joined, and a signal's wires touch only its own cavities and splices.
+- All the pins on a signal are joined, and a signal's wires touch only its own cavities, splices and fuses.
 - Every pin that has a signal has a wire, unless it's optional and is alone on that signal.
 - No wire is doubled or lies on a loop, a pin takes one wire at most, and a splice is only where its signal branches.
 - Each wire's length is its path plus the stated slack.
-- Each wire's gauge is the thinnest in the table that's rated for all that's drawn beyond it, from any supply.
+- Each wire's gauge is the thinnest in the table that's rated for all that's drawn beyond it, from any supply, and for its fuse current if its signal has a fuse.
+- An in-line fuse is fitted just if its signal takes that path, and it's between two wires.
+- Each in-line fuse has the lowest rating that carries all that's drawn beyond it, and the load on a `fused` pin's wire doesn't exceed that fuse.
+- On a signal that has a fuse, every supply is fused. Whatever is drawn or shorted at its pins, splices and fuses, its supplies can't put a wire above its rating unless some fuse is above its own.
 - Every model gets a harness, which is the very one that it would get by itself, and no harness is listed twice.
 
 **Refusals.** Once all its lines are accepted, a design is refused only if:
-- it has no gauge, lacks one of the two slacks, or has no model;
+- it has no gauge, lacks the slack for a pin or a splice, or has no model;
+- it has a `fuse` line, and no rating or no slack for a fuse;
 - no equipment names one of its connectors;
 - an item of equipment names no pin, or leaves out a pin of its connectors that has a signal;
-- a model has no equipment, has an item twice, has two items on one connector, or has two that supply one signal and lacks a `draws` line for a pin that supplies it; or
-- in some model, a pin draws what nothing supplies, a pin that isn't optional is alone on its signal, no gauge can carry what a wire has to feed, or two ends that have to be joined would be 0 mm apart, slack included.
+- a model has no equipment, has an item twice, has two items on one connector, or has two that supply one signal and lacks a `draws` line for a pin that supplies it;
+- in some model, a pin draws what nothing supplies, a pin that isn't optional is alone on its signal, no gauge can carry what a wire has to feed, or two ends that have to be joined would be 0 mm apart, slack included;
+- in some model, a wired signal has a fuse and a supply that isn't `fused`; or
+- as some model's wires are routed, the load on a `fused` pin's wire exceeds that fuse, no rating carries an in-line fuse's load, or no gauge is rated for a fuse current.
 
 **The sheets**
 - None is issued until the design is read and all the models have their harnesses.
-- A cutting list has one row for each of its harness's wires, with that wire's length, thickness and ends. No two of its splices have the same name. How a thickness and a pin's name are spelled is only tested.
+- A cutting list has one row for each of its harness's wires, with that wire's length, thickness and ends. No two of its splices have the same name, and nor do two of its fuses. How a thickness and a pin's name are spelled is only tested.
 - The summary has each harness's counts of connectors and wires, and its total length.
 
 **Only tested**
 - Reading the lines and refusing bad ones, such as a name that could be mistaken for another, or a word like `#2`. Also the messages and the exit codes.
-- That each wire goes to the nearest splice.
-- The sheets' other cells, among them which models take each harness, the wires' colors and loads, and the count of splices, and all of the splice lists, pin charts and continuity tests. For 2,000 random designs, every cell, or else the refusal, is checked against a separate, plain implementation.
+- That each wire goes to the nearest splice, and that its fuses cut it in the order that it passes them.
+- The sheets' other cells, among them which models take each harness, the wires' colors, loads and fuse currents, and the count of splices, and all of the splice lists, fuse lists, pin charts and continuity tests. For 2,000 random designs, each with fuses and without, every cell, or else the refusal, is checked against a separate, plain implementation.
+- That a design with no fuses gets the sheets that it did before there were any.
 - Printing the pages and writing the CSV files. The command is run on 200 of those designs, and all that it prints and saves is checked.
 - That the folder appears whole or not at all, with simulated kills, power cuts and disk failures.
 
