@@ -100,8 +100,6 @@ pub fn fit(take route: Route, frame: Frame, fuses: [End]) -> Route {
   var cut = Route { terminals: [route.terminals[0]], tree: Tree.new() }
   var moved_to: List<Size> = [0]
   for link in 1..route.tree.size() {
-    invariant cut.forks_only_at_splices() and are_in_line(cut, cut.terminals.size)
-    invariant are_distinct(cut.terminals)
     invariant adds_only_fuses(cut.terminals, route.terminals[..link], fuses)
     invariant moved_to.size == link and (link > 1 or cut.terminals.size == 1)
     invariant every node, moved in moved_to {
@@ -113,7 +111,6 @@ pub fn fit(take route: Route, frame: Frame, fuses: [End]) -> Route {
 
     parent = route.tree.parents[link]
     places = places_between(frame, route.terminals[parent].end, route.terminals[link].end)
-    prove every place: End { places.has(place) == link_passes(route, link, place, frame) }
     spec before = unfitted
     add_pieces(edit cut, edit unfitted, moved_to[parent], places, route.terminals[link])
     prove every place: End {

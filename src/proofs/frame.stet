@@ -113,8 +113,6 @@ pub proof fn Frame.has_pin_on_same_side(self, points: [Size], point: Size, path:
         link == path
       }
     } by {
-      prove points.any(each => @tree.is_under(each, link))
-      prove points.any(each => not @tree.is_under(each, link))
       if points.first_where(each => @tree.is_under(each, link)) is some(below) {
         under_in_turn(@tree, below, link, path)
       }
@@ -124,10 +122,5 @@ pub proof fn Frame.has_pin_on_same_side(self, points: [Size], point: Size, path:
         under_in_turn(@tree, above, path, link)
       }
     }
-
-    prove @paths_at(point, points, @size())
-      <= range_list(1, @size()).count(link => link == path)
-      <= 1
-    prove points.count_of(point) == 0
   }
 }

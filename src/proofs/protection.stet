@@ -107,7 +107,6 @@ pub proof fn rated_wires_are_protected(wires: [Wire], pins: [Terminal], let_in: 
   )
   claim is_protected(wires, pins)
 
-  prove is_tree_with(let_in, wires, pins)
   prove every flows: List<Int> {
     if blow_no_fuse(flows, wires, pins) {
       every at, wire in wires { is_within(flows.get(at), wire) }

@@ -60,8 +60,6 @@ proof fn route_joins_all(wires: [Wire], route: Route, pins: [Terminal]) {
   } by {
     prove every node, terminal in route.terminals {
       part.has(terminal.end) == part.has(route.terminals[0].end)
-    } by {
-      side_of(wires, route, part, route.tree.size(), node)
     }
   }
 }
@@ -82,8 +80,6 @@ proof fn drawn_is_fed(
   prove every node, terminal in route.terminals {
     if part.has(terminal.end) { route.tree.separates(link, node, supply) }
   }
-
-  prove drawn_in(part, pins) <= drawn_in(part, route.terminals)
 }
 
 // No supply feeds more through a link than its load.
@@ -141,11 +137,6 @@ proof fn uncut_is_route_for(route: Route, frame: Frame, pins: [Terminal]) {
 
   claim route.terminals.all(each => each.end.joint is not :fuse(_))
   claim is_route_for(route, pins)
-
-  splices = route.terminals[..route.terminals.size - pins.size]
-  prove route.terminals == splices + pins
-  prove splices.filter(each => each.end.joint is :pin(_)).is_empty()
-  prove pins.filter(each => each.end.joint is :pin(_)) == pins
 }
 
 proof fn pins_are_not_fuses(terminals: [Terminal]) {
@@ -201,32 +192,19 @@ proof fn passes_what_is_on_the_way(route: Route, frame: Frame, pins: [Terminal],
   if place.joint is :fuse(toward) and frame.has_path(place.point, toward) {
     path = max(place.point, toward)
     points = routing.points_of(pins)
-    prove every link in 1..route.tree.size() {
-      fuses.link_passes(route, link, place, frame) == frame.tree.separates(
-        path,
-        route.terminals[route.tree.parents[link]].end.point,
-        route.terminals[link].end.point,
-      )
-    }
 
     if fuses.passes(route, route.tree.size(), place, frame) {
       prove every terminal in route.terminals {
         points.any(point => not frame.tree.separates(path, terminal.end.point, point))
       } by {
-        prove points.has(terminal.end.point) or frame.is_branch(terminal.end.point, points)
         frame.has_pin_on_same_side(points, terminal.end.point, path)
       }
-
-      prove points.any(point => frame.tree.is_under(point, path))
-      prove points.any(point => not frame.tree.is_under(point, path))
     } else {
       prove every node, terminal in route.terminals {
         not frame.tree.separates(path, terminal.end.point, route.terminals[0].end.point)
       } by {
         stays_on_one_side(route, frame, path, node)
       }
-
-      prove points.all(point => not frame.tree.separates(path, point, route.terminals[0].end.point))
     }
   }
 }
@@ -371,21 +349,11 @@ proof fn route_has_its_fuses(
   }
 
   claim has_its_fuses(wires, pins, places, frame)
-
-  prove every node, terminal in route.terminals {
-    if terminal.end.joint is :fuse(_) {
-      0 < node < wires.size
-        and wires[node - 1].to == terminal.end
-        and wires[node].from == terminal.end
-    }
-  }
 }
 
 proof fn route_has_fuse(wires: [Wire], route: Route, pins: [Terminal]) {
   require builds(wires, route, pins)
   claim protection.has_fuse(wires, pins) == route.has_fuse()
-
-  prove every node in 1..route.terminals.size { wires[node - 1].to == route.terminals[node].end }
 }
 
 // The wires have the ratings that are `fitted` to the route's terminals.
@@ -399,9 +367,6 @@ proof fn fuses_at(wires: [Wire], route: Route, pins: [Terminal], fitted: [FuseSi
   require builds(wires, route, pins) and has_ratings(wires, fitted) and 0 <= node <= wires.size
   claim protection.rating_at(route.terminals[node].end, wires) == fitted[node]
   claim protection.own_fuse_at(route.terminals[node].end, pins) == route.terminals[node].own_fuse
-
-  prove node == 0 or wires[node - 1].to == route.terminals[node].end
-  prove route.terminals[node].end.joint is not :pin(_) or pins.has(route.terminals[node])
 }
 
 proof fn brought_alike(wires: [Wire], route: Route, let_in: [Inflow], node: Int, except: Int) {
@@ -435,6 +400,7 @@ proof fn route_has_inflows(
     brought_alike(wires, route, let_in, route.tree.parents[at + 1], at)
   }
 
+  // The same goes for each wire's other end.
   prove every at, wire in wires {
     let_in[at].at_to == protection.let_into(at, wire.to, let_in, wires, pins)
   } by {
@@ -513,7 +479,6 @@ proof fn route_spares_own_fuses(wires: [Wire], route: Route, pins: [Terminal], l
       }
     }
   } by {
-    prove pin == route.terminals[at + 1] or pin == route.terminals[route.tree.parents[at + 1]]
     if pin.own_fuse is some(fuse) {
       feeds_its_load_at_most(wires, route, pins, link_loads, at, fuse)
     }
