@@ -301,15 +301,27 @@ pub spec fn Fault.is_real(
       and pins.any(pin => pin.end == end and pin.is_supply and pin.own_fuse is none)
       and (pins.any(pin => pin.own_fuse is not none)
         or places.any(place => is_on_the_way(place, pins, frame)))
-    :fuse_overloaded(_, _, _) | :no_rating(_, _) | :unprotected(_, _, _) => any route: Route {
-      is_layout(route, pins, places, frame) and @shows_on(route, frame, standards)
-    }
+    :fuse_overloaded(_, _, _) | :no_rating(_, _) | :unprotected(_, _, _) =>
+      @shows_on_a_layout(pins, places, frame, standards)
     :no_length(from, to) => from != to
       and is_needed(from, pins, places, frame)
       and is_needed(to, pins, places, frame)
       and (from.joint is :splice | :fuse(_) or pins.size == 2)
+      and @shows_on_a_layout(pins, places, frame, standards)
       and path_between(from, to, frame) + slack_between(from, to, frame, standards) == 0
     :alone(end) => pins is [only] and only.end == end and not only.is_optional
+  }
+}
+
+spec fn Fault.shows_on_a_layout(
+  self,
+  pins: [Terminal],
+  places: [End],
+  frame: Frame,
+  standards: Standards,
+) -> Bool {
+  any route: Route {
+    is_layout(route, pins, places, frame) and @shows_on(route, frame, standards)
   }
 }
 
