@@ -1,8 +1,7 @@
 # Notes
 
 ## Open questions
-- **Does an in-line fuse count in a model where it isn't fitted?** It's taken not to. If that model has no other fuse on the signal, its supplies needn't be `fused`, its wires are sized for their load alone, and it adds nothing to `Fuse A`.
-- **Should a regenerating motor count toward a fuse current?** README.md has it written with `draws` alone, so it needs no `fused` line and adds nothing. Yet it could feed a short while the scooter brakes, on top of what the battery's fuse lets through.
+- **What should happen when a path's size isn't rated for a wire's load or fuse current?** The ticket has every wire on the path cut from that size, which would break rules 4 and 12. So that wire alone takes the thinnest gauge above the size that is rated for it, though the company may not have flex-tested that one, and the sheets don't point it out. Should the design be refused instead?
 
 ## Rules that must always hold
 1. All the pins on a signal are joined.
@@ -18,12 +17,17 @@
 11. A design is refused only if it breaks the rules for writing one in README.md, or for a reason below.
 12. On a signal that has a fuse, no wire is rated below what the fuses can let into it, in any model that takes its harness.
 13. No fuse has more load than it may carry.
-14. A design with no `fuse` or `fused` line gets the sheets that it got before there were fuses, byte for byte.
+14. A design with no `fuse` or `fused` line gets the sheets that it got before there were fuses, byte for byte, unless it names a size.
+15. A wire that runs along paths with sizes is never thinner than any of them. It's cut from the thickest of them, unless that would break rule 4 or 12.
+16. A size changes no wire's ends or length, and no thickness of a wire that doesn't run along its path.
+17. A design that names no size gets the sheets that it got before there were sizes, byte for byte.
 
 ## Other rules
 - A model is refused if a pin draws current that nothing supplies, if no gauge can carry a load, if a wire would be 0 mm long, or if two items of its equipment need the same connector. So is one with no equipment or with an item twice, and so is an item that names no pin, even if no model has it. Only a design's first mistake is reported.
 - A model is refused if a pin is alone on its signal and isn't optional. If one of its pins draws what nothing supplies, optional or not, that's reported instead.
 - A model is refused if a wired signal has a fuse of either kind and a pin that supplies it isn't `fused`, if the load on a `fused` pin's wire exceeds that fuse, if no rating carries an in-line fuse's load, or if no gauge is rated for a fuse current. On one signal, they're reported in that order.
+- A wire on a path with a size is refused if no gauge of that size or more is rated for it, even if a thinner one is.
+- An in-line fuse doesn't count in a model where it isn't fitted. If that model has no other fuse on the signal, its supplies needn't be `fused`, its wires have no fuse current, and it adds nothing to `Fuse A`.
 - The load on a `fused` pin's wire counts in either direction, so a battery's fuse has to carry its charging current too.
 - Each piece of a cut wire has to be longer than 0 mm. A path's slack goes to the piece that runs along that path.
 - An in-line fuse on a signal that nothing supplies, such as a data line, gets the lowest rating, and `Fuse A` is 0.
@@ -32,7 +36,8 @@
 - An optional pin that's alone gets no wire. It's charted as empty, and isn't tested. Its connector stays in the harness even if all its cavities are empty.
 - A connector with no pins, or only spares, is always refused, since no equipment can name it.
 - Connectors match by name, so two with different names are different even if they have the same point, housing and pins. Names are compared exactly, including their case.
-- Current alone decides a thickness, so the table's ratings have to allow for voltage drop, heat in a bundle and contacts.
+- A path's size counts even if the path is 0 mm long.
+- Apart from the paths' sizes, current alone decides a thickness, so the table's ratings have to allow for voltage drop, heat in a bundle and contacts.
 - No model takes thicker wire than it would get by itself. Two models that differ in one wire's thickness get two harnesses.
 - Each supply feeds every load by itself, and states no limit. A small charger on the battery's signal is wired as if it fed the motor, so give it a signal of its own.
 - Harnesses are numbered by the first model that needs each, so an edit to the design can renumber them, and their wires, splices and fuses too.
