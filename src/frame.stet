@@ -2,7 +2,7 @@
 part proofs/frame
 
 import ./tree { Tree }
-import ./units { Millimeters }
+import ./units { Area, Millimeters }
 
 // A point is a node of `tree`. Each list has an entry for each point, which is about the path from
 // its parent. A path's slack is added to every wire that takes it, as across a folding joint.
@@ -10,21 +10,33 @@ pub type Frame {
   pub readonly tree: Tree,
   pub readonly lengths: List<Size>,
   pub readonly slacks: List<Size>,
+  pub readonly areas: List<Size>,  // The wire size that a path names, or 0 if it names none.
 }
-  claim @lengths.size == @tree.size() and @slacks.size == @tree.size()
+  claim @lengths.size == @tree.size()
+    and @slacks.size == @tree.size()
+    and @areas.size == @tree.size()
 
 // Returns a frame that has only its first point.
-pub fn Frame.new() -> Frame { Frame { tree: Tree.new(), lengths: [0], slacks: [0] } }
+pub fn Frame.new() -> Frame {
+  Frame { tree: Tree.new(), lengths: [0], slacks: [0], areas: [0] }
+}
 
 pub fn Frame.size(self) -> Size { @tree.size() }
 
 // Adds a path to a new point, which gets the next number.
-pub fn Frame.add_path(edit self, from: Size, length: Millimeters, slack: Millimeters) {
+pub fn Frame.add_path(
+  edit self,
+  from: Size,
+  length: Millimeters,
+  slack: Millimeters,
+  area: Area? = none,
+) {
   require from < @size()
 
   @tree.add(from)
   @lengths.push(length)
   @slacks.push(slack)
+  @areas.push(area else 0)
 }
 
 // Whether one path joins the two points, either way round.

@@ -3,17 +3,23 @@ import ./units { Area, Milliamps }
 
 pub data Gauge { area: Area, rating: Milliamps }
 
-// Returns the thinnest wire that can carry `load`. The table may be in any order.
-pub fn thinnest_for(gauges: [Gauge], load: Int) -> Gauge? {
-  claim (result is none) == gauges.all(gauge => gauge.rating < load)
-  claim if result is some(chosen) { gauges.has(chosen) and chosen.rating >= load }
+// Returns the thinnest wire that can carry `load` and has `least_area` or more. The table may be in
+// any order.
+pub fn thinnest_for(gauges: [Gauge], load: Int, least_area: Size = 0) -> Gauge? {
+  claim (result is none) == gauges.all(gauge => gauge.rating < load or gauge.area < least_area)
+  claim if result is some(chosen) {
+    gauges.has(chosen) and chosen.rating >= load and chosen.area >= least_area
+  }
+
   claim if result is some(chosen) {
     every gauge in gauges {
-      if gauge.rating >= load { chosen.area <= gauge.area }
+      if gauge.rating >= load and gauge.area >= least_area { chosen.area <= gauge.area }
     }
   }
 
-  gauges.filter(gauge => gauge.rating >= load).min_by(gauge => gauge.area)
+  gauges
+    .filter(gauge => gauge.rating >= load and gauge.area >= least_area)
+    .min_by(gauge => gauge.area)
 }
 
 test "a wire may carry exactly its rating, and no more" {

@@ -69,6 +69,27 @@ proof fn climb_one_link(tree: Tree, weights: [Size], later: Size, earlier: Size)
     == weights[later] + tree.weight_between(weights, tree.parents[later], earlier)
 }
 
+// No link on the way between two nodes weighs more than `limit`.
+pub spec fn Tree.stays_within(self, weights: [Size], a: Int, b: Int, limit: Int) -> Bool {
+  every link, weight in weights { weight <= limit or not @separates(link, a, b) }
+}
+
+// Returns the greatest weight among the links between two nodes, or 0 if they're the same node.
+pub fn Tree.heaviest(self, weights: [Size], from: Size, to: Size) -> Size {
+  require weights.size == @size() and from < @size() and to < @size()
+  claim every limit: Size { @stays_within(weights, from, to, limit) == (result <= limit) }
+
+  var later = max(from, to), earlier = min(from, to), greatest: Size = 0
+  while later != earlier {
+    greatest = max(greatest, weights[later])
+    parent = @parents[later]
+    later = max(parent, earlier)
+    earlier = min(parent, earlier)
+  }
+
+  greatest
+}
+
 // The total of the values of `top` and of all the nodes under it.
 pub spec fn Tree.total_under(self, values: [Size], top: Int) -> Int {
   range_list(0, values.size).sum(node => if @is_under(node, top) { values[node] } else { 0 })

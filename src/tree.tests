@@ -17,6 +17,14 @@ test "a distance counts just the links between the two nodes" {
   expect sample().distance(weights, 1, 1) == 0
 }
 
+test "the heaviest link is one of those between the two nodes" {
+  weights: List<Size> = [9000, 500, 20, 300, 40]
+  expect sample().heaviest(weights, 2, 4) == 40
+  expect sample().heaviest(weights, 3, 2) == 500
+  expect sample().heaviest(weights, 0, 3) == 300
+  expect sample().heaviest(weights, 1, 1) == 0
+}
+
 test "a node's total covers it and everything under it" {
   expect sample().totals([50000, 1, 20, 300, 4000]) == [54321, 4021, 20, 300, 4000]
   expect Tree.new().totals([7]) == [7]

@@ -76,10 +76,25 @@ pub spec fn has_stated_length(wire: Wire, frame: Frame, standards: Standards) ->
     and wire.length > 0
 }
 
-spec fn is_thinnest_for(chosen: Gauge, current: Int, standards: Standards) -> Bool {
-  standards.gauges.has(chosen)
-    and chosen.rating >= current
-    and every gauge in standards.gauges { gauge.area >= chosen.area or gauge.rating < current }
+// No path between two ends names a size that's thicker than the gauge.
+spec fn meets_sizes(gauge: Gauge, from: End, to: End, frame: Frame) -> Bool {
+  frame.tree.stays_within(frame.areas, from.point, to.point, gauge.area)
+}
+
+spec fn is_thinnest_for(wire: Wire, current: Int, frame: Frame, standards: Standards) -> Bool {
+  standards.gauges.has(wire.gauge)
+    and wire.gauge.rating >= current
+    and meets_sizes(wire.gauge, wire.from, wire.to, frame)
+    and every gauge in standards.gauges {
+      gauge.area >= wire.gauge.area
+        or gauge.rating < current
+        or not meets_sizes(gauge, wire.from, wire.to, frame)
+    }
+}
+
+// No gauge that may run between two ends is rated for `current`.
+spec fn lacks_gauge(from: End, to: End, current: Int, frame: Frame, standards: Standards) -> Bool {
+  standards.gauges.all(gauge => gauge.rating < current or not meets_sizes(gauge, from, to, frame))
 }
 
 fn cut_wire(
@@ -96,10 +111,13 @@ fn cut_wire(
   }
 
   claim if succeeds {
-    is_thinnest_for(result.gauge, max(load, fuse_current), standards)
+    is_thinnest_for(result, max(load, fuse_current), frame, standards)
   }
 
-  gauge = gauges.thinnest_for(standards.gauges, max(load, fuse_current)) else {
+  // A path's size is in the table, so the wire gets just that unless it isn't rated for the
+  // current.
+  named_area = frame.tree.heaviest(frame.areas, from.point, to.point)
+  gauge = gauges.thinnest_for(standards.gauges, max(load, fuse_current), named_area) else {
     if fuse_current > load { fail Fault.unprotected(from, to, fuse_current) }
 
     fail Fault.overloaded(from, to, load)
@@ -185,11 +203,17 @@ spec fn feeds_more_than(wires: [Wire], at: Int, pins: [Terminal], rating: Int) -
   }
 }
 
-// Any thinner wire from the table would be overloaded, or rated below its fuse current.
-pub spec fn is_thinnest(wires: [Wire], pins: [Terminal], standards: Standards) -> Bool {
+// Any thinner wire from the table would be below a path's size, overloaded, or rated below its fuse
+// current.
+pub spec fn is_thinnest(
+  wires: [Wire],
+  pins: [Terminal],
+  frame: Frame,
+  standards: Standards,
+) -> Bool {
   every at, wire in wires {
     every gauge in standards.gauges {
-      if gauge.area < wire.gauge.area {
+      if gauge.area < wire.gauge.area and meets_sizes(gauge, wire.from, wire.to, frame) {
         feeds_more_than(wires, at, pins, gauge.rating)
           or protection.lets_in_more_than(wires, at, pins, gauge.rating)
       }
@@ -261,7 +285,8 @@ pub spec fn is_sound(
 spec fn are_sized(wires: [Wire], pins: [Terminal], frame: Frame, standards: Standards) -> Bool {
   opaque
   is_thick_enough(wires, pins)
-    and is_thinnest(wires, pins, standards)
+    and wires.all(wire => meets_sizes(wire.gauge, wire.from, wire.to, frame))
+    and is_thinnest(wires, pins, frame, standards)
     and ratings_suit_loads(wires, pins, standards)
     and own_fuses_carry_loads(wires, pins)
     and (protection.is_protected(wires, pins) or not protection.has_fuse(wires, pins))
@@ -281,8 +306,9 @@ spec fn is_own_end(end: End, signal: Size, pins: [Terminal]) -> Bool {
   end.signal == signal and (end.joint is :splice | :fuse(_) or pins.any(pin => pin.end == end))
 }
 
-// The fault is in the design itself. A fuse's load and a fuse current depend on the signal's route,
-// but the other faults don't come from how the wires were chosen.
+// The fault is in the design itself. A fuse's load, a fuse current and the sizes that a wire has to
+// meet depend on the signal's route, but the other faults don't come from how the wires were
+// chosen.
 pub spec fn Fault.is_real(
   self,
   pins: [Terminal],
@@ -296,7 +322,7 @@ pub spec fn Fault.is_real(
       pins.has(starved) and starved.draws > 0 and not pins.any(pin => pin.is_supply)
     :overloaded(_, _, load) => pins.size >= 2
       and has_to_feed(pins, load)
-      and standards.gauges.all(gauge => gauge.rating < load)
+      and @shows_on_a_layout(pins, places, frame, standards)
     :unfused(end) => pins.size >= 2
       and pins.any(pin => pin.end == end and pin.is_supply and pin.own_fuse is none)
       and (pins.any(pin => pin.own_fuse is not none)
@@ -335,11 +361,12 @@ spec fn Fault.shows_on(self, route: Route, frame: Frame, standards: Standards) -
     :no_rating(end, load) => end.joint is :fuse(_)
       and loads_wire_to(route, end, load)
       and standards.ratings.all(rating => rating.carries < load)
-    :unprotected(_, to, current) => has_fuse_current(route, to, current, standards)
-      and standards.gauges.all(gauge => gauge.rating < current)
+    :unprotected(from, to, current) => has_link(route, from, to)
+      and has_fuse_current(route, to, current, standards)
+      and lacks_gauge(from, to, current, frame, standards)
     :overloaded(from, to, load) => has_link(route, from, to)
       and loads_wire_to(route, to, load)
-      and standards.gauges.all(gauge => gauge.rating < load)
+      and lacks_gauge(from, to, load, frame, standards)
     :no_length(from, to) => has_link(route, from, to)
       and path_between(from, to, frame) + slack_between(from, to, frame, standards) == 0
     :no_supply(_) | :alone(_) => false
@@ -548,7 +575,7 @@ fn cut_wires(route: Route, frame: Frame, standards: Standards) -> Net {
       current = max(link_loads[at + 1], fuse_currents.get(at) else 0)
       done.fuse == fitted[at + 1]
         and has_stated_length(done, frame, standards)
-        and is_thinnest_for(done.gauge, current, standards)
+        and is_thinnest_for(done, current, frame, standards)
     }
 
     from = route.terminals[route.tree.parents[link]].end
@@ -569,7 +596,7 @@ fn cut_wires(route: Route, frame: Frame, standards: Standards) -> Net {
     protection.rated_wires_are_protected(wires, pins, let_in)
   }
 
-  proof route_is_thinnest(wires, route, pins, link_loads, let_in, standards)
+  proof route_is_thinnest(wires, route, pins, link_loads, let_in, frame, standards)
   proof route_has_lowest_ratings(wires, route, pins, link_loads, fitted, standards)
   proof route_spares_own_fuses(wires, route, pins, link_loads)
   Net { wires, loads: link_loads[1..], fuse_currents }

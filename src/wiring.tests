@@ -1,4 +1,5 @@
 import ./samples { fuse_at, fused_at, pin_at, sample_frame }
+import ./units { Area }
 
 fn standards() -> Standards {
   gauges: List<Gauge> = [Gauge { area: 350, rating: 5000 }, Gauge { area: 1500, rating: 15_000 }]
@@ -111,4 +112,38 @@ test "a piece of no length is refused" {
     [pin_at(1, 0), pin_at(2, 1)],
     [fuse_at(1, 2)],
   ) fails :no_length(_, _)
+}
+
+// The sample frame, with one more path. That's from point 3 to point 5, and names `area`.
+fn areas_for(pins: [Terminal], area: Area, places: [End] = []) -> List<Area> {
+  var frame = sample_frame()
+  frame.add_path(3, 0, 0, area)
+
+  // Neither of these is rated as high as the gauge below it.
+  var tables = standards()
+  tables.gauges.extend([Gauge { area: 500, rating: 2000 }, Gauge { area: 2500, rating: 3000 }])
+  wire_signal(frame, tables, 0, pins, places).wires.map(wire => wire.gauge.area)
+}
+
+test "a path's size is for the wires that run along it, and not those that only reach it" {
+  expect areas_for([pin_at(4, 0), pin_at(5, 1)], 1500) == [1500]
+  expect areas_for([pin_at(4, 0), pin_at(3, 1), pin_at(5, 2)], 1500) == [350, 350, 1500]
+  expect areas_for([pin_at(5, 0), pin_at(5, 1)], 1500) == [350]
+  expect areas_for([pin_at(4, 0), pin_at(5, 1)], 1500, [fuse_at(3, 5)]) == [350, 1500]
+  expect areas_for([pin_at(4, 0), pin_at(5, 1)], 1500, [fuse_at(5, 3)]) == [1500, 350]
+}
+
+test "a wire is thicker than its path's size only if its load or its fuse current needs that" {
+  (current, area) = each((2000, 500), (2001, 1500))
+  expect areas_for([pin_at(4, 0, is_supply: true), pin_at(5, 1, current)], 500) == [area]
+  expect areas_for([fused_at(4, 0, current), pin_at(5, 1)], 500) == [area]
+}
+
+test "a wire is never thinner than its path's size, even if only a thinner one is rated for it" {
+  expect areas_for([pin_at(4, 0, is_supply: true), pin_at(5, 1, 3001)], 2500) fails :overloaded(
+    _,
+    _,
+    3001,
+  )
+  expect areas_for([fused_at(4, 0, 3001), pin_at(5, 1)], 2500) fails :unprotected(_, _, 3001)
 }

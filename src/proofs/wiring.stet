@@ -298,6 +298,7 @@ proof fn route_is_thinnest(
   pins: [Terminal],
   link_loads: [Size],
   let_in: List<Inflow>,
+  frame: Frame,
   standards: Standards,
 ) {
   require builds(wires, route, pins) and are_fed(link_loads, route)
@@ -307,12 +308,13 @@ proof fn route_is_thinnest(
   require every at, wire in wires {
     every gauge in standards.gauges {
       gauge.area >= wire.gauge.area
+        or not meets_sizes(gauge, wire.from, wire.to, frame)
         or gauge.rating < link_loads[at + 1]
         or (let_in.get(at) is some(inflow) and gauge.rating < inflow.fuse_current())
     }
   }
 
-  claim is_thinnest(wires, pins, standards)
+  claim is_thinnest(wires, pins, frame, standards)
 
   prove every at in 0..wires.size {
     every gauge in standards.gauges {
