@@ -729,6 +729,90 @@ test "a load that no rating carries is refused" with scenarios {
   })
 }
 
+// The designs with sizes all begin with this.
+const size_table = """
+  gauge 0.2mm2 1A
+  gauge 0.75mm2 8A
+  gauge 0.5mm2 5A
+  gauge 4mm2 32A
+  slack pin 25mm
+  slack splice 10mm
+
+  """
+
+const folding_lamp = """
+  path neck bar 700mm size 0.50mm2
+  signal 12V red
+  connector POWER at neck housing SM
+    pin 1 12V
+  connector HEAD at bar housing SM
+    pin 1 12V
+  equipment battery
+    supplies POWER.1
+  equipment led
+    draws 0.4A HEAD.1
+  equipment halogen
+    draws 3A HEAD.1
+  standard battery
+  model City led
+  model Tour halogen
+
+  """
+
+test "models share a harness if a path's size gives them the same wires" with scenarios {
+  pages = """
+    Harness  Connectors  Splices  Wires  Total mm  Models
+    H1                2        0      1       750  City Tour
+
+    === H1, for City Tour ===
+
+    H1 Cutting list
+    Wire  Signal  Color  Size mm2  Cut mm  From     To      Path mm  Slack mm  Load A
+    W1    12V     red         0.5     750  POWER.1  HEAD.1      700        50       3
+
+    H1 Splices
+    none
+
+    H1 Pin chart
+    Connector  Housing  At    Pin  Signal  Wire  Color  Size mm2  Goes to
+    POWER      SM       neck  1    12V     W1    red         0.5  HEAD.1
+    HEAD       SM       bar   1    12V     W1    red         0.5  POWER.1
+
+    H1 Continuity tests
+    Test  Signal  From     To      Expect
+    T1    12V     POWER.1  HEAD.1  closed
+
+    """
+  with_tool(() => {
+    write_file("a", size_table + folding_lamp)
+    expect run_command("a") == CommandResult { stdout: pages }
+  })
+}
+
+test "a size that's out of place, or isn't in the table yet, is refused" with scenarios {
+  (size, message) = each(
+    ("0.60mm2", "gauge 0.60mm2 hasn't been declared before this line"),
+    ("1.5mm2\ngauge 1.5mm2 15A", "gauge 1.5mm2 hasn't been declared before this line"),
+    ("0.5mm2 slack 60mm", "expected path FROM TO LENGTH [slack LENGTH] [size AREA]"),
+  )
+  with_tool(() => {
+    write_file("a", size_table + folding_lamp.replace("0.50mm2", size))
+    expect_no_sheets("a", "a:7: {message}")
+  })
+}
+
+test "a refusal for lack of a gauge names the size that the wire has to meet" with scenarios {
+  weak = size_table + "gauge 6mm2 2A\n" + folding_lamp.replace("0.50mm2", "6mm2")
+  wire = "the 12V wire between POWER.1 and HEAD.1"
+  lack = "no gauge is rated for that at or above its path's size of 6mm2"
+  with_tool(() => {
+    write_file("a", weak)
+    expect_no_sheets("a", "model Tour: {wire} carries 3A, and {lack}")
+    write_file("b", weak.replace("supplies POWER.1", "supplies POWER.1\nfused 5A POWER.1"))
+    expect_no_sheets("b", "model City: the fuses can let 5A into {wire}, and {lack}")
+  })
+}
+
 test "a wrong command line, or a file that can't be read, exits with 2" with scenarios {
   with_tool(() => {
     expect run_command("x")

@@ -7,14 +7,14 @@ import ./names { Names }
 import ./ratings { Rating }
 import ./routing { End, Pin }
 import ./statements { Mistake, Statement }
-import ./units { FuseSize, Milliamps, Millimeters }
+import ./units { Area, FuseSize, Milliamps, Millimeters }
 import ./wiring { Standards }
 
 table Keyword | usage: Str {
   gauge       | "gauge AREA CURRENT"
   rating      | "rating CURRENT carries CURRENT"
   slack       | "slack pin LENGTH, slack splice LENGTH, or slack fuse LENGTH"
-  path        | "path FROM TO LENGTH [slack LENGTH]"
+  path        | "path FROM TO LENGTH [slack LENGTH] [size AREA]"
   signal      | "signal NAME COLOR"
   fuse        | "fuse SIGNAL at POINT toward POINT"
   connector   | "connector NAME at POINT housing PART"
@@ -205,9 +205,13 @@ fn Reader.add(edit self, at: Statement) {
     ["slack", "pin", length] => set_slack(edit @pin_slack, length, at)
     ["slack", "splice", length] => set_slack(edit @splice_slack, length, at)
     ["slack", "fuse", length] => set_slack(edit @fuse_slack, length, at)
-    ["path", from, to, length] => @add_path(from, to, read_length(length, at), 0, at)
+    ["path", from, to, length] => @add_path(from, to, read_length(length, at), 0, none, at)
     ["path", from, to, length, "slack", slack] =>
-      @add_path(from, to, read_length(length, at), read_length(slack, at), at)
+      @add_path(from, to, read_length(length, at), read_length(slack, at), none, at)
+    ["path", from, to, length, "size", area] =>
+      @add_path(from, to, read_length(length, at), 0, @find_area(area, at), at)
+    ["path", from, to, length, "slack", slack, "size", area] =>
+      @add_path(from, to, read_length(length, at), read_length(slack, at), @find_area(area, at), at)
     ["signal", name, color] => @add_signal(name, color, at)
     ["fuse", signal, "at", point, "toward", next] => @add_fuse(signal, point, next, at)
     ["connector", name, "at", point, "housing", housing] => @add_connector(name, point, housing, at)
@@ -241,10 +245,14 @@ fn read_fuse_size(word: Str, at: Statement) -> FuseSize {
   FuseSize.of(read_current(word, at)) else fail at.mistake("a fuse can't be 0A")
 }
 
-fn Reader.add_gauge(edit self, area_word: Str, rating: Str, at: Statement) {
-  area = units.read_area(area_word) else fail at.mistake(
-    "{area_word} isn't an area from 0.001mm2 to {units.max_number}mm2, with at most 3 decimals"
+fn read_area(word: Str, at: Statement) -> Area {
+  units.read_area(word) else fail at.mistake(
+    "{word} isn't an area from 0.001mm2 to {units.max_number}mm2, with at most 3 decimals"
   )
+}
+
+fn Reader.add_gauge(edit self, area_word: Str, rating: Str, at: Statement) {
+  area = read_area(area_word, at)
   if @gauges.any(gauge => gauge.area == area) {
     fail at.mistake("gauge {area_word} is declared twice")
   }
@@ -272,12 +280,22 @@ fn set_slack(edit slack: Millimeters?, length: Str, at: Statement) {
   slack = read_length(length, at)
 }
 
+fn Reader.find_area(self, word: Str, at: Statement) -> Area {
+  area = read_area(word, at)
+  if not @gauges.any(gauge => gauge.area == area) {
+    fail at.mistake("gauge {word} hasn't been declared before this line")
+  }
+
+  area
+}
+
 fn Reader.add_path(
   edit self,
   from: Str,
   to: Str,
   length: Millimeters,
   slack: Millimeters,
+  area: Area?,
   at: Statement,
 ) {
   if @point_names.is_empty() { @point_names.declare(from, at) }
@@ -288,7 +306,7 @@ fn Reader.add_path(
   }
 
   @point_names.declare(to, at)
-  @frame.add_path(start, length, slack)
+  @frame.add_path(start, length, slack, area)
 }
 
 fn Reader.add_signal(edit self, name: Str, color: Str, at: Statement) {

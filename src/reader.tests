@@ -311,3 +311,31 @@ test "an in-line fuse needs a rating and its slack, which may come after it" {
   expect mistake_in("{fused}\nrating 1A carries 1A") == "the design has no `slack fuse` line"
   expect mistake_in("{fused}\nrating 1A carries 1A\nslack fuse 0mm") == "none"
 }
+
+test "a path may end with a size, after its slack if it has any" {
+  frame =
+    reader_of("path deck size 1mm size 0.50mm2\npath size slack 2mm slack 3mm size 0.5mm2").frame
+  expect frame.areas == [0, 0, 500, 500]
+  expect frame.lengths == [0, 300, 1, 2] and frame.slacks == [0, 60, 0, 3]
+  for ending in [
+    "size",
+    "size 0.5mm2 size 0.5mm2",
+    "size 0.5mm2 slack 3mm",
+    "slack 3mm size 0.5mm2 size 0.5mm2",
+  ] {
+    expect mistake_in("path deck tail 1mm {ending}")
+      == "a:13: expected path FROM TO LENGTH [slack LENGTH] [size AREA]"
+  }
+}
+
+test "a path's size is the area of an earlier gauge" {
+  path = each("path deck tail 1mm", "path deck tail 1mm slack 3mm")
+  expect mistake_in("{path} size 0.60mm2")
+    == "a:13: gauge 0.60mm2 hasn't been declared before this line"
+  expect mistake_in("{path} size 1mm2\ngauge 1mm2 9A")
+    == "a:13: gauge 1mm2 hasn't been declared before this line"
+  for word in ["0mm2", "0.5", "0.5001mm2", "20AWG"] {
+    expect mistake_in("{path} size {word}")
+      .starts_with("a:13: {word} isn't an area from 0.001mm2 to ")
+  }
+}
