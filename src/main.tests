@@ -813,6 +813,238 @@ test "a refusal for lack of a gauge names the size that the wire has to meet" wi
   })
 }
 
+test "a wire on a path is cut from its size, for its whole length" with scenarios {
+  lines = """
+    path deck neck 300mm
+    path neck bar 700mm slack 60mm size 0.5mm2
+    path bar grip 200mm
+    signal 12V red
+    signal DATA green
+    connector POWER at deck housing SM
+      pin 1 12V
+      pin 2 DATA
+    connector HORN at neck housing SM
+      pin 1 12V
+    connector HEAD at bar housing SM
+      pin 1 12V
+    connector DISPLAY at grip housing SM
+      pin 1 12V
+      pin 2 DATA
+    equipment battery
+      supplies POWER.1
+      draws 0A POWER.2
+    equipment horn
+      draws 0.3A HORN.1
+    equipment led
+      draws 0.4A HEAD.1
+    equipment lcd
+      draws 0.1A DISPLAY.1
+      draws 0A DISPLAY.2
+    model City battery horn led lcd
+
+    """
+  pages = """
+    Harness  Connectors  Splices  Wires  Total mm  Models
+    H1                4        2      6      2730  City
+
+    === H1, for City ===
+
+    H1 Cutting list
+    Wire  Signal  Color  Size mm2  Cut mm  From     To         Path mm  Slack mm  Load A
+    W1    12V     red         0.5     780  S1       S2             700        80     0.5
+    W2    12V     red         0.2     335  S1       POWER.1        300        35     0.8
+    W3    12V     red         0.2      35  S1       HORN.1           0        35     0.3
+    W4    12V     red         0.2      35  S2       HEAD.1           0        35     0.4
+    W5    12V     red         0.2     235  S2       DISPLAY.1      200        35     0.1
+    W6    DATA    green       0.5    1310  POWER.2  DISPLAY.2     1200       110       0
+
+    H1 Splices
+    Splice  Signal  At    Wires
+    S1      12V     neck  W1 W2 W3
+    S2      12V     bar   W1 W4 W5
+
+    H1 Pin chart
+    Connector  Housing  At    Pin  Signal  Wire  Color  Size mm2  Goes to
+    POWER      SM       deck  1    12V     W2    red         0.2  S1
+    POWER      SM       deck  2    DATA    W6    green       0.5  DISPLAY.2
+    HORN       SM       neck  1    12V     W3    red         0.2  S1
+    HEAD       SM       bar   1    12V     W4    red         0.2  S2
+    DISPLAY    SM       grip  1    12V     W5    red         0.2  S2
+    DISPLAY    SM       grip  2    DATA    W6    green       0.5  POWER.2
+
+    H1 Continuity tests
+    Test  Signal  From     To                     Expect
+    T1    12V     POWER.1  HORN.1                 closed
+    T2    12V     POWER.1  HEAD.1                 closed
+    T3    12V     POWER.1  DISPLAY.1              closed
+    T4    DATA    POWER.2  DISPLAY.2              closed
+    T5    12V     POWER.1  every pin not on 12V   open
+    T6    DATA    POWER.2  every pin not on DATA  open
+
+    """
+  with_tool(() => {
+    write_file("a", size_table + lines)
+    expect run_command("a") == CommandResult { stdout: pages }
+  })
+}
+
+test "a wire on several paths takes the thickest of their sizes" with scenarios {
+  lines = """
+    path deck axle 400mm size 0.75mm2
+    path deck neck 300mm
+    path neck bar 700mm slack 60mm size 0.5mm2
+    signal 12V red
+    connector POWER at bar housing SM
+      pin 1 12V
+    connector GLOW at deck housing SM
+      pin 1 12V
+    connector TAIL at axle housing SM
+      pin 1 12V
+    equipment battery
+      supplies POWER.1
+    equipment glow
+      draws 0.3A GLOW.1
+    equipment tail-light
+      draws 0.2A TAIL.1
+    standard battery
+    model Basic tail-light
+    model City glow
+    model Night glow tail-light
+
+    """
+  pages = """
+    Harness  Connectors  Splices  Wires  Total mm  Models
+    H1                2        0      1      1510  Basic
+    H2                2        0      1      1110  City
+    H3                3        1      3      1565  Night
+
+    === H1, for Basic ===
+
+    H1 Cutting list
+    Wire  Signal  Color  Size mm2  Cut mm  From     To      Path mm  Slack mm  Load A
+    W1    12V     red        0.75    1510  POWER.1  TAIL.1     1400       110     0.2
+
+    H1 Splices
+    none
+
+    H1 Pin chart
+    Connector  Housing  At    Pin  Signal  Wire  Color  Size mm2  Goes to
+    POWER      SM       bar   1    12V     W1    red        0.75  TAIL.1
+    TAIL       SM       axle  1    12V     W1    red        0.75  POWER.1
+
+    H1 Continuity tests
+    Test  Signal  From     To      Expect
+    T1    12V     POWER.1  TAIL.1  closed
+
+    === H2, for City ===
+
+    H2 Cutting list
+    Wire  Signal  Color  Size mm2  Cut mm  From     To      Path mm  Slack mm  Load A
+    W1    12V     red         0.5    1110  POWER.1  GLOW.1     1000       110     0.3
+
+    H2 Splices
+    none
+
+    H2 Pin chart
+    Connector  Housing  At    Pin  Signal  Wire  Color  Size mm2  Goes to
+    POWER      SM       bar   1    12V     W1    red         0.5  GLOW.1
+    GLOW       SM       deck  1    12V     W1    red         0.5  POWER.1
+
+    H2 Continuity tests
+    Test  Signal  From     To      Expect
+    T1    12V     POWER.1  GLOW.1  closed
+
+    === H3, for Night ===
+
+    H3 Cutting list
+    Wire  Signal  Color  Size mm2  Cut mm  From  To       Path mm  Slack mm  Load A
+    W1    12V     red         0.5    1095  S1    POWER.1     1000        95     0.5
+    W2    12V     red         0.2      35  S1    GLOW.1         0        35     0.3
+    W3    12V     red        0.75     435  S1    TAIL.1       400        35     0.2
+
+    H3 Splices
+    Splice  Signal  At    Wires
+    S1      12V     deck  W1 W2 W3
+
+    H3 Pin chart
+    Connector  Housing  At    Pin  Signal  Wire  Color  Size mm2  Goes to
+    POWER      SM       bar   1    12V     W1    red         0.5  S1
+    GLOW       SM       deck  1    12V     W2    red         0.2  S1
+    TAIL       SM       axle  1    12V     W3    red        0.75  S1
+
+    H3 Continuity tests
+    Test  Signal  From     To      Expect
+    T1    12V     POWER.1  GLOW.1  closed
+    T2    12V     POWER.1  TAIL.1  closed
+
+    """
+  with_tool(() => {
+    write_file("a", size_table + lines)
+    expect run_command("a") == CommandResult { stdout: pages }
+  })
+}
+
+test "only the piece that runs along a path takes its size" with scenarios {
+  lines = """
+    slack fuse 20mm
+    rating 1A carries 0.75A
+    path deck neck 300mm
+    path neck bar 700mm slack 60mm size 0.5mm2
+    path bar grip 200mm
+    signal 12V red
+    fuse 12V at deck toward neck
+    fuse 12V at neck toward bar
+    fuse 12V at bar toward neck
+    connector POWER at deck housing SM
+      pin 1 12V
+    connector DISPLAY at grip housing SM
+      pin 1 12V
+    equipment battery
+      supplies POWER.1
+      fused 30A POWER.1
+    equipment lcd
+      draws 0.3A DISPLAY.1
+    model City battery lcd
+
+    """
+  pages = """
+    Harness  Connectors  Splices  Wires  Total mm  Models
+    H1                2        0      4      1430  City
+
+    === H1, for City ===
+
+    H1 Cutting list
+    Wire  Signal  Color  Size mm2  Cut mm  From     To         Path mm  Slack mm  Load A  Fuse A
+    W1    12V     red           4      45  POWER.1  F1               0        45     0.3      30
+    W2    12V     red         0.2     340  F1       F2             300        40     0.3       1
+    W3    12V     red         0.5     800  F2       F3             700       100     0.3       1
+    W4    12V     red         0.2     245  F3       DISPLAY.1      200        45     0.3       1
+
+    H1 Splices
+    none
+
+    H1 Fuses
+    Fuse  Signal  At    Toward  Rating A  Load A  Wires
+    F1    12V     deck  neck           1     0.3  W1 W2
+    F2    12V     neck  bar            1     0.3  W2 W3
+    F3    12V     bar   neck           1     0.3  W3 W4
+
+    H1 Pin chart
+    Connector  Housing  At    Pin  Signal  Wire  Color  Size mm2  Goes to
+    POWER      SM       deck  1    12V     W1    red           4  F1
+    DISPLAY    SM       grip  1    12V     W4    red         0.2  F3
+
+    H1 Continuity tests
+    Test  Signal  From     To         Expect
+    T1    12V     POWER.1  DISPLAY.1  closed
+
+    """
+  with_tool(() => {
+    write_file("a", size_table + lines)
+    expect run_command("a") == CommandResult { stdout: pages }
+  })
+}
+
 test "a wrong command line, or a file that can't be read, exits with 2" with scenarios {
   with_tool(() => {
     expect run_command("x")
