@@ -1,7 +1,7 @@
 // Random designs, and a slow, plain way to wire them. It calls none of the program's code.
 import random
 
-pub data Point { parent: Int, length: Int, slack: Int }
+pub data Point { parent: Int, length: Int, slack: Int, area: Int? = none }
 
 // A connector. A cavity with no signal is a spare.
 pub data Socket { point: Int, signals: List<Int?> }
@@ -136,6 +136,18 @@ pub fn fused_sample(seed: u64) -> Sample {
   sample
 }
 
+// The same design, with sizes on some of its paths.
+pub fn Sample.with_sizes(self, seed: u64) -> Sample {
+  var sample = self, rng = random.new(seed ^ (1 << 32))
+  for point in 1..@points.size {
+    if rng.below(3) == 0 {
+      sample.points[point].area = @table_rows[rng.below(@table_rows.size)].area
+    }
+  }
+
+  sample
+}
+
 fn Sample.add_fuses(edit self, edit rng: random.Rng, signal: Int, step: Int) {
   for edit item in @items {
     for edit contact in item {
@@ -206,7 +218,8 @@ pub fn Sample.design_file(self) -> Text {
   for signal, color in colors { text.add("signal N{signal} {color}\n") }
   for at, point in @points {
     if at > 0 {
-      text.add("path P{point.parent} P{at} {point.length}mm slack {point.slack}mm\n")
+      size = point.area.map(area => " size {decimal(area)}mm2") else ""
+      text.add("path P{point.parent} P{at} {point.length}mm slack {point.slack}mm{size}\n")
     }
   }
 
@@ -417,7 +430,20 @@ fn Sample.stops_on(self, run: Run, ends: [Contact]) -> List<Stop> {
   stops
 }
 
-// Returns none if the wire would have no length, or if no gauge is rated for `current`.
+// The thickest size that a path between two points names.
+pub fn Sample.size_between(self, a: Int, b: Int) -> Int? {
+  way = @way(a, b)
+  paths = List.filled_by(way.size - 1, step => max(way[step], way[step + 1]))
+  paths.filter_map(path => @points[path].area).max()
+}
+
+fn Sample.area_between(self, a: Int, b: Int, current: Int) -> Int? {
+  rated = @table_rows.filter(row => row.rating >= current).map(row => row.area)
+  size = @size_between(a, b) else return rated.min()
+  if rated.has(size) { size } else { rated.filter(area => area > size).min() }
+}
+
+// Returns none if the wire would have no length, or if no gauge will do for `current`.
 fn Sample.cut_between(self, a: Stop, b: Stop, signal: Int, current: Int) -> Cut? {
   way = @way(a.point, b.point)
   var path = 0, slack = a.slack + b.slack
@@ -430,7 +456,7 @@ fn Sample.cut_between(self, a: Stop, b: Stop, signal: Int, current: Int) -> Cut?
   length = path + slack
   if length == 0 { return none }
 
-  area = decimal(try @table_rows.filter(row => row.rating >= current).map(row => row.area).min())
+  area = decimal(try @area_between(a.point, b.point, current))
   names: List<Text> = [a.name, b.name]
   Cut {
     ends: names.sorted(),

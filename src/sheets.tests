@@ -269,6 +269,60 @@ test "the sheets for random designs with fuses match the plain way too" {
   expect counts.size == 8 and counts.all((_, count) => count > 20)
 }
 
+// Each model's wires, one model after another.
+fn all_wires(sample: Sample) -> List<Wire> {
+  groups = harness.plan(design_of(sample.design_file()))
+  var wires = List<Wire>()
+  for model in 0..sample.models.size {
+    group =
+      groups.first_where(each => each.models.has(model)) else panic("each model has a harness")
+    for net in group.harness.nets { wires.extend(net) }
+  }
+
+  wires
+}
+
+test "the sheets for random designs with sizes match the plain way too" {
+  set_time_limit(120s)
+  for seed in 0..2000 {
+    _ = compare_with_oracle(mixed_sample(u64(seed)).with_sizes(u64(seed)))
+  }
+}
+
+// Every other sample has fuses.
+fn mixed_sample(seed: u64) -> Sample {
+  if seed % 2 == 0 { oracle.random_sample(seed) } else { oracle.fused_sample(seed) }
+}
+
+test "a size changes nothing but the thickness of the wires on its path" {
+  set_time_limit(120s)
+  var counts = Map<Text, Int>()
+  for seed in 0..2000 {
+    sample = mixed_sample(u64(seed))
+    sized = sample.with_sizes(u64(seed))
+    before = all_wires(sample) catch _ { continue }
+    after = all_wires(sized) catch harness.Unbuildable { fault, .. } {
+      expect fault is :overloaded(_, _, _) | :unprotected(_, _, _)
+      counts.increment("refused")
+      continue
+    }
+
+    expect after.size == before.size
+    for at, wire in after {
+      if sized.size_between(wire.from.point, wire.to.point) is some(size) {
+        expect wire == Wire { ..before[at], gauge: wire.gauge } and wire.gauge.area >= size
+        counts.increment(if wire.gauge.area == size { "at its size" } else { "thicker" })
+      } else {
+        expect wire == before[at]
+        counts.increment("on no such path")
+      }
+    }
+  }
+
+  // Otherwise the samples would leave out one of the outcomes.
+  expect counts.size == 4 and counts.all((_, count) => count > 10)
+}
+
 // Changes one byte of a design, or cuts it off there.
 test "a damaged design is refused or wired, with no crash or hang" (position: u16, byte: u8?) {
   var contents = copy each(hornless.bytes, fused_example)
