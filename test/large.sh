@@ -48,3 +48,10 @@ grep -q "^H1  *100001  *199998  *599996  *$((total + 199998 * 2 * 20))  M0\$" ou
 grep -q '^W.* 12V .* 50  *35  S1  *BAT\.1 .* 100  *150$' out
 grep -q '^F191998  *12V  *P95999  *P95998  *125  *4\.001  W' out
 grep -q '^F191999  *12V  *P95999  *P96000  *5  *4  W' out
+
+# Every other path names 50mm2. Both signals' wires on the last path take it, but not on the one before.
+awk '/^path/ && ++paths % 2 { $0 = $0 " size 50mm2" } { print }' long > sized
+"$PROGRAM" sized > out
+grep -q "^H1  *100001  *199998  *399998  *$total  M0\$" out
+test "$(grep -c '^W.* 50  *45  S[0-9]*  *C99999\.[12] .* 0\.001$' out)" -eq 2
+test "$(grep -c '^W.* 0\.5  *30  S.* 0\.002$' out)" -eq 2
