@@ -81,6 +81,14 @@ pub fn Tree.heaviest(self, weights: [Size], from: Size, to: Size) -> Size {
 
   var later = max(from, to), earlier = min(from, to), greatest: Size = 0
   while later != earlier {
+    invariant earlier <= later < @size()
+    invariant every limit: Size {
+      @stays_within(weights, from, to, limit)
+        == (greatest <= limit and @stays_within(weights, later, earlier, limit))
+    }
+
+    proof climb_within(self, weights, later, earlier)
+
     greatest = max(greatest, weights[later])
     parent = @parents[later]
     later = max(parent, earlier)
@@ -88,6 +96,15 @@ pub fn Tree.heaviest(self, weights: [Size], from: Size, to: Size) -> Size {
   }
 
   greatest
+}
+
+proof fn climb_within(tree: Tree, weights: [Size], later: Size, earlier: Size) {
+  require weights.size == tree.size() and earlier < later < tree.size()
+  claim every limit: Size {
+    tree.stays_within(weights, later, earlier, limit)
+      == (weights[later] <= limit
+        and tree.stays_within(weights, tree.parents[later], earlier, limit))
+  }
 }
 
 // The total of the values of `top` and of all the nodes under it.
