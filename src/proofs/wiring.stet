@@ -394,7 +394,6 @@ proof fn route_has_inflows(
   require inflows.add_up(let_in, route, fitted)
   claim protection.are_inflows(let_in, wires, pins)
 
-  prove let_in.size == wires.size
   prove every at, wire in wires {
     let_in[at].at_from == protection.let_into(at, wire.from, let_in, wires, pins)
   } by {
