@@ -17,7 +17,7 @@
 11. A design is refused only if it breaks the rules for writing one in README.md, or for a reason below.
 12. On a signal that has a fuse, no wire is rated below what the fuses can let into it, in any model that takes its harness.
 13. No fuse has more load than it may carry.
-14. A design with no `fuse` or `fused` line gets the sheets that it got before there were fuses, byte for byte, unless it names a size.
+14. A design with no `fuse` or `fused` line, and no size, gets the sheets that it got before there were fuses, byte for byte.
 15. A wire that runs along paths with sizes is never thinner than any of them. It's cut from the thickest of them, unless that would break rule 4 or 12.
 16. A size changes no wire's ends or length, and no thickness of a wire that doesn't run along its path.
 17. A design that names no size gets the sheets that it got before there were sizes, byte for byte.

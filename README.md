@@ -22,6 +22,7 @@ A design is one or more UTF-8 files, which are read in order. [example/small.txt
 | `slack fuse 20mm` | Added for each end that's at an in-line fuse. |
 | `path deck neck 300mm` | A cable path from a point on the frame to a new point. The first path names two new ones. |
 | `path neck bar 700mm slack 60mm` | The same, with slack for every wire that takes it, as across a folding joint. |
+| `path neck bar 700mm slack 60mm size 0.5mm2` | The same, with a size for every wire that runs along it. The size comes last, with or without a slack, and is the area of an earlier `gauge` line. |
 | `signal 12V red` | A signal, and its wires' color. |
 | `fuse 12V at deck toward neck` | An in-line fuse at deck, on that signal's way to neck. One `path` line has to join the two points, either way round. A signal may have a fuse at each end of a path. |
 | `connector HEAD at bar housing SM-3P` | A connector, its point and its part number. Its pins follow. |
@@ -42,14 +43,16 @@ A design with a `fuse` line needs a `rating` line and `slack fuse`. No fuse is 0
 
 ## How it's wired
 - A splice goes at each point where a signal goes three or more ways. A pin counts as a way, so no pin takes two wires.
-- A wire's load is all that's drawn beyond it, as seen from a supply. It gets the thinnest gauge that's rated for that, and for its fuse current if it has one.
+- A wire's load is all that's drawn beyond it, as seen from a supply. It gets the thinnest gauge that's rated for that, and for its fuse current if it has one, unless it runs along a path with a size.
+- A wire that runs along a path with a size is cut from that size, for its whole length. Along several, it takes the thickest. A wire that only reaches one of the path's points isn't affected, and each piece that in-line fuses make counts by itself.
+- **If that size isn't rated for a wire's load or fuse current, that wire is cut thicker,** from the thinnest gauge above it that is. If there's none, the design is refused. The sheets show the size that's cut, with no other mark.
 - A pin that both draws and supplies counts as fed, since nothing tells a battery from a motor. So a model with no battery isn't refused if its motor has a `supplies` line. Write a regenerating motor with `draws` alone, at the larger of its two currents.
 - Models share a harness if they have the same connectors, and wires with the same ends, lengths and thicknesses, and in-line fuses with the same ratings. Their equipment's own fuses may differ. The sheets show the highest load among them.
 
 ## Fuses
 - An in-line fuse is fitted only in a model whose signal takes that path. It cuts that wire into two wires with the same load, and gets the lowest rating that carries that load.
 - For each end of a wire, the `fused` pins on that side are added up, with each in-line fuse on the way passing its rating at most. The larger sum is the wire's fuse current. A pin with no `supplies` line adds nothing, even a regenerating motor's.
-- **Wires on a signal with no fuse, such as a ground, are sized for their load alone.**
+- **Wires on a signal with no fuse, such as a ground, are sized only for their load and their paths' sizes.**
 - If a wired signal has a fuse of either kind, each pin that supplies it has to be `fused`, at no less than its wire's load.
 - If a design has any `fuse` or `fused` line, each cutting list ends in a column `Fuse A`. It has the highest fuse current among the harness's models, and is blank if none has a fuse on that signal. A Fuses sheet then follows Splices, and lists the in-line fuses as F1, F2 and so on, in the design's order.
 - Run the continuity tests with the fuses in.
@@ -67,7 +70,7 @@ The proofs start from the tables, paths, fuses, connectors, equipment and models
 - Every pin that has a signal has a wire, unless it's optional and is alone on that signal.
 - No wire is doubled or lies on a loop, a pin takes one wire at most, and a splice is only where its signal branches.
 - Each wire's length is its path plus the stated slack.
-- Each wire's gauge is the thinnest in the table that's rated for all that's drawn beyond it, from any supply, and for its fuse current if its signal has a fuse.
+- Each wire's gauge is rated for all that's drawn beyond it, from any supply, and for its fuse current if its signal has a fuse. It's no thinner than the size of any path that it runs along, and it's the thinnest such gauge in the table.
 - An in-line fuse is fitted just if its signal takes that path, and it's between two wires.
 - Each in-line fuse has the lowest rating that carries all that's drawn beyond it, and the load on a `fused` pin's wire doesn't exceed that fuse.
 - On a signal that has a fuse, every supply is fused. Whatever is drawn or shorted at its pins, splices and fuses, its supplies can't put a wire above its rating unless some fuse is above its own.
@@ -79,9 +82,9 @@ The proofs start from the tables, paths, fuses, connectors, equipment and models
 - no equipment names one of its connectors;
 - an item of equipment names no pin, or leaves out a pin of its connectors that has a signal;
 - a model has no equipment, has an item twice, has two items on one connector, or has two that supply one signal and lacks a `draws` line for a pin that supplies it;
-- in some model, a pin draws what nothing supplies, a pin that isn't optional is alone on its signal, no gauge can carry what a wire has to feed, or two ends that have to be joined would be 0 mm apart, slack included;
+- in some model, a pin draws what nothing supplies, a pin that isn't optional is alone on its signal, or two ends that have to be joined would be 0 mm apart, slack included;
 - in some model, a wired signal has a fuse and a supply that isn't `fused`; or
-- as some model's wires are routed, the load on a `fused` pin's wire exceeds that fuse, no rating carries an in-line fuse's load, or no gauge is rated for a fuse current.
+- as some model's wires are routed, the load on a `fused` pin's wire exceeds that fuse, no rating carries an in-line fuse's load, or no gauge that's as thick as the sizes on a wire's way is rated for its load and its fuse current.
 
 **The sheets**
 - None is issued until the design is read and all the models have their harnesses.
@@ -89,10 +92,11 @@ The proofs start from the tables, paths, fuses, connectors, equipment and models
 - The summary has each harness's counts of connectors and wires, and its total length.
 
 **Only tested**
-- Reading the lines and refusing bad ones, such as a name that could be mistaken for another, or a word like `#2`. Also the messages and the exit codes.
+- Reading the lines and refusing bad ones, such as a name that could be mistaken for another, a word like `#2`, or a size that isn't in the table. Also the messages and the exit codes.
 - That each wire goes to the nearest splice, and that its fuses cut it in the order that it passes them.
-- The sheets' other cells, among them which models take each harness, the wires' colors, loads and fuse currents, and the count of splices, and all of the splice lists, fuse lists, pin charts and continuity tests. For 2,000 random designs, each with fuses and without, every cell, or else the refusal, is checked against a separate, plain implementation.
-- That a design with no fuses gets the sheets that it did before there were any.
+- The sheets' other cells, among them which models take each harness, the wires' colors, loads and fuse currents, and the count of splices, and all of the splice lists, fuse lists, pin charts and continuity tests. For 2,000 random designs, each with fuses and without, and once more with sizes, every cell, or else the refusal, is checked against a separate, plain implementation.
+- That a design from before there were fuses, or before there were sizes, still gets the same sheets.
+- That a size changes no wire's ends.
 - Printing the pages and writing the CSV files. The command is run on 200 of those designs, and all that it prints and saves is checked.
 - That the folder appears whole or not at all, with simulated kills, power cuts and disk failures.
 
