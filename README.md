@@ -58,7 +58,9 @@ A design with a `fuse` line needs a `rating` line and `slack fuse`. No fuse is 0
 - Run the continuity tests with the fuses in.
 
 ## What's proved, and what's tested
-The proofs start from the tables, paths, fuses, connectors, equipment and models as their lines were read.
+The proofs start from the tables, paths, fuses, connectors, equipment and models as their lines were read. Two limits apply to several of the rules below:
+- **Which ends each wire joins is only tested.** Lengths, loads and sizes are proved for the ends that a wire has. The proofs alone would allow a wire that goes to a farther splice, or an in-line fuse in the wrong wire of its signal.
+- **Each signal is taken by itself.** What a controller supplies to the lights isn't added to what it draws from the battery, so its `draws` line has to include that. A short between two signals isn't covered.
 
 **Each model's pins**
 - A model has just the connectors that its own and the standard equipment plug into.
@@ -70,11 +72,13 @@ The proofs start from the tables, paths, fuses, connectors, equipment and models
 - Every pin that has a signal has a wire, unless it's optional and is alone on that signal.
 - No wire is doubled or lies on a loop, a pin takes one wire at most, and a splice is only where its signal branches.
 - Each wire's length is its path plus the stated slack.
-- Each wire's gauge is rated for all that's drawn beyond it, from any supply, and for its fuse current if its signal has a fuse. It's no thinner than the size of any path that it runs along, and it's the thinnest such gauge in the table.
-- An in-line fuse is fitted just if its signal takes that path, and it's between two wires.
+- Each wire's gauge is rated for all that's drawn beyond it, from any supply, and for its fuse current if its signal has a fuse.
+- No wire is thinner than the size of a path that it runs along. It's thicker if that size isn't rated for it.
+- Each wire has the thinnest gauge in the table that meets those two rules.
+- An in-line fuse is fitted if its signal takes that path, and not otherwise. It's between two of that signal's wires.
 - Each in-line fuse has the lowest rating that carries all that's drawn beyond it, and the load on a `fused` pin's wire doesn't exceed that fuse.
-- On a signal that has a fuse, every supply is fused. Whatever is drawn or shorted at its pins, splices and fuses, its supplies can't put a wire above its rating unless some fuse is above its own.
-- Every model gets a harness, which is the very one that it would get by itself, and no harness is listed twice.
+- On a signal that has a fuse, every supply is fused. Those supplies can't overload one of its wires without overloading a fuse too, even with a short at a pin, a splice or a fuse. A signal with no fuse, such as a ground, has no such protection.
+- Every model gets the same harness that it would get if it were the only model, and no harness is listed twice.
 
 **Refusals.** Once all its lines are accepted, a design is refused only if:
 - it has no gauge, lacks the slack for a pin or a splice, or has no model;
@@ -82,9 +86,13 @@ The proofs start from the tables, paths, fuses, connectors, equipment and models
 - no equipment names one of its connectors;
 - an item of equipment names no pin, or leaves out a pin of its connectors that has a signal;
 - a model has no equipment, has an item twice, has two items on one connector, or has two that supply one signal and lacks a `draws` line for a pin that supplies it;
-- in some model, a pin draws what nothing supplies, a pin that isn't optional is alone on its signal, or two ends that have to be joined would be 0 mm apart, slack included;
+- in some model, a pin draws what nothing supplies, or a pin that isn't optional is alone on its signal;
 - in some model, a wired signal has a fuse and a supply that isn't `fused`; or
-- as some model's wires are routed, the load on a `fused` pin's wire exceeds that fuse, no rating carries an in-line fuse's load, or no gauge that's as thick as the sizes on a wire's way is rated for its load and its fuse current.
+- some way of joining a model's pins, splices and fuses has one of these faults, though it's only tested that this is the way that the tool wires them:
+  - a wire would be 0 mm long, slack included;
+  - the load on a `fused` pin's wire exceeds that fuse;
+  - no rating carries an in-line fuse's load; or
+  - no gauge is both rated for a wire's load and fuse current, and as thick as its paths' sizes.
 
 **The sheets**
 - None is issued until the design is read and all the models have their harnesses.
@@ -93,7 +101,7 @@ The proofs start from the tables, paths, fuses, connectors, equipment and models
 
 **Only tested**
 - Reading the lines and refusing bad ones, such as a name that could be mistaken for another, a word like `#2`, or a size that isn't in the table. Also the messages and the exit codes.
-- That each wire goes to the nearest splice, and that its fuses cut it in the order that it passes them.
+- That each wire goes to the nearest splice, that an in-line fuse cuts the wire that takes its path, and that several cut it in the order that it passes them.
 - The sheets' other cells, among them which models take each harness, the wires' colors, loads and fuse currents, and the count of splices, and all of the splice lists, fuse lists, pin charts and continuity tests. For 2,000 random designs, each with fuses and without, and once more with sizes, every cell, or else the refusal, is checked against a separate, plain implementation.
 - That a design from before there were fuses, or before there were sizes, still gets the same sheets.
 - That a size changes no wire's ends.
