@@ -5,7 +5,7 @@
 
 ### What was tried
 - 20,000 random designs with fuses, sizes, several supplies, 0 mm paths and unordered tables, against a model written for this review from README.md and NOTES.md. The same 8,185 were refused. In the rest, the groups of models, the splices, the fuses' ratings, and every wire's ends, length, size, load and fuse current agreed, and the pin charts agreed with the cutting lists.
-- Odd and malformed sizes, a load at a fuse's exact limit and 1 mA above it, and 71 part numbers that look like numbers, dates, formulas or keywords.
+- Odd and malformed sizes, a load at a fuse's exact limit and 1 mA above it, and 73 part numbers that look like numbers, dates, formulas or keywords.
 - CR LF, UTF-16, GBK, a byte-order mark in the middle of a file, the same file twice, a link, a pipe, and the program's own output as its input.
 - `--out` to a folder that exists, through links, twice at once, and killed while saving. The folder was whole or absent. An interrupted run leaves a hidden partial folder beside it, which the next run to that name removes.
 - 65,536 models took 3 s, 32,768 different harnesses took 11 s and 2 GB, and 5,000 signals on 10,000 points took 1 s.
