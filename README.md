@@ -88,7 +88,7 @@ The proofs start from the tables, paths, fuses, connectors, equipment and models
 - a model has no equipment, has an item twice, has two items on one connector, or has two that supply one signal and lacks a `draws` line for a pin that supplies it;
 - in some model, a pin draws what nothing supplies, or a pin that isn't optional is alone on its signal;
 - in some model, a wired signal has a fuse and a supply that isn't `fused`; or
-- some way of joining a model's pins, splices and fuses has one of these faults, though it's only tested that this is the way that the tool wires them:
+- a model's wires would have one of the faults below. That's proved for some choice of their ends, and only tested for the tool's own choice:
   - a wire would be 0 mm long, slack included;
   - the load on a `fused` pin's wire exceeds that fuse;
   - no rating carries an in-line fuse's load; or
