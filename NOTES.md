@@ -1,7 +1,7 @@
 # Notes
 
 ## Open questions
-- **What should happen when a path's size isn't rated for a wire's load or fuse current?** The ticket has every wire on the path cut from that size, which would break rules 4 and 12. So that wire alone takes the thinnest gauge above the size that is rated for it, though the company may not have flex-tested that one, and the sheets don't point it out. Should the design be refused instead?
+None.
 
 ## Rules that must always hold
 1. All the pins on a signal are joined.
@@ -18,7 +18,7 @@
 12. On a signal that has a fuse, no wire is rated below what the fuses can let into it, in any model that takes its harness.
 13. No fuse has more load than it may carry.
 14. A design with no `fuse` or `fused` line, and no size, gets the sheets that it got before there were fuses, byte for byte.
-15. A wire that runs along paths with sizes is never thinner than any of them. It's cut from the thickest of them, unless that would break rule 4 or 12.
+15. A wire that runs along paths with sizes is never thinner than any of them. It's cut from the thickest of them, unless that would break rule 4 or 12. Then it's cut thicker, and the design isn't refused, since one path may hold both data lines and the battery's wires.
 16. A size changes no wire's ends or length, and no thickness of a wire that doesn't run along its path.
 17. A design that names no size gets the sheets that it got before there were sizes, byte for byte.
 
