@@ -36,7 +36,7 @@ fn expect_no_sheets(files: Str, message: Str) {
 
 // Runs the small design with some more lines in a second file, and expects it to be refused.
 fn expect_refusal(more: Str, message: Str) {
-  write_file("more", more)
+  write_file("more", "{more}\n")
   expect_no_sheets("small more", message)
 }
 
@@ -57,7 +57,7 @@ test "a design may be spread over many files" with scenarios {
     var names = List<Text>()
     for paragraph in small.utf8_lossy().split_text("\n\n") {
       name = "part{names.size}"
-      write_file(name, paragraph)
+      write_file(name, "{paragraph}\n")
       names.push(name)
     }
 
@@ -236,7 +236,7 @@ test "a lone pin that draws is refused for its lack of a supply, optional or not
 
 test "a model that lacks a supply is told so, even if that leaves other pins alone" with scenarios {
   with_tool(() => {
-    write_file("more", "model X battery-10Ah")
+    write_file("more", "model X battery-10Ah\n")
     expect_no_sheets(
       "company scooter more",
       "model X: THROTTLE.1 draws 0.02A, but nothing supplies 12V",
@@ -547,7 +547,7 @@ test "two supplies add up, with an in-line fuse holding one of them back" with s
 
     """
   with_tool(() => {
-    write_file("a", folding_frame + fuse_table + extended + "fuse BAT+ at neck toward deck")
+    write_file("a", folding_frame + fuse_table + extended + "fuse BAT+ at neck toward deck\n")
     expect run_command("a") == CommandResult { stdout: pages }
   })
 }
@@ -655,7 +655,7 @@ const lamps = """
   """
 
 test "models with different in-line ratings don't share a harness" with scenarios {
-  fuses = "fuse 12V at bar toward neck\nfuse 12V at neck toward bar"
+  fuses = "fuse 12V at bar toward neck\nfuse 12V at neck toward bar\n"
   pages = """
     Harness  Connectors  Splices  Wires  Total mm  Models
     H1                2        0      3      1390  City Night
@@ -721,7 +721,7 @@ test "models with different in-line ratings don't share a harness" with scenario
 test "a load that no rating carries is refused" with scenarios {
   with_tool(() => {
     write_file("a", folding_frame + fuse_table + lamps.replace("1.501A", "3.751A"))
-    write_file("b", "fuse 12V at deck toward neck")
+    write_file("b", "fuse 12V at deck toward neck\n")
     expect_no_sheets(
       "a b",
       "model Retro: the fuse at deck toward neck on 12V has a load of 3.751A, and no rating carries that",
@@ -1064,7 +1064,7 @@ test "a reader that goes away ends the tool with 141" with scenarios {
 
 test "the sheets are saved for a spreadsheet, which won't run a name as a formula" with scenarios {
   with_tool(() => {
-    write_file("more", "model =1+1 led tail-light\nmodel 城市 led")
+    write_file("more", "model =1+1 led tail-light\nmodel 城市 led\n")
     summary = """
       Harness  Connectors  Splices  Wires  Total mm  Models
       H1                2        0      2      2220  City Retro 城市
@@ -1153,7 +1153,7 @@ test "whatever fails, the folder has all of the sheets or isn't there" with scen
 
 test "two runs never mix their sheets in one folder" with scenarios {
   with_tool(() => {
-    write_file("more", "model Eco led tail-light")
+    write_file("more", "model Eco led tail-light\n")
     check_concurrent("small --out o", "small more --out o")
   })
 }

@@ -17,7 +17,7 @@ const frame_text = """
 
 fn reader_of(more: Str) -> Reader {
   var reader = Reader.new()
-  reader.add_file("a", "{frame_text}{more}")
+  reader.add_file("a", "{frame_text}{more}\n")
   reader
 }
 
@@ -134,7 +134,7 @@ test "a line that's malformed or out of place is refused" {
 
 test "a connector doesn't carry on into the next file" {
   var reader = reader_of("")
-  expect reader.add_file("b", "pin 3") fails Mistake {
+  expect reader.add_file("b", "pin 3\n") fails Mistake {
     message: "b:1: a pin has to follow its connector",
   }
 }
@@ -166,7 +166,7 @@ type Outcome = accepted(Design) | refused(Text)
 
 fn outcome_of(lines: [Text]) -> Outcome {
   var reader = Reader.new()
-  reader.add_file("a", lines.join("\n")) catch mistake { return :refused(mistake.message) }
+  reader.add_file("a", lines.join("\n") + "\n") catch mistake { return :refused(mistake.message) }
   found = reader.finish() catch mistake { return :refused(mistake.message) }
   :accepted(found)
 }
@@ -233,7 +233,8 @@ test "each pin that supplies a shared signal needs its own draws line" {
 
 test "an unused connector is refused where it's declared, even if it has no pin to name" {
   var reader = reader_of("{catalog_text}model A battery lamp")
-  reader.add_file("b", "\nconnector X at deck housing X\n{each("", "pin 1", "pin 1 GND optional")}")
+  pin = each("", "pin 1", "pin 1 GND optional")
+  reader.add_file("b", "\nconnector X at deck housing X\n{pin}\n")
   expect reader.finish() fails Mistake {
     message: "b:2: no equipment names a pin of connector X, so it would be in no harness",
   }
@@ -249,7 +250,7 @@ test "the table, the slack and a model are required" {
   ] {
     expect reader.finish() fails Mistake { message }
       and message == "the design has no `{missing}` line"
-    reader.add_file("a", line)
+    reader.add_file("a", "{line}\n")
   }
 }
 

@@ -22,6 +22,7 @@ const hornless = """
   equipment display
     draws 0A LCD.2
   model M controller display
+
   """
 
 const fused_example: [u8] = embed "../example/fused.txt"
@@ -33,7 +34,7 @@ fn design_of(contents: [u8]) -> Design {
 }
 
 fn rows_of(title: Str, more: Str = "") -> List<Text> {
-  design = design_of("{hornless}\n{more}")
+  design = design_of("{hornless}{more}\n")
   sheets = for_harness(design, harness.plan(design)[0])
   sheet = sheets.first_where(each => each.title == title) else panic("there's such a sheet")
   sheet.rows.map(row => row.join("|"))

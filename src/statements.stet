@@ -55,21 +55,21 @@ pub fn split(file: Str, contents: [u8]) -> List<Statement> {
 }
 
 test "comments, blank lines, wide spaces and a byte-order mark are skipped" {
-  found = split("a", "\u{feff}# frame\r\n\r\n  pin\u{3000}1\t前灯#2 # note\r\nend")
+  found = split("a", "\u{feff}# frame\r\n\r\n  pin\u{3000}1\t前灯#2 # note\r\nend\n")
   expect found.map(statement => statement.line) == [3, 4]
   expect found.map(statement => statement.words.join("|")) == ["pin|1|前灯#2", "end"]
 }
 
 test "text that can't be shown as it was meant is refused" {
-  expect split("a", concat(["ok\n", [0xb5, 0xc6]])) fails Mistake {
+  expect split("a", concat(["ok\n", [0xb5, 0xc6], "\n"])) fails Mistake {
     message: "a:2: this isn't UTF-8; save the file as UTF-8",
   }
 
-  expect split("a", "pin \u{1b}[2J") fails Mistake {
+  expect split("a", "pin \u{1b}[2J\n") fails Mistake {
     message: "a:1: this line has a control character",
   }
 
-  expect split("a", "# one\rmodel two") fails Mistake {
+  expect split("a", "# one\rmodel two\n") fails Mistake {
     message: "a:1: lines have to end in LF or CR LF",
   }
 }

@@ -9,7 +9,9 @@ fn all_spaces() -> List<Char> {
   spaces
 }
 
-fn words_in(text: Str) -> List<List<Text>> { split("a", text).map(statement => statement.words) }
+fn words_in(text: Str) -> List<List<Text>> {
+  split("a", "{text}\n").map(statement => statement.words)
+}
 
 // Each of Unicode's spaces is either a blank within a line, or a line break.
 test "no kind of space hides a statement, or runs two of them together" {
