@@ -105,6 +105,24 @@ test "two signals aren't sent to what reads as one cavity" with scenarios {
   )
 }
 
+const cut_short = "this line doesn't end in LF or CR LF, so the file may be cut short; if the file is whole, end the line"
+
+test "a model doesn't lose its tail light to a file that's cut short" with scenarios {
+  with_tool(() => {
+    write_file("a", small[..small.size - 12])
+    expect_no_sheets("a", "a:36: {cut_short}")
+  })
+}
+
+test "an earlier file that's cut short is refused, even in a comment" with scenarios {
+  (tables, some(rest)) = small.cut_bytes("\n\n") else panic("a blank line follows the tables")
+  with_tool(() => {
+    write_file("a", concat([tables, "\n# Thicker wire, for the"]))
+    write_file("b", rest)
+    expect_no_sheets("a b", "a:5: {cut_short}")
+  })
+}
+
 // Basic has no lamp, so its CTRL.3 is alone on LIGHTS.
 const braking = """
   gauge 0.35mm2 3A
