@@ -24,6 +24,11 @@ Options is cli.Cli { files as "FILE", out as "-o --out FOLDER" }
 type Failure = bad_design(Text) | read_failed(Text) | write_failed(Text)
 
 fn read_design(files: [cli.File]) -> Design {
+  // No design comes from a file that's cut in the middle of a line.
+  claim if succeeds {
+    every io.read(_, _) returned contents { statements.has_whole_lines(contents) }
+  }
+
   var reader = Reader.new()
   for file in files { reader.add_file(file.text(), io.read(file.path())) }
   reader.finish()

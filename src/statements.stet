@@ -32,7 +32,14 @@ fn words_of(line: Str) -> List<Text> {
 
 fn is_line_break(char: Char) -> Bool { char is '\n'..='\r' | '\u{85}' | '\u{2028}' | '\u{2029}' }
 
+// The file doesn't stop in the middle of a line.
+pub spec fn has_whole_lines(contents: [u8]) -> Bool {
+  contents.is_empty() or contents == "\u{feff}".bytes or contents.last() == '\n'
+}
+
 pub fn split(file: Str, contents: [u8]) -> List<Statement> {
+  claim if succeeds { has_whole_lines(contents) }
+
   var statements = List<Statement>(), line = 0
   for bytes in (contents.strip_prefix("\u{feff}") else contents).split('\n') {
     line += 1

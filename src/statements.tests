@@ -32,3 +32,24 @@ test "no kind of space hides a statement, or runs two of them together" {
     }
   }
 }
+
+test "a file that's cut at any byte is refused at that line, unless it was cut between lines" {
+  start = each("", "\u{feff}")
+  var whole = Text(start)
+  expect split("a", whole).is_empty()
+  for index, line in ["model 城市 led\n", "# note\r\n", " \t\n", "\r\n", "pin 1 # note\n"] {
+    for size in 1..line.size {
+      expect split("a", concat([whole, line.bytes[..size]])) fails Mistake { message }
+        and message.starts_with("a:{index + 1}: this line doesn't end in LF or CR LF")
+    }
+
+    whole.add(line)
+    expect split("a", whole).size == if index < 4 { 1 } else { 2 }
+  }
+}
+
+test "a UTF-16 file isn't taken for one that's cut short" {
+  expect split("a", [0xff, 0xfe, '#', 0, '\n', 0]) fails Mistake {
+    message: "a:1: this isn't UTF-8; save the file as UTF-8",
+  }
+}
