@@ -17,10 +17,11 @@ None.
 11. A design is refused only if it breaks the rules for writing one in README.md, or for a reason below.
 12. On a signal that has a fuse, no wire is rated below what the fuses can let into it, in any model that takes its harness.
 13. No fuse has more load than it may carry.
-14. A design with no `fuse` or `fused` line, and no size, gets the sheets that it got before there were fuses, byte for byte.
+14. An accepted design with no `fuse` or `fused` line, and no size, gets the sheets that it got before there were fuses, byte for byte.
 15. A wire that runs along paths with sizes is never thinner than any of them. It's cut from the thickest of them, unless that would break rule 4 or 12. Then it's cut thicker, and the design isn't refused, since one path may hold both data lines and the battery's wires.
 16. A size changes no wire's ends or length, and no thickness of a wire that doesn't run along its path.
-17. A design that names no size gets the sheets that it got before there were sizes, byte for byte.
+17. An accepted design that names no size gets the sheets that it got before there were sizes, byte for byte.
+18. A file that's cut in the middle of a line never gets sheets.
 
 ## Other rules
 - A model is refused if a pin draws current that nothing supplies, if no gauge can carry a load, if a wire would be 0 mm long, or if two items of its equipment need the same connector. So is one with no equipment or with an item twice, and so is an item that names no pin, even if no model has it. Only a design's first mistake is reported.
@@ -43,8 +44,7 @@ None.
 - Harnesses are numbered by the first model that needs each, so an edit to the design can renumber them, and their wires, splices and fuses too.
 - A `closed` test goes from a signal's first pin to each of its others. An `open` test goes from that pin to all the other signals' pins.
 - Lengths are whole millimeters, and currents and areas have at most three decimals. No number may be above 1,000,000, and none is rounded.
-- Nothing may be stated twice: a name, a gauge's area, a rating, a slack, an in-line fuse's signal, point and direction, or an item's draw, supply or fuse on a pin. Lines end in LF or CR LF.
-- A file that's cut short is read as it stands.
+- Nothing may be stated twice: a name, a gauge's area, a rating, a slack, an in-line fuse's signal, point and direction, or an item's draw, supply or fuse on a pin.
 - Two names of one kind may not differ only in invisible characters, or in variants of one character, such as `1` and `１`. A name still has to be used just as it was declared.
 - A pin's name can't have a dot, and no name can have a control character.
 - The CSV files are UTF-8 with a byte-order mark. A name that a spreadsheet would run as a formula, or change to a number or a date, gets a `'` in front. Wide characters count as narrow ones, as in `１－２`. Dates and times with digits and words are recognized in English and Chinese, as in `MAR12`, `1PM`, `3月5日` and `下午3:00`.

@@ -13,6 +13,8 @@ In the CSV files, a name that a spreadsheet would take for a formula, a number o
 ## Writing a design
 A design is one or more UTF-8 files, which are read in order. [example/small.txt](example/small.txt) is a short one, and [example/fused.txt](example/fused.txt) has fuses. A name is one word in any language, and is declared before it's used. A comment begins at a `#` that starts a line's first word, or is a word by itself. Any other word that starts with `#`, such as `#2`, is refused, but `XT#30` is a name.
 
+Every line has to end in LF or CR LF, even a last line that's a comment or only spaces, since the file may otherwise have been cut short. A file that's empty, or only a byte-order mark, is accepted. A file that's cut exactly at a line's end can't be noticed.
+
 | Line | What it says |
 |-|-|
 | `gauge 0.5mm2 5A` | A row of the company's table: a thickness, and the most that it may carry. |
@@ -96,6 +98,7 @@ The proofs start from the tables, paths, fuses, connectors, equipment and models
 
 **The sheets**
 - None is issued until the design is read and all the models have their harnesses.
+- None is issued if one of the design's files stops in the middle of a line.
 - A cutting list has one row for each of its harness's wires, with that wire's length, thickness and ends. No two of its splices have the same name, and nor do two of its fuses. How a thickness and a pin's name are spelled is only tested.
 - The summary has each harness's counts of connectors and wires, and its total length.
 

@@ -80,6 +80,8 @@ pub fn Reader.new() -> Reader {
 
 // A file can use what earlier files have declared.
 pub fn Reader.add_file(edit self, name: Str, contents: [u8]) {
+  claim if succeeds { statements.has_whole_lines(contents) }
+
   @block = :nothing
   for statement in statements.split(name, contents) { @add(statement) }
 }

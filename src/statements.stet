@@ -40,8 +40,10 @@ pub spec fn has_whole_lines(contents: [u8]) -> Bool {
 pub fn split(file: Str, contents: [u8]) -> List<Statement> {
   claim if succeeds { has_whole_lines(contents) }
 
+  body = contents.strip_prefix("\u{feff}") else contents
+  whole_size = body.find_last('\n').map(at => at + 1) else 0
   var statements = List<Statement>(), line = 0
-  for bytes in (contents.strip_prefix("\u{feff}") else contents).split('\n') {
+  for bytes in body[..whole_size].split('\n') {
     line += 1
     text = bytes.utf8() else fail mistake_at(file, line, "this isn't UTF-8; save the file as UTF-8")
 
@@ -56,6 +58,14 @@ pub fn split(file: Str, contents: [u8]) -> List<Statement> {
     }
 
     if not words.is_empty() { statements.push(Statement { file, line, words }) }
+  }
+
+  if whole_size < body.size {
+    fail mistake_at(
+      file,
+      line,
+      "this line doesn't end in LF or CR LF, so the file may be cut short; if the file is whole, end the line",
+    )
   }
 
   statements
