@@ -464,6 +464,23 @@ test "a battery's fuse has to carry all that the battery feeds" with scenarios {
   })
 }
 
+// Nothing on 12V is in the bay.
+const empty_bay = "slack fuse 20mm\nrating 5A carries 4A\npath deck bay 100mm\n"
+
+test "a fuse isn't left out of every harness for being on the wrong path" with scenarios {
+  with_tool(() => {
+    expect_refusal(
+      "{empty_bay}fuse 12V at deck toward bay",
+      "more:4: the fuse at deck toward bay could never be fitted, since 12V doesn't have a pin on each side of that path",
+    )
+    expect_refusal(
+      "{empty_bay}fuse 12V at bay toward deck\nconnector LUG at bay housing RING\npin 1 GND\n"
+        + "equipment strap\ndraws 0A LUG.1\nmodel Cargo led strap",
+      "more:4: the fuse at bay toward deck could never be fitted, since 12V doesn't have a pin on each side of that path",
+    )
+  })
+}
+
 // The other designs with fuses all begin with this.
 const folding_frame = """
   gauge 0.2mm2 1A
