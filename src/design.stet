@@ -1,5 +1,6 @@
 // What the engineers describe. Its parts refer to each other by their positions in its lists.
 import ./frame { Frame }
+import ./fuses
 import ./routing { End, Pin, Terminal }
 import ./wiring { Standards }
 
@@ -74,6 +75,17 @@ pub spec fn are_placed(connectors: [Connector], point_count: Int, signal_count: 
   every connector in connectors {
     connector.point < point_count and every cavity in connector.cavities {
       if cavity.signal is some(signal) { signal < signal_count }
+    }
+  }
+}
+
+// The in-line fuse is on the way between two pins of its signal, whichever models have them.
+pub spec fn lies_between_pins(fuse: End, frame: Frame, connectors: [Connector]) -> Bool {
+  any a in connectors {
+    any b in connectors {
+      a.cavities.any(cavity => cavity.signal == fuse.signal)
+        and b.cavities.any(cavity => cavity.signal == fuse.signal)
+        and fuses.is_between(fuse, fuse.signal, a.point, b.point, frame)
     }
   }
 }

@@ -104,8 +104,14 @@ pub fn random_sample(seed: u64) -> Sample {
   sample
 }
 
-// The same design as `random_sample`'s, with fuses of both kinds on some of its signals.
+// The same design as `carelessly_fused_sample`'s, without the fuses that could never be fitted.
 pub fn fused_sample(seed: u64) -> Sample {
+  sample = carelessly_fused_sample(seed)
+  Sample { ..sample, fuses: sample.fuses.filter(fuse => sample.could_fit(fuse)) }
+}
+
+// The same design as `random_sample`'s, with fuses of both kinds on some of its signals.
+pub fn carelessly_fused_sample(seed: u64) -> Sample {
   var sample = random_sample(seed), rng = random.new(~seed)
   sample.fuse_slack = random_length(edit rng, 20)
 
@@ -413,6 +419,12 @@ fn Sample.fuses_on(self, signal: Int, way: [Int]) -> List<InlineFuse> {
   }
 
   passed.filter(fuse => @fuses.has(fuse))
+}
+
+// A wire between some two pins of the fuse's signal would pass it.
+pub fn Sample.could_fit(self, fuse: InlineFuse) -> Bool {
+  points = @sockets.filter(socket => socket.signals.has(fuse.signal)).map(socket => socket.point)
+  points.any(a => points.any(b => @fuses_on(fuse.signal, @way(a, b)).has(fuse)))
 }
 
 fn Sample.stops_on(self, run: Run, ends: [Contact]) -> List<Stop> {

@@ -112,6 +112,12 @@ pub fn Reader.finish(self) -> Design {
   claim succeeds == @is_complete()
   claim if succeeds { result.is_consistent() }
   claim if succeeds {
+    every fuse in result.inline_fuses {
+      design.lies_between_pins(fuse, result.frame, result.connectors)
+    }
+  }
+
+  claim if succeeds {
     result.frame == @frame
       and result.signals == @signals
       and result.inline_fuses == @inline_fuses.keys()

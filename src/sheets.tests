@@ -270,6 +270,31 @@ test "the sheets for random designs with fuses match the plain way too" {
   expect counts.size == 8 and counts.all((_, count) => count > 20)
 }
 
+test "a random design is refused for the first of its fuses that could never be fitted" {
+  set_time_limit(120s)
+  var refused = 0, accepted = 0
+  for seed in 0..2000 {
+    sample = oracle.carelessly_fused_sample(u64(seed))
+    if sample.first_with_unstated_draw() is not none { continue }
+
+    contents = sample.design_file()
+    if sample.fuses.first_where(each => not sample.could_fit(each)) is some(fuse) {
+      place = "at P{fuse.at} toward P{fuse.toward}"
+      index = contents.lines().find("fuse N{fuse.signal} {place}") else panic("a fuse has a line")
+      expect design_of(contents) fails Mistake { message }
+        and message.starts_with(
+          "a:{index + 1}: the fuse {place} could never be fitted, since N{fuse.signal} "
+        )
+      refused += 1
+    } else if not design_of(contents).inline_fuses.is_empty() {
+      accepted += 1
+    }
+  }
+
+  // Otherwise the samples would leave out one of the outcomes.
+  expect refused > 200 and accepted > 50
+}
+
 // Each model's wires, one model after another.
 fn all_wires(sample: Sample) -> List<Wire> {
   groups = harness.plan(design_of(sample.design_file()))
