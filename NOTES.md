@@ -22,6 +22,7 @@ None.
 16. A size changes no wire's ends or length, and no thickness of a wire that doesn't run along its path.
 17. An accepted design that names no size gets the sheets that it got before there were sizes, byte for byte.
 18. A file that's cut in the middle of a line never gets sheets.
+19. Every in-line fuse of an accepted design lies between two pins of its signal.
 
 ## Other rules
 - A model is refused if a pin draws current that nothing supplies, if no gauge can carry a load, if a wire would be 0 mm long, or if two items of its equipment need the same connector. So is one with no equipment or with an item twice, and so is an item that names no pin, even if no model has it. Only a design's first mistake is reported.

@@ -41,7 +41,7 @@ A model has the connectors whose pins its equipment names. Equipment has to draw
 
 Where two or more items of a model supply one signal, as a charger and a battery do, each pin that supplies it needs a `draws` line too, for the most that it takes from the others. `draws 0A` will do.
 
-A design with a `fuse` line needs a `rating` line and `slack fuse`. No fuse is 0A.
+A design with a `fuse` line needs a `rating` line and `slack fuse`. No fuse is 0A. An in-line fuse is refused unless its signal has a pin on each side of its path. Every connector in the design counts, wherever it's declared, so a fuse that no model fits can still be accepted.
 
 ## How it's wired
 - A splice goes at each point where a signal goes three or more ways. A pin counts as a way, so no pin takes two wires.
@@ -64,6 +64,8 @@ The proofs start from the tables, paths, fuses, connectors, equipment and models
 - **Which ends each wire joins is only tested.** Lengths, loads and sizes are proved for the ends that a wire has. The proofs alone would allow a wire that goes to a farther splice, or an in-line fuse in the wrong wire of its signal.
 - **Each signal is taken by itself.** What a controller supplies to the lights isn't added to what it draws from the battery, so its `draws` line has to include that. A short between two signals isn't covered.
 
+**Each in-line fuse** of an accepted design lies between two pins of its signal, though no model need have both.
+
 **Each model's pins**
 - A model has just the connectors that its own and the standard equipment plug into.
 - Each of their pins that has a signal is listed once, on that signal, at its connector's point, and with the draw, the supply and the fuse that its equipment states.
@@ -85,6 +87,7 @@ The proofs start from the tables, paths, fuses, connectors, equipment and models
 **Refusals.** Once all its lines are accepted, a design is refused only if:
 - it has no gauge, lacks the slack for a pin or a splice, or has no model;
 - it has a `fuse` line, and no rating or no slack for a fuse;
+- an in-line fuse doesn't lie between two pins of its signal;
 - no equipment names one of its connectors;
 - an item of equipment names no pin, or leaves out a pin of its connectors that has a signal;
 - a model has no equipment, has an item twice, has two items on one connector, or has two that supply one signal and lacks a `draws` line for a pin that supplies it;

@@ -49,6 +49,35 @@ pub spec fn Frame.carries(self, link: Int, pin_points: [Size]) -> Bool {
   0 < pin_points.count(point => @tree.is_under(point, link)) < pin_points.size
 }
 
+// Returns whether each path is on the way between some two of the points.
+pub fn Frame.paths_taken(self, points: [Size]) -> List<Bool> {
+  require points.all(point => point < @size())
+  claim result.size == @size()
+  claim every link in 0..@size() {
+    result[link] == points.any(a => points.any(b => @tree.separates(link, a, b)))
+  }
+
+  @counts_under(points).map(count => 0 < count < points.size)
+}
+
+// Returns how many of the points are at or under each point of the frame.
+fn Frame.counts_under(self, points: [Size]) -> List<Size> {
+  require points.all(point => point < @size())
+  claim result.size == @size()
+  claim every top in 0..@size() { result[top] == count_under(@tree, points, top) }
+
+  var counts = List<Size>.filled(@size(), 0)
+  for point in points { counts[point] += 1 }
+
+  prove every top in 0..@size() {
+    @tree.total_under(counts, top) == count_under(@tree, points, top)
+  } by {
+    counts_add_up(@tree, points, counts, top)
+  }
+
+  @tree.totals(counts)
+}
+
 // A signal branches where three or more ways meet. A way is a pin, or a path that carries it.
 pub spec fn Frame.is_branch(self, point: Size, pin_points: [Size]) -> Bool {
   opaque
@@ -75,11 +104,7 @@ pub fn Frame.branches(self, pin_points: [Size]) -> List<Bool> {
   var ways = List<Size>.filled(@size(), 0)
   for point in pin_points { ways[point] += 1 }
 
-  pins_under = @tree.totals(ways)
-  prove every top in 0..@size() { pins_under[top] == count_under(@tree, pin_points, top) } by {
-    counts_add_up(@tree, pin_points, ways, top)
-  }
-
+  pins_under = @counts_under(pin_points)
   for point in 1..@size() {
     invariant every each in 0..@size() {
       ways[each] == pin_points.count_of(each) + @paths_at(each, pin_points, point)

@@ -1,6 +1,7 @@
 // Reads a design's statements, and refuses any that don't make sense. README.md has the format.
 import ./design { Cavity, Connector, Design, Model, Signal }
 import ./equipment { Equipment }
+import ./fittable
 import ./frame { Frame }
 import ./gauges { Gauge }
 import ./names { Names }
@@ -43,7 +44,7 @@ pub type Reader {
   point_names: Names,
   signals: List<Signal> = [],
   signal_names: Names,
-  inline_fuses: Set<End> = Set(),
+  inline_fuses: Map<End, Statement> = Map(),
   connectors: List<Connector> = [],
   connector_names: Names,
   connector_lines: List<Statement> = [],
@@ -92,8 +93,8 @@ spec fn Reader.gives(self, listing: Listing, model: Model) -> Bool {
     and equipment.joins_only_stated_supplies(model, @standard + listing.options, @catalog)
 }
 
-// Nothing that's required is missing, every connector has some equipment, and every model's
-// equipment fits together.
+// Nothing that's required is missing, every connector has some equipment, every in-line fuse could
+// be fitted, and every model's equipment fits together.
 spec fn Reader.is_complete(self) -> Bool {
   not @gauges.is_empty()
     and @pin_slack is not none
@@ -102,6 +103,7 @@ spec fn Reader.is_complete(self) -> Bool {
     and not @listings.is_empty()
     and @catalog.all(item => item.is_valid(@connectors))
     and (every connector in 0..@connectors.size { equipment.is_used(connector, @catalog) })
+    and (every fuse, _ in @inline_fuses { design.lies_between_pins(fuse, @frame, @connectors) })
     and every listing in @listings {
       equipment.can_fit(@standard + listing.options, @catalog, @connectors)
         and equipment.states_shared_draws(@standard + listing.options, @catalog, @connectors)
@@ -157,6 +159,7 @@ pub fn Reader.finish(self) -> Design {
   }
 
   @check_connectors_are_used()
+  @check_fuses_could_be_fitted()
 
   Design {
     frame: @frame,
@@ -185,6 +188,21 @@ fn Reader.check_connectors_are_used(self) {
     if not used.has(position) {
       fail @connector_lines[position].mistake(
         "no equipment names a pin of connector {connector.name}, so it would be in no harness"
+      )
+    }
+  }
+}
+
+fn Reader.check_fuses_could_be_fitted(self) {
+  claim succeeds
+    == every fuse, _ in @inline_fuses { design.lies_between_pins(fuse, @frame, @connectors) }
+
+  between_pins = fittable.between_pins(@inline_fuses.keys(), @frame, @connectors, @signals.size)
+  for fuse, at in @inline_fuses {
+    if not between_pins.has(fuse) {
+      place = at.words[2..].join(" ")
+      fail at.mistake(
+        "the fuse {place} could never be fitted, since {@signals[fuse.signal].name} doesn't have a pin on each side of that path"
       )
     }
   }
@@ -328,9 +346,12 @@ fn Reader.add_fuse(edit self, name: Str, from: Str, to: Str, at: Statement) {
   toward = @point_names.find(to, at)
   if not @frame.has_path(point, toward) { fail at.mistake("no single path joins {from} and {to}") }
 
-  if not @inline_fuses.add(End { signal, point, joint: :fuse(toward) }) {
+  fuse = End { signal, point, joint: :fuse(toward) }
+  if @inline_fuses.has(fuse) {
     fail at.mistake("the fuse at {from} toward {to} on {name} is stated twice")
   }
+
+  @inline_fuses[fuse] = at
 }
 
 fn Reader.add_connector(edit self, name: Str, point: Str, housing: Str, at: Statement) {

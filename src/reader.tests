@@ -292,7 +292,7 @@ test "a rating is above 0A, is stated once, and carries no more than itself" {
 
 test "an in-line fuse is stated once, at one end of a path" {
   both = "fuse 12V at stem toward deck\nfuse 12V at deck toward stem"
-  fuses = reader_of("{both}\nfuse GND at deck toward stem").inline_fuses
+  fuses = reader_of("{both}\nfuse GND at deck toward stem").inline_fuses.keys()
   expect fuses.map(fuse => (fuse.signal, fuse.point)) == [(0, 1), (0, 0), (1, 0)]
   expect mistake_in("{both}\n{both}") == "a:15: the fuse at stem toward deck on 12V is stated twice"
   expect mistake_in("fuse 12V at deck toward deck") == "a:13: no single path joins deck and deck"
@@ -307,10 +307,29 @@ test "an in-line fuse is stated once, at one end of a path" {
 }
 
 test "an in-line fuse needs a rating and its slack, which may come after it" {
-  fused = "fuse GND at deck toward stem\n{catalog_text}model A battery lamp"
+  fused = "fuse 12V at deck toward stem\n{catalog_text}model A battery lamp"
   expect mistake_in("{fused}\nslack fuse 0mm") == "the design has no `rating` line"
   expect mistake_in("{fused}\nrating 1A carries 1A") == "the design has no `slack fuse` line"
   expect mistake_in("{fused}\nrating 1A carries 1A\nslack fuse 0mm") == "none"
+}
+
+test "an in-line fuse needs a pin of its signal on each side, which a later file may declare" {
+  (place, signal, point) = each(
+    ("at deck toward stem", "GND", "bar"),
+    ("at stem toward deck", "GND", "stem"),
+    ("at stem toward bar", "12V", "bar"),
+  )
+  var reader = reader_of("path stem bar 0mm\nfuse {signal} {place}\n{catalog_text}model A battery")
+  reader.add_file("table", "rating 1A carries 1A\nslack fuse 0mm\n")
+  expect reader.finish() fails Mistake { message }
+    and message.starts_with("a:14: the fuse {place} could never be fitted, since {signal} ")
+
+  // No model has this connector.
+  reader.add_file(
+    "b",
+    "connector X at {point} housing X\npin 1 {signal} optional\nequipment x\ndraws 0A X.1\n",
+  )
+  expect reader.finish().inline_fuses.size == 1
 }
 
 test "a path may end with a size, after its slack if it has any" {
