@@ -364,6 +364,16 @@ test "a model doesn't lose its lamp to a # in its name" with scenarios {
   })
 }
 
+test "a model doesn't lose its headlight to a missing name" with scenarios {
+  with_tool(() => {
+    write_file("a", small.replace("Tour ", ""))
+    expect_no_sheets(
+      "a",
+      "a:36: halogen is an item of equipment, so it can't name a model; put the model's name first",
+    )
+  })
+}
+
 // No equipment names SERVICE.
 const serviced = """
   #A comment needs no space here
