@@ -221,6 +221,12 @@ test "a model's equipment has to exist and fit together" {
     == "a:20: A has both lamp and led on connector LAMP"
 }
 
+test "a model may have a later item's name, or one that's only like an earlier item's" {
+  name = each("led", "Lamp", "ｌamp", "lamps", "LAMP", "12V")
+  more = "{catalog_text}model {name} battery\nequipment led\ndraws 0A LAMP.1"
+  expect reader_of(more).finish().models[0].name == name
+}
+
 test "each pin that supplies a shared signal needs its own draws line" {
   pack = "connector X at deck housing X\npin 1 12V\npin 2 12V\nequipment pack\nsupplies X.1 X.2"
   expect mistake_in("{catalog_text}{pack}\nmodel A pack lamp\nmodel B battery lamp") == "none"

@@ -361,3 +361,18 @@ test "a damaged design is refused or wired, with no crash or hang" (position: u1
     groups.sum(group => for_harness(design, group).size)
   })
 }
+
+test "a design is refused if any line leaves out the name that it declares" {
+  keywords: List<Text> = ["path", "signal", "connector", "pin", "equipment", "model"]
+  sample = Sample { ..mixed_sample(u64(each(0..30))), terse_items: Set() }
+  lines = sample.design_file().lines().map(line => "{line}\n")
+  expect design_of(lines.join("")).models.size == sample.models.size
+  for index, line in lines {
+    var words = line.words().list(), slipped = copy lines
+    if not keywords.has(words[0]) { continue }
+
+    _ = words.remove(if words[0] == "path" { 2 } else { 1 })
+    slipped[index] = "{words.join(" ")}\n"
+    expect design_of(slipped.join("")) fails Mistake { .. }
+  }
+}
