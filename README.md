@@ -35,7 +35,7 @@ Every line has to end in LF or CR LF, even a last line that's a comment or only 
 | `supplies POWER.1 POWER.2` | It feeds these pins' signals, as a battery does on both of its poles. A pin may draw as well. |
 | `fused 30A POWER.1` | It has its own fuse or cut-off behind each of these pins, and has already said that it supplies them. |
 | `standard battery` | Equipment that every model has. |
-| `model Tour halogen tail-light` | A model, and its other equipment. |
+| `model Tour halogen tail-light` | A model, and its other equipment. Its name can't be exactly that of an earlier item of equipment. |
 
 A model has the connectors whose pins its equipment names. Equipment has to draw or supply on every pin of those that has a signal, so write `draws 0A` for a data line or an input. Some equipment has to name each connector, even if no model has that equipment. A model is refused if one of its pins is alone on its signal, unless that pin is `optional`. Only a lone pin is caught: two brake levers on one signal are wired to each other and accepted, even if the controller has no pin on it.
 
@@ -106,7 +106,7 @@ The proofs start from the tables, paths, fuses, connectors, equipment and models
 - The summary has each harness's counts of connectors and wires, and its total length.
 
 **Only tested**
-- Reading the lines and refusing bad ones, such as a name that could be mistaken for another, a word like `#2`, or a size that isn't in the table. Also the messages and the exit codes.
+- Reading the lines and refusing bad ones, such as a name that could be mistaken for another, a model with an item's name, a word like `#2`, or a size that isn't in the table. Also the messages and the exit codes.
 - That each wire goes to the nearest splice, that an in-line fuse cuts the wire that takes its path, and that several cut it in the order that it passes them.
 - The sheets' other cells, among them which models take each harness, the wires' colors, loads and fuse currents, and the count of splices, and all of the splice lists, fuse lists, pin charts and continuity tests. For 2,000 random designs, each with fuses and without, and once more with sizes, every cell, or else the refusal, is checked against a separate, plain implementation.
 - That a design from before there were fuses, or before there were sizes, still gets the same sheets.

@@ -437,6 +437,13 @@ fn Reader.find_equipment(self, words: [Text], at: Statement) -> List<Size> {
 }
 
 fn Reader.add_model(edit self, name: Str, options: [Text], at: Statement) {
+  // A line that lacks its name would otherwise lose its first item.
+  if @equipment_names.has(name) {
+    fail at.mistake(
+      "{name} is an item of equipment, so it can't name a model; put the model's name first"
+    )
+  }
+
   @model_names.declare(name, at)
   @listings.push(Listing { name, options: @find_equipment(options, at), declared: at })
 }
