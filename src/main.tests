@@ -374,6 +374,13 @@ test "a model doesn't lose its headlight to a missing name" with scenarios {
   })
 }
 
+test "a model doesn't lose its headlight to a zero-width space" with scenarios {
+  with_tool(() => {
+    write_file("a", small.replace("Tour ", "Tour\u{200b}"))
+    expect_no_sheets("a", "a:36: this line has the invisible character U+200B")
+  })
+}
+
 // No equipment names SERVICE.
 const serviced = """
   #A comment needs no space here
