@@ -15,6 +15,8 @@ A design is one or more UTF-8 files, which are read in order. [example/small.txt
 
 Every line has to end in LF or CR LF, even a last line that's a comment or only spaces, since the file may otherwise have been cut short. A file that's empty, or only a byte-order mark, is accepted. A file that's cut exactly at a line's end can't be noticed.
 
+Outside a comment, no word may hold one of Unicode's default ignorable characters, such as the zero-width space U+200B, or the blank U+2800. Some languages need U+200C, U+200D and the variation selectors, so those are allowed, as is a byte-order mark that starts a file. The allowed ones don't part words.
+
 | Line | What it says |
 |-|-|
 | `gauge 0.5mm2 5A` | A row of the company's table: a thickness, and the most that it may carry. |
@@ -106,7 +108,7 @@ The proofs start from the tables, paths, fuses, connectors, equipment and models
 - The summary has each harness's counts of connectors and wires, and its total length.
 
 **Only tested**
-- Reading the lines and refusing bad ones, such as a name that could be mistaken for another, a model with an item's name, a word like `#2`, or a size that isn't in the table. Also the messages and the exit codes.
+- Reading the lines and refusing bad ones, such as a name that could be mistaken for another, a model with an item's name, a word like `#2`, an invisible character, or a size that isn't in the table. Also the messages and the exit codes.
 - That each wire goes to the nearest splice, that an in-line fuse cuts the wire that takes its path, and that several cut it in the order that it passes them.
 - The sheets' other cells, among them which models take each harness, the wires' colors, loads and fuse currents, and the count of splices, and all of the splice lists, fuse lists, pin charts and continuity tests. For 2,000 random designs, each with fuses and without, and once more with sizes, every cell, or else the refusal, is checked against a separate, plain implementation.
 - That a design from before there were fuses, or before there were sizes, still gets the same sheets.

@@ -96,11 +96,15 @@ test "a comment can't hide the line after it" with scenarios {
 }
 
 test "two signals aren't sent to what reads as one cavity" with scenarios {
+  (twin, message) = each(
+    ("1\u{200b}", "this line has the invisible character U+200B"),
+    ("1\u{200d}", "pin USB.1\u{200d} could be mistaken for pin USB.1, which is already declared"),
+  )
   with_tool(
     () => expect_refusal(
-      "connector USB at neck housing A\npin 1 12V\npin 1\u{200b} GND\n"
-        + "equipment usb\ndraws 1A USB.1 USB.1\u{200b}\nmodel U usb",
-      "more:3: pin USB.1\u{200b} could be mistaken for pin USB.1, which is already declared",
+      "connector USB at neck housing A\npin 1 12V\npin {twin} GND\n"
+        + "equipment usb\ndraws 1A USB.1 USB.{twin}\nmodel U usb",
+      "more:3: {message}",
     )
   )
 }

@@ -76,10 +76,10 @@ test "nothing is stated twice" {
 
 // Each row has some ways to type what a reader takes for one character.
 const glyphs: List<List<Text>> = [
-  ["1", "１", "1\u{200b}", "\u{feff}1"],
-  ["e", "ｅ", "e\u{ad}", "\u{2060}e"],
-  ["E", "Ｅ", "E\u{200d}", "E\u{3164}"],
-  ["\u{e9}", "e\u{301}", "ｅ\u{301}", "e\u{34f}\u{301}"],
+  ["1", "１", "1\u{200c}", "\u{200d}1"],
+  ["e", "ｅ", "e\u{180b}", "\u{fe0f}e"],
+  ["E", "Ｅ", "E\u{200d}", "E\u{e0100}"],
+  ["\u{e9}", "e\u{301}", "ｅ\u{301}", "e\u{200d}\u{301}"],
   ["行", "\u{2f8f}", "\u{fa08}", "行\u{fe00}"],
 ]
 

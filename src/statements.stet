@@ -32,6 +32,26 @@ fn words_of(line: Str) -> List<Text> {
 
 fn is_line_break(char: Char) -> Bool { char is '\n'..='\r' | '\u{85}' | '\u{2028}' | '\u{2029}' }
 
+// The two joiners, and the variation selectors.
+fn is_needed_by_a_language(char: Char) -> Bool {
+  char is '\u{200c}' | '\u{200d}' | '\u{180b}'..='\u{180d}' | '\u{180f}' | '\u{fe00}'..='\u{fe0f}'
+    | '\u{e0100}'..='\u{e01ef}'
+}
+
+// U+2800 is the blank Braille pattern.
+fn is_invisible(char: Char) -> Bool { unicode.is_default_ignorable(char) or char == '\u{2800}' }
+
+// One of these could stand where a space was meant, and make one name of two words.
+fn first_needless_invisible(words: [Text]) -> Char? {
+  for word in words {
+    for char in word.chars {
+      if is_invisible(char) and not is_needed_by_a_language(char) { return char }
+    }
+  }
+
+  none
+}
+
 // The file doesn't stop in the middle of a line.
 pub spec fn has_whole_lines(contents: [u8]) -> Bool {
   contents.is_empty() or contents == "\u{feff}".bytes or contents.last() == '\n'
@@ -53,6 +73,11 @@ pub fn split(file: Str, contents: [u8]) -> List<Statement> {
     }
 
     words = words_of(text)
+    if first_needless_invisible(words) is some(char) {
+      code = Int(char).hex(4).upper_ascii()
+      fail mistake_at(file, line, "this line has the invisible character U+{code}")
+    }
+
     if words.any(word => word.chars.any(char => char.is_unsafe_to_print())) {
       fail mistake_at(file, line, "this line has a control character")
     }
