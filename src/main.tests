@@ -109,6 +109,15 @@ test "two signals aren't sent to what reads as one cavity" with scenarios {
   )
 }
 
+test "one model doesn't seem to take two harnesses" with scenarios {
+  with_tool(
+    () => expect_refusal(
+      "model S-1 led\nmodel S\u{2011}1 halogen tail-light",
+      "more:2: model S\u{2011}1 could be mistaken for model S-1, which is already declared",
+    )
+  )
+}
+
 const cut_short = "this line doesn't end in LF or CR LF, so the file may be cut short; if the file is whole, end the line"
 
 test "a model doesn't lose its tail light to a file that's cut short" with scenarios {
