@@ -69,3 +69,14 @@ test "a name is declared once, before it's used" {
     message: "a:7: signal gnd hasn't been declared before this line",
   }
 }
+
+test "each dash and each variant of one reads as a hyphen, and no other character does" {
+  set_time_limit(120s)
+  hyphens = List
+    .filled_by(0x110000, code => code)
+    .filter(code => Char.of(u32(code)) is some(char) and look_of("S{char}1") == "S-1")
+  expect hyphens == [
+    0x2d, 0x2010, 0x2011, 0x2012, 0x2013, 0x2014, 0x2015, 0x207b, 0x208b, 0x2212, 0xfe31, 0xfe32,
+    0xfe58, 0xfe63, 0xff0d,
+  ]
+}

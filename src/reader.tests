@@ -81,9 +81,10 @@ const glyphs: List<List<Text>> = [
   ["E", "Ｅ", "E\u{200d}", "E\u{e0100}"],
   ["\u{e9}", "e\u{301}", "ｅ\u{301}", "e\u{200d}\u{301}"],
   ["行", "\u{2f8f}", "\u{fa08}", "行\u{fe00}"],
+  ["-", "\u{2011}", "\u{2212}", "\u{fe58}"],
 ]
 
-type Glyph = Int where 0 <= it < 5
+type Glyph = Int where 0 <= it < 6
 type Way = Int where 0 <= it < 4
 
 // A line of each kind that declares a name, with % in the name's place.
