@@ -46,6 +46,6 @@ None.
 - A `closed` test goes from a signal's first pin to each of its others. An `open` test goes from that pin to all the other signals' pins.
 - Lengths are whole millimeters, and currents and areas have at most three decimals. No number may be above 1,000,000, and none is rounded.
 - Nothing may be stated twice: a name, a gauge's area, a rating, a slack, an in-line fuse's signal, point and direction, or an item's draw, supply or fuse on a pin.
-- Two names of one kind may not differ only in invisible characters, or in variants of one character, such as `1` and `１`. A name still has to be used just as it was declared.
+- Two names of one kind may not differ only in invisible characters, or in variants of one character, such as `1` and `１`. U+2010 to U+2015, U+2212 and their variants count as `-`. A name is still used and printed just as it was declared.
 - A pin's name can't have a dot, and no name can have a control character.
 - The CSV files are UTF-8 with a byte-order mark. A name that a spreadsheet would run as a formula, or change to a number or a date, gets a `'` in front. Wide characters count as narrow ones, as in `１－２`. Dates and times with digits and words are recognized in English and Chinese, as in `MAR12`, `1PM`, `3月5日` and `下午3:00`.

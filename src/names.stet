@@ -2,15 +2,22 @@
 import unicode
 import ./statements { Statement }
 
-// What a reader of the sheets takes a name for. Invisible characters are left out, and a wide or
-// other variant of a character is the plain one.
+fn is_dash(char: Char) -> Bool { char is '\u{2010}'..='\u{2015}' | '\u{2212}' }
+
+// What a reader of the sheets takes a name for. Invisible characters are left out, a wide or other
+// variant of a character is the plain one, and a dash is a hyphen.
 fn look_of(name: Str) -> Text {
   var visible = ""
   for char in name.chars {
     if not unicode.is_default_ignorable(char) { visible.push_char(char) }
   }
 
-  unicode.nfkc(visible)
+  var look = ""
+  for char in unicode.nfkc(visible).chars {
+    look.push_char(if is_dash(char) { '-' } else { char })
+  }
+
+  look
 }
 
 pub type Names { kind: Text, positions: Map<Text, Size> = Map(), by_look: Map<Text, Text> = Map() }
