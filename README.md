@@ -8,7 +8,7 @@ Turns a scooter's connections and optional equipment into the set of distinct ha
 
 The folder for `--out` has to be new. The exit code is 1 for a mistake in the design, 2 for a wrong command line or a file that can't be read, and 3 if the sheets couldn't be written.
 
-In the CSV files, a name that a spreadsheet would take for a formula, a number or a date gets a `'` in front. These marks can't cover every spreadsheet's guesses: `五月五日` and `￥5` have none, for example.
+In the CSV files, a name that a spreadsheet would take for a formula, a number or a date gets a `'` in front. A `'` may also follow a comma or a semicolon inside a name, as in `XT30,'-F`. These marks can't cover every spreadsheet's guesses: `五月五日` and `￥5` have none, for example.
 
 ## Writing a design
 A design is one or more UTF-8 files, which are read in order. [example/small.txt](example/small.txt) is a short one, and [example/fused.txt](example/fused.txt) has fuses. A name is one word in any language, and is declared before it's used. A comment begins at a `#` that starts a line's first word, or is a word by itself. Any other word that starts with `#`, such as `#2`, is refused, but `XT#30` is a name.
@@ -16,6 +16,8 @@ A design is one or more UTF-8 files, which are read in order. [example/small.txt
 Every line has to end in LF or CR LF, even a last line that's a comment or only spaces, since the file may otherwise have been cut short. A file that's empty, or only a byte-order mark, is accepted. A file that's cut exactly at a line's end can't be noticed.
 
 Outside a comment, no word may hold one of Unicode's default ignorable characters, such as the zero-width space U+200B, or the blank U+2800. Some languages need U+200C, U+200D and the variation selectors, so those are allowed, as is a byte-order mark that starts a file. The allowed ones don't part words.
+
+A name is refused if it could be mistaken for an earlier one of its kind, as `S-1` with a non-breaking hyphen or a dash could be for `S-1`. Look-alike letters of different alphabets, such as Latin `C` and Cyrillic `С`, are different.
 
 | Line | What it says |
 |-|-|
@@ -33,7 +35,7 @@ Outside a comment, no word may hold one of Unicode's default ignorable character
 | `pin 1 12V` | A cavity and its signal. With no signal, it's a spare. |
 | `pin 4 STOP optional` | A pin that's left open in a model where it's alone on its signal. In any other model, it's wired as usual. |
 | `equipment led` | Something that a model can have. Its `draws`, `supplies` and `fused` lines follow. |
-| `draws 0.4A HEAD.1 HEAD.2` | The most current that it takes through each of these pins. A ground pin draws its return current. |
+| `draws 0.4A HEAD.1 HEAD.2` | The most current that it takes through each of these pins. A ground pin draws its return current. A design doesn't say which pin is an item's return, so a ground pin's `draws` isn't compared with its feed. |
 | `supplies POWER.1 POWER.2` | It feeds these pins' signals, as a battery does on both of its poles. A pin may draw as well. |
 | `fused 30A POWER.1` | It has its own fuse or cut-off behind each of these pins, and has already said that it supplies them. |
 | `standard battery` | Equipment that every model has. |
@@ -52,6 +54,7 @@ A design with a `fuse` line needs a `rating` line and `slack fuse`. No fuse is 0
 - **If that size isn't rated for a wire's load or fuse current, that wire is cut thicker,** from the thinnest gauge above it that is. If there's none, the design is refused. The sheets show the size that's cut, with no other mark.
 - A pin that both draws and supplies counts as fed, since nothing tells a battery from a motor. So a model with no battery isn't refused if its motor has a `supplies` line. Write a regenerating motor with `draws` alone, at the larger of its two currents.
 - Models share a harness if they have the same connectors, and wires with the same ends, lengths and thicknesses, and in-line fuses with the same ratings. Their equipment's own fuses may differ. The sheets show the highest load among them.
+- Continuity tests can't see two wires of one signal swapped, so check their sizes against the pin chart.
 
 ## Fuses
 - An in-line fuse is fitted only in a model whose signal takes that path. It cuts that wire into two wires with the same load, and gets the lowest rating that carries that load.

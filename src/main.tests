@@ -511,6 +511,53 @@ test "a fuse isn't left out of every harness for being on the wrong path" with s
   })
 }
 
+test "a design that only comes close to some slips gets its sheets" with scenarios {
+  fuse = "fuse 12V at deck toward tail  # no model has the tail\u{200b}light yet\n"
+  models = "model S\u{2011}1 led\nmodel S一1 led\nmodel Halogen halogen\nmodel 葛\u{e0100} led"
+  lines = small.utf8_lossy()
+    .replace("black\n", "black\nslack fuse 20mm\nrating 5A carries 4A\n{fuse}")
+    .replace("model Tour halogen tail-light", models)
+    .replace("\n", "\r\n")
+  pages = """
+    Harness  Connectors  Splices  Wires  Total mm  Models
+    H1                2        0      2      2220  City Retro S\u{2011}1 S一1 Halogen 葛\u{e0100}
+
+    === H1, for City Retro S\u{2011}1 S一1 Halogen 葛\u{e0100} ===
+
+    H1 Cutting list
+    Wire  Signal  Color  Size mm2  Cut mm  From     To      Path mm  Slack mm  Load A  Fuse A
+    W1    12V     red        0.35    1110  POWER.1  HEAD.1     1000       110     2.9
+    W2    GND     black      0.35    1110  POWER.2  HEAD.2     1000       110     2.9
+
+    H1 Splices
+    none
+
+    H1 Fuses
+    none
+
+    H1 Pin chart
+    Connector  Housing  At         Pin  Signal  Wire   Color  Size mm2  Goes to
+    POWER      XT30     deck       1    12V     W1     red        0.35  HEAD.1
+    POWER      XT30     deck       2    GND     W2     black      0.35  HEAD.2
+    HEAD       SM-3P    handlebar  1    12V     W1     red        0.35  POWER.1
+    HEAD       SM-3P    handlebar  2    GND     W2     black      0.35  POWER.2
+    HEAD       SM-3P    handlebar  3            empty
+
+    H1 Continuity tests
+    Test  Signal  From     To                    Expect
+    T1    12V     POWER.1  HEAD.1                closed
+    T2    GND     POWER.2  HEAD.2                closed
+    T3    12V     POWER.1  every pin not on 12V  open
+    T4    GND     POWER.2  every pin not on GND  open
+
+    """
+  with_tool(() => {
+    write_file("a", "\u{feff}{lines}")
+    write_file("empty", "")
+    expect run_command("a empty") == CommandResult { stdout: pages }
+  })
+}
+
 // The other designs with fuses all begin with this.
 const folding_frame = """
   gauge 0.2mm2 1A
@@ -1182,6 +1229,11 @@ test "a name that a spreadsheet would run or change is marked" with scenarios {
     "下午3:00",
   )
   with_tool(() => { expect saved_as(name) == "'{name}" })
+}
+
+test "a formula after a comma or a semicolon is marked inside the name" with scenarios {
+  separator = each(",", ";")
+  with_tool(() => { expect saved_as("XT30{separator}-F") == "XT30{separator}'-F" })
 }
 
 test "any other name is saved as it is" with scenarios {

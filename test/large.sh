@@ -49,6 +49,14 @@ grep -q '^W.* 12V .* 50  *35  S1  *BAT\.1 .* 100  *150$' out
 grep -q '^F191998  *12V  *P95999  *P95998  *125  *4\.001  W' out
 grep -q '^F191999  *12V  *P95999  *P96000  *5  *4  W' out
 
+# One more fuse is beyond the last lamp.
+printf 'path P99999 end 10mm\nfuse 12V at P99999 toward end\n' > stray
+code=0
+"$PROGRAM" fused fuses stray > out 2> err || code=$?
+test "$code" = 1
+test ! -s out
+grep -q 'stray:2: the fuse at P99999 toward end could never be fitted' err
+
 # Every other path names 50mm2. Both signals' wires on the last path take it, but not on the one before.
 awk '/^path/ && ++paths % 2 { $0 = $0 " size 50mm2" } { print }' long > sized
 "$PROGRAM" sized > out
