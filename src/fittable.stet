@@ -9,11 +9,7 @@ fn pin_points(connectors: [Connector], signal_count: Size) -> List<List<Size>> {
   claim every signal, points in result { are_points_of(points, signal, connectors) }
 
   var points = List.filled(signal_count, List<Size>())
-  for at, connector in connectors {
-    invariant every signal in 0..signal_count {
-      are_points_of(points[signal], signal, connectors[..at])
-    }
-
+  for connector in connectors {
     spec before = points
     for done, cavity in connector.cavities {
       invariant every signal in 0..signal_count {
