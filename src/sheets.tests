@@ -349,11 +349,12 @@ test "a size changes nothing but the thickness of the wires on its path" {
   expect counts.size == 4 and counts.all((_, count) => count > 10)
 }
 
-// Changes one byte of a design, or cuts it off there.
+// Changes one byte of a design, or cuts it off there. A cut line is only read if it's ended.
 test "a damaged design is refused or wired, with no crash or hang" (position: u16, byte: u8?) {
   var contents = copy each(hornless.bytes, fused_example)
   index = Int(position) % contents.size
   if byte is some(new) { contents[index] = new } else { contents.truncate(index) }
+  contents.extend(each("", "\n"))
 
   _ = tasks.isolated(limits: tasks.Limits { cpu: :total(1s), memory: 1 << 28 }, () => {
     design = design_of(contents) catch _ { return 0 }
