@@ -1,5 +1,5 @@
 // Turns one signal's pins into wires that can be cut, each with its length and thickness.
-part proofs/wiring
+part wiring/soundness, wiring/real_faults, proofs/wiring
 
 import ./frame { Frame }
 import ./fuses
@@ -53,424 +53,6 @@ fn Standards.slack_at(self, end: End) -> Millimeters {
     :splice => @splice_slack
     :fuse(_) => @fuse_slack
   }
-}
-
-spec fn path_between(from: End, to: End, frame: Frame) -> Int {
-  frame.tree.weight_between(frame.lengths, from.point, to.point)
-}
-
-// The slack of the paths between two ends, and of the ends themselves.
-spec fn slack_between(from: End, to: End, frame: Frame, standards: Standards) -> Int {
-  frame.tree.weight_between(frame.slacks, from.point, to.point) + [from, to].sum(end => {
-    match end.joint {
-      :pin(_) => standards.pin_slack
-      :splice => standards.splice_slack
-      :fuse(_) => standards.fuse_slack
-    }
-  })
-}
-
-pub spec fn has_stated_length(wire: Wire, frame: Frame, standards: Standards) -> Bool {
-  wire.slack == slack_between(wire.from, wire.to, frame, standards)
-    and wire.length == path_between(wire.from, wire.to, frame) + wire.slack
-    and wire.length > 0
-}
-
-// No path between two ends names a size that's thicker than the gauge.
-spec fn meets_sizes(gauge: Gauge, from: End, to: End, frame: Frame) -> Bool {
-  frame.tree.stays_within(frame.areas, from.point, to.point, gauge.area)
-}
-
-spec fn is_thinnest_for(wire: Wire, current: Int, frame: Frame, standards: Standards) -> Bool {
-  standards.gauges.has(wire.gauge)
-    and wire.gauge.rating >= current
-    and meets_sizes(wire.gauge, wire.from, wire.to, frame)
-    and every gauge in standards.gauges {
-      gauge.area >= wire.gauge.area
-        or gauge.rating < current
-        or not meets_sizes(gauge, wire.from, wire.to, frame)
-    }
-}
-
-// No gauge that may run between two ends is rated for `current`.
-spec fn lacks_gauge(from: End, to: End, current: Int, frame: Frame, standards: Standards) -> Bool {
-  standards.gauges.all(gauge => gauge.rating < current or not meets_sizes(gauge, from, to, frame))
-}
-
-fn cut_wire(
-  frame: Frame,
-  standards: Standards,
-  from: End,
-  to: End,
-  load: Size,
-  fuse_current: Size,
-) -> Wire {
-  require from.point < frame.size() and to.point < frame.size()
-  claim if succeeds {
-    result.from == from and result.to == to and has_stated_length(result, frame, standards)
-  }
-
-  claim if succeeds {
-    is_thinnest_for(result, max(load, fuse_current), frame, standards)
-  }
-
-  // A path's size is in the table, so the wire gets just that unless it isn't rated for the
-  // current.
-  named_area = frame.tree.heaviest(frame.areas, from.point, to.point)
-  gauge = gauges.thinnest_for(standards.gauges, max(load, fuse_current), named_area) else {
-    if fuse_current > load { fail Fault.unprotected(from, to, fuse_current) }
-
-    fail Fault.overloaded(from, to, load)
-  }
-
-  slack = frame.tree.distance(frame.slacks, from.point, to.point)
-    + standards.slack_at(from)
-    + standards.slack_at(to)
-  length = frame.tree.distance(frame.lengths, from.point, to.point) + slack
-  if length == 0 { fail Fault.no_length(from, to) }
-
-  Wire { from, to, length, slack, gauge }
-}
-
-// Whether the wire has just one of its ends in `part`.
-pub spec fn Wire.leaves(self, part: [End]) -> Bool { part.has(@from) != part.has(@to) }
-
-// However the ends are divided in two, if that parts two pins, then some wire crosses the divide.
-pub spec fn joins_all(wires: [Wire], pins: [Terminal]) -> Bool {
-  every part: List<End> {
-    if pins.any(pin => part.has(pin.end)) and pins.any(pin => not part.has(pin.end)) {
-      wires.any(wire => wire.leaves(part))
-    }
-  }
-}
-
-// Whether no wire but the one at `only` leads out of `part`.
-pub spec fn is_only_way_in(wires: [Wire], only: Int, part: [End]) -> Bool {
-  every at, wire in wires { at == only or not wire.leaves(part) }
-}
-
-pub spec fn drawn_in(part: [End], pins: [Terminal]) -> Int {
-  pins.sum(pin => if part.has(pin.end) { pin.draws } else { 0 })
-}
-
-// A wire that's the only way from a supply to some pins is rated for all that they draw together.
-pub spec fn is_thick_enough(wires: [Wire], pins: [Terminal]) -> Bool {
-  every part: List<End> {
-    every at, wire in wires {
-      if is_only_way_in(wires, at, part)
-          and pins.any(pin => pin.is_supply and not part.has(pin.end)) {
-        drawn_in(part, pins) <= wire.gauge.rating
-      }
-    }
-  }
-}
-
-// Each wire is the only way between its two ends, so none is doubled or lies on a loop, and
-// `is_thick_enough` speaks of them all.
-pub spec fn has_no_loop(wires: [Wire]) -> Bool {
-  every at in 0..wires.size { is_bridge(wires, at) }
-}
-
-spec fn is_bridge(wires: [Wire], at: Int) -> Bool {
-  opaque
-  wires.get(at) is some(wire)
-    and any part: List<End> { wire.leaves(part) and is_only_way_in(wires, at, part) }
-}
-
-pub spec fn Wire.ends_at(self, end: End) -> Bool { @from == end or @to == end }
-
-// Two wires only ever meet at a splice, or at the in-line fuse between one piece and the next.
-pub spec fn has_one_wire_per_pin(wires: [Wire]) -> Bool {
-  opaque
-  every later in 0..wires.size {
-    every earlier in 0..later {
-      every end: End {
-        if wires[earlier].ends_at(end) and wires[later].ends_at(end) {
-          end.joint is :splice or (end.joint is :fuse(_) and later == earlier + 1)
-        }
-      }
-    }
-  }
-}
-
-// The wire at `at` is the only way from a supply to some pins that draw more than `rating`.
-spec fn feeds_more_than(wires: [Wire], at: Int, pins: [Terminal], rating: Int) -> Bool {
-  opaque
-  any part: List<End> {
-    is_only_way_in(wires, at, part)
-      and pins.any(pin => pin.is_supply and not part.has(pin.end))
-      and drawn_in(part, pins) > rating
-  }
-}
-
-// Any thinner wire from the table would be below a path's size, overloaded, or rated below its fuse
-// current.
-pub spec fn is_thinnest(
-  wires: [Wire],
-  pins: [Terminal],
-  frame: Frame,
-  standards: Standards,
-) -> Bool {
-  every at, wire in wires {
-    every gauge in standards.gauges {
-      if gauge.area < wire.gauge.area and meets_sizes(gauge, wire.from, wire.to, frame) {
-        feeds_more_than(wires, at, pins, gauge.rating)
-          or protection.lets_in_more_than(wires, at, pins, gauge.rating)
-      }
-    }
-  }
-}
-
-// Each in-line fuse has a rating from the table that carries all that it feeds, and no lower one
-// would.
-spec fn ratings_suit_loads(wires: [Wire], pins: [Terminal], standards: Standards) -> Bool {
-  opaque
-  every at, wire in wires {
-    if wire.to.joint is :fuse(_) {
-      wire.fuse is some(size)
-        and standards.ratings.any(
-          row => row.size == size and not feeds_more_than(wires, at, pins, row.carries)
-        )
-        and standards.ratings.all(
-          row => row.size >= size or feeds_more_than(wires, at, pins, row.carries)
-        )
-    } else {
-      wire.fuse is none
-    }
-  }
-}
-
-// A fused pin's wire feeds no more than that fuse, from any supply.
-spec fn own_fuses_carry_loads(wires: [Wire], pins: [Terminal]) -> Bool {
-  opaque
-  every at, wire in wires {
-    every pin in pins {
-      if wire.ends_at(pin.end) and pin.own_fuse is some(size) {
-        not feeds_more_than(wires, at, pins, size)
-      }
-    }
-  }
-}
-
-// Each fuse on a path that the signal takes has a wire to it, and the next wire runs from it.
-spec fn has_its_fuses(wires: [Wire], pins: [Terminal], places: [End], frame: Frame) -> Bool {
-  opaque
-  every place in places {
-    if is_on_the_way(place, pins, frame) {
-      any at in 1..wires.size { wires[at - 1].to == place and wires[at].from == place }
-    }
-  }
-}
-
-// The rules for one signal's wires, which don't say which splice each one goes to.
-pub spec fn is_sound(
-  wires: [Wire],
-  pins: [Terminal],
-  places: [End],
-  frame: Frame,
-  standards: Standards,
-) -> Bool {
-  opaque
-  joins_all(wires, pins)
-    and has_no_loop(wires)
-    and has_one_wire_per_pin(wires)
-    and wires.all(
-      wire => is_needed(wire.from, pins, places, frame) and is_needed(wire.to, pins, places, frame)
-    )
-    and has_its_fuses(wires, pins, places, frame)
-    and (pins.all(pin => pin.draws == 0) or pins.any(pin => pin.is_supply))
-    and are_sized(wires, pins, frame, standards)
-}
-
-spec fn are_sized(wires: [Wire], pins: [Terminal], frame: Frame, standards: Standards) -> Bool {
-  opaque
-  is_thick_enough(wires, pins)
-    and wires.all(wire => meets_sizes(wire.gauge, wire.from, wire.to, frame))
-    and is_thinnest(wires, pins, frame, standards)
-    and ratings_suit_loads(wires, pins, standards)
-    and own_fuses_carry_loads(wires, pins)
-    and (protection.is_protected(wires, pins) or not protection.has_fuse(wires, pins))
-    and wires.all(
-      wire => has_stated_length(wire, frame, standards) and standards.gauges.has(wire.gauge)
-    )
-}
-
-// Every wire ends at one of the signal's own pins, splices or in-line fuses.
-pub spec fn stays_on_signal(wires: [Wire], signal: Size, pins: [Terminal]) -> Bool {
-  every wire in wires {
-    is_own_end(wire.from, signal, pins) and is_own_end(wire.to, signal, pins)
-  }
-}
-
-spec fn is_own_end(end: End, signal: Size, pins: [Terminal]) -> Bool {
-  end.signal == signal and (end.joint is :splice | :fuse(_) or pins.any(pin => pin.end == end))
-}
-
-// The fault is in the design itself. A fuse's load, a fuse current and the sizes that a wire has to
-// meet depend on the signal's route, but the other faults don't come from how the wires were
-// chosen.
-pub spec fn Fault.is_real(
-  self,
-  pins: [Terminal],
-  places: [End],
-  frame: Frame,
-  standards: Standards,
-) -> Bool {
-  opaque
-  match self {
-    :no_supply(starved) =>
-      pins.has(starved) and starved.draws > 0 and not pins.any(pin => pin.is_supply)
-    :overloaded(_, _, load) => pins.size >= 2
-      and has_to_feed(pins, load)
-      and @shows_on_a_layout(pins, places, frame, standards)
-    :unfused(end) => pins.size >= 2
-      and pins.any(pin => pin.end == end and pin.is_supply and pin.own_fuse is none)
-      and (pins.any(pin => pin.own_fuse is not none)
-        or places.any(place => is_on_the_way(place, pins, frame)))
-    :fuse_overloaded(_, _, _) | :no_rating(_, _) | :unprotected(_, _, _) =>
-      @shows_on_a_layout(pins, places, frame, standards)
-    :no_length(from, to) => from != to
-      and is_needed(from, pins, places, frame)
-      and is_needed(to, pins, places, frame)
-      and (from.joint is :splice | :fuse(_) or pins.size == 2)
-      and @shows_on_a_layout(pins, places, frame, standards)
-      and path_between(from, to, frame) + slack_between(from, to, frame, standards) == 0
-    :alone(end) => pins is [only] and only.end == end and not only.is_optional
-  }
-}
-
-spec fn Fault.shows_on_a_layout(
-  self,
-  pins: [Terminal],
-  places: [End],
-  frame: Frame,
-  standards: Standards,
-) -> Bool {
-  any route: Route {
-    is_layout(route, pins, places, frame) and @shows_on(route, frame, standards)
-  }
-}
-
-// The route has this fault, once its in-line fuses have their ratings.
-spec fn Fault.shows_on(self, route: Route, frame: Frame, standards: Standards) -> Bool {
-  opaque
-  match self {
-    :unfused(end) => route.has_fuse()
-      and route.terminals.any(pin => pin.end == end and pin.is_supply and pin.own_fuse is none)
-    :fuse_overloaded(end, fuse, load) => load > fuse and loads_pin(route, end, fuse, load)
-    :no_rating(end, load) => end.joint is :fuse(_)
-      and loads_wire_to(route, end, load)
-      and standards.ratings.all(rating => rating.carries < load)
-    :unprotected(from, to, current) => has_link(route, from, to)
-      and has_fuse_current(route, to, current, standards)
-      and lacks_gauge(from, to, current, frame, standards)
-    :overloaded(from, to, load) => has_link(route, from, to)
-      and loads_wire_to(route, to, load)
-      and lacks_gauge(from, to, load, frame, standards)
-    :no_length(from, to) => has_link(route, from, to)
-      and path_between(from, to, frame) + slack_between(from, to, frame, standards) == 0
-    :no_supply(_) | :alone(_) => false
-  }
-}
-
-spec fn has_link(route: Route, from: End, to: End) -> Bool {
-  any link in 1..route.tree.size() {
-    route.terminals.get(route.tree.parents[link])?.end == from
-      and route.terminals.get(link)?.end == to
-  }
-}
-
-// The pin at `end` has that fuse, and its wire has that load.
-spec fn loads_pin(route: Route, end: End, fuse: FuseSize, load: Int) -> Bool {
-  any link in 1..route.tree.size() {
-    loads.is_fed(route.tree, route.terminals, link, load)
-      and any node in [route.tree.parents[link], link] {
-        route.terminals.get(node) is some(pin) and pin.end == end and pin.own_fuse == fuse
-      }
-  }
-}
-
-spec fn loads_wire_to(route: Route, end: End, load: Int) -> Bool {
-  any link, terminal in route.terminals {
-    terminal.end == end and loads.is_fed(route.tree, route.terminals, link, load)
-  }
-}
-
-// With each in-line fuse at its lowest rating, the wire that runs to `end` has that fuse current.
-spec fn has_fuse_current(route: Route, end: End, current: Int, standards: Standards) -> Bool {
-  opaque
-  any link_loads: List<Size> {
-    any fitted: List<FuseSize?> {
-      any let_in: List<Inflow> {
-        are_fed(link_loads, route)
-          and are_lowest(fitted, route, link_loads, standards)
-          and inflows.add_up(let_in, route, fitted)
-          and any at, inflow in let_in {
-            route.terminals.get(at + 1)?.end == end and max(inflow.at_from, inflow.at_to) == current
-          }
-      }
-    }
-  }
-}
-
-spec fn are_fed(link_loads: [Size], route: Route) -> Bool {
-  link_loads.size == route.tree.size() == route.terminals.size
-    and every link, load in link_loads { loads.is_fed(route.tree, route.terminals, link, load) }
-}
-
-// Each in-line fuse, and nothing else, has the lowest rating that carries its load.
-spec fn are_lowest(
-  fitted: [FuseSize?],
-  route: Route,
-  link_loads: [Size],
-  standards: Standards,
-) -> Bool {
-  fitted.size == route.terminals.size == link_loads.size
-    and every link, terminal in route.terminals {
-      if terminal.end.joint is :fuse(_) {
-        fitted[link] is some(size) and is_lowest_for(size, link_loads[link], standards)
-      } else {
-        fitted[link] is none
-      }
-    }
-}
-
-spec fn is_lowest_for(size: FuseSize, load: Int, standards: Standards) -> Bool {
-  standards.ratings.any(rating => rating.size == size and rating.carries >= load)
-    and every rating in standards.ratings { rating.size >= size or rating.carries < load }
-}
-
-// A supply's one wire feeds all the other pins, so it carries at least `load` on any route.
-spec fn has_to_feed(pins: [Terminal], load: Int) -> Bool {
-  opaque
-  load == 0
-    or pins.any(supply => supply.is_supply and pins.sum(pin => pin.draws) - supply.draws >= load)
-}
-
-// The end is an in-line fuse, on a path that the pins' signal takes.
-spec fn is_on_the_way(end: End, pins: [Terminal], frame: Frame) -> Bool {
-  end.joint is :fuse(toward)
-    and frame.has_path(end.point, toward)
-    and frame.carries(max(end.point, toward), routing.points_of(pins))
-}
-
-// The end is one of the pins, a splice where their signal branches, or a fuse that's on its way.
-spec fn is_needed(end: End, pins: [Terminal], places: [End], frame: Frame) -> Bool {
-  opaque
-  pins.any(pin => pin.end == end)
-    or (end.joint is :splice and frame.is_branch(end.point, routing.points_of(pins)))
-    or (places.has(end) and is_on_the_way(end, pins, frame))
-}
-
-// The route has the pins and the fuses on their way, and has a splice only where they branch.
-spec fn is_layout(route: Route, pins: [Terminal], places: [End], frame: Frame) -> Bool {
-  is_route_for(route, pins)
-    and (pins.size >= 2 or route.tree.size() == 1)
-    and (pins.size <= 2 or route.terminals[0].end.joint is :splice)
-    and route.terminals.all(terminal => is_needed(terminal.end, pins, places, frame))
-    and every place in places {
-      if is_on_the_way(place, pins, frame) { route.terminals.any(each => each.end == place) }
-    }
 }
 
 // Routes the signal, and cuts its wires at those of `places` that are on its way.
@@ -548,6 +130,41 @@ fn rate_fuses(route: Route, link_loads: [Size], standards: Standards) -> List<Fu
   }
 
   fitted
+}
+
+fn cut_wire(
+  frame: Frame,
+  standards: Standards,
+  from: End,
+  to: End,
+  load: Size,
+  fuse_current: Size,
+) -> Wire {
+  require from.point < frame.size() and to.point < frame.size()
+  claim if succeeds {
+    result.from == from and result.to == to and has_stated_length(result, frame, standards)
+  }
+
+  claim if succeeds {
+    is_thinnest_for(result, max(load, fuse_current), frame, standards)
+  }
+
+  // A path's size is in the table, so the wire gets just that unless it isn't rated for the
+  // current.
+  named_area = frame.tree.heaviest(frame.areas, from.point, to.point)
+  gauge = gauges.thinnest_for(standards.gauges, max(load, fuse_current), named_area) else {
+    if fuse_current > load { fail Fault.unprotected(from, to, fuse_current) }
+
+    fail Fault.overloaded(from, to, load)
+  }
+
+  slack = frame.tree.distance(frame.slacks, from.point, to.point)
+    + standards.slack_at(from)
+    + standards.slack_at(to)
+  length = frame.tree.distance(frame.lengths, from.point, to.point) + slack
+  if length == 0 { fail Fault.no_length(from, to) }
+
+  Wire { from, to, length, slack, gauge }
 }
 
 // Makes a wire for each of the route's links.

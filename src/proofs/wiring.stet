@@ -19,19 +19,6 @@ spec fn ends_with(route: Route, pins: [Terminal]) -> Bool {
     )
 }
 
-spec fn pins_of(route: Route) -> [Terminal] {
-  route.terminals.filter(each => each.end.joint is :pin(_))
-}
-
-// The route's terminals are the pins, and splices and in-line fuses that have no equipment.
-spec fn is_route_for(route: Route, pins: [Terminal]) -> Bool {
-  route.forks_only_at_splices()
-    and fuses.are_in_line(route, route.terminals.size)
-    and are_distinct(route.terminals)
-    and pins_of(route) == pins
-    and route.terminals.all(each => each.end.joint is :pin(_) or each == Terminal { end: each.end })
-}
-
 // The wires are all of the links of a route for the pins.
 spec fn builds(wires: [Wire], route: Route, pins: [Terminal]) -> Bool {
   follows(wires, route) and wires.size == route.tree.size() - 1 and is_route_for(route, pins)
