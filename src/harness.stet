@@ -1,23 +1,19 @@
 // Builds each model's harness, and groups the models that can share one.
 import ./design { Design, Model, is_optional, is_pin_of, lists_pins }
 import ./routing { End }
-import ./wiring { Fault, FuseCurrents, Wire }
+import ./wiring { Currents, Fault, Wire }
 
 // The finished bundle. `nets` has the wires for each of the design's signals. Models share a
 // Harness if theirs are equal, so it holds nothing that the factory couldn't see in the bundle.
 pub data Harness { connectors: List<Size>, nets: List<List<Wire>> }
 
-// A harness and the models that use it. Each wire has the highest load and fuse current among them.
-pub data Group {
-  harness: Harness,
-  models: List<Size>,
-  loads: List<List<Size>>,
-  fuse_currents: List<FuseCurrents>,
-}
+// A harness and the models that use it. For each wire in the harness's `nets`, `currents` has the
+// highest load and fuse current among those models.
+pub data Group { harness: Harness, models: List<Size>, currents: List<List<Currents>> }
 
 pub data Unbuildable { model: Size, fault: Fault }
 
-data Build { harness: Harness, loads: List<List<Size>>, fuse_currents: List<FuseCurrents> }
+data Build { harness: Harness, currents: List<List<Currents>> }
 
 // The harness has just the model's connectors, and keeps every rule for each of the signals.
 pub spec fn suits(harness: Harness, design: Design, model: Model) -> Bool {
@@ -103,7 +99,7 @@ fn build(design: Design, model: Model) -> Build {
   claim if succeeds { suits(result.harness, design, model) }
   claim if fails Fault(fault) { has_fault(design, model, fault) }
 
-  var nets = List<List<Wire>>(), loads = List<List<Size>>(), fuse_currents = List<FuseCurrents>()
+  var nets = List<List<Wire>>(), currents = List<List<Currents>>()
   var unwired: End? = none
   for signal in 0..design.signals.size {
     pins = model.terminals.filter(terminal => terminal.end.signal == signal)
@@ -118,22 +114,28 @@ fn build(design: Design, model: Model) -> Build {
 
     net = wiring.wire_signal(design.frame, design.standards, signal, pins, places)
     nets.push(net.wires)
-    loads.push(net.loads)
-    fuse_currents.push(net.fuse_currents)
+    currents.push(net.currents)
     if unwired is none and pins is [only] and not only.is_optional { unwired = only.end }
   }
 
   // This comes last, since a missing supply leaves other pins alone too, and is the thing to mend.
   if unwired is some(end) { fail Fault.alone(end) }
 
-  Build { harness: Harness { connectors: model.connectors, nets }, loads, fuse_currents }
+  Build { harness: Harness { connectors: model.connectors, nets }, currents }
 }
 
-fn keep_higher(edit peaks: List<List<Size>>, currents: [List<Size>]) {
+fn keep_higher(edit peak: Currents, currents: Currents) {
+  peak.load = max(peak.load, currents.load)
+  if currents.fuse_current is some(current) {
+    peak.fuse_current = max(peak.fuse_current else current, current)
+  }
+}
+
+// Adds a model whose own harness is the same as the group's.
+fn Group.add_model(edit self, model: Size, currents: [List<Currents>]) {
+  @models.push(model)
   for signal, net in currents {
-    // This may be the first of the models to have a fuse on the signal.
-    peaks[signal].grow_to(net.size, 0)
-    for wire, current in net { peaks[signal][wire] = max(peaks[signal][wire], current) }
+    for at, each in net { keep_higher(edit @currents[signal][at], each) }
   }
 }
 
@@ -180,17 +182,10 @@ pub fn plan(design: Design) -> List<Group> {
 
     built = build(design, model) catch fault { fail Unbuildable { model: at, fault } }
     if positions.get(built.harness) is some(position) {
-      groups[position].models.push(at)
-      keep_higher(edit groups[position].loads, built.loads)
-      keep_higher(edit groups[position].fuse_currents, built.fuse_currents)
+      groups[position].add_model(at, built.currents)
     } else {
       positions[built.harness] = groups.size
-      groups.push(Group {
-        harness: built.harness,
-        models: [at],
-        loads: built.loads,
-        fuse_currents: built.fuse_currents,
-      })
+      groups.push(Group { harness: built.harness, models: [at], currents: built.currents })
     }
   }
 

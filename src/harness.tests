@@ -29,7 +29,7 @@ fn plan_for(models: [Model]) -> List<Group> {
 test "different loads share a harness if they need the same wire" {
   groups = plan_for([scooter(400), scooter(5001), scooter(5000), scooter(900)])
   expect groups.map(group => group.models) == [[0, 2, 3], [1]]
-  expect groups.map(group => group.loads[0][0]) == [5000, 5001]
+  expect groups.map(group => group.currents[0][0].load) == [5000, 5001]
 }
 
 test "a different connector needs its own harness, even if it has no wires" {

@@ -3,7 +3,7 @@ import ./design { Design }
 import ./harness { Group }
 import ./routing { End, Pin }
 import ./units
-import ./wiring { Wire }
+import ./wiring { Currents, Wire }
 
 pub type Column = words(Text) | number(Text)
 
@@ -21,9 +21,11 @@ pub fn model_names(design: Design, group: Group) -> Text {
   group.models.map(model => design.models[model].name).join(" ")
 }
 
+data LabeledWire { name: Text, wire: Wire, currents: Currents }
+
 // The names of a harness's wires, splices and in-line fuses, which all of its sheets share.
 data Labels {
-  wires: List<(Text, Wire)> = [],
+  wires: List<LabeledWire> = [],
   splices: Map<End, Text> = Map(),
   fuses: Map<End, Text> = Map(),
 }
@@ -39,16 +41,17 @@ spec fn are_numbered(splices: Map<End, Text>) -> Bool {
 }
 
 fn Labels.new(design: Design, group: Group) -> Labels {
-  claim result.wires.map(((_, wire)) => wire) == all_wires(group)
+  claim result.wires.map(each => each.wire) == all_wires(group)
   claim are_numbered(result.splices) and are_numbered(result.fuses)
 
   var labels = Labels {}, fitted = Set<End>()
   for signal, wires in group.harness.nets {
     for at, wire in wires {
-      invariant labels.wires.map(((_, each)) => each)
+      invariant labels.wires.map(each => each.wire)
         == group.harness.nets[..signal].flat_map(net => net) + wires[..at]
 
-      labels.wires.push(("W{labels.wires.size + 1}", wire))
+      name = "W{labels.wires.size + 1}"
+      labels.wires.push(LabeledWire { name, wire, currents: group.currents[signal][at] })
       if wire.fuse is not none { fitted.add(wire.to) }
       for end in [wire.from, wire.to] {
         if end.joint is :splice and not labels.splices.has(end) {
@@ -94,7 +97,7 @@ pub fn summary(design: Design, groups: [Group]) -> Sheet {
       "{group.harness.connectors.size}",
       "{labels.splices.size}",
       "{labels.wires.size}",
-      "{labels.wires.sum(((_, wire)) => wire.length)}",
+      "{labels.wires.sum(each => each.wire.length)}",
       model_names(design, group),
     ])
   }
@@ -139,20 +142,18 @@ pub fn for_harness(design: Design, group: Group) -> List<Sheet> {
     and lists_wires(cutting, all_wires(group), design, Labels.new(design, group))
 
   labels = Labels.new(design, group)
-  var sheets: List<Sheet> = [cutting_list(design, group, labels), splice_list(design, labels)]
-  if design.has_fuses { sheets.push(fuse_list(design, group, labels)) }
+  var sheets: List<Sheet> = [cutting_list(design, labels), splice_list(design, labels)]
+  if design.has_fuses { sheets.push(fuse_list(design, labels)) }
   sheets.push(pin_chart(design, group, labels))
   sheets.push(continuity_tests(design, group))
   sheets
 }
 
-fn cutting_list(design: Design, group: Group, labels: Labels) -> Sheet {
-  claim lists_wires(result, labels.wires.map(((_, wire)) => wire), design, labels)
+fn cutting_list(design: Design, labels: Labels) -> Sheet {
+  claim lists_wires(result, labels.wires.map(each => each.wire), design, labels)
 
-  loads = group.loads.flat_map(net => net)
-  fuse_cells = if design.has_fuses { fuse_current_cells(group) } else { [] }
   var rows = List<List<Text>>()
-  for position, (name, wire) in labels.wires {
+  for LabeledWire { name, wire, currents } in labels.wires {
     signal = design.signals[wire.from.signal]
     var row: List<Text> = [
       name,
@@ -164,9 +165,9 @@ fn cutting_list(design: Design, group: Group, labels: Labels) -> Sheet {
       labels.end_name(design, wire.to),
       "{wire.length - wire.slack}",
       "{wire.slack}",
-      units.show(loads[position]),
+      units.show(currents.load),
     ]
-    if design.has_fuses { row.push(fuse_cells[position]) }
+    if design.has_fuses { row.push(currents.fuse_current.map(units.show) else "") }
     rows.push(row)
   }
 
@@ -186,20 +187,9 @@ fn cutting_list(design: Design, group: Group, labels: Labels) -> Sheet {
   Sheet { title: "Cutting list", columns, rows }
 }
 
-// Returns a cell for each wire, which is blank if no model has a fuse on its signal.
-fn fuse_current_cells(group: Group) -> List<Text> {
-  var cells = List<Text>()
-  for signal, currents in group.fuse_currents {
-    if currents.is_empty() { cells.grow_by(group.harness.nets[signal].size, "") }
-    for current in currents { cells.push(units.show(current)) }
-  }
-
-  cells
-}
-
 fn splice_list(design: Design, labels: Labels) -> Sheet {
   var wires_at = Map<End, List<Text>>()
-  for (name, wire) in labels.wires {
+  for LabeledWire { name, wire, .. } in labels.wires {
     for end in [wire.from, wire.to] { wires_at.get_or_insert(end, []).push(name) }
   }
 
@@ -217,10 +207,9 @@ fn splice_list(design: Design, labels: Labels) -> Sheet {
   Sheet { title: "Splices", columns, rows }
 }
 
-fn fuse_list(design: Design, group: Group, labels: Labels) -> Sheet {
-  loads = group.loads.flat_map(net => net)
+fn fuse_list(design: Design, labels: Labels) -> Sheet {
   var rows_by_fuse = Map<End, List<Text>>()
-  for position, (name, wire) in labels.wires {
+  for position, LabeledWire { name, wire, currents } in labels.wires {
     :fuse(toward) = wire.to.joint else continue
     rating = wire.fuse else panic("a wire that runs to a fuse has its rating")
 
@@ -231,8 +220,8 @@ fn fuse_list(design: Design, group: Group, labels: Labels) -> Sheet {
       design.point_names[wire.to.point],
       design.point_names[toward],
       units.show(rating),
-      units.show(loads[position]),
-      "{name} {labels.wires[position + 1].0}",
+      units.show(currents.load),
+      "{name} {labels.wires[position + 1].name}",
     ]
   }
 
@@ -251,7 +240,7 @@ fn fuse_list(design: Design, group: Group, labels: Labels) -> Sheet {
 // Has a row for every cavity, so that whoever fills a housing can see which ones stay empty.
 fn pin_chart(design: Design, group: Group, labels: Labels) -> Sheet {
   var wire_cells = Map<Pin, List<Text>>()
-  for (name, wire) in labels.wires {
+  for LabeledWire { name, wire, .. } in labels.wires {
     for (near, far) in [(wire.from, wire.to), (wire.to, wire.from)] {
       :pin(pin) = near.joint else continue
       color = design.signals[near.signal].color

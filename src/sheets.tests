@@ -1,5 +1,5 @@
 import tasks
-import ./oracle { Currents, Cut, Sample, decimal }
+import ./oracle { Cut, Sample, decimal }
 import ./reader { Reader }
 import ./statements { Mistake }
 
@@ -116,7 +116,7 @@ fn expect_fuses_agree(cutting: Sheet, fuses: Sheet, sample: Sample) {
 }
 
 // The cutting list's last cells, for a wire that has these currents in its harness's models.
-fn peak_cells(currents: [Currents], sample: Sample) -> List<Text> {
+fn peak_cells(currents: [oracle.Currents], sample: Sample) -> List<Text> {
   peaks = [
     currents.map(each => each.load).max(),
     currents.filter_map(each => each.fuse_current).max(),
@@ -145,7 +145,7 @@ fn is_numbered(sheet: Sheet, prefix: Str) -> Bool {
 }
 
 // The summary's rows, from the plain wiring alone.
-fn plain_summary(sample: Sample, wirings: [Map<Cut, Currents>]) -> List<List<Text>> {
+fn plain_summary(sample: Sample, wirings: [Map<Cut, oracle.Currents>]) -> List<List<Text>> {
   var bundles = List<(Set<Cut>, Set<Text>)>(), rows = List<List<Text>>()
   for model, wires in wirings {
     cuts = wires.keys()
@@ -199,7 +199,7 @@ fn compare_with_oracle(sample: Sample) -> Int {
     [cutting, splices, pins, checks] = sheets else panic("there are four other sheets")
     printed = wires_on(cutting, splices, fuses)
     pin_names = pins.rows.map(row => "{row[0]}.{row[3]}")
-    var currents = Map<Cut, List<Currents>>()
+    var currents = Map<Cut, List<oracle.Currents>>()
     for model in group.models {
       wires = expected[model] else panic("this model should have been refused")
       expect wires.size == cutting.rows.size and Set.of(wires.keys()) == Set.of(printed.keys())

@@ -31,11 +31,13 @@ pub data Wire {
   fuse: FuseSize? = none,
 }
 
-// A signal's wires, the milliamps that each may carry, and those that its fuses can let into each.
-pub data Net { wires: List<Wire>, loads: List<Size>, fuse_currents: FuseCurrents }
+// The milliamps that a wire may have to carry, and those that its signal's fuses can let into it.
+// It has no fuse current if that signal has no fuse.
+pub data Currents { load: Size, fuse_current: Size? = none }
 
-// There's one for each wire, or none at all if the signal has no fuse.
-pub type FuseCurrents = List<Size>
+// A signal's wires, and the currents of each. Those aren't part of a Wire, since models can share a
+// wire and put different currents through it.
+pub data Net { wires: List<Wire> = [], currents: List<Currents> = [] }
 
 pub type Fault =
   | no_supply(Terminal)
@@ -216,7 +218,12 @@ fn cut_wires(route: Route, frame: Frame, standards: Standards) -> Net {
   proof route_is_thinnest(wires, route, pins, link_loads, let_in, frame, standards)
   proof route_has_lowest_ratings(wires, route, pins, link_loads, fitted, standards)
   proof route_spares_own_fuses(wires, route, pins, link_loads)
-  Net { wires, loads: link_loads[1..], fuse_currents }
+  currents = List.filled_by(wires.size, at => Currents {
+    load: link_loads[at + 1],
+    fuse_current: fuse_currents.get(at),
+  })
+
+  Net { wires, currents }
 }
 
 // `places` has the signal's in-line fuses, whether or not these pins need them.
@@ -233,7 +240,7 @@ pub fn wire_signal(
   claim if succeeds { stays_on_signal(result.wires, signal, pins) }
   claim if fails Fault(fault) { fault.is_real(pins, places, frame, standards) }
 
-  if pins.is_empty() { return Net { wires: [], loads: [], fuse_currents: [] } }
+  if pins.is_empty() { return Net {} }
 
   if not pins.any(pin => pin.is_supply)
       and pins.first_where(pin => pin.draws > 0) is some(starved) {

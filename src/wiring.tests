@@ -46,10 +46,12 @@ test "a wire of no length is refused" {
   expect wire_signal(sample_frame(), tight, 0, [pin_at(2, 0), pin_at(2, 1)]) fails :no_length(_, _)
 }
 
+fn Net.fuse_currents(self) -> List<Size?> { @currents.map(each => each.fuse_current) }
+
 test "a wire is sized for the fuses on its stronger side" {
   pins = [fused_at(4, 0, 5000), fused_at(2, 1, 300), pin_at(3, 2, 300)]
   net = wire_signal(sample_frame(), standards(), 0, pins)
-  expect net.fuse_currents == [5000, 5000, 5300]
+  expect net.fuse_currents() == [5000, 5000, 5300]
   expect net.wires.map(wire => wire.gauge.area) == [350, 350, 1500]
 }
 
@@ -83,18 +85,18 @@ test "each piece of a cut wire has its own length and thickness, and the same lo
   expect net.wires.map(wire => (wire.length, wire.slack)) == [(4132, 32), (85, 82)]
   expect net.wires.map(wire => wire.gauge.area) == [1500, 350]
   expect net.wires.map(wire => wire.fuse) == [1000, none]
-  expect net.loads == [750, 750] and net.fuse_currents == [15_000, 1000]
+  expect net.currents.map(each => each.load) == [750, 750] and net.fuse_currents() == [15_000, 1000]
 }
 
 test "an in-line fuse passes no more than reaches it" {
-  expect net_for([fused_at(4, 0, 3000), pin_at(3, 1, 751)], [fuse_at(1, 3)]).fuse_currents
+  expect net_for([fused_at(4, 0, 3000), pin_at(3, 1, 751)], [fuse_at(1, 3)]).fuse_currents()
     == [3000, 3000]
-  expect net_for([pin_at(4, 0), pin_at(3, 1)], [fuse_at(1, 3)]).fuse_currents == [0, 0]
+  expect net_for([pin_at(4, 0), pin_at(3, 1)], [fuse_at(1, 3)]).fuse_currents() == [0, 0]
 }
 
 test "an in-line fuse limits the sum of the supplies behind it, and not each of them" {
   pins = [fused_at(2, 0, 900), fused_at(3, 1, 800), pin_at(4, 2, 100)]
-  expect net_for(pins, [fuse_at(1, 0)]).fuse_currents == [900, 900, 1700, 1000]
+  expect net_for(pins, [fuse_at(1, 0)]).fuse_currents() == [900, 900, 1700, 1000]
 }
 
 test "an in-line fuse needs a fused supply, but only where it's fitted" {
