@@ -15,15 +15,15 @@ fn passed_on(terminal: Terminal, rating: FuseSize?, arriving: Size) -> Size {
   if rating is some(limit) { min(arriving, limit) } else { arriving + (terminal.own_fuse else 0) }
 }
 
-// What the wires bring to the terminal `node`, leaving out the one at `except`.
+// What the links bring to the terminal `node`, leaving out the link `except`.
 pub spec fn brought_to(node: Int, except: Int, inflows: [Inflow], route: Route) -> Int {
-  range_list(0, inflows.size).sum(at => {
-    if at == except {
+  range_list(1, inflows.size).sum(link => {
+    if link == except {
       0
-    } else if at + 1 == node {
-      inflows[at].at_from
-    } else if route.tree.parents.get(at + 1) == node {
-      inflows[at].at_to
+    } else if link == node {
+      inflows[link].at_from
+    } else if route.tree.parents.get(link) == node {
+      inflows[link].at_to
     } else {
       0
     }
@@ -38,25 +38,28 @@ pub spec fn let_out(arriving: Int, rating: FuseSize?, own_fuse: FuseSize?) -> In
 // Each end of a wire lets in what its other wires bring to it, as far as its fuse allows.
 pub spec fn add_up(inflows: [Inflow], route: Route, fitted: [FuseSize?]) -> Bool {
   opaque
-  inflows.size + 1 == route.tree.size() == route.terminals.size == fitted.size
-    and every at, inflow in inflows {
-      from = route.tree.parents[at + 1]
-      to = at + 1
+  inflows.size == route.tree.size() == route.terminals.size == fitted.size
+    and every link in 1..inflows.size {
+      inflow = inflows[link]
+      from = route.tree.parents[link]
       inflow.at_from == let_out(
-        brought_to(from, at, inflows, route),
+        brought_to(from, link, inflows, route),
         fitted[from],
         route.terminals[from].own_fuse,
       )
-        and inflow.at_to
-          == let_out(brought_to(to, at, inflows, route), fitted[to], route.terminals[to].own_fuse)
+        and inflow.at_to == let_out(
+          brought_to(link, link, inflows, route),
+          fitted[link],
+          route.terminals[link].own_fuse,
+        )
     }
 }
 
-// Returns the inflow for each of the route's wires. `fitted` has each terminal's rating, if it's an
-// in-line fuse. The wire at `at` is the link `at + 1`, and runs down from that link's parent.
-pub fn of_wires(route: Route, fitted: [FuseSize?]) -> List<Inflow> {
+// Returns the inflow for each link, with nothing for the root. A link runs down from its parent.
+// `fitted` has each terminal's rating, if it's an in-line fuse.
+pub fn of_links(route: Route, fitted: [FuseSize?]) -> List<Inflow> {
   require route.tree.size() == route.terminals.size == fitted.size
-  claim result.size == route.tree.size() - 1 and add_up(result, route, fitted)
+  claim result.size == route.tree.size() and add_up(result, route, fitted)
 
   size = route.tree.size()
 
@@ -95,15 +98,14 @@ pub fn of_wires(route: Route, fitted: [FuseSize?]) -> List<Inflow> {
     downward.push(passed_on(route.terminals[parent], fitted[parent], arriving))
   }
 
-  inflows =
-    List.filled_by(size - 1, at => Inflow { at_from: downward[at + 1], at_to: upward[at + 1] })
-  prove every at in 0..inflows.size {
-    above = route.tree.parents[at + 1]
-    brought_to(at + 1, at, inflows, route) == from_below[at + 1]
-      and brought_to(above, at, inflows, route)
-        == downward[above] + from_below[above] - upward[at + 1]
+  inflows = List.filled_by(size, link => Inflow { at_from: downward[link], at_to: upward[link] })
+  prove every link in 1..size {
+    above = route.tree.parents[link]
+    brought_to(link, link, inflows, route) == from_below[link]
+      and brought_to(above, link, inflows, route)
+        == downward[above] + from_below[above] - upward[link]
   } by {
-    brought_to_ends(at, inflows, upward, downward, route)
+    brought_to_ends(link, inflows, upward, downward, route)
   }
 
   inflows

@@ -22,14 +22,7 @@ pub data Standards {
 
 // `length` is the length to cut, which includes `slack`. If `to` is an in-line fuse, `fuse` is its
 // rating.
-pub data Wire {
-  from: End,
-  to: End,
-  length: Size,
-  slack: Size,
-  gauge: Gauge,
-  fuse: FuseSize? = none,
-}
+pub data Wire { from: End, to: End, length: Size, slack: Size, gauge: Gauge, fuse: FuseSize? }
 
 // The milliamps that a wire may have to carry, and those that its signal's fuses can let into it.
 // It has no fuse current if that signal has no fuse.
@@ -134,28 +127,39 @@ fn rate_fuses(route: Route, link_loads: [Size], standards: Standards) -> List<Fu
   fitted
 }
 
-fn cut_wire(
-  frame: Frame,
-  standards: Standards,
-  from: End,
-  to: End,
-  load: Size,
-  fuse_current: Size,
-) -> Wire {
-  require from.point < frame.size() and to.point < frame.size()
-  claim if succeeds {
-    result.from == from and result.to == to and has_stated_length(result, frame, standards)
+// What a link's wire has to be made for. If the link runs to an in-line fuse, `fuse` is its rating.
+data Needs { currents: Currents, fuse: FuseSize? = none }
+
+// Returns the needs of each link, on a signal that has a fuse.
+fn needs_with_fuses(route: Route, link_loads: [Size], standards: Standards) -> List<Needs> {
+  proved require are_fed(link_loads, route) and route.has_fuse()
+  claim if succeeds { are_needs_with_fuses(result, route, link_loads, standards) }
+  claim if fails Fault(fault) {
+    every frame: Frame { fault.shows_on(route, frame, standards) }
   }
 
-  claim if succeeds {
-    is_thinnest_for(result, max(load, fuse_current), frame, standards)
-  }
+  check_own_fuses(route, link_loads)
+  fitted = rate_fuses(route, link_loads, standards)
+  let_in = inflows.of_links(route, fitted)
+  List.filled_by(route.tree.size(), link => Needs {
+    currents: Currents { load: link_loads[link], fuse_current: let_in[link].fuse_current() },
+    fuse: fitted[link],
+  })
+}
+
+fn cut_wire(frame: Frame, standards: Standards, from: End, to: End, needs: Needs) -> Wire {
+  require from.point < frame.size() and to.point < frame.size()
+  claim if succeeds { result.from == from and result.to == to }
+  claim if succeeds { is_made_for(result, needs, frame, standards) }
+
+  load = needs.currents.load
+  current = max(load, needs.currents.fuse_current else load)
 
   // A path's size is in the table, so the wire gets just that unless it isn't rated for the
   // current.
   named_area = frame.tree.heaviest(frame.areas, from.point, to.point)
-  gauge = gauges.thinnest_for(standards.gauges, max(load, fuse_current), named_area) else {
-    if fuse_current > load { fail Fault.unprotected(from, to, fuse_current) }
+  gauge = gauges.thinnest_for(standards.gauges, current, named_area) else {
+    if current > load { fail Fault.unprotected(from, to, current) }
 
     fail Fault.overloaded(from, to, load)
   }
@@ -166,7 +170,7 @@ fn cut_wire(
   length = frame.tree.distance(frame.lengths, from.point, to.point) + slack
   if length == 0 { fail Fault.no_length(from, to) }
 
-  Wire { from, to, length, slack, gauge }
+  Wire { from, to, length, slack, gauge, fuse: needs.fuse }
 }
 
 // Makes a wire for each of the route's links.
@@ -176,54 +180,29 @@ fn cut_wires(route: Route, frame: Frame, standards: Standards) -> Net {
   claim if succeeds { are_sized(result.wires, pins_of(route), frame, standards) }
   claim if fails Fault(fault) { fault.shows_on(route, frame, standards) }
 
-  has_fuse = route.has_fuse()
   link_loads = loads.of_links(route.tree, route.terminals)
-  if has_fuse { check_own_fuses(route, link_loads) }
-  fitted = rate_fuses(route, link_loads, standards)
-  let_in = if has_fuse { inflows.of_wires(route, fitted) } else { [] }
-  fuse_currents = let_in.map(inflow => inflow.fuse_current())
-  prove every at, current in fuse_currents {
-    has_fuse_current(route, route.terminals[at + 1].end, current, standards)
+  needs = if route.has_fuse() {
+    needs_with_fuses(route, link_loads, standards)
+  } else {
+    link_loads.map(load => Needs { currents: Currents { load } })
   }
+
+  proof needs_have_fuse_currents(needs, route, link_loads, standards)
 
   var wires = List<Wire>()
   wires.reserve(route.tree.size() - 1)
   for link in 1..route.tree.size() {
     invariant wires.size == link - 1 and follows(wires, route)
-    invariant every at, done in wires {
-      current = max(link_loads[at + 1], fuse_currents.get(at) else 0)
-      done.fuse == fitted[at + 1]
-        and has_stated_length(done, frame, standards)
-        and is_thinnest_for(done, current, frame, standards)
-    }
+    invariant are_made_for(wires, needs, frame, standards)
 
     from = route.terminals[route.tree.parents[link]].end
-    to = route.terminals[link].end
-    fuse_current = if has_fuse { fuse_currents[link - 1] } else { 0 }
-    wire = cut_wire(frame, standards, from, to, link_loads[link], fuse_current)
-    wires.push(Wire { ..wire, fuse: fitted[link] })
+    wires.push(cut_wire(frame, standards, from, route.terminals[link].end, needs[link]))
   }
 
-  spec pins = pins_of(route)
-  proof route_is_thick_enough(wires, route, pins, link_loads)
-  proof route_has_fuse(wires, route, pins)
-  prove if has_fuse { protection.are_inflows(let_in, wires, pins) } by {
-    route_has_inflows(wires, route, pins, fitted, let_in)
-  }
+  proof made_wires_are_sized(wires, route, needs, link_loads, frame, standards)
 
-  prove if has_fuse { protection.is_protected(wires, pins) } by {
-    protection.rated_wires_are_protected(wires, pins, let_in)
-  }
-
-  proof route_is_thinnest(wires, route, pins, link_loads, let_in, frame, standards)
-  proof route_has_lowest_ratings(wires, route, pins, link_loads, fitted, standards)
-  proof route_spares_own_fuses(wires, route, pins, link_loads)
-  currents = List.filled_by(wires.size, at => Currents {
-    load: link_loads[at + 1],
-    fuse_current: fuse_currents.get(at),
-  })
-
-  Net { wires, currents }
+  // The root has no link, and so no wire.
+  Net { wires, currents: needs[1..].map(each => each.currents) }
 }
 
 // `places` has the signal's in-line fuses, whether or not these pins need them.

@@ -6,7 +6,7 @@ spec fn sent_by(link: Int, node: Int, upward: [Size], route: Route) -> Int {
 }
 
 spec fn sent_up_to(node: Int, upward: [Size], route: Route) -> Int {
-  range_list(0, upward.size - 1).sum(at => sent_by(at + 1, node, upward, route))
+  range_list(1, upward.size).sum(link => sent_by(link, node, upward, route))
 }
 
 proof fn one_more_sent(node: Int, before: [Size], after: [Size], link: Int, route: Route) {
@@ -19,46 +19,41 @@ proof fn one_more_sent(node: Int, before: [Size], after: [Size], link: Int, rout
       + if route.tree.parents[link] == node { after[link] } else { 0 }
 
   sum_differs_at(
-    range_list(0, after.size - 1),
+    range_list(1, after.size),
     link - 1,
-    at => sent_by(at + 1, node, after, route),
-    at => sent_by(at + 1, node, before, route),
+    each => sent_by(each, node, after, route),
+    each => sent_by(each, node, before, route),
   )
 }
 
 proof fn brought_to_ends(
-  at: Int,
+  link: Int,
   inflows: [Inflow],
   upward: [Size],
   downward: [Size],
   route: Route,
 ) {
-  require 0 <= at < inflows.size
-    and inflows.size + 1 == upward.size == downward.size == route.tree.size()
+  require 0 < link < inflows.size
+    and inflows.size == upward.size == downward.size == route.tree.size()
   require downward[0] == 0 and every each, inflow in inflows {
-    inflow.at_from == downward[each + 1] and inflow.at_to == upward[each + 1]
+    inflow.at_from == downward[each] and inflow.at_to == upward[each]
   }
 
-  claim brought_to(at + 1, at, inflows, route) == sent_up_to(at + 1, upward, route)
-  claim brought_to(route.tree.parents[at + 1], at, inflows, route)
-    == downward[route.tree.parents[at + 1]]
-      + sent_up_to(route.tree.parents[at + 1], upward, route)
-      - upward[at + 1]
+  claim brought_to(link, link, inflows, route) == sent_up_to(link, upward, route)
+  claim brought_to(route.tree.parents[link], link, inflows, route)
+    == downward[route.tree.parents[link]]
+      + sent_up_to(route.tree.parents[link], upward, route)
+      - upward[link]
 
-  above = route.tree.parents[at + 1]
-  all = range_list(0, inflows.size)
-  sum_differs_at(all, at, each => if each == at { upward[at + 1] } else { 0 }, _ => 0)
+  above = route.tree.parents[link]
+  all = range_list(1, inflows.size)
+  sum_differs_at(all, link - 1, each => if each == link { upward[link] } else { 0 }, _ => 0)
   if above > 0 {
-    sum_differs_at(
-      all,
-      above - 1,
-      each => if each + 1 == above { downward[above] } else { 0 },
-      _ => 0,
-    )
+    sum_differs_at(all, above - 1, each => if each == above { downward[above] } else { 0 }, _ => 0)
   }
 
-  prove brought_to(above, at, inflows, route)
-      + all.sum(each => if each == at { upward[at + 1] } else { 0 })
+  prove brought_to(above, link, inflows, route)
+      + all.sum(each => if each == link { upward[link] } else { 0 })
     == sent_up_to(above, upward, route)
-      + all.sum(each => if each + 1 == above { downward[above] } else { 0 })
+      + all.sum(each => if each == above { downward[above] } else { 0 })
 }

@@ -360,9 +360,9 @@ proof fn fuses_at(wires: [Wire], route: Route, pins: [Terminal], fitted: [FuseSi
 
 proof fn brought_alike(wires: [Wire], route: Route, let_in: [Inflow], node: Int, except: Int) {
   require follows(wires, route) and are_distinct(route.terminals)
-  require 0 <= node <= wires.size == let_in.size
-  claim protection.brought_to(route.terminals[node].end, except, let_in, wires)
-    == inflows.brought_to(node, except, let_in, route)
+  require 0 <= node <= wires.size == let_in.size - 1
+  claim protection.brought_to(route.terminals[node].end, except, let_in[1..], wires)
+    == inflows.brought_to(node, except + 1, let_in, route)
 
   prove every at, wire in wires {
     (wire.to == route.terminals[node].end) == (at + 1 == node)
@@ -379,10 +379,10 @@ proof fn route_has_inflows(
 ) {
   require builds(wires, route, pins) and has_ratings(wires, fitted)
   require inflows.add_up(let_in, route, fitted)
-  claim protection.are_inflows(let_in, wires, pins)
+  claim protection.are_inflows(let_in[1..], wires, pins)
 
   prove every at, wire in wires {
-    let_in[at].at_from == protection.let_into(at, wire.from, let_in, wires, pins)
+    let_in[at + 1].at_from == protection.let_into(at, wire.from, let_in[1..], wires, pins)
   } by {
     fuses_at(wires, route, pins, fitted, route.tree.parents[at + 1])
     brought_alike(wires, route, let_in, route.tree.parents[at + 1], at)
@@ -390,7 +390,7 @@ proof fn route_has_inflows(
 
   // The same goes for each wire's other end.
   prove every at, wire in wires {
-    let_in[at].at_to == protection.let_into(at, wire.to, let_in, wires, pins)
+    let_in[at + 1].at_to == protection.let_into(at, wire.to, let_in[1..], wires, pins)
   } by {
     fuses_at(wires, route, pins, fitted, at + 1)
     brought_alike(wires, route, let_in, at + 1, at)
@@ -470,5 +470,140 @@ proof fn route_spares_own_fuses(wires: [Wire], route: Route, pins: [Terminal], l
     if pin.own_fuse is some(fuse) {
       feeds_its_load_at_most(wires, route, pins, link_loads, at, fuse)
     }
+  }
+}
+
+// Each link needs its load, and the rating and the inflow that these lists give it.
+spec fn come_from(
+  needs: [Needs],
+  link_loads: [Size],
+  fitted: [FuseSize?],
+  let_in: [Inflow],
+) -> Bool {
+  needs.size == link_loads.size == fitted.size == let_in.size and every link, each in needs {
+    each.currents.load == link_loads[link]
+      and each.currents.fuse_current == max(let_in[link].at_from, let_in[link].at_to)
+      and each.fuse == fitted[link]
+  }
+}
+
+// The signal's own fuses are in order, and the needs come from its lowest in-line ratings.
+spec fn are_needs_with_fuses(
+  needs: [Needs],
+  route: Route,
+  link_loads: [Size],
+  standards: Standards,
+) -> Bool {
+  route.terminals.all(pin => not pin.is_supply or pin.own_fuse is not none)
+    and are_within_own_fuses(link_loads, route)
+    and any fitted: List<FuseSize?> {
+      any let_in: List<Inflow> {
+        are_lowest(fitted, route, link_loads, standards)
+          and inflows.add_up(let_in, route, fitted)
+          and come_from(needs, link_loads, fitted, let_in)
+      }
+    }
+}
+
+// The needs are right for the route, with fuses or without.
+spec fn are_needs(needs: [Needs], route: Route, link_loads: [Size], standards: Standards) -> Bool {
+  needs.size == link_loads.size
+    and (every link, each in needs { each.currents.load == link_loads[link] })
+    and if route.has_fuse() {
+      are_needs_with_fuses(needs, route, link_loads, standards)
+    } else {
+      needs.all(each => each.currents.fuse_current is none and each.fuse is none)
+    }
+}
+
+spec fn is_made_for(wire: Wire, needs: Needs, frame: Frame, standards: Standards) -> Bool {
+  current = max(needs.currents.load, needs.currents.fuse_current else 0)
+  wire.fuse == needs.fuse
+    and has_stated_length(wire, frame, standards)
+    and is_thinnest_for(wire, current, frame, standards)
+}
+
+// Each wire so far is made for its link, which is one later in `needs`.
+spec fn are_made_for(wires: [Wire], needs: [Needs], frame: Frame, standards: Standards) -> Bool {
+  wires.size < needs.size
+    and every at, wire in wires { is_made_for(wire, needs[at + 1], frame, standards) }
+}
+
+proof fn needs_have_fuse_currents(
+  needs: [Needs],
+  route: Route,
+  link_loads: List<Size>,
+  standards: Standards,
+) {
+  require are_fed(link_loads, route) and are_needs(needs, route, link_loads, standards)
+  require link_loads.size <= 1 << 48
+  claim every link in 1..needs.size {
+    if needs[link].currents.fuse_current is some(current) {
+      has_fuse_current(route, route.terminals[link].end, current, standards)
+    }
+  }
+}
+
+proof fn fused_wires_are_sized(
+  wires: [Wire],
+  route: Route,
+  needs: [Needs],
+  link_loads: [Size],
+  fitted: [FuseSize?],
+  let_in: List<Inflow>,
+  frame: Frame,
+  standards: Standards,
+) {
+  require builds(wires, route, pins_of(route)) and are_made_for(wires, needs, frame, standards)
+  require are_fed(link_loads, route) and are_upper_bounds(link_loads, route)
+  require route.has_fuse()
+    and route.terminals.all(pin => not pin.is_supply or pin.own_fuse is not none)
+  require are_lowest(fitted, route, link_loads, standards) and inflows.add_up(let_in, route, fitted)
+  require come_from(needs, link_loads, fitted, let_in) and let_in.size <= 1 << 48
+  claim protection.is_protected(wires, pins_of(route))
+  claim is_thinnest(wires, pins_of(route), frame, standards)
+  claim ratings_suit_loads(wires, pins_of(route), standards)
+
+  pins = pins_of(route)
+  route_has_fuse(wires, route, pins)
+  route_has_inflows(wires, route, pins, fitted, let_in)
+  protection.rated_wires_are_protected(wires, pins, let_in[1..])
+  route_is_thinnest(wires, route, pins, link_loads, let_in[1..], frame, standards)
+  route_has_lowest_ratings(wires, route, pins, link_loads, fitted, standards)
+}
+
+proof fn made_wires_are_sized(
+  wires: [Wire],
+  route: Route,
+  needs: [Needs],
+  link_loads: [Size],
+  frame: Frame,
+  standards: Standards,
+) {
+  require builds(wires, route, pins_of(route)) and are_made_for(wires, needs, frame, standards)
+  require are_fed(link_loads, route) and are_upper_bounds(link_loads, route)
+  require are_needs(needs, route, link_loads, standards)
+  claim are_sized(wires, pins_of(route), frame, standards)
+
+  pins = pins_of(route)
+  route_is_thick_enough(wires, route, pins, link_loads)
+  route_spares_own_fuses(wires, route, pins, link_loads)
+  route_has_fuse(wires, route, pins)
+  if route.has_fuse() {
+    prove every fitted: List<FuseSize?> {
+      every let_in: List<Inflow> {
+        if are_lowest(fitted, route, link_loads, standards)
+            and inflows.add_up(let_in, route, fitted)
+            and come_from(needs, link_loads, fitted, let_in) {
+          protection.is_protected(wires, pins)
+            and is_thinnest(wires, pins, frame, standards)
+            and ratings_suit_loads(wires, pins, standards)
+        }
+      }
+    } by {
+      fused_wires_are_sized(wires, route, needs, link_loads, fitted, let_in, frame, standards)
+    }
+  } else {
+    route_is_thinnest(wires, route, pins, link_loads, [], frame, standards)
   }
 }

@@ -136,8 +136,10 @@ spec fn has_fuse_current(route: Route, end: End, current: Int, standards: Standa
         are_fed(link_loads, route)
           and are_lowest(fitted, route, link_loads, standards)
           and inflows.add_up(let_in, route, fitted)
-          and any at, inflow in let_in {
-            route.terminals.get(at + 1)?.end == end and max(inflow.at_from, inflow.at_to) == current
+          and any link, inflow in let_in {
+            link > 0
+              and route.terminals.get(link)?.end == end
+              and max(inflow.at_from, inflow.at_to) == current
           }
       }
     }
