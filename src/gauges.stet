@@ -17,9 +17,16 @@ pub fn thinnest_for(gauges: [Gauge], load: Int, least_area: Size = 0) -> Gauge? 
     }
   }
 
-  gauges
-    .filter(gauge => gauge.rating >= load and gauge.area >= least_area)
-    .min_by(gauge => gauge.area)
+  // This runs for every wire, so it builds no list of the gauges that would do.
+  var thinnest: Gauge? = none
+  for gauge in gauges {
+    if gauge.rating < load or gauge.area < least_area { continue }
+    if thinnest is some(best) and best.area <= gauge.area { continue }
+
+    thinnest = gauge
+  }
+
+  thinnest
 }
 
 test "a wire may carry exactly its rating, and no more" {
