@@ -8,15 +8,18 @@ import ./oracle
 import ./sheets { Sheet }
 
 const small: [u8] = embed "../example/small.txt"
-
-// This was checked by hand against the design.
-const small_sheets: [u8] = embed "../test/small.out"
-
 const company: [u8] = embed "../example/company.txt"
 const scooter: [u8] = embed "../example/scooter.txt"
-const scooter_sheets: [u8] = embed "../test/scooter.out"
 const fused: [u8] = embed "../example/fused.txt"
-const fused_sheets: [u8] = embed "../test/fused.out"
+
+// small.out was checked by hand against its design.
+const printouts = embed "../test/printouts/"
+
+fn printout(name: Str) -> Text {
+  (_, contents) =
+    printouts.first_where(((file, _)) => file == "{name}.out") else panic("there's no {name}.out")
+  contents.utf8_lossy()
+}
 
 fn with_tool(scene: fn()) {
   scenarios.run(
@@ -42,13 +45,13 @@ fn expect_refusal(more: Str, message: Str) {
 
 test "the small design's sheets are printed" with scenarios {
   with_tool(() => {
-    expect run_command("small") == CommandResult { stdout: small_sheets.utf8_lossy() }
+    expect run_command("small") == CommandResult { stdout: printout("small") }
   })
 }
 
 test "the folding scooter's sheets are printed" with scenarios {
   with_tool(() => {
-    expect run_command("company scooter") == CommandResult { stdout: scooter_sheets.utf8_lossy() }
+    expect run_command("company scooter") == CommandResult { stdout: printout("scooter") }
   })
 }
 
@@ -61,7 +64,7 @@ test "a design may be spread over many files" with scenarios {
       names.push(name)
     }
 
-    expect run_command(names.join(" ")) == CommandResult { stdout: small_sheets.utf8_lossy() }
+    expect run_command(names.join(" ")) == CommandResult { stdout: printout("small") }
   })
 }
 
@@ -185,74 +188,9 @@ test "a brake lever isn't left without a wire" with scenarios {
 }
 
 test "an optional pin is empty when it's alone, and wired when it isn't" with scenarios {
-  pages = """
-    Harness  Connectors  Splices  Wires  Total mm  Models
-    H1                2        0      2      2020  Basic
-    H2                3        1      5      3085  City
-
-    === H1, for Basic ===
-
-    H1 Cutting list
-    Wire  Signal  Color   Size mm2  Cut mm  From    To       Path mm  Slack mm  Load A
-    W1    BRAKE   purple      0.35    1010  CTRL.1  LEVER.1      900       110       0
-    W2    GND     black       0.35    1010  CTRL.2  LEVER.2      900       110       0
-
-    H1 Splices
-    none
-
-    H1 Pin chart
-    Connector  Housing  At    Pin  Signal  Wire   Color   Size mm2  Goes to
-    CTRL       SM-3P    deck  1    BRAKE   W1     purple      0.35  LEVER.1
-    CTRL       SM-3P    deck  2    GND     W2     black       0.35  LEVER.2
-    CTRL       SM-3P    deck  3    LIGHTS  empty
-    LEVER      SM-2P    bar   1    BRAKE   W1     purple      0.35  CTRL.1
-    LEVER      SM-2P    bar   2    GND     W2     black       0.35  CTRL.2
-
-    H1 Continuity tests
-    Test  Signal  From    To                      Expect
-    T1    BRAKE   CTRL.1  LEVER.1                 closed
-    T2    GND     CTRL.2  LEVER.2                 closed
-    T3    BRAKE   CTRL.1  every pin not on BRAKE  open
-    T4    GND     CTRL.2  every pin not on GND    open
-
-    === H2, for City ===
-
-    H2 Cutting list
-    Wire  Signal  Color   Size mm2  Cut mm  From    To       Path mm  Slack mm  Load A
-    W1    BRAKE   purple      0.35    1010  CTRL.1  LEVER.1      900       110       0
-    W2    GND     black       0.35     995  S1      CTRL.2       900        95     0.4
-    W3    GND     black       0.35      35  S1      LEVER.2        0        35       0
-    W4    GND     black       0.35      35  S1      HEAD.2         0        35     0.4
-    W5    LIGHTS  yellow      0.35    1010  CTRL.3  HEAD.1       900       110     0.4
-
-    H2 Splices
-    Splice  Signal  At   Wires
-    S1      GND     bar  W2 W3 W4
-
-    H2 Pin chart
-    Connector  Housing  At    Pin  Signal  Wire  Color   Size mm2  Goes to
-    CTRL       SM-3P    deck  1    BRAKE   W1    purple      0.35  LEVER.1
-    CTRL       SM-3P    deck  2    GND     W2    black       0.35  S1
-    CTRL       SM-3P    deck  3    LIGHTS  W5    yellow      0.35  HEAD.1
-    LEVER      SM-2P    bar   1    BRAKE   W1    purple      0.35  CTRL.1
-    LEVER      SM-2P    bar   2    GND     W3    black       0.35  S1
-    HEAD       SM-2P    bar   1    LIGHTS  W5    yellow      0.35  CTRL.3
-    HEAD       SM-2P    bar   2    GND     W4    black       0.35  S1
-
-    H2 Continuity tests
-    Test  Signal  From    To                       Expect
-    T1    BRAKE   CTRL.1  LEVER.1                  closed
-    T2    GND     CTRL.2  LEVER.2                  closed
-    T3    GND     CTRL.2  HEAD.2                   closed
-    T4    LIGHTS  CTRL.3  HEAD.1                   closed
-    T5    BRAKE   CTRL.1  every pin not on BRAKE   open
-    T6    GND     CTRL.2  every pin not on GND     open
-    T7    LIGHTS  CTRL.3  every pin not on LIGHTS  open
-
-    """
   with_tool(() => {
     write_file("a", braking)
-    expect run_command("a") == CommandResult { stdout: pages }
+    expect run_command("a") == CommandResult { stdout: printout("braking") }
   })
 }
 
@@ -317,53 +255,9 @@ test "a charging wire isn't sized until the design says what the battery takes" 
 }
 
 test "a charging wire is sized for what the battery takes" with scenarios {
-  pages = """
-    Harness  Connectors  Splices  Wires  Total mm  Models
-    H1                3        1      3      1065  Home
-    H2                1        0      0         0  Swap
-
-    === H1, for Home ===
-
-    H1 Cutting list
-    Wire  Signal  Color  Size mm2  Cut mm  From  To      Path mm  Slack mm  Load A
-    W1    CHG     red        0.75     995  S1    PACK.1      900        95       5
-    W2    CHG     red        0.75      35  S1    PORT.1        0        35    5.02
-    W3    CHG     red        0.35      35  S1    LAMP.1        0        35    0.02
-
-    H1 Splices
-    Splice  Signal  At   Wires
-    S1      CHG     bar  W1 W2 W3
-
-    H1 Pin chart
-    Connector  Housing  At    Pin  Signal  Wire  Color  Size mm2  Goes to
-    PACK       XT30     deck  1    CHG     W1    red        0.75  S1
-    PORT       GX12     bar   1    CHG     W2    red        0.75  S1
-    LAMP       SM-1P    bar   1    CHG     W3    red        0.35  S1
-
-    H1 Continuity tests
-    Test  Signal  From    To      Expect
-    T1    CHG     PACK.1  PORT.1  closed
-    T2    CHG     PACK.1  LAMP.1  closed
-
-    === H2, for Swap ===
-
-    H2 Cutting list
-    none
-
-    H2 Splices
-    none
-
-    H2 Pin chart
-    Connector  Housing  At    Pin  Signal  Wire   Color  Size mm2  Goes to
-    PACK       XT30     deck  1    CHG     empty
-
-    H2 Continuity tests
-    none
-
-    """
   with_tool(() => {
     write_file("a", charging)
-    expect run_command("a") == CommandResult { stdout: pages }
+    expect run_command("a") == CommandResult { stdout: printout("charging") }
   })
 }
 
@@ -430,38 +324,10 @@ test "a service port isn't left out of every harness unnoticed" with scenarios {
 }
 
 test "a connector may be named in a later file, by equipment that no model has" with scenarios {
-  pages = """
-    Harness  Connectors  Splices  Wires  Total mm  Models
-    H1                2        1      3      1065  City
-
-    === H1, for City ===
-
-    H1 Cutting list
-    Wire  Signal  Color  Size mm2  Cut mm  From  To       Path mm  Slack mm  Load A
-    W1    12V     red        0.35      35  S1    POWER.1        0        35     0.4
-    W2    12V     red        0.35      35  S1    POWER.2        0        35     0.4
-    W3    12V     red        0.35     995  S1    HEAD.1       900        95     0.4
-
-    H1 Splices
-    Splice  Signal  At    Wires
-    S1      12V     deck  W1 W2 W3
-
-    H1 Pin chart
-    Connector  Housing  At    Pin  Signal  Wire  Color  Size mm2  Goes to
-    POWER      XT#30    deck  1    12V     W1    red        0.35  S1
-    POWER      XT#30    deck  2    12V     W2    red        0.35  S1
-    HEAD       SM-1P    bar   1    12V     W3    red        0.35  S1
-
-    H1 Continuity tests
-    Test  Signal  From     To       Expect
-    T1    12V     POWER.1  POWER.2  closed
-    T2    12V     POWER.1  HEAD.1   closed
-
-    """
   with_tool(() => {
     write_file("a", serviced)
     write_file("more", "equipment tester\n  draws 0.1A SERVICE.1\n")
-    expect run_command("a more") == CommandResult { stdout: pages }
+    expect run_command("a more") == CommandResult { stdout: printout("serviced") }
   })
 }
 
@@ -478,7 +344,7 @@ test "a wire of no length is explained" with scenarios {
 
 test "a display's wire gets a fuse, which a model with no display doesn't have" with scenarios {
   with_tool(() => {
-    expect run_command("fused") == CommandResult { stdout: fused_sheets.utf8_lossy() }
+    expect run_command("fused") == CommandResult { stdout: printout("fused") }
     expect run_command("fused --out o").exit_code == 0
 
     header = "\u{feff}Fuse,Signal,At,Toward,Rating A,Load A,Wires\r\n"
@@ -518,43 +384,10 @@ test "a design that only comes close to some slips gets its sheets" with scenari
     .replace("black\n", "black\nslack fuse 20mm\nrating 5A carries 4A\n{fuse}")
     .replace("model Tour halogen tail-light", models)
     .replace("\n", "\r\n")
-  pages = """
-    Harness  Connectors  Splices  Wires  Total mm  Models
-    H1                2        0      2      2220  City Retro S\u{2011}1 S一1 Halogen 葛\u{e0100}
-
-    === H1, for City Retro S\u{2011}1 S一1 Halogen 葛\u{e0100} ===
-
-    H1 Cutting list
-    Wire  Signal  Color  Size mm2  Cut mm  From     To      Path mm  Slack mm  Load A  Fuse A
-    W1    12V     red        0.35    1110  POWER.1  HEAD.1     1000       110     2.9
-    W2    GND     black      0.35    1110  POWER.2  HEAD.2     1000       110     2.9
-
-    H1 Splices
-    none
-
-    H1 Fuses
-    none
-
-    H1 Pin chart
-    Connector  Housing  At         Pin  Signal  Wire   Color  Size mm2  Goes to
-    POWER      XT30     deck       1    12V     W1     red        0.35  HEAD.1
-    POWER      XT30     deck       2    GND     W2     black      0.35  HEAD.2
-    HEAD       SM-3P    handlebar  1    12V     W1     red        0.35  POWER.1
-    HEAD       SM-3P    handlebar  2    GND     W2     black      0.35  POWER.2
-    HEAD       SM-3P    handlebar  3            empty
-
-    H1 Continuity tests
-    Test  Signal  From     To                    Expect
-    T1    12V     POWER.1  HEAD.1                closed
-    T2    GND     POWER.2  HEAD.2                closed
-    T3    12V     POWER.1  every pin not on 12V  open
-    T4    GND     POWER.2  every pin not on GND  open
-
-    """
   with_tool(() => {
     write_file("a", "\u{feff}{lines}")
     write_file("empty", "")
-    expect run_command("a empty") == CommandResult { stdout: pages }
+    expect run_command("a empty") == CommandResult { stdout: printout("near-slips") }
   })
 }
 
@@ -625,42 +458,9 @@ test "two fuses that add up to more than any gauge's rating are refused" with sc
 }
 
 test "two supplies add up, with an in-line fuse holding one of them back" with scenarios {
-  pages = """
-    Harness  Connectors  Splices  Wires  Total mm  Models
-    H1                3        1      4       645  Tour
-
-    === H1, for Tour ===
-
-    H1 Cutting list
-    Wire  Signal  Color  Size mm2  Cut mm  From  To          Path mm  Slack mm  Load A  Fuse A
-    W1    BAT+    red         1.5     235  S1    BATTERY.1       200        35     3.5      12
-    W2    BAT+    red           4      35  S1    CTRL.1            0        35     3.5      17
-    W3    BAT+    red         1.5     330  S1    F1              300        30     3.5      12
-    W4    BAT+    red           4      45  F1    EXTENDER.1        0        45     3.5      20
-
-    H1 Splices
-    Splice  Signal  At    Wires
-    S1      BAT+    deck  W1 W2 W3
-
-    H1 Fuses
-    Fuse  Signal  At    Toward  Rating A  Load A  Wires
-    F1    BAT+    neck  deck           5     3.5  W3 W4
-
-    H1 Pin chart
-    Connector  Housing  At    Pin  Signal  Wire  Color  Size mm2  Goes to
-    BATTERY    XT60     bay   1    BAT+    W1    red         1.5  S1
-    CTRL       XT60     deck  1    BAT+    W2    red           4  S1
-    EXTENDER   XT60     neck  1    BAT+    W4    red           4  F1
-
-    H1 Continuity tests
-    Test  Signal  From       To          Expect
-    T1    BAT+    BATTERY.1  CTRL.1      closed
-    T2    BAT+    BATTERY.1  EXTENDER.1  closed
-
-    """
   with_tool(() => {
     write_file("a", folding_frame + fuse_table + extended + "fuse BAT+ at neck toward deck\n")
-    expect run_command("a") == CommandResult { stdout: pages }
+    expect run_command("a") == CommandResult { stdout: printout("extended") }
   })
 }
 
@@ -690,57 +490,9 @@ const converters = """
   """
 
 test "models share a harness even if their equipment's own fuses differ" with scenarios {
-  pages = """
-    Harness  Connectors  Splices  Wires  Total mm  Models
-    H1                2        0      1      1310  Old City Retro
-    H2                2        0      1      1310  Kick
-
-    === H1, for Old City Retro ===
-
-    H1 Cutting list
-    Wire  Signal  Color  Size mm2  Cut mm  From     To      Path mm  Slack mm  Load A  Fuse A
-    W1    12V     red         0.5    1310  POWER.1  HEAD.1     1200       110       3       5
-
-    H1 Splices
-    none
-
-    H1 Fuses
-    none
-
-    H1 Pin chart
-    Connector  Housing  At   Pin  Signal  Wire  Color  Size mm2  Goes to
-    POWER      XT30     bay  1    12V     W1    red         0.5  HEAD.1
-    HEAD       SM-1P    bar  1    12V     W1    red         0.5  POWER.1
-
-    H1 Continuity tests
-    Test  Signal  From     To      Expect
-    T1    12V     POWER.1  HEAD.1  closed
-
-    === H2, for Kick ===
-
-    H2 Cutting list
-    Wire  Signal  Color  Size mm2  Cut mm  From     To      Path mm  Slack mm  Load A  Fuse A
-    W1    12V     red         0.2    1310  POWER.1  HEAD.1     1200       110     0.4
-
-    H2 Splices
-    none
-
-    H2 Fuses
-    none
-
-    H2 Pin chart
-    Connector  Housing  At   Pin  Signal  Wire  Color  Size mm2  Goes to
-    POWER      XT30     bay  1    12V     W1    red         0.2  HEAD.1
-    HEAD       SM-1P    bar  1    12V     W1    red         0.2  POWER.1
-
-    H2 Continuity tests
-    Test  Signal  From     To      Expect
-    T1    12V     POWER.1  HEAD.1  closed
-
-    """
   with_tool(() => {
     write_file("a", folding_frame + converters)
-    expect run_command("a") == CommandResult { stdout: pages }
+    expect run_command("a") == CommandResult { stdout: printout("converters") }
   })
 }
 
@@ -768,65 +520,9 @@ const lamps = """
 
 test "models with different in-line ratings don't share a harness" with scenarios {
   fuses = "fuse 12V at bar toward neck\nfuse 12V at neck toward bar\n"
-  pages = """
-    Harness  Connectors  Splices  Wires  Total mm  Models
-    H1                2        0      3      1390  City Night
-    H2                2        0      3      1390  Retro
-
-    === H1, for City Night ===
-
-    H1 Cutting list
-    Wire  Signal  Color  Size mm2  Cut mm  From     To      Path mm  Slack mm  Load A  Fuse A
-    W1    12V     red         1.5     545  POWER.1  F2          500        45     1.5      10
-    W2    12V     red         0.5     800  F2       F1          700       100     1.5       2
-    W3    12V     red         0.5      45  F1       HEAD.1        0        45     1.5       2
-
-    H1 Splices
-    none
-
-    H1 Fuses
-    Fuse  Signal  At    Toward  Rating A  Load A  Wires
-    F1    12V     bar   neck           2     1.5  W2 W3
-    F2    12V     neck  bar            2     1.5  W1 W2
-
-    H1 Pin chart
-    Connector  Housing  At   Pin  Signal  Wire  Color  Size mm2  Goes to
-    POWER      XT30     bay  1    12V     W1    red         1.5  F2
-    HEAD       SM-1P    bar  1    12V     W3    red         0.5  F1
-
-    H1 Continuity tests
-    Test  Signal  From     To      Expect
-    T1    12V     POWER.1  HEAD.1  closed
-
-    === H2, for Retro ===
-
-    H2 Cutting list
-    Wire  Signal  Color  Size mm2  Cut mm  From     To      Path mm  Slack mm  Load A  Fuse A
-    W1    12V     red         1.5     545  POWER.1  F2          500        45   1.501      10
-    W2    12V     red         0.5     800  F2       F1          700       100   1.501       3
-    W3    12V     red         0.5      45  F1       HEAD.1        0        45   1.501       3
-
-    H2 Splices
-    none
-
-    H2 Fuses
-    Fuse  Signal  At    Toward  Rating A  Load A  Wires
-    F1    12V     bar   neck           3   1.501  W2 W3
-    F2    12V     neck  bar            3   1.501  W1 W2
-
-    H2 Pin chart
-    Connector  Housing  At   Pin  Signal  Wire  Color  Size mm2  Goes to
-    POWER      XT30     bay  1    12V     W1    red         1.5  F2
-    HEAD       SM-1P    bar  1    12V     W3    red         0.5  F1
-
-    H2 Continuity tests
-    Test  Signal  From     To      Expect
-    T1    12V     POWER.1  HEAD.1  closed
-
-    """
   with_tool(() => {
     write_file("a", folding_frame + fuse_table + lamps + fuses)
-    expect run_command("a") == CommandResult { stdout: pages }
+    expect run_command("a") == CommandResult { stdout: printout("lamps") }
   })
 }
 
@@ -872,32 +568,9 @@ const folding_lamp = """
   """
 
 test "models share a harness if a path's size gives them the same wires" with scenarios {
-  pages = """
-    Harness  Connectors  Splices  Wires  Total mm  Models
-    H1                2        0      1       750  City Tour
-
-    === H1, for City Tour ===
-
-    H1 Cutting list
-    Wire  Signal  Color  Size mm2  Cut mm  From     To      Path mm  Slack mm  Load A
-    W1    12V     red         0.5     750  POWER.1  HEAD.1      700        50       3
-
-    H1 Splices
-    none
-
-    H1 Pin chart
-    Connector  Housing  At    Pin  Signal  Wire  Color  Size mm2  Goes to
-    POWER      SM       neck  1    12V     W1    red         0.5  HEAD.1
-    HEAD       SM       bar   1    12V     W1    red         0.5  POWER.1
-
-    H1 Continuity tests
-    Test  Signal  From     To      Expect
-    T1    12V     POWER.1  HEAD.1  closed
-
-    """
   with_tool(() => {
     write_file("a", size_table + folding_lamp)
-    expect run_command("a") == CommandResult { stdout: pages }
+    expect run_command("a") == CommandResult { stdout: printout("folding-lamp") }
   })
 }
 
@@ -955,48 +628,9 @@ test "a wire on a path is cut from its size, for its whole length" with scenario
     model City battery horn led lcd
 
     """
-  pages = """
-    Harness  Connectors  Splices  Wires  Total mm  Models
-    H1                4        2      6      2730  City
-
-    === H1, for City ===
-
-    H1 Cutting list
-    Wire  Signal  Color  Size mm2  Cut mm  From     To         Path mm  Slack mm  Load A
-    W1    12V     red         0.5     780  S1       S2             700        80     0.5
-    W2    12V     red         0.2     335  S1       POWER.1        300        35     0.8
-    W3    12V     red         0.2      35  S1       HORN.1           0        35     0.3
-    W4    12V     red         0.2      35  S2       HEAD.1           0        35     0.4
-    W5    12V     red         0.2     235  S2       DISPLAY.1      200        35     0.1
-    W6    DATA    green       0.5    1310  POWER.2  DISPLAY.2     1200       110       0
-
-    H1 Splices
-    Splice  Signal  At    Wires
-    S1      12V     neck  W1 W2 W3
-    S2      12V     bar   W1 W4 W5
-
-    H1 Pin chart
-    Connector  Housing  At    Pin  Signal  Wire  Color  Size mm2  Goes to
-    POWER      SM       deck  1    12V     W2    red         0.2  S1
-    POWER      SM       deck  2    DATA    W6    green       0.5  DISPLAY.2
-    HORN       SM       neck  1    12V     W3    red         0.2  S1
-    HEAD       SM       bar   1    12V     W4    red         0.2  S2
-    DISPLAY    SM       grip  1    12V     W5    red         0.2  S2
-    DISPLAY    SM       grip  2    DATA    W6    green       0.5  POWER.2
-
-    H1 Continuity tests
-    Test  Signal  From     To                     Expect
-    T1    12V     POWER.1  HORN.1                 closed
-    T2    12V     POWER.1  HEAD.1                 closed
-    T3    12V     POWER.1  DISPLAY.1              closed
-    T4    DATA    POWER.2  DISPLAY.2              closed
-    T5    12V     POWER.1  every pin not on 12V   open
-    T6    DATA    POWER.2  every pin not on DATA  open
-
-    """
   with_tool(() => {
     write_file("a", size_table + lines)
-    expect run_command("a") == CommandResult { stdout: pages }
+    expect run_command("a") == CommandResult { stdout: printout("one-size") }
   })
 }
 
@@ -1024,75 +658,9 @@ test "a wire on several paths takes the thickest of their sizes" with scenarios 
     model Night glow tail-light
 
     """
-  pages = """
-    Harness  Connectors  Splices  Wires  Total mm  Models
-    H1                2        0      1      1510  Basic
-    H2                2        0      1      1110  City
-    H3                3        1      3      1565  Night
-
-    === H1, for Basic ===
-
-    H1 Cutting list
-    Wire  Signal  Color  Size mm2  Cut mm  From     To      Path mm  Slack mm  Load A
-    W1    12V     red        0.75    1510  POWER.1  TAIL.1     1400       110     0.2
-
-    H1 Splices
-    none
-
-    H1 Pin chart
-    Connector  Housing  At    Pin  Signal  Wire  Color  Size mm2  Goes to
-    POWER      SM       bar   1    12V     W1    red        0.75  TAIL.1
-    TAIL       SM       axle  1    12V     W1    red        0.75  POWER.1
-
-    H1 Continuity tests
-    Test  Signal  From     To      Expect
-    T1    12V     POWER.1  TAIL.1  closed
-
-    === H2, for City ===
-
-    H2 Cutting list
-    Wire  Signal  Color  Size mm2  Cut mm  From     To      Path mm  Slack mm  Load A
-    W1    12V     red         0.5    1110  POWER.1  GLOW.1     1000       110     0.3
-
-    H2 Splices
-    none
-
-    H2 Pin chart
-    Connector  Housing  At    Pin  Signal  Wire  Color  Size mm2  Goes to
-    POWER      SM       bar   1    12V     W1    red         0.5  GLOW.1
-    GLOW       SM       deck  1    12V     W1    red         0.5  POWER.1
-
-    H2 Continuity tests
-    Test  Signal  From     To      Expect
-    T1    12V     POWER.1  GLOW.1  closed
-
-    === H3, for Night ===
-
-    H3 Cutting list
-    Wire  Signal  Color  Size mm2  Cut mm  From  To       Path mm  Slack mm  Load A
-    W1    12V     red         0.5    1095  S1    POWER.1     1000        95     0.5
-    W2    12V     red         0.2      35  S1    GLOW.1         0        35     0.3
-    W3    12V     red        0.75     435  S1    TAIL.1       400        35     0.2
-
-    H3 Splices
-    Splice  Signal  At    Wires
-    S1      12V     deck  W1 W2 W3
-
-    H3 Pin chart
-    Connector  Housing  At    Pin  Signal  Wire  Color  Size mm2  Goes to
-    POWER      SM       bar   1    12V     W1    red         0.5  S1
-    GLOW       SM       deck  1    12V     W2    red         0.2  S1
-    TAIL       SM       axle  1    12V     W3    red        0.75  S1
-
-    H3 Continuity tests
-    Test  Signal  From     To      Expect
-    T1    12V     POWER.1  GLOW.1  closed
-    T2    12V     POWER.1  TAIL.1  closed
-
-    """
   with_tool(() => {
     write_file("a", size_table + lines)
-    expect run_command("a") == CommandResult { stdout: pages }
+    expect run_command("a") == CommandResult { stdout: printout("two-sizes") }
   })
 }
 
@@ -1119,41 +687,9 @@ test "only the piece that runs along a path takes its size" with scenarios {
     model City battery lcd
 
     """
-  pages = """
-    Harness  Connectors  Splices  Wires  Total mm  Models
-    H1                2        0      4      1430  City
-
-    === H1, for City ===
-
-    H1 Cutting list
-    Wire  Signal  Color  Size mm2  Cut mm  From     To         Path mm  Slack mm  Load A  Fuse A
-    W1    12V     red           4      45  POWER.1  F1               0        45     0.3      30
-    W2    12V     red         0.2     340  F1       F2             300        40     0.3       1
-    W3    12V     red         0.5     800  F2       F3             700       100     0.3       1
-    W4    12V     red         0.2     245  F3       DISPLAY.1      200        45     0.3       1
-
-    H1 Splices
-    none
-
-    H1 Fuses
-    Fuse  Signal  At    Toward  Rating A  Load A  Wires
-    F1    12V     deck  neck           1     0.3  W1 W2
-    F2    12V     neck  bar            1     0.3  W2 W3
-    F3    12V     bar   neck           1     0.3  W3 W4
-
-    H1 Pin chart
-    Connector  Housing  At    Pin  Signal  Wire  Color  Size mm2  Goes to
-    POWER      SM       deck  1    12V     W1    red           4  F1
-    DISPLAY    SM       grip  1    12V     W4    red         0.2  F3
-
-    H1 Continuity tests
-    Test  Signal  From     To         Expect
-    T1    12V     POWER.1  DISPLAY.1  closed
-
-    """
   with_tool(() => {
     write_file("a", size_table + lines)
-    expect run_command("a") == CommandResult { stdout: pages }
+    expect run_command("a") == CommandResult { stdout: printout("sized-piece") }
   })
 }
 

@@ -4,7 +4,7 @@ set -eu
 project=$(dirname "$0")/..
 
 "$PROGRAM" "$project/example/small.txt" > out
-diff "$project/test/small.out" out
+diff "$project/test/printouts/small.out" out
 
 code=0
 "$PROGRAM" missing > out 2> err || code=$?
