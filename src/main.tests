@@ -5,12 +5,13 @@ import server/scenarios {
   run_command, set_disk_fault, start_command, write_file,
 }
 import ./oracle
+import ./samples { design_of }
 import ./sheets { Sheet }
 
-const small: [u8] = embed "../example/small.txt"
-const company: [u8] = embed "../example/company.txt"
-const scooter: [u8] = embed "../example/scooter.txt"
-const fused: [u8] = embed "../example/fused.txt"
+const small: Str = embed "../example/small.txt"
+const company: Str = embed "../example/company.txt"
+const scooter: Str = embed "../example/scooter.txt"
+const fused: Str = embed "../example/fused.txt"
 
 // small.out was checked by hand against its design.
 const printouts = embed "../test/printouts/"
@@ -21,81 +22,63 @@ fn printout(name: Str) -> Text {
   contents.utf8_lossy()
 }
 
-fn with_tool(scene: fn()) {
-  scenarios.run(
-    main,
-    autostart: false,
-    files: [("small", small), ("company", company), ("scooter", scooter), ("fused", fused)],
-    scene,
-  )
+// Runs `scene` on a machine that has the tool, and a design's files. They're named a, b, c and so
+// on, and `scene` gets those names as they'd be typed.
+fn with_design(files: [Str], scene: fn(Str)) {
+  names = List.filled_by(files.size, at => "{Char(u8('a' + at))}")
+  on_disk = List.filled_by(files.size, at => (names[at][..], files[at].bytes))
+  scenarios.run(main, autostart: false, files: on_disk, () => scene(names.join(" ")))
 }
 
-fn expect_no_sheets(files: Str, message: Str) {
-  refusal = CommandResult { exit_code: 1, stderr: "harness: {message}\n" }
-  expect run_command(files) == refusal
-  expect run_command("{files} --out o") == refusal and read_file("o/harnesses.csv") is none
-  expect count_files_containing("\u{feff}") == 0
-}
-
-// Runs the small design with some more lines in a second file, and expects it to be refused.
-fn expect_refusal(more: Str, message: Str) {
-  write_file("more", "{more}\n")
-  expect_no_sheets("small more", message)
-}
-
-test "the small design's sheets are printed" with scenarios {
-  with_tool(() => {
-    expect run_command("small") == CommandResult { stdout: printout("small") }
+fn expect_printout(files: [Str], name: Str) {
+  with_design(files, names => {
+    expect run_command(names) == CommandResult { stdout: printout(name) }
   })
 }
+
+// The design is refused with this message, and nothing is printed or saved.
+fn expect_refusal(files: [Str], message: Str) {
+  refusal = CommandResult { exit_code: 1, stderr: "harness: {message}\n" }
+  with_design(files, names => {
+    expect run_command(names) == refusal
+    expect run_command("{names} --out o") == refusal and read_file("o/harnesses.csv") is none
+    expect count_files_containing("\u{feff}") == 0
+  })
+}
+
+test "the small design's sheets are printed" with scenarios { expect_printout([small], "small") }
 
 test "the folding scooter's sheets are printed" with scenarios {
-  with_tool(() => {
-    expect run_command("company scooter") == CommandResult { stdout: printout("scooter") }
-  })
+  expect_printout([company, scooter], "scooter")
 }
 
 test "a design may be spread over many files" with scenarios {
-  with_tool(() => {
-    var names = List<Text>()
-    for paragraph in small.utf8_lossy().split_text("\n\n") {
-      name = "part{names.size}"
-      write_file(name, "{paragraph}\n")
-      names.push(name)
-    }
-
-    expect run_command(names.join(" ")) == CommandResult { stdout: printout("small") }
-  })
+  paragraphs = small.split_text("\n\n").map(paragraph => "{paragraph}\n")
+  expect_printout(paragraphs, "small")
 }
 
 test "a mistake in one model stops the sheets for all of them" with scenarios {
-  with_tool(() => {
-    expect_refusal(
-      "\nmodel 大 喇叭",
-      "more:2: equipment 喇叭 hasn't been declared before this line",
-    )
-    expect_refusal(
-      "equipment heater\ndraws 7.9A HEAD.1 HEAD.2\nmodel Hot heater tail-light",
+  (more, message) = each(
+    ("\nmodel 大 喇叭\n", "b:2: equipment 喇叭 hasn't been declared before this line"),
+    (
+      "equipment heater\ndraws 7.9A HEAD.1 HEAD.2\nmodel Hot heater tail-light\n",
       "model Hot: the 12V wire between the splice at deck and POWER.1 carries 8.1A, and no gauge is rated for that",
-    )
-    expect_refusal(
-      "connector HORN at neck housing A\npin 1 GND\nequipment horn\ndraws 7.601A HORN.1\nmodel Loud horn led",
+    ),
+    (
+      "connector HORN at neck housing A\npin 1 GND\nequipment horn\ndraws 7.601A HORN.1\nmodel Loud horn led\n",
       "model Loud: the GND wire between the splice at neck and POWER.2 carries 8.001A, and no gauge is rated for that",
-    )
-    expect_refusal(
-      "signal 5V pink\nconnector USB at neck housing A\npin 1 5V\nequipment usb\ndraws 1A USB.1\nmodel U usb",
+    ),
+    (
+      "signal 5V pink\nconnector USB at neck housing A\npin 1 5V\nequipment usb\ndraws 1A USB.1\nmodel U usb\n",
       "model U: USB.1 draws 1A, but nothing supplies 5V",
-    )
-  })
+    ),
+  )
+  expect_refusal([small, more], message)
 }
 
 test "a comment can't hide the line after it" with scenarios {
-  with_tool(
-    () => expect_refusal(
-      "# Every model has one.\u{2028}standard tail-light",
-      "more:1: lines have to end in LF or CR LF",
-    )
-  )
+  more = "# Every model has one.\u{2028}standard tail-light\n"
+  expect_refusal([small, more], "b:1: lines have to end in LF or CR LF")
 }
 
 test "two signals aren't sent to what reads as one cavity" with scenarios {
@@ -103,40 +86,27 @@ test "two signals aren't sent to what reads as one cavity" with scenarios {
     ("1\u{200b}", "this line has the invisible character U+200B"),
     ("1\u{200d}", "pin USB.1\u{200d} could be mistaken for pin USB.1, which is already declared"),
   )
-  with_tool(
-    () => expect_refusal(
-      "connector USB at neck housing A\npin 1 12V\npin {twin} GND\n"
-        + "equipment usb\ndraws 1A USB.1 USB.{twin}\nmodel U usb",
-      "more:3: {message}",
-    )
-  )
+  more = "connector USB at neck housing A\npin 1 12V\npin {twin} GND\n"
+    + "equipment usb\ndraws 1A USB.1 USB.{twin}\nmodel U usb\n"
+  expect_refusal([small, more], "b:3: {message}")
 }
 
 test "one model doesn't seem to take two harnesses" with scenarios {
-  with_tool(
-    () => expect_refusal(
-      "model S-1 led\nmodel S\u{2011}1 halogen tail-light",
-      "more:2: model S\u{2011}1 could be mistaken for model S-1, which is already declared",
-    )
+  expect_refusal(
+    [small, "model S-1 led\nmodel S\u{2011}1 halogen tail-light\n"],
+    "b:2: model S\u{2011}1 could be mistaken for model S-1, which is already declared",
   )
 }
 
 const cut_short = "this line doesn't end in LF or CR LF, so the file may be cut short; if the file is whole, end the line"
 
 test "a model doesn't lose its tail light to a file that's cut short" with scenarios {
-  with_tool(() => {
-    write_file("a", small[..small.size - 12])
-    expect_no_sheets("a", "a:36: {cut_short}")
-  })
+  expect_refusal([small[..small.size - 12]], "a:36: {cut_short}")
 }
 
 test "an earlier file that's cut short is refused, even in a comment" with scenarios {
-  (tables, some(rest)) = small.cut_bytes("\n\n") else panic("a blank line follows the tables")
-  with_tool(() => {
-    write_file("a", concat([tables, "\n# Thicker wire, for the"]))
-    write_file("b", rest)
-    expect_no_sheets("a b", "a:5: {cut_short}")
-  })
+  (tables, some(rest)) = small.cut_text("\n\n") else panic("a blank line follows the tables")
+  expect_refusal(["{tables}\n# Thicker wire, for the", rest], "a:5: {cut_short}")
 }
 
 // Basic has no lamp, so its CTRL.3 is alone on LIGHTS.
@@ -173,44 +143,36 @@ const braking = """
   """
 
 test "a brake lever isn't left without a wire" with scenarios {
-  with_tool(() => {
-    reason =
-      "LEVER.1 is alone on BRAKE, so it would get no wire; if it may be left open, mark it optional"
-    write_file(
-      "a",
-      braking.replace("3P\n  pin 1 BRAKE", "3P\n  pin 1").replace("  draws 0A CTRL.1\n", ""),
-    )
-    expect_no_sheets("a", "model Basic: {reason}")
-
-    write_file("b", scooter.replace("pin 7 BRAKE", "pin 7").replace(" CTRL-IO.7", ""))
-    expect_no_sheets("company b", "model 轻风: {reason}")
-  })
+  reason =
+    "LEVER.1 is alone on BRAKE, so it would get no wire; if it may be left open, mark it optional"
+  expect_refusal(
+    [braking.replace("3P\n  pin 1 BRAKE", "3P\n  pin 1").replace("  draws 0A CTRL.1\n", "")],
+    "model Basic: {reason}",
+  )
+  expect_refusal(
+    [company, scooter.replace("pin 7 BRAKE", "pin 7").replace(" CTRL-IO.7", "")],
+    "model 轻风: {reason}",
+  )
 }
 
 test "an optional pin is empty when it's alone, and wired when it isn't" with scenarios {
-  with_tool(() => {
-    write_file("a", braking)
-    expect run_command("a") == CommandResult { stdout: printout("braking") }
-  })
+  expect_printout([braking], "braking")
 }
 
 test "a lone pin that draws is refused for its lack of a supply, optional or not" with scenarios {
   pin = each("pin 1 LIGHTS", "pin 1 LIGHTS optional")
   unlit = braking.replace("pin 3 LIGHTS optional", "pin 3").replace(" CTRL.3", "")
-  with_tool(() => {
-    write_file("a", unlit.replace("pin 1 LIGHTS", pin))
-    expect_no_sheets("a", "model City: HEAD.1 draws 0.4A, but nothing supplies LIGHTS")
-  })
+  expect_refusal(
+    [unlit.replace("pin 1 LIGHTS", pin)],
+    "model City: HEAD.1 draws 0.4A, but nothing supplies LIGHTS",
+  )
 }
 
 test "a model that lacks a supply is told so, even if that leaves other pins alone" with scenarios {
-  with_tool(() => {
-    write_file("more", "model X battery-10Ah\n")
-    expect_no_sheets(
-      "company scooter more",
-      "model X: THROTTLE.1 draws 0.02A, but nothing supplies 12V",
-    )
-  })
+  expect_refusal(
+    [company, scooter, "model X battery-10Ah\n"],
+    "model X: THROTTLE.1 draws 0.02A, but nothing supplies 12V",
+  )
 }
 
 // Home has a battery and a charger, which both supply CHG.
@@ -245,47 +207,35 @@ test "a charging wire isn't sized until the design says what the battery takes" 
   design = charging
     .replace("  draws 5A PACK.1\n", "")
     .replace("Home charger charge-lamp", each("Home charger charge-lamp", "Home charger"))
-  with_tool(() => {
-    write_file("a", design)
-    expect_no_sheets(
-      "a",
-      "a:21: Home has more than one item that supplies CHG, so battery has to say what it draws on PACK.1; if it takes no current from the others, say that it draws 0A",
-    )
-  })
+  expect_refusal(
+    [design],
+    "a:21: Home has more than one item that supplies CHG, so battery has to say what it draws on PACK.1; if it takes no current from the others, say that it draws 0A",
+  )
 }
 
 test "a charging wire is sized for what the battery takes" with scenarios {
-  with_tool(() => {
-    write_file("a", charging)
-    expect run_command("a") == CommandResult { stdout: printout("charging") }
-  })
+  expect_printout([charging], "charging")
 }
 
 test "a model doesn't lose its lamp to a # in its name" with scenarios {
-  with_tool(() => {
-    write_file("a", braking.replace("City led", "City #2 led"))
-    expect_no_sheets(
-      "a",
-      "a:28: #2 starts with #, but isn't a comment; to write one here, put a space after a single #",
-    )
-  })
+  expect_refusal(
+    [braking.replace("City led", "City #2 led")],
+    "a:28: #2 starts with #, but isn't a comment; to write one here, put a space after a single #",
+  )
 }
 
 test "a model doesn't lose its headlight to a missing name" with scenarios {
-  with_tool(() => {
-    write_file("a", small.replace("Tour ", ""))
-    expect_no_sheets(
-      "a",
-      "a:36: halogen is an item of equipment, so it can't name a model; put the model's name first",
-    )
-  })
+  expect_refusal(
+    [small.replace("Tour ", "")],
+    "a:36: halogen is an item of equipment, so it can't name a model; put the model's name first",
+  )
 }
 
 test "a model doesn't lose its headlight to a zero-width space" with scenarios {
-  with_tool(() => {
-    write_file("a", small.replace("Tour ", "Tour\u{200b}"))
-    expect_no_sheets("a", "a:36: this line has the invisible character U+200B")
-  })
+  expect_refusal(
+    [small.replace("Tour ", "Tour\u{200b}")],
+    "a:36: this line has the invisible character U+200B",
+  )
 }
 
 // No equipment names SERVICE.
@@ -314,38 +264,27 @@ const serviced = """
   """
 
 test "a service port isn't left out of every harness unnoticed" with scenarios {
-  with_tool(() => {
-    write_file("a", serviced)
-    expect_no_sheets(
-      "a",
-      "a:14: no equipment names a pin of connector SERVICE, so it would be in no harness",
-    )
-  })
+  expect_refusal(
+    [serviced],
+    "a:14: no equipment names a pin of connector SERVICE, so it would be in no harness",
+  )
 }
 
 test "a connector may be named in a later file, by equipment that no model has" with scenarios {
-  with_tool(() => {
-    write_file("a", serviced)
-    write_file("more", "equipment tester\n  draws 0.1A SERVICE.1\n")
-    expect run_command("a more") == CommandResult { stdout: printout("serviced") }
-  })
+  expect_printout([serviced, "equipment tester\n  draws 0.1A SERVICE.1\n"], "serviced")
 }
 
 test "a wire of no length is explained" with scenarios {
-  with_tool(() => {
-    write_file(
-      "tight",
-      small.utf8_lossy().replace("25mm", "0mm").replace("splice 10mm", "splice 0mm"),
-    )
-    message = "model Tour: the 12V wire between the splice at deck and POWER.1 would be 0mm long, so it needs some slack"
-    expect run_command("tight") == CommandResult { exit_code: 1, stderr: "harness: {message}\n" }
-  })
+  expect_refusal(
+    [small.replace("25mm", "0mm").replace("splice 10mm", "splice 0mm")],
+    "model Tour: the 12V wire between the splice at deck and POWER.1 would be 0mm long, so it needs some slack",
+  )
 }
 
 test "a display's wire gets a fuse, which a model with no display doesn't have" with scenarios {
-  with_tool(() => {
-    expect run_command("fused") == CommandResult { stdout: printout("fused") }
-    expect run_command("fused --out o").exit_code == 0
+  expect_printout([fused], "fused")
+  with_design([fused], _ => {
+    expect run_command("a --out o").exit_code == 0
 
     header = "\u{feff}Fuse,Signal,At,Toward,Rating A,Load A,Wires\r\n"
     expect read_file("o/H1-fuses.csv") == "{header}F1,BAT+,deck,neck,1,0.3,W3 W4\r\n"
@@ -354,44 +293,41 @@ test "a display's wire gets a fuse, which a model with no display doesn't have" 
 }
 
 test "a battery's fuse has to carry all that the battery feeds" with scenarios {
-  with_tool(() => {
-    write_file("a", fused.replace("30A", "25A"))
-    expect_no_sheets("a", "model City: BATTERY.1 is fused at 25A, but its wire carries 25.3A")
-  })
+  expect_refusal(
+    [fused.replace("30A", "25A")],
+    "model City: BATTERY.1 is fused at 25A, but its wire carries 25.3A",
+  )
 }
 
 // Nothing on 12V is in the bay.
 const empty_bay = "slack fuse 20mm\nrating 5A carries 4A\npath deck bay 100mm\n"
 
 test "a fuse isn't left out of every harness for being on the wrong path" with scenarios {
-  with_tool(() => {
-    expect_refusal(
-      "{empty_bay}fuse 12V at deck toward bay",
-      "more:4: the fuse at deck toward bay could never be fitted, since 12V doesn't have a pin on each side of that path",
-    )
-    expect_refusal(
-      "{empty_bay}fuse 12V at bay toward deck\nconnector LUG at bay housing RING\npin 1 GND\n"
-        + "equipment strap\ndraws 0A LUG.1\nmodel Cargo led strap",
-      "more:4: the fuse at bay toward deck could never be fitted, since 12V doesn't have a pin on each side of that path",
-    )
-  })
+  reason = "could never be fitted, since 12V doesn't have a pin on each side of that path"
+  expect_refusal(
+    [small, "{empty_bay}fuse 12V at deck toward bay\n"],
+    "b:4: the fuse at deck toward bay {reason}",
+  )
+
+  strap = "connector LUG at bay housing RING\npin 1 GND\n"
+    + "equipment strap\ndraws 0A LUG.1\nmodel Cargo led strap\n"
+  expect_refusal(
+    [small, "{empty_bay}fuse 12V at bay toward deck\n{strap}"],
+    "b:4: the fuse at bay toward deck {reason}",
+  )
 }
 
 test "a design that only comes close to some slips gets its sheets" with scenarios {
   fuse = "fuse 12V at deck toward tail  # no model has the tail\u{200b}light yet\n"
   models = "model S\u{2011}1 led\nmodel S一1 led\nmodel Halogen halogen\nmodel 葛\u{e0100} led"
-  lines = small.utf8_lossy()
+  lines = small
     .replace("black\n", "black\nslack fuse 20mm\nrating 5A carries 4A\n{fuse}")
     .replace("model Tour halogen tail-light", models)
     .replace("\n", "\r\n")
-  with_tool(() => {
-    write_file("a", "\u{feff}{lines}")
-    write_file("empty", "")
-    expect run_command("a empty") == CommandResult { stdout: printout("near-slips") }
-  })
+  expect_printout(["\u{feff}{lines}", ""], "near-slips")
 }
 
-// The other designs with fuses all begin with this.
+// The gauges, slack and paths for `extended`, `converters` and `lamps`.
 const folding_frame = """
   gauge 0.2mm2 1A
   gauge 0.5mm2 5A
@@ -438,30 +374,24 @@ const extended = """
   """
 
 test "a supply with no fuse can't feed a signal that has one" with scenarios {
-  with_tool(() => {
-    write_file(
-      "a",
-      folding_frame + each("", fuse_table) + extended.replace("  fused 20A EXTENDER.1\n", ""),
-    )
-    expect_no_sheets("a", "model Tour: BAT+ has a fuse, but EXTENDER.1 supplies it and isn't fused")
-  })
+  expect_refusal(
+    [folding_frame + each("", fuse_table) + extended.replace("  fused 20A EXTENDER.1\n", "")],
+    "model Tour: BAT+ has a fuse, but EXTENDER.1 supplies it and isn't fused",
+  )
 }
 
 test "two fuses that add up to more than any gauge's rating are refused" with scenarios {
-  with_tool(() => {
-    write_file("a", folding_frame + each("", fuse_table) + extended.replace("12A", "12.001A"))
-    expect_no_sheets(
-      "a",
-      "model Tour: the fuses can let 32.001A into the BAT+ wire between the splice at deck and CTRL.1, and no gauge is rated for that",
-    )
-  })
+  expect_refusal(
+    [folding_frame + each("", fuse_table) + extended.replace("12A", "12.001A")],
+    "model Tour: the fuses can let 32.001A into the BAT+ wire between the splice at deck and CTRL.1, and no gauge is rated for that",
+  )
 }
 
 test "two supplies add up, with an in-line fuse holding one of them back" with scenarios {
-  with_tool(() => {
-    write_file("a", folding_frame + fuse_table + extended + "fuse BAT+ at neck toward deck\n")
-    expect run_command("a") == CommandResult { stdout: printout("extended") }
-  })
+  expect_printout(
+    [folding_frame + fuse_table + extended + "fuse BAT+ at neck toward deck\n"],
+    "extended",
+  )
 }
 
 const converters = """
@@ -490,10 +420,7 @@ const converters = """
   """
 
 test "models share a harness even if their equipment's own fuses differ" with scenarios {
-  with_tool(() => {
-    write_file("a", folding_frame + converters)
-    expect run_command("a") == CommandResult { stdout: printout("converters") }
-  })
+  expect_printout([folding_frame + converters], "converters")
 }
 
 const lamps = """
@@ -520,21 +447,17 @@ const lamps = """
 
 test "models with different in-line ratings don't share a harness" with scenarios {
   fuses = "fuse 12V at bar toward neck\nfuse 12V at neck toward bar\n"
-  with_tool(() => {
-    write_file("a", folding_frame + fuse_table + lamps + fuses)
-    expect run_command("a") == CommandResult { stdout: printout("lamps") }
-  })
+  expect_printout([folding_frame + fuse_table + lamps + fuses], "lamps")
 }
 
 test "a load that no rating carries is refused" with scenarios {
-  with_tool(() => {
-    write_file("a", folding_frame + fuse_table + lamps.replace("1.501A", "3.751A"))
-    write_file("b", "fuse 12V at deck toward neck\n")
-    expect_no_sheets(
-      "a b",
-      "model Retro: the fuse at deck toward neck on 12V has a load of 3.751A, and no rating carries that",
-    )
-  })
+  expect_refusal(
+    [
+      folding_frame + fuse_table + lamps.replace("1.501A", "3.751A"),
+      "fuse 12V at deck toward neck\n",
+    ],
+    "model Retro: the fuse at deck toward neck on 12V has a load of 3.751A, and no rating carries that",
+  )
 }
 
 // The designs with sizes all begin with this.
@@ -568,10 +491,7 @@ const folding_lamp = """
   """
 
 test "models share a harness if a path's size gives them the same wires" with scenarios {
-  with_tool(() => {
-    write_file("a", size_table + folding_lamp)
-    expect run_command("a") == CommandResult { stdout: printout("folding-lamp") }
-  })
+  expect_printout([size_table + folding_lamp], "folding-lamp")
 }
 
 test "a size that's out of place, or isn't in the table yet, is refused" with scenarios {
@@ -580,22 +500,18 @@ test "a size that's out of place, or isn't in the table yet, is refused" with sc
     ("1.5mm2\ngauge 1.5mm2 15A", "gauge 1.5mm2 hasn't been declared before this line"),
     ("0.5mm2 slack 60mm", "expected path FROM TO LENGTH [slack LENGTH] [size AREA]"),
   )
-  with_tool(() => {
-    write_file("a", size_table + folding_lamp.replace("0.50mm2", size))
-    expect_no_sheets("a", "a:7: {message}")
-  })
+  expect_refusal([size_table + folding_lamp.replace("0.50mm2", size)], "a:7: {message}")
 }
 
 test "a refusal for lack of a gauge names the size that the wire has to meet" with scenarios {
   weak = size_table + "gauge 6mm2 2A\n" + folding_lamp.replace("0.50mm2", "6mm2")
   wire = "the 12V wire between POWER.1 and HEAD.1"
   lack = "no gauge is rated for that at or above its path's size of 6mm2"
-  with_tool(() => {
-    write_file("a", weak)
-    expect_no_sheets("a", "model Tour: {wire} carries 3A, and {lack}")
-    write_file("b", weak.replace("supplies POWER.1", "supplies POWER.1\nfused 5A POWER.1"))
-    expect_no_sheets("b", "model City: the fuses can let 5A into {wire}, and {lack}")
-  })
+  expect_refusal([weak], "model Tour: {wire} carries 3A, and {lack}")
+  expect_refusal(
+    [weak.replace("supplies POWER.1", "supplies POWER.1\nfused 5A POWER.1")],
+    "model City: the fuses can let 5A into {wire}, and {lack}",
+  )
 }
 
 test "a wire on a path is cut from its size, for its whole length" with scenarios {
@@ -628,10 +544,7 @@ test "a wire on a path is cut from its size, for its whole length" with scenario
     model City battery horn led lcd
 
     """
-  with_tool(() => {
-    write_file("a", size_table + lines)
-    expect run_command("a") == CommandResult { stdout: printout("one-size") }
-  })
+  expect_printout([size_table + lines], "one-size")
 }
 
 test "a wire on several paths takes the thickest of their sizes" with scenarios {
@@ -658,10 +571,7 @@ test "a wire on several paths takes the thickest of their sizes" with scenarios 
     model Night glow tail-light
 
     """
-  with_tool(() => {
-    write_file("a", size_table + lines)
-    expect run_command("a") == CommandResult { stdout: printout("two-sizes") }
-  })
+  expect_printout([size_table + lines], "two-sizes")
 }
 
 test "only the piece that runs along a path takes its size" with scenarios {
@@ -687,14 +597,11 @@ test "only the piece that runs along a path takes its size" with scenarios {
     model City battery lcd
 
     """
-  with_tool(() => {
-    write_file("a", size_table + lines)
-    expect run_command("a") == CommandResult { stdout: printout("sized-piece") }
-  })
+  expect_printout([size_table + lines], "sized-piece")
 }
 
 test "a wrong command line, or a file that can't be read, exits with 2" with scenarios {
-  with_tool(() => {
+  with_design([small], _ => {
     expect run_command("x")
       == CommandResult { exit_code: 2, stderr: "harness: x: no such file or folder\n" }
     expect run_command("").exit_code == 2
@@ -703,16 +610,15 @@ test "a wrong command line, or a file that can't be read, exits with 2" with sce
 }
 
 test "a reader that goes away ends the tool with 141" with scenarios {
-  with_tool(() => {
-    process = start_command("small")
+  with_design([small], _ => {
+    process = start_command("a")
     process.close_output()
     expect process.wait_for_exit(1m) == 141
   })
 }
 
 test "the sheets are saved for a spreadsheet, which won't run a name as a formula" with scenarios {
-  with_tool(() => {
-    write_file("more", "model =1+1 led tail-light\nmodel 城市 led\n")
+  with_design([small, "model =1+1 led tail-light\nmodel 城市 led\n"], _ => {
     summary = """
       Harness  Connectors  Splices  Wires  Total mm  Models
       H1                2        0      2      2220  City Retro 城市
@@ -720,7 +626,7 @@ test "the sheets are saved for a spreadsheet, which won't run a name as a formul
       H3                3        2      6      3230  =1+1
 
       """
-    expect run_command("small more --out o") == CommandResult { stdout: summary }
+    expect run_command("a b --out o") == CommandResult { stdout: summary }
     expect read_file("o/harnesses.csv")
       == "\u{feff}Harness,Connectors,Splices,Wires,Total mm,Models\r\n"
         + "H1,2,0,2,2220,City Retro 城市\r\nH2,3,2,6,3230,Tour\r\n"
@@ -734,11 +640,12 @@ test "the sheets are saved for a spreadsheet, which won't run a name as a formul
   })
 }
 
-// Returns how the pin chart's file spells a housing that has this name.
-fn saved_as(name: Str) -> Text {
-  write_file("named", small.utf8_lossy().replace("XT30", name))
-  expect run_command("named --out o").exit_code == 0
-  csv.rows(read_file("o/H1-pin-chart.csv") else "", ',')[1][1]
+// The pin chart's file has this `cell` for a housing that has this name.
+fn expect_housing_saved_as(name: Str, cell: Str) {
+  with_design([small.replace("XT30", name)], _ => {
+    expect run_command("a --out o").exit_code == 0
+    expect csv.rows(read_file("o/H1-pin-chart.csv") else "", ',')[1][1] == cell
+  })
 }
 
 test "a name that a spreadsheet would run or change is marked" with scenarios {
@@ -764,51 +671,51 @@ test "a name that a spreadsheet would run or change is marked" with scenarios {
     "ＭＡＲ12",
     "下午3:00",
   )
-  with_tool(() => { expect saved_as(name) == "'{name}" })
+  expect_housing_saved_as(name, "'{name}")
 }
 
 test "a formula after a comma or a semicolon is marked inside the name" with scenarios {
   separator = each(",", ";")
-  with_tool(() => { expect saved_as("XT30{separator}-F") == "XT30{separator}'-F" })
+  expect_housing_saved_as("XT30{separator}-F", "XT30{separator}'-F")
 }
 
 test "any other name is saved as it is" with scenarios {
   name =
     each("12", "12V", "2P", "SM-2P", "MARK2", "May", "PM2", "月", "新日2", "灯１", "下午", "＇A")
-  with_tool(() => { expect saved_as(name) == name })
+  expect_housing_saved_as(name, name)
 }
 
 test "nothing that exists is replaced" with scenarios {
-  with_tool(() => {
-    expect run_command("small --out o").exit_code == 0
-    for taken in ["o", "small"] {
+  with_design([small], _ => {
+    expect run_command("a --out o").exit_code == 0
+    for taken in ["o", "a"] {
       message = "{taken} already exists; name a new folder, so that old and new sheets aren't mixed"
-      expect run_command("small --out {taken}")
+      expect run_command("a --out {taken}")
         == CommandResult { exit_code: 3, stderr: "harness: {message}\n" }
     }
 
-    expect read_file("small") == small.utf8()
+    expect read_file("a") == small
   })
 }
 
 test "sheets that couldn't be saved are reported, with no summary" with scenarios {
-  with_tool(() => {
+  with_design([small], _ => {
     set_disk_fault(:full)
-    outcome = run_command("small --out o")
+    outcome = run_command("a --out o")
     expect outcome.exit_code == 3 and outcome.stdout == ""
     expect outcome.stderr.starts_with("harness: couldn't save o: ")
   })
 }
 
 test "whatever fails, the folder has all of the sheets or isn't there" with scenarios {
-  with_tool(() => check_all_or_nothing("small --out o"))
+  with_design([small], _ => check_all_or_nothing("a --out o"))
 }
 
 test "two runs never mix their sheets in one folder" with scenarios {
-  with_tool(() => {
-    write_file("more", "model Eco led tail-light\n")
-    check_concurrent("small --out o", "small more --out o")
-  })
+  with_design(
+    [small, "model Eco led tail-light\n"],
+    _ => check_concurrent("a --out o", "a b --out o"),
+  )
 }
 
 fn cells_of(sheet: Sheet) -> List<List<Text>> {
@@ -847,28 +754,16 @@ fn expect_saved(name: Str, sheet: Sheet) {
   expect csv.rows(text.trim_prefix("\u{feff}"), ',') == cells_of(sheet)
 }
 
-// Runs the command on the file `design`, both ways.
-fn expect_issued(contents: Str) {
-  var reader = Reader.new()
-  reader.add_file("design", contents)
-  design = reader.finish() catch mistake {
-    expect_no_sheets("design", mistake.message)
-    return
-  }
-
-  groups = harness.plan(design) catch refusal {
-    expect_no_sheets("design", faults.explain(design, refusal))
-    return
-  }
-
-  printed = run_command("design")
-  saved = run_command("design --out o")
+// Runs the command on the file `a`, both ways.
+fn expect_issued(design: Design, groups: [Group], has_fuses: Bool) {
+  printed = run_command("a")
+  saved = run_command("a --out o")
   summary = sheets.summary(design, groups)
   var pages = plain_table(summary)
   expect saved == CommandResult { stdout: pages }
   expect_saved("harnesses", summary)
   var file_names: List<Text> = ["cutting-list", "splices", "pin-chart", "continuity-tests"]
-  if contents.contains("\nfuse") { file_names.insert(2, "fuses") }
+  if has_fuses { file_names.insert(2, "fuses") }
   for at, group in groups {
     pages.add("\n=== H{at + 1}, for {summary.rows[at][5]} ===\n")
     for kind, sheet in sheets.for_harness(design, group) {
@@ -885,11 +780,17 @@ fn expect_issued(contents: Str) {
 test "every cell of a random design's sheets is printed and saved" with scenarios {
   set_time_limit(120s)
   seed = u64(each(0..200))
-  contents = each(oracle.random_sample(seed), oracle.fused_sample(seed)).design_file()
-  scenarios.run(
-    main,
-    autostart: false,
-    files: [("design", contents.bytes)],
-    () => expect_issued(contents),
-  )
+  sample = each(oracle.random_sample(seed), oracle.fused_sample(seed))
+  contents = sample.design_file()
+  design = design_of(contents) catch mistake {
+    expect_refusal([contents], mistake.message)
+    return
+  }
+
+  groups = harness.plan(design) catch refusal {
+    expect_refusal([contents], faults.explain(design, refusal))
+    return
+  }
+
+  with_design([contents], _ => expect_issued(design, groups, sample.has_fuses()))
 }

@@ -1,3 +1,5 @@
+import ./samples { design_of }
+
 // Twelve lines, so a line that's added to it is line 13.
 const frame_text = """
   gauge 0.5mm2 8A
@@ -166,10 +168,7 @@ test "a model has the pins of its own and the standard equipment, in the design'
 type Outcome = accepted(Design) | refused(Text)
 
 fn outcome_of(lines: [Text]) -> Outcome {
-  var reader = Reader.new()
-  reader.add_file("a", lines.join("\n") + "\n") catch mistake { return :refused(mistake.message) }
-  found = reader.finish() catch mistake { return :refused(mistake.message) }
-  :accepted(found)
+  :accepted(design_of(lines.join("\n") + "\n") catch mistake { return :refused(mistake.message) })
 }
 
 test "a # hides the rest of a line only if it starts the line or stands alone" {

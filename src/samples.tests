@@ -1,5 +1,7 @@
-// A small frame and its pins, for the tests of several modules.
+// A small frame and its pins, and other helpers for the tests of several modules.
+import ./design { Design }
 import ./frame { Frame }
+import ./reader { Reader }
 import ./routing { End, Pin, Terminal }
 import ./units { FuseSize, Milliamps }
 
@@ -36,3 +38,10 @@ pub fn fused_at(point: Size, connector: Size, fuse: FuseSize, draws: Milliamps =
 
 // An in-line fuse on signal 0.
 pub fn fuse_at(point: Size, toward: Size) -> End { End { signal: 0, point, joint: :fuse(toward) } }
+
+// Reads a whole design from one file, which is called a.
+pub fn design_of(contents: [u8]) -> Design {
+  var reader = Reader.new()
+  reader.add_file("a", contents)
+  reader.finish()
+}

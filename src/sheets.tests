@@ -1,6 +1,6 @@
 import tasks
 import ./oracle { Cut, Sample, decimal }
-import ./reader { Reader }
+import ./samples { design_of }
 import ./statements { Mistake }
 
 // The controller has an output for a horn, which this model doesn't have.
@@ -26,12 +26,6 @@ const hornless = """
   """
 
 const fused_example: [u8] = embed "../example/fused.txt"
-
-fn design_of(contents: [u8]) -> Design {
-  var reader = Reader.new()
-  reader.add_file("a", contents)
-  reader.finish()
-}
 
 fn rows_of(title: Str, more: Str = "") -> List<Text> {
   design = design_of("{hornless}{more}\n")
