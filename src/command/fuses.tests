@@ -172,3 +172,96 @@ test "a load that no rating carries is refused" with scenarios {
     "model Retro: the fuse at deck toward neck on 12V has a load of 3.751A, and no rating carries that",
   )
 }
+
+// Old has the higher load on 12V, and only New has a fuse on it.
+const data_line = """
+  gauge 0.2mm2 1A
+  gauge 0.5mm2 5A
+  gauge 1.5mm2 15A
+  slack pin 25mm
+  slack splice 10mm
+  slack fuse 20mm
+  rating 2A carries 1.5A
+  rating 1A carries 0.75A
+  path deck neck 300mm
+  path neck bar 700mm slack 60mm
+  signal GND black
+  signal DATA green
+  signal 12V red
+  fuse DATA at neck toward bar
+  connector POWER at deck housing SM-3P
+    pin 1 GND
+    pin 2 DATA
+    pin 3 12V
+  connector HORN at neck housing SM-2P
+    pin 1 GND
+    pin 2 12V
+  connector DASH at bar housing SM-3P
+    pin 1 GND
+    pin 2 DATA
+    pin 3 12V
+  equipment dynamo
+    supplies POWER.1 POWER.3
+    draws 0A POWER.2
+  equipment converter
+    supplies POWER.1 POWER.3
+    fused 5A POWER.3
+    draws 0A POWER.2
+  equipment horn
+    draws 2A HORN.1 HORN.2
+  equipment buzzer
+    draws 1.2A HORN.1 HORN.2
+  equipment lcd
+    draws 1.1A DASH.1 DASH.3
+    draws 0A DASH.2
+  equipment screen
+    draws 1.5A DASH.1 DASH.3
+    draws 0A DASH.2
+  model Old dynamo horn lcd
+  model New converter buzzer screen
+
+  """
+
+test "a shared wire shows one model's load and another's fuse current" with scenarios {
+  expect_printout([data_line], "data-line")
+}
+
+// The battery's fuse is too low for the lamp, and so is the only rating.
+const weak_battery = """
+  gauge 0.2mm2 1A
+  gauge 0.5mm2 5A
+  gauge 1.5mm2 15A
+  slack pin 25mm
+  slack splice 10mm
+  slack fuse 0mm
+  rating 1A carries 0.75A
+  path deck bar 900mm
+  signal 12V red
+  fuse 12V at deck toward bar
+  connector POWER at deck housing XT30
+    pin 1 12V
+  connector HEAD at bar housing SM-1P
+    pin 1 12V
+  equipment battery
+    supplies POWER.1
+    fused 2.5A POWER.1
+  equipment halogen
+    draws 3A HEAD.1
+  model Retro battery halogen
+
+  """
+
+test "an overloaded fused pin is reported before a load that no rating carries" with scenarios {
+  expect_refusal([weak_battery], "model Retro: POWER.1 is fused at 2.5A, but its wire carries 3A")
+}
+
+test "a piece of no length, between a pin and a fuse, is explained" with scenarios {
+  design = weak_battery
+    .replace("pin 25mm", "pin 0mm")
+    .replace("halogen", "led")
+    .replace("draws 3A", "draws 0.4A")
+  expect_refusal(
+    [design],
+    "model Retro: the 12V wire between POWER.1 and the fuse at deck toward bar would be 0mm long, so it needs some slack",
+  )
+}

@@ -121,6 +121,66 @@ test "two runs never mix their sheets in one folder" with scenarios {
   )
 }
 
+const chinese = """
+  gauge 0.2mm2 1A
+  gauge 0.5mm2 5A
+  gauge 1.5mm2 15A
+  slack pin 25mm
+  slack splice 10mm
+  path 踏板 车把 900mm slack 60mm
+  signal 12V 红
+  connector 电源 at 踏板 housing XT30
+    pin 1 12V
+  connector 前灯 at 车把 housing SM-1P
+    pin 1 12V
+  equipment 电池
+    supplies 电源.1
+  equipment 小灯
+    draws 0.4A 前灯.1
+  equipment 大灯
+    draws 3A 前灯.1
+  standard 电池
+  model 轻风 小灯
+  model 远航 大灯
+  model 城市 小灯
+
+  """
+
+test "a design in Chinese is saved as nine files, which a second run leaves alone" with scenarios {
+  summary = """
+    Harness  Connectors  Splices  Wires  Total mm  Models
+    H1                2        0      1      1010  轻风 城市
+    H2                2        0      1      1010  远航
+
+    """
+  var paths: List<Text> = ["o/harnesses.csv"]
+  for name in ["H1", "H2"] {
+    for sheet in ["cutting-list", "splices", "pin-chart", "continuity-tests"] {
+      paths.push("o/{name}-{sheet}.csv")
+    }
+  }
+
+  with_design([chinese], _ => {
+    expect run_command("a --out o") == CommandResult { stdout: summary }
+    saved = paths.map(path => read_file(path) else panic("{path} wasn't saved"))
+    expect saved[1].lines()[1..] == ["W1,12V,红,0.2,1010,电源.1,前灯.1,900,110,0.4"]
+    expect count_files_containing("\u{feff}") == 9
+
+    message = "o already exists; name a new folder, so that old and new sheets aren't mixed"
+    expect run_command("a --out o")
+      == CommandResult { exit_code: 3, stderr: "harness: {message}\n" }
+    for at, path in paths { expect read_file(path) == saved[at] }
+    expect count_files_containing("\u{feff}") == 9
+  })
+}
+
+test "nothing is printed if a later file is missing" with scenarios {
+  with_design([chinese], _ => {
+    expect run_command("a missing.txt")
+      == CommandResult { exit_code: 2, stderr: "harness: missing.txt: no such file or folder\n" }
+  })
+}
+
 fn cells_of(sheet: Sheet) -> List<List<Text>> {
   [sheet.columns.map(column => Text(column.title()))] + sheet.rows
 }

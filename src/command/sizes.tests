@@ -141,3 +141,42 @@ test "only the piece that runs along a path takes its size" with scenarios {
     """
   expect_printout([size_table + lines], "sized-piece")
 }
+
+const hinge = """
+  gauge 0.2mm2 1A
+  gauge 0.5mm2 5A
+  gauge 1.5mm2 15A
+  slack pin 25mm
+  slack splice 10mm
+  path deck clamp 200mm
+  path clamp hinge 0mm size 0.5mm2
+  path hinge bar 700mm
+  signal 12V red
+  signal DATA green
+  connector POWER at deck housing SM-2P
+    pin 1 12V
+    pin 2 DATA
+  connector HEAD at bar housing SM-2P
+    pin 1 12V
+    pin 2 DATA
+  equipment battery
+    supplies POWER.1
+    draws 0A POWER.2
+  equipment lamp
+    draws 5.001A HEAD.1
+    draws 0A HEAD.2
+  model Night battery lamp
+
+  """
+
+test "a path of no length gives its size to a wire, unless the wire needs more" with scenarios {
+  expect_printout([hinge], "hinge")
+}
+
+test "a size that's too weak is refused, even if a thinner gauge would do" with scenarios {
+  design = hinge.replace("15A\n", "15A\ngauge 2.5mm2 5A\n").replace("size 0.5mm2", "size 2.5mm2")
+  expect_refusal(
+    [design],
+    "model Night: the 12V wire between POWER.1 and HEAD.1 carries 5.001A, and no gauge is rated for that at or above its path's size of 2.5mm2",
+  )
+}
