@@ -2,7 +2,7 @@
 import ./design { Design }
 import ./frame { Frame }
 import ./reader { Reader }
-import ./routing { End, Pin, Terminal }
+import ./routing { End, Pin, Route, Terminal }
 import ./units { FuseSize, Milliamps }
 
 //   4 --4000-- 0 --100-- 1 --20-- 2
@@ -38,6 +38,27 @@ pub fn fused_at(point: Size, connector: Size, fuse: FuseSize, draws: Milliamps =
 
 // An in-line fuse on signal 0.
 pub fn fuse_at(point: Size, toward: Size) -> End { End { signal: 0, point, joint: :fuse(toward) } }
+
+// Routes a signal that has a pin at each of these points of the sample frame.
+pub fn route_through(points: [Size]) -> Route {
+  pins = List.filled_by(points.size, at => pin_at(points[at], at))
+  routing.route(sample_frame(), 0, pins)
+}
+
+fn label(end: End) -> Text {
+  match end.joint {
+    :pin(_) => "pin{end.point}"
+    :splice => "splice{end.point}"
+    :fuse(toward) => "{end.point}>{toward}"
+  }
+}
+
+// Lists the route's wires by their ends, as in "pin4-4>0 4>0-splice1".
+pub fn wires_of(route: Route) -> Text {
+  labels = route.terminals.map(terminal => label(terminal.end))
+  wires = List.filled_by(labels.size, link => "{labels[route.tree.parents[link]]}-{labels[link]}")
+  wires[1..].join(" ")
+}
 
 // Reads a whole design from one file, which is called a.
 pub fn design_of(contents: [u8]) -> Design {
