@@ -1,6 +1,7 @@
 import ./design { Cavity, Connector, Signal }
 import ./gauges { Gauge }
-import ./samples { pin_at, sample_frame }
+import ./oracle { Sample }
+import ./samples { design_of, pin_at, sample_frame }
 import ./units { Milliamps }
 import ./wiring { Standards }
 
@@ -39,4 +40,46 @@ test "a different connector needs its own harness, even if it has no wires" {
 
 test "the model that can't be built is named" {
   expect plan_for([scooter(400), scooter(8001)]) fails Unbuildable { model: 1, .. }
+}
+
+// Each model's wires, one model after another.
+fn all_wires(sample: Sample) -> List<Wire> {
+  groups = plan(design_of(sample.design_file()))
+  var wires = List<Wire>()
+  for model in 0..sample.models.size {
+    group =
+      groups.first_where(each => each.models.has(model)) else panic("each model has a harness")
+    for net in group.harness.nets { wires.extend(net) }
+  }
+
+  wires
+}
+
+test "a size changes nothing but the thickness of the wires on its path" {
+  set_time_limit(120s)
+  var counts = Map<Text, Int>()
+  for seed in 0..2000 {
+    sample = oracle.mixed_sample(u64(seed))
+    sized = sample.with_sizes(u64(seed))
+    before = all_wires(sample) catch _ { continue }
+    after = all_wires(sized) catch Unbuildable { fault, .. } {
+      expect fault is :overloaded(_, _, _) | :unprotected(_, _, _)
+      counts.increment("refused")
+      continue
+    }
+
+    expect after.size == before.size
+    for at, wire in after {
+      if sized.size_between(wire.from.point, wire.to.point) is some(size) {
+        expect wire == Wire { ..before[at], gauge: wire.gauge } and wire.gauge.area >= size
+        counts.increment(if wire.gauge.area == size { "at its size" } else { "thicker" })
+      } else {
+        expect wire == before[at]
+        counts.increment("on no such path")
+      }
+    }
+  }
+
+  // Otherwise the samples would leave out one of the outcomes.
+  expect counts.size == 4 and counts.all((_, count) => count > 10)
 }

@@ -142,6 +142,11 @@ pub fn carelessly_fused_sample(seed: u64) -> Sample {
   sample
 }
 
+// Every other sample has fuses.
+pub fn mixed_sample(seed: u64) -> Sample {
+  if seed % 2 == 0 { random_sample(seed) } else { fused_sample(seed) }
+}
+
 // The same design, with sizes on some of its paths.
 pub fn Sample.with_sizes(self, seed: u64) -> Sample {
   var sample = self, rng = random.new(seed ^ (1 << 32))

@@ -1,3 +1,4 @@
+import ./oracle { Sample }
 import ./samples { design_of }
 
 // Twelve lines, so a line that's added to it is line 13.
@@ -363,5 +364,45 @@ test "a path's size is the area of an earlier gauge" {
   for word in ["0mm2", "0.5", "0.5001mm2", "20AWG"] {
     expect mistake_in("{path} size {word}")
       .starts_with("a:13: {word} isn't an area from 0.001mm2 to ")
+  }
+}
+
+test "a random design is refused for the first of its fuses that could never be fitted" {
+  set_time_limit(120s)
+  var refused = 0, accepted = 0
+  for seed in 0..2000 {
+    sample = oracle.carelessly_fused_sample(u64(seed))
+    if sample.first_with_unstated_draw() is not none { continue }
+
+    contents = sample.design_file()
+    if sample.fuses.first_where(each => not sample.could_fit(each)) is some(fuse) {
+      place = "at P{fuse.at} toward P{fuse.toward}"
+      index = contents.lines().find("fuse N{fuse.signal} {place}") else panic("a fuse has a line")
+      expect design_of(contents) fails Mistake { message }
+        and message.starts_with(
+          "a:{index + 1}: the fuse {place} could never be fitted, since N{fuse.signal} "
+        )
+      refused += 1
+    } else if not design_of(contents).inline_fuses.is_empty() {
+      accepted += 1
+    }
+  }
+
+  // Otherwise the samples would leave out one of the outcomes.
+  expect refused > 200 and accepted > 50
+}
+
+test "a design is refused if any line leaves out the name that it declares" {
+  keywords: List<Text> = ["path", "signal", "connector", "pin", "equipment", "model"]
+  sample = Sample { ..oracle.mixed_sample(u64(each(0..30))), terse_items: Set() }
+  lines = sample.design_file().lines().map(line => "{line}\n")
+  expect design_of(lines.join("")).models.size == sample.models.size
+  for index, line in lines {
+    var words = line.words().list(), slipped = copy lines
+    if not keywords.has(words[0]) { continue }
+
+    _ = words.remove(if words[0] == "path" { 2 } else { 1 })
+    slipped[index] = "{words.join(" ")}\n"
+    expect design_of(slipped.join("")) fails Mistake { .. }
   }
 }

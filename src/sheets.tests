@@ -2,6 +2,7 @@ import tasks
 import ./oracle { Cut, Sample, decimal }
 import ./samples { design_of }
 import ./statements { Mistake }
+import ./wiring { Fault }
 
 // The controller has an output for a horn, which this model doesn't have.
 const hornless = """
@@ -60,9 +61,12 @@ fn number(cell: Str) -> Int { cell.to_int() else panic("a length is a whole numb
 fn fuse_place(row: [Text]) -> Text { "{row[1]}:{row[2]}>{row[3]}" }
 
 // Reads the wires back from a harness's sheets, as the factory would, with their currents.
-fn wires_on(cutting: Sheet, splices: Sheet, fuses: Sheet) -> Map<Cut, List<Text>> {
+fn wires_on(cutting: Sheet, splices: Sheet, fuses: Sheet?) -> Map<Cut, List<Text>> {
   var places = Map.of(splices.rows, row => (row[0], "{row[1]}@{row[2]}"))
-  for row in fuses.rows { places[row[0]] = "{fuse_place(row)}={row[4]}" }
+  if fuses is some(sheet) {
+    for row in sheet.rows { places[row[0]] = "{fuse_place(row)}={row[4]}" }
+  }
+
   Map.of(cutting.rows, row => {
     ends = row[5..7].map(end => places.get(end) else end).sorted()
     cut = Cut {
@@ -166,30 +170,27 @@ fn plain_summary(sample: Sample, wirings: [Map<Cut, oracle.Currents>]) -> List<L
   rows
 }
 
-// Returns how many harnesses the sample needs, or 0 if it's rightly refused.
-fn compare_with_oracle(sample: Sample) -> Int {
+type Verdict = unstated_draw | unbuildable(Fault) | planned(List<Group>)
+
+// Expects the program to do as the oracle does, and returns what that was.
+fn compare_with_oracle(sample: Sample) -> Verdict {
   if sample.first_with_unstated_draw() is some(model) {
     expect design_of(sample.design_file()) fails Mistake { message }
       and message.contains(" M{model} has more than one item that supplies ")
-    return 0
+    return :unstated_draw
   }
 
   design = design_of(sample.design_file())
   expected = List.filled_by(sample.models.size, model => sample.wires_of(model))
   groups = harness.plan(design) catch refusal {
     expect expected.find_where(wires => wires is none) == refusal.model
-    return 0
+    return :unbuildable(refusal.fault)
   }
 
   var seen = List<(Set<Cut>, List<Text>)>()
   for group in groups {
     var sheets = for_harness(design, group)
-    fuses = if sample.has_fuses() {
-      sheets.remove(2)
-    } else {
-      Sheet { title: "", columns: [], rows: [] }
-    }
-
+    fuses: Sheet? = if sample.has_fuses() { sheets.remove(2) } else { none }
     [cutting, splices, pins, checks] = sheets else panic("there are four other sheets")
     printed = wires_on(cutting, splices, fuses)
     pin_names = pins.rows.map(row => "{row[0]}.{row[3]}")
@@ -205,7 +206,7 @@ fn compare_with_oracle(sample: Sample) -> Int {
     expect currents.all((cut, each) => printed[cut] == peak_cells(each, sample))
     expect is_numbered(cutting, "W") and is_numbered(splices, "S") and is_numbered(checks, "T")
     expect_sheets_agree(cutting, splices, pins)
-    expect_fuses_agree(cutting, fuses, sample)
+    if fuses is some(sheet) { expect_fuses_agree(cutting, sheet, sample) }
     bundle = (Set.of(printed.keys()), pin_names)
     expect not seen.has(bundle)
     seen.push(bundle)
@@ -213,7 +214,7 @@ fn compare_with_oracle(sample: Sample) -> Int {
 
   wirings = expected.map(wires => wires else panic("this design should have been refused"))
   expect summary(design, groups).rows == plain_summary(sample, wirings)
-  groups.size
+  :planned(groups)
 }
 
 test "the sheets for random designs match a plain way of wiring them" {
@@ -221,126 +222,55 @@ test "the sheets for random designs match a plain way of wiring them" {
   var refused = 0, shared = 0, distinct = 0, unstated = 0
   for seed in 0..2000 {
     sample = oracle.random_sample(u64(seed))
-    harnesses = compare_with_oracle(sample)
-    if harnesses == 0 { refused += 1 }
-    if 0 < harnesses < sample.models.size { shared += 1 }
-    if harnesses > 1 { distinct += 1 }
-    if sample.first_with_unstated_draw() is not none { unstated += 1 }
+    verdict = compare_with_oracle(sample)
+    if verdict is :unstated_draw { unstated += 1 }
+    if verdict is :planned(groups) {
+      if groups.size < sample.models.size { shared += 1 }
+      if groups.size > 1 { distinct += 1 }
+    } else {
+      refused += 1
+    }
   }
 
   // Otherwise the samples would leave out one of the outcomes.
   expect refused > 200 and shared > 200 and distinct > 200 and unstated > 50
 }
 
-// Says why the sample is refused, or else whether it has an in-line fuse in a shared harness.
-fn outcome_of(sample: Sample) -> Text {
-  design = design_of(sample.design_file()) catch _ { return "other refusal" }
-  groups = harness.plan(design) catch refusal {
-    return match refusal.fault {
-      :unfused(_) => "unfused"
-      :fuse_overloaded(_, _, _) => "fuse overloaded"
-      :no_rating(_, _) => "no rating"
-      :unprotected(_, _, _) => "unprotected"
-      else => "other refusal"
+// Says why a sample was refused, or else whether it has an in-line fuse in a shared harness.
+fn fuse_case_of(verdict: Verdict) -> Text {
+  match verdict {
+    :unbuildable(:unfused(_)) => "unfused"
+    :unbuildable(:fuse_overloaded(_, _, _)) => "fuse overloaded"
+    :unbuildable(:no_rating(_, _)) => "no rating"
+    :unbuildable(:unprotected(_, _, _)) => "unprotected"
+    :unbuildable(_) | :unstated_draw => "other refusal"
+    :planned(groups) => {
+      fused = groups.filter(
+        group => group.harness.nets.any(net => net.any(wire => wire.fuse is not none))
+      )
+      if fused.is_empty() { return "no in-line fuse" }
+
+      if fused.any(group => group.models.size > 1) { "shared" } else { "not shared" }
     }
   }
-
-  fused = groups.filter(group => not Labels.new(design, group).fuses.is_empty())
-  if fused.is_empty() { return "no in-line fuse" }
-
-  if fused.any(group => group.models.size > 1) { "shared" } else { "not shared" }
 }
 
 test "the sheets for random designs with fuses match the plain way too" {
   set_time_limit(120s)
   var counts = Map<Text, Int>()
   for seed in 0..2000 {
-    sample = oracle.fused_sample(u64(seed))
-    _ = compare_with_oracle(sample)
-    counts.increment(outcome_of(sample))
+    counts.increment(fuse_case_of(compare_with_oracle(oracle.fused_sample(u64(seed)))))
   }
 
   // Otherwise the samples would leave out one of the outcomes.
   expect counts.size == 8 and counts.all((_, count) => count > 20)
 }
 
-test "a random design is refused for the first of its fuses that could never be fitted" {
-  set_time_limit(120s)
-  var refused = 0, accepted = 0
-  for seed in 0..2000 {
-    sample = oracle.carelessly_fused_sample(u64(seed))
-    if sample.first_with_unstated_draw() is not none { continue }
-
-    contents = sample.design_file()
-    if sample.fuses.first_where(each => not sample.could_fit(each)) is some(fuse) {
-      place = "at P{fuse.at} toward P{fuse.toward}"
-      index = contents.lines().find("fuse N{fuse.signal} {place}") else panic("a fuse has a line")
-      expect design_of(contents) fails Mistake { message }
-        and message.starts_with(
-          "a:{index + 1}: the fuse {place} could never be fitted, since N{fuse.signal} "
-        )
-      refused += 1
-    } else if not design_of(contents).inline_fuses.is_empty() {
-      accepted += 1
-    }
-  }
-
-  // Otherwise the samples would leave out one of the outcomes.
-  expect refused > 200 and accepted > 50
-}
-
-// Each model's wires, one model after another.
-fn all_wires(sample: Sample) -> List<Wire> {
-  groups = harness.plan(design_of(sample.design_file()))
-  var wires = List<Wire>()
-  for model in 0..sample.models.size {
-    group =
-      groups.first_where(each => each.models.has(model)) else panic("each model has a harness")
-    for net in group.harness.nets { wires.extend(net) }
-  }
-
-  wires
-}
-
 test "the sheets for random designs with sizes match the plain way too" {
   set_time_limit(120s)
   for seed in 0..2000 {
-    _ = compare_with_oracle(mixed_sample(u64(seed)).with_sizes(u64(seed)))
+    _ = compare_with_oracle(oracle.mixed_sample(u64(seed)).with_sizes(u64(seed)))
   }
-}
-
-// Every other sample has fuses.
-fn mixed_sample(seed: u64) -> Sample {
-  if seed % 2 == 0 { oracle.random_sample(seed) } else { oracle.fused_sample(seed) }
-}
-
-test "a size changes nothing but the thickness of the wires on its path" {
-  set_time_limit(120s)
-  var counts = Map<Text, Int>()
-  for seed in 0..2000 {
-    sample = mixed_sample(u64(seed))
-    sized = sample.with_sizes(u64(seed))
-    before = all_wires(sample) catch _ { continue }
-    after = all_wires(sized) catch harness.Unbuildable { fault, .. } {
-      expect fault is :overloaded(_, _, _) | :unprotected(_, _, _)
-      counts.increment("refused")
-      continue
-    }
-
-    expect after.size == before.size
-    for at, wire in after {
-      if sized.size_between(wire.from.point, wire.to.point) is some(size) {
-        expect wire == Wire { ..before[at], gauge: wire.gauge } and wire.gauge.area >= size
-        counts.increment(if wire.gauge.area == size { "at its size" } else { "thicker" })
-      } else {
-        expect wire == before[at]
-        counts.increment("on no such path")
-      }
-    }
-  }
-
-  // Otherwise the samples would leave out one of the outcomes.
-  expect counts.size == 4 and counts.all((_, count) => count > 10)
 }
 
 // Changes one byte of a design, or cuts it off there. A cut line is only read if it's ended.
@@ -355,19 +285,4 @@ test "a damaged design is refused or wired, with no crash or hang" (position: u1
     groups = harness.plan(design) catch _ { return 0 }
     groups.sum(group => for_harness(design, group).size)
   })
-}
-
-test "a design is refused if any line leaves out the name that it declares" {
-  keywords: List<Text> = ["path", "signal", "connector", "pin", "equipment", "model"]
-  sample = Sample { ..mixed_sample(u64(each(0..30))), terse_items: Set() }
-  lines = sample.design_file().lines().map(line => "{line}\n")
-  expect design_of(lines.join("")).models.size == sample.models.size
-  for index, line in lines {
-    var words = line.words().list(), slipped = copy lines
-    if not keywords.has(words[0]) { continue }
-
-    _ = words.remove(if words[0] == "path" { 2 } else { 1 })
-    slipped[index] = "{words.join(" ")}\n"
-    expect design_of(slipped.join("")) fails Mistake { .. }
-  }
 }
