@@ -1,6 +1,6 @@
 // What the engineers describe. Its parts refer to each other by their positions in its lists.
 import ./frame { Frame }
-import ./fuses
+import ./splitting
 import ./routing { End, Pin, Terminal }
 import ./wiring { Standards }
 
@@ -85,7 +85,7 @@ pub spec fn lies_between_pins(fuse: End, frame: Frame, connectors: [Connector]) 
     any b in connectors {
       a.cavities.any(cavity => cavity.signal == fuse.signal)
         and b.cavities.any(cavity => cavity.signal == fuse.signal)
-        and fuses.is_between(fuse, fuse.signal, a.point, b.point, frame)
+        and splitting.is_between(fuse, fuse.signal, a.point, b.point, frame)
     }
   }
 }

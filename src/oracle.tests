@@ -347,7 +347,8 @@ pub data Currents { load: Int, fuse_current: Int? }
 
 pub fn InlineFuse.place(self) -> Text { "N{@signal}:P{@at}>P{@toward}" }
 
-// A wire before it's cut, between the ends at `a` and `b`. It has a rating if it has any fuses.
+// A wire before its fuses split it, between the ends at `a` and `b`. It has a rating if it has any
+// fuses.
 data Run { a: Int, b: Int, load: Int, fuses: List<InlineFuse>, rating: Int? }
 
 // One end of a piece of wire.

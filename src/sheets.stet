@@ -213,7 +213,7 @@ fn fuse_list(design: Design, labels: Labels) -> Sheet {
     :fuse(toward) = wire.to.joint else continue
     rating = wire.fuse else panic("a wire that runs to a fuse has its rating")
 
-    // A cut wire's pieces are in order, so the next one runs from this fuse.
+    // A split wire's pieces are in order, so the next one runs from this fuse.
     rows_by_fuse[wire.to] = [
       labels.fuses[wire.to],
       design.signals[wire.to.signal].name,

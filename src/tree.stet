@@ -31,7 +31,7 @@ pub spec fn Tree.is_under(self, node: Int, top: Int) -> Bool {
   node == top or (0 < node < @parents.size and @is_under(@parents[node], top))
 }
 
-// Whether cutting `link` would part `a` from `b`, which is so if it's on the way between them.
+// Whether removing `link` would part `a` from `b`, which is so if it's on the way between them.
 pub spec fn Tree.separates(self, link: Int, a: Int, b: Int) -> Bool {
   @is_under(a, link) != @is_under(b, link)
 }

@@ -2,7 +2,7 @@
 part wiring/soundness, wiring/real_faults, proofs/wiring
 
 import ./frame { Frame }
-import ./fuses
+import ./splitting
 import ./gauges { Gauge }
 import ./inflows { Inflow }
 import ./loads
@@ -50,25 +50,25 @@ fn Standards.slack_at(self, end: End) -> Millimeters {
   }
 }
 
-// Routes the signal, and cuts its wires at those of `places` that are on its way.
+// Routes the signal, and splits its wires at those of `places` that are on its way.
 fn lay_out(frame: Frame, signal: Size, pins: [Terminal], places: [End]) -> Route {
   require places.all(place => place.signal == signal)
   proved require are_distinct(pins) and pins.all(pin => pin.end.joint is :pin(_))
   claim is_layout(result, pins, places, frame)
   claim result.terminals.all(terminal => is_own_end(terminal.end, signal, pins))
 
-  uncut = routing.route(frame, signal, pins)
-  proof uncut_is_route_for(uncut, frame, pins)
-  proof ends_are_needed(uncut, frame, pins, places)
+  whole = routing.route(frame, signal, pins)
+  proof whole_is_route_for(whole, frame, pins)
+  proof ends_are_needed(whole, frame, pins, places)
   prove every place in places {
-    fuses.passes(uncut, uncut.tree.size(), place, frame) == is_on_the_way(place, pins, frame)
+    splitting.passes(whole, whole.tree.size(), place, frame) == is_on_the_way(place, pins, frame)
   } by {
-    passes_what_is_on_the_way(uncut, frame, pins, place)
+    passes_what_is_on_the_way(whole, frame, pins, place)
   }
 
-  spec before = uncut
-  route = fuses.fit(uncut, frame, places)
-  proof cut_is_route_for(route, before, pins, places)
+  spec before = whole
+  route = splitting.split_at_fuses(whole, frame, places)
+  proof split_is_route_for(route, before, pins, places)
   route
 }
 
@@ -147,7 +147,7 @@ fn needs_with_fuses(route: Route, link_loads: [Size], standards: Standards) -> L
   })
 }
 
-fn cut_wire(frame: Frame, standards: Standards, from: End, to: End, needs: Needs) -> Wire {
+fn make_wire(frame: Frame, standards: Standards, from: End, to: End, needs: Needs) -> Wire {
   require from.point < frame.size() and to.point < frame.size()
   claim if succeeds { result.from == from and result.to == to }
   claim if succeeds { is_made_for(result, needs, frame, standards) }
@@ -174,7 +174,7 @@ fn cut_wire(frame: Frame, standards: Standards, from: End, to: End, needs: Needs
 }
 
 // Makes a wire for each of the route's links.
-fn cut_wires(route: Route, frame: Frame, standards: Standards) -> Net {
+fn make_wires(route: Route, frame: Frame, standards: Standards) -> Net {
   proved require is_route_for(route, pins_of(route))
   claim if succeeds { builds(result.wires, route, pins_of(route)) }
   claim if succeeds { are_sized(result.wires, pins_of(route), frame, standards) }
@@ -196,7 +196,7 @@ fn cut_wires(route: Route, frame: Frame, standards: Standards) -> Net {
     invariant are_made_for(wires, needs, frame, standards)
 
     from = route.terminals[route.tree.parents[link]].end
-    wires.push(cut_wire(frame, standards, from, route.terminals[link].end, needs[link]))
+    wires.push(make_wire(frame, standards, from, route.terminals[link].end, needs[link]))
   }
 
   proof made_wires_are_sized(wires, route, needs, link_loads, frame, standards)
@@ -233,7 +233,7 @@ pub fn wire_signal(
     shown_fault_is_real(fault, route, pins, places, frame, standards)
   }
 
-  net = cut_wires(route, frame, standards)
+  net = make_wires(route, frame, standards)
   prove every at in 0..net.wires.size { is_bridge(net.wires, at) } by {
     link_is_bridge(net.wires, route, at + 1)
   }

@@ -80,7 +80,7 @@ fn net_for(pins: [Terminal], places: [End]) -> Net {
   wire_signal(sample_frame(), standards(), 0, pins, places)
 }
 
-test "each piece of a cut wire has its own length and thickness, and the same load" {
+test "each piece of a split wire has its own length and thickness, and the same load" {
   net = net_for([fused_at(4, 0, 15_000), pin_at(3, 1, 750)], [fuse_at(1, 3)])
   expect net.wires.map(wire => (wire.length, wire.slack)) == [(4132, 32), (85, 82)]
   expect net.wires.map(wire => wire.gauge.area) == [1500, 350]

@@ -114,7 +114,7 @@ proof fn route_is_thick_enough(wires: [Wire], route: Route, pins: [Terminal], li
   }
 }
 
-proof fn uncut_is_route_for(route: Route, frame: Frame, pins: [Terminal]) {
+proof fn whole_is_route_for(route: Route, frame: Frame, pins: [Terminal]) {
   require ends_with(route, pins) and route.terminals.size == route.tree.size()
   require routing.are_at_branches(route.terminals[..route.terminals.size - pins.size], frame, pins)
   require are_distinct(pins) and pins.all(pin => pin.end.joint is :pin(_))
@@ -133,16 +133,17 @@ proof fn pins_are_not_fuses(terminals: [Terminal]) {
     == terminals.filter(each => each.end.joint is :pin(_))
 }
 
-proof fn cut_is_route_for(cut: Route, uncut: Route, pins: [Terminal], places: [End]) {
-  require is_route_for(uncut, pins)
-    and fuses.adds_only_fuses(cut.terminals, uncut.terminals, places)
-  require cut.forks_only_at_splices() and fuses.are_in_line(cut, cut.terminals.size)
-  require are_distinct(cut.terminals)
-  claim is_route_for(cut, pins) and cut.terminals[0] == uncut.terminals[0]
-  claim cut.terminals.all(each => each.end.joint is :fuse(_) or uncut.terminals.has(each))
-  claim cut.terminals.any(each => each.end.joint is :fuse(_)) or cut.terminals == uncut.terminals
+proof fn split_is_route_for(split: Route, whole: Route, pins: [Terminal], places: [End]) {
+  require is_route_for(whole, pins)
+    and splitting.adds_only_fuses(split.terminals, whole.terminals, places)
+  require split.forks_only_at_splices() and splitting.are_in_line(split, split.terminals.size)
+  require are_distinct(split.terminals)
+  claim is_route_for(split, pins) and split.terminals[0] == whole.terminals[0]
+  claim split.terminals.all(each => each.end.joint is :fuse(_) or whole.terminals.has(each))
+  claim split.terminals.any(each => each.end.joint is :fuse(_))
+    or split.terminals == whole.terminals
 
-  pins_are_not_fuses(cut.terminals)
+  pins_are_not_fuses(split.terminals)
 }
 
 // If no link of the route takes the frame's `path`, all its terminals are on one side of that.
@@ -174,13 +175,14 @@ proof fn passes_what_is_on_the_way(route: Route, frame: Frame, pins: [Terminal],
     each => each.end.signal == place.signal and each.end.point < frame.size()
   )
   require routing.are_at_branches(route.terminals[..route.terminals.size - pins.size], frame, pins)
-  claim fuses.passes(route, route.tree.size(), place, frame) == is_on_the_way(place, pins, frame)
+  claim splitting.passes(route, route.tree.size(), place, frame)
+    == is_on_the_way(place, pins, frame)
 
   if place.joint is :fuse(toward) and frame.has_path(place.point, toward) {
     path = max(place.point, toward)
     points = routing.points_of(pins)
 
-    if fuses.passes(route, route.tree.size(), place, frame) {
+    if splitting.passes(route, route.tree.size(), place, frame) {
       prove every terminal in route.terminals {
         points.any(point => not frame.tree.separates(path, terminal.end.point, point))
       } by {

@@ -67,7 +67,7 @@ spec fn is_layout(route: Route, pins: [Terminal], places: [End], frame: Frame) -
 // The route's terminals are the pins, and splices and in-line fuses that have no equipment.
 spec fn is_route_for(route: Route, pins: [Terminal]) -> Bool {
   route.forks_only_at_splices()
-    and fuses.are_in_line(route, route.terminals.size)
+    and splitting.are_in_line(route, route.terminals.size)
     and are_distinct(route.terminals)
     and pins_of(route) == pins
     and route.terminals.all(each => each.end.joint is :pin(_) or each == Terminal { end: each.end })

@@ -1,4 +1,4 @@
-// Cuts a signal's wires where they pass its in-line fuses.
+// Splits a signal's wires where they pass its in-line fuses.
 import ./frame { Frame }
 import ./routing { End, Route, Terminal, are_distinct }
 import ./tree { Tree }
@@ -17,7 +17,7 @@ fn places_above(frame: Frame, signal: Size, point: Size) -> [End; 2] {
   [End { signal, point, joint: :fuse(parent) }, End { signal, point: parent, joint: :fuse(point) }]
 }
 
-// Returns each place where a fuse could cut a wire, in order from its `from` to its `to`.
+// Returns each place where a fuse could split a wire, in order from its `from` to its `to`.
 fn places_between(frame: Frame, from: End, to: End) -> List<End> {
   claim every place: End {
     result.has(place) == is_between(place, from.signal, from.point, to.point, frame)
@@ -72,16 +72,16 @@ pub spec fn are_in_line(route: Route, limit: Int) -> Bool {
   }
 }
 
-// `cut` has the `uncut` terminals in order, and otherwise only some of `fuses`.
-pub spec fn adds_only_fuses(cut: [Terminal], uncut: [Terminal], fuses: [End]) -> Bool {
-  cut.filter(each => each.end.joint is not :fuse(_)) == uncut and every each in cut {
+// `split` has the `whole` terminals in order, and otherwise only some of `fuses`.
+pub spec fn adds_only_fuses(split: [Terminal], whole: [Terminal], fuses: [End]) -> Bool {
+  split.filter(each => each.end.joint is not :fuse(_)) == whole and every each in split {
     if each.end.joint is :fuse(_) { each == Terminal { end: each.end } and fuses.has(each.end) }
   }
 }
 
-// Returns the route with a terminal for each of `fuses` that it passes. A cut link's pieces take
+// Returns the route with a terminal for each of `fuses` that it passes. A split link's pieces take
 // its place among the links.
-pub fn fit(take route: Route, frame: Frame, fuses: [End]) -> Route {
+pub fn split_at_fuses(take route: Route, frame: Frame, fuses: [End]) -> Route {
   proved require route.forks_only_at_splices() and are_distinct(route.terminals)
   proved require route.terminals.all(each => each.end.joint is not :fuse(_))
   claim result.forks_only_at_splices() and are_distinct(result.terminals)
@@ -97,92 +97,93 @@ pub fn fit(take route: Route, frame: Frame, fuses: [End]) -> Route {
   if fuses.is_empty() { return route }
 
   var unfitted = Set.of(fuses)
-  var cut = Route { terminals: [route.terminals[0]], tree: Tree.new() }
+  var split = Route { terminals: [route.terminals[0]], tree: Tree.new() }
   var moved_to: List<Size> = [0]
   for link in 1..route.tree.size() {
-    invariant adds_only_fuses(cut.terminals, route.terminals[..link], fuses)
-    invariant moved_to.size == link and (link > 1 or cut.terminals.size == 1)
+    invariant adds_only_fuses(split.terminals, route.terminals[..link], fuses)
+    invariant moved_to.size == link and (link > 1 or split.terminals.size == 1)
     invariant every node, moved in moved_to {
-      moved < cut.terminals.size and cut.terminals[moved] == route.terminals[node]
+      moved < split.terminals.size and split.terminals[moved] == route.terminals[node]
     }
 
-    invariant are_left(unfitted, cut, fuses)
+    invariant are_left(unfitted, split, fuses)
     invariant every place in fuses { unfitted.has(place) == not passes(route, link, place, frame) }
 
     parent = route.tree.parents[link]
     places = places_between(frame, route.terminals[parent].end, route.terminals[link].end)
     spec before = unfitted
-    add_pieces(edit cut, edit unfitted, moved_to[parent], places, route.terminals[link])
+    add_pieces(edit split, edit unfitted, moved_to[parent], places, route.terminals[link])
     prove every place: End {
       if before.has(place) and not unfitted.has(place) {
-        cut.terminals.has(Terminal { end: place })
+        split.terminals.has(Terminal { end: place })
       }
     }
 
-    moved_to.push(cut.terminals.size - 1)
+    moved_to.push(split.terminals.size - 1)
   }
 
-  cut
+  split
 }
 
-spec fn are_left(unfitted: Set<End>, cut: Route, fuses: [End]) -> Bool {
+spec fn are_left(unfitted: Set<End>, split: Route, fuses: [End]) -> Bool {
   every place: End {
     if place.joint is :fuse(_) {
-      unfitted.has(place) == (fuses.has(place) and not cut.terminals.any(each => each.end == place))
+      unfitted.has(place)
+        == (fuses.has(place) and not split.terminals.any(each => each.end == place))
     }
   }
 }
 
 // Wires the terminal at `from` to a new one, by way of each of `places` that has a fuse to fit.
-fn add_pieces(edit cut: Route, edit unfitted: Set<End>, from: Size, places: [End], to: Terminal) {
-  proved require cut.forks_only_at_splices() and are_in_line(cut, cut.terminals.size)
-  proved require from < cut.terminals.size
-    and (cut.terminals.size == 1 or cut.terminals[from].end.joint is :splice)
+fn add_pieces(edit split: Route, edit unfitted: Set<End>, from: Size, places: [End], to: Terminal) {
+  proved require split.forks_only_at_splices() and are_in_line(split, split.terminals.size)
+  proved require from < split.terminals.size
+    and (split.terminals.size == 1 or split.terminals[from].end.joint is :splice)
   proved require places.all(place => place.joint is :fuse(_)) and to.end.joint is not :fuse(_)
-  proved require are_distinct(cut.terminals)
-    and cut.terminals.all(
+  proved require are_distinct(split.terminals)
+    and split.terminals.all(
       each => each.end != to.end and (each.end.joint is not :fuse(_) or not unfitted.has(each.end))
     )
-  claim cut.forks_only_at_splices() and are_in_line(cut, cut.terminals.size)
-  claim are_distinct(cut.terminals) and (old cut).terminals.is_prefix_of(cut.terminals)
-  claim cut.terminals.last() == to
-  claim cut.terminals.filter(each => each.end.joint is not :fuse(_))
-    == (old cut).terminals.filter(each => each.end.joint is not :fuse(_)) + [to]
+  claim split.forks_only_at_splices() and are_in_line(split, split.terminals.size)
+  claim are_distinct(split.terminals) and (old split).terminals.is_prefix_of(split.terminals)
+  claim split.terminals.last() == to
+  claim split.terminals.filter(each => each.end.joint is not :fuse(_))
+    == (old split).terminals.filter(each => each.end.joint is not :fuse(_)) + [to]
   claim every place: End {
     unfitted.has(place) == ((old unfitted).has(place) and not places.has(place))
   }
 
   claim every each: Terminal {
-    cut.terminals.has(each)
-      == ((old cut).terminals.has(each) or each == to or is_taken(each, old unfitted, unfitted))
+    split.terminals.has(each)
+      == ((old split).terminals.has(each) or each == to or is_taken(each, old unfitted, unfitted))
   }
 
   var last = from
   for at, place in places {
-    invariant cut.forks_only_at_splices() and are_in_line(cut, cut.terminals.size - 1)
-    invariant (last == from and cut == old cut)
-      or (0 < last == cut.terminals.size - 1 and cut.terminals[last].end.joint is :fuse(_))
-    invariant are_distinct(cut.terminals) and (old cut).terminals.is_prefix_of(cut.terminals)
-    invariant cut.terminals.filter(each => each.end.joint is not :fuse(_))
-      == (old cut).terminals.filter(each => each.end.joint is not :fuse(_))
+    invariant split.forks_only_at_splices() and are_in_line(split, split.terminals.size - 1)
+    invariant (last == from and split == old split)
+      or (0 < last == split.terminals.size - 1 and split.terminals[last].end.joint is :fuse(_))
+    invariant are_distinct(split.terminals) and (old split).terminals.is_prefix_of(split.terminals)
+    invariant split.terminals.filter(each => each.end.joint is not :fuse(_))
+      == (old split).terminals.filter(each => each.end.joint is not :fuse(_))
     invariant every each: End {
       unfitted.has(each) == ((old unfitted).has(each) and not places[..at].has(each))
     }
 
     invariant every each: Terminal {
-      cut.terminals.has(each)
-        == ((old cut).terminals.has(each) or is_taken(each, old unfitted, unfitted))
+      split.terminals.has(each)
+        == ((old split).terminals.has(each) or is_taken(each, old unfitted, unfitted))
     }
 
     if unfitted.swap_remove(place) {
-      cut.tree.add(last)
-      last = cut.terminals.size
-      cut.terminals.push(Terminal { end: place })
+      split.tree.add(last)
+      last = split.terminals.size
+      split.terminals.push(Terminal { end: place })
     }
   }
 
-  cut.tree.add(last)
-  cut.terminals.push(to)
+  split.tree.add(last)
+  split.terminals.push(to)
 }
 
 // The terminal is just a fuse that was in the set `before`, and isn't in it `after`.

@@ -1,7 +1,7 @@
 import ./samples { fuse_at, route_through, sample_frame, wires_of }
 
 fn split_wires(points: [Size], fuses: [End]) -> Text {
-  wires_of(fit(route_through(points), sample_frame(), fuses))
+  wires_of(split_at_fuses(route_through(points), sample_frame(), fuses))
 }
 
 test "a fuse is fitted only if its signal takes that path" {
