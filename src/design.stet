@@ -96,7 +96,7 @@ pub spec fn Design.is_consistent(self) -> Bool {
     and @models.all(model => lists_pins(model.terminals, model.connectors, @connectors))
 }
 
-pub spec fn Design.fuses_on(self, signal: Size) -> [End] {
+pub spec fn Design.inline_fuses_on(self, signal: Size) -> [End] {
   @inline_fuses.filter(fuse => fuse.signal == signal)
 }
 

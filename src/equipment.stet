@@ -10,7 +10,7 @@ pub data Equipment {
   declared: Statement,
   draws: Map<Pin, Milliamps> = Map(),
   supplies: Set<Pin> = Set(),
-  fuses: Map<Pin, FuseSize> = Map(),
+  own_fuses: Map<Pin, FuseSize> = Map(),
 }
 
 pub spec fn Equipment.names(self, pin: Pin) -> Bool { @draws.has(pin) or @supplies.has(pin) }
@@ -25,7 +25,7 @@ spec fn Equipment.describes(self, terminal: Terminal) -> Bool {
     and @names(pin)
     and terminal.draws == (@draws.get(pin) else 0)
     and terminal.is_supply == @supplies.has(pin)
-    and terminal.own_fuse == @fuses.get(pin)
+    and terminal.own_fuse == @own_fuses.get(pin)
 }
 
 // The item names each of the connector's pins that has a signal.
@@ -73,7 +73,7 @@ fn Equipment.terminals_in(self, position: Size, connectors: [Connector]) -> List
       draws: @draws.get(pin) else 0,
       is_supply,
       is_optional: cavity.is_optional,
-      own_fuse: @fuses.get(pin),
+      own_fuse: @own_fuses.get(pin),
     })
   }
 

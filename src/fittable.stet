@@ -36,22 +36,22 @@ spec fn are_points_of(points: [Size], signal: Int, connectors: [Connector]) -> B
   }
 }
 
-// Returns those of `fuses` that have a pin of their signal on each side.
+// Returns those of `inline_fuses` that have a pin of their signal on each side.
 pub fn between_pins(
-  fuses: [End],
+  inline_fuses: [End],
   frame: Frame,
   connectors: [Connector],
   signal_count: Size,
 ) -> Set<End> {
-  claim every fuse in fuses {
+  claim every fuse in inline_fuses {
     result.has(fuse) == lies_between_pins(fuse, frame, connectors)
   }
 
   points = pin_points(connectors, signal_count)
-  by_signal = fuses.group_by(fuse => fuse.signal)
+  by_signal = inline_fuses.group_by(fuse => fuse.signal)
   var found = Set<End>()
   for signal, on_signal in by_signal {
-    invariant every fuse in fuses {
+    invariant every fuse in inline_fuses {
       found.has(fuse) == (not _rest.has(fuse.signal) and lies_between_pins(fuse, frame, connectors))
     }
 

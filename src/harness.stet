@@ -25,7 +25,7 @@ pub spec fn suits(harness: Harness, design: Design, model: Model) -> Bool {
 
 spec fn suits_signal(wires: [Wire], design: Design, model: Model, signal: Size) -> Bool {
   pins = model.terminals.filter(terminal => terminal.end.signal == signal)
-  wiring.is_sound(wires, pins, design.fuses_on(signal), design.frame, design.standards)
+  wiring.is_sound(wires, pins, design.inline_fuses_on(signal), design.frame, design.standards)
     and wiring.stays_on_signal(wires, signal, pins)
     and if pins is [only] { only.is_optional }
 }
@@ -91,7 +91,7 @@ spec fn has_fault(design: Design, model: Model, fault: Fault) -> Bool {
 spec fn signal_has_fault(design: Design, model: Model, signal: Size, fault: Fault) -> Bool {
   opaque
   pins = model.terminals.filter(terminal => terminal.end.signal == signal)
-  fault.is_real(pins, design.fuses_on(signal), design.frame, design.standards)
+  fault.is_real(pins, design.inline_fuses_on(signal), design.frame, design.standards)
 }
 
 fn build(design: Design, model: Model) -> Build {
@@ -103,16 +103,16 @@ fn build(design: Design, model: Model) -> Build {
   var unwired: End? = none
   for signal in 0..design.signals.size {
     pins = model.terminals.filter(terminal => terminal.end.signal == signal)
-    places = design.inline_fuses.filter(fuse => fuse.signal == signal)
+    inline_fuses = design.inline_fuses.filter(fuse => fuse.signal == signal)
     prove every fault: Fault {
-      if fault.is_real(pins, places, design.frame, design.standards) {
+      if fault.is_real(pins, inline_fuses, design.frame, design.standards) {
         has_fault(design, model, fault)
       }
     } by {
       prove signal_has_fault(design, model, signal, fault)
     }
 
-    net = wiring.wire_signal(design.frame, design.standards, signal, pins, places)
+    net = wiring.wire_signal(design.frame, design.standards, signal, pins, inline_fuses)
     nets.push(net.wires)
     currents.push(net.currents)
     if unwired is none and pins is [only] and not only.is_optional { unwired = only.end }

@@ -13,7 +13,7 @@ pub data Contact {
   signal: Int,
   draws: Int,
   is_supply: Bool,
-  fuse: Int? = none,
+  own_fuse: Int? = none,
 }
 
 pub data TableRow { area: Int, rating: Int }
@@ -28,7 +28,7 @@ pub data Sample {
   splice_slack: Int,
   fuse_slack: Int = 0,
   rating_rows: List<RatingRow> = [],
-  fuses: List<InlineFuse> = [],
+  inline_fuses: List<InlineFuse> = [],
   sockets: List<Socket> = [],
   items: List<List<Contact>> = [],
   models: List<List<Int>> = [],
@@ -107,7 +107,7 @@ pub fn random_sample(seed: u64) -> Sample {
 // The same design as `carelessly_fused_sample`'s, without the fuses that could never be fitted.
 pub fn fused_sample(seed: u64) -> Sample {
   sample = carelessly_fused_sample(seed)
-  Sample { ..sample, fuses: sample.fuses.filter(fuse => sample.could_fit(fuse)) }
+  Sample { ..sample, inline_fuses: sample.inline_fuses.filter(fuse => sample.could_fit(fuse)) }
 }
 
 // The same design as `random_sample`'s, with fuses of both kinds on some of its signals.
@@ -138,7 +138,7 @@ pub fn carelessly_fused_sample(seed: u64) -> Sample {
   }
 
   rng.shuffle(edit sample.rating_rows)
-  rng.shuffle(edit sample.fuses)
+  rng.shuffle(edit sample.inline_fuses)
   sample
 }
 
@@ -163,7 +163,7 @@ fn Sample.add_fuses(edit self, edit rng: random.Rng, signal: Int, step: Int) {
   for edit item in @items {
     for edit contact in item {
       if contact.signal == signal and contact.is_supply and rng.below(40) > 0 {
-        contact.fuse = (4 + rng.below(20)) * step + rng.below(3) - 1
+        contact.own_fuse = (4 + rng.below(20)) * step + rng.below(3) - 1
       }
     }
   }
@@ -171,17 +171,18 @@ fn Sample.add_fuses(edit self, edit rng: random.Rng, signal: Int, step: Int) {
   for point in 1..@points.size {
     parent = @points[point].parent
     if rng.below(4) == 0 {
-      @fuses.push(InlineFuse { signal, at: point, toward: parent })
+      @inline_fuses.push(InlineFuse { signal, at: point, toward: parent })
     }
 
     if rng.below(4) == 0 {
-      @fuses.push(InlineFuse { signal, at: parent, toward: point })
+      @inline_fuses.push(InlineFuse { signal, at: parent, toward: point })
     }
   }
 }
 
 pub fn Sample.has_fuses(self) -> Bool {
-  not @fuses.is_empty() or @items.any(item => item.any(contact => contact.fuse is not none))
+  not @inline_fuses.is_empty()
+    or @items.any(item => item.any(contact => contact.own_fuse is not none))
 }
 
 // Adds a connector, with a new pair of items or as one more plug of an earlier pair.
@@ -234,7 +235,7 @@ pub fn Sample.design_file(self) -> Text {
     }
   }
 
-  for fuse in @fuses {
+  for fuse in @inline_fuses {
     text.add("fuse N{fuse.signal} at P{fuse.at} toward P{fuse.toward}\n")
   }
 
@@ -259,7 +260,7 @@ pub fn Sample.design_file(self) -> Text {
       }
 
       if contact.is_supply { text.add("supplies {contact.name}\n") }
-      if contact.fuse is some(fuse) { text.add("fused {decimal(fuse)}A {contact.name}\n") }
+      if contact.own_fuse is some(fuse) { text.add("fused {decimal(fuse)}A {contact.name}\n") }
     }
   }
 
@@ -349,7 +350,7 @@ pub fn InlineFuse.place(self) -> Text { "N{@signal}:P{@at}>P{@toward}" }
 
 // A wire before its fuses split it, between the ends at `a` and `b`. It has a rating if it has any
 // fuses.
-data Run { a: Int, b: Int, load: Int, fuses: List<InlineFuse>, rating: Int? }
+data Run { a: Int, b: Int, load: Int, inline_fuses: List<InlineFuse>, rating: Int? }
 
 // One end of a piece of wire.
 data Stop { name: Text, point: Int, slack: Int }
@@ -388,18 +389,24 @@ pub fn Sample.wires_of(self, model: Int) -> Map<Cut, Currents>? {
       near = reached(a, others).map(end => ends[end])
       far = reached(b, others).map(end => ends[end])
       load = max(fed(near, far), fed(far, near))
-      if [a, b].any(end => ends[end].fuse is some(fuse) and load > fuse) { return none }
+      if [a, b].any(end => ends[end].own_fuse is some(fuse) and load > fuse) { return none }
 
-      fuses = @fuses_on(signal, @way(ends[a].point, ends[b].point))
+      inline_fuses = @inline_fuses_on(signal, @way(ends[a].point, ends[b].point))
       lowest = @rating_rows.filter(row => row.carries >= load).map(row => row.rating).min()
-      if not fuses.is_empty() and lowest is none { return none }
+      if not inline_fuses.is_empty() and lowest is none { return none }
 
-      runs.push(Run { a, b, load, fuses, rating: if fuses.is_empty() { none } else { lowest } })
+      runs.push(Run {
+        a,
+        b,
+        load,
+        inline_fuses,
+        rating: if inline_fuses.is_empty() { none } else { lowest },
+      })
     }
 
-    has_fuse = pins.any(pin => pin.fuse is not none) or runs.any(run => run.rating is not none)
+    has_fuse = pins.any(pin => pin.own_fuse is not none) or runs.any(run => run.rating is not none)
     for run in runs {
-      if has_fuse and pins.any(pin => pin.is_supply and pin.fuse is none) { return none }
+      if has_fuse and pins.any(pin => pin.is_supply and pin.own_fuse is none) { return none }
 
       stops = @stops_on(run, ends)
       for piece in 1..stops.size {
@@ -417,20 +424,20 @@ pub fn Sample.wires_of(self, model: Int) -> Map<Cut, Currents>? {
   cuts
 }
 
-fn Sample.fuses_on(self, signal: Int, way: [Int]) -> List<InlineFuse> {
+fn Sample.inline_fuses_on(self, signal: Int, way: [Int]) -> List<InlineFuse> {
   var passed = List<InlineFuse>()
   for step in 1..way.size {
     passed.push(InlineFuse { signal, at: way[step - 1], toward: way[step] })
     passed.push(InlineFuse { signal, at: way[step], toward: way[step - 1] })
   }
 
-  passed.filter(fuse => @fuses.has(fuse))
+  passed.filter(fuse => @inline_fuses.has(fuse))
 }
 
 // A wire between some two pins of the fuse's signal would pass it.
 pub fn Sample.could_fit(self, fuse: InlineFuse) -> Bool {
   points = @sockets.filter(socket => socket.signals.has(fuse.signal)).map(socket => socket.point)
-  points.any(a => points.any(b => @fuses_on(fuse.signal, @way(a, b)).has(fuse)))
+  points.any(a => points.any(b => @inline_fuses_on(fuse.signal, @way(a, b)).has(fuse)))
 }
 
 fn Sample.stops_on(self, run: Run, ends: [Contact]) -> List<Stop> {
@@ -440,7 +447,7 @@ fn Sample.stops_on(self, run: Run, ends: [Contact]) -> List<Stop> {
   })
 
   rating = run.rating else return stops
-  for at, fuse in run.fuses {
+  for at, fuse in run.inline_fuses {
     name = "{fuse.place()}={decimal(rating)}"
     stops.insert(at + 1, Stop { name, point: fuse.at, slack: @fuse_slack })
   }
@@ -491,7 +498,7 @@ fn Run.passes(self, current: Int) -> Int { min(current, @rating else current) }
 
 // Adds up the fused pins on `end`'s side of its wire to `other`.
 fn let_in(end: Int, other: Int, ends: [Contact], runs: [Run]) -> Int {
-  var total = ends[end].fuse else 0
+  var total = ends[end].own_fuse else 0
   for run in runs {
     for (near, far) in [(run.a, run.b), (run.b, run.a)] {
       if near == end and far != other { total += run.passes(let_in(far, end, ends, runs)) }

@@ -175,7 +175,7 @@ pub fn Reader.finish(self) -> Design {
     connectors: @connectors,
     models,
     inline_fuses: @inline_fuses.keys(),
-    has_fuses: not @inline_fuses.is_empty() or @catalog.any(item => not item.fuses.is_empty()),
+    has_fuses: not @inline_fuses.is_empty() or @catalog.any(item => not item.own_fuses.is_empty()),
   }
 }
 
@@ -426,9 +426,9 @@ fn Reader.add_fused(edit self, size: FuseSize, pins: [Text], at: Statement) {
       fail at.mistake("{@catalog[item].name} hasn't said that it supplies {word} before this line")
     }
 
-    if @catalog[item].fuses.has(pin) { fail at.mistake("the fuse on {word} is stated twice") }
+    if @catalog[item].own_fuses.has(pin) { fail at.mistake("the fuse on {word} is stated twice") }
 
-    @catalog[item].fuses[pin] = size
+    @catalog[item].own_fuses[pin] = size
   }
 }
 

@@ -375,7 +375,7 @@ test "a random design is refused for the first of its fuses that could never be 
     if sample.first_with_unstated_draw() is not none { continue }
 
     contents = sample.design_file()
-    if sample.fuses.first_where(each => not sample.could_fit(each)) is some(fuse) {
+    if sample.inline_fuses.first_where(each => not sample.could_fit(each)) is some(fuse) {
       place = "at P{fuse.at} toward P{fuse.toward}"
       index = contents.lines().find("fuse N{fuse.signal} {place}") else panic("a fuse has a line")
       expect design_of(contents) fails Mistake { message }

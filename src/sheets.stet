@@ -27,7 +27,7 @@ data LabeledWire { name: Text, wire: Wire, currents: Currents }
 data Labels {
   wires: List<LabeledWire> = [],
   splices: Map<End, Text> = Map(),
-  fuses: Map<End, Text> = Map(),
+  inline_fuses: Map<End, Text> = Map(),
 }
 
 spec fn all_wires(group: Group) -> [Wire] { group.harness.nets.flat_map(net => net) }
@@ -42,7 +42,7 @@ spec fn are_numbered(splices: Map<End, Text>) -> Bool {
 
 fn Labels.new(design: Design, group: Group) -> Labels {
   claim result.wires.map(each => each.wire) == all_wires(group)
-  claim are_numbered(result.splices) and are_numbered(result.fuses)
+  claim are_numbered(result.splices) and are_numbered(result.inline_fuses)
 
   var labels = Labels {}, fitted = Set<End>()
   for signal, wires in group.harness.nets {
@@ -62,7 +62,9 @@ fn Labels.new(design: Design, group: Group) -> Labels {
   }
 
   for fuse in design.inline_fuses {
-    if fitted.swap_remove(fuse) { labels.fuses[fuse] = "F{labels.fuses.size + 1}" }
+    if fitted.swap_remove(fuse) {
+      labels.inline_fuses[fuse] = "F{labels.inline_fuses.size + 1}"
+    }
   }
 
   labels
@@ -72,7 +74,7 @@ fn Labels.end_name(self, design: Design, end: End) -> Text {
   match end.joint {
     :pin(pin) => design.pin_name(pin)
     :splice => @splices[end]
-    :fuse(_) => @fuses[end]
+    :fuse(_) => @inline_fuses[end]
   }
 }
 
@@ -132,7 +134,7 @@ spec fn names_end(cell: Str, end: End, design: Design, labels: Labels) -> Bool {
   match end.joint {
     :pin(pin) => cell == design.pin_name(pin)
     :splice => labels.splices.get(end) is some(name) and cell == name
-    :fuse(_) => labels.fuses.get(end) is some(name) and cell == name
+    :fuse(_) => labels.inline_fuses.get(end) is some(name) and cell == name
   }
 }
 
@@ -215,7 +217,7 @@ fn fuse_list(design: Design, labels: Labels) -> Sheet {
 
     // A split wire's pieces are in order, so the next one runs from this fuse.
     rows_by_fuse[wire.to] = [
-      labels.fuses[wire.to],
+      labels.inline_fuses[wire.to],
       design.signals[wire.to.signal].name,
       design.point_names[wire.to.point],
       design.point_names[toward],
@@ -234,7 +236,7 @@ fn fuse_list(design: Design, labels: Labels) -> Sheet {
     :number("Load A"),
     :words("Wires"),
   ]
-  Sheet { title: "Fuses", columns, rows: labels.fuses.map((fuse, _) => rows_by_fuse[fuse]) }
+  Sheet { title: "Fuses", columns, rows: labels.inline_fuses.map((fuse, _) => rows_by_fuse[fuse]) }
 }
 
 // Has a row for every cavity, so that whoever fills a housing can see which ones stay empty.

@@ -102,7 +102,7 @@ fn expect_sheets_agree(cutting: Sheet, splices: Sheet, pins: Sheet) {
 
 fn expect_fuses_agree(cutting: Sheet, fuses: Sheet, sample: Sample) {
   listed = fuses.rows.map(row => fuse_place(row))
-  expect listed == sample.fuses.map(fuse => fuse.place()).filter(place => listed.has(place))
+  expect listed == sample.inline_fuses.map(fuse => fuse.place()).filter(place => listed.has(place))
   expect is_numbered(fuses, "F")
   for row in fuses.rows {
     at = cutting.rows.find_where(wire => wire[6] == row[0]) else panic("a wire runs to each fuse")

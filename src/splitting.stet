@@ -11,7 +11,8 @@ pub spec fn is_between(place: End, signal: Size, a: Size, b: Size, frame: Frame)
     and frame.tree.separates(max(place.point, toward), a, b)
 }
 
-// The two places for a fuse on the path from `point` to its parent, in that order.
+// A place is an End where a design could have a fuse, whether or not it does. These are the two
+// on the path from `point` to its parent, in that order.
 fn places_above(frame: Frame, signal: Size, point: Size) -> [End; 2] {
   parent = frame.tree.parents[point]
   [End { signal, point, joint: :fuse(parent) }, End { signal, point: parent, joint: :fuse(point) }]
@@ -50,17 +51,17 @@ fn places_between(frame: Frame, from: End, to: End) -> List<End> {
   after_from + before_to.reversed()
 }
 
-// One of the route's links before `limit` runs past the place.
-pub spec fn passes(route: Route, limit: Int, place: End, frame: Frame) -> Bool {
-  any link in 1..limit { link_passes(route, link, place, frame) }
+// One of the route's links before `limit` runs past the fuse.
+pub spec fn passes(route: Route, limit: Int, fuse: End, frame: Frame) -> Bool {
+  any link in 1..limit { link_passes(route, link, fuse, frame) }
 }
 
-pub spec fn link_passes(route: Route, link: Int, place: End, frame: Frame) -> Bool {
+pub spec fn link_passes(route: Route, link: Int, fuse: End, frame: Frame) -> Bool {
   opaque
   route.tree.parents.get(link) is some(parent)
     and route.terminals.get(parent) is some(from)
     and route.terminals.get(link) is some(to)
-    and is_between(place, from.end.signal, from.end.point, to.end.point, frame)
+    and is_between(fuse, from.end.signal, from.end.point, to.end.point, frame)
 }
 
 // Each in-line fuse before `limit` has a link to it, and the next link runs from it.
@@ -72,42 +73,46 @@ pub spec fn are_in_line(route: Route, limit: Int) -> Bool {
   }
 }
 
-// `split` has the `whole` terminals in order, and otherwise only some of `fuses`.
-pub spec fn adds_only_fuses(split: [Terminal], whole: [Terminal], fuses: [End]) -> Bool {
+// `split` has the `whole` terminals in order, and otherwise only some of `inline_fuses`.
+pub spec fn adds_only_fuses(split: [Terminal], whole: [Terminal], inline_fuses: [End]) -> Bool {
   split.filter(each => each.end.joint is not :fuse(_)) == whole and every each in split {
-    if each.end.joint is :fuse(_) { each == Terminal { end: each.end } and fuses.has(each.end) }
+    if each.end.joint is :fuse(_) {
+      each == Terminal { end: each.end } and inline_fuses.has(each.end)
+    }
   }
 }
 
-// Returns the route with a terminal for each of `fuses` that it passes. A split link's pieces take
-// its place among the links.
-pub fn split_at_fuses(take route: Route, frame: Frame, fuses: [End]) -> Route {
+// Returns the route with a terminal for each of `inline_fuses` that it passes. A split link's
+// pieces take its place among the links.
+pub fn split_at_fuses(take route: Route, frame: Frame, inline_fuses: [End]) -> Route {
   proved require route.forks_only_at_splices() and are_distinct(route.terminals)
   proved require route.terminals.all(each => each.end.joint is not :fuse(_))
   claim result.forks_only_at_splices() and are_distinct(result.terminals)
   claim are_in_line(result, result.terminals.size)
-  claim adds_only_fuses(result.terminals, route.terminals, fuses)
-  claim every place in fuses {
-    if place.joint is :fuse(_) {
-      result.terminals.any(each => each.end == place)
-        == passes(route, route.tree.size(), place, frame)
+  claim adds_only_fuses(result.terminals, route.terminals, inline_fuses)
+  claim every fuse in inline_fuses {
+    if fuse.joint is :fuse(_) {
+      result.terminals.any(each => each.end == fuse)
+        == passes(route, route.tree.size(), fuse, frame)
     }
   }
 
-  if fuses.is_empty() { return route }
+  if inline_fuses.is_empty() { return route }
 
-  var unfitted = Set.of(fuses)
+  var unfitted = Set.of(inline_fuses)
   var split = Route { terminals: [route.terminals[0]], tree: Tree.new() }
   var moved_to: List<Size> = [0]
   for link in 1..route.tree.size() {
-    invariant adds_only_fuses(split.terminals, route.terminals[..link], fuses)
+    invariant adds_only_fuses(split.terminals, route.terminals[..link], inline_fuses)
     invariant moved_to.size == link and (link > 1 or split.terminals.size == 1)
     invariant every node, moved in moved_to {
       moved < split.terminals.size and split.terminals[moved] == route.terminals[node]
     }
 
-    invariant are_left(unfitted, split, fuses)
-    invariant every place in fuses { unfitted.has(place) == not passes(route, link, place, frame) }
+    invariant are_left(unfitted, split, inline_fuses)
+    invariant every fuse in inline_fuses {
+      unfitted.has(fuse) == not passes(route, link, fuse, frame)
+    }
 
     parent = route.tree.parents[link]
     places = places_between(frame, route.terminals[parent].end, route.terminals[link].end)
@@ -125,11 +130,11 @@ pub fn split_at_fuses(take route: Route, frame: Frame, fuses: [End]) -> Route {
   split
 }
 
-spec fn are_left(unfitted: Set<End>, split: Route, fuses: [End]) -> Bool {
+spec fn are_left(unfitted: Set<End>, split: Route, inline_fuses: [End]) -> Bool {
   every place: End {
     if place.joint is :fuse(_) {
       unfitted.has(place)
-        == (fuses.has(place) and not split.terminals.any(each => each.end == place))
+        == (inline_fuses.has(place) and not split.terminals.any(each => each.end == place))
     }
   }
 }

@@ -1,7 +1,7 @@
 import ./samples { fuse_at, route_through, sample_frame, wires_of }
 
-fn split_wires(points: [Size], fuses: [End]) -> Text {
-  wires_of(split_at_fuses(route_through(points), sample_frame(), fuses))
+fn split_wires(points: [Size], inline_fuses: [End]) -> Text {
+  wires_of(split_at_fuses(route_through(points), sample_frame(), inline_fuses))
 }
 
 test "a fuse is fitted only if its signal takes that path" {
@@ -11,9 +11,9 @@ test "a fuse is fitted only if its signal takes that path" {
 }
 
 test "the pieces run in order, both toward the frame's root and away from it" {
-  fuses = [fuse_at(0, 1), fuse_at(4, 0), fuse_at(2, 1), fuse_at(1, 0), fuse_at(0, 4)]
-  expect split_wires([4, 2], fuses) == "pin4-4>0 4>0-0>4 0>4-0>1 0>1-1>0 1>0-2>1 2>1-pin2"
-  expect split_wires([2, 4], fuses) == "pin2-2>1 2>1-1>0 1>0-0>1 0>1-0>4 0>4-4>0 4>0-pin4"
+  inline_fuses = [fuse_at(0, 1), fuse_at(4, 0), fuse_at(2, 1), fuse_at(1, 0), fuse_at(0, 4)]
+  expect split_wires([4, 2], inline_fuses) == "pin4-4>0 4>0-0>4 0>4-0>1 0>1-1>0 1>0-2>1 2>1-pin2"
+  expect split_wires([2, 4], inline_fuses) == "pin2-2>1 2>1-1>0 1>0-0>1 0>1-0>4 0>4-4>0 4>0-pin4"
 }
 
 test "the splices stay, and the pieces take their wire's place" {

@@ -50,25 +50,25 @@ fn Standards.slack_at(self, end: End) -> Millimeters {
   }
 }
 
-// Routes the signal, and splits its wires at those of `places` that are on its way.
-fn lay_out(frame: Frame, signal: Size, pins: [Terminal], places: [End]) -> Route {
-  require places.all(place => place.signal == signal)
+// Routes the signal, and splits its wires at those of `inline_fuses` that are on its way.
+fn lay_out(frame: Frame, signal: Size, pins: [Terminal], inline_fuses: [End]) -> Route {
+  require inline_fuses.all(fuse => fuse.signal == signal)
   proved require are_distinct(pins) and pins.all(pin => pin.end.joint is :pin(_))
-  claim is_layout(result, pins, places, frame)
+  claim is_layout(result, pins, inline_fuses, frame)
   claim result.terminals.all(terminal => is_own_end(terminal.end, signal, pins))
 
   whole = routing.route(frame, signal, pins)
   proof whole_is_route_for(whole, frame, pins)
-  proof ends_are_needed(whole, frame, pins, places)
-  prove every place in places {
-    splitting.passes(whole, whole.tree.size(), place, frame) == is_on_the_way(place, pins, frame)
+  proof ends_are_needed(whole, frame, pins, inline_fuses)
+  prove every fuse in inline_fuses {
+    splitting.passes(whole, whole.tree.size(), fuse, frame) == is_on_the_way(fuse, pins, frame)
   } by {
-    passes_what_is_on_the_way(whole, frame, pins, place)
+    passes_what_is_on_the_way(whole, frame, pins, fuse)
   }
 
   spec before = whole
-  route = splitting.split_at_fuses(whole, frame, places)
-  proof split_is_route_for(route, before, pins, places)
+  route = splitting.split_at_fuses(whole, frame, inline_fuses)
+  proof split_is_route_for(route, before, pins, inline_fuses)
   route
 }
 
@@ -205,19 +205,19 @@ fn make_wires(route: Route, frame: Frame, standards: Standards) -> Net {
   Net { wires, currents: needs[1..].map(each => each.currents) }
 }
 
-// `places` has the signal's in-line fuses, whether or not these pins need them.
+// `inline_fuses` has all of the signal's, whether or not these pins need them.
 pub fn wire_signal(
   frame: Frame,
   standards: Standards,
   signal: Size,
   pins: [Terminal],
-  places: [End] = [],
+  inline_fuses: [End] = [],
 ) -> Net {
   require every pin in pins { pin.end.signal == signal and pin.end.point < frame.size() }
   proved require are_distinct(pins) and pins.all(pin => pin.end.joint is :pin(_))
-  claim if succeeds { is_sound(result.wires, pins, places, frame, standards) }
+  claim if succeeds { is_sound(result.wires, pins, inline_fuses, frame, standards) }
   claim if succeeds { stays_on_signal(result.wires, signal, pins) }
-  claim if fails Fault(fault) { fault.is_real(pins, places, frame, standards) }
+  claim if fails Fault(fault) { fault.is_real(pins, inline_fuses, frame, standards) }
 
   if pins.is_empty() { return Net {} }
 
@@ -226,11 +226,13 @@ pub fn wire_signal(
     fail Fault.no_supply(starved)
   }
 
-  route = lay_out(frame, signal, pins, places)
+  route = lay_out(frame, signal, pins, inline_fuses)
   prove every fault: Fault {
-    if fault.shows_on(route, frame, standards) { fault.is_real(pins, places, frame, standards) }
+    if fault.shows_on(route, frame, standards) {
+      fault.is_real(pins, inline_fuses, frame, standards)
+    }
   } by {
-    shown_fault_is_real(fault, route, pins, places, frame, standards)
+    shown_fault_is_real(fault, route, pins, inline_fuses, frame, standards)
   }
 
   net = make_wires(route, frame, standards)
@@ -240,6 +242,6 @@ pub fn wire_signal(
 
   proof route_has_one_wire_per_pin(net.wires, route, pins)
   proof route_joins_all(net.wires, route, pins)
-  proof route_has_its_fuses(net.wires, route, pins, places, frame)
+  proof route_has_its_fuses(net.wires, route, pins, inline_fuses, frame)
   net
 }

@@ -76,8 +76,8 @@ test "a lone pin has no wire for its fuse to be too large or too small for" {
   expect wires_for([fused_at(4, 0, each(1, 99_000), 900)]).is_empty()
 }
 
-fn net_for(pins: [Terminal], places: [End]) -> Net {
-  wire_signal(sample_frame(), standards(), 0, pins, places)
+fn net_for(pins: [Terminal], inline_fuses: [End]) -> Net {
+  wire_signal(sample_frame(), standards(), 0, pins, inline_fuses)
 }
 
 test "each piece of a split wire has its own length and thickness, and the same load" {
@@ -117,14 +117,14 @@ test "a piece of no length is refused" {
 }
 
 // The sample frame, with one more path. That's from point 3 to point 5, and names `area`.
-fn areas_for(pins: [Terminal], area: Area, places: [End] = []) -> List<Area> {
+fn areas_for(pins: [Terminal], area: Area, inline_fuses: [End] = []) -> List<Area> {
   var frame = sample_frame()
   frame.add_path(3, 0, 0, area)
 
   // Neither of these is rated as high as the gauge below it.
   var tables = standards()
   tables.gauges.extend([Gauge { area: 500, rating: 2000 }, Gauge { area: 2500, rating: 3000 }])
-  wire_signal(frame, tables, 0, pins, places).wires.map(wire => wire.gauge.area)
+  wire_signal(frame, tables, 0, pins, inline_fuses).wires.map(wire => wire.gauge.area)
 }
 
 test "a path's size is for the wires that run along it, and not those that only reach it" {

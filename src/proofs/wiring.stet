@@ -133,9 +133,9 @@ proof fn pins_are_not_fuses(terminals: [Terminal]) {
     == terminals.filter(each => each.end.joint is :pin(_))
 }
 
-proof fn split_is_route_for(split: Route, whole: Route, pins: [Terminal], places: [End]) {
+proof fn split_is_route_for(split: Route, whole: Route, pins: [Terminal], inline_fuses: [End]) {
   require is_route_for(whole, pins)
-    and splitting.adds_only_fuses(split.terminals, whole.terminals, places)
+    and splitting.adds_only_fuses(split.terminals, whole.terminals, inline_fuses)
   require split.forks_only_at_splices() and splitting.are_in_line(split, split.terminals.size)
   require are_distinct(split.terminals)
   claim is_route_for(split, pins) and split.terminals[0] == whole.terminals[0]
@@ -169,20 +169,19 @@ proof fn stays_on_one_side(route: Route, frame: Frame, path: Int, node: Int) {
   }
 }
 
-proof fn passes_what_is_on_the_way(route: Route, frame: Frame, pins: [Terminal], place: End) {
+proof fn passes_what_is_on_the_way(route: Route, frame: Frame, pins: [Terminal], fuse: End) {
   require ends_with(route, pins) and route.terminals.size == route.tree.size()
   require route.terminals.all(
-    each => each.end.signal == place.signal and each.end.point < frame.size()
+    each => each.end.signal == fuse.signal and each.end.point < frame.size()
   )
   require routing.are_at_branches(route.terminals[..route.terminals.size - pins.size], frame, pins)
-  claim splitting.passes(route, route.tree.size(), place, frame)
-    == is_on_the_way(place, pins, frame)
+  claim splitting.passes(route, route.tree.size(), fuse, frame) == is_on_the_way(fuse, pins, frame)
 
-  if place.joint is :fuse(toward) and frame.has_path(place.point, toward) {
-    path = max(place.point, toward)
+  if fuse.joint is :fuse(toward) and frame.has_path(fuse.point, toward) {
+    path = max(fuse.point, toward)
     points = routing.points_of(pins)
 
-    if splitting.passes(route, route.tree.size(), place, frame) {
+    if splitting.passes(route, route.tree.size(), fuse, frame) {
       prove every terminal in route.terminals {
         points.any(point => not frame.tree.separates(path, terminal.end.point, point))
       } by {
@@ -314,11 +313,11 @@ proof fn route_is_thinnest(
   }
 }
 
-proof fn ends_are_needed(route: Route, frame: Frame, pins: [Terminal], places: [End]) {
+proof fn ends_are_needed(route: Route, frame: Frame, pins: [Terminal], inline_fuses: [End]) {
   require ends_with(route, pins)
     and route.terminals.all(terminal => terminal.end.point < frame.size())
   require routing.are_at_branches(route.terminals[..route.terminals.size - pins.size], frame, pins)
-  claim route.terminals.all(terminal => is_needed(terminal.end, pins, places, frame))
+  claim route.terminals.all(terminal => is_needed(terminal.end, pins, inline_fuses, frame))
 }
 
 proof fn load_is_forced(route: Route, pins: [Terminal], link: Int, load: Int) {
@@ -332,14 +331,14 @@ proof fn route_has_its_fuses(
   wires: [Wire],
   route: Route,
   pins: [Terminal],
-  places: [End],
+  inline_fuses: [End],
   frame: Frame,
 ) {
-  require builds(wires, route, pins) and every place in places {
-    if is_on_the_way(place, pins, frame) { route.terminals.any(each => each.end == place) }
+  require builds(wires, route, pins) and every fuse in inline_fuses {
+    if is_on_the_way(fuse, pins, frame) { route.terminals.any(each => each.end == fuse) }
   }
 
-  claim has_its_fuses(wires, pins, places, frame)
+  claim has_its_fuses(wires, pins, inline_fuses, frame)
 }
 
 proof fn route_has_fuse(wires: [Wire], route: Route, pins: [Terminal]) {
@@ -403,12 +402,12 @@ proof fn shown_fault_is_real(
   fault: Fault,
   route: Route,
   pins: [Terminal],
-  places: [End],
+  inline_fuses: [End],
   frame: Frame,
   standards: Standards,
 ) {
-  require is_layout(route, pins, places, frame) and fault.shows_on(route, frame, standards)
-  claim fault.is_real(pins, places, frame, standards)
+  require is_layout(route, pins, inline_fuses, frame) and fault.shows_on(route, frame, standards)
+  claim fault.is_real(pins, inline_fuses, frame, standards)
 
   prove route.terminals.all(each => each.end.joint is not :pin(_) or pins.has(each))
 

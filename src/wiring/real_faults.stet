@@ -7,7 +7,7 @@ part of wiring
 pub spec fn Fault.is_real(
   self,
   pins: [Terminal],
-  places: [End],
+  inline_fuses: [End],
   frame: Frame,
   standards: Standards,
 ) -> Bool {
@@ -17,18 +17,18 @@ pub spec fn Fault.is_real(
       pins.has(starved) and starved.draws > 0 and not pins.any(pin => pin.is_supply)
     :overloaded(_, _, load) => pins.size >= 2
       and has_to_feed(pins, load)
-      and @shows_on_a_layout(pins, places, frame, standards)
+      and @shows_on_a_layout(pins, inline_fuses, frame, standards)
     :unfused(end) => pins.size >= 2
       and pins.any(pin => pin.end == end and pin.is_supply and pin.own_fuse is none)
       and (pins.any(pin => pin.own_fuse is not none)
-        or places.any(place => is_on_the_way(place, pins, frame)))
+        or inline_fuses.any(fuse => is_on_the_way(fuse, pins, frame)))
     :fuse_overloaded(_, _, _) | :no_rating(_, _) | :unprotected(_, _, _) =>
-      @shows_on_a_layout(pins, places, frame, standards)
+      @shows_on_a_layout(pins, inline_fuses, frame, standards)
     :no_length(from, to) => from != to
-      and is_needed(from, pins, places, frame)
-      and is_needed(to, pins, places, frame)
+      and is_needed(from, pins, inline_fuses, frame)
+      and is_needed(to, pins, inline_fuses, frame)
       and (from.joint is :splice | :fuse(_) or pins.size == 2)
-      and @shows_on_a_layout(pins, places, frame, standards)
+      and @shows_on_a_layout(pins, inline_fuses, frame, standards)
       and path_between(from, to, frame) + slack_between(from, to, frame, standards) == 0
     :alone(end) => pins is [only] and only.end == end and not only.is_optional
   }
@@ -44,23 +44,23 @@ spec fn has_to_feed(pins: [Terminal], load: Int) -> Bool {
 spec fn Fault.shows_on_a_layout(
   self,
   pins: [Terminal],
-  places: [End],
+  inline_fuses: [End],
   frame: Frame,
   standards: Standards,
 ) -> Bool {
   any route: Route {
-    is_layout(route, pins, places, frame) and @shows_on(route, frame, standards)
+    is_layout(route, pins, inline_fuses, frame) and @shows_on(route, frame, standards)
   }
 }
 
 // The route has the pins and the fuses on their way, and has a splice only where they branch.
-spec fn is_layout(route: Route, pins: [Terminal], places: [End], frame: Frame) -> Bool {
+spec fn is_layout(route: Route, pins: [Terminal], inline_fuses: [End], frame: Frame) -> Bool {
   is_route_for(route, pins)
     and (pins.size >= 2 or route.tree.size() == 1)
     and (pins.size <= 2 or route.terminals[0].end.joint is :splice)
-    and route.terminals.all(terminal => is_needed(terminal.end, pins, places, frame))
-    and every place in places {
-      if is_on_the_way(place, pins, frame) { route.terminals.any(each => each.end == place) }
+    and route.terminals.all(terminal => is_needed(terminal.end, pins, inline_fuses, frame))
+    and every fuse in inline_fuses {
+      if is_on_the_way(fuse, pins, frame) { route.terminals.any(each => each.end == fuse) }
     }
 }
 

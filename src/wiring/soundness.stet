@@ -6,7 +6,7 @@ part of wiring
 pub spec fn is_sound(
   wires: [Wire],
   pins: [Terminal],
-  places: [End],
+  inline_fuses: [End],
   frame: Frame,
   standards: Standards,
 ) -> Bool {
@@ -15,9 +15,10 @@ pub spec fn is_sound(
     and has_no_loop(wires)
     and has_one_wire_per_pin(wires)
     and wires.all(
-      wire => is_needed(wire.from, pins, places, frame) and is_needed(wire.to, pins, places, frame)
+      wire => is_needed(wire.from, pins, inline_fuses, frame)
+        and is_needed(wire.to, pins, inline_fuses, frame)
     )
-    and has_its_fuses(wires, pins, places, frame)
+    and has_its_fuses(wires, pins, inline_fuses, frame)
     and (pins.all(pin => pin.draws == 0) or pins.any(pin => pin.is_supply))
     and are_sized(wires, pins, frame, standards)
 }
@@ -99,19 +100,19 @@ spec fn is_on_the_way(end: End, pins: [Terminal], frame: Frame) -> Bool {
 }
 
 // The end is one of the pins, a splice where their signal branches, or a fuse that's on its way.
-spec fn is_needed(end: End, pins: [Terminal], places: [End], frame: Frame) -> Bool {
+spec fn is_needed(end: End, pins: [Terminal], inline_fuses: [End], frame: Frame) -> Bool {
   opaque
   pins.any(pin => pin.end == end)
     or (end.joint is :splice and frame.is_branch(end.point, routing.points_of(pins)))
-    or (places.has(end) and is_on_the_way(end, pins, frame))
+    or (inline_fuses.has(end) and is_on_the_way(end, pins, frame))
 }
 
 // Each fuse on a path that the signal takes has a wire to it, and the next wire runs from it.
-spec fn has_its_fuses(wires: [Wire], pins: [Terminal], places: [End], frame: Frame) -> Bool {
+spec fn has_its_fuses(wires: [Wire], pins: [Terminal], inline_fuses: [End], frame: Frame) -> Bool {
   opaque
-  every place in places {
-    if is_on_the_way(place, pins, frame) {
-      any at in 1..wires.size { wires[at - 1].to == place and wires[at].from == place }
+  every fuse in inline_fuses {
+    if is_on_the_way(fuse, pins, frame) {
+      any at in 1..wires.size { wires[at - 1].to == fuse and wires[at].from == fuse }
     }
   }
 }
