@@ -2,7 +2,7 @@
 import ./design { Connector, Model, Signal }
 import ./routing { End, Pin, Terminal }
 import ./statements { Statement }
-import ./units { FuseSize, Milliamps }
+import ./units { FuseRating, Milliamps }
 
 // An item plugs into each connector that it names a pin of.
 pub data Equipment {
@@ -10,7 +10,7 @@ pub data Equipment {
   declared: Statement,
   draws: Map<Pin, Milliamps> = Map(),
   supplies: Set<Pin> = Set(),
-  own_fuses: Map<Pin, FuseSize> = Map(),
+  own_fuses: Map<Pin, FuseRating> = Map(),
 }
 
 pub spec fn Equipment.names(self, pin: Pin) -> Bool { @draws.has(pin) or @supplies.has(pin) }

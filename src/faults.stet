@@ -32,7 +32,7 @@ pub fn explain(design: Design, problem: Unbuildable) -> Text {
     }
     :overloaded(from, to, load) => "{wire_name(design, from, to)} carries {units.show(load)}A, and {lack_of_gauge(design, from, to)}"
     :unfused(end) => "{design.signals[end.signal].name} has a fuse, but {end_name(design, end)} supplies it and isn't fused"
-    :fuse_overloaded(end, fuse, load) => "{end_name(design, end)} is fused at {units.show(fuse)}A, but its wire carries {units.show(load)}A"
+    :fuse_overloaded(end, rating, load) => "{end_name(design, end)} is fused at {units.show(rating)}A, but its wire carries {units.show(load)}A"
     :no_rating(end, load) => "{end_name(design, end)} on {design.signals[end.signal].name} has a load of {units.show(load)}A, and no rating carries that"
     :unprotected(from, to, fuse_current) => "the fuses can let {units.show(fuse_current)}A into {wire_name(design, from, to)}, and {lack_of_gauge(design, from, to)}"
     :no_length(from, to) =>

@@ -2,7 +2,7 @@
 part proofs/inflows
 
 import ./routing { Route, Terminal }
-import ./units { FuseSize }
+import ./units { FuseRating }
 
 // The milliamps that can come into a wire at each of its ends.
 pub data Inflow { at_from: Size, at_to: Size }
@@ -11,7 +11,7 @@ pub data Inflow { at_from: Size, at_to: Size }
 pub fn Inflow.fuse_current(self) -> Size { max(@at_from, @at_to) }
 
 // What a terminal lets into one of its wires, if its other wires bring it `arriving`.
-fn passed_on(terminal: Terminal, rating: FuseSize?, arriving: Size) -> Size {
+fn passed_on(terminal: Terminal, rating: FuseRating?, arriving: Size) -> Size {
   if rating is some(limit) { min(arriving, limit) } else { arriving + (terminal.own_fuse else 0) }
 }
 
@@ -31,12 +31,12 @@ pub spec fn brought_to(node: Int, except: Int, inflows: [Inflow], route: Route) 
 }
 
 // An in-line fuse passes its rating at most, and a fused pin adds its own fuse.
-pub spec fn let_out(arriving: Int, rating: FuseSize?, own_fuse: FuseSize?) -> Int {
+pub spec fn let_out(arriving: Int, rating: FuseRating?, own_fuse: FuseRating?) -> Int {
   if rating is some(limit) { min(arriving, limit) } else { arriving + (own_fuse else 0) }
 }
 
 // Each end of a wire lets in what its other wires bring to it, as far as its fuse allows.
-pub spec fn add_up(inflows: [Inflow], route: Route, fitted: [FuseSize?]) -> Bool {
+pub spec fn add_up(inflows: [Inflow], route: Route, fitted: [FuseRating?]) -> Bool {
   opaque
   inflows.size == route.tree.size() == route.terminals.size == fitted.size
     and every link in 1..inflows.size {
@@ -57,7 +57,7 @@ pub spec fn add_up(inflows: [Inflow], route: Route, fitted: [FuseSize?]) -> Bool
 
 // Returns the inflow for each link, with nothing for the root. A link runs down from its parent.
 // `fitted` has each terminal's rating, if it's an in-line fuse.
-pub fn of_links(route: Route, fitted: [FuseSize?]) -> List<Inflow> {
+pub fn of_links(route: Route, fitted: [FuseRating?]) -> List<Inflow> {
   require route.tree.size() == route.terminals.size == fitted.size
   claim result.size == route.tree.size() and add_up(result, route, fitted)
 

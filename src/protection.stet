@@ -3,19 +3,19 @@ part proofs/protection
 
 import ./inflows { Inflow }
 import ./routing { End, Terminal }
-import ./units { FuseSize }
+import ./units { FuseRating }
 import ./wiring { Wire }
 
 pub spec fn has_fuse(wires: [Wire], pins: [Terminal]) -> Bool {
   pins.any(pin => pin.own_fuse is not none) or wires.any(wire => wire.to.joint is :fuse(_))
 }
 
-pub spec fn rating_at(end: End, wires: [Wire]) -> FuseSize? {
+pub spec fn rating_at(end: End, wires: [Wire]) -> FuseRating? {
   opaque
-  wires[try wires.find_where(wire => wire.to == end)].fuse
+  wires[try wires.find_where(wire => wire.to == end)].fuse_rating
 }
 
-pub spec fn own_fuse_at(end: End, pins: [Terminal]) -> FuseSize? {
+pub spec fn own_fuse_at(end: End, pins: [Terminal]) -> FuseRating? {
   opaque
   pins[try pins.find_where(pin => pin.end == end)].own_fuse
 }

@@ -5,10 +5,10 @@ import ./fittable
 import ./frame { Frame }
 import ./gauges { Gauge }
 import ./names { Names }
-import ./ratings { Rating }
+import ./ratings { RatingRow }
 import ./routing { End, Pin }
 import ./statements { Mistake, Statement }
-import ./units { Area, FuseSize, Milliamps, Millimeters }
+import ./units { Area, FuseRating, Milliamps, Millimeters }
 import ./wiring { Standards }
 
 table Keyword | usage: Str {
@@ -36,7 +36,7 @@ data Listing { name: Text, options: List<Size>, declared: Statement }
 
 pub type Reader {
   gauges: List<Gauge> = [],
-  ratings: List<Rating> = [],
+  ratings: List<RatingRow> = [],
   pin_slack: Millimeters? = none,
   splice_slack: Millimeters? = none,
   fuse_slack: Millimeters? = none,
@@ -227,7 +227,7 @@ fn Reader.add(edit self, at: Statement) {
 
   match at.words {
     ["gauge", area, rating] => @add_gauge(area, rating, at)
-    ["rating", size, "carries", load] => @add_rating(size, load, at)
+    ["rating", rating, "carries", load] => @add_rating(rating, load, at)
     ["slack", "pin", length] => set_slack(edit @pin_slack, length, at)
     ["slack", "splice", length] => set_slack(edit @splice_slack, length, at)
     ["slack", "fuse", length] => set_slack(edit @fuse_slack, length, at)
@@ -248,7 +248,7 @@ fn Reader.add(edit self, at: Statement) {
     ["equipment", name] => @add_equipment(name, at)
     ["draws", current, _, ..] => @add_draws(read_current(current, at), at.words[2..], at)
     ["supplies", _, ..] => @add_supplies(at.words[1..], at)
-    ["fused", size, _, ..] => @add_fused(read_fuse_size(size, at), at.words[2..], at)
+    ["fused", rating, _, ..] => @add_fused(read_fuse_rating(rating, at), at.words[2..], at)
     ["standard", _, ..] => @standard.append(@find_equipment(at.words[1..], at))
     ["model", name, ..] => @add_model(name, at.words[2..], at)
     else => fail at.mistake("expected {keyword.usage}")
@@ -267,8 +267,8 @@ fn read_current(word: Str, at: Statement) -> Milliamps {
   )
 }
 
-fn read_fuse_size(word: Str, at: Statement) -> FuseSize {
-  FuseSize.of(read_current(word, at)) else fail at.mistake("a fuse can't be 0A")
+fn read_fuse_rating(word: Str, at: Statement) -> FuseRating {
+  FuseRating.of(read_current(word, at)) else fail at.mistake("a fuse can't be 0A")
 }
 
 fn read_area(word: Str, at: Statement) -> Area {
@@ -286,18 +286,18 @@ fn Reader.add_gauge(edit self, area_word: Str, rating: Str, at: Statement) {
   @gauges.push(Gauge { area, rating: read_current(rating, at) })
 }
 
-fn Reader.add_rating(edit self, size_word: Str, load_word: Str, at: Statement) {
-  size = read_fuse_size(size_word, at)
-  if @ratings.any(rating => rating.size == size) {
-    fail at.mistake("rating {size_word} is declared twice")
+fn Reader.add_rating(edit self, rating_word: Str, load_word: Str, at: Statement) {
+  rating = read_fuse_rating(rating_word, at)
+  if @ratings.any(row => row.rating == rating) {
+    fail at.mistake("rating {rating_word} is declared twice")
   }
 
   carries = read_current(load_word, at)
-  if carries > size {
-    fail at.mistake("a fuse that's rated {size_word} can't carry {load_word}")
+  if carries > rating {
+    fail at.mistake("a fuse that's rated {rating_word} can't carry {load_word}")
   }
 
-  @ratings.push(Rating { size, carries })
+  @ratings.push(RatingRow { rating, carries })
 }
 
 fn set_slack(edit slack: Millimeters?, length: Str, at: Statement) {
@@ -418,7 +418,7 @@ fn Reader.add_supplies(edit self, pins: [Text], at: Statement) {
   }
 }
 
-fn Reader.add_fused(edit self, size: FuseSize, pins: [Text], at: Statement) {
+fn Reader.add_fused(edit self, rating: FuseRating, pins: [Text], at: Statement) {
   :equipment(item) = @block else fail at.mistake("fused has to follow its equipment")
   for word in pins {
     pin = @find_pin(word, at)
@@ -428,7 +428,7 @@ fn Reader.add_fused(edit self, size: FuseSize, pins: [Text], at: Statement) {
 
     if @catalog[item].own_fuses.has(pin) { fail at.mistake("the fuse on {word} is stated twice") }
 
-    @catalog[item].own_fuses[pin] = size
+    @catalog[item].own_fuses[pin] = rating
   }
 }
 

@@ -284,7 +284,8 @@ test "an item's fuse is above 0A, and is stated once, for a pin that it already 
 
 test "the table of in-line fuses and their slack are read" {
   reader = reader_of("rating 5A carries 5A\nrating 1A carries 0A\nslack fuse 20mm")
-  expect reader.ratings == [Rating { size: 5000, carries: 5000 }, Rating { size: 1000, carries: 0 }]
+  expect reader.ratings
+    == [RatingRow { rating: 5000, carries: 5000 }, RatingRow { rating: 1000, carries: 0 }]
   expect reader.fuse_slack == 20
   expect mistake_in("slack fuse 0mm\nslack fuse 0mm") == "a:14: this slack is stated twice"
 }

@@ -1,7 +1,7 @@
 // Decides where one signal's splices go, and what each of its wires runs between.
 import ./frame { Frame }
 import ./tree { Tree }
-import ./units { FuseSize, Milliamps }
+import ./units { FuseRating, Milliamps }
 
 // One cavity of one connector, by their positions in the design.
 pub data Pin { connector: Size, cavity: Size }
@@ -18,7 +18,7 @@ pub data Terminal {
   draws: Milliamps = 0,
   is_supply: Bool = false,
   is_optional: Bool = false,
-  own_fuse: FuseSize? = none,  // The equipment has this behind the pin.
+  own_fuse: FuseRating? = none,  // The rating of the equipment's own fuse behind the pin.
 }
 
 // Each link of `tree` is a wire between two of the terminals.

@@ -3,7 +3,7 @@ import ./design { Design }
 import ./frame { Frame }
 import ./reader { Reader }
 import ./routing { End, Pin, Route, Terminal }
-import ./units { FuseSize, Milliamps }
+import ./units { FuseRating, Milliamps }
 
 //   4 --4000-- 0 --100-- 1 --20-- 2
 //                        |
@@ -32,8 +32,13 @@ pub fn pin_at(
 }
 
 // A pin that supplies signal 0 through its own fuse.
-pub fn fused_at(point: Size, connector: Size, fuse: FuseSize, draws: Milliamps = 0) -> Terminal {
-  Terminal { ..pin_at(point, connector, draws, is_supply: true), own_fuse: fuse }
+pub fn fused_at(
+  point: Size,
+  connector: Size,
+  rating: FuseRating,
+  draws: Milliamps = 0,
+) -> Terminal {
+  Terminal { ..pin_at(point, connector, draws, is_supply: true), own_fuse: rating }
 }
 
 // An in-line fuse on signal 0.

@@ -52,7 +52,7 @@ fn Labels.new(design: Design, group: Group) -> Labels {
 
       name = "W{labels.wires.size + 1}"
       labels.wires.push(LabeledWire { name, wire, currents: group.currents[signal][at] })
-      if wire.fuse is not none { fitted.add(wire.to) }
+      if wire.fuse_rating is not none { fitted.add(wire.to) }
       for end in [wire.from, wire.to] {
         if end.joint is :splice and not labels.splices.has(end) {
           labels.splices[end] = "S{labels.splices.size + 1}"
@@ -213,7 +213,7 @@ fn fuse_list(design: Design, labels: Labels) -> Sheet {
   var rows_by_fuse = Map<End, List<Text>>()
   for position, LabeledWire { name, wire, currents } in labels.wires {
     :fuse(toward) = wire.to.joint else continue
-    rating = wire.fuse else panic("a wire that runs to a fuse has its rating")
+    rating = wire.fuse_rating else panic("a wire that runs to a fuse has its rating")
 
     // A split wire's pieces are in order, so the next one runs from this fuse.
     rows_by_fuse[wire.to] = [

@@ -246,7 +246,7 @@ fn fuse_case_of(verdict: Verdict) -> Text {
     :unbuildable(_) | :unstated_draw => "other refusal"
     :planned(groups) => {
       fused = groups.filter(
-        group => group.harness.nets.any(net => net.any(wire => wire.fuse is not none))
+        group => group.harness.nets.any(net => net.any(wire => wire.fuse_rating is not none))
       )
       if fused.is_empty() { return "no in-line fuse" }
 

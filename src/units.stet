@@ -8,7 +8,7 @@ pub type Millimeters = Int where 0 <= it <= max_number
 pub type Milliamps = Int where 0 <= it <= max_number * 1000
 
 // The milliamps that a fuse lets through. No fuse is 0A.
-pub type FuseSize = Int where 1 <= it <= max_number * 1000
+pub type FuseRating = Int where 1 <= it <= max_number * 1000
 
 // A conductor's cross-section, in thousandths of a square millimeter.
 pub type Area = Int where 1 <= it <= max_number * 1000

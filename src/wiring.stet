@@ -7,22 +7,29 @@ import ./gauges { Gauge }
 import ./inflows { Inflow }
 import ./loads
 import ./protection
-import ./ratings { Rating }
+import ./ratings { RatingRow }
 import ./routing { End, Route, Terminal, are_distinct }
-import ./units { FuseSize, Millimeters }
+import ./units { FuseRating, Millimeters }
 
 // The company's tables, and the slack for each end of a wire.
 pub data Standards {
   gauges: List<Gauge>,
-  ratings: List<Rating> = [],
+  ratings: List<RatingRow> = [],
   pin_slack: Millimeters,
   splice_slack: Millimeters,
   fuse_slack: Millimeters = 0,  // Only a design with no in-line fuse may leave this out.
 }
 
-// `length` is the length to cut, which includes `slack`. If `to` is an in-line fuse, `fuse` is its
-// rating.
-pub data Wire { from: End, to: End, length: Size, slack: Size, gauge: Gauge, fuse: FuseSize? }
+// `length` is the length to cut, which includes `slack`. If `to` is an in-line fuse, `fuse_rating`
+// is its rating.
+pub data Wire {
+  from: End,
+  to: End,
+  length: Size,
+  slack: Size,
+  gauge: Gauge,
+  fuse_rating: FuseRating?,
+}
 
 // The milliamps that a wire may have to carry, and those that its signal's fuses can let into it.
 // It has no fuse current if that signal has no fuse.
@@ -36,7 +43,7 @@ pub type Fault =
   | no_supply(Terminal)
   | overloaded(from: End, to: End, load: Size)
   | unfused(End)
-  | fuse_overloaded(pin: End, fuse: FuseSize, load: Size)
+  | fuse_overloaded(pin: End, rating: FuseRating, load: Size)
   | no_rating(fuse: End, load: Size)
   | unprotected(from: End, to: End, fuse_current: Size)
   | no_length(from: End, to: End)
@@ -84,7 +91,7 @@ fn check_own_fuses(route: Route, link_loads: [Size]) {
     match fault {
       :unfused(end) =>
         route.terminals.any(pin => pin.end == end and pin.is_supply and pin.own_fuse is none)
-      :fuse_overloaded(end, fuse, load) => load > fuse and loads_pin(route, end, fuse, load)
+      :fuse_overloaded(end, rating, load) => load > rating and loads_pin(route, end, rating, load)
       else => false
     }
   }
@@ -95,40 +102,41 @@ fn check_own_fuses(route: Route, link_loads: [Size]) {
 
   for link in 1..route.tree.size() {
     for node in [route.tree.parents[link], link] {
-      if route.terminals[node].own_fuse is some(fuse) and link_loads[link] > fuse {
-        fail Fault.fuse_overloaded(route.terminals[node].end, fuse, link_loads[link])
+      if route.terminals[node].own_fuse is some(rating) and link_loads[link] > rating {
+        fail Fault.fuse_overloaded(route.terminals[node].end, rating, link_loads[link])
       }
     }
   }
 }
 
 // Returns a rating for each of the route's terminals that's an in-line fuse.
-fn rate_fuses(route: Route, link_loads: [Size], standards: Standards) -> List<FuseSize?> {
+fn rate_fuses(route: Route, link_loads: [Size], standards: Standards) -> List<FuseRating?> {
   proved require link_loads.size == route.terminals.size
   claim if succeeds { are_lowest(result, route, link_loads, standards) }
   claim if fails Fault(fault) {
     fault is :no_rating(end, load)
       and end.joint is :fuse(_)
-      and standards.ratings.all(rating => rating.carries < load)
+      and standards.ratings.all(row => row.carries < load)
       and any link, terminal in route.terminals {
         terminal.end == end and link_loads.get(link) == load
       }
   }
 
-  var fitted = List<FuseSize?>.filled(route.terminals.size, none)
+  var fitted = List<FuseRating?>.filled(route.terminals.size, none)
   for link, terminal in route.terminals {
     if terminal.end.joint is not :fuse(_) { continue }
 
-    rating = ratings.lowest_for(standards.ratings, link_loads[link])
+    row = ratings.lowest_for(standards.ratings, link_loads[link])
       else fail Fault.no_rating(terminal.end, link_loads[link])
-    fitted[link] = rating.size
+    fitted[link] = row.rating
   }
 
   fitted
 }
 
-// What a link's wire has to be made for. If the link runs to an in-line fuse, `fuse` is its rating.
-data Needs { currents: Currents, fuse: FuseSize? = none }
+// What a link's wire has to be made for. If the link runs to an in-line fuse, `fuse_rating` is its
+// rating.
+data Needs { currents: Currents, fuse_rating: FuseRating? = none }
 
 // Returns the needs of each link, on a signal that has a fuse.
 fn needs_with_fuses(route: Route, link_loads: [Size], standards: Standards) -> List<Needs> {
@@ -143,7 +151,7 @@ fn needs_with_fuses(route: Route, link_loads: [Size], standards: Standards) -> L
   let_in = inflows.of_links(route, fitted)
   List.filled_by(route.tree.size(), link => Needs {
     currents: Currents { load: link_loads[link], fuse_current: let_in[link].fuse_current() },
-    fuse: fitted[link],
+    fuse_rating: fitted[link],
   })
 }
 
@@ -170,7 +178,7 @@ fn make_wire(frame: Frame, standards: Standards, from: End, to: End, needs: Need
   length = frame.tree.distance(frame.lengths, from.point, to.point) + slack
   if length == 0 { fail Fault.no_length(from, to) }
 
-  Wire { from, to, length, slack, gauge, fuse: needs.fuse }
+  Wire { from, to, length, slack, gauge, fuse_rating: needs.fuse_rating }
 }
 
 // Makes a wire for each of the route's links.

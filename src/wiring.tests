@@ -5,7 +5,7 @@ fn standards() -> Standards {
   gauges: List<Gauge> = [Gauge { area: 350, rating: 5000 }, Gauge { area: 1500, rating: 15_000 }]
   Standards {
     gauges,
-    ratings: [Rating { size: 1000, carries: 750 }, Rating { size: 7500, carries: 4000 }],
+    ratings: [RatingRow { rating: 1000, carries: 750 }, RatingRow { rating: 7500, carries: 4000 }],
     pin_slack: 25,
     splice_slack: 10,
     fuse_slack: 7,
@@ -55,7 +55,7 @@ test "a wire is sized for the fuses on its stronger side" {
   expect net.wires.map(wire => wire.gauge.area) == [350, 350, 1500]
 }
 
-test "a pin's fuse may carry exactly its size, in either direction" {
+test "a pin's fuse may carry exactly its rating, in either direction" {
   is_reversed = each(false, true)
   for load in [2000, 2001] {
     for pair in [
@@ -84,7 +84,7 @@ test "each piece of a split wire has its own length and thickness, and the same 
   net = net_for([fused_at(4, 0, 15_000), pin_at(3, 1, 750)], [fuse_at(1, 3)])
   expect net.wires.map(wire => (wire.length, wire.slack)) == [(4132, 32), (85, 82)]
   expect net.wires.map(wire => wire.gauge.area) == [1500, 350]
-  expect net.wires.map(wire => wire.fuse) == [1000, none]
+  expect net.wires.map(wire => wire.fuse_rating) == [1000, none]
   expect net.currents.map(each => each.load) == [750, 750] and net.fuse_currents() == [15_000, 1000]
 }
 

@@ -347,13 +347,13 @@ proof fn route_has_fuse(wires: [Wire], route: Route, pins: [Terminal]) {
 }
 
 // The wires have the ratings that are `fitted` to the route's terminals.
-spec fn has_ratings(wires: [Wire], fitted: [FuseSize?]) -> Bool {
+spec fn has_ratings(wires: [Wire], fitted: [FuseRating?]) -> Bool {
   fitted.size == wires.size + 1
     and fitted[0] is none
-    and every at, wire in wires { wire.fuse == fitted[at + 1] }
+    and every at, wire in wires { wire.fuse_rating == fitted[at + 1] }
 }
 
-proof fn fuses_at(wires: [Wire], route: Route, pins: [Terminal], fitted: [FuseSize?], node: Int) {
+proof fn fuses_at(wires: [Wire], route: Route, pins: [Terminal], fitted: [FuseRating?], node: Int) {
   require builds(wires, route, pins) and has_ratings(wires, fitted) and 0 <= node <= wires.size
   claim protection.rating_at(route.terminals[node].end, wires) == fitted[node]
   claim protection.own_fuse_at(route.terminals[node].end, pins) == route.terminals[node].own_fuse
@@ -375,7 +375,7 @@ proof fn route_has_inflows(
   wires: [Wire],
   route: Route,
   pins: [Terminal],
-  fitted: [FuseSize?],
+  fitted: [FuseRating?],
   let_in: [Inflow],
 ) {
   require builds(wires, route, pins) and has_ratings(wires, fitted)
@@ -425,7 +425,7 @@ proof fn route_has_lowest_ratings(
   route: Route,
   pins: [Terminal],
   link_loads: [Size],
-  fitted: [FuseSize?],
+  fitted: [FuseRating?],
   standards: Standards,
 ) {
   require builds(wires, route, pins)
@@ -451,7 +451,7 @@ spec fn are_within_own_fuses(link_loads: [Size], route: Route) -> Bool {
   link_loads.size == route.tree.size() == route.terminals.size
     and every link in 1..route.tree.size() {
       every node in [route.tree.parents[link], link] {
-        if route.terminals[node].own_fuse is some(size) { link_loads[link] <= size }
+        if route.terminals[node].own_fuse is some(rating) { link_loads[link] <= rating }
       }
     }
 }
@@ -463,13 +463,13 @@ proof fn route_spares_own_fuses(wires: [Wire], route: Route, pins: [Terminal], l
 
   prove every at, wire in wires {
     every pin in route.terminals {
-      if wire.ends_at(pin.end) and pin.own_fuse is some(size) {
-        not feeds_more_than(wires, at, pins, size)
+      if wire.ends_at(pin.end) and pin.own_fuse is some(rating) {
+        not feeds_more_than(wires, at, pins, rating)
       }
     }
   } by {
-    if pin.own_fuse is some(fuse) {
-      feeds_its_load_at_most(wires, route, pins, link_loads, at, fuse)
+    if pin.own_fuse is some(rating) {
+      feeds_its_load_at_most(wires, route, pins, link_loads, at, rating)
     }
   }
 }
@@ -478,13 +478,13 @@ proof fn route_spares_own_fuses(wires: [Wire], route: Route, pins: [Terminal], l
 spec fn come_from(
   needs: [Needs],
   link_loads: [Size],
-  fitted: [FuseSize?],
+  fitted: [FuseRating?],
   let_in: [Inflow],
 ) -> Bool {
   needs.size == link_loads.size == fitted.size == let_in.size and every link, each in needs {
     each.currents.load == link_loads[link]
       and each.currents.fuse_current == max(let_in[link].at_from, let_in[link].at_to)
-      and each.fuse == fitted[link]
+      and each.fuse_rating == fitted[link]
   }
 }
 
@@ -497,7 +497,7 @@ spec fn are_needs_with_fuses(
 ) -> Bool {
   route.terminals.all(pin => not pin.is_supply or pin.own_fuse is not none)
     and are_within_own_fuses(link_loads, route)
-    and any fitted: List<FuseSize?> {
+    and any fitted: List<FuseRating?> {
       any let_in: List<Inflow> {
         are_lowest(fitted, route, link_loads, standards)
           and inflows.add_up(let_in, route, fitted)
@@ -513,13 +513,13 @@ spec fn are_needs(needs: [Needs], route: Route, link_loads: [Size], standards: S
     and if route.has_fuse() {
       are_needs_with_fuses(needs, route, link_loads, standards)
     } else {
-      needs.all(each => each.currents.fuse_current is none and each.fuse is none)
+      needs.all(each => each.currents.fuse_current is none and each.fuse_rating is none)
     }
 }
 
 spec fn is_made_for(wire: Wire, needs: Needs, frame: Frame, standards: Standards) -> Bool {
   current = max(needs.currents.load, needs.currents.fuse_current else 0)
-  wire.fuse == needs.fuse
+  wire.fuse_rating == needs.fuse_rating
     and has_stated_length(wire, frame, standards)
     and is_thinnest_for(wire, current, frame, standards)
 }
@@ -550,7 +550,7 @@ proof fn fused_wires_are_sized(
   route: Route,
   needs: [Needs],
   link_loads: [Size],
-  fitted: [FuseSize?],
+  fitted: [FuseRating?],
   let_in: List<Inflow>,
   frame: Frame,
   standards: Standards,
@@ -591,7 +591,7 @@ proof fn made_wires_are_sized(
   route_spares_own_fuses(wires, route, pins, link_loads)
   route_has_fuse(wires, route, pins)
   if route.has_fuse() {
-    prove every fitted: List<FuseSize?> {
+    prove every fitted: List<FuseRating?> {
       every let_in: List<Inflow> {
         if are_lowest(fitted, route, link_loads, standards)
             and inflows.add_up(let_in, route, fitted)

@@ -83,10 +83,10 @@ spec fn Fault.shows_on(self, route: Route, frame: Frame, standards: Standards) -
   match self {
     :unfused(end) => route.has_fuse()
       and route.terminals.any(pin => pin.end == end and pin.is_supply and pin.own_fuse is none)
-    :fuse_overloaded(end, fuse, load) => load > fuse and loads_pin(route, end, fuse, load)
+    :fuse_overloaded(end, rating, load) => load > rating and loads_pin(route, end, rating, load)
     :no_rating(end, load) => end.joint is :fuse(_)
       and loads_wire_to(route, end, load)
-      and standards.ratings.all(rating => rating.carries < load)
+      and standards.ratings.all(row => row.carries < load)
     :unprotected(from, to, current) => has_link(route, from, to)
       and has_fuse_current(route, to, current, standards)
       and lacks_gauge(from, to, current, frame, standards)
@@ -111,12 +111,12 @@ spec fn has_link(route: Route, from: End, to: End) -> Bool {
   }
 }
 
-// The pin at `end` has that fuse, and its wire has that load.
-spec fn loads_pin(route: Route, end: End, fuse: FuseSize, load: Int) -> Bool {
+// The pin at `end` has a fuse with that rating, and its wire has that load.
+spec fn loads_pin(route: Route, end: End, rating: FuseRating, load: Int) -> Bool {
   any link in 1..route.tree.size() {
     loads.is_fed(route.tree, route.terminals, link, load)
       and any node in [route.tree.parents[link], link] {
-        route.terminals.get(node) is some(pin) and pin.end == end and pin.own_fuse == fuse
+        route.terminals.get(node) is some(pin) and pin.end == end and pin.own_fuse == rating
       }
   }
 }
@@ -131,7 +131,7 @@ spec fn loads_wire_to(route: Route, end: End, load: Int) -> Bool {
 spec fn has_fuse_current(route: Route, end: End, current: Int, standards: Standards) -> Bool {
   opaque
   any link_loads: List<Size> {
-    any fitted: List<FuseSize?> {
+    any fitted: List<FuseRating?> {
       any let_in: List<Inflow> {
         are_fed(link_loads, route)
           and are_lowest(fitted, route, link_loads, standards)
@@ -153,7 +153,7 @@ spec fn are_fed(link_loads: [Size], route: Route) -> Bool {
 
 // Each in-line fuse, and nothing else, has the lowest rating that carries its load.
 spec fn are_lowest(
-  fitted: [FuseSize?],
+  fitted: [FuseRating?],
   route: Route,
   link_loads: [Size],
   standards: Standards,
@@ -161,14 +161,14 @@ spec fn are_lowest(
   fitted.size == route.terminals.size == link_loads.size
     and every link, terminal in route.terminals {
       if terminal.end.joint is :fuse(_) {
-        fitted[link] is some(size) and is_lowest_for(size, link_loads[link], standards)
+        fitted[link] is some(rating) and is_lowest_for(rating, link_loads[link], standards)
       } else {
         fitted[link] is none
       }
     }
 }
 
-spec fn is_lowest_for(size: FuseSize, load: Int, standards: Standards) -> Bool {
-  standards.ratings.any(rating => rating.size == size and rating.carries >= load)
-    and every rating in standards.ratings { rating.size >= size or rating.carries < load }
+spec fn is_lowest_for(rating: FuseRating, load: Int, standards: Standards) -> Bool {
+  standards.ratings.any(row => row.rating == rating and row.carries >= load)
+    and every row in standards.ratings { row.rating >= rating or row.carries < load }
 }

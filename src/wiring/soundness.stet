@@ -204,15 +204,15 @@ spec fn ratings_suit_loads(wires: [Wire], pins: [Terminal], standards: Standards
   opaque
   every at, wire in wires {
     if wire.to.joint is :fuse(_) {
-      wire.fuse is some(size)
+      wire.fuse_rating is some(rating)
         and standards.ratings.any(
-          row => row.size == size and not feeds_more_than(wires, at, pins, row.carries)
+          row => row.rating == rating and not feeds_more_than(wires, at, pins, row.carries)
         )
         and standards.ratings.all(
-          row => row.size >= size or feeds_more_than(wires, at, pins, row.carries)
+          row => row.rating >= rating or feeds_more_than(wires, at, pins, row.carries)
         )
     } else {
-      wire.fuse is none
+      wire.fuse_rating is none
     }
   }
 }
@@ -222,8 +222,8 @@ spec fn own_fuses_carry_loads(wires: [Wire], pins: [Terminal]) -> Bool {
   opaque
   every at, wire in wires {
     every pin in pins {
-      if wire.ends_at(pin.end) and pin.own_fuse is some(size) {
-        not feeds_more_than(wires, at, pins, size)
+      if wire.ends_at(pin.end) and pin.own_fuse is some(rating) {
+        not feeds_more_than(wires, at, pins, rating)
       }
     }
   }
