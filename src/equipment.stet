@@ -117,12 +117,12 @@ pub fn used_connectors(catalog: [Equipment]) -> Set<Size> {
 
 // The model has just the connectors that its items plug into, and each of their pins is as the
 // item on it says.
-pub spec fn is_fitted_with(model: Model, fitted: [Size], catalog: [Equipment]) -> Bool {
-  fitted.all(item => item < catalog.size)
+pub spec fn is_equipped_with(model: Model, items: [Size], catalog: [Equipment]) -> Bool {
+  items.all(item => item < catalog.size)
     and (every connector: Size {
-      model.connectors.has(connector) == fitted.any(item => catalog[item].plugs_into(connector))
+      model.connectors.has(connector) == items.any(item => catalog[item].plugs_into(connector))
     })
-    and every item in fitted {
+    and every item in items {
       every terminal in model.terminals {
         if terminal.end.joint is :pin(pin) and catalog[item].plugs_into(pin.connector) {
           catalog[item].describes(terminal)
@@ -132,12 +132,12 @@ pub spec fn is_fitted_with(model: Model, fitted: [Size], catalog: [Equipment]) -
 }
 
 // Wherever the model's harness joins two items' supplies, each says what it may take.
-pub spec fn joins_only_stated_supplies(model: Model, fitted: [Size], catalog: [Equipment]) -> Bool {
+pub spec fn joins_only_stated_supplies(model: Model, items: [Size], catalog: [Equipment]) -> Bool {
   opaque
   every a in model.terminals {
     every b in model.terminals {
       if a.is_supply and b.is_supply and a.end.signal == b.end.signal {
-        a.end.joint is :pin(pin) and b.end.joint is :pin(other) and fitted.any(item => {
+        a.end.joint is :pin(pin) and b.end.joint is :pin(other) and items.any(item => {
           item < catalog.size
             and catalog[item].supplies.has(pin)
             and (catalog[item].supplies.has(other) or catalog[item].draws.has(pin))
@@ -147,12 +147,12 @@ pub spec fn joins_only_stated_supplies(model: Model, fitted: [Size], catalog: [E
   }
 }
 
-// Two of the items need the same connector, or one is fitted twice.
-spec fn has_clash(fitted: [Size], catalog: [Equipment]) -> Bool {
-  any later in 0..fitted.size {
+// Two of the items need the same connector, or one is listed twice.
+spec fn has_clash(items: [Size], catalog: [Equipment]) -> Bool {
+  any later in 0..items.size {
     any earlier in 0..later {
       any connector: Size {
-        is_on(fitted[earlier], connector, catalog) and is_on(fitted[later], connector, catalog)
+        is_on(items[earlier], connector, catalog) and is_on(items[later], connector, catalog)
       }
     }
   }
@@ -165,19 +165,19 @@ spec fn is_on(item: Size, connector: Int, catalog: [Equipment]) -> Bool {
 // Returns the item that's on each of a model's connectors.
 fn users_of(
   name: Str,
-  fitted: [Size],
+  items: [Size],
   catalog: [Equipment],
   connectors: [Connector],
   at: Statement,
 ) -> Map<Size, Size> {
-  require fitted.all(item => item < catalog.size)
-  claim fails == has_clash(fitted, catalog)
+  require items.all(item => item < catalog.size)
+  claim fails == has_clash(items, catalog)
   claim if succeeds {
-    every connector, item in result { fitted.has(item) and is_on(item, connector, catalog) }
+    every connector, item in result { items.has(item) and is_on(item, connector, catalog) }
   }
 
   claim if succeeds {
-    every item in fitted {
+    every item in items {
       every connector: Size {
         if is_on(item, connector, catalog) { result.get(connector) == item }
       }
@@ -185,18 +185,18 @@ fn users_of(
   }
 
   var users = Map<Size, Size>()
-  for index, item in fitted {
+  for index, item in items {
     invariant every connector, user in users {
-      (any done in 0..index { fitted[done] == user }) and is_on(user, connector, catalog)
+      (any done in 0..index { items[done] == user }) and is_on(user, connector, catalog)
     }
 
     invariant every done in 0..index {
       every connector: Size {
-        if is_on(fitted[done], connector, catalog) { users.get(connector) == fitted[done] }
+        if is_on(items[done], connector, catalog) { users.get(connector) == items[done] }
       }
     }
 
-    invariant not has_clash(fitted[..index], catalog)
+    invariant not has_clash(items[..index], catalog)
 
     plugs = catalog[item].plugs()
     for position in plugs {
@@ -222,32 +222,32 @@ fn users_of(
   users
 }
 
-pub spec fn can_fit(fitted: [Size], catalog: [Equipment], connectors: [Connector]) -> Bool {
-  not fitted.is_empty()
-    and not has_clash(fitted, catalog)
-    and fitted.all(item => item < catalog.size and catalog[item].is_complete(connectors))
+pub spec fn can_equip(items: [Size], catalog: [Equipment], connectors: [Connector]) -> Bool {
+  not items.is_empty()
+    and not has_clash(items, catalog)
+    and items.all(item => item < catalog.size and catalog[item].is_complete(connectors))
 }
 
-// Returns the model that has the `fitted` items of the catalog.
-pub fn fit(
+// Returns the model that has these `items` of the catalog.
+pub fn equip(
   name: Str,
-  fitted: [Size],
+  items: [Size],
   catalog: [Equipment],
   connectors: [Connector],
   at: Statement,
 ) -> Model {
-  claim succeeds == can_fit(fitted, catalog, connectors)
+  claim succeeds == can_equip(items, catalog, connectors)
   claim if succeeds {
-    result.name == name and is_fitted_with(result, fitted, catalog)
+    result.name == name and is_equipped_with(result, items, catalog)
   }
 
   claim if succeeds {
     design.lists_pins(result.terminals, result.connectors, connectors)
   }
 
-  if fitted.is_empty() { fail at.mistake("{name} has no equipment") }
+  if items.is_empty() { fail at.mistake("{name} has no equipment") }
 
-  users = users_of(name, fitted, catalog, connectors, at)
+  users = users_of(name, items, catalog, connectors, at)
   used = users.keys().sorted()
   prove every connector: Size { used.has(connector) == users.has(connector) }
 
@@ -286,23 +286,23 @@ data Supply { item: Size, pin: Pin, signal: Size }
 
 spec fn Supply.is_among(
   self,
-  fitted: [Size],
+  items: [Size],
   catalog: [Equipment],
   connectors: [Connector],
 ) -> Bool {
-  fitted.has(@item)
+  items.has(@item)
     and @item < catalog.size
     and catalog[@item].supplies.has(@pin)
     and design.signal_of(@pin, connectors) == @signal
 }
 
-fn supplies_of(fitted: [Size], catalog: [Equipment], connectors: [Connector]) -> List<Supply> {
+fn supplies_of(items: [Size], catalog: [Equipment], connectors: [Connector]) -> List<Supply> {
   claim every supply: Supply {
-    result.has(supply) == supply.is_among(fitted, catalog, connectors)
+    result.has(supply) == supply.is_among(items, catalog, connectors)
   }
 
   var supplies = List<Supply>()
-  for item in fitted {
+  for item in items {
     for pin in catalog[item].supplies {
       signal = connectors[pin.connector].cavities[pin.cavity].signal
         else panic("equipment never names a spare")
@@ -347,14 +347,14 @@ fn shared_signals(supplies: [Supply]) -> Set<Size> {
 
 // Where two of the items supply one signal, each pin that supplies it has a `draws` line too.
 pub spec fn states_shared_draws(
-  fitted: [Size],
+  items: [Size],
   catalog: [Equipment],
   connectors: [Connector],
 ) -> Bool {
   every a: Supply {
     every b: Supply {
-      if a.is_among(fitted, catalog, connectors)
-          and b.is_among(fitted, catalog, connectors)
+      if a.is_among(items, catalog, connectors)
+          and b.is_among(items, catalog, connectors)
           and a.signal == b.signal
           and a.item != b.item {
         catalog[a.item].draws.has(a.pin)
@@ -367,15 +367,15 @@ pub spec fn states_shared_draws(
 // 0A.
 pub fn check_supplies(
   name: Str,
-  fitted: [Size],
+  items: [Size],
   catalog: [Equipment],
   connectors: [Connector],
   signals: [Signal],
   at: Statement,
 ) {
-  claim succeeds == states_shared_draws(fitted, catalog, connectors)
+  claim succeeds == states_shared_draws(items, catalog, connectors)
 
-  supplies = supplies_of(fitted, catalog, connectors)
+  supplies = supplies_of(items, catalog, connectors)
   shared = shared_signals(supplies)
   for supply in supplies {
     item = catalog[supply.item]
@@ -392,21 +392,21 @@ pub fn check_supplies(
 
 pub proof fn joined_supplies_are_stated(
   model: Model,
-  fitted: [Size],
+  items: [Size],
   catalog: [Equipment],
   connectors: [Connector],
 ) {
-  require is_fitted_with(model, fitted, catalog)
-    and states_shared_draws(fitted, catalog, connectors)
+  require is_equipped_with(model, items, catalog)
+    and states_shared_draws(items, catalog, connectors)
   require design.lists_pins(model.terminals, model.connectors, connectors)
-  claim joins_only_stated_supplies(model, fitted, catalog)
+  claim joins_only_stated_supplies(model, items, catalog)
 
   prove every terminal in model.terminals {
     if terminal.is_supply {
       terminal.end.joint is :pin(pin)
-        and fitted.any(
+        and items.any(
           item => Supply { item, pin, signal: terminal.end.signal }.is_among(
-            fitted, catalog, connectors,
+            items, catalog, connectors,
           )
         )
     }

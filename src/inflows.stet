@@ -36,30 +36,30 @@ pub spec fn let_out(arriving: Int, rating: FuseRating?, own_fuse: FuseRating?) -
 }
 
 // Each end of a wire lets in what its other wires bring to it, as far as its fuse allows.
-pub spec fn add_up(inflows: [Inflow], route: Route, fitted: [FuseRating?]) -> Bool {
+pub spec fn add_up(inflows: [Inflow], route: Route, fuse_ratings: [FuseRating?]) -> Bool {
   opaque
-  inflows.size == route.tree.size() == route.terminals.size == fitted.size
+  inflows.size == route.tree.size() == route.terminals.size == fuse_ratings.size
     and every link in 1..inflows.size {
       inflow = inflows[link]
       from = route.tree.parents[link]
       inflow.at_from == let_out(
         brought_to(from, link, inflows, route),
-        fitted[from],
+        fuse_ratings[from],
         route.terminals[from].own_fuse,
       )
         and inflow.at_to == let_out(
           brought_to(link, link, inflows, route),
-          fitted[link],
+          fuse_ratings[link],
           route.terminals[link].own_fuse,
         )
     }
 }
 
 // Returns the inflow for each link, with nothing for the root. A link runs down from its parent.
-// `fitted` has each terminal's rating, if it's an in-line fuse.
-pub fn of_links(route: Route, fitted: [FuseRating?]) -> List<Inflow> {
-  require route.tree.size() == route.terminals.size == fitted.size
-  claim result.size == route.tree.size() and add_up(result, route, fitted)
+// `fuse_ratings` has each terminal's rating, if it's an in-line fuse.
+pub fn of_links(route: Route, fuse_ratings: [FuseRating?]) -> List<Inflow> {
+  require route.tree.size() == route.terminals.size == fuse_ratings.size
+  claim result.size == route.tree.size() and add_up(result, route, fuse_ratings)
 
   size = route.tree.size()
 
@@ -70,11 +70,11 @@ pub fn of_links(route: Route, fitted: [FuseRating?]) -> List<Inflow> {
     invariant every node in 0..size { from_below[node] == sent_up_to(node, upward, route) }
     invariant every node in 0..link { upward[node] == 0 }
     invariant every node in link..size {
-      upward[node] == let_out(from_below[node], fitted[node], route.terminals[node].own_fuse)
+      upward[node] == let_out(from_below[node], fuse_ratings[node], route.terminals[node].own_fuse)
     }
 
     spec before = upward
-    upward[link] = passed_on(route.terminals[link], fitted[link], from_below[link])
+    upward[link] = passed_on(route.terminals[link], fuse_ratings[link], from_below[link])
     from_below[route.tree.parents[link]] += upward[link]
     prove every node in 0..size { from_below[node] == sent_up_to(node, upward, route) } by {
       one_more_sent(node, before, upward, link, route)
@@ -88,14 +88,14 @@ pub fn of_links(route: Route, fitted: [FuseRating?]) -> List<Inflow> {
       above = route.tree.parents[node]
       downward[node] == let_out(
         downward[above] + from_below[above] - upward[node],
-        fitted[above],
+        fuse_ratings[above],
         route.terminals[above].own_fuse,
       )
     }
 
     parent = route.tree.parents[link]
     arriving = downward[parent] + from_below[parent] - upward[link]
-    downward.push(passed_on(route.terminals[parent], fitted[parent], arriving))
+    downward.push(passed_on(route.terminals[parent], fuse_ratings[parent], arriving))
   }
 
   inflows = List.filled_by(size, link => Inflow { at_from: downward[link], at_to: upward[link] })

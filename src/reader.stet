@@ -89,7 +89,7 @@ pub fn Reader.add_file(edit self, name: Str, contents: [u8]) {
 
 spec fn Reader.gives(self, listing: Listing, model: Model) -> Bool {
   model.name == listing.name
-    and equipment.is_fitted_with(model, @standard + listing.options, @catalog)
+    and equipment.is_equipped_with(model, @standard + listing.options, @catalog)
     and equipment.joins_only_stated_supplies(model, @standard + listing.options, @catalog)
 }
 
@@ -105,7 +105,7 @@ spec fn Reader.is_complete(self) -> Bool {
     and (every connector in 0..@connectors.size { equipment.is_used(connector, @catalog) })
     and (every fuse, _ in @inline_fuses { design.lies_between_pins(fuse, @frame, @connectors) })
     and every listing in @listings {
-      equipment.can_fit(@standard + listing.options, @catalog, @connectors)
+      equipment.can_equip(@standard + listing.options, @catalog, @connectors)
         and equipment.states_shared_draws(@standard + listing.options, @catalog, @connectors)
     }
 }
@@ -151,10 +151,10 @@ pub fn Reader.finish(self) -> Design {
 
   var models = List<Model>()
   for listing in @listings {
-    fitted = (copy @standard) + listing.options
-    model = equipment.fit(listing.name, fitted, @catalog, @connectors, listing.declared)
-    equipment.check_supplies(model.name, fitted, @catalog, @connectors, @signals, listing.declared)
-    proof equipment.joined_supplies_are_stated(model, fitted, @catalog, @connectors)
+    items = (copy @standard) + listing.options
+    model = equipment.equip(listing.name, items, @catalog, @connectors, listing.declared)
+    equipment.check_supplies(model.name, items, @catalog, @connectors, @signals, listing.declared)
+    proof equipment.joined_supplies_are_stated(model, items, @catalog, @connectors)
     models.push(model)
   }
 

@@ -44,7 +44,7 @@ fn Labels.new(design: Design, group: Group) -> Labels {
   claim result.wires.map(each => each.wire) == all_wires(group)
   claim are_numbered(result.splices) and are_numbered(result.inline_fuses)
 
-  var labels = Labels {}, fitted = Set<End>()
+  var labels = Labels {}, fitted_fuses = Set<End>()
   for signal, wires in group.harness.nets {
     for at, wire in wires {
       invariant labels.wires.map(each => each.wire)
@@ -52,7 +52,7 @@ fn Labels.new(design: Design, group: Group) -> Labels {
 
       name = "W{labels.wires.size + 1}"
       labels.wires.push(LabeledWire { name, wire, currents: group.currents[signal][at] })
-      if wire.fuse_rating is not none { fitted.add(wire.to) }
+      if wire.fuse_rating is not none { fitted_fuses.add(wire.to) }
       for end in [wire.from, wire.to] {
         if end.joint is :splice and not labels.splices.has(end) {
           labels.splices[end] = "S{labels.splices.size + 1}"
@@ -62,7 +62,7 @@ fn Labels.new(design: Design, group: Group) -> Labels {
   }
 
   for fuse in design.inline_fuses {
-    if fitted.swap_remove(fuse) {
+    if fitted_fuses.swap_remove(fuse) {
       labels.inline_fuses[fuse] = "F{labels.inline_fuses.size + 1}"
     }
   }

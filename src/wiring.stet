@@ -122,16 +122,16 @@ fn rate_fuses(route: Route, link_loads: [Size], standards: Standards) -> List<Fu
       }
   }
 
-  var fitted = List<FuseRating?>.filled(route.terminals.size, none)
+  var fuse_ratings = List<FuseRating?>.filled(route.terminals.size, none)
   for link, terminal in route.terminals {
     if terminal.end.joint is not :fuse(_) { continue }
 
     row = ratings.lowest_for(standards.ratings, link_loads[link])
       else fail Fault.no_rating(terminal.end, link_loads[link])
-    fitted[link] = row.rating
+    fuse_ratings[link] = row.rating
   }
 
-  fitted
+  fuse_ratings
 }
 
 // What a link's wire has to be made for. If the link runs to an in-line fuse, `fuse_rating` is its
@@ -147,11 +147,11 @@ fn needs_with_fuses(route: Route, link_loads: [Size], standards: Standards) -> L
   }
 
   check_own_fuses(route, link_loads)
-  fitted = rate_fuses(route, link_loads, standards)
-  let_in = inflows.of_links(route, fitted)
+  fuse_ratings = rate_fuses(route, link_loads, standards)
+  let_in = inflows.of_links(route, fuse_ratings)
   List.filled_by(route.tree.size(), link => Needs {
     currents: Currents { load: link_loads[link], fuse_current: let_in[link].fuse_current() },
-    fuse_rating: fitted[link],
+    fuse_rating: fuse_ratings[link],
   })
 }
 

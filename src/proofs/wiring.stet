@@ -346,16 +346,24 @@ proof fn route_has_fuse(wires: [Wire], route: Route, pins: [Terminal]) {
   claim protection.has_fuse(wires, pins) == route.has_fuse()
 }
 
-// The wires have the ratings that are `fitted` to the route's terminals.
-spec fn has_ratings(wires: [Wire], fitted: [FuseRating?]) -> Bool {
-  fitted.size == wires.size + 1
-    and fitted[0] is none
-    and every at, wire in wires { wire.fuse_rating == fitted[at + 1] }
+// Each wire has the rating of the terminal that it runs to.
+spec fn has_ratings(wires: [Wire], fuse_ratings: [FuseRating?]) -> Bool {
+  fuse_ratings.size == wires.size + 1
+    and fuse_ratings[0] is none
+    and every at, wire in wires { wire.fuse_rating == fuse_ratings[at + 1] }
 }
 
-proof fn fuses_at(wires: [Wire], route: Route, pins: [Terminal], fitted: [FuseRating?], node: Int) {
-  require builds(wires, route, pins) and has_ratings(wires, fitted) and 0 <= node <= wires.size
-  claim protection.rating_at(route.terminals[node].end, wires) == fitted[node]
+proof fn fuses_at(
+  wires: [Wire],
+  route: Route,
+  pins: [Terminal],
+  fuse_ratings: [FuseRating?],
+  node: Int,
+) {
+  require builds(wires, route, pins)
+    and has_ratings(wires, fuse_ratings)
+    and 0 <= node <= wires.size
+  claim protection.rating_at(route.terminals[node].end, wires) == fuse_ratings[node]
   claim protection.own_fuse_at(route.terminals[node].end, pins) == route.terminals[node].own_fuse
 }
 
@@ -375,17 +383,17 @@ proof fn route_has_inflows(
   wires: [Wire],
   route: Route,
   pins: [Terminal],
-  fitted: [FuseRating?],
+  fuse_ratings: [FuseRating?],
   let_in: [Inflow],
 ) {
-  require builds(wires, route, pins) and has_ratings(wires, fitted)
-  require inflows.add_up(let_in, route, fitted)
+  require builds(wires, route, pins) and has_ratings(wires, fuse_ratings)
+  require inflows.add_up(let_in, route, fuse_ratings)
   claim protection.are_inflows(let_in[1..], wires, pins)
 
   prove every at, wire in wires {
     let_in[at + 1].at_from == protection.let_into(at, wire.from, let_in[1..], wires, pins)
   } by {
-    fuses_at(wires, route, pins, fitted, route.tree.parents[at + 1])
+    fuses_at(wires, route, pins, fuse_ratings, route.tree.parents[at + 1])
     brought_alike(wires, route, let_in, route.tree.parents[at + 1], at)
   }
 
@@ -393,7 +401,7 @@ proof fn route_has_inflows(
   prove every at, wire in wires {
     let_in[at + 1].at_to == protection.let_into(at, wire.to, let_in[1..], wires, pins)
   } by {
-    fuses_at(wires, route, pins, fitted, at + 1)
+    fuses_at(wires, route, pins, fuse_ratings, at + 1)
     brought_alike(wires, route, let_in, at + 1, at)
   }
 }
@@ -425,13 +433,14 @@ proof fn route_has_lowest_ratings(
   route: Route,
   pins: [Terminal],
   link_loads: [Size],
-  fitted: [FuseRating?],
+  fuse_ratings: [FuseRating?],
   standards: Standards,
 ) {
   require builds(wires, route, pins)
     and are_fed(link_loads, route)
     and are_upper_bounds(link_loads, route)
-  require has_ratings(wires, fitted) and are_lowest(fitted, route, link_loads, standards)
+  require has_ratings(wires, fuse_ratings)
+    and are_lowest(fuse_ratings, route, link_loads, standards)
   claim ratings_suit_loads(wires, pins, standards)
 
   prove every at in 0..wires.size {
@@ -478,13 +487,13 @@ proof fn route_spares_own_fuses(wires: [Wire], route: Route, pins: [Terminal], l
 spec fn come_from(
   needs: [Needs],
   link_loads: [Size],
-  fitted: [FuseRating?],
+  fuse_ratings: [FuseRating?],
   let_in: [Inflow],
 ) -> Bool {
-  needs.size == link_loads.size == fitted.size == let_in.size and every link, each in needs {
+  needs.size == link_loads.size == fuse_ratings.size == let_in.size and every link, each in needs {
     each.currents.load == link_loads[link]
       and each.currents.fuse_current == max(let_in[link].at_from, let_in[link].at_to)
-      and each.fuse_rating == fitted[link]
+      and each.fuse_rating == fuse_ratings[link]
   }
 }
 
@@ -497,11 +506,11 @@ spec fn are_needs_with_fuses(
 ) -> Bool {
   route.terminals.all(pin => not pin.is_supply or pin.own_fuse is not none)
     and are_within_own_fuses(link_loads, route)
-    and any fitted: List<FuseRating?> {
+    and any fuse_ratings: List<FuseRating?> {
       any let_in: List<Inflow> {
-        are_lowest(fitted, route, link_loads, standards)
-          and inflows.add_up(let_in, route, fitted)
-          and come_from(needs, link_loads, fitted, let_in)
+        are_lowest(fuse_ratings, route, link_loads, standards)
+          and inflows.add_up(let_in, route, fuse_ratings)
+          and come_from(needs, link_loads, fuse_ratings, let_in)
       }
     }
 }
@@ -550,7 +559,7 @@ proof fn fused_wires_are_sized(
   route: Route,
   needs: [Needs],
   link_loads: [Size],
-  fitted: [FuseRating?],
+  fuse_ratings: [FuseRating?],
   let_in: List<Inflow>,
   frame: Frame,
   standards: Standards,
@@ -559,18 +568,19 @@ proof fn fused_wires_are_sized(
   require are_fed(link_loads, route) and are_upper_bounds(link_loads, route)
   require route.has_fuse()
     and route.terminals.all(pin => not pin.is_supply or pin.own_fuse is not none)
-  require are_lowest(fitted, route, link_loads, standards) and inflows.add_up(let_in, route, fitted)
-  require come_from(needs, link_loads, fitted, let_in) and let_in.size <= 1 << 48
+  require are_lowest(fuse_ratings, route, link_loads, standards)
+    and inflows.add_up(let_in, route, fuse_ratings)
+  require come_from(needs, link_loads, fuse_ratings, let_in) and let_in.size <= 1 << 48
   claim protection.is_protected(wires, pins_of(route))
   claim is_thinnest(wires, pins_of(route), frame, standards)
   claim ratings_suit_loads(wires, pins_of(route), standards)
 
   pins = pins_of(route)
   route_has_fuse(wires, route, pins)
-  route_has_inflows(wires, route, pins, fitted, let_in)
+  route_has_inflows(wires, route, pins, fuse_ratings, let_in)
   protection.rated_wires_are_protected(wires, pins, let_in[1..])
   route_is_thinnest(wires, route, pins, link_loads, let_in[1..], frame, standards)
-  route_has_lowest_ratings(wires, route, pins, link_loads, fitted, standards)
+  route_has_lowest_ratings(wires, route, pins, link_loads, fuse_ratings, standards)
 }
 
 proof fn made_wires_are_sized(
@@ -591,18 +601,18 @@ proof fn made_wires_are_sized(
   route_spares_own_fuses(wires, route, pins, link_loads)
   route_has_fuse(wires, route, pins)
   if route.has_fuse() {
-    prove every fitted: List<FuseRating?> {
+    prove every fuse_ratings: List<FuseRating?> {
       every let_in: List<Inflow> {
-        if are_lowest(fitted, route, link_loads, standards)
-            and inflows.add_up(let_in, route, fitted)
-            and come_from(needs, link_loads, fitted, let_in) {
+        if are_lowest(fuse_ratings, route, link_loads, standards)
+            and inflows.add_up(let_in, route, fuse_ratings)
+            and come_from(needs, link_loads, fuse_ratings, let_in) {
           protection.is_protected(wires, pins)
             and is_thinnest(wires, pins, frame, standards)
             and ratings_suit_loads(wires, pins, standards)
         }
       }
     } by {
-      fused_wires_are_sized(wires, route, needs, link_loads, fitted, let_in, frame, standards)
+      fused_wires_are_sized(wires, route, needs, link_loads, fuse_ratings, let_in, frame, standards)
     }
   } else {
     route_is_thinnest(wires, route, pins, link_loads, [], frame, standards)

@@ -131,11 +131,11 @@ spec fn loads_wire_to(route: Route, end: End, load: Int) -> Bool {
 spec fn has_fuse_current(route: Route, end: End, current: Int, standards: Standards) -> Bool {
   opaque
   any link_loads: List<Size> {
-    any fitted: List<FuseRating?> {
+    any fuse_ratings: List<FuseRating?> {
       any let_in: List<Inflow> {
         are_fed(link_loads, route)
-          and are_lowest(fitted, route, link_loads, standards)
-          and inflows.add_up(let_in, route, fitted)
+          and are_lowest(fuse_ratings, route, link_loads, standards)
+          and inflows.add_up(let_in, route, fuse_ratings)
           and any link, inflow in let_in {
             link > 0
               and route.terminals.get(link)?.end == end
@@ -153,17 +153,17 @@ spec fn are_fed(link_loads: [Size], route: Route) -> Bool {
 
 // Each in-line fuse, and nothing else, has the lowest rating that carries its load.
 spec fn are_lowest(
-  fitted: [FuseRating?],
+  fuse_ratings: [FuseRating?],
   route: Route,
   link_loads: [Size],
   standards: Standards,
 ) -> Bool {
-  fitted.size == route.terminals.size == link_loads.size
+  fuse_ratings.size == route.terminals.size == link_loads.size
     and every link, terminal in route.terminals {
       if terminal.end.joint is :fuse(_) {
-        fitted[link] is some(rating) and is_lowest_for(rating, link_loads[link], standards)
+        fuse_ratings[link] is some(rating) and is_lowest_for(rating, link_loads[link], standards)
       } else {
-        fitted[link] is none
+        fuse_ratings[link] is none
       }
     }
 }
