@@ -68,6 +68,6 @@ pub fn between_pins(
 
 fn is_on_one_of(paths: [Bool], fuse: End, frame: Frame) -> Bool {
   fuse.joint is :fuse(toward)
-    and frame.has_path(fuse.point, toward)
-    and paths[max(fuse.point, toward)]
+    and frame.path_joining(fuse.point, toward) is some(path)
+    and paths[path]
 }

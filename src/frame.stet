@@ -39,9 +39,18 @@ pub fn Frame.add_path(
   @areas.push(area else 0)
 }
 
-// Whether one path joins the two points, either way round.
-pub fn Frame.has_path(self, a: Size, b: Size) -> Bool {
-  a != b and @tree.parents.get(max(a, b)) == min(a, b)
+// Returns the one path that joins two points, either way round, as it does an in-line fuse's point
+// and the point that it's toward.
+pub fn Frame.path_joining(self, a: Size, b: Size) -> Size? {
+  claim if result is some(path) { 0 < path < @size() }
+  claim every path in 1..@size() {
+    parent = @tree.parents[path]
+    (result == path) == ((path == a and parent == b) or (path == b and parent == a))
+  }
+
+  // A path goes by the number of the point that it leads to, which comes after its parent.
+  later = max(a, b)
+  if a != b and @tree.parents.get(later) == min(a, b) { later } else { none }
 }
 
 // Whether a signal has pins on both sides of the path that leads to the point `link`.

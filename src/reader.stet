@@ -344,7 +344,9 @@ fn Reader.add_fuse(edit self, name: Str, from: Str, to: Str, at: Statement) {
   signal = @signal_names.find(name, at)
   point = @point_names.find(from, at)
   toward = @point_names.find(to, at)
-  if not @frame.has_path(point, toward) { fail at.mistake("no single path joins {from} and {to}") }
+  if @frame.path_joining(point, toward) is none {
+    fail at.mistake("no single path joins {from} and {to}")
+  }
 
   fuse = End { signal, point, joint: :fuse(toward) }
   if @inline_fuses.has(fuse) {

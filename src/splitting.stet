@@ -7,8 +7,8 @@ import ./tree { Tree }
 pub spec fn is_between(place: End, signal: Size, a: Size, b: Size, frame: Frame) -> Bool {
   place.signal == signal
     and place.joint is :fuse(toward)
-    and frame.has_path(place.point, toward)
-    and frame.tree.separates(max(place.point, toward), a, b)
+    and frame.path_joining(place.point, toward) is some(path)
+    and frame.tree.separates(path, a, b)
 }
 
 // A place is an End where a design could have a fuse, whether or not it does. These are the two
@@ -35,7 +35,8 @@ fn places_between(frame: Frame, from: End, to: End) -> List<End> {
       (after_from.has(place) or before_to.has(place))
         == (is_between(place, from.signal, from.point, to.point, frame)
           and place.joint is :fuse(toward)
-          and max(place.point, toward) > max(near, far))
+          and frame.path_joining(place.point, toward) is some(path)
+          and path > max(near, far))
     }
 
     // The later point can't be above the earlier one, so the way between them takes its path.

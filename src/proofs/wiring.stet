@@ -177,8 +177,7 @@ proof fn passes_what_is_on_the_way(route: Route, frame: Frame, pins: [Terminal],
   require routing.are_at_branches(route.terminals[..route.terminals.size - pins.size], frame, pins)
   claim splitting.passes(route, route.tree.size(), fuse, frame) == is_on_the_way(fuse, pins, frame)
 
-  if fuse.joint is :fuse(toward) and frame.has_path(fuse.point, toward) {
-    path = max(fuse.point, toward)
+  if fuse.joint is :fuse(toward) and frame.path_joining(fuse.point, toward) is some(path) {
     points = routing.points_of(pins)
 
     if splitting.passes(route, route.tree.size(), fuse, frame) {

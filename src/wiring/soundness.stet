@@ -95,8 +95,8 @@ pub spec fn has_one_wire_per_pin(wires: [Wire]) -> Bool {
 // The end is an in-line fuse, on a path that the pins' signal takes.
 spec fn is_on_the_way(end: End, pins: [Terminal], frame: Frame) -> Bool {
   end.joint is :fuse(toward)
-    and frame.has_path(end.point, toward)
-    and frame.carries(max(end.point, toward), routing.points_of(pins))
+    and frame.path_joining(end.point, toward) is some(path)
+    and frame.carries(path, routing.points_of(pins))
 }
 
 // The end is one of the pins, a splice where their signal branches, or a fuse that's on its way.
