@@ -2,6 +2,7 @@
 import ./frame { Frame }
 import ./splitting
 import ./routing { End, Pin, Terminal }
+import ./statements { Source }
 import ./wiring { Standards }
 
 pub data Design {
@@ -16,7 +17,14 @@ pub data Design {
 }
 
 pub data Signal { name: Text, color: Text }
-pub data Connector { name: Text, point: Size, housing: Text, cavities: List<Cavity> = [] }
+
+pub data Connector {
+  name: Text,
+  point: Size,
+  housing: Text,
+  declared: Source,
+  cavities: List<Cavity> = [],
+}
 
 // A cavity with no signal is a spare. An optional one may be left open if it has nothing to join.
 pub data Cavity { name: Text, signal: Size?, is_optional: Bool = false }

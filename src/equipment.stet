@@ -1,13 +1,13 @@
 // Lights, displays, batteries and the like, and the pins that a model gets from them.
 import ./design { Connector, Model, Signal }
 import ./routing { End, Pin, Terminal }
-import ./statements { Statement }
+import ./statements { Source }
 import ./units { FuseRating, Milliamps }
 
 // An item plugs into each connector that it names a pin of.
 pub data Equipment {
   name: Text,
-  declared: Statement,
+  declared: Source,
   draws: Map<Pin, Milliamps> = Map(),
   supplies: Set<Pin> = Set(),
   own_fuses: Map<Pin, FuseRating> = Map(),
@@ -168,7 +168,7 @@ fn users_of(
   items: [Size],
   catalog: [Equipment],
   connectors: [Connector],
-  at: Statement,
+  at: Source,
 ) -> Map<Size, Size> {
   require items.all(item => item < catalog.size)
   claim fails == has_clash(items, catalog)
@@ -234,7 +234,7 @@ pub fn equip(
   items: [Size],
   catalog: [Equipment],
   connectors: [Connector],
-  at: Statement,
+  at: Source,
 ) -> Model {
   claim succeeds == can_equip(items, catalog, connectors)
   claim if succeeds {
@@ -371,7 +371,7 @@ pub fn check_supplies(
   catalog: [Equipment],
   connectors: [Connector],
   signals: [Signal],
-  at: Statement,
+  at: Source,
 ) {
   claim succeeds == states_shared_draws(items, catalog, connectors)
 

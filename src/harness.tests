@@ -2,6 +2,7 @@ import ./design { Cavity, Connector, Signal }
 import ./gauges { Gauge }
 import ./oracle { Sample }
 import ./samples { design_of, pin_at, sample_frame }
+import ./statements { Source }
 import ./units { Milliamps }
 import ./wiring { Standards }
 
@@ -12,7 +13,8 @@ fn scooter(lamp: Milliamps, socket: Size = 1) -> Model {
 }
 
 fn connector_at(point: Size, signal: Size?) -> Connector {
-  Connector { name: "C", point, housing: "X", cavities: [Cavity { name: "1", signal }] }
+  declared = Source { file: "a", line: 1 }
+  Connector { name: "C", point, housing: "X", declared, cavities: [Cavity { name: "1", signal }] }
 }
 
 fn plan_for(models: [Model]) -> List<Group> {

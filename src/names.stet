@@ -38,6 +38,8 @@ pub spec fn Names.size(self) -> Int { @positions.size }
 
 pub fn Names.list(self) -> List<Text> { @positions.keys() }
 
+pub fn Names.name_of(self, position: Size) -> Str { @positions.key_at(position) }
+
 pub fn Names.declare(edit self, name: Str, at: Statement) {
   claim fails == (old self).list().any(each => look_of(each) == look_of(name))
   claim @list() == if fails { (old self).list() } else { (old self).list() + [Text(name)] }
@@ -63,7 +65,7 @@ pub fn Names.find(self, name: Str, at: Statement) -> Size {
 }
 
 test "a name is declared once, before it's used" {
-  at = Statement { file: "a", line: 7, words: [] }
+  at = Statement { source: statements.Source { file: "a", line: 7 }, words: [] }
   var signals = Names.new("signal")
   for name in ["GND", "12V"] { signals.declare(name, at) }
 

@@ -7,7 +7,7 @@ import ./gauges { Gauge }
 import ./names { Names }
 import ./ratings { RatingRow }
 import ./routing { End, Pin }
-import ./statements { Mistake, Statement }
+import ./statements { Mistake, Source, Statement }
 import ./units { Area, FuseRating, Milliamps, Millimeters }
 import ./wiring { Standards }
 
@@ -32,7 +32,13 @@ table Keyword | usage: Str {
 type Block = nothing | connector(Size) | equipment(Size)
 
 // A model as it's written, without the standard equipment, which may be listed later.
-data Listing { name: Text, options: List<Size>, declared: Statement }
+data Listing { name: Text, options: List<Size>, declared: Source }
+
+data InlineFuse { signal: Size, point: Size, toward: Size, declared: Source }
+
+fn InlineFuse.end(self) -> End {
+  End { signal: @signal, point: @point, joint: :fuse(@toward) }
+}
 
 pub type Reader {
   gauges: List<Gauge> = [],
@@ -44,10 +50,10 @@ pub type Reader {
   point_names: Names,
   signals: List<Signal> = [],
   signal_names: Names,
-  inline_fuses: Map<End, Statement> = Map(),
+  inline_fuses: List<InlineFuse> = [],
+  fuse_ends: Set<End> = Set(),  // These find a fuse that's stated twice.
   connectors: List<Connector> = [],
   connector_names: Names,
-  connector_lines: List<Statement> = [],
   pin_names: Names,
   catalog: List<Equipment> = [],
   equipment_names: Names,
@@ -58,7 +64,6 @@ pub type Reader {
 }
   claim @frame.size() == max(@point_names.size(), 1) and @signals.size == @signal_names.size()
   claim design.are_placed(@connectors, @frame.size(), @signals.size)
-  claim @connector_lines.size == @connectors.size
 
   // Otherwise a draw or a supply could be on a pin that no model has, and be lost.
   claim every item in @catalog {
@@ -103,7 +108,7 @@ spec fn Reader.is_complete(self) -> Bool {
     and not @listings.is_empty()
     and @catalog.all(item => item.is_valid(@connectors))
     and (every connector in 0..@connectors.size { equipment.is_used(connector, @catalog) })
-    and (every fuse, _ in @inline_fuses { design.lies_between_pins(fuse, @frame, @connectors) })
+    and (every fuse in @inline_fuses { design.lies_between_pins(fuse.end(), @frame, @connectors) })
     and every listing in @listings {
       equipment.can_equip(@standard + listing.options, @catalog, @connectors)
         and equipment.states_shared_draws(@standard + listing.options, @catalog, @connectors)
@@ -122,7 +127,7 @@ pub fn Reader.finish(self) -> Design {
   claim if succeeds {
     result.frame == @frame
       and result.signals == @signals
-      and result.inline_fuses == @inline_fuses.keys()
+      and result.inline_fuses == @inline_fuses.map(fuse => fuse.end())
       and result.connectors == @connectors
       and result.standards.gauges == @gauges
       and result.standards.ratings == @ratings
@@ -174,7 +179,7 @@ pub fn Reader.finish(self) -> Design {
     signals: @signals,
     connectors: @connectors,
     models,
-    inline_fuses: @inline_fuses.keys(),
+    inline_fuses: @inline_fuses.map(fuse => fuse.end()),
     has_fuses: not @inline_fuses.is_empty() or @catalog.any(item => not item.own_fuses.is_empty()),
   }
 }
@@ -186,7 +191,7 @@ fn Reader.check_connectors_are_used(self) {
   used = equipment.used_connectors(@catalog)
   for position, connector in @connectors {
     if not used.has(position) {
-      fail @connector_lines[position].mistake(
+      fail connector.declared.mistake(
         "no equipment names a pin of connector {connector.name}, so it would be in no harness"
       )
     }
@@ -195,14 +200,15 @@ fn Reader.check_connectors_are_used(self) {
 
 fn Reader.check_fuses_could_be_fitted(self) {
   claim succeeds
-    == every fuse, _ in @inline_fuses { design.lies_between_pins(fuse, @frame, @connectors) }
+    == every fuse in @inline_fuses { design.lies_between_pins(fuse.end(), @frame, @connectors) }
 
-  between_pins = fittable.between_pins(@inline_fuses.keys(), @frame, @connectors, @signals.size)
-  for fuse, at in @inline_fuses {
-    if not between_pins.has(fuse) {
-      place = at.words[2..].join(" ")
-      fail at.mistake(
-        "the fuse {place} could never be fitted, since {@signals[fuse.signal].name} doesn't have a pin on each side of that path"
+  ends = @inline_fuses.map(fuse => fuse.end())
+  between_pins = fittable.between_pins(ends, @frame, @connectors, @signals.size)
+  for fuse in @inline_fuses {
+    if not between_pins.has(fuse.end()) {
+      fail fuse.declared.mistake(
+        "the fuse at {@point_names.name_of(fuse.point)} toward {@point_names.name_of(fuse.toward)} "
+          + "could never be fitted, since {@signals[fuse.signal].name} doesn't have a pin on each side of that path"
       )
     }
   }
@@ -348,19 +354,23 @@ fn Reader.add_fuse(edit self, name: Str, from: Str, to: Str, at: Statement) {
     fail at.mistake("no single path joins {from} and {to}")
   }
 
-  fuse = End { signal, point, joint: :fuse(toward) }
-  if @inline_fuses.has(fuse) {
+  fuse = InlineFuse { signal, point, toward, declared: at.source }
+  if not @fuse_ends.add(fuse.end()) {
     fail at.mistake("the fuse at {from} toward {to} on {name} is stated twice")
   }
 
-  @inline_fuses[fuse] = at
+  @inline_fuses.push(fuse)
 }
 
 fn Reader.add_connector(edit self, name: Str, point: Str, housing: Str, at: Statement) {
   @connector_names.declare(name, at)
   @block = :connector(@connectors.size)
-  @connectors.push(Connector { name, point: @point_names.find(point, at), housing })
-  @connector_lines.push(at)
+  @connectors.push(Connector {
+    name,
+    point: @point_names.find(point, at),
+    housing,
+    declared: at.source,
+  })
 }
 
 fn Reader.add_cavity(
@@ -385,7 +395,7 @@ fn Reader.add_cavity(
 fn Reader.add_equipment(edit self, name: Str, at: Statement) {
   @equipment_names.declare(name, at)
   @block = :equipment(@catalog.size)
-  @catalog.push(Equipment { name, declared: at })
+  @catalog.push(Equipment { name, declared: at.source })
 }
 
 fn Reader.find_pin(self, word: Str, at: Statement) -> Pin {
@@ -447,5 +457,5 @@ fn Reader.add_model(edit self, name: Str, options: [Text], at: Statement) {
   }
 
   @model_names.declare(name, at)
-  @listings.push(Listing { name, options: @find_equipment(options, at), declared: at })
+  @listings.push(Listing { name, options: @find_equipment(options, at), declared: at.source })
 }

@@ -300,7 +300,7 @@ test "a rating is above 0A, is stated once, and carries no more than itself" {
 
 test "an in-line fuse is stated once, at one end of a path" {
   both = "fuse 12V at stem toward deck\nfuse 12V at deck toward stem"
-  fuses = reader_of("{both}\nfuse GND at deck toward stem").inline_fuses.keys()
+  fuses = reader_of("{both}\nfuse GND at deck toward stem").inline_fuses
   expect fuses.map(fuse => (fuse.signal, fuse.point)) == [(0, 1), (0, 0), (1, 0)]
   expect mistake_in("{both}\n{both}") == "a:15: the fuse at stem toward deck on 12V is stated twice"
   expect mistake_in("fuse 12V at deck toward deck") == "a:13: no single path joins deck and deck"

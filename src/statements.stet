@@ -1,7 +1,11 @@
 // Splits a design file into statements, one for each line that isn't blank or a comment.
 import unicode
 
-pub data Statement { file: Text, line: Int, words: List<Text> }
+// A line of a design's file. Whatever may be refused after its line is read keeps one as
+// `declared`.
+pub data Source { file: Text, line: Int }
+
+pub data Statement { source: Source, words: List<Text> }
 
 // Something wrong with a design. The message says where, if it's in one line.
 pub data Mistake { message: Text }
@@ -10,7 +14,9 @@ fn mistake_at(file: Str, line: Int, message: Str) -> Mistake {
   Mistake { message: "{file}:{line}: {message}" }
 }
 
-pub fn Statement.mistake(self, message: Str) -> Mistake { mistake_at(@file, @line, message) }
+pub fn Source.mistake(self, message: Str) -> Mistake { mistake_at(@file, @line, message) }
+
+pub fn Statement.mistake(self, message: Str) -> Mistake { @source.mistake(message) }
 
 // Any Unicode space ends a word, since Chinese keyboards type a wide one. A comment begins only at
 // a # that starts the line's first word, or is a word by itself.
@@ -82,7 +88,9 @@ pub fn split(file: Str, contents: [u8]) -> List<Statement> {
       fail mistake_at(file, line, "this line has a control character")
     }
 
-    if not words.is_empty() { statements.push(Statement { file, line, words }) }
+    if not words.is_empty() {
+      statements.push(Statement { source: Source { file, line }, words })
+    }
   }
 
   if whole_size < body.size {
@@ -98,7 +106,7 @@ pub fn split(file: Str, contents: [u8]) -> List<Statement> {
 
 test "comments, blank lines, wide spaces and a byte-order mark are skipped" {
   found = split("a", "\u{feff}# frame\r\n\r\n  pin\u{3000}1\t前灯#2 # note\r\nend\n")
-  expect found.map(statement => statement.line) == [3, 4]
+  expect found.map(statement => statement.source.line) == [3, 4]
   expect found.map(statement => statement.words.join("|")) == ["pin|1|前灯#2", "end"]
 }
 
