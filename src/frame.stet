@@ -4,8 +4,12 @@ part proofs/frame
 import ./tree { Tree }
 import ./units { Area, Millimeters }
 
+// A path's slack is added to every wire that takes it, as across a folding joint. `area` is the
+// wire size that it names, if any.
+pub data CablePath { length: Millimeters, slack: Millimeters = 0, area: Area? = none }
+
 // A point is a node of `tree`. Each list has an entry for each point, which is about the path from
-// its parent. A path's slack is added to every wire that takes it, as across a folding joint.
+// its parent.
 pub type Frame {
   pub readonly tree: Tree,
   pub readonly lengths: List<Size>,
@@ -24,19 +28,13 @@ pub fn Frame.new() -> Frame {
 pub fn Frame.size(self) -> Size { @tree.size() }
 
 // Adds a path to a new point, which gets the next number.
-pub fn Frame.add_path(
-  edit self,
-  from: Size,
-  length: Millimeters,
-  slack: Millimeters,
-  area: Area? = none,
-) {
+pub fn Frame.add_path(edit self, from: Size, path: CablePath) {
   require from < @size()
 
   @tree.add(from)
-  @lengths.push(length)
-  @slacks.push(slack)
-  @areas.push(area else 0)
+  @lengths.push(path.length)
+  @slacks.push(path.slack)
+  @areas.push(path.area else 0)
 }
 
 // Returns the one path that joins two points, either way round, as it does an in-line fuse's point

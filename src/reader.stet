@@ -2,7 +2,7 @@
 import ./design { Cavity, Connector, Design, Model, Signal }
 import ./equipment { Equipment }
 import ./fittable
-import ./frame { Frame }
+import ./frame { CablePath, Frame }
 import ./gauges { Gauge }
 import ./names { Names }
 import ./ratings { RatingRow }
@@ -237,13 +237,7 @@ fn Reader.add(edit self, at: Statement) {
     ["slack", "pin", length] => set_slack(edit @pin_slack, length, at)
     ["slack", "splice", length] => set_slack(edit @splice_slack, length, at)
     ["slack", "fuse", length] => set_slack(edit @fuse_slack, length, at)
-    ["path", from, to, length] => @add_path(from, to, read_length(length, at), 0, none, at)
-    ["path", from, to, length, "slack", slack] =>
-      @add_path(from, to, read_length(length, at), read_length(slack, at), none, at)
-    ["path", from, to, length, "size", area] =>
-      @add_path(from, to, read_length(length, at), 0, @find_area(area, at), at)
-    ["path", from, to, length, "slack", slack, "size", area] =>
-      @add_path(from, to, read_length(length, at), read_length(slack, at), @find_area(area, at), at)
+    ["path", from, to, length, ..] => @add_path(from, to, @read_path(length, at.words[4..], at), at)
     ["signal", name, color] => @add_signal(name, color, at)
     ["fuse", signal, "at", point, "toward", next] => @add_fuse(signal, point, next, at)
     ["connector", name, "at", point, "housing", housing] => @add_connector(name, point, housing, at)
@@ -257,9 +251,11 @@ fn Reader.add(edit self, at: Statement) {
     ["fused", rating, _, ..] => @add_fused(read_fuse_rating(rating, at), at.words[2..], at)
     ["standard", _, ..] => @standard.append(@find_equipment(at.words[1..], at))
     ["model", name, ..] => @add_model(name, at.words[2..], at)
-    else => fail at.mistake("expected {keyword.usage}")
+    else => fail malformed(keyword, at)
   }
 }
+
+fn malformed(keyword: Keyword, at: Statement) -> Mistake { at.mistake("expected {keyword.usage}") }
 
 fn read_length(word: Str, at: Statement) -> Millimeters {
   units.read_length(word) else fail at.mistake(
@@ -321,15 +317,25 @@ fn Reader.find_area(self, word: Str, at: Statement) -> Area {
   area
 }
 
-fn Reader.add_path(
-  edit self,
-  from: Str,
-  to: Str,
-  length: Millimeters,
-  slack: Millimeters,
-  area: Area?,
-  at: Statement,
-) {
+// If `words` begin with `label` and a value, returns that value. It returns the words that are left
+// too.
+fn split_option(label: Str, words: [Text]) -> (Str?, [Text]) {
+  if words is [first, value, ..] and first == label { (value, words[2..]) } else { (none, words) }
+}
+
+// Reads a `path` line's length, and the slack and the size that may follow it.
+fn Reader.read_path(self, length: Str, options: [Text], at: Statement) -> CablePath {
+  (slack, after_slack) = split_option("slack", options)
+  (size, after_size) = split_option("size", after_slack)
+  if not after_size.is_empty() { fail malformed(:path, at) }
+
+  var path = CablePath { length: read_length(length, at) }
+  if slack is some(word) { path.slack = read_length(word, at) }
+  if size is some(word) { path.area = @find_area(word, at) }
+  path
+}
+
+fn Reader.add_path(edit self, from: Str, to: Str, path: CablePath, at: Statement) {
   if @point_names.is_empty() { @point_names.declare(from, at) }
 
   start = @point_names.find(from, at)
@@ -338,7 +344,7 @@ fn Reader.add_path(
   }
 
   @point_names.declare(to, at)
-  @frame.add_path(start, length, slack, area)
+  @frame.add_path(start, path)
 }
 
 fn Reader.add_signal(edit self, name: Str, color: Str, at: Statement) {

@@ -356,6 +356,17 @@ test "a path may end with a size, after its slack if it has any" {
   }
 }
 
+test "a path's first mistake is in its form, then its numbers in order, and then its points" {
+  (ending, start) = each(
+    ("1x slack 2x size 3x more", "expected path "),
+    ("1x slack 2x size 3x", "1x isn't a length"),
+    ("1mm slack 2x size 3x", "2x isn't a length"),
+    ("1mm slack 2mm size 3x", "3x isn't an area"),
+    ("1mm slack 2mm size 0.5mm2", "point moon hasn't been declared"),
+  )
+  expect mistake_in("path moon deck {ending}").starts_with("a:13: {start}")
+}
+
 test "a path's size is the area of an earlier gauge" {
   path = each("path deck tail 1mm", "path deck tail 1mm slack 3mm")
   expect mistake_in("{path} size 0.60mm2")

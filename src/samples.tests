@@ -1,6 +1,6 @@
 // A small frame and its pins, and other helpers for the tests of several modules.
 import ./design { Design }
-import ./frame { Frame }
+import ./frame { CablePath, Frame }
 import ./reader { Reader }
 import ./routing { End, Pin, Route, Terminal }
 import ./units { FuseRating, Milliamps }
@@ -10,10 +10,10 @@ import ./units { FuseRating, Milliamps }
 //                        +---3--- 3     This path has 50 mm of slack.
 pub fn sample_frame() -> Frame {
   var frame = Frame.new()
-  frame.add_path(0, 100, 0)
-  frame.add_path(1, 20, 0)
-  frame.add_path(1, 3, 50)
-  frame.add_path(0, 4000, 0)
+  frame.add_path(0, CablePath { length: 100 })
+  frame.add_path(1, CablePath { length: 20 })
+  frame.add_path(1, CablePath { length: 3, slack: 50 })
+  frame.add_path(0, CablePath { length: 4000 })
   frame
 }
 

@@ -1,3 +1,4 @@
+import ./frame { CablePath }
 import ./samples { fuse_at, fused_at, pin_at, sample_frame }
 import ./units { Area }
 
@@ -119,7 +120,7 @@ test "a piece of no length is refused" {
 // The sample frame, with one more path. That's from point 3 to point 5, and names `area`.
 fn areas_for(pins: [Terminal], area: Area, inline_fuses: [End] = []) -> List<Area> {
   var frame = sample_frame()
-  frame.add_path(3, 0, 0, area)
+  frame.add_path(3, CablePath { length: 0, area })
 
   // Neither of these is rated as high as the gauge below it.
   var tables = standards()
