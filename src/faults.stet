@@ -19,7 +19,7 @@ fn wire_name(design: Design, from: End, to: End) -> Text {
 
 fn lack_of_gauge(design: Design, from: End, to: End) -> Text {
   area = design.frame.tree.heaviest(design.frame.areas, from.point, to.point)
-  if area == 0 { return "no gauge is rated for that" }
+    else return "no gauge is rated for that"
 
   "no gauge is rated for that at or above its path's size of {units.show(area)}mm2"
 }

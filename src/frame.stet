@@ -14,7 +14,7 @@ pub type Frame {
   pub readonly tree: Tree,
   pub readonly lengths: List<Size>,
   pub readonly slacks: List<Size>,
-  pub readonly areas: List<Size>,  // The wire size that a path names, or 0 if it names none.
+  pub readonly areas: List<Size?>,
 }
   claim @lengths.size == @tree.size()
     and @slacks.size == @tree.size()
@@ -22,7 +22,7 @@ pub type Frame {
 
 // Returns a frame that has only its first point.
 pub fn Frame.new() -> Frame {
-  Frame { tree: Tree.new(), lengths: [0], slacks: [0], areas: [0] }
+  Frame { tree: Tree.new(), lengths: [0], slacks: [0], areas: [none] }
 }
 
 pub fn Frame.size(self) -> Size { @tree.size() }
@@ -34,7 +34,7 @@ pub fn Frame.add_path(edit self, from: Size, path: CablePath) {
   @tree.add(from)
   @lengths.push(path.length)
   @slacks.push(path.slack)
-  @areas.push(path.area else 0)
+  @areas.push(path.area)
 }
 
 // Returns the one path that joins two points, either way round, as it does an in-line fuse's point

@@ -343,7 +343,7 @@ test "an in-line fuse needs a pin of its signal on each side, which a later file
 test "a path may end with a size, after its slack if it has any" {
   frame =
     reader_of("path deck size 1mm size 0.50mm2\npath size slack 2mm slack 3mm size 0.5mm2").frame
-  expect frame.areas == [0, 0, 500, 500]
+  expect frame.areas == [none, none, 500, 500]
   expect frame.lengths == [0, 300, 1, 2] and frame.slacks == [0, 60, 0, 3]
   for ending in [
     "size",

@@ -69,27 +69,33 @@ proof fn climb_one_link(tree: Tree, weights: [Size], later: Size, earlier: Size)
     == weights[later] + tree.weight_between(weights, tree.parents[later], earlier)
 }
 
-// No link on the way between two nodes weighs more than `limit`.
-pub spec fn Tree.stays_within(self, weights: [Size], a: Int, b: Int, limit: Int) -> Bool {
-  every link, weight in weights { weight <= limit or not @separates(link, a, b) }
+// No link on the way between two nodes weighs more than `limit`. A link needn't have a weight.
+pub spec fn Tree.stays_within(self, weights: [Size?], a: Int, b: Int, limit: Int) -> Bool {
+  every link, weight in weights { is_within(weight, limit) or not @separates(link, a, b) }
 }
 
-// Returns the greatest weight among the links between two nodes, or 0 if they're the same node.
-pub fn Tree.heaviest(self, weights: [Size], from: Size, to: Size) -> Size {
-  require weights.size == @size() and from < @size() and to < @size()
-  claim every limit: Size { @stays_within(weights, from, to, limit) == (result <= limit) }
+spec fn is_within(weight: Size?, limit: Int) -> Bool {
+  if weight is some(known) { known <= limit }
+}
 
-  var later = max(from, to), earlier = min(from, to), greatest: Size = 0
+// Returns the greatest weight among the links between two nodes, or none if none of them has one.
+pub fn Tree.heaviest(self, weights: [Size?], from: Size, to: Size) -> Size? {
+  require weights.size == @size() and from < @size() and to < @size()
+  claim every limit: Size {
+    @stays_within(weights, from, to, limit) == is_within(result, limit)
+  }
+
+  var later = max(from, to), earlier = min(from, to), greatest: Size? = none
   while later != earlier {
     invariant earlier <= later < @size()
     invariant every limit: Size {
       @stays_within(weights, from, to, limit)
-        == (greatest <= limit and @stays_within(weights, later, earlier, limit))
+        == (is_within(greatest, limit) and @stays_within(weights, later, earlier, limit))
     }
 
     proof climb_within(self, weights, later, earlier)
 
-    greatest = max(greatest, weights[later])
+    if weights[later] is some(weight) { greatest = max(greatest else weight, weight) }
     parent = @parents[later]
     later = max(parent, earlier)
     earlier = min(parent, earlier)
@@ -98,11 +104,11 @@ pub fn Tree.heaviest(self, weights: [Size], from: Size, to: Size) -> Size {
   greatest
 }
 
-proof fn climb_within(tree: Tree, weights: [Size], later: Size, earlier: Size) {
+proof fn climb_within(tree: Tree, weights: [Size?], later: Size, earlier: Size) {
   require weights.size == tree.size() and earlier < later < tree.size()
   claim every limit: Size {
     tree.stays_within(weights, later, earlier, limit)
-      == (weights[later] <= limit
+      == (is_within(weights[later], limit)
         and tree.stays_within(weights, tree.parents[later], earlier, limit))
   }
 }

@@ -18,11 +18,13 @@ test "a distance counts just the links between the two nodes" {
 }
 
 test "the heaviest link is one of those between the two nodes" {
-  weights: List<Size> = [9000, 500, 20, 300, 40]
+  weights: List<Size?> = [9000, 500, 20, 300, 40]
   expect sample().heaviest(weights, 2, 4) == 40
   expect sample().heaviest(weights, 3, 2) == 500
   expect sample().heaviest(weights, 0, 3) == 300
-  expect sample().heaviest(weights, 1, 1) == 0
+  expect sample().heaviest(weights, 1, 1) is none
+  expect sample().heaviest([9000, none, 20, none, none], 3, 2) == 20
+  expect sample().heaviest([9000, none, 20, none, none], 3, 4) is none
 }
 
 test "a node's total covers it and everything under it" {
