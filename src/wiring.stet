@@ -219,7 +219,7 @@ pub fn wire_signal(
   standards: Standards,
   signal: Size,
   pins: [Terminal],
-  inline_fuses: [End] = [],
+  inline_fuses: [End],
 ) -> Net {
   require every pin in pins { pin.end.signal == signal and pin.end.point < frame.size() }
   proved require are_distinct(pins) and pins.all(pin => pin.end.joint is :pin(_))

@@ -13,9 +13,11 @@ fn standards() -> Standards {
   }
 }
 
-fn wires_for(pins: [Terminal]) -> List<Wire> {
-  wire_signal(sample_frame(), standards(), 0, pins).wires
+fn net_for(pins: [Terminal], inline_fuses: [End]) -> Net {
+  wire_signal(sample_frame(), standards(), 0, pins, inline_fuses)
 }
+
+fn wires_for(pins: [Terminal]) -> List<Wire> { net_for(pins, []).wires }
 
 test "a wire gets the slack of both its ends, and of the paths that it takes" {
   wires = wires_for([pin_at(4, 0), pin_at(2, 1), pin_at(3, 2)])
@@ -44,14 +46,15 @@ test "a load that no wire in the table can carry is refused" {
 
 test "a wire of no length is refused" {
   tight = Standards { ..standards(), pin_slack: 0 }
-  expect wire_signal(sample_frame(), tight, 0, [pin_at(2, 0), pin_at(2, 1)]) fails :no_length(_, _)
+  pins = [pin_at(2, 0), pin_at(2, 1)]
+  expect wire_signal(sample_frame(), tight, 0, pins, []) fails :no_length(_, _)
 }
 
 fn Net.fuse_currents(self) -> List<Size?> { @currents.map(each => each.fuse_current) }
 
 test "a wire is sized for the fuses on its stronger side" {
   pins = [fused_at(4, 0, 5000), fused_at(2, 1, 300), pin_at(3, 2, 300)]
-  net = wire_signal(sample_frame(), standards(), 0, pins)
+  net = net_for(pins, [])
   expect net.fuse_currents() == [5000, 5000, 5300]
   expect net.wires.map(wire => wire.gauge.area) == [350, 350, 1500]
 }
@@ -75,10 +78,6 @@ test "a pin's fuse may carry exactly its rating, in either direction" {
 
 test "a lone pin has no wire for its fuse to be too large or too small for" {
   expect wires_for([fused_at(4, 0, each(1, 99_000), 900)]).is_empty()
-}
-
-fn net_for(pins: [Terminal], inline_fuses: [End]) -> Net {
-  wire_signal(sample_frame(), standards(), 0, pins, inline_fuses)
 }
 
 test "each piece of a split wire has its own length and thickness, and the same load" {

@@ -53,7 +53,7 @@ pub spec fn Wire.leaves(self, part: [End]) -> Bool { part.has(@from) != part.has
 pub spec fn Wire.ends_at(self, end: End) -> Bool { @from == end or @to == end }
 
 // However the ends are divided in two, if that parts two pins, then some wire crosses the divide.
-pub spec fn joins_all(wires: [Wire], pins: [Terminal]) -> Bool {
+spec fn joins_all(wires: [Wire], pins: [Terminal]) -> Bool {
   every part: List<End> {
     if pins.any(pin => part.has(pin.end)) and pins.any(pin => not part.has(pin.end)) {
       wires.any(wire => wire.leaves(part))
@@ -62,13 +62,13 @@ pub spec fn joins_all(wires: [Wire], pins: [Terminal]) -> Bool {
 }
 
 // Whether no wire but the one at `only` leads out of `part`.
-pub spec fn is_only_way_in(wires: [Wire], only: Int, part: [End]) -> Bool {
+spec fn is_only_way_in(wires: [Wire], only: Int, part: [End]) -> Bool {
   every at, wire in wires { at == only or not wire.leaves(part) }
 }
 
 // Each wire is the only way between its two ends, so none is doubled or lies on a loop, and
 // `is_thick_enough` speaks of them all.
-pub spec fn has_no_loop(wires: [Wire]) -> Bool {
+spec fn has_no_loop(wires: [Wire]) -> Bool {
   every at in 0..wires.size { is_bridge(wires, at) }
 }
 
@@ -79,7 +79,7 @@ spec fn is_bridge(wires: [Wire], at: Int) -> Bool {
 }
 
 // Two wires only ever meet at a splice, or at the in-line fuse between one piece and the next.
-pub spec fn has_one_wire_per_pin(wires: [Wire]) -> Bool {
+spec fn has_one_wire_per_pin(wires: [Wire]) -> Bool {
   opaque
   every later in 0..wires.size {
     every earlier in 0..later {
@@ -132,18 +132,18 @@ spec fn slack_between(from: End, to: End, frame: Frame, standards: Standards) ->
   })
 }
 
-pub spec fn has_stated_length(wire: Wire, frame: Frame, standards: Standards) -> Bool {
+spec fn has_stated_length(wire: Wire, frame: Frame, standards: Standards) -> Bool {
   wire.slack == slack_between(wire.from, wire.to, frame, standards)
     and wire.length == path_between(wire.from, wire.to, frame) + wire.slack
     and wire.length > 0
 }
 
-pub spec fn drawn_in(part: [End], pins: [Terminal]) -> Int {
+spec fn drawn_in(part: [End], pins: [Terminal]) -> Int {
   pins.sum(pin => if part.has(pin.end) { pin.draws } else { 0 })
 }
 
 // A wire that's the only way from a supply to some pins is rated for all that they draw together.
-pub spec fn is_thick_enough(wires: [Wire], pins: [Terminal]) -> Bool {
+spec fn is_thick_enough(wires: [Wire], pins: [Terminal]) -> Bool {
   every part: List<End> {
     every at, wire in wires {
       if is_only_way_in(wires, at, part)
@@ -182,12 +182,7 @@ spec fn is_thinnest_for(wire: Wire, current: Int, frame: Frame, standards: Stand
 
 // Any thinner wire from the table would be below a path's size, overloaded, or rated below its fuse
 // current.
-pub spec fn is_thinnest(
-  wires: [Wire],
-  pins: [Terminal],
-  frame: Frame,
-  standards: Standards,
-) -> Bool {
+spec fn is_thinnest(wires: [Wire], pins: [Terminal], frame: Frame, standards: Standards) -> Bool {
   every at, wire in wires {
     every gauge in standards.gauges {
       if gauge.area < wire.gauge.area and meets_sizes(gauge, wire.from, wire.to, frame) {
