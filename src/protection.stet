@@ -2,6 +2,7 @@
 part proofs/protection
 
 import ./inflows { Inflow }
+import ./proofs/lists
 import ./routing { End, Terminal }
 import ./units { FuseRating }
 import ./wiring { Wire }

@@ -32,6 +32,8 @@ fn is_date_in_words(name: Str) -> Bool {
     or units.chars.all(char => char is '年' | '月' | '日' | '时' | '分' | '秒')
 }
 
+// Whether the CSV writer would put a ' in front of the name by itself. It has no call that says so,
+// and a copy of its rules here could drift from them, so this writes a trial row and looks.
 fn writer_marks(name: Str, format: csv.ColumnFormat) -> Bool {
   var writer = csv.Writer.for_people(',', [format])
   writer.write_row([Text(name)])

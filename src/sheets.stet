@@ -32,10 +32,10 @@ data Labels {
 
 spec fn all_wires(group: Group) -> [Wire] { group.harness.nets.flat_map(net => net) }
 
-// A splice's or a fuse's name gives its place, so no two are the same. That would join their
+// A splice's or a fuse's name gives its position, so no two are the same. That would join their
 // signals.
-spec fn are_numbered(splices: Map<End, Text>) -> Bool {
-  every at, entry in splices.entry_list() {
+spec fn are_numbered(names: Map<End, Text>) -> Bool {
+  every at, entry in names.entry_list() {
     entry.value.size > 0 and parsed_int(entry.value.bytes[1..]) == at + 1
   }
 }

@@ -1,4 +1,5 @@
-// Why a signal with three pins has to branch somewhere.
+// Why counting the pins under each point tells where a signal goes, why one with three pins has to
+// branch somewhere, and why it can't branch on a side of a path where it has no pin.
 part of frame
 
 spec fn count_under(tree: Tree, points: [Size], top: Int) -> Int {
