@@ -66,9 +66,8 @@ pub fn of_links(route: Route, fuse_ratings: [FuseRating?]) -> List<Inflow> {
   // What each terminal sends up its own link, and what all the links below it bring.
   var upward = List<Size>.filled(size, 0), from_below = List<Size>.filled(size, 0)
   for link in reverse 1..size {
-    // The links that are done have sent their currents up, and the others have sent nothing yet.
+    // The links that are done have sent their currents up.
     invariant every node in 0..size { from_below[node] == sent_up_to(node, upward, route) }
-    invariant every node in 0..link { upward[node] == 0 }
     invariant every node in link..size {
       upward[node] == let_out(from_below[node], fuse_ratings[node], route.terminals[node].own_fuse)
     }

@@ -146,29 +146,6 @@ proof fn split_is_route_for(split: Route, whole: Route, pins: [Terminal], inline
   pins_are_not_fuses(split.terminals)
 }
 
-// If no link of the route takes the frame's `path`, all its terminals are on one side of that.
-proof fn stays_on_one_side(route: Route, frame: Frame, path: Int, node: Int) {
-  require 0 <= node < route.terminals.size == route.tree.size()
-  require every link in 1..route.tree.size() {
-    not frame.tree.separates(
-      path,
-      route.terminals[route.tree.parents[link]].end.point,
-      route.terminals[link].end.point,
-    )
-  }
-
-  decreases node
-  claim not frame.tree.separates(
-    path,
-    route.terminals[node].end.point,
-    route.terminals[0].end.point,
-  )
-
-  if node > 0 {
-    stays_on_one_side(route, frame, path, route.tree.parents[node])
-  }
-}
-
 proof fn passes_what_is_on_the_way(route: Route, frame: Frame, pins: [Terminal], fuse: End) {
   require ends_with(route, pins) and route.terminals.size == route.tree.size()
   require route.terminals.all(
@@ -189,8 +166,6 @@ proof fn passes_what_is_on_the_way(route: Route, frame: Frame, pins: [Terminal],
     } else {
       prove every node, terminal in route.terminals {
         not frame.tree.separates(path, terminal.end.point, route.terminals[0].end.point)
-      } by {
-        stays_on_one_side(route, frame, path, node)
       }
     }
   }
@@ -342,11 +317,6 @@ proof fn route_has_its_fuses(
   claim has_its_fuses(wires, pins, inline_fuses, frame)
 }
 
-proof fn route_has_fuse(wires: [Wire], route: Route, pins: [Terminal]) {
-  require builds(wires, route, pins)
-  claim protection.has_fuse(wires, pins) == route.has_fuse()
-}
-
 // Each wire has the rating of the terminal that it runs to.
 spec fn has_ratings(wires: [Wire], fuse_ratings: [FuseRating?]) -> Bool {
   fuse_ratings.size == wires.size + 1
@@ -373,11 +343,6 @@ proof fn brought_alike(wires: [Wire], route: Route, let_in: [Inflow], node: Int,
   require 0 <= node <= wires.size == let_in.size - 1
   claim protection.brought_to(route.terminals[node].end, except, let_in[1..], wires)
     == inflows.brought_to(node, except + 1, let_in, route)
-
-  prove every at, wire in wires {
-    (wire.to == route.terminals[node].end) == (at + 1 == node)
-      and (wire.from == route.terminals[node].end) == (route.tree.parents[at + 1] == node)
-  }
 }
 
 proof fn route_has_inflows(
@@ -577,7 +542,6 @@ proof fn fused_wires_are_sized(
   claim ratings_suit_loads(wires, pins_of(route), standards)
 
   pins = pins_of(route)
-  route_has_fuse(wires, route, pins)
   route_has_inflows(wires, route, pins, fuse_ratings, let_in)
   protection.rated_wires_are_protected(wires, pins, let_in[1..])
   route_is_thinnest(wires, route, pins, link_loads, let_in[1..], frame, standards)
@@ -600,7 +564,6 @@ proof fn made_wires_are_sized(
   pins = pins_of(route)
   route_is_thick_enough(wires, route, pins, link_loads)
   route_spares_own_fuses(wires, route, pins, link_loads)
-  route_has_fuse(wires, route, pins)
   if route.has_fuse() {
     prove every fuse_ratings: List<FuseRating?> {
       every let_in: List<Inflow> {
