@@ -2,7 +2,6 @@
 part proofs/protection
 
 import ./inflows { Inflow }
-import ./proofs/lists
 import ./routing { End, Terminal }
 import ./units { FuseRating }
 import ./wiring { Wire }

@@ -6,7 +6,6 @@ import ./splitting
 import ./gauges { Gauge }
 import ./inflows { Inflow }
 import ./loads
-import ./proofs/lists
 import ./protection
 import ./ratings { RatingRow }
 import ./routing { End, Route, Terminal, are_distinct }

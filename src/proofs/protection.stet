@@ -99,7 +99,7 @@ proof fn outward_flow_is_limited(
 }
 
 pub proof fn rated_wires_are_protected(wires: [Wire], pins: [Terminal], let_in: List<Inflow>) {
-  require run_outward(wires) and let_in.size <= lists.max_size
+  require run_outward(wires)
   require are_inflows(let_in, wires, pins) and are_rated_for(wires, let_in)
   require wires.all(wire => wire.fuse_rating is none or wire.to.joint is :fuse(_))
   require pins.all(

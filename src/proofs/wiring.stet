@@ -205,9 +205,7 @@ proof fn route_has_one_wire_per_pin(wires: [Wire], route: Route, pins: [Terminal
 }
 
 proof fn part_shows_load(wires: [Wire], at: Int, pins: [Terminal], rating: Int, part: List<End>) {
-  require part.size <= lists.max_size
-    and is_only_way_in(wires, at, part)
-    and drawn_in(part, pins) > rating
+  require is_only_way_in(wires, at, part) and drawn_in(part, pins) > rating
   require pins.any(pin => pin.is_supply and not part.has(pin.end))
   claim feeds_more_than(wires, at, pins, rating)
 }
@@ -266,7 +264,6 @@ proof fn route_is_thinnest(
   standards: Standards,
 ) {
   require builds(wires, route, pins) and are_fed(link_loads, route)
-  require let_in.size <= lists.max_size
   require let_in.is_empty()
     or (protection.has_fuse(wires, pins) and protection.are_inflows(let_in, wires, pins))
   require every at, wire in wires {
@@ -512,7 +509,6 @@ proof fn needs_have_fuse_currents(
   standards: Standards,
 ) {
   require are_fed(link_loads, route) and are_needs(needs, route, link_loads, standards)
-  require link_loads.size <= lists.max_size
   claim every link in 1..needs.size {
     if needs[link].currents.fuse_current is some(current) {
       has_fuse_current(route, route.terminals[link].end, current, standards)
@@ -536,7 +532,7 @@ proof fn fused_wires_are_sized(
     and route.terminals.all(pin => not pin.is_supply or pin.own_fuse is not none)
   require are_lowest(fuse_ratings, route, link_loads, standards)
     and inflows.add_up(let_in, route, fuse_ratings)
-  require come_from(needs, link_loads, fuse_ratings, let_in) and let_in.size <= lists.max_size
+  require come_from(needs, link_loads, fuse_ratings, let_in)
   claim protection.is_protected(wires, pins_of(route))
   claim is_thinnest(wires, pins_of(route), frame, standards)
   claim ratings_suit_loads(wires, pins_of(route), standards)
