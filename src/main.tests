@@ -5,6 +5,8 @@ import server/scenarios { CommandResult, count_files_containing, read_file, run_
 pub const small: Str = embed "../example/small.txt"
 pub const company: Str = embed "../example/company.txt"
 pub const scooter: Str = embed "../example/scooter.txt"
+const lamp: Str = embed "../example/lamp.txt"
+const readme: Str = embed "../README.md"
 
 // small.out was checked by hand against its design.
 const printouts = embed "../test/printouts/"
@@ -38,6 +40,11 @@ pub fn expect_refusal(files: [Str], message: Str) {
     expect run_command("{names} --out o") == refusal and read_file("o/harnesses.csv") is none
     expect count_files_containing("\u{feff}") == 0
   })
+}
+
+test "the README's example runs as it's shown" with scenarios {
+  expect readme.contains("```\n{lamp}```") and readme.contains("```\n{printout("lamp")}```")
+  expect_printout([lamp], "lamp")
 }
 
 test "the small design's sheets are printed" with scenarios { expect_printout([small], "small") }
