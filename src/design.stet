@@ -1,7 +1,7 @@
 // What the engineers describe. Its parts refer to each other by their positions in its lists.
 import ./frame { Frame }
-import ./splitting
 import ./routing { End, Pin, Terminal }
+import ./splitting
 import ./statements { Source }
 import ./wiring { Standards }
 

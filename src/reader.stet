@@ -317,16 +317,15 @@ fn Reader.find_area(self, word: Str, at: Statement) -> Area {
   area
 }
 
-// If `words` begin with `label` and a value, returns that value. It returns the words that are left
-// too.
-fn split_option(label: Str, words: [Text]) -> (Str?, [Text]) {
+// Returns the value after `label`, if `words` begin with those two, and the words that are left.
+fn leading_option(label: Str, words: [Text]) -> (Str?, [Text]) {
   if words is [first, value, ..] and first == label { (value, words[2..]) } else { (none, words) }
 }
 
 // Reads a `path` line's length, and the slack and the size that may follow it.
 fn Reader.read_path(self, length: Str, options: [Text], at: Statement) -> CablePath {
-  (slack, after_slack) = split_option("slack", options)
-  (size, after_size) = split_option("size", after_slack)
+  (slack, after_slack) = leading_option("slack", options)
+  (size, after_size) = leading_option("size", after_slack)
   if not after_size.is_empty() { fail malformed(:path, at) }
 
   var path = CablePath { length: read_length(length, at) }

@@ -2,13 +2,13 @@
 part wiring/soundness, wiring/real_faults, proofs/wiring
 
 import ./frame { Frame }
-import ./splitting
 import ./gauges { Gauge }
 import ./inflows { Inflow }
 import ./loads
 import ./protection
 import ./ratings { RatingRow }
 import ./routing { End, Route, Terminal, are_distinct }
+import ./splitting
 import ./units { FuseRating, Millimeters }
 
 // The company's tables, and the slack for each end of a wire.
@@ -138,7 +138,8 @@ fn rate_fuses(route: Route, link_loads: [Size], standards: Standards) -> List<Fu
 // rating.
 data Needs { currents: Currents, fuse_rating: FuseRating? = none }
 
-// Returns the needs of each link, on a signal that has a fuse.
+// Returns the needs of each link, on a signal that has a fuse. All the fuses are checked before any
+// wire is made, so that a fault in one of them is reported first.
 fn needs_with_fuses(route: Route, link_loads: [Size], standards: Standards) -> List<Needs> {
   proved require are_fed(link_loads, route) and route.has_fuse()
   claim if succeeds { are_needs_with_fuses(result, route, link_loads, standards) }
